@@ -1,0 +1,64 @@
+# Notes
+
+## Open questions
+- **What if the poem with the best total isn't worthy, but a lower one is?** The brief's first line
+  could mean that the chair is then withheld. We follow its fuller wording: the best total *among the
+  worthy poems* wins, and the chair is withheld only if no poem has two marks.
+- **May the secretary know who the poets are?** The brief only hides them from the judges. We hide
+  them from the secretary and the admins too, so nobody can remove an entry by its author.
+- **What is published besides the winner's name?** We publish the winning poem, the judges' general
+  remarks, and each judge's ranks and marks by pen name. Other poems, their titles and all comments
+  stay private.
+- **Can a poem be disqualified?** Not yet. Judges can only put it below their line.
+
+## Rules that always hold
+Names
+- Nobody can find out who is behind a pen name, or whether someone else has entered. The one
+  exception is the winner, whose name is published with the result.
+- Nobody both judges a competition and has a poem in it. Nobody who does either can run it.
+
+Poems
+- Only its poet can enter, change or withdraw a poem, and only until entries close.
+- A poet has one poem in a competition, and no two poems share a pen name.
+- The theme and the line limit don't change under a poem that has been entered.
+
+Judging
+- A competition has three different judges, of whom one is the senior judge.
+- Only a judge can change their own ranking, line of worthiness and comments.
+- A judge can sign only when they've ranked every poem once and commented on each.
+- What a judge has signed doesn't change, and they can't be replaced, unless they take their
+  signature back.
+
+The result
+- Only a secretary can announce it, and only when all three judges have signed.
+- A poem needs at least two judges' marks of worthiness to win.
+- Among those poems, the lowest total of ranks wins. Equal totals follow the senior judge's order.
+- If no poem has two marks, the chair is withheld.
+- The name that's announced is that of the winning poem's poet.
+- Once it's announced, nothing about the competition changes.
+
+Who may see and do what
+
+| | Sees | Does |
+|-|-|-|
+| Anyone, signed in or not | Each competition's terms and seated judges, and what's published | Joins |
+| A poet | Their own poem. After the announcement, the comments on it, which no other poet sees | Enters, revises and withdraws a poem |
+| A judge | The poems under their pen names, once entries are handed over. Their own ranking and comments, and no other judge's ranking until the announcement | Takes their seat, ranks, draws the line, comments and signs |
+| A secretary | The accounts, how many poems are in, and who has signed. Once all three have, the count by pen name | Opens a competition, asks the judges, closes entries and announces |
+| An admin | The same as a secretary | The same, and makes secretaries |
+
+## Other rules
+- A secretary asks someone to judge, and that person then takes the seat. Someone who has a poem in
+  is refused at that point, and only they are told why.
+- Someone who has been asked to judge can't enter. Secretaries and admins can't enter or judge.
+- A judge who is replaced loses their unsigned ranking and comments.
+- Entries stop at the closing time. The judges get the poems when the secretary hands them over,
+  which may be early, and can't be undone. Until then the closing time can be moved.
+- A pen name is used once, in any competition and whatever its capitals, since a winner's is no
+  longer a secret. It can't be the poet's own name.
+- Blank lines don't count toward the line limit.
+- A poem's rank is its place in a judge's whole list, counting the poems below the line too.
+- The number of entries is public once they're handed to the judges.
+- A competition that has no poems can be deleted, until it's announced.
+- Judges are mailed when they're asked and when the poems are ready, and poets at the announcement.
+  No mail has a pen name, a comment or the result in it.
