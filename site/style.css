@@ -13,6 +13,41 @@
 }
 
 .slim { max-width: 28rem }
+.medium { max-width: 42rem }
+.pair { display: grid; grid-template-columns: repeat(auto-fit, minmax(13rem, 1fr)); gap: 1rem }
+.prose { max-width: 65ch; white-space: pre-wrap; overflow-wrap: anywhere }
+
+.eyebrow {
+  color: var(--gold);
+  font-size: 0.78rem;
+  font-weight: 600;
+  letter-spacing: 0.09em;
+  text-transform: uppercase;
+  overflow-wrap: anywhere;
+}
+
+.theme { font-family: var(--font-heading); font-style: italic; font-weight: 500; overflow-wrap: anywhere }
+h1.theme { font-size: 2.4rem; line-height: 1.15 }
+
+.facts { display: flex; flex-wrap: wrap; gap: 0.75rem 2.5rem }
+.facts dt { color: var(--muted-foreground); font-size: 0.85rem; font-weight: 400 }
+.facts dd { margin: 0; font-weight: 500 }
+
+/* The stage on which the chair stands is dark in both color schemes. */
+.banner {
+  --gold: #ebc96f;
+  display: grid;
+  grid-template-columns: minmax(0, 1fr) clamp(5rem, 18vw, 10.5rem);
+  align-items: center;
+  gap: clamp(1rem, 4vw, 3rem);
+  padding: clamp(1.25rem, 4vw, 2.5rem) clamp(1.25rem, 5vw, 3.5rem);
+  border-radius: calc(var(--radius) * 2);
+  background: radial-gradient(circle at 85% 35%, #2f7058, #143d2e 60%);
+  color: #e4eee6;
+}
+
+.banner > div { display: grid; gap: 0.75rem; max-width: 40rem }
+.banner :is(h1, h2) { color: #fffaf0; font-size: clamp(1.5rem, 4.5vw, 2.75rem); font-weight: 500; line-height: 1.12 }
 
 .sign-in { width: 100%; max-width: 26rem; margin-inline: auto }
 .signed-out { visibility: hidden }

@@ -1,12 +1,31 @@
 // What anyone may see of the competitions, whether or not they're signed in.
-import server/backend { User }
+import server/backend { Now, User }
 import ./access
-import ./state { State }
+import ./state { Competition, State }
 
 pub type Terms = state.Terms
 
-pub data Summary { key id: Text, terms: Terms }
+// A competition is `closed` from its closing time until the judges are given the poems.
+pub type Phase = open | closed
 
-export query list(_user: User?, db: State) -> List<Summary> by anyone {
-  access.competitions(db).map(((id, competition)) => Summary { id, terms: competition.terms })
+// What the person who is asking has to do with a competition.
+pub type Part = onlooker | secretary
+
+pub data Summary { key id: Text, terms: Terms, phase: Phase, part: Part }
+
+export query list(user: User?, db: State, now: Now) -> List<Summary> by anyone {
+  access.competitions(db).map(((id, competition)) => summary(user, now, id, competition))
+}
+
+export query one(user: User?, db: State, now: Now, id: Text) -> Summary by anyone {
+  summary(user, now, id, access.competition(db, id))
+}
+
+fn summary(user: User?, now: Moment, id: Str, competition: Competition) -> Summary {
+  Summary {
+    id,
+    terms: competition.terms,
+    phase: if now < competition.terms.closes { :open } else { :closed },
+    part: if user is some(known) and access.may_run(known) { :secretary } else { :onlooker },
+  }
 }

@@ -4,10 +4,12 @@ import calls { CallError }
 import site
 import ./layout { Shell }
 import ./account_screen
+import ./competition_screen
 import ./home_screen
 import ./people_screen
 import ./reset_screens
 import ./sign_in { SignInForm }
+import ./terms_screens
 
 const config = site.Config {}
 

@@ -1,13 +1,51 @@
 // The first screen, which lists the competitions.
-import ../../src/competitions
+import locale
+import ../../src/competitions { Summary }
+import ./chair { Chair }
+import ./competition_header { PhaseBadge }
 import ./layout { Shell }
+import ../../src/account
 
 view HomeScreen() at "/" in Shell {
   live all = await Server.competitions.list()
+  live me = await Server.account.me()
 
-  <h1>"The Poetry Chair"</h1>
+  <div class="banner">
+    <div>
+      <p class="eyebrow" lang="cy">"Cystadleuaeth y Gadair"</p>
+      <h1>"The best poem wins the chair, if it's worthy"</h1>
+      <p>
+        "Enter under a pen name. Three judges read every poem without knowing whose it is, and each writes to you about yours. Only the winner is ever named."
+      </p>
+    </div>
+    <Chair/>
+  </div>
+  <header>
+    <h2>"Competitions"</h2>
+    if @me?.is_secretary == true {
+      <a class="button primary" href="/new-competition">"Open a competition"</a>
+    }
+  </header>
   if @all.is_empty() { <p class="empty">"No competition has been opened yet."</p> }
-  <ul class="list">
-    for summary in @all { <li>{summary.terms.title}</li> }
+  <ul class="tiles">
+    for summary in @all { <CompetitionTile summary={summary}/> }
   </ul>
+}
+
+view CompetitionTile(summary: Summary) {
+  terms = summary.terms
+
+  <li>
+    <a class="card tile" href="/competitions/{summary.id}" aria-label={terms.title}>
+      <span class="eyebrow">{terms.title}</span>
+      <h3 class="theme">{terms.theme}</h3>
+      <p class="muted">
+        match summary.phase {
+          :open => "Up to {terms.line_limit.with_noun("line", "lines")}, by {locale.moment_date(terms.closes, :long)}"
+          :closed => "The poems go to the judges next."
+        }
+      </p>
+      <div class="row"><PhaseBadge summary={summary}/></div>
+    </a>
+  </li>
 }

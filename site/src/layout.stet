@@ -77,3 +77,13 @@ pub view Field(label: Str, hint: Str = "", ...input) {
     </label>
   </div>
 }
+
+pub view TextArea(label: Str, hint: Str = "", ...textarea) {
+  <div>
+    <label>
+      {label}
+      <textarea aria-label={label} ...></textarea>
+      if not hint.is_empty() { <small>{hint}</small> }
+    </label>
+  </div>
+}

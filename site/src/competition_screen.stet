@@ -1,0 +1,27 @@
+// A competition's public screen.
+import locale
+import ../../src/competitions { Summary }
+import ./competition_header { CompetitionHeader }
+import ./layout { Shell }
+
+view CompetitionScreen(id: Text) at "/competitions/{id}" in Shell {
+  live summary = await Server.competitions.one(id)
+
+  <title>{@summary.terms.title}</title>
+  <CompetitionHeader summary={@summary}/>
+  <TermsList summary={@summary}/>
+  if @summary.part is :secretary { <a href="/competitions/{id}/terms">"Change the terms"</a> }
+}
+
+view TermsList(summary: Summary) {
+  terms = summary.terms
+
+  <div class="card stack">
+    <h2>"The terms"</h2>
+    <dl class="facts">
+      <div><dt>"Length"</dt><dd>"Up to {terms.line_limit.with_noun("line", "lines")}"</dd></div>
+      <div><dt>"Closing time"</dt><dd>{locale.date_time(terms.closes, :long)}</dd></div>
+    </dl>
+    if not terms.notes.is_blank() { <p class="prose">{terms.notes}</p> }
+  </div>
+}
