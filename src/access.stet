@@ -2,6 +2,8 @@
 // test the user themselves.
 import calls
 import server/backend { Staff, User }
+import server/private_rows
+import ../share/poem { Poem }
 import ./roles { Role }
 import ./state { Competition, State }
 
@@ -14,8 +16,52 @@ pub fn competition(db: State, id: Str) -> Competition {
   db.competitions.get(id) else fail calls.not_found("There's no such competition.")
 }
 
+pub type Part = onlooker | poet | secretary
+
+// Someone who is made a secretary after they've entered is still just a poet in that competition.
+pub fn part_in(db: State, user: User, id: Str) -> Part {
+  if db.own_poem_id(user, id) is not none { return :poet }
+  if user.role >= Role.secretary.rank() { :secretary } else { :onlooker }
+}
+
 // ## The secretary
 
-pub fn may_run(user: User) -> Bool { user.role >= Role.secretary.rank() }
+pub fn competition_to_run(db: State, staff: Staff, id: Str) -> Competition {
+  if part_in(db, User.of_staff(staff), id) is not :secretary {
+    fail calls.forbidden(
+      "You're taking part in this competition, so another secretary has to run it."
+    )
+  }
 
-pub fn competition_to_run(db: State, _staff: Staff, id: Str) -> Competition { competition(db, id) }
+  competition(db, id)
+}
+
+// ## Poets
+
+// Returns why the user can't enter, revise or withdraw a poem now, or none if they can.
+pub fn entry_refusal(db: State, user: User, now: Moment, id: Str) -> Text? {
+  if not competition(db, id).takes_entries(now) { return "Entries have closed." }
+  match part_in(db, user, id) {
+    :onlooker | :poet => none
+    :secretary => "A secretary can't enter."
+  }
+}
+
+pub fn check_may_enter(db: State, user: User, now: Moment, id: Str) {
+  if entry_refusal(db, user, now, id) is some(reason) { fail calls.forbidden(reason) }
+}
+
+pub fn own_poem(db: State, user: User, id: Str) -> Poem? {
+  claim if result is not none { db.own_poem_id(user, id) is not none }
+
+  stored = try db.poems.get((id, try db.own_poem_id(user, id)))
+  stored.read(private_rows.read_as(id))?.poem
+}
+
+// Returns the user's poem and its id.
+pub fn poem_to_change(db: State, user: User, now: Moment, id: Str) -> (Text, Poem) {
+  check_may_enter(db, user, now, id)
+  poem_id =
+    db.own_poem_id(user, id) else fail calls.not_found("You have no poem in this competition.")
+  (poem_id, own_poem(db, user, id) else panic("an envelope has its poem"))
+}

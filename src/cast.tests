@@ -1,6 +1,7 @@
 // The people and the first steps that the scenes share.
 import time
 import server/scenarios { TestClient }
+import ../share/poem { PenName, Poem }
 import ./competitions { Terms }
 import ./office
 
@@ -12,4 +13,8 @@ pub fn usual_terms() -> Terms {
 
 pub fn open_competition(secretary: TestClient) -> Text {
   secretary.send(Server.office.open(usual_terms()))
+}
+
+pub fn poem_by(pen_name: PenName) -> Poem {
+  Poem { pen_name, title: "Cerdd {pen_name}", verse: "Daw'r llanw\n\na'r trai" }
 }

@@ -9,23 +9,23 @@ pub type Terms = state.Terms
 pub type Phase = open | closed
 
 // What the person who is asking has to do with a competition.
-pub type Part = onlooker | secretary
+pub type Part = access.Part
 
 pub data Summary { key id: Text, terms: Terms, phase: Phase, part: Part }
 
 export query list(user: User?, db: State, now: Now) -> List<Summary> by anyone {
-  access.competitions(db).map(((id, competition)) => summary(user, now, id, competition))
+  access.competitions(db).map(((id, competition)) => summary(db, user, now, id, competition))
 }
 
 export query one(user: User?, db: State, now: Now, id: Text) -> Summary by anyone {
-  summary(user, now, id, access.competition(db, id))
+  summary(db, user, now, id, access.competition(db, id))
 }
 
-fn summary(user: User?, now: Moment, id: Str, competition: Competition) -> Summary {
+fn summary(db: State, user: User?, now: Moment, id: Str, competition: Competition) -> Summary {
   Summary {
     id,
     terms: competition.terms,
-    phase: if now < competition.terms.closes { :open } else { :closed },
-    part: if user is some(known) and access.may_run(known) { :secretary } else { :onlooker },
+    phase: if competition.takes_entries(now) { :open } else { :closed },
+    part: if user is some(known) { access.part_in(db, known, id) } else { :onlooker },
   }
 }

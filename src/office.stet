@@ -22,6 +22,10 @@ export mutation set_terms(
   competition = access.competition_to_run(db, staff, id)
   terms = change.over(competition.terms)
   if terms.closes != competition.terms.closes { check_is_ahead(terms.closes, tx.now) }
+  if not terms.sets_same_task(competition.terms) and db.poems.count_under(id) > 0 {
+    fail calls.invalid("Poems have been entered, so the theme and the line limit can't change.")
+  }
+
   db.competitions.put(id, Competition { ..competition, terms })
   terms
 }

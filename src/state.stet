@@ -1,10 +1,14 @@
 // What the server saves. rules.stet has what every change to it has to obey.
-part rules
+part envelopes, rules
 
+import unicode
+import server/backend { User }
 import server/members
+import server/private_rows { Private }
 import server/saved_state
 import server/store
 import ../share/fields { LineLimit, Notes, Theme, Title }
+import ../share/poem { Poem, count_lines }
 import ./roles { Role }
 
 pub type UserName = Text
@@ -13,12 +17,38 @@ pub type UserName = Text
 // What the secretary asks of the poets.
 pub data Terms { title: Title, theme: Theme, notes: Notes, line_limit: LineLimit, closes: Moment }
 
+pub fn Terms.sets_same_task(self, other: Terms) -> Bool {
+  @theme == other.theme and @line_limit == other.line_limit
+}
+
 pub data Competition { terms: Terms }
+
+pub fn Competition.takes_entries(self, now: Moment) -> Bool { now < @terms.closes }
+
+// A competition's id, and then the id of one of its poems or people.
+pub type Key = (Text, Text)
+
+// Judges are sent the whole of `poem`, so anything that they mustn't see belongs beside it.
+pub data Manuscript { poem: Poem }
+
+pub data PoemIndexes { pen_name: store.Index<Text> }
+
+pub PoemIndexes is store.Indexes<Key, Private<Manuscript>> {
+  fn add_keys(edit self, _key: Key, stored: Private<Manuscript>) {
+    @pen_name.add_unique(unicode.name_key(stored.read_for_index(@pen_name).poem.pen_name))
+  }
+}
 
 pub type State {
   // By user id. Show these to others, and not email addresses.
   pub names: store.Table<Text, UserName> = store.Table(),
   pub competitions: store.Table<Text, Competition> = store.Table(),  // by id
+
+  // A poem's owner is its competition, since the row mustn't name its poet.
+  pub poems: store.Table<Key, Private<Manuscript>, store.InMemory, PoemIndexes> = store.Table(),
+
+  // The id of each poet's poem. Only envelopes.stet and the rules can read this.
+  envelopes: store.Table<Key, Text> = store.Table(),
 }
 
 pub State is store.Tables

@@ -1,0 +1,66 @@
+// A poet's own entry.
+import calls { Edit, Seen }
+import unicode
+import server/backend { Now, Tx, User }
+import server/private_rows { Private }
+import ../share/poem { Poem, count_lines }
+import ./access
+import ./account
+import ./state { Manuscript, State }
+
+// `refusal` says why the poet can't enter or change a poem now, if they can't.
+pub data Entry { poem: Poem?, refusal: Text? }
+
+export query mine(user: User, db: State, now: Now, id: Text) -> Entry {
+  Entry { poem: access.own_poem(db, user, id), refusal: access.entry_refusal(db, user, now, id) }
+}
+
+export mutation enter(user: User, edit db: State, edit tx: Tx, id: Text, poem: Poem) {
+  access.check_may_enter(db, user, tx.now, id)
+  if db.own_poem_id(user, id) is not none {
+    fail calls.invalid("You've already entered a poem. You can revise it or withdraw it.")
+  }
+
+  poem_id = tx.new_id()
+  check_poem(db, user, id, poem_id, poem)
+  db.poems.insert((id, poem_id), Private(id, Manuscript { poem }))
+  db.seal_envelope(user, id, poem_id)
+}
+
+export mutation revise(
+  user: User,
+  edit db: State,
+  edit tx: Tx,
+  id: Text,
+  change: Edit<Poem>,
+) -> Poem {
+  (poem_id, saved) = access.poem_to_change(db, user, tx.now, id)
+  poem = change.over(saved)
+  check_poem(db, user, id, poem_id, poem)
+  db.poems.put((id, poem_id), Private(id, Manuscript { poem }))
+  poem
+}
+
+export mutation withdraw(user: User, edit db: State, edit tx: Tx, id: Text, seen: Seen<Poem>) {
+  (poem_id, saved) = access.poem_to_change(db, user, tx.now, id)
+  seen.check_unchanged(saved)
+  db.poems.remove((id, poem_id))
+  db.return_envelope(user, id)
+}
+
+fn check_poem(db: State, user: User, id: Str, poem_id: Str, poem: Poem) {
+  pen_name = unicode.name_key(poem.pen_name)
+  if pen_name == unicode.name_key(account.name_of(db, user.id)) {
+    fail calls.invalid("That's your own name, which the judges mustn't see.", field: "pen_name")
+  }
+
+  if db.poems.find(it => it.pen_name, pen_name) is some(((_, other_id), _))
+      and other_id != poem_id {
+    fail calls.invalid("That pen name has been used. Choose a new one.", field: "pen_name")
+  }
+
+  (lines, limit) = (count_lines(poem.verse), access.competition(db, id).terms.line_limit)
+  if lines > limit {
+    fail calls.invalid("Your poem has {lines} lines, and the limit is {limit}.", field: "verse")
+  }
+}

@@ -1,0 +1,115 @@
+import tasks
+import server/scenarios { anonymous, kill, start, wait }
+import ./account { joined, signed_in }
+import ./cast { open_competition, poem_by, usual_terms }
+import ./competitions { Terms }
+import ./main { play }
+import ./people { invited }
+import ./office
+
+with scenarios
+
+test "a poet has one poem in a competition, and may enter again after withdrawing it" {
+  play(() => {
+    (id, ann) = (open_competition(signed_in("admin")), joined("ann"))
+    ann.send(Server.entries.enter(id, poem_by("Alaw")))
+    expect ann.send(Server.entries.enter(id, poem_by("Eos"))) fails e
+      and e.message.starts_with("You've already entered")
+    expect ann.send(Server.entries.withdraw(id, Seen.of(poem_by("Eos")))) fails e
+      and e.code == "changed_elsewhere"
+    ann.send(Server.entries.withdraw(id, Seen.of(poem_by("Alaw"))))
+    ann.send(Server.entries.enter(id, poem_by("Eos")))
+    expect ann.send(Server.entries.mine(id)).poem == poem_by("Eos")
+  })
+}
+
+test "nobody else sees or changes a poem" {
+  play(() => {
+    (id, ann, bo) = (open_competition(signed_in("admin")), joined("ann"), joined("bo"))
+    ann.send(Server.entries.enter(id, poem_by("Alaw")))
+    expect bo.send(Server.entries.mine(id)).poem is none
+    expect bo.send(Server.entries.withdraw(id, Seen.of(poem_by("Alaw")))) fails e
+      and e.kind is :not_found
+    expect anonymous().send(Server.entries.mine(id)) fails e and e.kind is :signed_out
+  })
+}
+
+test "a pen name isn't the poet's own name, or one from any competition" {
+  play(() => {
+    (admin, ann) = (signed_in("admin"), joined("ann"))
+    (first, second) = (open_competition(admin), open_competition(admin))
+    expect ann.send(Server.entries.enter(first, poem_by(" ANN"))) fails e
+      and e.message.starts_with("That's your own name")
+    ann.send(Server.entries.enter(first, poem_by("Gŵr y Llan")))
+    expect ann.send(Server.entries.enter(second, poem_by("GŴR Y LLAN "))) fails e
+      and e.message.starts_with("That pen name has been used")
+  })
+}
+
+test "of several poets who want one pen name at the same moment, one gets it" {
+  play(() => {
+    simulate(only: [], () => {
+      (id, poets) = (open_competition(signed_in("admin")), ["ann", "bo", "cy"].map(joined))
+      entering = Server.entries.enter(id, poem_by("Alaw"))
+      replies = tasks.map_index(poets.size, i => poets[i].post_call(entering))
+      expect replies.count(reply => reply.status() == 200) == 1
+      expect replies.count(reply => reply.contains("That pen name has been used")) == 2
+    })
+  })
+}
+
+test "nothing is entered, revised or withdrawn after the closing time, unless that's moved" {
+  play(() => {
+    (admin, ann, bo) = (signed_in("admin"), joined("ann"), joined("bo"))
+    terms = Terms { ..usual_terms(), closes: Clock.now() + 1h }
+    (id, poem) = (admin.send(Server.office.open(terms)), poem_by("Alaw"))
+    ann.send(Server.entries.enter(id, poem))
+    wait(1h)
+    closed = "Entries have closed."
+    expect bo.send(Server.entries.enter(id, poem_by("Eos"))) fails e and e.message == closed
+    expect ann.send(Server.entries.revise(id, Edit.of(poem, poem_by("Eos")))) fails e
+      and e.message == closed
+    expect ann.send(Server.entries.withdraw(id, Seen.of(poem))) fails e and e.message == closed
+
+    saved = admin.send(Server.competitions.one(id)).terms
+    _ = admin.send(Server.office.set_terms(id, Edit.of(saved, usual_terms())))
+    bo.send(Server.entries.enter(id, poem_by("Eos")))
+  })
+}
+
+test "the theme is fixed once a poem is in" {
+  play(() => {
+    (admin, terms) = (signed_in("admin"), usual_terms())
+    id = open_competition(admin)
+    joined("ann").send(Server.entries.enter(id, poem_by("Alaw")))
+    expect admin.send(Server.office.set_terms(id, Edit.of(terms, Terms {
+      ..terms,
+      theme: "Trai",
+    }))) fails e and e.message.starts_with("Poems have been entered")
+  })
+}
+
+test "a secretary can't enter, and a poet who becomes one can't run that competition" {
+  play(() => {
+    (admin, (ann, ann_id)) = (signed_in("admin"), invited("ann"))
+    id = open_competition(admin)
+    expect admin.send(Server.entries.enter(id, poem_by("Eos"))) fails e
+      and e.message == "A secretary can't enter."
+    ann.send(Server.entries.enter(id, poem_by("Alaw")))
+    admin.send(Server.people.set_role(ann_id, :secretary))
+    expect ann.send(Server.office.set_terms(id, Edit.of(usual_terms(), usual_terms()))) fails e
+      and e.message.starts_with("You're taking part")
+  })
+}
+
+test "an entry that's sent again after the server is killed is accepted once" {
+  play(() => {
+    (id, ann) = (open_competition(signed_in("admin")), joined("ann"))
+    same_call = ann.with_header("idempotency-key", "k1")
+    same_call.send(Server.entries.enter(id, poem_by("Alaw")))
+    kill()
+    start([])
+    same_call.send(Server.entries.enter(id, poem_by("Alaw")))
+    expect ann.send(Server.entries.mine(id)).poem == poem_by("Alaw")
+  })
+}
