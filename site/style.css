@@ -17,6 +17,16 @@
 .pair { display: grid; grid-template-columns: repeat(auto-fit, minmax(13rem, 1fr)); gap: 1rem }
 .prose { max-width: 65ch; white-space: pre-wrap; overflow-wrap: anywhere }
 
+.verse-field { min-height: 16rem; font-family: var(--font-heading); font-size: 1.1rem; line-height: 1.5 }
+
+/* Two columns, of which the first is the wider unless they're even. On a phone they stack. */
+.spread { display: grid; grid-template-columns: minmax(0, 1fr); gap: 1.5rem; align-items: start }
+
+@media (min-width: 52rem) {
+  .spread { grid-template-columns: minmax(0, 3fr) minmax(0, 2fr) }
+  .spread.even { grid-template-columns: repeat(2, minmax(0, 1fr)) }
+}
+
 .eyebrow {
   color: var(--gold);
   font-size: 0.78rem;

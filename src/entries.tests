@@ -1,6 +1,7 @@
 import tasks
+import test_tabs { css, open_tab }
 import server/scenarios { anonymous, kill, start, wait }
-import ./account { joined, signed_in }
+import ./account { join_by_form, joined, signed_in }
 import ./cast { open_competition, poem_by, usual_terms }
 import ./competitions { Terms }
 import ./main { play }
@@ -111,5 +112,62 @@ test "an entry that's sent again after the server is killed is accepted once" {
     start([])
     same_call.send(Server.entries.enter(id, poem_by("Alaw")))
     expect ann.send(Server.entries.mine(id)).poem == poem_by("Alaw")
+  })
+}
+
+// ## Through the page
+
+test "a visitor joins, enters a poem, revises it and withdraws it" with test_tabs {
+  play(() => {
+    tab = open_tab("/competitions/{open_competition(signed_in("admin"))}")
+    tab.click("Enter a poem")
+    join_by_form(tab, "ann")
+    tab.type("Pen name", "Alaw")
+    tab.type("Title", "Trai")
+    tab.type("Poem", "un\ndau\n\ntri\npedwar\npump")
+    expect tab.texts(css("output")) == ["5 of 4 lines"]
+    tab.click("Enter this poem")
+    expect tab.is_visible("Your poem has 5 lines, and the limit is 4.")
+
+    tab.type("Poem", "un\ndau\n\ntri\npedwar")
+    tab.click("Enter this poem")
+    expect tab.is_visible("Your poem is in") and tab.texts(css(".pen-name")) == ["Alaw"]
+
+    tab.click("Revise")
+    tab.type("Title", "Penllanw")
+    tab.click("Save the revision")
+    expect tab.is_visible("Your poem is in") and tab.texts(css(".sheet h2")) == ["Penllanw"]
+
+    tab.click("Withdraw")
+    tab.click("Withdraw it")
+    expect tab.value("Poem") == ""
+  })
+}
+
+test "a half-written poem survives a reload, and a lost reply doesn't refuse it" with test_tabs {
+  play(() => {
+    tab = joined("ann").open_tab("/competitions/{open_competition(signed_in("admin"))}/entry")
+    tab.type("Poem", "Daw'r llanw")
+    tab.reload()
+    expect tab.value("Poem") == "Daw'r llanw"
+    tab.type("Pen name", "Alaw")
+    tab.type("Title", "Trai")
+    tab.set_network(:lost_reply(1))
+    tab.click("Enter this poem")
+    wait(45s)
+    expect tab.is_visible("Your poem is in") and not tab.screen().contains("already entered")
+  })
+}
+
+test "a poet who is still writing at the closing time is told, and can copy their poem"
+    with test_tabs {
+  play(() => {
+    terms = Terms { ..usual_terms(), closes: Clock.now() + 10m }
+    id = signed_in("admin").send(Server.office.open(terms))
+    tab = joined("ann").open_tab("/competitions/{id}/entry")
+    tab.type("Poem", "Daw'r llanw")
+    wait(11m)
+    tab.reload()
+    expect tab.is_visible("Entries have closed.") and tab.screen().contains("Daw'r llanw")
   })
 }

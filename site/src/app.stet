@@ -5,6 +5,7 @@ import site
 import ./layout { Shell }
 import ./account_screen
 import ./competition_screen
+import ./entry_screen
 import ./home_screen
 import ./people_screen
 import ./reset_screens

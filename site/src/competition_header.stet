@@ -1,7 +1,10 @@
-// The top of each of a competition's screens.
+// The top of each of a competition's screens, with a link to each that this person has a use for.
+import router
 import ../../src/competitions { Summary }
 
 pub view CompetitionHeader(summary: Summary) {
+  live screen = router.segments().get(2) else ""
+
   <header>
     <hgroup>
       <p class="eyebrow">{summary.terms.title}</p>
@@ -9,6 +12,28 @@ pub view CompetitionHeader(summary: Summary) {
     </hgroup>
     <PhaseBadge summary={summary}/>
   </header>
+  <nav class="screens" aria-label="This competition">
+    <a href="/competitions/{summary.id}" aria-current={if @screen == "" { "page" }}>
+      "Overview"
+    </a>
+    if own_screen(summary) is some((segment, label)) {
+      <a
+        href="/competitions/{summary.id}/{segment}"
+        aria-current={if @screen == segment { "page" }}
+      >
+        {label}
+      </a>
+    }
+  </nav>
+}
+
+// The last segment of the address of this person's own screen, and its name.
+fn own_screen(summary: Summary) -> (Text, Text)? {
+  match summary.part {
+    :onlooker if summary.phase is not :open => none
+    :onlooker | :poet => ("entry", "Your poem")
+    :secretary => ("terms", "Change the terms")
+  }
 }
 
 pub view PhaseBadge(summary: Summary) {

@@ -9,8 +9,12 @@ view CompetitionScreen(id: Text) at "/competitions/{id}" in Shell {
 
   <title>{@summary.terms.title}</title>
   <CompetitionHeader summary={@summary}/>
-  <TermsList summary={@summary}/>
-  if @summary.part is :secretary { <a href="/competitions/{id}/terms">"Change the terms"</a> }
+  <div class="spread">
+    <TermsList summary={@summary}/>
+    if @summary.phase is :open and @summary.part is :onlooker {
+      <a class="button primary" href="/competitions/{id}/entry">"Enter a poem"</a>
+    }
+  </div>
 }
 
 view TermsList(summary: Summary) {

@@ -1,0 +1,70 @@
+// Where a poet enters a poem, and comes back to it.
+import calls
+import locale
+import widgets/dialog
+import widgets/toasts
+import ../../share/poem { Poem }
+import ../../src/competitions { Summary }
+import ../../src/entries
+import ./competition_header { CompetitionHeader }
+import ./entry_forms { NewEntryForm, RevisionForm }
+import ./layout { Shell }
+import ./poem_sheet { PoemSheet }
+
+view EntryScreen(id: Text) at "/competitions/{id}/entry" in Shell {
+  live summary = await Server.competitions.one(id)
+  live entry = await Server.entries.mine(id)
+
+  <title>"Your poem"</title>
+  <CompetitionHeader summary={@summary}/>
+  if @entry.poem is some(poem) {
+    <EnteredPoem summary={@summary} poem={poem} may_change={@entry.refusal is none}/>
+  } else if @entry.refusal is some(reason) {
+    <p class="empty">{reason}</p>
+  } else {
+    <NewEntryForm summary={@summary}/>
+  }
+}
+
+view EnteredPoem(summary: Summary, poem: Poem, may_change: Bool) {
+  live decision = calls.deciding_on(poem)
+  var is_revising = false
+
+  fn withdraw() {
+    detail = "It will be deleted. You can enter again until entries close."
+    if await dialog.confirm(
+      "Withdraw your poem?",
+      detail: detail,
+      accept: "Withdraw it",
+      is_destructive: true,
+    ) {
+      await Server.entries.withdraw(summary.id, @decision.seen)
+      toasts.show("Your poem has been withdrawn.")
+    }
+  }
+
+  if @is_revising {
+    <RevisionForm summary={summary} poem={poem} on.close={@is_revising = false}/>
+  } else {
+    <div class="spread">
+      <PoemSheet title={poem.title} pen_name={poem.pen_name} verse={poem.verse}/>
+      <aside class="card stack">
+        <h2>"Your poem is in"</h2>
+        <p>"Your name is sealed. The judges will know you only as " <i>{poem.pen_name}</i> "."</p>
+        if may_change {
+          <p class="muted">
+            "You can change it until entries close, on {locale.date_time(summary.terms.closes, :long)}."
+          </p>
+          <div class="row">
+            <button on.click={@is_revising = true}>"Revise"</button>
+            <button class="ghost" on.click={await withdraw()}>"Withdraw"</button>
+          </div>
+        } else {
+          <p class="muted">
+            "Entries have closed. The judges' comments will be here when the result is announced."
+          </p>
+        }
+      </aside>
+    </div>
+  }
+}

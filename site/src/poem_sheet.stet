@@ -1,0 +1,8 @@
+// A poem, set as it would be on paper.
+pub view PoemSheet(title: Str, pen_name: Str, verse: Str) {
+  <article class="sheet">
+    <h2>{title}</h2>
+    <p class="pen-name">{pen_name}</p>
+    <p class="verse">{verse}</p>
+  </article>
+}
