@@ -50,7 +50,7 @@ Who may see and do what
 ## Other rules
 - A secretary asks someone to judge, and that person then takes the seat. Someone who has a poem in
   is refused at that point, and only they are told why.
-- Someone who has been asked to judge can't enter. Secretaries and admins can't enter or judge.
+- Secretaries and admins can't enter or judge.
 - A judge who is replaced loses their unsigned ranking and comments.
 - Entries stop at the closing time. The judges get the poems when the secretary hands them over,
   which may be early, and can't be undone. Until then the closing time can be moved.

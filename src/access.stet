@@ -16,11 +16,12 @@ pub fn competition(db: State, id: Str) -> Competition {
   db.competitions.get(id) else fail calls.not_found("There's no such competition.")
 }
 
-pub type Part = onlooker | poet | secretary
+pub type Part = onlooker | poet | judge | secretary
 
-// Someone who is made a secretary after they've entered is still just a poet in that competition.
+// Someone who is made a secretary after they've entered or taken a seat keeps their first part.
 pub fn part_in(db: State, user: User, id: Str) -> Part {
   if db.own_poem_id(user, id) is not none { return :poet }
+  if db.ballots.has((id, user.id)) { return :judge }
   if user.role >= Role.secretary.rank() { :secretary } else { :onlooker }
 }
 
@@ -43,6 +44,7 @@ pub fn entry_refusal(db: State, user: User, now: Moment, id: Str) -> Text? {
   if not competition(db, id).takes_entries(now) { return "Entries have closed." }
   match part_in(db, user, id) {
     :onlooker | :poet => none
+    :judge => "You're judging this competition, so you can't enter it."
     :secretary => "A secretary can't enter."
   }
 }
@@ -64,4 +66,27 @@ pub fn poem_to_change(db: State, user: User, now: Moment, id: Str) -> (Text, Poe
   poem_id =
     db.own_poem_id(user, id) else fail calls.not_found("You have no poem in this competition.")
   (poem_id, own_poem(db, user, id) else panic("an envelope has its poem"))
+}
+
+// ## Judges
+
+pub type Progress = asked | seated | signed
+
+// This is all that a secretary sees of a judge's work.
+pub fn progress(db: State, id: Str, judge_id: Str) -> Progress {
+  ballot = db.ballots.get((id, judge_id)) else return :asked
+  if ballot.is_signed { :signed } else { :seated }
+}
+
+// Returns why the user can't take a judge's seat, or none if they can.
+pub fn seat_refusal(db: State, user: User, id: Str) -> Text? {
+  if not competition(db, id).panel.has(user.id) {
+    return "You aren't one of this competition's judges."
+  }
+
+  match part_in(db, user, id) {
+    :onlooker | :judge => none
+    :poet => "You have a poem in this competition, so you can't judge it. Nobody else is told that."
+    :secretary => "A secretary can't judge."
+  }
 }

@@ -2,7 +2,7 @@ import server/access_test { Customer }
 import server/scenarios { anonymous }
 import server/two_worlds
 import ./account { joined, signed_in }
-import ./cast { open_competition, poem_by }
+import ./cast { open_competition, poem_by, seated }
 import ./main { play }
 import ./people { invited }
 import ./entries
@@ -48,11 +48,16 @@ fn set_up_users(name: Str) -> Customer {
   expect signed_out.post("/_calls/sign_out", "").status() == 204
   ((clerk, _), (leaver, leaver_id)) =
     (invited("clerk-{name}", :secretary), invited("left-{name}", :secretary))
-  user.send(Server.entries.enter(open_competition(admin), poem_by("Bardd {name}")))
+  id = open_competition(admin)
+  user.send(Server.entries.enter(id, poem_by("Bardd {name}")))
+  judge = seated(admin, id, :senior, "judge-{name}")
   Customer {
-    people: [user],
+    people: [user, judge],
     staff: [copy admin, copy clerk],  // They may see every user's data.
-    staff_only: ["/_calls/people/*", "/_calls/office/*"],
+    staff_only: [
+      "/_calls/people/*", "/_calls/office/*", "/_calls/panel/places", "/_calls/panel/ask",
+      "/_calls/panel/release",
+    ],
     refused: [(signed_out, "/_calls/account/is_admin"), (clerk, only_for_admins)],
     leavers: [(leaver, admin.new_call(Server.people.set_disabled(leaver_id, true)))],
   }

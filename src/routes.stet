@@ -6,6 +6,7 @@ import ./account_mail
 import ./competitions
 import ./entries
 import ./office
+import ./panel
 import ./people
 import ./reset
 import ./state { database }
@@ -23,6 +24,7 @@ pub fn add(edit router: backend.Router) {
   competitions.add_routes(edit router)
   entries.add_routes(edit router)
   office.add_routes(edit router)
+  panel.add_routes(edit router)
   people.add_routes(edit router)
   reset.add_routes(edit router)
   backend.add_sign_out(edit router, database)

@@ -9,7 +9,7 @@ pub State is saved_state.Stored {
 
   fn rules(before: State, after: State, edit tx: saved_state.Tx) {
     // A new table won't compile until it's listed here.
-    State { names, competitions: _, poems: _, envelopes: _ } = after
+    State { names, competitions: _, poems: _, ballots: _, envelopes: _ } = after
     is_secretary = tx.role >= Role.secretary.rank()
 
     only_own_name = names.all_changes(before.names, (member_id, _, _) => member_id == tx.user_id)
@@ -24,6 +24,9 @@ pub State is saved_state.Stored {
     tx.guard_rule("an envelope stays with its poem", envelopes_match_poems(before, after, tx))
     tx.guard_rule("poems don't change once entries close", is_in_time(before, after, tx))
     tx.guard_rule("a poem is within the line limit", is_within_limit(before, after))
+    tx.guard_rule("no judge has a poem in their competition", judges_are_not_poets(before, after))
+    tx.guard_rule("only its judge writes on a ballot", is_own_ballot(before, after, tx))
+    tx.guard_rule("a judge's ballot goes with their seat", ballots_match_seats(before, after))
   }
 }
 
@@ -31,7 +34,8 @@ pub State is saved_state.Stored {
 
 fn is_run_by_secretary(before: State, after: State, tx: saved_state.Tx) -> Bool {
   after.competitions.all_changes(before.competitions, (id, was, _) => {
-    tx.role >= Role.secretary.rank() and (was is none or not before.envelopes.has((id, tx.user_id)))
+    takes_part = before.envelopes.has((id, tx.user_id)) or before.ballots.has((id, tx.user_id))
+    tx.role >= Role.secretary.rank() and (was is none or not takes_part)
   })
 }
 
@@ -78,4 +82,50 @@ fn is_within_limit(before: State, after: State) -> Bool {
     after.competitions.get(id) is some(competition)
       and count_lines(poem.verse) <= competition.terms.line_limit
   })
+}
+
+// ## Judges
+
+fn judges_are_not_poets(before: State, after: State) -> Bool {
+  after.envelopes.all_changes(
+    before.envelopes,
+    (key, was, _) => was is not none or not after.ballots.has(key),
+  )
+    and after.ballots.all_changes(
+      before.ballots,
+      (key, was, _) => was is not none or not after.envelopes.has(key),
+    )
+}
+
+fn is_own_ballot(before: State, after: State, tx: saved_state.Tx) -> Bool {
+  after.ballots.all_changes(before.ballots, ((_, judge_id), _, now) => {
+    ballot = now else return true
+    judge_id == tx.user_id and ballot.adjudication.owner == judge_id
+  })
+}
+
+// Only someone who has been asked gets a ballot. It's removed just when their seat is given up,
+// which it can't be once they've signed.
+fn ballots_match_seats(before: State, after: State) -> Bool {
+  ballots_have_seats = after.ballots.all_changes(before.ballots, ((id, judge_id), was, now) => {
+    has_seat = after.competitions.get(id) is some(competition) and competition.panel.has(judge_id)
+    match (was, now) {
+      (none, _) => has_seat
+      (some(ballot), none) => not ballot.is_signed and not has_seat
+      else => true
+    }
+  })
+
+  ballots_have_seats and after.competitions.all_changes(before.competitions, (id, was, now) => {
+    earlier = was?.panel else return true
+    later = now?.panel else Panel {}
+    may_pass_seat(after, id, earlier.senior, later.senior)
+      and may_pass_seat(after, id, earlier.second, later.second)
+      and may_pass_seat(after, id, earlier.third, later.third)
+  })
+}
+
+fn may_pass_seat(after: State, id: Str, from: Text?, to: Text?) -> Bool {
+  judge_id = from else return true
+  from == to or not after.ballots.has((id, judge_id))
 }

@@ -9,6 +9,8 @@ import server/saved_state
 import server/store
 import ../share/fields { LineLimit, Notes, Theme, Title }
 import ../share/poem { Poem, count_lines }
+import ../share/ranking { Ranking }
+import ../share/seats { Seat }
 import ./roles { Role }
 
 pub type UserName = Text
@@ -21,7 +23,32 @@ pub fn Terms.sets_same_task(self, other: Terms) -> Bool {
   @theme == other.theme and @line_limit == other.line_limit
 }
 
-pub data Competition { terms: Terms }
+// The ids of the people who have been asked to judge.
+pub data Panel { senior: Text? = none, second: Text? = none, third: Text? = none }
+  where (senior is none or (senior != second and senior != third))
+    and (second is none or second != third)
+
+pub fn Panel.get(self, seat: Seat) -> Text? {
+  match seat {
+    :senior => @senior
+    :second => @second
+    :third => @third
+  }
+}
+
+pub fn Panel.with_seat(self, seat: Seat, holder: Text?) -> Panel {
+  match seat {
+    :senior => Panel { ..self, senior: holder }
+    :second => Panel { ..self, second: holder }
+    :third => Panel { ..self, third: holder }
+  }
+}
+
+pub fn Panel.has(self, person_id: Str) -> Bool {
+  @senior == person_id or @second == person_id or @third == person_id
+}
+
+pub data Competition { terms: Terms, panel: Panel = Panel {} }
 
 pub fn Competition.takes_entries(self, now: Moment) -> Bool { now < @terms.closes }
 
@@ -39,6 +66,11 @@ pub PoemIndexes is store.Indexes<Key, Private<Manuscript>> {
   }
 }
 
+pub data Adjudication { ranking: Ranking = Ranking {} }
+
+// A judge has a ballot from when they take their seat. Its adjudication's owner is that judge.
+pub data Ballot { adjudication: Private<Adjudication>, is_signed: Bool = false }
+
 pub type State {
   // By user id. Show these to others, and not email addresses.
   pub names: store.Table<Text, UserName> = store.Table(),
@@ -46,6 +78,8 @@ pub type State {
 
   // A poem's owner is its competition, since the row mustn't name its poet.
   pub poems: store.Table<Key, Private<Manuscript>, store.InMemory, PoemIndexes> = store.Table(),
+
+  pub ballots: store.Table<Key, Ballot> = store.Table(),  // by competition and judge
 
   // The id of each poet's poem. Only envelopes.stet and the rules can read this.
   envelopes: store.Table<Key, Text> = store.Table(),

@@ -1,6 +1,7 @@
 // These tests break each rule in rules.stet on purpose. The mutations never do, so nothing else
 // would notice if a rule were weakened or removed.
 import ../share/poem { PenName, Verse }
+import ./count { ranking_of }
 
 const closes = Moment.epoch() + 24h
 const terms = Terms { title: "The Chair", theme: "Llanw", notes: "", line_limit: 4, closes }
@@ -92,4 +93,59 @@ test "a poem is within the line limit" {
   expect broken_rule(with_entry(), "ann", it => it.poems.put(("c", "a"), full)) is none
   expect broken_rule(with_entry(), "ann", it => it.poems.put(("c", "a"), long))
     == "a poem is within the line limit"
+}
+
+// Ceri and Dai have taken two of the seats, and Efa has been asked to take the third.
+fn with_panel() -> State {
+  var db = with_entry()
+  change(edit db, it => {
+    it.panel = Panel { senior: "ceri", second: "dai", third: "efa" }
+  })
+
+  for judge_id in ["ceri", "dai"] { take_seat(edit db, judge_id) }
+  db
+}
+
+fn take_seat(edit db: State, judge_id: Str) {
+  db.ballots.put(("c", judge_id), Ballot { adjudication: Private(judge_id, Adjudication {}) })
+}
+
+fn sign(edit db: State, judge_id: Str, ranking: Str) {
+  adjudication = Adjudication { ranking: ranking_of(ranking) }
+  db.ballots.put(("c", judge_id), Ballot {
+    adjudication: Private(judge_id, adjudication),
+    is_signed: true,
+  })
+}
+
+fn release_ceri(edit db: State) {
+  change(edit db, it => { it.panel.senior = none })
+  db.ballots.remove(("c", "ceri"))
+}
+
+test "no judge has a poem in their competition" {
+  rule = "no judge has a poem in their competition"
+  var db = with_panel()
+  expect broken_rule(db, "ceri", it => enter(edit it, "ceri", "b")) == rule
+  expect broken_rule(db, "efa", it => take_seat(edit it, "efa")) is none
+  enter(edit db, "efa", "b")
+  expect broken_rule(db, "efa", it => take_seat(edit it, "efa")) == rule
+}
+
+test "only its judge writes on a ballot" {
+  expect broken_rule(with_panel(), each("sian", "dai"), it => take_seat(edit it, "efa"))
+    == "only its judge writes on a ballot"
+}
+
+test "a judge's ballot goes with their seat" {
+  rule = "a judge's ballot goes with their seat"
+  var db = with_panel()
+  expect broken_rule(db, "sian", release_ceri) is none
+  expect broken_rule(db, "bo", it => take_seat(edit it, "bo")) == rule
+  expect broken_rule(db, "dai", it => it.ballots.remove(("c", "ceri"))) == rule
+
+  sign(edit db, "ceri", "a |")
+  swapped = Panel { senior: "dai", second: "ceri", third: "efa" }
+  expect broken_rule(db, "sian", release_ceri) == rule
+  expect broken_rule(db, "sian", state => change(edit state, it => { it.panel = swapped })) == rule
 }

@@ -32,6 +32,7 @@ fn own_screen(summary: Summary) -> (Text, Text)? {
   match summary.part {
     :onlooker if summary.phase is not :open => none
     :onlooker | :poet => ("entry", "Your poem")
+    :judge => none
     :secretary => ("terms", "Change the terms")
   }
 }
