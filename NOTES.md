@@ -59,6 +59,6 @@ Who may see and do what
 - Blank lines don't count toward the line limit.
 - A poem's rank is its place in a judge's whole list, counting the poems below the line too.
 - The number of entries is public once they're handed to the judges.
-- A competition that has no poems can be deleted, until it's announced.
+- A competition that has no poems can't be handed over. It can be extended or deleted.
 - Judges are mailed when they're asked and when the poems are ready, and poets at the announcement.
   No mail has a pen name, a comment or the result in it.

@@ -39,6 +39,10 @@
 .theme { font-family: var(--font-heading); font-style: italic; font-weight: 500; overflow-wrap: anywhere }
 h1.theme { font-size: 2.4rem; line-height: 1.15 }
 
+.figure { font-family: var(--font-heading); font-size: 2rem; line-height: 1.15 }
+.steps { display: grid; gap: 0.6rem; padding-inline-start: 1.25rem }
+.steps ::marker { color: var(--gold); font-weight: 600 }
+
 .facts { display: flex; flex-wrap: wrap; gap: 0.75rem 2.5rem }
 .facts dt { color: var(--muted-foreground); font-size: 0.85rem; font-weight: 400 }
 .facts dd { margin: 0; font-weight: 500 }

@@ -5,7 +5,7 @@ import server/backend { Staff, User }
 import server/private_rows
 import ../share/poem { Poem }
 import ./roles { Role }
-import ./state { Competition, State }
+import ./state { Competition, Stage, State }
 
 // Competitions are public. The newest comes first.
 pub fn competitions(db: State) -> List<(Text, Competition)> {
@@ -23,6 +23,11 @@ pub fn part_in(db: State, user: User, id: Str) -> Part {
   if db.own_poem_id(user, id) is not none { return :poet }
   if db.ballots.has((id, user.id)) { return :judge }
   if user.role >= Role.secretary.rank() { :secretary } else { :onlooker }
+}
+
+// While entries are open, a count that went up could tell someone that a friend had just entered.
+pub fn entry_count(db: State, part: Part, id: Str, stage: Stage) -> Int? {
+  if part is :secretary or stage is not :open { db.poems.count_under(id) } else { none }
 }
 
 // ## The secretary

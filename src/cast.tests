@@ -1,4 +1,5 @@
 // The people and the first steps that the scenes share.
+import calls { Seen }
 import time
 import server/scenarios { TestClient }
 import ../share/poem { PenName, Poem }
@@ -28,4 +29,10 @@ pub fn seated(secretary: TestClient, id: Str, seat: Seat, name: Str) -> TestClie
   secretary.send(Server.panel.ask(id, seat, judge_id))
   judge.send(Server.panel.take_seat(id))
   judge
+}
+
+pub fn hand_over(secretary: TestClient, id: Str) {
+  secretary.send(
+    Server.office.hand_over(id, Seen.of(secretary.send(Server.competitions.one(id)).terms))
+  )
 }

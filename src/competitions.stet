@@ -1,17 +1,28 @@
 // What anyone may see of the competitions, whether or not they're signed in.
 import server/backend { Now, User }
+import ../share/seats { Seat }
 import ./access
+import ./account
 import ./state { Competition, State }
 
 pub type Terms = state.Terms
 
 // A competition is `closed` from its closing time until the judges are given the poems.
-pub type Phase = open | closed
+pub type Phase = open | closed | judging
 
 // What the person who is asking has to do with a competition.
 pub type Part = access.Part
 
-pub data Summary { key id: Text, terms: Terms, phase: Phase, part: Part }
+pub data Judge { key seat: Seat, name: Text }
+
+pub data Summary {
+  key id: Text,
+  terms: Terms,
+  phase: Phase,
+  judges: List<Judge>,  // those who have taken their seats
+  entry_count: Int?,
+  part: Part,
+}
 
 export query list(user: User?, db: State, now: Now) -> List<Summary> by anyone {
   access.competitions(db).map(((id, competition)) => summary(db, user, now, id, competition))
@@ -22,10 +33,28 @@ export query one(user: User?, db: State, now: Now, id: Text) -> Summary by anyon
 }
 
 fn summary(db: State, user: User?, now: Moment, id: Str, competition: Competition) -> Summary {
+  part = if user is some(known) { access.part_in(db, known, id) } else { Part.onlooker }
   Summary {
     id,
     terms: competition.terms,
-    phase: if competition.takes_entries(now) { :open } else { :closed },
-    part: if user is some(known) { access.part_in(db, known, id) } else { :onlooker },
+    phase: phase_of(competition, now),
+    judges: seated_judges(db, id, competition),
+    entry_count: access.entry_count(db, part, id, competition.stage),
+    part,
   }
+}
+
+fn phase_of(competition: Competition, now: Moment) -> Phase {
+  match competition.stage {
+    :open => if competition.takes_entries(now) { :open } else { :closed }
+    :judging => :judging
+  }
+}
+
+fn seated_judges(db: State, id: Str, competition: Competition) -> List<Judge> {
+  Seat.all.filter_map(seat => {
+    judge_id = try competition.panel.get(seat)
+    if access.progress(db, id, judge_id) is :asked { return none }
+    Judge { seat, name: account.name_of(db, judge_id) }
+  })
 }

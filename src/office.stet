@@ -1,8 +1,9 @@
-// What a secretary does to open a competition and to change its terms.
-import calls { Edit }
+// What a secretary does from opening a competition until the judges have its poems.
+import calls { Edit, Seen }
 import server/backend { Staff, Tx }
 import ./access
 import ./competitions { Terms }
+import ./panel
 import ./state { Competition, State }
 
 export mutation open(_staff: Staff, edit db: State, edit tx: Tx, terms: Terms) -> Text {
@@ -19,7 +20,7 @@ export mutation set_terms(
   id: Text,
   change: Edit<Terms>,
 ) -> Terms {
-  competition = access.competition_to_run(db, staff, id)
+  competition = open_competition_to_run(db, staff, id)
   terms = change.over(competition.terms)
   if terms.closes != competition.terms.closes { check_is_ahead(terms.closes, tx.now) }
   if not terms.sets_same_task(competition.terms) and db.poems.count_under(id) > 0 {
@@ -28,6 +29,36 @@ export mutation set_terms(
 
   db.competitions.put(id, Competition { ..competition, terms })
   terms
+}
+
+// This takes the terms that the secretary saw, so that it can't cut short another's extension.
+export mutation hand_over(staff: Staff, edit db: State, edit tx: Tx, id: Text, seen: Seen<Terms>) {
+  var competition = open_competition_to_run(db, staff, id)
+  seen.check_unchanged(competition.terms)
+  if db.poems.count_under(id) == 0 { fail calls.invalid("There are no poems to hand over.") }
+
+  if competition.takes_entries(tx.now) { competition.terms.closes = tx.now }
+  competition.stage = :judging
+  db.competitions.put(id, competition)
+}
+
+export mutation delete(staff: Staff, edit db: State, id: Text, seen: Seen<Terms>) {
+  competition = open_competition_to_run(db, staff, id)
+  seen.check_unchanged(competition.terms)
+  if db.poems.count_under(id) > 0 {
+    fail calls.invalid("A poem has been entered, so the competition can't be deleted.")
+  }
+
+  panel.discard_ballot(edit db, id, competition.panel.senior)
+  panel.discard_ballot(edit db, id, competition.panel.second)
+  panel.discard_ballot(edit db, id, competition.panel.third)
+  db.competitions.remove(id)
+}
+
+fn open_competition_to_run(db: State, staff: Staff, id: Str) -> Competition {
+  competition = access.competition_to_run(db, staff, id)
+  if competition.stage is not :open { fail calls.invalid("The judges already have the poems.") }
+  competition
 }
 
 fn check_is_ahead(closes: Moment, now: Moment) {

@@ -1,8 +1,10 @@
 import test_tabs { css }
-import server/scenarios { anonymous }
+import server/scenarios { anonymous, becomes_true }
 import ./account { joined, signed_in }
-import ./cast { open_competition, usual_terms }
+import ./cast { hand_over, open_competition, poem_by, seated, usual_terms }
 import ./main { play }
+import ./people { invited }
+import ./entries
 
 test "a secretary opens a competition, but not in the past" with scenarios, test_tabs {
   play(() => {
@@ -42,5 +44,64 @@ test "one secretary's old form doesn't undo another's change" with scenarios {
     late = Edit.of(terms, Terms { ..terms, theme: "Trai" })
     expect admin.send(Server.office.set_terms(id, late)) fails e and e.code == "changed_elsewhere"
     expect admin.send(Server.competitions.one(id)).terms == Terms { ..terms, line_limit: 9 }
+  })
+}
+
+test "once the judges have the poems, the entries and the terms are fixed" with scenarios {
+  play(() => {
+    (admin, ann, terms) = (signed_in("admin"), joined("ann"), usual_terms())
+    id = open_competition(admin)
+    expect hand_over(admin, id) fails e and e.message == "There are no poems to hand over."
+    ann.send(Server.entries.enter(id, poem_by("Alaw")))
+    expect ann.send(Server.competitions.one(id)).entry_count is none
+    expect ann.send(Server.office.hand_over(id, Seen.of(terms))) fails e and e.kind is :forbidden
+    expect admin.send(Server.office.delete(id, Seen.of(terms))) fails e
+      and e.message.starts_with("A poem has been entered")
+
+    hand_over(admin, id)
+    summary = ann.send(Server.competitions.one(id))
+    expect summary.entry_count == 1 and summary.terms.closes <= Clock.now()
+    expect ann.send(Server.entries.withdraw(id, Seen.of(poem_by("Alaw")))) fails e
+      and e.message == "Entries have closed."
+    expect admin.send(Server.office.set_terms(id, Edit.of(summary.terms, terms))) fails e
+      and e.message == "The judges already have the poems."
+  })
+}
+
+test "a secretary asks a judge, sees them seated, and hands over early" with scenarios, test_tabs {
+  play(() => {
+    (admin, (ceri, _)) = (signed_in("admin"), invited("ceri"))
+    id = open_competition(admin)
+    for name in ["ann", "bo"] {
+      joined(name).send(Server.entries.enter(id, poem_by("Bardd {name}")))
+    }
+
+    tab = admin.open_tab("/competitions/{id}/office")
+    tab.type("Second judge", "cer")
+    tab.click("ceri (ceri@example.com)")
+    tab.click("Ask the second judge")
+    expect tab.texts(css(".seat .status")) == ["Asked"] and tab.texts(css(".figure")) == ["2 poems"]
+    expect anonymous().send(Server.competitions.one(id)).judges.is_empty()
+    ceri.send(Server.panel.take_seat(id))
+    expect becomes_true(15s, () => tab.texts(css(".seat .status")) == ["Seated"])
+
+    tab.click("Hand over to the judges")
+    expect tab.has_text(css("dialog"), "Poets were told that they had until April 1, 2027")
+    tab.click("Hand them over")
+    tab.click("Overview")
+    expect tab.is_visible("With the judges")
+    expect tab.texts(css(".judges dd")) == ["To be named", "ceri", "To be named"]
+  })
+}
+
+test "a competition that nobody has entered can be deleted" with scenarios, test_tabs {
+  play(() => {
+    admin = signed_in("admin")
+    id = open_competition(admin)
+    _ = seated(admin, id, :senior, "ceri")
+    tab = admin.open_tab("/competitions/{id}/office")
+    tab.click("Delete")
+    tab.click("Delete it")
+    expect tab.is_visible("No competition has been opened yet.")
   })
 }

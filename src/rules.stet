@@ -19,6 +19,7 @@ pub State is saved_state.Stored {
       "only an impartial secretary runs a competition",
       is_run_by_secretary(before, after, tx),
     )
+    tx.guard_rule("a competition only moves forward", moves_forward(before, after))
     tx.guard_rule("the task doesn't change under a poem", keeps_the_task(before, after))
     tx.guard_rule("only its poet changes a poem", is_own_poem(before, after, tx))
     tx.guard_rule("an envelope stays with its poem", envelopes_match_poems(before, after, tx))
@@ -37,6 +38,17 @@ fn is_run_by_secretary(before: State, after: State, tx: saved_state.Tx) -> Bool 
     takes_part = before.envelopes.has((id, tx.user_id)) or before.ballots.has((id, tx.user_id))
     tx.role >= Role.secretary.rank() and (was is none or not takes_part)
   })
+}
+
+fn moves_forward(before: State, after: State) -> Bool {
+  after.competitions.all_changes(
+    before.competitions,
+    (_, was, now) => match (was?.stage, now?.stage) {
+      (none | some(:open), some(:open)) | (some(:open), none) => true
+      (some(:open) | some(:judging), some(:judging)) => true
+      else => false
+    },
+  )
 }
 
 fn keeps_the_task(before: State, after: State) -> Bool {
@@ -71,7 +83,9 @@ fn envelopes_match_poems(before: State, after: State, tx: saved_state.Tx) -> Boo
 
 fn is_in_time(before: State, after: State, tx: saved_state.Tx) -> Bool {
   after.poems.all_changes(before.poems, ((id, _), _, _) => {
-    before.competitions.get(id) is some(competition) and tx.now < competition.terms.closes
+    before.competitions.get(id) is some(competition)
+      and competition.stage is :open
+      and tx.now < competition.terms.closes
   })
 }
 

@@ -48,9 +48,12 @@ pub fn Panel.has(self, person_id: Str) -> Bool {
   @senior == person_id or @second == person_id or @third == person_id
 }
 
-pub data Competition { terms: Terms, panel: Panel = Panel {} }
+pub type Stage = open | judging
+pub data Competition { terms: Terms, panel: Panel = Panel {}, stage: Stage = :open }
 
-pub fn Competition.takes_entries(self, now: Moment) -> Bool { now < @terms.closes }
+pub fn Competition.takes_entries(self, now: Moment) -> Bool {
+  @stage is :open and now < @terms.closes
+}
 
 // A competition's id, and then the id of one of its poems or people.
 pub type Key = (Text, Text)

@@ -42,6 +42,10 @@ fn change(edit db: State, make_edit: fn(edit Competition)) {
   _ = db.competitions.update("c", competition => make_edit(edit competition))
 }
 
+fn hand_over(edit db: State) {
+  change(edit db, it => { it.stage = :judging })
+}
+
 fn add_note(edit db: State) {
   change(edit db, it => { it.terms.notes = "In Welsh, please." })
 }
@@ -53,6 +57,14 @@ test "only an impartial secretary runs a competition" {
   expect broken_rule(db, "bo", add_note) == rule
   enter(edit db, "sian", "s")
   expect broken_rule(db, "sian", add_note) == rule
+}
+
+test "a competition only moves forward" {
+  rule = "a competition only moves forward"
+  var db = with_entry()
+  expect broken_rule(db, "sian", hand_over) is none
+  hand_over(edit db)
+  expect broken_rule(db, "sian", state => change(edit state, it => { it.stage = :open })) == rule
 }
 
 test "the task doesn't change under a poem" {
@@ -83,7 +95,12 @@ test "an envelope stays with its poem" {
 
 test "poems don't change once entries close" {
   var db = with_entry()
-  change(edit db, it => { it.terms.closes = Moment.epoch() })
+  if each(true, false) {
+    hand_over(edit db)
+  } else {
+    change(edit db, it => { it.terms.closes = Moment.epoch() })
+  }
+
   expect broken_rule(db, "bo", it => enter(edit it, "bo", "b"))
     == "poems don't change once entries close"
 }

@@ -7,6 +7,7 @@ import ./account_screen
 import ./competition_screen
 import ./entry_screen
 import ./home_screen
+import ./office_screen
 import ./people_screen
 import ./reset_screens
 import ./sign_in { SignInForm }

@@ -33,7 +33,7 @@ fn own_screen(summary: Summary) -> (Text, Text)? {
     :onlooker if summary.phase is not :open => none
     :onlooker | :poet => ("entry", "Your poem")
     :judge => none
-    :secretary => ("terms", "Change the terms")
+    :secretary => ("office", "Office")
   }
 }
 
@@ -41,5 +41,6 @@ pub view PhaseBadge(summary: Summary) {
   match summary.phase {
     :open => <span class="badge success">"Open for entries"</span>
     :closed => <span class="badge">"Entries closed"</span>
+    :judging => <span class="badge warning">"With the judges"</span>
   }
 }

@@ -43,6 +43,7 @@ view CompetitionTile(summary: Summary) {
         match summary.phase {
           :open => "Up to {terms.line_limit.with_noun("line", "lines")}, by {locale.moment_date(terms.closes, :long)}"
           :closed => "The poems go to the judges next."
+          :judging => "The judges are reading {(summary.entry_count else 0).with_noun("poem", "poems")}."
         }
       </p>
       <div class="row"><PhaseBadge summary={summary}/></div>

@@ -23,7 +23,7 @@ view NewCompetitionScreen() at "/new-competition" in Shell {
       on.submit={
         id = await Server.office.open(form)
         form.reset()
-        router.push("/competitions/{id}")
+        router.push("/competitions/{id}/office")
       }
     >
       <TermsFields terms={edit @draft}/>
@@ -46,13 +46,13 @@ view TermsScreen(id: Text) at "/competitions/{id}/terms" in Shell {
     key={id}
     on.submit={
       await Server.office.set_terms(id, form)
-      router.push("/competitions/{id}")
+      router.push("/competitions/{id}/office")
     }
   >
     <TermsFields terms={edit @draft}/>
     <footer>
       <button class="primary">"Save the terms"</button>
-      <button type="button" on.click={router.push("/competitions/{id}")}>"Cancel"</button>
+      <button type="button" on.click={router.push("/competitions/{id}/office")}>"Cancel"</button>
     </footer>
   </form>
 }
