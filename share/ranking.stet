@@ -19,3 +19,36 @@ pub fn Ranking.finds_worthy(self, poem: Str) -> Bool {
 
   @rank_of(poem) <= @worthy_count
 }
+
+// A poem is `unplaced` until the judge has put it in their list.
+pub type Pile = worthy | unworthy | unplaced
+
+pub fn Ranking.worthy(self) -> List<Text> { @order[..@worthy_count] }
+pub fn Ranking.unworthy(self) -> List<Text> { @order[@worthy_count..] }
+
+// Puts a poem just above the poem `before`, or last in the pile if that isn't there. No other poem
+// crosses the line or passes another.
+pub fn Ranking.place(edit self, poem: Str, pile: Pile, before: Text?) {
+  var above = @worthy().filter(other => other != poem)
+  var below = @unworthy().filter(other => other != poem)
+  match pile {
+    :worthy => insert_before(edit above, poem, before)
+    :unworthy => insert_before(edit below, poem, before)
+    :unplaced => {}
+  }
+
+  self = Ranking { worthy_count: above.size, order: above + below }
+}
+
+fn insert_before(edit poems: List<Text>, poem: Str, before: Text?) {
+  poems.insert(poems.find_where(other => other == before) else poems.size, poem)
+}
+
+// Makes `last_worthy` the last poem above the line. With none, no poem is worthy.
+pub fn Ranking.draw_line(edit self, last_worthy: Text?) {
+  @worthy_count = if @order.find_where(poem => poem == last_worthy) is some(at) {
+    at + 1
+  } else {
+    0
+  }
+}

@@ -5,7 +5,7 @@ import server/backend { Staff, User }
 import server/private_rows
 import ../share/poem { Poem }
 import ./roles { Role }
-import ./state { Competition, Stage, State }
+import ./state { Adjudication, Ballot, Competition, Stage, State }
 
 // Competitions are public. The newest comes first.
 pub fn competitions(db: State) -> List<(Text, Competition)> {
@@ -83,15 +83,57 @@ pub fn progress(db: State, id: Str, judge_id: Str) -> Progress {
   if ballot.is_signed { :signed } else { :seated }
 }
 
-// Returns why the user can't take a judge's seat, or none if they can.
-pub fn seat_refusal(db: State, user: User, id: Str) -> Text? {
-  if not competition(db, id).panel.has(user.id) {
-    return "You aren't one of this competition's judges."
-  }
+pub fn check_was_asked(db: State, user: User, id: Str) {
+  if not competition(db, id).panel.has(user.id) { fail not_a_judge() }
+}
 
+fn not_a_judge() -> calls.CallError {
+  calls.forbidden("You aren't one of this competition's judges.")
+}
+
+// Returns why someone who was asked to judge can't take their seat, or none if they can.
+pub fn seat_refusal(db: State, user: User, id: Str) -> Text? {
   match part_in(db, user, id) {
     :onlooker | :judge => none
     :poet => "You have a poem in this competition, so you can't judge it. Nobody else is told that."
     :secretary => "A secretary can't judge."
   }
+}
+
+// A judge has nothing to see or do until the poems are handed over.
+fn own_ballot(db: State, user: User, id: Str) -> Ballot {
+  stage = competition(db, id).stage
+  ballot = db.ballots.get((id, user.id)) else fail not_a_judge()
+  if stage is :open {
+    fail calls.forbidden("The poems haven't been handed over yet.")
+  }
+
+  ballot
+}
+
+pub fn poem_to_judge(db: State, user: User, id: Str, poem_id: Str) -> Poem {
+  claim if succeeds {
+    db.ballots.has((id, user.id)) and db.competitions.get(id)?.stage != :open
+  }
+
+  _ = own_ballot(db, user, id)
+  stored = db.poems.get((id, poem_id)) else fail calls.not_found("There's no such poem.")
+  stored.read(private_rows.read_as(id))?.poem else panic("a poem's owner is its competition")
+}
+
+pub fn own_adjudication(db: State, user: User, id: Str) -> Adjudication {
+  claim if succeeds { db.ballots.get((id, user.id))?.adjudication.owner == user.id }
+
+  own_ballot(db, user, id).adjudication.read(private_rows.read_as(user.id))
+    else panic("an adjudication's owner is its judge")
+}
+
+pub fn ballot_to_change(db: State, user: User, id: Str) -> Ballot { own_ballot(db, user, id) }
+
+pub fn adjudication_to_write(db: State, user: User, id: Str) -> Adjudication {
+  if ballot_to_change(db, user, id).is_signed {
+    fail calls.forbidden("You've signed. Take back your signature to change anything.")
+  }
+
+  own_adjudication(db, user, id)
 }

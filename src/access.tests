@@ -1,11 +1,13 @@
+import calls { Edit, Seen }
 import server/access_test { Customer }
-import server/scenarios { anonymous }
+import server/scenarios { TestClient, anonymous }
 import server/two_worlds
 import ./account { joined, signed_in }
-import ./cast { open_competition, poem_by, seated }
+import ./cast { adjudicate, hand_over, open_competition, poem_by, seated }
 import ./main { play }
 import ./people { invited }
 import ./entries
+import ./desk
 
 // This fails if a user can see or change what's another's, or use what's only for staff. It finds
 // each export by itself. What the app is meant to share is listed here.
@@ -49,8 +51,12 @@ fn set_up_users(name: Str) -> Customer {
   ((clerk, _), (leaver, leaver_id)) =
     (invited("clerk-{name}", :secretary), invited("left-{name}", :secretary))
   id = open_competition(admin)
-  user.send(Server.entries.enter(id, poem_by("Bardd {name}")))
+  user.send(Server.entries.enter(id, poem_by("Bardd-{name}")))
   judge = seated(admin, id, :senior, "judge-{name}")
+  hand_over(admin, id)
+  adjudicate(judge, id, "Bardd-{name} |")
+  judge.send(Server.desk.take_back_signature(id))
+  enter_twice(user, open_competition(admin), name)
   Customer {
     people: [user, judge],
     staff: [copy admin, copy clerk],  // They may see every user's data.
@@ -61,4 +67,13 @@ fn set_up_users(name: Str) -> Customer {
     refused: [(signed_out, "/_calls/account/is_admin"), (clerk, only_for_admins)],
     leavers: [(leaver, admin.new_call(Server.people.set_disabled(leaver_id, true)))],
   }
+}
+
+// Shows the test a request that works for each of a poet's routes, and leaves a poem in.
+fn enter_twice(poet: TestClient, id: Str, name: Str) {
+  (first, revised) = (poem_by("Eos-{name}"), poem_by("Alaw-{name}"))
+  poet.send(Server.entries.enter(id, first))
+  _ = poet.send(Server.entries.revise(id, Edit.of(first, revised)))
+  poet.send(Server.entries.withdraw(id, Seen.of(revised)))
+  poet.send(Server.entries.enter(id, first))
 }

@@ -1,10 +1,15 @@
 // The people and the first steps that the scenes share.
-import calls { Seen }
+import calls { Edit, Seen }
 import time
 import server/scenarios { TestClient }
 import ../share/poem { PenName, Poem }
+import ../share/ranking { Pile }
 import ../share/seats { Seat }
+import ./account { joined, signed_in }
 import ./competitions { Terms }
+import ./count { ranking_of }
+import ./desk { Work }
+import ./entries
 import ./office
 import ./panel
 import ./people { invited }
@@ -35,4 +40,52 @@ pub fn hand_over(secretary: TestClient, id: Str) {
   secretary.send(
     Server.office.hand_over(id, Seen.of(secretary.send(Server.competitions.one(id)).terms))
   )
+}
+
+pub data Festival {
+  id: Text,
+  secretary: TestClient,
+  poets: List<TestClient>,   // Ann as Alaw, Bo as Brân and Cy as Cadno
+  judges: List<TestClient>,  // Ceri, who is senior, Dai and Efa
+}
+
+// A competition whose three poems have just been handed over.
+pub fn festival() -> Festival {
+  secretary = signed_in("admin")
+  id = open_competition(secretary)
+  poets = ["ann", "bo", "cy"].map(joined)
+  poets[2].send(Server.entries.enter(id, poem_by("Cadno")))
+  poets[0].send(Server.entries.enter(id, poem_by("Alaw")))
+  poets[1].send(Server.entries.enter(id, poem_by("Brân")))
+  judges = [(Seat.senior, "ceri"), (Seat.second, "dai"), (Seat.third, "efa")].map(
+    ((seat, name)) => seated(secretary, id, seat, name)
+  )
+  hand_over(secretary, id)
+  Festival { id, secretary, poets, judges }
+}
+
+pub fn work_of(judge: TestClient, id: Str) -> Work {
+  :working(work) = judge.send(Server.desk.overview(id)) else panic("they have no poems")
+  work
+}
+
+pub fn poem_id_of(judge: TestClient, id: Str, pen_name: Str) -> Text {
+  work_of(judge, id).poems.first_where(it => it.pen_name == pen_name)?.id else panic("no such poem")
+}
+
+// Ranks the pen names as they're written, as in "Alaw | Brân", comments on each and signs.
+pub fn adjudicate(judge: TestClient, id: Str, written: Str) {
+  (ranking, name) = (ranking_of(written), judge.send(Server.account.me())?.name else "")
+  for pen_name in ranking.order {
+    poem_id = poem_id_of(judge, id, pen_name)
+    pile = if ranking.finds_worthy(pen_name) { Pile.worthy } else { Pile.unworthy }
+    judge.send(Server.desk.place(id, poem_id, pile, none))
+    _ = judge.send(Server.desk.set_comment(id, poem_id, Edit.of("", "From {name} to {pen_name}.")))
+  }
+
+  sign(judge, id)
+}
+
+pub fn sign(judge: TestClient, id: Str) {
+  judge.send(Server.desk.sign(id, Seen.of(work_of(judge, id).ranking)))
 }

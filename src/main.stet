@@ -18,7 +18,12 @@ import ./routes
 import ./state { database }
 
 // Only these can look inside a private row, and each claims whom it does that for.
-claim never uses private_rows.read_as except [access.own_poem, state.State.rules]
+claim never uses private_rows.read_as except [
+  access.own_poem,
+  access.poem_to_judge,
+  access.own_adjudication,
+  state.State.rules,
+]
 
 fn main() {
   system.private_file_modes()  // so that this machine's other users can't read what it saves

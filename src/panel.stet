@@ -69,6 +69,7 @@ pub fn discard_ballot(edit db: State, id: Str, holder: Text?) {
 }
 
 export mutation take_seat(user: User, edit db: State, id: Text) {
+  access.check_was_asked(db, user, id)
   if access.seat_refusal(db, user, id) is some(reason) { fail calls.forbidden(reason) }
   if db.ballots.has((id, user.id)) { return }
   db.ballots.put((id, user.id), Ballot { adjudication: Private(user.id, Adjudication {}) })

@@ -4,6 +4,7 @@ import server/http
 import ./account
 import ./account_mail
 import ./competitions
+import ./desk
 import ./entries
 import ./office
 import ./panel
@@ -22,6 +23,7 @@ pub fn config() -> http.Config {
 pub fn add(edit router: backend.Router) {
   account.add_routes(edit router)
   competitions.add_routes(edit router)
+  desk.add_routes(edit router)
   entries.add_routes(edit router)
   office.add_routes(edit router)
   panel.add_routes(edit router)

@@ -28,6 +28,8 @@ pub State is saved_state.Stored {
     tx.guard_rule("no judge has a poem in their competition", judges_are_not_poets(before, after))
     tx.guard_rule("only its judge writes on a ballot", is_own_ballot(before, after, tx))
     tx.guard_rule("a judge's ballot goes with their seat", ballots_match_seats(before, after))
+    tx.guard_rule("what's signed doesn't change", keeps_what_is_signed(before, after))
+    tx.guard_rule("a signed ballot covers every poem", is_complete_if_signed(before, after))
   }
 }
 
@@ -142,4 +144,23 @@ fn ballots_match_seats(before: State, after: State) -> Bool {
 fn may_pass_seat(after: State, id: Str, from: Text?, to: Text?) -> Bool {
   judge_id = from else return true
   from == to or not after.ballots.has((id, judge_id))
+}
+
+fn keeps_what_is_signed(before: State, after: State) -> Bool {
+  after.ballots.all_changes(before.ballots, (_, was, now) => {
+    ballot = was else return true
+    not ballot.is_signed or now == Ballot { ..ballot, is_signed: false }
+  })
+}
+
+// The poems are fixed by then, so it stays complete.
+fn is_complete_if_signed(before: State, after: State) -> Bool {
+  after.ballots.all_changes(before.ballots, ((id, _), _, now) => {
+    ballot = now else return true
+    if not ballot.is_signed { return true }
+    before.competitions.get(id)?.stage == :judging
+      and ballot.adjudication.read(private_rows.read_as(ballot.adjudication.owner))
+        is some(adjudication)
+      and adjudication.covers(after.poem_ids(id))
+  })
 }

@@ -69,7 +69,22 @@ pub PoemIndexes is store.Indexes<Key, Private<Manuscript>> {
   }
 }
 
-pub data Adjudication { ranking: Ranking = Ranking {} }
+// A comment is for one poet, under their poem's id. The remarks are for everyone.
+pub data Adjudication {
+  ranking: Ranking = Ranking {},
+  comments: Map<Text, Notes> = Map(),
+  remarks: Notes = "",
+}
+
+// Whether each of these poems is ranked just once and has a comment.
+pub fn Adjudication.covers(self, poem_ids: [Text]) -> Bool {
+  claim result
+    == (@ranking.order.size == poem_ids.size
+      and (every id in poem_ids { @ranking.order.has(id) and @comments.has(id) }))
+
+  @ranking.order.size == poem_ids.size
+    and poem_ids.all(id => @ranking.order.has(id) and @comments.has(id))
+}
 
 // A judge has a ballot from when they take their seat. Its adjudication's owner is that judge.
 pub data Ballot { adjudication: Private<Adjudication>, is_signed: Bool = false }
@@ -89,6 +104,10 @@ pub type State {
 }
 
 pub State is store.Tables
+
+pub fn State.poem_ids(self, competition_id: Str) -> List<Text> {
+  @poems.all().under(competition_id).keys().map(key => key.1)
+}
 
 pub const database = saved_state.Database<State>.new()
 

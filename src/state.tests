@@ -128,7 +128,8 @@ fn take_seat(edit db: State, judge_id: Str) {
 }
 
 fn sign(edit db: State, judge_id: Str, ranking: Str) {
-  adjudication = Adjudication { ranking: ranking_of(ranking) }
+  var adjudication = Adjudication { ranking: ranking_of(ranking) }
+  for poem_id in db.poem_ids("c") { adjudication.comments[poem_id] = "Da iawn." }
   db.ballots.put(("c", judge_id), Ballot {
     adjudication: Private(judge_id, adjudication),
     is_signed: true,
@@ -165,4 +166,41 @@ test "a judge's ballot goes with their seat" {
   swapped = Panel { senior: "dai", second: "ceri", third: "efa" }
   expect broken_rule(db, "sian", release_ceri) == rule
   expect broken_rule(db, "sian", state => change(edit state, it => { it.panel = swapped })) == rule
+}
+
+// Bo's poem "b" is in too, and all three judges are at work.
+fn with_judges() -> State {
+  var db = with_panel()
+  enter(edit db, "bo", "b")
+  take_seat(edit db, "efa")
+  hand_over(edit db)
+  db
+}
+
+fn set_signed(edit db: State, judge_id: Str, is_signed: Bool) {
+  _ = db.ballots.update(("c", judge_id), ballot => { ballot.is_signed = is_signed })
+}
+
+test "what's signed doesn't change" {
+  var db = with_judges()
+  sign(edit db, "ceri", "a | b")
+  expect broken_rule(db, "ceri", it => set_signed(edit it, "ceri", false)) is none
+  expect broken_rule(db, "ceri", it => sign(edit it, "ceri", "b | a"))
+    == "what's signed doesn't change"
+}
+
+test "a signed ballot covers every poem" {
+  (db, rule) = (with_judges(), "a signed ballot covers every poem")
+  expect broken_rule(db, "ceri", it => sign(edit it, "ceri", "a | b")) is none
+  for ranking in ["a |", "a | a", "a | b a", "a | z"] {
+    expect broken_rule(db, "ceri", it => sign(edit it, "ceri", ranking)) == rule
+  }
+
+  uncommented = Ballot {
+    adjudication: Private("ceri", Adjudication { ranking: ranking_of("a | b") }),
+    is_signed: true,
+  }
+
+  expect broken_rule(db, "ceri", it => it.ballots.put(("c", "ceri"), uncommented)) == rule
+  expect broken_rule(with_panel(), "ceri", it => sign(edit it, "ceri", "a |")) == rule
 }

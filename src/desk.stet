@@ -1,0 +1,119 @@
+// A judge's own work: reading, ranking, commenting and signing.
+import calls { Edit, Seen }
+import unicode
+import server/backend { User }
+import server/private_rows { Private }
+import ../share/fields { Notes }
+import ../share/poem { Poem }
+import ../share/ranking { Pile, Ranking }
+import ./access
+import ./state { Adjudication, Ballot, State }
+
+pub data Listed { key id: Text, pen_name: Text, title: Text, has_comment: Bool }
+
+// The poems are in the order of their pen names, which says nothing about who entered when.
+pub data Work { poems: List<Listed>, ranking: Ranking, remarks: Notes, is_signed: Bool }
+
+pub type Desk = asked | barred(reason: Text) | waiting | working(Work)
+
+pub data Reading { poem: Poem, comment: Notes }
+
+export query overview(user: User, db: State, id: Text) -> Desk {
+  access.check_was_asked(db, user, id)
+  progress = access.progress(db, id, user.id)
+  if progress is :asked {
+    return if access.seat_refusal(db, user, id) is some(reason) { :barred(reason) } else { :asked }
+  }
+
+  if access.competition(db, id).stage is :open { return :waiting }
+  Adjudication { ranking, comments, remarks } = access.own_adjudication(db, user, id)
+  poems = db.poem_ids(id).map(poem_id => {
+    Poem { pen_name, title, .. } = access.poem_to_judge(db, user, id, poem_id)
+    Listed { id: poem_id, pen_name, title, has_comment: comments.has(poem_id) }
+  })
+
+  by_pen_name = poems.sorted_by(poem => unicode.name_key(poem.pen_name))
+  :working(Work { poems: by_pen_name, ranking, remarks, is_signed: progress is :signed })
+}
+
+export query reading(user: User, db: State, id: Text, poem_id: Text) -> Reading {
+  Reading {
+    poem: access.poem_to_judge(db, user, id, poem_id),
+    comment: access.own_adjudication(db, user, id).comments.get(poem_id) else "",
+  }
+}
+
+export mutation place(
+  user: User,
+  edit db: State,
+  id: Text,
+  poem_id: Text,
+  pile: Pile,
+  before: Text?,
+) {
+  var adjudication = access.adjudication_to_write(db, user, id)
+  _ = access.poem_to_judge(db, user, id, poem_id)
+  adjudication.ranking.place(poem_id, pile, before)
+  save(edit db, user, id, adjudication)
+}
+
+export mutation draw_line(user: User, edit db: State, id: Text, last_worthy: Text?) {
+  var adjudication = access.adjudication_to_write(db, user, id)
+  if last_worthy is some(poem_id) and not adjudication.ranking.order.has(poem_id) {
+    fail calls.invalid("That poem isn't in your list.")
+  }
+
+  adjudication.ranking.draw_line(last_worthy)
+  save(edit db, user, id, adjudication)
+}
+
+export mutation set_comment(
+  user: User,
+  edit db: State,
+  id: Text,
+  poem_id: Text,
+  change: Edit<Notes>,
+) -> Notes {
+  var adjudication = access.adjudication_to_write(db, user, id)
+  _ = access.poem_to_judge(db, user, id, poem_id)
+  comment = change.over(adjudication.comments.get(poem_id) else "")
+  is_blank = unicode.trim(comment).is_empty()
+  if is_blank {
+    _ = adjudication.comments.swap_remove(poem_id)
+  } else {
+    adjudication.comments[poem_id] = comment
+  }
+
+  save(edit db, user, id, adjudication)
+  if is_blank { "" } else { comment }
+}
+
+export mutation set_remarks(user: User, edit db: State, id: Text, change: Edit<Notes>) -> Notes {
+  var adjudication = access.adjudication_to_write(db, user, id)
+  remarks = change.over(adjudication.remarks)
+  adjudication.remarks = remarks
+  save(edit db, user, id, adjudication)
+  remarks
+}
+
+export mutation sign(user: User, edit db: State, id: Text, seen: Seen<Ranking>) {
+  adjudication = access.adjudication_to_write(db, user, id)
+  seen.check_unchanged(adjudication.ranking)
+  if not adjudication.covers(db.poem_ids(id)) {
+    fail calls.invalid("Rank every poem and comment on each before you sign.")
+  }
+
+  db.ballots.put((id, user.id), Ballot {
+    adjudication: Private(user.id, adjudication),
+    is_signed: true,
+  })
+}
+
+export mutation take_back_signature(user: User, edit db: State, id: Text) {
+  ballot = access.ballot_to_change(db, user, id)
+  db.ballots.put((id, user.id), Ballot { ..ballot, is_signed: false })
+}
+
+fn save(edit db: State, user: User, id: Str, take adjudication: Adjudication) {
+  db.ballots.put((id, user.id), Ballot { adjudication: Private(user.id, adjudication) })
+}
