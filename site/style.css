@@ -17,6 +17,7 @@
 .pair { display: grid; grid-template-columns: repeat(auto-fit, minmax(13rem, 1fr)); gap: 1rem }
 .prose { max-width: 65ch; white-space: pre-wrap; overflow-wrap: anywhere }
 
+.long-field { min-height: 9rem }
 .verse-field { min-height: 16rem; font-family: var(--font-heading); font-size: 1.1rem; line-height: 1.5 }
 
 /* Two columns, of which the first is the wider unless they're even. On a phone they stack. */

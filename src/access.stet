@@ -16,13 +16,14 @@ pub fn competition(db: State, id: Str) -> Competition {
   db.competitions.get(id) else fail calls.not_found("There's no such competition.")
 }
 
-pub type Part = onlooker | poet | judge | secretary
+pub type Part = onlooker | poet | asked | judge | secretary
 
 // Someone who is made a secretary after they've entered or taken a seat keeps their first part.
 pub fn part_in(db: State, user: User, id: Str) -> Part {
   if db.own_poem_id(user, id) is not none { return :poet }
   if db.ballots.has((id, user.id)) { return :judge }
-  if user.role >= Role.secretary.rank() { :secretary } else { :onlooker }
+  if user.role >= Role.secretary.rank() { return :secretary }
+  if db.competitions.get(id)?.panel.has(user.id) == true { :asked } else { :onlooker }
 }
 
 // While entries are open, a count that went up could tell someone that a friend had just entered.
@@ -48,7 +49,7 @@ pub fn competition_to_run(db: State, staff: Staff, id: Str) -> Competition {
 pub fn entry_refusal(db: State, user: User, now: Moment, id: Str) -> Text? {
   if not competition(db, id).takes_entries(now) { return "Entries have closed." }
   match part_in(db, user, id) {
-    :onlooker | :poet => none
+    :onlooker | :asked | :poet => none
     :judge => "You're judging this competition, so you can't enter it."
     :secretary => "A secretary can't enter."
   }
@@ -94,7 +95,7 @@ fn not_a_judge() -> calls.CallError {
 // Returns why someone who was asked to judge can't take their seat, or none if they can.
 pub fn seat_refusal(db: State, user: User, id: Str) -> Text? {
   match part_in(db, user, id) {
-    :onlooker | :judge => none
+    :onlooker | :asked | :judge => none
     :poet => "You have a poem in this competition, so you can't judge it. Nobody else is told that."
     :secretary => "A secretary can't judge."
   }

@@ -1,11 +1,13 @@
 import tasks
-import server/scenarios { anonymous, kill, start }
-import ./account { joined }
+import test_tabs { BrowserTab, css }
+import server/scenarios { anonymous, kill, start, wait }
+import ./account { joined, signed_in }
 import ./cast { adjudicate, festival, open_competition, poem_by, poem_id_of, seated, sign, work_of }
 import ./count { ranking_of }
 import ./entries
 import ./main { play }
 import ./panel
+import ./people { invited }
 
 with scenarios
 
@@ -97,5 +99,103 @@ test "three judges who work at once each keep their own list" {
         expect Ranking { ..ranking, order: pen_names.map(it => Text(it)) } == ranking_of(lists[i])
       }
     })
+  })
+}
+
+// ## Through the page
+
+// The ranks and pen names above the line, below it, and still to be placed.
+fn piles(tab: BrowserTab) -> List<Text> {
+  Pile.all.map(
+    pile => tab.texts(css(".pile-{pile.name} :is(.rank, strong)")).filter(it => it != "").join(" ")
+  )
+}
+
+fn comment_on(tab: BrowserTab, pen_name: Str) {
+  tab.click("Read {pen_name}")
+  tab.type("Your comment to {pen_name}", "Diolch, {pen_name}.")
+  tab.click("Save comment")
+}
+
+test "someone who is asked finds their way to the seat" with test_tabs {
+  play(() => {
+    (admin, (ceri, ceri_id)) = (signed_in("admin"), invited("ceri"))
+    admin.send(Server.panel.ask(open_competition(admin), :third, ceri_id))
+    tab = ceri.open_tab("/")
+    expect tab.is_visible("You're asked to judge")
+    tab.click("Eisteddfod Llanfair")
+    tab.click("Your desk")
+    tab.click("Take my seat")
+    expect tab.screen().contains("You have your seat.")
+  })
+}
+
+test "a judge reads, places, moves the line, comments and signs" with test_tabs {
+  play(() => {
+    f = festival()
+    tab = f.judges[0].open_tab("/competitions/{f.id}/desk")
+    expect piles(tab) == ["", "", "Alaw Brân Cadno"] and tab.is_visible("Cerdd Alaw")
+    tab.click(css("button", text: "Not worthy"))
+    tab.click("Next poem")
+    tab.click("Worthy")
+    expect piles(tab) == ["1 Brân", "2 Alaw", "Cadno"] and tab.is_visible("Ranked 2 of 3")
+    expect tab.is_visible("Number 1 in your list, above the line.")
+    tab.click("Next poem")
+    tab.click("Worthy")
+    tab.click("Move the line up")
+    expect piles(tab) == ["1 Brân", "2 Cadno 3 Alaw", ""]
+    tab.click("Move the line up")
+    expect piles(tab) == ["", "1 Brân 2 Cadno 3 Alaw", ""]
+    for _ in 0..2 { tab.click("Move the line down") }
+
+    for pen_name in ["Alaw", "Brân"] { comment_on(tab, pen_name) }
+    expect tab.is_visible("Commented 2 of 3") and tab.is_disabled("Sign my adjudication")
+    comment_on(tab, "Cadno")
+    tab.click("Sign my adjudication")
+    expect tab.has_text(css("dialog"), "You put Brân first, and find 2 of 3 worthy of the chair.")
+    tab.click("Sign")
+    expect piles(tab) == ["1 Brân 2 Cadno", "3 Alaw", ""] and tab.is_visible("Diolch, Cadno.")
+    expect work_of(f.judges[0], f.id).is_signed
+  })
+}
+
+test "a move shows at once, and goes back if it can't be saved" with test_tabs {
+  play(() => {
+    f = festival()
+    expect adjudicate(f.judges[0], f.id, "Alaw Brân |") fails _
+    tab = f.judges[0].open_tab("/competitions/{f.id}/desk")
+    move_up(tab, "Brân")
+    tab.reload()
+    expect piles(tab) == ["1 Brân 2 Alaw", "", "Cadno"]
+    tab.set_network(:offline)
+    move_up(tab, "Alaw")
+    expect piles(tab) == ["1 Alaw 2 Brân", "", "Cadno"]
+    wait(1m)
+    expect piles(tab) == ["1 Brân 2 Alaw", "", "Cadno"]
+  })
+}
+
+fn move_up(tab: BrowserTab, pen_name: Str) {
+  tab.click("Move {pen_name}")
+  tab.press("arrowup")
+  tab.press("enter")
+}
+
+test "a judge can't sign over a comment that they haven't saved" with test_tabs {
+  play(() => {
+    f = festival()
+    adjudicate(f.judges[0], f.id, "Alaw | Brân Cadno")
+    tab = f.judges[0].open_tab("/competitions/{f.id}/desk")
+    tab.click("Take back my signature")
+    tab.type("Your comment to Alaw", "On second thoughts.")
+    tab.click("Next poem")
+    tab.click("Sign my adjudication")
+    expect tab.screen().contains("Your comment to Alaw has changes that aren't saved.")
+
+    tab.click("Read Alaw")
+    expect tab.value("Your comment to Alaw") == "On second thoughts."
+    tab.click("Save comment")
+    tab.click("Sign my adjudication")
+    expect tab.is_visible("Sign your adjudication?")
   })
 }

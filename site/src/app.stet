@@ -5,6 +5,7 @@ import site
 import ./layout { Shell }
 import ./account_screen
 import ./competition_screen
+import ./desk_screen
 import ./entry_screen
 import ./home_screen
 import ./office_screen

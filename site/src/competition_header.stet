@@ -32,7 +32,7 @@ fn own_screen(summary: Summary) -> (Text, Text)? {
   match summary.part {
     :onlooker if summary.phase is not :open => none
     :onlooker | :poet => ("entry", "Your poem")
-    :judge => none
+    :asked | :judge => ("desk", "Your desk")
     :secretary => ("office", "Office")
   }
 }

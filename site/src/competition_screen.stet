@@ -32,7 +32,7 @@ view TermsList(summary: Summary) {
       }
     </dl>
     if not terms.notes.is_blank() { <p class="prose">{terms.notes}</p> }
-    if summary.phase is :open and summary.part is :onlooker {
+    if summary.phase is :open and summary.part is :onlooker | :asked {
       <p><a class="button primary" href="/competitions/{summary.id}/entry">"Enter a poem"</a></p>
     }
   </div>

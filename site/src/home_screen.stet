@@ -46,7 +46,15 @@ view CompetitionTile(summary: Summary) {
           :judging => "The judges are reading {(summary.entry_count else 0).with_noun("poem", "poems")}."
         }
       </p>
-      <div class="row"><PhaseBadge summary={summary}/></div>
+      <div class="row">
+        <PhaseBadge summary={summary}/>
+        match summary.part {
+          :poet => <span class="badge primary">"You entered"</span>
+          :asked => <span class="badge primary">"You're asked to judge"</span>
+          :judge => <span class="badge primary">"You're a judge"</span>
+          :onlooker | :secretary => {}
+        }
+      </div>
     </a>
   </li>
 }

@@ -1,0 +1,74 @@
+// The poem that a judge has open, and their comment on it.
+import drafts
+import editing { Draft }
+import icons { Icon }
+import ../../share/fields { Notes }
+import ../../src/desk { Work }
+import ./layout { TextArea }
+import ./poem_sheet { PoemSheet }
+
+pub view ReadingPane(id: Text, poem_id: Text, work: Work, on.next) {
+  live loaded = Server.desk.reading(id, poem_id)
+
+  reading = @loaded else return
+  poem = reading.poem
+
+  <div class="stack">
+    <PoemSheet title={poem.title} pen_name={poem.pen_name} verse={poem.verse}/>
+    <div class="row">
+      if not work.ranking.order.has(poem_id) {
+        <span class="muted">"Add it to your list as"</span>
+        <button on.click={await Server.desk.place(id, poem_id, :worthy, none)}>"Worthy"</button>
+        <button on.click={await Server.desk.place(id, poem_id, :unworthy, none)}>
+          "Not worthy"
+        </button>
+      } else {
+        side = if work.ranking.finds_worthy(poem_id) { "above" } else { "below" }
+        <span class="muted">
+          "Number {work.ranking.rank_of(poem_id)} in your list, {side} the line."
+        </span>
+      }
+      if work.poems.size > 1 {
+        <button class="ghost end" on.click={on.next()}>
+          "Next poem" <Icon name={icons.arrow_right}/>
+        </button>
+      }
+    </div>
+    if work.is_signed {
+      <div class="card stack">
+        <h3>"Your comment to {poem.pen_name}"</h3>
+        <p class="prose">{reading.comment}</p>
+      </div>
+    } else {
+      <CommentForm id={id} poem_id={poem_id} pen_name={poem.pen_name} comment={reading.comment}/>
+    }
+  </div>
+}
+
+pub fn draft_name(poem_id: Str) -> Text { "comment {poem_id}" }
+
+view CommentForm(id: Text, poem_id: Text, pen_name: Str, comment: Notes) {
+  var draft = Draft.of(comment)
+
+  <form
+    edits={edit @draft}
+    key={poem_id}
+    on.submit={await Server.desk.set_comment(id, poem_id, form)}
+  >
+    <TextArea
+      label="Your comment to {pen_name}"
+      hint="Only this poet will read it, once the result is announced."
+      class="long-field"
+      value={edit @draft}
+    />
+    <drafts.Autosave name={draft_name(poem_id)}/>
+    <div class="row">
+      <button>"Save comment"</button>
+      if @draft.text() != comment {
+        <span class="status warning">"Not saved yet"</span>
+      } else if not comment.is_empty() {
+        <span class="status success">"Saved"</span>
+      }
+    </div>
+  </form>
+}
