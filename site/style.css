@@ -37,8 +37,12 @@
   overflow-wrap: anywhere;
 }
 
+.badge.gold { border-color: transparent; background: var(--gold-wash); color: var(--gold) }
+
 .theme { font-family: var(--font-heading); font-style: italic; font-weight: 500; overflow-wrap: anywhere }
-h1.theme { font-size: 2.4rem; line-height: 1.15 }
+h1.badge.gold { border-color: transparent; background: var(--gold-wash); color: var(--gold) }
+
+.theme { font-size: 2.4rem; line-height: 1.15 }
 
 .figure { font-family: var(--font-heading); font-size: 2rem; line-height: 1.15 }
 .steps { display: grid; gap: 0.6rem; padding-inline-start: 1.25rem }

@@ -1,11 +1,15 @@
 // Who may see and do what. Queries and mutations get their rows from these functions, and don't
 // test the user themselves.
+part signed_work
+
 import calls
 import server/backend { Staff, User }
 import server/private_rows
 import ../share/poem { Poem }
+import ../share/seats { Seat }
+import ./count { Rankings }
 import ./roles { Role }
-import ./state { Adjudication, Ballot, Competition, Stage, State }
+import ./state { Adjudication, Announcement, Ballot, Competition, Stage, State }
 
 // Competitions are public. The newest comes first.
 pub fn competitions(db: State) -> List<(Text, Competition)> {
@@ -14,6 +18,12 @@ pub fn competitions(db: State) -> List<(Text, Competition)> {
 
 pub fn competition(db: State, id: Str) -> Competition {
   db.competitions.get(id) else fail calls.not_found("There's no such competition.")
+}
+
+// The caller decides who may read it.
+fn read_poem(db: State, id: Str, poem_id: Str) -> Poem {
+  stored = db.poems.get((id, poem_id)) else panic("the caller has a poem's id")
+  stored.read(private_rows.read_as(id))?.poem else panic("a poem's owner is its competition")
 }
 
 pub type Part = onlooker | poet | asked | judge | secretary
@@ -62,8 +72,7 @@ pub fn check_may_enter(db: State, user: User, now: Moment, id: Str) {
 pub fn own_poem(db: State, user: User, id: Str) -> Poem? {
   claim if result is not none { db.own_poem_id(user, id) is not none }
 
-  stored = try db.poems.get((id, try db.own_poem_id(user, id)))
-  stored.read(private_rows.read_as(id))?.poem
+  read_poem(db, id, try db.own_poem_id(user, id))
 }
 
 // Returns the user's poem and its id.
@@ -118,8 +127,8 @@ pub fn poem_to_judge(db: State, user: User, id: Str, poem_id: Str) -> Poem {
   }
 
   _ = own_ballot(db, user, id)
-  stored = db.poems.get((id, poem_id)) else fail calls.not_found("There's no such poem.")
-  stored.read(private_rows.read_as(id))?.poem else panic("a poem's owner is its competition")
+  if not db.poems.has((id, poem_id)) { fail calls.not_found("There's no such poem.") }
+  read_poem(db, id, poem_id)
 }
 
 pub fn own_adjudication(db: State, user: User, id: Str) -> Adjudication {
@@ -129,7 +138,15 @@ pub fn own_adjudication(db: State, user: User, id: Str) -> Adjudication {
     else panic("an adjudication's owner is its judge")
 }
 
-pub fn ballot_to_change(db: State, user: User, id: Str) -> Ballot { own_ballot(db, user, id) }
+pub fn ballot_to_change(db: State, user: User, id: Str) -> Ballot {
+  ballot = own_ballot(db, user, id)
+  if db.is_announced(id) { fail already_announced() }
+  ballot
+}
+
+pub fn already_announced() -> calls.CallError {
+  calls.invalid("The result has already been announced.")
+}
 
 pub fn adjudication_to_write(db: State, user: User, id: Str) -> Adjudication {
   if ballot_to_change(db, user, id).is_signed {

@@ -17,6 +17,8 @@ test "each route keeps users apart" with scenarios {
     :shared("/_calls/account/join"),
     :shared("/_calls/reset/*"),
     :shared("/_calls/competitions/*"),
+    :shared("/_calls/results/outcome"),
+    :shared_input("/_calls/results/my_comments", "id"),
     :shared_input("/_calls/entries/*", "id"),  // A competition's id is public.
   ])
 }
@@ -63,6 +65,8 @@ fn set_up_users(name: Str) -> Customer {
     staff_only: [
       "/_calls/people/*", "/_calls/office/*", "/_calls/panel/places", "/_calls/panel/ask",
       "/_calls/panel/release",
+      "/_calls/results/preview",
+      "/_calls/results/announce",
     ],
     refused: [(signed_out, "/_calls/account/is_admin"), (clerk, only_for_admins)],
     leavers: [(leaver, admin.new_call(Server.people.set_disabled(leaver_id, true)))],

@@ -13,6 +13,7 @@ import ./entries
 import ./office
 import ./panel
 import ./people { invited }
+import ./results
 
 // A scene starts on 1 March 2027, so these close in a month.
 pub fn usual_terms() -> Terms {
@@ -88,4 +89,13 @@ pub fn adjudicate(judge: TestClient, id: Str, written: Str) {
 
 pub fn sign(judge: TestClient, id: Str) {
   judge.send(Server.desk.sign(id, Seen.of(work_of(judge, id).ranking)))
+}
+
+pub fn Festival.adjudicate(self, senior: Str, second: Str, third: Str) {
+  for i, written in [senior, second, third] { adjudicate(@judges[i], @id, written) }
+}
+
+pub fn announce(secretary: TestClient, id: Str) {
+  count = secretary.send(Server.results.preview(id)) else []
+  secretary.send(Server.results.announce(id, Seen.of(count)))
 }

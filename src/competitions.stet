@@ -8,7 +8,7 @@ import ./state { Competition, State }
 pub type Terms = state.Terms
 
 // A competition is `closed` from its closing time until the judges are given the poems.
-pub type Phase = open | closed | judging
+pub type Phase = open | closed | judging | chaired(name: Text) | withheld
 
 // What the person who is asking has to do with a competition.
 pub type Part = access.Part
@@ -48,6 +48,11 @@ fn phase_of(competition: Competition, now: Moment) -> Phase {
   match competition.stage {
     :open => if competition.takes_entries(now) { :open } else { :closed }
     :judging => :judging
+    :announced(announcement) => if announcement.winner is some(winner) {
+      :chaired(winner.name)
+    } else {
+      :withheld
+    }
   }
 }
 

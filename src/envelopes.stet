@@ -15,3 +15,29 @@ pub fn State.seal_envelope(edit self, user: User, competition_id: Str, poem_id: 
 pub fn State.return_envelope(edit self, user: User, competition_id: Str) {
   @envelopes.remove((competition_id, user.id))
 }
+
+// Saves the result, and opens the winner's envelope to name them. This is the only time that one is
+// opened, and a rule checks that it's the right one.
+pub fn State.announce(edit self, tx: saved_state.Tx, competition_id: Str, winning_poem: Text?) {
+  var competition = @competitions.get(competition_id) else panic("the caller has found it")
+  winner = winning_poem.map(poem_id => {
+    name = @name_behind(competition_id, poem_id) else panic("a poem has an envelope")
+    Winner { poem_id, name }
+  })
+
+  competition.stage = :announced(Announcement { at: tx.now, winner })
+  @competitions.put(competition_id, competition)
+}
+
+fn State.name_behind(self, competition_id: Str, poem_id: Str) -> UserName? {
+  // The rule calls this too, so only this claim would notice if it named the wrong poet.
+  claim if result is some(name) {
+    any poet_id: Text {
+      @envelopes.row((competition_id, poet_id)) == poem_id and @names.row(poet_id) == name
+    }
+  }
+
+  keys = @envelopes.all().under(competition_id).keys()
+  (_, poet_id) = try keys.first_where(key => @envelopes.get((competition_id, key.1)) == poem_id)
+  @names.get(poet_id)
+}

@@ -22,6 +22,9 @@ claim never uses private_rows.read_as except [
   access.own_poem,
   access.poem_to_judge,
   access.own_adjudication,
+  access.own_comments,
+  access.count_to_announce,
+  access.published,
   state.State.rules,
 ]
 

@@ -30,6 +30,11 @@ pub State is saved_state.Stored {
     tx.guard_rule("a judge's ballot goes with their seat", ballots_match_seats(before, after))
     tx.guard_rule("what's signed doesn't change", keeps_what_is_signed(before, after))
     tx.guard_rule("a signed ballot covers every poem", is_complete_if_signed(before, after))
+    tx.guard_rule("the announcement follows the count", follows_the_count(before, after))
+    tx.guard_rule(
+      "no ballot changes after the announcement",
+      keeps_announced_ballots(before, after),
+    )
   }
 }
 
@@ -48,6 +53,7 @@ fn moves_forward(before: State, after: State) -> Bool {
     (_, was, now) => match (was?.stage, now?.stage) {
       (none | some(:open), some(:open)) | (some(:open), none) => true
       (some(:open) | some(:judging), some(:judging)) => true
+      (some(:judging), some(:announced(_))) => true
       else => false
     },
   )
@@ -163,4 +169,24 @@ fn is_complete_if_signed(before: State, after: State) -> Bool {
         is some(adjudication)
       and adjudication.covers(after.poem_ids(id))
   })
+}
+
+// ## The result
+
+fn follows_the_count(before: State, after: State) -> Bool {
+  after.competitions.all_changes(before.competitions, (id, _, now) => {
+    competition = now else return true
+    :announced(Announcement { winner, .. }) = competition.stage else return true
+    rankings = before.signed_rankings(id, competition.panel) else return false
+    winner?.poem_id == rankings.winner()
+      and (if winner is some(named) {
+        before.name_behind(id, named.poem_id) == named.name
+      } else {
+        true
+      })
+  })
+}
+
+fn keeps_announced_ballots(before: State, after: State) -> Bool {
+  after.ballots.all_changes(before.ballots, ((id, _), _, _) => not after.is_announced(id))
 }

@@ -11,6 +11,7 @@ import ../share/fields { LineLimit, Notes, Theme, Title }
 import ../share/poem { Poem, count_lines }
 import ../share/ranking { Ranking }
 import ../share/seats { Seat }
+import ./count { Rankings }
 import ./roles { Role }
 
 pub type UserName = Text
@@ -48,7 +49,12 @@ pub fn Panel.has(self, person_id: Str) -> Bool {
   @senior == person_id or @second == person_id or @third == person_id
 }
 
-pub type Stage = open | judging
+pub data Winner { poem_id: Text, name: UserName }
+
+// It has no winner if the chair is withheld.
+pub data Announcement { at: Moment, winner: Winner? }
+
+pub type Stage = open | judging | announced(Announcement)
 pub data Competition { terms: Terms, panel: Panel = Panel {}, stage: Stage = :open }
 
 pub fn Competition.takes_entries(self, now: Moment) -> Bool {
@@ -107,6 +113,26 @@ pub State is store.Tables
 
 pub fn State.poem_ids(self, competition_id: Str) -> List<Text> {
   @poems.all().under(competition_id).keys().map(key => key.1)
+}
+
+pub fn State.is_announced(self, competition_id: Str) -> Bool {
+  @competitions.get(competition_id)?.stage is some(:announced(_))
+}
+
+// This and `signed_rankings` look inside private rows, so the claim in main.stet limits who may
+// call them.
+pub fn State.signed_adjudication(self, competition_id: Str, judge_id: Str) -> Adjudication? {
+  ballot = try @ballots.get((competition_id, judge_id))
+  if ballot.is_signed { ballot.adjudication.read(private_rows.read_as(judge_id)) } else { none }
+}
+
+// Returns none unless all three judges have signed.
+pub fn State.signed_rankings(self, competition_id: Str, panel: Panel) -> Rankings? {
+  Rankings {
+    senior: try @signed_adjudication(competition_id, try panel.senior)?.ranking,
+    second: try @signed_adjudication(competition_id, try panel.second)?.ranking,
+    third: try @signed_adjudication(competition_id, try panel.third)?.ranking,
+  }
 }
 
 pub const database = saved_state.Database<State>.new()

@@ -204,3 +204,43 @@ test "a signed ballot covers every poem" {
   expect broken_rule(db, "ceri", it => it.ballots.put(("c", "ceri"), uncommented)) == rule
   expect broken_rule(with_panel(), "ceri", it => sign(edit it, "ceri", "a |")) == rule
 }
+
+// Every judge has signed, and Bo's poem has won.
+fn with_signatures() -> State {
+  var db = with_judges()
+  for (id, name) in [("ann", "Ann"), ("bo", "Bo")] { db.names.put(id, name) }
+  sign(edit db, "ceri", "a b |")
+  sign(edit db, "dai", "b | a")
+  sign(edit db, "efa", "b a |")
+  db
+}
+
+fn announce(edit db: State, winner: Winner?) {
+  change(edit db, it => {
+    it.stage = :announced(Announcement { at: Moment.epoch(), winner })
+  })
+}
+
+const bo_wins = Winner { poem_id: "b", name: "Bo" }
+
+test "the announcement follows the count" {
+  rule = "the announcement follows the count"
+  var db = with_signatures()
+  expect broken_rule(db, "sian", it => announce(edit it, bo_wins)) is none
+  expect broken_rule(db, "sian", it => announce(edit it, none)) == rule
+  expect broken_rule(db, "sian", it => announce(edit it, Winner { poem_id: "a", name: "Ann" }))
+    == rule
+  expect broken_rule(db, "sian", it => announce(edit it, Winner { poem_id: "b", name: "Ann" }))
+    == rule
+  set_signed(edit db, each("ceri", "dai", "efa"), false)
+  expect broken_rule(db, "sian", it => announce(edit it, bo_wins)) == rule
+}
+
+test "nothing changes after the announcement" {
+  var db = with_signatures()
+  announce(edit db, bo_wins)
+  expect broken_rule(db, "sian", add_note) == "a competition only moves forward"
+  expect broken_rule(db, "sian", hand_over) == "a competition only moves forward"
+  expect broken_rule(db, "dai", it => set_signed(edit it, "dai", false))
+    == "no ballot changes after the announcement"
+}

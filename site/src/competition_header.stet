@@ -42,5 +42,7 @@ pub view PhaseBadge(summary: Summary) {
     :open => <span class="badge success">"Open for entries"</span>
     :closed => <span class="badge">"Entries closed"</span>
     :judging => <span class="badge warning">"With the judges"</span>
+    :chaired(_) => <span class="badge gold">"Chair awarded"</span>
+    :withheld => <span class="badge">"Chair withheld"</span>
   }
 }

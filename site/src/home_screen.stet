@@ -44,6 +44,8 @@ view CompetitionTile(summary: Summary) {
           :open => "Up to {terms.line_limit.with_noun("line", "lines")}, by {locale.moment_date(terms.closes, :long)}"
           :closed => "The poems go to the judges next."
           :judging => "The judges are reading {(summary.entry_count else 0).with_noun("poem", "poems")}."
+          :chaired(name) => "Won by {name}"
+          :withheld => "No poem was found worthy by two judges."
         }
       </p>
       <div class="row">

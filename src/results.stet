@@ -1,0 +1,101 @@
+// The count, the announcement, and what's published with it.
+import calls { Seen }
+import fields
+import server/backend { Staff, Tx, User }
+import ../share/poem { Poem }
+import ../share/ranking { Ranking }
+import ../share/seats { Seat }
+import ./access
+import ./account
+import ./state { State }
+
+// Where one judge put a poem.
+pub data Mark { rank: Int, is_worthy: Bool }
+
+// A poem is `worthy` if most of the judges found it so, and another won.
+pub type Verdict = chaired | worthy | not_worthy
+
+pub data Standing {
+  key pen_name: Text,
+  senior: Mark,
+  second: Mark,
+  third: Mark,
+  total: Int,
+  verdict: Verdict,
+}
+
+pub Mark is fields.Fields
+pub Standing is fields.Fields
+
+// Something that a judge wrote, over their name.
+pub data Letter { key seat: Seat, judge: Text, text: Text }
+
+pub data Chaired { name: Text, poem: Poem }
+
+// `chaired` is none if the chair was withheld.
+pub data Outcome { at: Moment, chaired: Chaired?, standings: List<Standing>, remarks: List<Letter> }
+
+// Returns none until all three judges have signed.
+export query preview(staff: Staff, db: State, id: Text) -> List<Standing>? {
+  access.count_to_announce(db, staff, id).map(count => standings(count))
+}
+
+// The secretary passes back the count that they saw, and can't choose its winner.
+export mutation announce(
+  staff: Staff,
+  edit db: State,
+  edit tx: Tx,
+  id: Text,
+  seen: Seen<List<Standing>>,
+) {
+  count = access.count_to_announce(db, staff, id)
+    else fail calls.invalid("All three judges have to sign before the result is announced.")
+  if db.is_announced(id) { fail access.already_announced() }
+  seen.check_unchanged(standings(count))
+  db.announce(tx, id, count.rankings.winner())
+}
+
+// Returns none until it's announced.
+export query outcome(_user: User?, db: State, id: Text) -> Outcome? by anyone {
+  published = try access.published(db, id)
+  Outcome {
+    at: published.announcement.at,
+    chaired: chaired(published),
+    standings: standings(published.count),
+    remarks: published.remarks.map(words => letter(db, words)),
+  }
+}
+
+export query my_comments(user: User, db: State, id: Text) -> List<Letter> {
+  access.own_comments(db, user, id).map(words => letter(db, words))
+}
+
+fn chaired(published: access.Published) -> Chaired? {
+  Chaired { name: try published.announcement.winner?.name, poem: try published.winning_poem }
+}
+
+fn letter(db: State, words: access.Words) -> Letter {
+  Letter { seat: words.seat, judge: account.name_of(db, words.judge_id), text: words.text }
+}
+
+fn standings(count: access.Count) -> List<Standing> {
+  (rankings, winner) = (count.rankings, count.rankings.winner())
+  rankings.standings().map(poem => Standing {
+    pen_name: count.pen_names.get(poem) else panic("only an entered poem is ranked"),
+    senior: mark(rankings.senior, poem),
+    second: mark(rankings.second, poem),
+    third: mark(rankings.third, poem),
+    total: rankings.total(poem),
+    verdict: if winner == poem {
+      :chaired
+    } else if rankings.is_worthy(poem) {
+      :worthy
+    } else {
+      :not_worthy
+    },
+  })
+}
+
+fn mark(ranking: Ranking, poem: Str) -> Mark {
+  Mark { rank: ranking.rank_of(poem), is_worthy: ranking.finds_worthy(poem) }
+}

@@ -1,0 +1,66 @@
+// Who may read the judges' signed work: the secretary sees the count, each poet their own comments,
+// and everyone what's published.
+part of access
+
+// The three rankings, and the pen name for each poem's id.
+pub data Count { rankings: Rankings, pen_names: Map<Text, Text> }
+
+// One judge's words.
+pub data Words { seat: Seat, judge_id: Text, text: Text }
+
+pub data Published {
+  announcement: Announcement,
+  count: Count,
+  remarks: List<Words>,
+  winning_poem: Poem?,
+}
+
+// Returns none until all three judges have signed.
+pub fn count_to_announce(db: State, staff: Staff, id: Str) -> Count? {
+  claim if succeeds { part_in(db, User.of_staff(staff), id) is :secretary }
+
+  count_of(db, id, competition_to_run(db, staff, id))
+}
+
+pub fn published(db: State, id: Str) -> Published? {
+  claim if succeeds and result is not none { db.is_announced(id) }
+
+  saved = competition(db, id)
+  :announced(announcement) = saved.stage else return none
+  Published {
+    announcement,
+    count: count_of(db, id, saved) else panic("it was announced with three signatures"),
+    remarks: words_of(db, id, saved, adjudication => adjudication.remarks),
+    winning_poem: announcement.winner.map(winner => read_poem(db, id, winner.poem_id)),
+  }
+}
+
+pub fn own_comments(db: State, user: User, id: Str) -> List<Words> {
+  claim if succeeds and not result.is_empty() {
+    db.is_announced(id) and db.own_poem_id(user, id) is not none
+  }
+
+  saved = competition(db, id)
+  if saved.stage is not :announced(_) { return [] }
+  poem_id = db.own_poem_id(user, id) else return []
+  words_of(db, id, saved, adjudication => adjudication.comments.get(poem_id) else "")
+}
+
+fn count_of(db: State, id: Str, saved: Competition) -> Count? {
+  Count {
+    rankings: try db.signed_rankings(id, saved.panel),
+    pen_names: Map.of(
+      db.poem_ids(id),
+      poem_id => (poem_id, Text(read_poem(db, id, poem_id).pen_name)),
+    ),
+  }
+}
+
+// Leaves out a judge who has written nothing.
+fn words_of(db: State, id: Str, saved: Competition, pick: fn(Adjudication) -> Text) -> List<Words> {
+  Seat.all.filter_map(seat => {
+    judge_id = try saved.panel.get(seat)
+    text = pick(try db.signed_adjudication(id, judge_id))
+    if text.is_blank() { none } else { Words { seat, judge_id, text } }
+  })
+}
