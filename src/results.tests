@@ -1,5 +1,6 @@
 import tasks
-import server/scenarios { anonymous, kill, start }
+import test_tabs { BrowserTab, css, open_tab }
+import server/scenarios { anonymous, becomes_true, kill, start }
 import ./cast { Festival, adjudicate, announce, festival, sign }
 import ./desk
 import ./main { play }
@@ -103,5 +104,81 @@ test "an announcement is made once, even if the server crashes or its disk fails
     _ = simulate(() => same_call.post_call(Server.results.announce(f.id, Seen.of(count))))
     same_call.send(Server.results.announce(f.id, Seen.of(count)))
     expect anonymous().send(Server.competitions.one(f.id)).phase == :chaired("bo")
+  })
+}
+
+// ## Through the page
+
+fn cells(tab: BrowserTab) -> List<Text> {
+  tab.texts(css("tbody td")).chunks(6).map(row => row.join(" | "))
+}
+
+test "the secretary sees the count and announces it, and a visitor's screen follows"
+    with test_tabs {
+  play(() => {
+    f = won_by_bo()
+    (office, hall) =
+      (f.secretary.open_tab("/competitions/{f.id}/office"), open_tab("/competitions/{f.id}"))
+    count: List<Text> = [
+      "Alaw | worthy, 1 | 3 | 1 | 5 | Not worthy",
+      "Brân | worthy, 2 | worthy, 1 | 3 | 6 | Wins the chair",
+      "Cadno | worthy, 3 | 2 | 2 | 7 | Not worthy",
+    ]
+
+    expect cells(office) == count and office.is_visible("The chair goes to Brân")
+    expect office.texts(css(".seat .status")) == ["Signed", "Signed", "Signed"]
+    expect not hall.screen().contains("Brân")
+
+    office.click("Announce the result")
+    office.click("Announce")
+    expect office.texts(css(".banner h2")) == ["bo"]
+    expect becomes_true(15s, () => hall.texts(css(".banner h2")) == ["bo"])
+    expect cells(hall) == count and hall.texts(css(".sheet h2")) == ["Cerdd Brân"]
+    expect hall.texts(css("th")) == ["Pen name", "ceri (senior)", "dai", "efa", "Total", "Verdict"]
+    expect hall.has_text(css(".reasons"), "Alaw heads the table, but has fewer than two marks.")
+    expect not hall.has_text(css(".reasons"), "shared")
+    hall.visit("/")
+    expect hall.is_visible("Won by bo")
+  })
+}
+
+test "a tie is explained, and a runner-up reads their comments" with test_tabs {
+  play(() => {
+    f = festival()
+    f.adjudicate("Cadno Brân Alaw |", "Alaw Cadno | Brân", "Brân | Alaw Cadno")
+    announce(f.secretary, f.id)
+    tab = f.poets[0].open_tab("/competitions/{f.id}")
+    expect tab.texts(css(".banner h2")) == ["cy"]
+    expect tab.has_text(
+      css(".reasons"),
+      "That total is shared, so the senior judge's order decides.",
+    )
+    expect tab.texts(css("tbody .badge")) == ["Wins the chair", "Worthy", "Worthy"]
+
+    tab.click("Read your comments")
+    expect tab.texts(css(".letter p"))
+      == ["From ceri to Alaw.", "From dai to Alaw.", "From efa to Alaw."]
+    expect tab.texts(css(".letter strong")) == ["ceri", "dai", "efa"]
+    expect tab.is_visible(
+      "Your poem didn't win, and your name stays sealed. The judges ranked it 3, 1 and 2 of 3, and 2 of the 3 found it worthy."
+    )
+  })
+}
+
+test "a withheld chair names nobody and publishes no poem, only a judge's remarks" with test_tabs {
+  play(() => {
+    f = festival()
+    desk = f.judges[1].open_tab("/competitions/{f.id}/desk")
+    desk.click("General remarks")
+    desk.type("Your remarks on the competition", "A thin year.")
+    desk.click("Save remarks")
+    f.adjudicate("Alaw | Brân Cadno", "Brân | Alaw Cadno", "| Alaw Brân Cadno")
+    announce(f.secretary, f.id)
+
+    hall = open_tab("/competitions/{f.id}", browser: "visitor")
+    expect hall.texts(css(".banner h2")) == ["The chair is withheld"]
+    expect hall.texts(css(".letter :is(p, strong)")) == ["A thin year.", "dai"]
+    expect hall.count(css(".sheet")) == 0 and not hall.received_text().contains("Cerdd")
+    expect becomes_true(15s, () => not desk.is_visible("Take back my signature"))
   })
 }

@@ -2,14 +2,18 @@
 import locale
 import ../../share/seats { Seat }
 import ../../src/competitions { Summary }
+import ../../src/results
+import ./ceremony { Ceremony }
 import ./competition_header { CompetitionHeader }
 import ./layout { Shell }
 
 view CompetitionScreen(id: Text) at "/competitions/{id}" in Shell {
   live summary = await Server.competitions.one(id)
+  live outcome = await Server.results.outcome(id)
 
   <title>{@summary.terms.title}</title>
   <CompetitionHeader summary={@summary}/>
+  if @outcome is some(announced) { <Ceremony summary={@summary} outcome={announced}/> }
   <div class="spread">
     <div class="stack">
       <TermsList summary={@summary}/>

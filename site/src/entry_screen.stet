@@ -6,18 +6,23 @@ import widgets/toasts
 import ../../share/poem { Poem }
 import ../../src/competitions { Summary }
 import ../../src/entries
+import ../../src/results { Letter, Standing }
 import ./competition_header { CompetitionHeader }
 import ./entry_forms { NewEntryForm, RevisionForm }
 import ./layout { Shell }
+import ./letters { Letters }
 import ./poem_sheet { PoemSheet }
 
 view EntryScreen(id: Text) at "/competitions/{id}/entry" in Shell {
   live summary = await Server.competitions.one(id)
   live entry = await Server.entries.mine(id)
+  live comments = await Server.results.my_comments(id)
 
   <title>"Your poem"</title>
   <CompetitionHeader summary={@summary}/>
-  if @entry.poem is some(poem) {
+  if @entry.poem is some(poem) and not @comments.is_empty() {
+    <JudgedPoem id={id} poem={poem} comments={@comments}/>
+  } else if @entry.poem is some(poem) {
     <EnteredPoem summary={@summary} poem={poem} may_change={@entry.refusal is none}/>
   } else if @entry.refusal is some(reason) {
     <p class="empty">{reason}</p>
@@ -66,5 +71,38 @@ view EnteredPoem(summary: Summary, poem: Poem, may_change: Bool) {
         }
       </aside>
     </div>
+  }
+}
+
+view JudgedPoem(id: Text, poem: Poem, comments: List<Letter>) {
+  live outcome = Server.results.outcome(id)
+
+  <div class="spread even">
+    <div class="stack">
+      <hgroup>
+        <h2>"The judges' comments"</h2>
+        <p>"No other poet sees these."</p>
+      </hgroup>
+      if @outcome is some(some(announced))
+          and announced.standings.first_where(row => row.pen_name == poem.pen_name) is some(own) {
+        <p class="alert" class.success={own.verdict is :chaired}>
+          {how_it_did(own, announced.standings.size)}
+        </p>
+      }
+      <Letters letters={comments}/>
+    </div>
+    <PoemSheet title={poem.title} pen_name={poem.pen_name} verse={poem.verse}/>
+  </div>
+}
+
+fn how_it_did(own: Standing, entries: Int) -> Text {
+  marks = [own.senior, own.second, own.third].count(mark => mark.is_worthy)
+  ranks =
+    "The judges ranked it {own.senior.rank}, {own.second.rank} and {own.third.rank} of {entries}"
+  worth = if marks == 0 { "" } else { ", and {marks} of the 3 found it worthy" }
+  if own.verdict is :chaired {
+    "Llongyfarchiadau! Your poem has won the chair. {ranks}{worth}."
+  } else {
+    "Your poem didn't win, and your name stays sealed. {ranks}{worth}."
   }
 }

@@ -7,6 +7,8 @@ import ../../src/competitions { Summary }
 import ../../src/office
 import ../../src/panel
 import ../../src/people
+import ../../src/results
+import ./announcing { CountToAnnounce }
 import ./competition_header { CompetitionHeader }
 import ./layout { Shell }
 import ./seat_row { SeatRow }
@@ -14,6 +16,7 @@ import ./seat_row { SeatRow }
 view OfficeScreen(id: Text) at "/competitions/{id}/office" in Shell {
   live summary = await Server.competitions.one(id)
   live places = await Server.panel.places(id)
+  live count = await Server.results.preview(id)
   live everyone = await Server.people.list()
   live candidates = @everyone.filter(person => {
     person.role is :member
@@ -23,6 +26,9 @@ view OfficeScreen(id: Text) at "/competitions/{id}/office" in Shell {
 
   <title>"Office"</title>
   <CompetitionHeader summary={@summary}/>
+  if @summary.phase is :judging and @count is some(standings) {
+    <CountToAnnounce summary={@summary} standings={standings}/>
+  }
   <div class="spread">
     <div class="card stack">
       <h2>"The judges"</h2>
@@ -100,7 +106,14 @@ view EntriesCard(summary: Summary) {
         }
       </div>
     } else {
-      <p class="muted">"The judges were given them under their pen names."</p>
+      <p class="muted">
+        "The judges were given them under their pen names. "
+        if summary.phase is :judging {
+          "The result can be announced when all three have signed."
+        } else {
+          "The result has been announced."
+        }
+      </p>
     }
   </div>
 }

@@ -28,9 +28,11 @@ pub view SigningBar(summary: Summary, work: Work) {
   <div class="card row signing">
     if work.is_signed {
       <p><strong>"You've signed. "</strong> {verdict(work)}</p>
-      <button class="end" on.click={await Server.desk.take_back_signature(summary.id)}>
-        "Take back my signature"
-      </button>
+      if summary.phase is :judging {
+        <button class="end" on.click={await Server.desk.take_back_signature(summary.id)}>
+          "Take back my signature"
+        </button>
+      }
     } else {
       <Progress label="Ranked" done={work.ranking.order.size} total={work.poems.size}/>
       <Progress label="Commented" done={@commented} total={work.poems.size}/>
