@@ -6,11 +6,16 @@
 :root {
   --font-heading: "Iowan Old Style", "Palatino Linotype", Palatino, "Book Antiqua", Georgia,
     "Liberation Serif", serif;
+  --font-size: 15px;
   --radius: 0.5rem;
   --gold: light-dark(#8a6410, #e3c16f);
   --gold-wash: light-dark(#faf1d8, #322a14);
   --paper: light-dark(#fffcf4, #211f1a);
 }
+
+h2, h3 { font-family: var(--font-heading); font-weight: 500 }
+h2 { font-size: 1.35rem }
+main.flow { gap: 1.5rem }
 
 .slim { max-width: 28rem }
 .medium { max-width: 42rem }
@@ -65,7 +70,9 @@ h1.badge.gold { border-color: transparent; background: var(--gold-wash); color: 
   color: #e4eee6;
 }
 
-.banner > div { display: grid; gap: 0.75rem; max-width: 40rem }
+.banner > div { display: grid; gap: 0.75rem; max-width: 40rem; overflow-wrap: anywhere }
+.banner > div > * { margin: 0 }
+.banner p:not(.eyebrow) { font-size: 1.05rem }
 .banner :is(h1, h2) { color: #fffaf0; font-size: clamp(1.5rem, 4.5vw, 2.75rem); font-weight: 500; line-height: 1.12 }
 
 .sign-in { width: 100%; max-width: 26rem; margin-inline: auto }

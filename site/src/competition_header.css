@@ -1,4 +1,4 @@
-.screens { display: flex; gap: 1.5rem; border-bottom: 1px solid var(--border) }
+.screens { margin-top: -1rem; display: flex; gap: 1.5rem; border-bottom: 1px solid var(--border) }
 
 .screens a {
   margin-bottom: -1px;

@@ -12,19 +12,19 @@ pub view CompetitionHeader(summary: Summary) {
     </hgroup>
     <PhaseBadge summary={summary}/>
   </header>
-  <nav class="screens" aria-label="This competition">
-    <a href="/competitions/{summary.id}" aria-current={if @screen == "" { "page" }}>
-      "Overview"
-    </a>
-    if own_screen(summary) is some((segment, label)) {
+  if own_screen(summary) is some((segment, label)) {
+    <nav class="screens" aria-label="This competition">
+      <a href="/competitions/{summary.id}" aria-current={if @screen == "" { "page" }}>
+        "Overview"
+      </a>
       <a
         href="/competitions/{summary.id}/{segment}"
         aria-current={if @screen == segment { "page" }}
       >
         {label}
       </a>
-    }
-  </nav>
+    </nav>
+  }
 }
 
 // The last segment of the address of this person's own screen, and its name.

@@ -8,5 +8,6 @@
 
 .tile { display: flex; flex-direction: column; gap: 0.4rem; height: 100%; color: inherit; text-decoration: none }
 .tile:hover { border-color: var(--primary) }
+.tile > * { margin: 0 }
 .tile h3 { font-size: 1.6rem }
 .tile .row { margin-top: auto; padding-top: 0.6rem }

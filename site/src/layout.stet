@@ -30,25 +30,8 @@ pub view Shell(children: view()) in Layout {
   <div class="shell">
     <header>
       <a class="brand" href="/"><Icon name={icons.armchair}/>"The Poetry Chair"</a>
-      <nav>
-        <a href="/" aria-current={if not is_at("people") and not is_at("account") { "page" }}>
-          <Icon name={icons.scroll_text}/>
-          "Competitions"
-        </a>
-        if @me is some(me) {
-          if me.is_secretary {
-            <a href="/people" aria-current={if is_at("people") { "page" }}>
-              <Icon name={icons.users}/>
-              "People"
-            </a>
-          }
-          <a href="/account" aria-current={if is_at("account") { "page" }}>
-            <Icon name={icons.circle_user}/>
-            "Account"
-          </a>
-        }
-      </nav>
-      <div class="row">
+      if @me is some(me) { <Sections is_secretary={me.is_secretary}/> }
+      <div class="row end">
         if @me is some(me) {
           <span class="muted wide-only">{me.name}</span>
           <button class="ghost" on.click={Server.sign_out("/")}>"Sign out"</button>
@@ -62,6 +45,23 @@ pub view Shell(children: view()) in Layout {
       <drafts.UnsavedDrafts/>
     </main>
   </div>
+}
+
+view Sections(is_secretary: Bool) {
+  <nav>
+    <a href="/" aria-current={if not is_at("people") and not is_at("account") { "page" }}>
+      <Icon name={icons.scroll_text}/>
+      "Competitions"
+    </a>
+    if is_secretary {
+      <a href="/people" aria-current={if is_at("people") { "page" }}>
+        <Icon name={icons.users}/>"People"
+      </a>
+    }
+    <a href="/account" aria-current={if is_at("account") { "page" }}>
+      <Icon name={icons.circle_user}/>"Account"
+    </a>
+  </nav>
 }
 
 fn is_at(section: Str) -> Bool { router.segments().first() == section }

@@ -3,7 +3,7 @@
 .pile { position: relative; padding: 0.75rem; border-radius: var(--radius); background: var(--muted) }
 .pile-worthy { background: var(--gold-wash) }
 .pile-unplaced { margin-top: 0.6rem; border: 1px dashed var(--border); background: none }
-.pile h2 { margin-bottom: 0.5rem; font-size: 1.05rem }
+.pile h2 { margin-bottom: 0.5rem; font-size: 1.15rem }
 .pile :global(ul) { display: grid; gap: 0.35rem; min-height: 3.25rem; margin: 0; padding: 0; list-style: none }
 
 .pile :global(li) {
@@ -37,3 +37,8 @@
 
 .line { display: flex; align-items: center; gap: 0.4rem }
 .line hr { flex: 1; margin: 0; border: 0; border-top: 3px double var(--gold) }
+
+/* The list stays beside a long poem. */
+@media (min-width: 52rem) {
+  .board { position: sticky; top: 4.5rem; max-height: calc(100dvh - 5.5rem); overflow-y: auto }
+}

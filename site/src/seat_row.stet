@@ -52,18 +52,19 @@ view AskForm(id: Text, seat: Seat, candidates: List<Person>) {
     .filter(option => text_search.contains(option.label, @search))
 
   <form class="ask" on.submit={await Server.panel.ask(id, seat, form)}>
-    <div>
-      <label>
-        {seat.label}
+    <strong>{seat.label}</strong>
+    <div class="picker">
+      <div>
         <combobox.SearchableSelect
           name="judge_id"
+          aria-label={seat.label}
           options={@options}
           on.search={@search = value}
           placeholder="Search by name or email"
           required
         />
-      </label>
+      </div>
+      <button aria-label="Ask the {seat.name} judge">"Ask"</button>
     </div>
-    <button aria-label="Ask the {seat.name} judge">"Ask"</button>
   </form>
 }

@@ -13,7 +13,7 @@ pub view Standings(standings: List<Standing>, judges: List<Judge>) {
     data_table.column("second.rank", judge_in(:second, judges)),
     data_table.column("third.rank", judge_in(:third, judges)),
     data_table.column("total", "Total"),
-    data_table.column("verdict", "Verdict"),
+    data_table.column("verdict", "Verdict", cell_class: "card-top"),
   ]
   live table = data_table.table(standings, row => row.pen_name, @columns, is_paged: false)
 
