@@ -13,9 +13,9 @@
   --paper: light-dark(#fffcf4, #211f1a);
 }
 
-h2, h3 { font-family: var(--font-heading); font-weight: 500 }
+h1, h2, h3 { font-family: var(--font-heading); font-weight: 500 }
 h2 { font-size: 1.35rem }
-main.flow { gap: 1.5rem }
+main.flow > :is(div, header):not(:first-child) { margin-top: 1.5rem }
 
 .slim { max-width: 28rem }
 .medium { max-width: 42rem }

@@ -160,7 +160,7 @@ test "a tie is explained, and a runner-up reads their comments" with test_tabs {
       == ["From ceri to Alaw.", "From dai to Alaw.", "From efa to Alaw."]
     expect tab.texts(css(".letter strong")) == ["ceri", "dai", "efa"]
     expect tab.is_visible(
-      "Your poem didn't win, and your name stays sealed. The judges ranked it 3, 1 and 2 of 3, and 2 of the 3 found it worthy."
+      "Your poem didn't win, and your name stays sealed. The judges placed it 3rd, 1st and 2nd of 3, and two found it worthy."
     )
   })
 }

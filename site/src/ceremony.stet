@@ -19,7 +19,7 @@ pub view Ceremony(summary: Summary, outcome: Outcome) {
       } else {
         <p class="eyebrow" lang="cy">"Neb yn deilwng"</p>
         <h2>"The chair is withheld"</h2>
-        <p>"No poem was found worthy, and every name stays sealed."</p>
+        <p>"No poem was found worthy by two judges, and every name stays sealed."</p>
       }
       <small>"Announced on {locale.moment_date(outcome.at, :long)}"</small>
     </div>

@@ -96,13 +96,32 @@ view JudgedPoem(id: Text, poem: Poem, comments: List<Letter>) {
 }
 
 fn how_it_did(own: Standing, entries: Int) -> Text {
-  marks = [own.senior, own.second, own.third].count(mark => mark.is_worthy)
-  ranks =
-    "The judges ranked it {own.senior.rank}, {own.second.rank} and {own.third.rank} of {entries}"
-  worth = if marks == 0 { "" } else { ", and {marks} of the 3 found it worthy" }
-  if own.verdict is :chaired {
-    "Llongyfarchiadau! Your poem has won the chair. {ranks}{worth}."
+  marks = [own.senior, own.second, own.third]
+  opening = if own.verdict is :chaired {
+    "Llongyfarchiadau! Your poem has won the chair."
   } else {
-    "Your poem didn't win, and your name stays sealed. {ranks}{worth}."
+    "Your poem didn't win, and your name stays sealed."
+  }
+
+  places = "{ordinal(marks[0].rank)}, {ordinal(marks[1].rank)} and {ordinal(marks[2].rank)}"
+  "{opening} The judges placed it {places} of {entries}{worthiness(marks.count(it => it.is_worthy))}."
+}
+
+table worthiness(marks: Int) -> Str {
+  1    => ", and one found it worthy"
+  2    => ", and two found it worthy"
+  3    => ", and all three found it worthy"
+  else => ""
+}
+
+fn ordinal(rank: Int) -> Text {
+  if rank % 100 is 11..=13 { return "{rank}th" }
+  match rank % 10 {
+    1 => "{rank}st"
+    2 => "{rank}nd"
+    3 => "{rank}rd"
+    else => "{rank}th"
   }
 }
+
+expect [4, 11, 13, 21, 112].map(ordinal) == ["4th", "11th", "13th", "21st", "112th"]

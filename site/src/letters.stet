@@ -2,12 +2,14 @@
 import ../../src/results { Letter }
 
 pub view Letters(letters: List<Letter>) {
-  for letter in letters {
-    <figure class="card letter">
-      <p class="prose">{letter.text}</p>
-      <figcaption>
-        <strong>{letter.judge}</strong><small class="muted">{letter.seat.label}</small>
-      </figcaption>
-    </figure>
-  }
+  <div class="letters">
+    for letter in letters {
+      <figure class="card letter">
+        <p class="prose">{letter.text}</p>
+        <figcaption>
+          <strong>{letter.judge}</strong><small class="muted">{letter.seat.label}</small>
+        </figcaption>
+      </figure>
+    }
+  </div>
 }
