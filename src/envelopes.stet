@@ -41,3 +41,10 @@ fn State.name_behind(self, competition_id: Str, poem_id: Str) -> UserName? {
   (_, poet_id) = try keys.first_where(key => @envelopes.get((competition_id, key.1)) == poem_id)
   @names.get(poet_id)
 }
+
+// The poets' ids go straight into the queue of mail, and aren't given to the caller.
+pub fn State.tell_poets(self, edit tx: saved_state.Tx, competition_id: Str) {
+  for (_, poet_id) in @envelopes.all().under(competition_id).keys() {
+    notices.queue(edit tx, :announced, competition_id, poet_id)
+  }
+}

@@ -1,8 +1,10 @@
 // What a secretary does from opening a competition until the judges have its poems.
 import calls { Edit, Seen }
 import server/backend { Staff, Tx }
+import ../share/seats { Seat }
 import ./access
 import ./competitions { Terms }
+import ./notices
 import ./panel
 import ./state { Competition, State }
 
@@ -40,6 +42,9 @@ export mutation hand_over(staff: Staff, edit db: State, edit tx: Tx, id: Text, s
   if competition.takes_entries(tx.now) { competition.terms.closes = tx.now }
   competition.stage = :judging
   db.competitions.put(id, competition)
+  for judge_id in Seat.all.filter_map(seat => competition.panel.get(seat)) {
+    notices.queue(edit tx, :poems_ready, id, judge_id)
+  }
 }
 
 export mutation delete(staff: Staff, edit db: State, id: Text, seen: Seen<Terms>) {

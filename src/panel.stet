@@ -7,6 +7,7 @@ import server/private_rows { Private }
 import ../share/seats { Seat }
 import ./access
 import ./account
+import ./notices
 import ./roles { Role }
 import ./state { Adjudication, Ballot, Competition, State }
 
@@ -48,6 +49,7 @@ export mutation ask(
 
   competition.panel = competition.panel.with_seat(seat, judge_id)
   db.competitions.put(id, competition)
+  notices.queue(edit tx, :asked_to_judge, id, judge_id)
 }
 
 export mutation release(staff: Staff, edit db: State, id: Text, seen: Seen<Place>) {

@@ -53,6 +53,7 @@ export mutation announce(
   if db.is_announced(id) { fail access.already_announced() }
   seen.check_unchanged(standings(count))
   db.announce(tx, id, count.rankings.winner())
+  db.tell_poets(edit tx, id)
 }
 
 // Returns none until it's announced.

@@ -12,6 +12,7 @@ import ../share/poem { Poem, count_lines }
 import ../share/ranking { Ranking }
 import ../share/seats { Seat }
 import ./count { Rankings }
+import ./notices
 import ./roles { Role }
 
 pub type UserName = Text
