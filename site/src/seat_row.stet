@@ -51,6 +51,7 @@ view AskForm(id: Text, seat: Seat, candidates: List<Person>) {
     .map(person => combobox.Option { value: person.id, label: "{person.name} ({person.email})" })
     .filter(option => text_search.contains(option.label, @search))
 
+  // allow(unchecked-edit): the field starts empty, and the server refuses a seat that has been filled.
   <form class="ask" on.submit={await Server.panel.ask(id, seat, form)}>
     <strong>{seat.label}</strong>
     <div class="picker">

@@ -1,0 +1,94 @@
+// Each of these plays a scene twice, changing only a secret. The outsiders then call every route,
+// including any that's added later, and the test fails if any of them is sent something different.
+import calls { Edit }
+import server/scenarios { anonymous }
+import server/two_worlds
+import ../share/seats { Seat }
+import ./account { joined, signed_in }
+import ./cast {
+  adjudicate, announce, festival, hand_over, open_competition, poem_by, poem_id_of, seated, sign,
+}
+import ./desk
+import ./entries
+import ./main { play }
+import ./panel
+import ./people { invited }
+
+with scenarios
+
+test "no judge, secretary or rival can tell who wrote a poem that didn't win" {
+  set_time_limit(5m)
+  two_worlds.run(play, worlds => {
+    (admin, ann, bo, cy) = (signed_in("admin"), joined("ann"), joined("bo"), joined("cy"))
+    id = open_competition(admin)
+    judges = Seat.all.map(seat => seated(admin, id, seat, seat.name))
+    cy.send(Server.entries.enter(id, poem_by("Cadno")))
+    _ = worlds.secretly_either(
+      owner: ann,
+      outsiders: [copy judges[0], copy admin, cy, anonymous()],
+      () => ann.post_call(Server.entries.enter(id, poem_by("Alaw"))),
+      () => bo.post_call(Server.entries.enter(id, poem_by("Alaw"))),
+    )
+
+    hand_over(admin, id)
+    for judge in judges { adjudicate(judge, id, "Cadno Alaw |") }
+    announce(admin, id)
+  })
+}
+
+test "a secretary can't find out who has entered by asking them to judge" {
+  set_time_limit(5m)
+  two_worlds.run(play, worlds => {
+    (admin, (ann, ann_id), bo) = (signed_in("admin"), invited("ann"), joined("bo"))
+    id = open_competition(admin)
+    _ = worlds.secretly_either(
+      owner: ann,
+      outsiders: [copy admin],
+      () => ann.post_call(Server.entries.enter(id, poem_by("Alaw"))),
+      () => bo.post_call(Server.entries.enter(id, poem_by("Alaw"))),
+    )
+
+    admin.send(Server.panel.ask(id, :senior, ann_id))
+  })
+}
+
+test "nobody can tell how a judge is ranking" {
+  set_time_limit(5m)
+  two_worlds.run(play, worlds => {
+    f = festival()
+    (ceri, alaw) = (f.judges[0], poem_id_of(f.judges[0], f.id, "Alaw"))
+    adjudicate(ceri, f.id, "Brân | Alaw Cadno")
+    ceri.send(Server.desk.take_back_signature(f.id))
+    _ = worlds.secretly_either(
+      owner: ceri,
+      outsiders: [copy f.judges[1], copy f.secretary, copy f.poets[0]],
+      () => ceri.post_call(Server.desk.place(f.id, alaw, :worthy, none)),
+      () => ceri.post_call(Server.desk.place(f.id, alaw, :unworthy, none)),
+    )
+
+    sign(ceri, f.id)
+  })
+}
+
+test "nobody but its poet can read a comment, even on the winning poem" {
+  set_time_limit(5m)
+  two_worlds.run(play, worlds => {
+    f = festival()
+    f.adjudicate("Alaw | Brân Cadno", "Alaw | Brân Cadno", "Alaw | Brân Cadno")
+    (ceri, alaw) = (f.judges[0], poem_id_of(f.judges[0], f.id, "Alaw"))
+    ceri.send(Server.desk.take_back_signature(f.id))
+    _ = worlds.secretly_either(
+      owner: ceri,
+      outsiders: [copy f.judges[1], copy f.secretary, copy f.poets[1], anonymous()],
+      () => ceri.post_call(
+        Server.desk.set_comment(f.id, alaw, Edit.of("From ceri to Alaw.", "Superb."))
+      ),
+      () => ceri.post_call(
+        Server.desk.set_comment(f.id, alaw, Edit.of("From ceri to Alaw.", "Middling."))
+      ),
+    )
+
+    sign(ceri, f.id)
+    announce(f.secretary, f.id)
+  })
+}
