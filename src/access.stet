@@ -3,7 +3,7 @@
 part signed_work
 
 import calls
-import server/backend { Staff, User }
+import server/backend { Staff, Tx, User }
 import server/private_rows
 import ../share/poem { Poem }
 import ../share/seats { Seat }
@@ -18,6 +18,10 @@ pub fn competitions(db: State) -> List<(Text, Competition)> {
 
 pub fn competition(db: State, id: Str) -> Competition {
   db.competitions.get(id) else fail calls.not_found("There's no such competition.")
+}
+
+pub fn check_not_announced(db: State, id: Str) {
+  if db.is_announced(id) { fail calls.invalid("The result has already been announced.") }
 }
 
 // The caller decides who may read it.
@@ -44,13 +48,21 @@ pub fn entry_count(db: State, part: Part, id: Str, stage: Stage) -> Int? {
 // ## The secretary
 
 pub fn competition_to_run(db: State, staff: Staff, id: Str) -> Competition {
-  if part_in(db, User.of_staff(staff), id) is not :secretary {
+  if db.has_own_poem(staff, id) or db.ballots.has((id, staff.id)) {
     fail calls.forbidden(
       "You're taking part in this competition, so another secretary has to run it."
     )
   }
 
   competition(db, id)
+}
+
+pub fn competition_to_change(db: State, staff: Staff, tx: Tx, id: Str) -> Competition {
+  // The rules go by `tx`, and their proofs aren't told that it has the same caller.
+  if staff.id != tx.user_id { panic("a change is made for whoever calls it") }
+  saved = competition_to_run(db, staff, id)
+  check_not_announced(db, id)
+  saved
 }
 
 // ## Poets
@@ -138,18 +150,9 @@ pub fn own_adjudication(db: State, user: User, id: Str) -> Adjudication {
     else panic("an adjudication's owner is its judge")
 }
 
-pub fn ballot_to_change(db: State, user: User, id: Str) -> Ballot {
-  ballot = own_ballot(db, user, id)
-  if db.is_announced(id) { fail already_announced() }
-  ballot
-}
-
-pub fn already_announced() -> calls.CallError {
-  calls.invalid("The result has already been announced.")
-}
-
 pub fn adjudication_to_write(db: State, user: User, id: Str) -> Adjudication {
-  if ballot_to_change(db, user, id).is_signed {
+  check_not_announced(db, id)
+  if own_ballot(db, user, id).is_signed {
     fail calls.forbidden("You've signed. Take back your signature to change anything.")
   }
 

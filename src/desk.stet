@@ -110,10 +110,11 @@ export mutation sign(user: User, edit db: State, id: Text, seen: Seen<Ranking>) 
 }
 
 export mutation take_back_signature(user: User, edit db: State, id: Text) {
-  ballot = access.ballot_to_change(db, user, id)
-  db.ballots.put((id, user.id), Ballot { ..ballot, is_signed: false })
+  access.check_not_announced(db, id)
+  save(edit db, user, id, access.own_adjudication(db, user, id))
 }
 
+// Saves it unsigned.
 fn save(edit db: State, user: User, id: Str, take adjudication: Adjudication) {
   db.ballots.put((id, user.id), Ballot { adjudication: Private(user.id, adjudication) })
 }

@@ -8,6 +8,11 @@ pub fn State.own_poem_id(self, user: User, competition_id: Str) -> Text? {
   @envelopes.get((competition_id, user.id))
 }
 
+// The same for a secretary, who may have entered before they were made one.
+pub fn State.has_own_poem(self, staff: Staff, competition_id: Str) -> Bool {
+  @envelopes.has((competition_id, staff.id))
+}
+
 pub fn State.seal_envelope(edit self, user: User, competition_id: Str, poem_id: Str) {
   @envelopes.put((competition_id, user.id), poem_id)
 }

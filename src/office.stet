@@ -22,7 +22,7 @@ export mutation set_terms(
   id: Text,
   change: Edit<Terms>,
 ) -> Terms {
-  competition = open_competition_to_run(db, staff, id)
+  competition = competition_before_judging(db, staff, tx, id)
   terms = change.over(competition.terms)
   if terms.closes != competition.terms.closes { check_is_ahead(terms.closes, tx.now) }
   if not terms.sets_same_task(competition.terms) and db.poems.count_under(id) > 0 {
@@ -35,7 +35,7 @@ export mutation set_terms(
 
 // This takes the terms that the secretary saw, so that it can't cut short another's extension.
 export mutation hand_over(staff: Staff, edit db: State, edit tx: Tx, id: Text, seen: Seen<Terms>) {
-  var competition = open_competition_to_run(db, staff, id)
+  var competition = competition_before_judging(db, staff, tx, id)
   seen.check_unchanged(competition.terms)
   if db.poems.count_under(id) == 0 { fail calls.invalid("There are no poems to hand over.") }
 
@@ -47,8 +47,8 @@ export mutation hand_over(staff: Staff, edit db: State, edit tx: Tx, id: Text, s
   }
 }
 
-export mutation delete(staff: Staff, edit db: State, id: Text, seen: Seen<Terms>) {
-  competition = open_competition_to_run(db, staff, id)
+export mutation delete(staff: Staff, edit db: State, edit tx: Tx, id: Text, seen: Seen<Terms>) {
+  competition = competition_before_judging(db, staff, tx, id)
   seen.check_unchanged(competition.terms)
   if db.poems.count_under(id) > 0 {
     fail calls.invalid("A poem has been entered, so the competition can't be deleted.")
@@ -60,8 +60,8 @@ export mutation delete(staff: Staff, edit db: State, id: Text, seen: Seen<Terms>
   db.competitions.remove(id)
 }
 
-fn open_competition_to_run(db: State, staff: Staff, id: Str) -> Competition {
-  competition = access.competition_to_run(db, staff, id)
+fn competition_before_judging(db: State, staff: Staff, tx: Tx, id: Str) -> Competition {
+  competition = access.competition_to_change(db, staff, tx, id)
   if competition.stage is not :open { fail calls.invalid("The judges already have the poems.") }
   competition
 }

@@ -38,7 +38,7 @@ export mutation ask(
   seat: Seat,
   judge_id: Text,
 ) {
-  var competition = access.competition_to_run(db, staff, id)
+  var competition = access.competition_to_change(db, staff, tx, id)
   member = tx.members.get(judge_id) else fail calls.not_found("There's no such person.")
   if member.disabled { fail calls.invalid("Their account has been disabled.") }
   if member.role >= Role.secretary.rank() { fail calls.invalid("A secretary can't judge.") }
@@ -52,8 +52,8 @@ export mutation ask(
   notices.queue(edit tx, :asked_to_judge, id, judge_id)
 }
 
-export mutation release(staff: Staff, edit db: State, id: Text, seen: Seen<Place>) {
-  var competition = access.competition_to_run(db, staff, id)
+export mutation release(staff: Staff, edit db: State, edit tx: Tx, id: Text, seen: Seen<Place>) {
+  var competition = access.competition_to_change(db, staff, tx, id)
   seat = seen.value.seat
   seen.check_unchanged(place(db, id, competition, seat))
   discard_ballot(edit db, id, competition.panel.get(seat))
@@ -74,5 +74,6 @@ export mutation take_seat(user: User, edit db: State, id: Text) {
   access.check_was_asked(db, user, id)
   if access.seat_refusal(db, user, id) is some(reason) { fail calls.forbidden(reason) }
   if db.ballots.has((id, user.id)) { return }
+  access.check_not_announced(db, id)
   db.ballots.put((id, user.id), Ballot { adjudication: Private(user.id, Adjudication {}) })
 }

@@ -48,9 +48,12 @@ export mutation announce(
   id: Text,
   seen: Seen<List<Standing>>,
 ) {
+  if access.competition_to_change(db, staff, tx, id).stage is :open {
+    fail calls.invalid("The judges haven't been given the poems yet.")
+  }
+
   count = access.count_to_announce(db, staff, id)
     else fail calls.invalid("All three judges have to sign before the result is announced.")
-  if db.is_announced(id) { fail access.already_announced() }
   seen.check_unchanged(standings(count))
   db.announce(tx, id, count.rankings.winner())
   db.tell_poets(edit tx, id)

@@ -1,5 +1,6 @@
 // The rules that run after every change, whichever mutation, job or sign-up made it. If one is
-// broken, nothing is saved. state.tests breaks each of them on purpose.
+// broken, nothing is saved. `stet prove` shows that no change can break one, and state.tests breaks
+// each of them on purpose.
 part of state
 
 pub State is saved_state.Stored {
@@ -13,28 +14,62 @@ pub State is saved_state.Stored {
     is_secretary = tx.role >= Role.secretary.rank()
 
     only_own_name = names.all_changes(before.names, (member_id, _, _) => member_id == tx.user_id)
-    tx.guard_rule("only a secretary can set someone else's name", only_own_name or is_secretary)
+    names_kept =
+      tx.keeps_rule("only a secretary can set someone else's name", only_own_name or is_secretary)
+    proved require names_kept
 
-    tx.guard_rule(
+    impartial = tx.keeps_rule(
       "only an impartial secretary runs a competition",
       is_run_by_secretary(before, after, tx),
     )
-    tx.guard_rule("a competition only moves forward", moves_forward(before, after))
-    tx.guard_rule("the task doesn't change under a poem", keeps_the_task(before, after))
-    tx.guard_rule("only its poet changes a poem", is_own_poem(before, after, tx))
-    tx.guard_rule("an envelope stays with its poem", envelopes_match_poems(before, after, tx))
-    tx.guard_rule("poems don't change once entries close", is_in_time(before, after, tx))
-    tx.guard_rule("a poem is within the line limit", is_within_limit(before, after))
-    tx.guard_rule("no judge has a poem in their competition", judges_are_not_poets(before, after))
-    tx.guard_rule("only its judge writes on a ballot", is_own_ballot(before, after, tx))
-    tx.guard_rule("a judge's ballot goes with their seat", ballots_match_seats(before, after))
-    tx.guard_rule("what's signed doesn't change", keeps_what_is_signed(before, after))
-    tx.guard_rule("a signed ballot covers every poem", is_complete_if_signed(before, after))
-    tx.guard_rule("the announcement follows the count", follows_the_count(before, after))
-    tx.guard_rule(
+    proved require impartial
+
+    forward = tx.keeps_rule("a competition only moves forward", moves_forward(before, after))
+    proved require forward
+
+    same_task = tx.keeps_rule("the task doesn't change under a poem", keeps_the_task(before, after))
+    proved require same_task
+
+    own_poem = tx.keeps_rule("only its poet changes a poem", is_own_poem(before, after, tx))
+    proved require own_poem
+
+    sealed =
+      tx.keeps_rule("an envelope stays with its poem", envelopes_match_poems(before, after, tx))
+    proved require sealed
+
+    in_time = tx.keeps_rule("poems don't change once entries close", is_in_time(before, after, tx))
+    proved require in_time
+
+    in_limit = tx.keeps_rule("a poem is within the line limit", is_within_limit(before, after))
+    proved require in_limit
+
+    apart =
+      tx.keeps_rule("no judge has a poem in their competition", judges_are_not_poets(before, after))
+    proved require apart
+
+    own_ballot =
+      tx.keeps_rule("only its judge writes on a ballot", is_own_ballot(before, after, tx))
+    proved require own_ballot
+
+    seated =
+      tx.keeps_rule("a judge's ballot goes with their seat", ballots_match_seats(before, after))
+    proved require seated
+
+    binding = tx.keeps_rule("what's signed doesn't change", keeps_what_is_signed(before, after))
+    proved require binding
+
+    complete =
+      tx.keeps_rule("a signed ballot covers every poem", is_complete_if_signed(before, after))
+    proved require complete
+
+    counted = tx.keeps_rule("the announcement follows the count", follows_the_count(before, after))
+    proved require counted
+
+    settled = tx.keeps_rule(
       "no ballot changes after the announcement",
       keeps_announced_ballots(before, after),
     )
+    proved require settled
   }
 }
 

@@ -17,7 +17,9 @@ pub data Published {
 
 // Returns none until all three judges have signed.
 pub fn count_to_announce(db: State, staff: Staff, id: Str) -> Count? {
-  claim if succeeds { part_in(db, User.of_staff(staff), id) is :secretary }
+  claim if succeeds {
+    not db.has_own_poem(staff, id) and not db.ballots.has((id, staff.id))
+  }
 
   count_of(db, id, competition_to_run(db, staff, id))
 }

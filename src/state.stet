@@ -2,7 +2,7 @@
 part envelopes, rules
 
 import unicode
-import server/backend { User }
+import server/backend { Staff, User }
 import server/members
 import server/private_rows { Private }
 import server/saved_state
@@ -123,17 +123,33 @@ pub fn State.is_announced(self, competition_id: Str) -> Bool {
 // This and `signed_rankings` look inside private rows, so the claim in main.stet limits who may
 // call them.
 pub fn State.signed_adjudication(self, competition_id: Str, judge_id: Str) -> Adjudication? {
+  claim if result is some(found) {
+    @ballots.row((competition_id, judge_id))
+      == Ballot { adjudication: Private(judge_id, found), is_signed: true }
+  }
+
   ballot = try @ballots.get((competition_id, judge_id))
   if ballot.is_signed { ballot.adjudication.read(private_rows.read_as(judge_id)) } else { none }
 }
 
 // Returns none unless all three judges have signed.
 pub fn State.signed_rankings(self, competition_id: Str, panel: Panel) -> Rankings? {
+  // The rules call this too, so only this claim would notice if it mixed up the seats.
+  claim if result is some(found) {
+    @has_signed(competition_id, panel.senior, found.senior)
+      and @has_signed(competition_id, panel.second, found.second)
+      and @has_signed(competition_id, panel.third, found.third)
+  }
+
   Rankings {
     senior: try @signed_adjudication(competition_id, try panel.senior)?.ranking,
     second: try @signed_adjudication(competition_id, try panel.second)?.ranking,
     third: try @signed_adjudication(competition_id, try panel.third)?.ranking,
   }
+}
+
+spec fn State.has_signed(self, competition_id: Str, holder: Text?, ranking: Ranking) -> Bool {
+  holder is some(judge_id) and @signed_adjudication(competition_id, judge_id)?.ranking == ranking
 }
 
 pub const database = saved_state.Database<State>.new()
