@@ -2,12 +2,14 @@ import calls { Edit, Seen }
 import server/access_test { Customer }
 import server/scenarios { TestClient, anonymous }
 import server/two_worlds
+import ../share/seats { Seat }
 import ./account { joined, signed_in }
-import ./cast { adjudicate, hand_over, open_competition, poem_by, seated }
-import ./main { play }
-import ./people { invited }
-import ./entries
+import ./cast { adjudicate, announce, hand_over, open_competition, poem_by, seated, usual_terms }
 import ./desk
+import ./entries
+import ./main { play }
+import ./office
+import ./people { invited }
 
 // This fails if a user can see or change what's another's, or use what's only for staff. It finds
 // each export by itself. What the app is meant to share is listed here.
@@ -24,9 +26,9 @@ test "each route keeps users apart" with scenarios {
 }
 
 // The test above lets a `:shared` route send anything. This one plays a scene twice, changing only
-// a secret, and fails if any route then sends an outsider something different. Copy it for each
-// thing that your app hides, such as a private title or a bid.
-test "only staff can tell what a member's email address is" with scenarios {
+// a secret, and fails if any route then sends an outsider something different, as secrecy.tests
+// does.
+test "only a secretary can tell what a member's email address is" with scenarios {
   set_time_limit(5m)
   two_worlds.run(play, worlds => {
     (admin, (bo, _)) = (signed_in("admin"), invited("bo"))
@@ -52,18 +54,17 @@ fn set_up_users(name: Str) -> Customer {
   expect signed_out.post("/_calls/sign_out", "").status() == 204
   ((clerk, _), (leaver, leaver_id)) =
     (invited("clerk-{name}", :secretary), invited("left-{name}", :secretary))
-  id = open_competition(admin)
-  user.send(Server.entries.enter(id, poem_by("Bardd-{name}")))
-  judge = seated(admin, id, :senior, "judge-{name}")
-  hand_over(admin, id)
-  adjudicate(judge, id, "Bardd-{name} |")
-  judge.send(Server.desk.take_back_signature(id))
+  judges = judge_twice(admin, user, name)
   enter_twice(user, open_competition(admin), name)
+  admin.send(Server.office.delete(open_competition(admin), Seen.of(usual_terms())))
   Customer {
-    people: [user, judge],
-    staff: [copy admin, copy clerk],  // They may see every user's data.
+    people: [user] + judges,
+    staff: [copy admin, copy clerk],
     staff_only: [
-      "/_calls/people/*", "/_calls/office/*", "/_calls/panel/places", "/_calls/panel/ask",
+      "/_calls/people/*",
+      "/_calls/office/*",
+      "/_calls/panel/places",
+      "/_calls/panel/ask",
       "/_calls/panel/release",
       "/_calls/results/preview",
       "/_calls/results/announce",
@@ -80,4 +81,20 @@ fn enter_twice(poet: TestClient, id: Str, name: Str) {
   _ = poet.send(Server.entries.revise(id, Edit.of(first, revised)))
   poet.send(Server.entries.withdraw(id, Seen.of(revised)))
   poet.send(Server.entries.enter(id, first))
+}
+
+// Leaves one competition being judged and another announced, and returns their judges.
+fn judge_twice(admin: TestClient, poet: TestClient, name: Str) -> List<TestClient> {
+  (current, finished) = (open_competition(admin), open_competition(admin))
+  at_work = seated(admin, current, :senior, "judge-{name}")
+  panel = Seat.all.map(seat => seated(admin, finished, seat, "{seat.name}-{name}"))
+  poet.send(Server.entries.enter(current, poem_by("Bardd-{name}")))
+  poet.send(Server.entries.enter(finished, poem_by("Hen-{name}")))
+  for id in [copy current, copy finished] { hand_over(admin, id) }
+
+  adjudicate(at_work, current, "Bardd-{name} |")
+  at_work.send(Server.desk.take_back_signature(current))
+  for judge in panel { adjudicate(judge, finished, "| Hen-{name}") }
+  announce(admin, finished)
+  [at_work] + panel
 }

@@ -199,3 +199,18 @@ test "a judge can't sign over a comment that they haven't saved" with test_tabs 
     expect tab.is_visible("Sign your adjudication?")
   })
 }
+
+test "a poem is dragged from the unplaced to just above another, across the line" with test_tabs {
+  play(() => {
+    f = festival()
+    expect adjudicate(f.judges[0], f.id, "Alaw | Brân") fails _
+    tab = f.judges[0].open_tab("/competitions/{f.id}/desk")
+    tab.resize(1280, 1200)
+    tab.point_at(css("li", showing: "Cadno"), 20.0, 20.0)
+    tab.pointer_down()
+    for y in [20.0, 2.0] { tab.point_at(css(".pile-worthy ul"), 20.0, y) }
+    tab.pointer_up()
+    tab.reload()
+    expect piles(tab) == ["1 Cadno 2 Alaw", "3 Brân", ""]
+  })
+}

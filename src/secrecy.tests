@@ -49,6 +49,8 @@ test "a secretary can't find out who has entered by asking them to judge" {
     )
 
     admin.send(Server.panel.ask(id, :senior, ann_id))
+    expect announce(admin, id) fails e
+      and e.message == "The judges haven't been given the poems yet."
   })
 }
 
@@ -67,6 +69,7 @@ test "nobody can tell how a judge is ranking" {
     )
 
     sign(ceri, f.id)
+    expect announce(f.secretary, f.id) fails e and e.message.starts_with("All three judges")
   })
 }
 
