@@ -1,5 +1,5 @@
 // Joining, signing in, and a user's own account.
-import calls
+import calls { Edit }
 import server/backend { Password, Session, User }
 import ../share/joining { anyone_may_join }
 import ./account_mail
@@ -15,6 +15,17 @@ pub data Me { name: Text, is_secretary: Bool }
 // Returns none to a visitor.
 export query me(user: User?, db: State) -> Me? by anyone {
   user.map(it => Me { name: name_of(db, it.id), is_secretary: it.role >= Role.secretary.rank() })
+}
+
+export query my_name(user: User, db: State) -> UserName {
+  db.names.get(user.id) else panic("every account has a name")
+}
+
+// A name that has been announced is a copy, and stays as it was.
+export mutation set_name(user: User, edit db: State, change: Edit<UserName>) -> UserName {
+  name = change.over(my_name(user, db))
+  db.names.put(user.id, name)
+  name
 }
 
 export query is_admin(user: User) -> Bool { user.role >= Role.admin.rank() }

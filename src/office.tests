@@ -105,3 +105,17 @@ test "a competition that nobody has entered can be deleted" with scenarios, test
     expect tab.is_visible("No competition has been opened yet.")
   })
 }
+
+test "a secretary extends the closing time, and a member isn't offered the form"
+    with scenarios, test_tabs {
+  play(() => {
+    admin = signed_in("admin")
+    id = open_competition(admin)
+    tab = admin.open_tab("/competitions/{id}/office")
+    tab.click("Change the terms")
+    tab.type("Entries close", "2027-04-15T17:00")
+    tab.click("Save the terms")
+    expect tab.screen().contains("Entries close on April 15, 2027")
+    expect not joined("ann").open_tab("/competitions/{id}/terms").is_visible("Save the terms")
+  })
+}

@@ -182,3 +182,18 @@ test "a withheld chair names nobody and publishes no poem, only a judge's remark
     expect becomes_true(15s, () => not desk.is_visible("Take back my signature"))
   })
 }
+
+test "a poet who corrects their name is announced by it, and can't change that afterward"
+    with test_tabs {
+  play(() => {
+    f = won_by_bo()
+    tab = f.poets[1].open_tab("/account")
+    tab.type("Your real name", "Bo ap Rhys")
+    tab.click("Save name")
+    announce(f.secretary, f.id)
+    tab.type("Your real name", "Someone Else")
+    tab.click("Save name")
+    expect f.poets[1].send(Server.account.my_name()) == "Someone Else"
+    expect anonymous().send(Server.competitions.one(f.id)).phase == :chaired("Bo ap Rhys")
+  })
+}

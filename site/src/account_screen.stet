@@ -1,19 +1,42 @@
 // A user's own account.
+import editing { Draft }
+import widgets/toasts
 import ../../src/account
 import ./layout { Field, Shell }
 
 view AccountScreen() at "/account" in Shell {
-  // A visitor is refused this, and so is asked to sign in.
-  live is_admin = await Server.account.is_admin()
-  var is_changed = false
+  live name = await Server.account.my_name()
 
   <title>"Your account"</title>
-  <hgroup>
-    <h1>"Your account"</h1>
-    if @is_admin { <p>"You're an admin."</p> }
-  </hgroup>
+  <h1>"Your account"</h1>
+  <div class="spread even">
+    <NameForm name={@name}/>
+    <PasswordForm/>
+  </div>
+}
+
+view NameForm(name: account.UserName) {
+  var draft = Draft.of(name)
+
   <form
-    class="card slim"
+    class="card"
+    edits={edit @draft}
+    key={1}
+    on.submit={
+      await Server.account.set_name(form)
+      toasts.show("Your name has been saved.", kind: :success)
+    }
+  >
+    <Field label="Your real name" hint="This is published if you win a chair or judge one." value={edit @draft} autocomplete="name" required/>
+    <button>"Save name"</button>
+  </form>
+}
+
+view PasswordForm() {
+  var is_changed = false
+
+  <form
+    class="card"
     on.submit={
       @is_changed = false
       await Server.account.change_password(form)
@@ -35,7 +58,7 @@ view AccountScreen() at "/account" in Shell {
       required
       autocomplete="new-password"
     />
-    <button class="primary">"Change password"</button>
+    <button>"Change password"</button>
     <p role="status">
       if @is_changed { "Your password has been changed." }
     </p>

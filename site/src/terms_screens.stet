@@ -36,10 +36,22 @@ view NewCompetitionScreen() at "/new-competition" in Shell {
 
 view TermsScreen(id: Text) at "/competitions/{id}/terms" in Shell {
   live summary = await Server.competitions.one(id)
-  var draft = Draft.of(@summary.terms)
 
   <title>"Change the terms"</title>
-  <h1>"Change the terms"</h1>
+  <hgroup>
+    <h1>"Change the terms"</h1>
+    <p>"Once a poem has been entered, the theme and the line limit are fixed."</p>
+  </hgroup>
+  if @summary.part is :secretary {
+    <TermsEditor id={id} terms={@summary.terms}/>
+  } else {
+    <p class="empty">"Only this competition's secretary can change its terms."</p>
+  }
+}
+
+view TermsEditor(id: Text, terms: Terms) {
+  var draft = Draft.of(terms)
+
   <form
     class="card medium"
     edits={edit @draft}
