@@ -1,5 +1,7 @@
 // A poet's own entry.
 import calls { Edit, Seen }
+import codec
+import sha256
 import unicode
 import server/backend { Now, Tx, User }
 import server/private_rows { Private }
@@ -21,7 +23,7 @@ export mutation enter(user: User, edit db: State, edit tx: Tx, id: Text, poem: P
     fail calls.invalid("You've already entered a poem. You can revise it or withdraw it.")
   }
 
-  poem_id = tx.new_id()
+  poem_id = new_poem_id(edit tx)
   check_poem(db, user, id, poem_id, poem)
   db.poems.insert((id, poem_id), Private(id, Manuscript { poem }))
   db.seal_envelope(user, id, poem_id)
@@ -47,6 +49,9 @@ export mutation withdraw(user: User, edit db: State, edit tx: Tx, id: Text, seen
   db.poems.remove((id, poem_id))
   db.return_envelope(user, id)
 }
+
+// An ordinary id begins with the time, from which a judge could tell when a poem was entered.
+fn new_poem_id(edit tx: Tx) -> Text { codec.hex(sha256.sha256(tx.new_id())[..16]) }
 
 fn check_poem(db: State, user: User, id: Str, poem_id: Str, poem: Poem) {
   pen_name = unicode.name_key(poem.pen_name)

@@ -1,5 +1,6 @@
 import tasks
 import test_tabs { css, open_tab }
+import server/saved_state
 import server/scenarios { anonymous, kill, start, wait }
 import ./account { join_by_form, joined, signed_in }
 import ./cast { open_competition, poem_by, usual_terms }
@@ -113,6 +114,12 @@ test "an entry that's sent again after the server is killed is accepted once" {
     same_call.send(Server.entries.enter(id, poem_by("Alaw")))
     expect ann.send(Server.entries.mine(id)).poem == poem_by("Alaw")
   })
+}
+
+test "poems' ids don't show the order in which they came" {
+  var tx = saved_state.fake_tx("ann", Moment.epoch()), ids = List<Text>()
+  for _ in 0..20 { ids.push(new_poem_id(edit tx)) }
+  expect ids != ids.sorted() and Set.of(ids).size == 20
 }
 
 // ## Through the page
