@@ -13,8 +13,8 @@
 
 ## Rules that always hold
 Names
-- Nobody can find out who is behind a pen name, or whether someone else has entered. The one
-  exception is the winner, whose name is published with the result.
+- The app never shows anyone who is behind a pen name, or whether someone else has entered. The
+  one exception is the winner, whose name is published with the result.
 - Nobody both judges a competition and has a poem in it. Nobody who does either can run it.
 
 Poems
