@@ -91,6 +91,9 @@ test "a secretary asks a judge, sees them seated, and hands over early" with sce
     tab.click("Overview")
     expect tab.is_visible("With the judges")
     expect tab.texts(css(".judges dd")) == ["To be named", "ceri", "To be named"]
+    expect tab.is_visible("2 poems")
+    tab.visit("/")
+    expect tab.texts(css(".tile p")) == ["The judges are reading 2 poems."]
   })
 }
 
