@@ -27,7 +27,13 @@ view NameForm(name: account.UserName) {
       toasts.show("Your name has been saved.", kind: :success)
     }
   >
-    <Field label="Your real name" hint="This is published if you win a chair or judge one." value={edit @draft} autocomplete="name" required/>
+    <Field
+      label="Your real name"
+      hint="This is published if you win a chair or judge one."
+      value={edit @draft}
+      autocomplete="name"
+      required
+    />
     <button>"Save name"</button>
   </form>
 }
