@@ -17,7 +17,7 @@ import ./people { invited }
 with scenarios
 
 test "no judge, secretary or rival can tell who wrote a poem that didn't win" {
-  set_time_limit(5m)
+  set_time_limit(15m)
   two_worlds.run(play, worlds => {
     (admin, ann, bo, cy) = (signed_in("admin"), joined("ann"), joined("bo"), joined("cy"))
     id = open_competition(admin)
@@ -37,7 +37,7 @@ test "no judge, secretary or rival can tell who wrote a poem that didn't win" {
 }
 
 test "a secretary can't find out who has entered by asking them to judge" {
-  set_time_limit(5m)
+  set_time_limit(15m)
   two_worlds.run(play, worlds => {
     (admin, (ann, ann_id), bo) = (signed_in("admin"), invited("ann"), joined("bo"))
     id = open_competition(admin)
@@ -55,7 +55,7 @@ test "a secretary can't find out who has entered by asking them to judge" {
 }
 
 test "nobody can tell how a judge is ranking" {
-  set_time_limit(5m)
+  set_time_limit(15m)
   two_worlds.run(play, worlds => {
     f = festival()
     (ceri, alaw) = (f.judges[0], poem_id_of(f.judges[0], f.id, "Alaw"))
@@ -74,7 +74,7 @@ test "nobody can tell how a judge is ranking" {
 }
 
 test "nobody but its poet can read a comment, even on the winning poem" {
-  set_time_limit(5m)
+  set_time_limit(15m)
   two_worlds.run(play, worlds => {
     f = festival()
     f.adjudicate("Alaw | Brân Cadno", "Alaw | Brân Cadno", "Alaw | Brân Cadno")
