@@ -29,6 +29,18 @@ pub fn Ranking.unworthy(self) -> List<Text> { @order[@worthy_count..] }
 // Puts a poem just above the poem `before`, or last in the pile if that isn't there. No other poem
 // crosses the line or passes another.
 pub fn Ranking.place(edit self, poem: Str, pile: Pile, before: Text?) {
+  // The poem is listed just once, on the side of the line that was asked for, or else not at all.
+  claim @worthy().count(it => it == poem) == if pile is :worthy { 1 } else { 0 }
+  claim @unworthy().count(it => it == poem) == if pile is :unworthy { 1 } else { 0 }
+  claim @finds_worthy(poem) == (pile is :worthy) and @order.has(poem) == (pile is not :unplaced)
+
+  claim if pile is :worthy { is_just_above(@worthy(), poem, before) }
+  claim if pile is :unworthy { is_just_above(@unworthy(), poem, before) }
+
+  // The others keep their order and their side of the line.
+  claim without(@worthy(), poem) == without((old self).worthy(), poem)
+  claim without(@unworthy(), poem) == without((old self).unworthy(), poem)
+
   var above = @worthy().filter(other => other != poem)
   var below = @unworthy().filter(other => other != poem)
   match pile {
@@ -41,14 +53,36 @@ pub fn Ranking.place(edit self, poem: Str, pile: Pile, before: Text?) {
 }
 
 fn insert_before(edit poems: List<Text>, poem: Str, before: Text?) {
+  claim without(poems, poem) == without(old poems, poem)
+
   poems.insert(poems.find_where(other => other == before) else poems.size, poem)
 }
 
 // Makes `last_worthy` the last poem above the line. With none, no poem is worthy.
 pub fn Ranking.draw_line(edit self, last_worthy: Text?) {
+  claim @order == old @order
+
+  // A poem is worthy exactly when it's ranked at least as high as `last_worthy`.
+  claim every poem in @order {
+    @finds_worthy(poem)
+      == (last_worthy is some(last) and @order.has(last) and @rank_of(poem) <= @rank_of(last))
+  }
+
   @worthy_count = if @order.find_where(poem => poem == last_worthy) is some(at) {
     at + 1
   } else {
     0
+  }
+}
+
+spec fn without(poems: [Text], poem: Str) -> [Text] { poems.filter(other => other != poem) }
+
+// Whether `before` comes straight after `poem`. If no other poem is `before`, `poem` has to be
+// last.
+spec fn is_just_above(poems: [Text], poem: Str, before: Text?) -> Bool {
+  if before is some(next) and next != poem and poems.has(next) {
+    any at in 1..poems.size { poems[at - 1] == poem and poems[at] == next }
+  } else {
+    poems.last() == poem
   }
 }
