@@ -58,6 +58,15 @@ pub fn Rankings.winner(self) -> Text? {
 // Every poem, by its total and then by the senior judge's order, whether or not it's worthy.
 pub fn Rankings.standings(self) -> List<Text> {
   claim is_permutation(result, @senior.order)
+  claim every lower in 0..result.size {
+    every higher in 0..lower { @total(result[higher]) <= @total(result[lower]) }
+  }
+
+  claim if @senior.order.all_distinct(poem => poem) {
+    every lower in 0..result.size {
+      every higher in 0..lower { @beats(result[higher], result[lower]) }
+    }
+  }
 
   @senior.order.sorted_by(poem => @total(poem))  // The sort is stable.
 }
