@@ -26,13 +26,14 @@ export query overview(user: User, db: State, id: Text) -> Desk {
   }
 
   if access.competition(db, id).stage is :open { return :waiting }
-  Adjudication { ranking, comments, remarks } = access.own_adjudication(db, user, id)
+  adjudication = access.own_adjudication(db, user, id)
   poems = db.poem_ids(id).map(poem_id => {
     Poem { pen_name, title, .. } = access.poem_to_judge(db, user, id, poem_id)
-    Listed { id: poem_id, pen_name, title, has_comment: comments.has(poem_id) }
+    Listed { id: poem_id, pen_name, title, has_comment: adjudication.has_comment(poem_id) }
   })
 
   by_pen_name = poems.sorted_by(poem => unicode.name_key(poem.pen_name))
+  Adjudication { ranking, remarks, .. } = adjudication
   :working(Work { poems: by_pen_name, ranking, remarks, is_signed: progress is :signed })
 }
 
@@ -77,7 +78,7 @@ export mutation set_comment(
   var adjudication = access.adjudication_to_write(db, user, id)
   _ = access.poem_to_judge(db, user, id, poem_id)
   comment = change.over(adjudication.comments.get(poem_id) else "")
-  is_blank = unicode.trim(comment).is_empty()
+  is_blank = comment.is_blank()
   if is_blank {
     _ = adjudication.comments.swap_remove(poem_id)
   } else {

@@ -64,6 +64,20 @@ test "signing takes a rank and a comment for every poem" {
   })
 }
 
+// This once let a judge sign, and the poet then got only two comments.
+test "a comment that has only invisible characters doesn't count" {
+  play(() => {
+    f = festival()
+    ceri = f.judges[0]
+    adjudicate(ceri, f.id, "Alaw | Brân Cadno")
+    ceri.send(Server.desk.take_back_signature(f.id))
+    erasing: Edit<Notes> = Edit.of("From ceri to Alaw.", "\u{200b} \u{2060}")
+    _ = ceri.send(Server.desk.set_comment(f.id, poem_id_of(ceri, f.id, "Alaw"), erasing))
+    expect work_of(ceri, f.id).poems.map(it => it.has_comment) == [false, true, true]
+    expect sign(ceri, f.id) fails e and e.message.starts_with("Rank every poem and comment")
+  })
+}
+
 test "a judge who has signed is neither replaced nor changes a thing, until they take it back" {
   play(() => {
     f = festival()

@@ -83,14 +83,21 @@ pub data Adjudication {
   remarks: Notes = "",
 }
 
+// A comment in which there's nothing to see doesn't count.
+pub fn Adjudication.has_comment(self, poem_id: Str) -> Bool {
+  @comments.get(poem_id) is some(comment) and not comment.is_blank()
+}
+
 // Whether each of these poems is ranked just once and has a comment.
 pub fn Adjudication.covers(self, poem_ids: [Text]) -> Bool {
   claim result
     == (@ranking.order.size == poem_ids.size
-      and (every id in poem_ids { @ranking.order.has(id) and @comments.has(id) }))
+      and (every id in poem_ids {
+        @ranking.order.has(id) and @comments.get(id) is some(comment) and not comment.is_blank()
+      }))
 
   @ranking.order.size == poem_ids.size
-    and poem_ids.all(id => @ranking.order.has(id) and @comments.has(id))
+    and poem_ids.all(id => @ranking.order.has(id) and @has_comment(id))
 }
 
 // A judge has a ballot from when they take their seat. Its adjudication's owner is that judge.

@@ -196,11 +196,12 @@ test "a signed ballot covers every poem" {
     expect broken_rule(db, "ceri", it => sign(edit it, "ceri", ranking)) == rule
   }
 
-  uncommented = Ballot {
-    adjudication: Private("ceri", Adjudication { ranking: ranking_of("a | b") }),
-    is_signed: true,
+  var adjudication = Adjudication { ranking: ranking_of("a | b") }
+  if each(true, false) {
+    for poem_id in ["a", "b"] { adjudication.comments[poem_id] = "\u{200b}" }
   }
 
+  uncommented = Ballot { adjudication: Private("ceri", adjudication), is_signed: true }
   expect broken_rule(db, "ceri", it => it.ballots.put(("c", "ceri"), uncommented)) == rule
   expect broken_rule(with_panel(), "ceri", it => sign(edit it, "ceri", "a |")) == rule
 }
