@@ -54,8 +54,8 @@ Who may see and do what
 - A judge who is replaced loses their unsigned ranking and comments.
 - Entries stop at the closing time. The judges get the poems when the secretary hands them over,
   which may be early, and can't be undone. Until then the closing time can be moved.
-- A pen name is used once, in any competition and whatever its capitals, since a winner's is no
-  longer a secret. It can't be the poet's own name.
+- A pen name is used once, in any competition, since a winner's is no longer a secret. It can't be
+  the poet's own name. Capitals, extra spaces and invisible characters don't make a name different.
 - People can correct their own name. The winner's stays as it was announced, and a judge's is shown
   as it is now.
 - Blank lines don't count toward the line limit.

@@ -2,10 +2,9 @@
 import calls { Edit, Seen }
 import codec
 import sha256
-import unicode
 import server/backend { Now, Tx, User }
 import server/private_rows { Private }
-import ../share/poem { Poem, count_lines }
+import ../share/poem { Poem, count_lines, name_as_read }
 import ./access
 import ./account
 import ./state { Manuscript, State }
@@ -54,8 +53,9 @@ export mutation withdraw(user: User, edit db: State, edit tx: Tx, id: Text, seen
 fn new_poem_id(edit tx: Tx) -> Text { codec.hex(sha256.sha256(tx.new_id())[..16]) }
 
 fn check_poem(db: State, user: User, id: Str, poem_id: Str, poem: Poem) {
-  pen_name = unicode.name_key(poem.pen_name)
-  if pen_name == unicode.name_key(account.name_of(db, user.id)) {
+  pen_name = name_as_read(poem.pen_name)
+  if pen_name.is_empty() { fail calls.invalid("Enter a pen name.", field: "pen_name") }
+  if pen_name == name_as_read(account.name_of(db, user.id)) {
     fail calls.invalid("That's your own name, which the judges mustn't see.", field: "pen_name")
   }
 

@@ -48,6 +48,20 @@ test "a pen name isn't the poet's own name, or one from any competition" {
   })
 }
 
+test "nor can it pass for one of those by a difference that doesn't show" {
+  play(() => {
+    (id, ann, bo) = (open_competition(signed_in("admin")), joined("ann"), joined("bo"))
+    ann.send(Server.entries.enter(id, poem_by("Gŵr y Llan")))
+    expect bo.send(Server.entries.enter(id, poem_by("Gŵr\u{200b} y  Llan"))) fails e
+      and e.message.starts_with("That pen name has been used")
+    expect bo.send(Server.entries.enter(id, poem_by("b\u{ad}o"))) fails e
+      and e.message.starts_with("That's your own name")
+    expect bo.send(Server.entries.enter(id, poem_by("\u{200b}"))) fails e
+      and e.message == "Enter a pen name."
+    bo.send(Server.entries.enter(id, poem_by("Gwr y Llan")))
+  })
+}
+
 test "of several poets who want one pen name at the same moment, one gets it" {
   play(() => {
     simulate(only: [], () => {

@@ -1,14 +1,13 @@
 // What the server saves. rules.stet has what every change to it has to obey.
 part envelopes, rules
 
-import unicode
 import server/backend { Staff, User }
 import server/members
 import server/private_rows { Private }
 import server/saved_state
 import server/store
 import ../share/fields { LineLimit, Notes, Theme, Title }
-import ../share/poem { Poem, count_lines }
+import ../share/poem { Poem, count_lines, name_as_read }
 import ../share/ranking { Ranking }
 import ../share/seats { Seat }
 import ./count { Rankings }
@@ -72,7 +71,7 @@ pub data PoemIndexes { pen_name: store.Index<Text> }
 
 pub PoemIndexes is store.Indexes<Key, Private<Manuscript>> {
   fn add_keys(edit self, _key: Key, stored: Private<Manuscript>) {
-    @pen_name.add_unique(unicode.name_key(stored.read_for_index(@pen_name).poem.pen_name))
+    @pen_name.add_unique(name_as_read(stored.read_for_index(@pen_name).poem.pen_name))
   }
 }
 
