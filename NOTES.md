@@ -56,8 +56,8 @@ Who may see and do what
   which may be early, and can't be undone. Until then the closing time can be moved.
 - A pen name is used once, in any competition, since a winner's is no longer a secret. It can't be
   the poet's own name. Capitals, extra spaces and invisible characters don't make a name different.
-- People can correct their own name. The winner's stays as it was announced, and a judge's is shown
-  as it is now.
+- People can correct their own name, though not to their pen name until the result is announced.
+  The winner's stays as it was announced, and a judge's is shown as it is now.
 - Blank lines don't count toward the line limit.
 - A poem's rank is its place in a judge's whole list, counting the poems below the line too.
 - The number of entries is public once they're handed to the judges.

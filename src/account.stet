@@ -2,6 +2,8 @@
 import calls { Edit }
 import server/backend { Password, Session, User }
 import ../share/joining { anyone_may_join }
+import ../share/poem { name_as_read }
+import ./access
 import ./account_mail
 import ./roles { Role }
 import ./state { database, State }
@@ -24,8 +26,19 @@ export query my_name(user: User, db: State) -> UserName {
 // A name that has been announced is a copy, and stays as it was.
 export mutation set_name(user: User, edit db: State, change: Edit<UserName>) -> UserName {
   name = change.over(my_name(user, db))
+  if is_competing_as(user, db, name) {
+    fail calls.invalid("That's your pen name, which can't be your own name too.")
+  }
+
   db.names.put(user.id, name)
   name
+}
+
+fn is_competing_as(user: User, db: State, name: Str) -> Bool {
+  access.competitions(db).any(((id, _)) => {
+    poem = access.own_poem(db, user, id) else return false
+    not db.is_announced(id) and name_as_read(poem.pen_name) == name_as_read(name)
+  })
 }
 
 export query is_admin(user: User) -> Bool { user.role >= Role.admin.rank() }

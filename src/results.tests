@@ -1,10 +1,13 @@
+import calls { Edit }
 import tasks
 import test_tabs { BrowserTab, css, open_tab }
 import server/scenarios { anonymous, becomes_true, kill, start }
+import ./account
 import ./cast { Festival, adjudicate, announce, festival, sign }
 import ./desk
 import ./main { play }
 import ./competitions
+import ./people
 
 with scenarios
 
@@ -77,6 +80,28 @@ test "the announcement is final" {
     expect announce(f.secretary, f.id) fails e and e.message == too_late
     expect f.judges[0].send(Server.desk.take_back_signature(f.id)) fails e and e.message == too_late
     expect f.judges[0].send(Server.desk.draw_line(f.id, none)) fails e and e.message == too_late
+  })
+}
+
+test "a poet can't take their pen name as their own until the result is announced" {
+  play(() => {
+    f = won_by_bo()
+    renaming = Server.account.set_name(Edit.of("bo", "BRÂN"))
+    expect f.poets[1].send(renaming) fails e and e.message.starts_with("That's your pen name")
+
+    // A refusal here would tell Ann that someone has entered as Brân.
+    _ = f.poets[0].send(Server.account.set_name(Edit.of("ann", "Brân")))
+    announce(f.secretary, f.id)
+    expect f.poets[1].send(renaming) == "BRÂN"
+  })
+}
+
+test "a secretary can't change a poet's name by inviting them again" {
+  play(() => {
+    f = won_by_bo()
+    expect f.secretary.send(Server.people.invite("Sian", "bo@example.com", :member)) fails _
+    announce(f.secretary, f.id)
+    expect anonymous().send(Server.competitions.one(f.id)).phase == :chaired("bo")
   })
 }
 
