@@ -20,6 +20,18 @@ pub fn Ranking.finds_worthy(self, poem: Str) -> Bool {
   @rank_of(poem) <= @worthy_count
 }
 
+// Whether the list has each of these poems once, and no others.
+pub fn Ranking.lists_just(self, poems: [Text]) -> Bool {
+  claim if result and poems.all_distinct(poem => poem) {
+    @order.all_distinct(poem => poem) and (every poem: Text { @order.has(poem) == poems.has(poem) })
+  }
+
+  // A list that's no longer than `poems`, and has them all, has no room for a repeat or a stranger.
+  if @order.size != poems.size or not poems.all(poem => @order.has(poem)) { return false }
+  proof if poems.all_distinct(poem => poem) { pigeonhole(poems, poem => poem, @order) }
+  true
+}
+
 // A poem is `unplaced` until the judge has put it in their list.
 pub type Pile = worthy | unworthy | unplaced
 

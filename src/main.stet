@@ -18,7 +18,8 @@ import ./routes
 import ./secrecy
 import ./state { database }
 
-// Only these can look inside a private row, and each claims whom it does that for.
+// Only these can look inside a private row. Each of those in `access` claims whom it does that for,
+// and the other two only say yes or no.
 claim never uses private_rows.read_as except [
   access.own_poem,
   access.poem_to_judge,
@@ -27,6 +28,7 @@ claim never uses private_rows.read_as except [
   access.count_to_announce,
   access.published,
   state.State.rules,
+  state.State.invariants,
 ]
 
 fn main() {

@@ -70,6 +70,31 @@ pub State is saved_state.Stored {
       keeps_announced_ballots(before, after),
     )
     proved require settled
+
+    // Every change keeps what invariants.stet says of the rows. Only the tests skip the proof.
+    if not tx.skips_proof {
+      proved require if before.is_valid() { after.is_valid() }
+    }
+  }
+
+  fn invariants(before: State, after: State, edit checks: saved_state.Checks) {
+    // A start has an empty `before`. Other changes are proved to keep these, so they skip the walk.
+    is_running = before.competitions.size() > 0
+    complete = is_running or after.all_ballots_are_complete()
+    checks.guard_rule("a signed ballot lists each poem once", complete)
+    counted = is_running or after.all_results_are_counted()
+    checks.guard_rule("a saved result follows the count", counted)
+    apart = is_running or after.all_poems_have_one_poet()
+    checks.guard_rule("a poem has one poet", apart)
+
+    // The guards are named again, since the prover doesn't learn them from `have_passed`.
+    proved require if before.is_valid()
+        and checks.have_passed()
+        and complete
+        and counted
+        and apart {
+      after.is_valid()
+    }
   }
 }
 

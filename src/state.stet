@@ -1,5 +1,5 @@
 // What the server saves. rules.stet has what every change to it has to obey.
-part envelopes, rules
+part envelopes, invariants, rules
 
 import server/backend { Staff, User }
 import server/members
@@ -95,8 +95,7 @@ pub fn Adjudication.covers(self, poem_ids: [Text]) -> Bool {
         @ranking.order.has(id) and @comments.get(id) is some(comment) and not comment.is_blank()
       }))
 
-  @ranking.order.size == poem_ids.size
-    and poem_ids.all(id => @ranking.order.has(id) and @has_comment(id))
+  @ranking.lists_just(poem_ids) and poem_ids.all(id => @has_comment(id))
 }
 
 // A judge has a ballot from when they take their seat. Its adjudication's owner is that judge.
@@ -119,6 +118,9 @@ pub type State {
 pub State is store.Tables
 
 pub fn State.poem_ids(self, competition_id: Str) -> List<Text> {
+  claim result.all_distinct(poem_id => poem_id)
+  claim every poem_id: Text { result.has(poem_id) == @poems.has((competition_id, poem_id)) }
+
   @poems.all().under(competition_id).keys().map(key => key.1)
 }
 

@@ -245,3 +245,34 @@ test "nothing changes after the announcement" {
   expect broken_rule(db, "dai", it => set_signed(edit it, "dai", false))
     == "no ballot changes after the announcement"
 }
+
+// ## The rows that a release starts on
+
+test "a start refuses a signed ballot whose poems aren't the competition's" {
+  var db = with_signatures()
+  expect db.all_ballots_are_complete()
+  match each(0..5) {
+    0 => sign(edit db, "dai", "a | a")
+    1 => sign(edit db, "dai", "a | z")
+    2 => enter(edit db, "cy", "late")
+    3 => db.poems.remove(("c", "a"))
+    else => change(edit db, it => { it.stage = :open })
+  }
+
+  expect not db.all_ballots_are_complete()
+}
+
+test "a start refuses a result that the ballots don't give" {
+  var db = with_signatures()
+  announce(edit db, bo_wins)
+  expect db.all_results_are_counted()
+  if each(true, false) { sign(edit db, "dai", "a | b") } else { set_signed(edit db, "dai", false) }
+  expect not db.all_results_are_counted()
+}
+
+test "a start refuses an envelope for another's poem, or for none" {
+  var db = with_signatures()
+  expect db.all_poems_have_one_poet()
+  db.envelopes.put(("c", "cy"), each("a", "z"))
+  expect not db.all_poems_have_one_poet()
+}

@@ -1,0 +1,105 @@
+// What's true of the saved rows at all times, which the claims about the result rest on. No change
+// can make it false, and a release doesn't start on rows of which it's false.
+part of state
+
+pub spec fn State.is_valid(self) -> Bool {
+  @has_complete_ballots() and @has_counted_results() and @has_one_poet_per_poem()
+}
+
+pub proof fn new_state_is_valid() { claim State {}.is_valid() }
+
+// Nothing is signed until the poems are fixed, and what's signed deals with just those poems.
+spec fn State.has_complete_ballots(self) -> Bool {
+  every id: Text, judge_id: Text {
+    if @signed_adjudication(id, judge_id) is some(adjudication) {
+      @is_handed_over(id)
+        and @lists_each_poem_once(id, adjudication.ranking.order)
+        and (every poem_id in adjudication.ranking.order { adjudication.comments.has(poem_id) })
+    }
+  }
+}
+
+pub spec fn State.lists_each_poem_once(self, id: Str, order: [Text]) -> Bool {
+  order.all_distinct(poem_id => poem_id)
+    and (every poem_id: Text { order.has(poem_id) == @poems.has((id, poem_id)) })
+}
+
+// What was announced is still what the three signed ballots give.
+spec fn State.has_counted_results(self) -> Bool {
+  every id: Text {
+    if @competitions.row(id) is some(competition)
+        and competition.stage is :announced(announcement) {
+      @signed_rankings(id, competition.panel) is some(rankings)
+        and announcement.winner?.poem_id == rankings.winner()
+    }
+  }
+}
+
+// An envelope is for a poem that's there, and no other envelope is for that poem.
+spec fn State.has_one_poet_per_poem(self) -> Bool {
+  every id: Text, poet_id: Text {
+    if @envelopes.row((id, poet_id)) is some(poem_id) {
+      @poems.has((id, poem_id))
+        and (every other_id: Text {
+          if @envelopes.row((id, other_id)) == poem_id { other_id == poet_id }
+        })
+    }
+  }
+}
+
+// ## The same, as tests that a start can run
+
+fn State.all_ballots_are_complete(self) -> Bool {
+  claim if result { @has_complete_ballots() }
+
+  @ballots.all().keys().all(((id, judge_id)) => {
+    adjudication = @signed_adjudication(id, judge_id) else return true
+    @is_handed_over(id) and @is_complete(id, adjudication)
+  })
+}
+
+fn State.is_handed_over(self, id: Str) -> Bool {
+  @competitions.get(id) is some(competition) and competition.stage is not :open
+}
+
+fn State.is_complete(self, id: Str, adjudication: Adjudication) -> Bool {
+  claim if result {
+    @lists_each_poem_once(id, adjudication.ranking.order)
+      and (every poem_id in adjudication.ranking.order { adjudication.comments.has(poem_id) })
+  }
+
+  poem_ids = @poem_ids(id)
+  adjudication.ranking.lists_just(poem_ids)
+    and poem_ids.all(poem_id => adjudication.comments.has(poem_id))
+}
+
+fn State.all_results_are_counted(self) -> Bool {
+  claim if result { @has_counted_results() }
+
+  @competitions.all().keys().all(id => {
+    competition = @competitions.get(id) else return true
+    :announced(Announcement { winner, .. }) = competition.stage else return true
+    @signed_rankings(id, competition.panel) is some(rankings)
+      and winner?.poem_id == rankings.winner()
+  })
+}
+
+fn State.all_poems_have_one_poet(self) -> Bool {
+  claim if result { @has_one_poet_per_poem() }
+
+  @envelopes.all().keys().all(((id, poet_id)) => {
+    poem_id = @envelopes.get((id, poet_id)) else return true
+    @poems.has((id, poem_id)) and @is_only_poet(id, poet_id, poem_id)
+  })
+}
+
+fn State.is_only_poet(self, id: Str, poet_id: Str, poem_id: Str) -> Bool {
+  claim if result {
+    every other_id: Text {
+      if @envelopes.row((id, other_id)) == poem_id { other_id == poet_id }
+    }
+  }
+
+  keys = @envelopes.all().under(id).keys()
+  keys.all(key => key.1 == poet_id or @envelopes.get(key) != poem_id)
+}
