@@ -5,6 +5,9 @@ part of state
 
 // Only the server's sign-in can make a User, so a query can't ask this about anyone but its caller.
 pub fn State.own_poem_id(self, user: User, competition_id: Str) -> Text? {
+  // The claims about a poet's comments call this too, so only this one would notice a slip here.
+  claim result == @envelopes.row((competition_id, user.id))
+
   @envelopes.get((competition_id, user.id))
 }
 

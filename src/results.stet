@@ -1,4 +1,6 @@
 // The count, the announcement, and what's published with it.
+part results_spec
+
 import calls { Seen }
 import fields
 import server/backend { Staff, Tx, User }
@@ -71,6 +73,15 @@ export query outcome(_user: User?, db: State, id: Text) -> Outcome? by anyone {
 }
 
 export query my_comments(user: User, db: State, id: Text) -> List<Letter> {
+  claim succeeds == db.competitions.has(id)
+  claim if succeeds and db.is_valid() {
+    if db.is_announced(id) and db.own_poem_id(user, id) is some(poem_id) {
+      are_comments_on(db, id, poem_id, result)
+    } else {
+      result.is_empty()
+    }
+  }
+
   access.own_comments(db, user, id).map(words => letter(db, words))
 }
 

@@ -32,7 +32,8 @@ pub fn published(db: State, id: Str) -> Published? {
   Published {
     announcement,
     count: count_of(db, id, saved) else panic("it was announced with three signatures"),
-    remarks: words_of(db, id, saved, adjudication => adjudication.remarks),
+    remarks: words_of(db, id, saved, adjudication => adjudication.remarks)
+      .filter(words => not words.text.is_blank()),
     winning_poem: announcement.winner.map(winner => read_poem(db, id, winner.poem_id)),
   }
 }
@@ -58,11 +59,13 @@ fn count_of(db: State, id: Str, saved: Competition) -> Count? {
   }
 }
 
-// Leaves out a judge who has written nothing.
 fn words_of(db: State, id: Str, saved: Competition, pick: fn(Adjudication) -> Text) -> List<Words> {
-  Seat.all.filter_map(seat => {
-    judge_id = try saved.panel.get(seat)
-    text = pick(try db.signed_adjudication(id, judge_id))
-    if text.is_blank() { none } else { Words { seat, judge_id, text } }
-  })
+  var words = List<Words>()
+  for seat in Seat.all {
+    judge_id = saved.panel.get(seat) else continue
+    adjudication = db.signed_adjudication(id, judge_id) else continue
+    words.push(Words { seat, judge_id, text: pick(adjudication) })
+  }
+
+  words
 }
