@@ -71,6 +71,10 @@ pub fn Rankings.standings(self) -> List<Text> {
   @senior.order.sorted_by(poem => @total(poem))  // The sort is stable.
 }
 
+pub spec fn Rankings.have_same_poems(self) -> Bool {
+  every poem in @senior.order { @second.order.has(poem) and @third.order.has(poem) }
+}
+
 // ## The brief's words, which the claims use in place of the code's
 
 spec fn Rankings.has_two_marks(self, poem: Str) -> Bool {

@@ -9,6 +9,7 @@ import ../share/ranking { Ranking }
 import ../share/seats { Seat }
 import ./access
 import ./account
+import ./count { Rankings }
 import ./state { State }
 
 // Where one judge put a poem.
@@ -39,6 +40,9 @@ pub data Outcome { at: Moment, chaired: Chaired?, standings: List<Standing>, rem
 
 // Returns none until all three judges have signed.
 export query preview(staff: Staff, db: State, id: Text) -> List<Standing>? {
+  claim if succeeds { (result is none) == (signed_rankings(db, id) is none) }
+  claim if succeeds and db.is_valid() and result is some(rows) { is_signed_count(db, id, rows) }
+
   access.count_to_announce(db, staff, id).map(count => standings(count))
 }
 
@@ -63,6 +67,17 @@ export mutation announce(
 
 // Returns none until it's announced.
 export query outcome(_user: User?, db: State, id: Text) -> Outcome? by anyone {
+  claim succeeds == db.competitions.has(id)
+  claim if succeeds { (result is not none) == db.is_announced(id) }
+  claim if succeeds and db.is_valid() and result is some(shown) {
+    is_signed_count(db, id, shown.standings)
+  }
+
+  claim if succeeds and db.is_valid() and result is some(shown) { is_as_announced(db, id, shown) }
+  claim if succeeds and db.is_valid() and result is some(shown) {
+    are_remarks(db, id, shown.remarks)
+  }
+
   published = try access.published(db, id)
   Outcome {
     at: published.announcement.at,
@@ -94,6 +109,13 @@ fn letter(db: State, words: access.Words) -> Letter {
 }
 
 fn standings(count: access.Count) -> List<Standing> {
+  spec poem_ids = count.rankings.standings()
+  claim result.size == poem_ids.size
+  claim every at in 0..result.size { result[at].pen_name == count.pen_names.get(poem_ids[at]) }
+  claim if count.rankings.have_same_poems() {
+    every at in 0..result.size { is_row_of(count.rankings, poem_ids[at], result[at]) }
+  }
+
   (rankings, winner) = (count.rankings, count.rankings.winner())
   rankings.standings().map(poem => Standing {
     pen_name: count.pen_names.get(poem) else panic("only an entered poem is ranked"),
@@ -112,5 +134,7 @@ fn standings(count: access.Count) -> List<Standing> {
 }
 
 fn mark(ranking: Ranking, poem: Str) -> Mark {
+  claim if ranking.order.has(poem) { is_mark_of(ranking, poem, result) }
+
   Mark { rank: ranking.rank_of(poem), is_worthy: ranking.finds_worthy(poem) }
 }

@@ -1,6 +1,75 @@
 // What the replies in results.stet have to say, in terms of the saved rows. Only claims use these.
 part of results
 
+// ## The table
+
+spec fn signed_rankings(db: State, id: Str) -> Rankings? {
+  db.signed_rankings(id, try db.competitions.row(id)?.panel)
+}
+
+// Whether the table has one row for each of the competition's poems, in the order of the standings,
+// which says what the three judges signed.
+spec fn is_signed_count(db: State, id: Str, rows: [Standing]) -> Bool {
+  rankings = signed_rankings(db, id) else return false
+  poem_ids = rankings.standings()
+  db.lists_each_poem_once(id, poem_ids)
+    and rows.size == poem_ids.size
+    and (every at in 0..rows.size {
+      rows[at].pen_name == db.saved_poem(id, poem_ids[at])?.pen_name
+        and is_row_of(rankings, poem_ids[at], rows[at])
+    })
+}
+
+spec fn is_row_of(rankings: Rankings, poem_id: Str, row: Standing) -> Bool {
+  is_mark_of(rankings.senior, poem_id, row.senior)
+    and is_mark_of(rankings.second, poem_id, row.second)
+    and is_mark_of(rankings.third, poem_id, row.third)
+    and row.total == row.senior.rank + row.second.rank + row.third.rank
+    and (row.verdict is not :not_worthy) == has_two_marks(row)
+    and (row.verdict is :chaired) == (rankings.winner() == poem_id)
+}
+
+spec fn is_mark_of(ranking: Ranking, poem_id: Str, mark: Mark) -> Bool {
+  1 <= mark.rank <= ranking.order.size
+    and ranking.order[mark.rank - 1] == poem_id
+    and mark.is_worthy == (mark.rank <= ranking.worthy_count)
+}
+
+spec fn has_two_marks(row: Standing) -> Bool {
+  (senior, second, third) = (row.senior.is_worthy, row.second.is_worthy, row.third.is_worthy)
+  (senior and second) or (senior and third) or (second and third)
+}
+
+// Whether the name and the poem are the saved winner's, whose row is the one that wins the chair.
+spec fn is_as_announced(db: State, id: Str, shown: Outcome) -> Bool {
+  some(:announced(announcement)) = db.competitions.row(id)?.stage else return false
+  rankings = signed_rankings(db, id) else return false
+  poem_ids = rankings.standings()
+  shown.at == announcement.at
+    and (every at in 0..shown.standings.size {
+      (shown.standings[at].verdict is :chaired) == (announcement.winner?.poem_id == poem_ids[at])
+    })
+    and match announcement.winner {
+      some(winner) => shown.chaired is some(chaired)
+        and chaired.name == winner.name
+        and chaired.poem == db.saved_poem(id, winner.poem_id)
+        and poem_ids.has(winner.poem_id)
+      none => shown.chaired is none
+    }
+}
+
+// ## The judges' words
+
+// Whether each is the general remarks that its judge signed, and so isn't a comment to a poet.
+spec fn are_remarks(db: State, id: Str, letters: [Letter]) -> Bool {
+  panel = db.competitions.row(id)?.panel else return false
+  every letter in letters {
+    panel.get(letter.seat) is some(judge_id)
+      and letter.judge == (db.names.row(judge_id) else "")
+      and letter.text == db.signed_adjudication(id, judge_id)?.remarks
+  }
+}
+
 // Whether these are the three judges' signed comments on this poem, each over its writer's name.
 spec fn are_comments_on(db: State, id: Str, poem_id: Str, letters: [Letter]) -> Bool {
   panel = db.competitions.row(id)?.panel else return false

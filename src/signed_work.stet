@@ -50,6 +50,11 @@ pub fn own_comments(db: State, user: User, id: Str) -> List<Words> {
 }
 
 fn count_of(db: State, id: Str, saved: Competition) -> Count? {
+  claim result?.rankings == db.signed_rankings(id, saved.panel)
+  claim if result is some(count) {
+    every poem_id, pen_name in count.pen_names { pen_name == db.saved_poem(id, poem_id)?.pen_name }
+  }
+
   Count {
     rankings: try db.signed_rankings(id, saved.panel),
     pen_names: Map.of(

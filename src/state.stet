@@ -124,6 +124,11 @@ pub fn State.poem_ids(self, competition_id: Str) -> List<Text> {
   @poems.all().under(competition_id).keys().map(key => key.1)
 }
 
+pub spec fn State.saved_poem(self, competition_id: Str, poem_id: Str) -> Poem? {
+  stored = try @poems.row((competition_id, poem_id))
+  stored.read(private_rows.read_as(competition_id))?.poem
+}
+
 pub fn State.is_announced(self, competition_id: Str) -> Bool {
   @competitions.get(competition_id)?.stage is some(:announced(_))
 }
