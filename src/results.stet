@@ -54,6 +54,10 @@ export mutation announce(
   id: Text,
   seen: Seen<List<Standing>>,
 ) {
+  // What's announced is the table that the secretary confirmed.
+  claim if succeeds and (old db).is_valid() { is_signed_count(old db, id, seen.value) }
+  claim if succeeds { db.is_announced(id) }
+
   if access.competition_to_change(db, staff, tx, id).stage is :open {
     fail calls.invalid("The judges haven't been given the poems yet.")
   }
@@ -114,6 +118,10 @@ fn standings(count: access.Count) -> List<Standing> {
   claim every at in 0..result.size { result[at].pen_name == count.pen_names.get(poem_ids[at]) }
   claim if count.rankings.have_same_poems() {
     every at in 0..result.size { is_row_of(count.rankings, poem_ids[at], result[at]) }
+  }
+
+  claim if count.rankings.have_same_poems() and count.rankings.senior.order.all_distinct(it => it) {
+    can_be_checked(result)
   }
 
   (rankings, winner) = (count.rankings, count.rankings.winner())

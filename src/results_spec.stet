@@ -14,6 +14,7 @@ spec fn is_signed_count(db: State, id: Str, rows: [Standing]) -> Bool {
   poem_ids = rankings.standings()
   db.lists_each_poem_once(id, poem_ids)
     and rows.size == poem_ids.size
+    and can_be_checked(rows)
     and (every at in 0..rows.size {
       rows[at].pen_name == db.saved_poem(id, poem_ids[at])?.pen_name
         and is_row_of(rankings, poem_ids[at], rows[at])
@@ -33,6 +34,23 @@ spec fn is_mark_of(ranking: Ranking, poem_id: Str, mark: Mark) -> Bool {
   1 <= mark.rank <= ranking.order.size
     and ranking.order[mark.rank - 1] == poem_id
     and mark.is_worthy == (mark.rank <= ranking.worthy_count)
+}
+
+// The harm would be a table that contradicts its own verdict. So this uses only what's printed, as
+// a poet would: the rows go by total and then by the senior judge's rank, and the first that has
+// two marks wins the chair.
+spec fn can_be_checked(rows: [Standing]) -> Bool {
+  (every lower in 0..rows.size {
+    every higher in 0..lower { is_ahead(rows[higher], rows[lower]) }
+  })
+    and (every at in 0..rows.size {
+      (rows[at].verdict is :chaired)
+        == (has_two_marks(rows[at]) and (every higher in 0..at { not has_two_marks(rows[higher]) }))
+    })
+}
+
+spec fn is_ahead(row: Standing, other: Standing) -> Bool {
+  row.total < other.total or (row.total == other.total and row.senior.rank < other.senior.rank)
 }
 
 spec fn has_two_marks(row: Standing) -> Bool {

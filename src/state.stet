@@ -141,6 +141,10 @@ pub fn State.signed_adjudication(self, competition_id: Str, judge_id: Str) -> Ad
       == Ballot { adjudication: Private(judge_id, found), is_signed: true }
   }
 
+  claim if @ballots.row((competition_id, judge_id)) is some(ballot) {
+    (result is not none) == (ballot.is_signed and ballot.adjudication.owner == judge_id)
+  }
+
   ballot = try @ballots.get((competition_id, judge_id))
   if ballot.is_signed { ballot.adjudication.read(private_rows.read_as(judge_id)) } else { none }
 }
@@ -152,6 +156,12 @@ pub fn State.signed_rankings(self, competition_id: Str, panel: Panel) -> Ranking
     @has_signed(competition_id, panel.senior, found.senior)
       and @has_signed(competition_id, panel.second, found.second)
       and @has_signed(competition_id, panel.third, found.third)
+  }
+
+  claim if result is none {
+    any holder in [panel.senior, panel.second, panel.third] {
+      holder is not some(judge_id) or @signed_adjudication(competition_id, judge_id) is none
+    }
   }
 
   Rankings {
