@@ -41,17 +41,8 @@ pub fn Ranking.unworthy(self) -> List<Text> { @order[@worthy_count..] }
 // Puts a poem just above the poem `before`, or last in the pile if that isn't there. No other poem
 // crosses the line or passes another.
 pub fn Ranking.place(edit self, poem: Str, pile: Pile, before: Text?) {
-  // The poem is listed just once, on the side of the line that was asked for, or else not at all.
-  claim @worthy().count(it => it == poem) == if pile is :worthy { 1 } else { 0 }
-  claim @unworthy().count(it => it == poem) == if pile is :unworthy { 1 } else { 0 }
+  claim @has_placed(old self, poem, pile, before)
   claim @finds_worthy(poem) == (pile is :worthy) and @order.has(poem) == (pile is not :unplaced)
-
-  claim if pile is :worthy { is_just_above(@worthy(), poem, before) }
-  claim if pile is :unworthy { is_just_above(@unworthy(), poem, before) }
-
-  // The others keep their order and their side of the line.
-  claim without(@worthy(), poem) == without((old self).worthy(), poem)
-  claim without(@unworthy(), poem) == without((old self).unworthy(), poem)
 
   var above = @worthy().filter(other => other != poem)
   var below = @unworthy().filter(other => other != poem)
@@ -72,19 +63,35 @@ fn insert_before(edit poems: List<Text>, poem: Str, before: Text?) {
 
 // Makes `last_worthy` the last poem above the line. With none, no poem is worthy.
 pub fn Ranking.draw_line(edit self, last_worthy: Text?) {
-  claim @order == old @order
-
-  // A poem is worthy exactly when it's ranked at least as high as `last_worthy`.
-  claim every poem in @order {
-    @finds_worthy(poem)
-      == (last_worthy is some(last) and @order.has(last) and @rank_of(poem) <= @rank_of(last))
-  }
+  claim @has_drawn_line(old self, last_worthy)
 
   @worthy_count = if @order.find_where(poem => poem == last_worthy) is some(at) {
     at + 1
   } else {
     0
   }
+}
+
+// ## What each move has to do, for the claims here and in desk.stet
+
+// The poem is listed just once, where it was put, or else not at all. The others keep their order
+// and their side of the line.
+pub spec fn Ranking.has_placed(self, was: Ranking, poem: Str, pile: Pile, before: Text?) -> Bool {
+  @worthy().count(it => it == poem) == (if pile is :worthy { 1 } else { 0 })
+    and @unworthy().count(it => it == poem) == (if pile is :unworthy { 1 } else { 0 })
+    and (pile is not :worthy or is_just_above(@worthy(), poem, before))
+    and (pile is not :unworthy or is_just_above(@unworthy(), poem, before))
+    and without(@worthy(), poem) == without(was.worthy(), poem)
+    and without(@unworthy(), poem) == without(was.unworthy(), poem)
+}
+
+// No poem has moved, and one is worthy exactly when it's ranked at least as high as `last_worthy`.
+pub spec fn Ranking.has_drawn_line(self, was: Ranking, last_worthy: Text?) -> Bool {
+  @order == was.order
+    and (every poem in @order {
+      @finds_worthy(poem)
+        == (last_worthy is some(last) and @order.has(last) and @rank_of(poem) <= @rank_of(last))
+    })
 }
 
 spec fn without(poems: [Text], poem: Str) -> [Text] { poems.filter(other => other != poem) }

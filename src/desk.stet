@@ -38,6 +38,12 @@ export query overview(user: User, db: State, id: Text) -> Desk {
 }
 
 export query reading(user: User, db: State, id: Text, poem_id: Text) -> Reading {
+  claim if succeeds {
+    result.poem == db.saved_poem(id, poem_id)
+      and db.saved_adjudication(id, user.id) is some(own)
+      and result.comment == (own.comments.get(poem_id) else "")
+  }
+
   Reading {
     poem: access.poem_to_judge(db, user, id, poem_id),
     comment: access.own_adjudication(db, user, id).comments.get(poem_id) else "",
@@ -52,6 +58,14 @@ export mutation place(
   pile: Pile,
   before: Text?,
 ) {
+  claim succeeds == (may_write(old db, user, id) and (old db).poems.has((id, poem_id)))
+  claim if succeeds {
+    (old db).saved_adjudication(id, user.id) is some(was)
+      and db.saved_adjudication(id, user.id) is some(now)
+      and now.ranking.has_placed(was.ranking, poem_id, pile, before)
+      and identical(now.comments, was.comments)
+  }
+
   var adjudication = access.adjudication_to_write(db, user, id)
   _ = access.poem_to_judge(db, user, id, poem_id)
   adjudication.ranking.place(poem_id, pile, before)
@@ -59,6 +73,13 @@ export mutation place(
 }
 
 export mutation draw_line(user: User, edit db: State, id: Text, last_worthy: Text?) {
+  claim if succeeds {
+    (old db).saved_adjudication(id, user.id) is some(was)
+      and db.saved_adjudication(id, user.id) is some(now)
+      and now.ranking.has_drawn_line(was.ranking, last_worthy)
+      and identical(now.comments, was.comments)
+  }
+
   var adjudication = access.adjudication_to_write(db, user, id)
   if last_worthy is some(poem_id) and not adjudication.ranking.order.has(poem_id) {
     fail calls.invalid("That poem isn't in your list.")
@@ -75,6 +96,17 @@ export mutation set_comment(
   poem_id: Text,
   change: Edit<Notes>,
 ) -> Notes {
+  // What the judge is told was saved is filed under this poem, and nothing else is touched.
+  claim if succeeds {
+    (old db).saved_adjudication(id, user.id) is some(was)
+      and db.saved_adjudication(id, user.id) is some(now)
+      and (now.comments.get(poem_id) else "") == result
+      and (every other: Text {
+        other == poem_id or now.comments.get(other) == was.comments.get(other)
+      })
+      and now.ranking == was.ranking
+  }
+
   var adjudication = access.adjudication_to_write(db, user, id)
   _ = access.poem_to_judge(db, user, id, poem_id)
   comment = change.over(adjudication.comments.get(poem_id) else "")
@@ -98,6 +130,15 @@ export mutation set_remarks(user: User, edit db: State, id: Text, change: Edit<N
 }
 
 export mutation sign(user: User, edit db: State, id: Text, seen: Seen<Ranking>) {
+  claim succeeds
+    == (may_write(old db, user, id)
+      and (old db).saved_adjudication(id, user.id) is some(own)
+      and own.ranking == seen.value
+      and own.covers((old db).poem_ids(id)))
+  claim if succeeds {
+    identical(db.signed_adjudication(id, user.id), (old db).saved_adjudication(id, user.id))
+  }
+
   adjudication = access.adjudication_to_write(db, user, id)
   seen.check_unchanged(adjudication.ranking)
   if not adjudication.covers(db.poem_ids(id)) {
@@ -118,4 +159,9 @@ export mutation take_back_signature(user: User, edit db: State, id: Text) {
 // Saves it unsigned.
 fn save(edit db: State, user: User, id: Str, take adjudication: Adjudication) {
   db.ballots.put((id, user.id), Ballot { adjudication: Private(user.id, adjudication) })
+}
+
+// A judge writes from when the poems are handed over until they sign.
+spec fn may_write(db: State, user: User, id: Str) -> Bool {
+  db.competitions.row(id)?.stage == :judging and db.ballots.row((id, user.id))?.is_signed == false
 }

@@ -129,6 +129,12 @@ pub spec fn State.saved_poem(self, competition_id: Str, poem_id: Str) -> Poem? {
   stored.read(private_rows.read_as(competition_id))?.poem
 }
 
+// What a judge has saved, whether or not they've signed it.
+pub spec fn State.saved_adjudication(self, competition_id: Str, judge_id: Str) -> Adjudication? {
+  ballot = try @ballots.row((competition_id, judge_id))
+  ballot.adjudication.read(private_rows.read_as(judge_id))
+}
+
 pub fn State.is_announced(self, competition_id: Str) -> Bool {
   @competitions.get(competition_id)?.stage is some(:announced(_))
 }
