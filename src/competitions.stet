@@ -3,7 +3,8 @@ import server/backend { Now, User }
 import ../share/seats { Seat }
 import ./access
 import ./account
-import ./state { Competition, State }
+import ./roles { Role }
+import ./state { Announcement, Competition, State }
 
 pub type Terms = state.Terms
 
@@ -33,6 +34,17 @@ export query one(user: User?, db: State, now: Now, id: Text) -> Summary by anyon
 }
 
 fn summary(db: State, user: User?, now: Moment, id: Str, competition: Competition) -> Summary {
+  // The only poet who is named is the saved winner, and "withheld" means that there's none.
+  claim match competition.stage {
+    :announced(Announcement { winner: some(winner), .. }) => result.phase == :chaired(winner.name)
+    :announced(_) => result.phase is :withheld
+    else => result.phase is :open | :closed | :judging
+  }
+
+  claim if competition.stage is :open and result.entry_count is not none {
+    user is some(known) and known.role >= Role.secretary.rank()
+  }
+
   part = if user is some(known) { access.part_in(db, known, id) } else { Part.onlooker }
   Summary {
     id,

@@ -13,10 +13,14 @@ import ./state { Manuscript, State }
 pub data Entry { poem: Poem?, refusal: Text? }
 
 export query mine(user: User, db: State, now: Now, id: Text) -> Entry {
+  claim if succeeds { result.poem == entered_poem(db, user, id) }
+
   Entry { poem: access.own_poem(db, user, id), refusal: access.entry_refusal(db, user, now, id) }
 }
 
 export mutation enter(user: User, edit db: State, edit tx: Tx, id: Text, poem: Poem) {
+  claim if succeeds { entered_poem(db, user, id) == poem }
+
   access.check_may_enter(db, user, tx.now, id)
   if db.own_poem_id(user, id) is not none {
     fail calls.invalid("You've already entered a poem. You can revise it or withdraw it.")
@@ -35,6 +39,8 @@ export mutation revise(
   id: Text,
   change: Edit<Poem>,
 ) -> Poem {
+  claim if succeeds { entered_poem(db, user, id) == result }
+
   (poem_id, saved) = access.poem_to_change(db, user, tx.now, id)
   poem = change.over(saved)
   check_poem(db, user, id, poem_id, poem)
@@ -43,6 +49,10 @@ export mutation revise(
 }
 
 export mutation withdraw(user: User, edit db: State, edit tx: Tx, id: Text, seen: Seen<Poem>) {
+  claim if succeeds {
+    entered_poem(old db, user, id) == seen.value and entered_poem(db, user, id) is none
+  }
+
   (poem_id, saved) = access.poem_to_change(db, user, tx.now, id)
   seen.check_unchanged(saved)
   db.poems.remove((id, poem_id))
@@ -68,4 +78,9 @@ fn check_poem(db: State, user: User, id: Str, poem_id: Str, poem: Poem) {
   if lines > limit {
     fail calls.invalid("Your poem has {lines} lines, and the limit is {limit}.", field: "verse")
   }
+}
+
+// The poem that the user's envelope is for.
+spec fn entered_poem(db: State, user: User, id: Str) -> Poem? {
+  db.saved_poem(id, try db.own_poem_id(user, id))
 }
