@@ -7,9 +7,10 @@ import server/backend { Staff, Tx, User }
 import server/private_rows
 import ../share/poem { Poem }
 import ../share/seats { Seat }
+import ./account
 import ./count { Rankings }
 import ./roles { Role }
-import ./state { Adjudication, Announcement, Ballot, Competition, Stage, State }
+import ./state { Adjudication, Announcement, Ballot, Competition, Poems, Stage, State }
 
 // Competitions are public. The newest comes first.
 pub fn competitions(db: State) -> List<(Text, Competition)> {
@@ -25,8 +26,8 @@ pub fn check_not_announced(db: State, id: Str) {
 }
 
 // The caller decides who may read it.
-fn read_poem(db: State, id: Str, poem_id: Str) -> Poem {
-  stored = db.poems.get((id, poem_id)) else panic("the caller has a poem's id")
+fn read_poem(poems: Poems, id: Str, poem_id: Str) -> Poem {
+  stored = poems.get((id, poem_id)) else panic("the caller has a poem's id")
   stored.read(private_rows.read_as(id))?.poem else panic("a poem's owner is its competition")
 }
 
@@ -84,7 +85,7 @@ pub fn check_may_enter(db: State, user: User, now: Moment, id: Str) {
 pub fn own_poem(db: State, user: User, id: Str) -> Poem? {
   claim if result is not none { db.own_poem_id(user, id) is not none }
 
-  read_poem(db, id, try db.own_poem_id(user, id))
+  read_poem(db.poems, id, try db.own_poem_id(user, id))
 }
 
 // Returns the user's poem and its id.
@@ -140,7 +141,22 @@ pub fn poem_to_judge(db: State, user: User, id: Str, poem_id: Str) -> Poem {
 
   _ = own_ballot(db, user, id)
   if not db.poems.has((id, poem_id)) { fail calls.not_found("There's no such poem.") }
-  read_poem(db, id, poem_id)
+  read_poem(db.poems, id, poem_id)
+}
+
+// What a judge's list shows of a poem.
+pub data Heading { id: Text, pen_name: Text, title: Text }
+
+pub fn headings_to_judge(db: State, user: User, id: Str) -> List<Heading> {
+  claim if succeeds {
+    db.ballots.has((id, user.id)) and db.competitions.get(id)?.stage != :open
+  }
+
+  _ = own_ballot(db, user, id)
+  db.poem_ids(id).map(poem_id => {
+    Poem { pen_name, title, .. } = read_poem(db.poems, id, poem_id)
+    Heading { id: poem_id, pen_name, title }
+  })
 }
 
 pub fn own_adjudication(db: State, user: User, id: Str) -> Adjudication {

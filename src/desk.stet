@@ -27,9 +27,11 @@ export query overview(user: User, db: State, id: Text) -> Desk {
 
   if access.competition(db, id).stage is :open { return :waiting }
   adjudication = access.own_adjudication(db, user, id)
-  poems = db.poem_ids(id).map(poem_id => {
-    Poem { pen_name, title, .. } = access.poem_to_judge(db, user, id, poem_id)
-    Listed { id: poem_id, pen_name, title, has_comment: adjudication.has_comment(poem_id) }
+  poems = access.headings_to_judge(db, user, id).map(poem => Listed {
+    id: poem.id,
+    pen_name: poem.pen_name,
+    title: poem.title,
+    has_comment: adjudication.has_comment(poem.id),
   })
 
   by_pen_name = poems.sorted_by(poem => unicode.name_key(poem.pen_name))

@@ -23,6 +23,7 @@ import ./state { database }
 claim never uses private_rows.read_as except [
   access.own_poem,
   access.poem_to_judge,
+  access.headings_to_judge,
   access.own_adjudication,
   access.own_comments,
   access.count_to_announce,

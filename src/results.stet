@@ -8,7 +8,6 @@ import ../share/poem { Poem }
 import ../share/ranking { Ranking }
 import ../share/seats { Seat }
 import ./access
-import ./account
 import ./count { Rankings }
 import ./state { State }
 
@@ -30,8 +29,7 @@ pub data Standing {
 pub Mark is fields.Fields
 pub Standing is fields.Fields
 
-// Something that a judge wrote, over their name.
-pub data Letter { key seat: Seat, judge: Text, text: Text }
+pub type Letter = access.Letter
 
 pub data Chaired { name: Text, poem: Poem }
 
@@ -87,7 +85,7 @@ export query outcome(_user: User?, db: State, id: Text) -> Outcome? by anyone {
     at: published.announcement.at,
     chaired: chaired(published),
     standings: standings(published.count),
-    remarks: published.remarks.map(words => letter(db, words)),
+    remarks: published.remarks,
   }
 }
 
@@ -101,15 +99,11 @@ export query my_comments(user: User, db: State, id: Text) -> List<Letter> {
     }
   }
 
-  access.own_comments(db, user, id).map(words => letter(db, words))
+  access.own_comments(db, user, id)
 }
 
 fn chaired(published: access.Published) -> Chaired? {
   Chaired { name: try published.announcement.winner?.name, poem: try published.winning_poem }
-}
-
-fn letter(db: State, words: access.Words) -> Letter {
-  Letter { seat: words.seat, judge: account.name_of(db, words.judge_id), text: words.text }
 }
 
 fn standings(count: access.Count) -> List<Standing> {

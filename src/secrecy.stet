@@ -1,36 +1,126 @@
-// Proofs that what someone is shown doesn't depend on another's secret. Each asks any query,
-// changes the secret, and asks again. Nothing calls them. secrecy.tests tries the same on the whole
-// server, writes included.
-part replies
+// Proofs that what someone is shown doesn't depend on another's secret. Each asks a query, changes
+// a secret, and asks again. Nothing calls them. Add one for each new query that reads the State.
+// secrecy.tests tries the same on the whole server, writes included.
+part secrets
 
 import server/backend { Now, Staff, User }
-import ./account
-import ./competitions { Summary }
+import server/private_rows { Private }
+import ../share/fields { Notes }
+import ./access
+import ./competitions
 import ./desk
 import ./entries
 import ./panel
 import ./results
-import ./state { State }
+import ./state { Adjudication, Ballot, Panel, State }
 
-// Makes `poet` the author of a poem, or of none.
-pub data Swap { competition_id: Text, poem_id: Text? }
-
-fn Swap.apply(self, edit db: State, poet: User) {
-  match @poem_id {
-    some(poem_id) => db.seal_envelope(poet, @competition_id, poem_id)
-    none => db.return_envelope(poet, @competition_id)
-  }
-}
-
-// No reply depends on whether someone else has an envelope, or on which poem it's for. The winner's
-// name is copied out at the announcement, so this holds for them too.
-pub fn replies_hide_names(edit db: State, query: Query, poet: User, swap: Swap) -> ProofOnly<Bool>
+pub fn list_keeps_secrets(edit db: State, change: Change, user: User?, now: Now) -> ProofOnly<Bool>
     fails nothing {
   claim result
 
-  if query.is_from(poet.id) { return proof_only(true) }
-  before = reply(() => answer(query, db))
-  swap.apply(edit db, poet)
-  after = reply(() => answer(query, db))
-  proof_only(identical(before, after))
+  is_kept(edit db, change, user?.id, state => competitions.list(user, state, now))
+}
+
+pub fn summary_keeps_secrets(
+  edit db: State,
+  change: Change,
+  user: User?,
+  now: Now,
+  id: Text,
+) -> ProofOnly<Bool> fails nothing {
+  claim result
+
+  is_kept(edit db, change, user?.id, state => competitions.one(user, state, now, id))
+}
+
+pub fn entry_keeps_secrets(
+  edit db: State,
+  change: Change,
+  user: User,
+  now: Now,
+  id: Text,
+) -> ProofOnly<Bool> fails nothing {
+  claim result
+
+  is_kept(edit db, change, user.id, state => entries.mine(user, state, now, id))
+}
+
+pub fn desk_keeps_secrets(edit db: State, change: Change, user: User, id: Text) -> ProofOnly<Bool>
+    fails nothing {
+  claim result
+
+  is_kept(edit db, change, user.id, state => desk.overview(user, state, id))
+}
+
+pub fn reading_keeps_secrets(
+  edit db: State,
+  change: Change,
+  user: User,
+  id: Text,
+  poem_id: Text,
+) -> ProofOnly<Bool> fails nothing {
+  claim result
+
+  is_kept(edit db, change, user.id, state => desk.reading(user, state, id, poem_id))
+}
+
+pub fn seats_keep_secrets(edit db: State, change: Change, staff: Staff, id: Text) -> ProofOnly<Bool>
+    fails nothing {
+  claim result
+
+  is_kept(edit db, change, staff.id, state => panel.places(staff, state, id))
+}
+
+pub fn preview_keeps_secrets(
+  edit db: State,
+  change: Change,
+  staff: Staff,
+  id: Text,
+) -> ProofOnly<Bool> fails nothing {
+  claim result
+
+  // A secretary sees the rankings once all three judges have signed.
+  if change.rewrites_in(id) and have_all_signed(db, id) { return proof_only(true) }
+
+  is_kept(edit db, change, staff.id, state => results.preview(staff, state, id))
+}
+
+// The winner's name is copied out at the announcement, so this holds for their envelope too.
+pub fn outcome_keeps_secrets(
+  edit db: State,
+  change: Change,
+  user: User?,
+  id: Text,
+) -> ProofOnly<Bool> fails nothing {
+  claim result
+
+  is_kept(edit db, change, user?.id, state => results.outcome(user, state, id))
+}
+
+pub fn comments_keep_secrets(
+  edit db: State,
+  change: Change,
+  user: User,
+  id: Text,
+) -> ProofOnly<Bool> fails nothing {
+  claim result by { cases change }
+
+  // A poet sees the comments on their own poem.
+  if db.own_poem_id(user, id) is some(poem_id) and change.is_comment_on(id, poem_id) {
+    return proof_only(true)
+  }
+
+  is_kept(edit db, change, user.id, state => results.my_comments(user, state, id))
+}
+
+// This doesn't call `signed_rankings`, or a slip there would change the rule along with the code.
+fn have_all_signed(db: State, id: Str) -> Bool {
+  panel = db.competitions.get(id)?.panel else return false
+  has_signed(db, id, panel.senior)
+    and has_signed(db, id, panel.second)
+    and has_signed(db, id, panel.third)
+}
+
+fn has_signed(db: State, id: Str, holder: Text?) -> Bool {
+  holder is some(judge_id) and db.ballots.get((id, judge_id))?.is_signed == true
 }

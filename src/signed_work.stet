@@ -5,13 +5,13 @@ part of access
 // The three rankings, and the pen name for each poem's id.
 pub data Count { rankings: Rankings, pen_names: Map<Text, Text> }
 
-// One judge's words.
-pub data Words { seat: Seat, judge_id: Text, text: Text }
+// Something that a judge wrote, over their name.
+pub data Letter { key seat: Seat, judge: Text, text: Text }
 
 pub data Published {
   announcement: Announcement,
   count: Count,
-  remarks: List<Words>,
+  remarks: List<Letter>,
   winning_poem: Poem?,
 }
 
@@ -32,13 +32,13 @@ pub fn published(db: State, id: Str) -> Published? {
   Published {
     announcement,
     count: count_of(db, id, saved) else panic("it was announced with three signatures"),
-    remarks: words_of(db, id, saved, adjudication => adjudication.remarks)
-      .filter(words => not words.text.is_blank()),
-    winning_poem: announcement.winner.map(winner => read_poem(db, id, winner.poem_id)),
+    remarks: letters(db, id, saved, adjudication => adjudication.remarks)
+      .filter(letter => not letter.text.is_blank()),
+    winning_poem: announcement.winner.map(winner => read_poem(db.poems, id, winner.poem_id)),
   }
 }
 
-pub fn own_comments(db: State, user: User, id: Str) -> List<Words> {
+pub fn own_comments(db: State, user: User, id: Str) -> List<Letter> {
   claim if succeeds and not result.is_empty() {
     db.is_announced(id) and db.own_poem_id(user, id) is not none
   }
@@ -46,7 +46,7 @@ pub fn own_comments(db: State, user: User, id: Str) -> List<Words> {
   saved = competition(db, id)
   if saved.stage is not :announced(_) { return [] }
   poem_id = db.own_poem_id(user, id) else return []
-  words_of(db, id, saved, adjudication => adjudication.comments.get(poem_id) else "")
+  letters(db, id, saved, adjudication => adjudication.comments.get(poem_id) else "")
 }
 
 fn count_of(db: State, id: Str, saved: Competition) -> Count? {
@@ -57,20 +57,34 @@ fn count_of(db: State, id: Str, saved: Competition) -> Count? {
 
   Count {
     rankings: try db.signed_rankings(id, saved.panel),
-    pen_names: Map.of(
-      db.poem_ids(id),
-      poem_id => (poem_id, Text(read_poem(db, id, poem_id).pen_name)),
-    ),
+    pen_names: pen_names(db.poems, id, db.poem_ids(id)),
   }
 }
 
-fn words_of(db: State, id: Str, saved: Competition, pick: fn(Adjudication) -> Text) -> List<Words> {
-  var words = List<Words>()
-  for seat in Seat.all {
-    judge_id = saved.panel.get(seat) else continue
-    adjudication = db.signed_adjudication(id, judge_id) else continue
-    words.push(Words { seat, judge_id, text: pick(adjudication) })
-  }
+fn pen_names(poems: Poems, id: Str, poem_ids: [Text]) -> Map<Text, Text> {
+  Map.of(poem_ids, poem_id => (poem_id, Text(read_poem(poems, id, poem_id).pen_name)))
+}
 
-  words
+// The ballots are read outside any loop, so that the proofs in secrecy.stet can follow them.
+fn letters(db: State, id: Str, saved: Competition, pick: fn(Adjudication) -> Text) -> List<Letter> {
+  var found = List<Letter>()
+  if letter_from(db, id, saved, :senior, pick) is some(senior) { found.push(senior) }
+  if letter_from(db, id, saved, :second, pick) is some(second) { found.push(second) }
+  if letter_from(db, id, saved, :third, pick) is some(third) { found.push(third) }
+  found
+}
+
+fn letter_from(
+  db: State,
+  id: Str,
+  saved: Competition,
+  seat: Seat,
+  pick: fn(Adjudication) -> Text,
+) -> Letter? {
+  judge_id = try saved.panel.get(seat)
+  Letter {
+    seat,
+    judge: account.name_of(db, judge_id),
+    text: pick(try db.signed_adjudication(id, judge_id)),
+  }
 }

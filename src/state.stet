@@ -75,6 +75,8 @@ pub PoemIndexes is store.Indexes<Key, Private<Manuscript>> {
   }
 }
 
+pub type Poems = store.Table<Key, Private<Manuscript>, store.InMemory, PoemIndexes>
+
 // A comment is for one poet, under their poem's id. The remarks are for everyone.
 pub data Adjudication {
   ranking: Ranking = Ranking {},
@@ -143,8 +145,10 @@ pub fn State.is_announced(self, competition_id: Str) -> Bool {
 // call them.
 pub fn State.signed_adjudication(self, competition_id: Str, judge_id: Str) -> Adjudication? {
   claim if result is some(found) {
-    @ballots.row((competition_id, judge_id))
-      == Ballot { adjudication: Private(judge_id, found), is_signed: true }
+    identical(
+      @ballots.row((competition_id, judge_id)),
+      some(Ballot { adjudication: Private(judge_id, found), is_signed: true }),
+    )
   }
 
   claim if @ballots.row((competition_id, judge_id)) is some(ballot) {
