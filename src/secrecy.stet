@@ -3,9 +3,12 @@
 // secrecy.tests tries the same on the whole server, writes included.
 part secrets
 
-import server/backend { Now, Staff, User }
+import calls { Seen }
+import server/backend { Now, Staff, Tx, User }
 import server/private_rows { Private }
 import ../share/fields { Notes }
+import ../share/poem { Poem }
+import ../share/seats { Seat }
 import ./access
 import ./competitions
 import ./desk
@@ -123,4 +126,78 @@ fn have_all_signed(db: State, id: Str) -> Bool {
 
 fn has_signed(db: State, id: Str, holder: Text?) -> Bool {
   holder is some(judge_id) and db.ballots.get((id, judge_id))?.is_signed == true
+}
+
+// ## The writes whose refusal would be the likeliest to tell on someone else
+
+pub fn asking_keeps_secrets(
+  edit db: State,
+  tx: Tx,
+  change: Change,
+  staff: Staff,
+  id: Text,
+  seat: Seat,
+  judge_id: Text,
+) -> ProofOnly<Bool> fails nothing {
+  claim result
+
+  is_kept(edit db, change, staff.id, state => {
+    dry_run(
+      state,
+      tx,
+      (edit trial, edit trial_tx) => panel.ask(
+        staff,
+        edit trial,
+        edit trial_tx,
+        id,
+        seat,
+        judge_id,
+      ),
+    )
+  })
+}
+
+pub fn releasing_keeps_secrets(
+  edit db: State,
+  tx: Tx,
+  change: Change,
+  staff: Staff,
+  id: Text,
+  seen: Seen<panel.Place>,
+) -> ProofOnly<Bool> fails nothing {
+  claim result
+
+  is_kept(edit db, change, staff.id, state => {
+    dry_run(
+      state,
+      tx,
+      (edit trial, edit trial_tx) => panel.release(staff, edit trial, edit trial_tx, id, seen),
+    )
+  })
+}
+
+pub fn entering_keeps_secrets(
+  edit db: State,
+  tx: Tx,
+  change: Change,
+  user: User,
+  id: Text,
+  poem: Poem,
+) -> ProofOnly<Bool> fails nothing {
+  claim result
+
+  is_kept(edit db, change, user.id, state => {
+    dry_run(
+      state,
+      tx,
+      (edit trial, edit trial_tx) => entries.enter(user, edit trial, edit trial_tx, id, poem),
+    )
+  })
+}
+
+fn dry_run<E>(db: State, tx: Tx, write: fn(edit State, edit Tx) fails E) fails E {
+  var trial = copy db, trial_tx = copy tx
+
+  // allow(lost-edit): only whether it's refused, and why, is compared.
+  write(edit trial, edit trial_tx)
 }
