@@ -1,7 +1,7 @@
 // Each of these plays a scene twice, changing only a secret. The outsiders then call every route,
 // including any that's added later, and the test fails if any of them is sent something different.
-import calls { Edit }
-import server/scenarios { anonymous }
+import calls { Edit, Seen }
+import server/scenarios { TestClient, anonymous }
 import server/two_worlds
 import ../share/seats { Seat }
 import ./account { joined, signed_in }
@@ -13,8 +13,20 @@ import ./entries
 import ./main { play }
 import ./panel
 import ./people { invited }
+import ./results
 
 with scenarios
+
+// Takes another competition to its end, since two_worlds makes up its own calls to announce from
+// one that has worked.
+fn announce_another(secretary: TestClient) {
+  id = open_competition(secretary)
+  judges = Seat.all.map(seat => seated(secretary, id, seat, seat.name))
+  joined("huw").send(Server.entries.enter(id, poem_by("Eos")))
+  hand_over(secretary, id)
+  for judge in judges { adjudicate(judge, id, "Eos |") }
+  announce(secretary, id)
+}
 
 test "no judge, secretary or rival can tell who wrote a poem that didn't win" {
   set_time_limit(15m)
@@ -40,6 +52,7 @@ test "a secretary can't find out who has entered by asking them to judge" {
   set_time_limit(15m)
   two_worlds.run(play, worlds => {
     (admin, (ann, ann_id), bo) = (signed_in("admin"), invited("ann"), joined("bo"))
+    announce_another(admin)
     id = open_competition(admin)
     _ = worlds.secretly_either(
       owner: ann,
@@ -59,8 +72,12 @@ test "nobody can tell how a judge is ranking" {
   two_worlds.run(play, worlds => {
     f = festival()
     (ceri, alaw) = (f.judges[0], poem_id_of(f.judges[0], f.id, "Alaw"))
-    adjudicate(ceri, f.id, "Brân | Alaw Cadno")
-    ceri.send(Server.desk.take_back_signature(f.id))
+    announce_another(f.secretary)
+
+    // The secretary keeps this table, which is still right in only one of the worlds.
+    f.adjudicate("Brân | Cadno Alaw", "Alaw | Brân Cadno", "Alaw | Brân Cadno")
+    guess = f.secretary.send(Server.results.preview(f.id)) else panic("they've all signed")
+    for judge in [copy ceri, copy f.judges[2]] { judge.send(Server.desk.take_back_signature(f.id)) }
     _ = worlds.secretly_either(
       owner: ceri,
       outsiders: [copy f.judges[1], copy f.secretary, copy f.poets[0]],
@@ -70,6 +87,8 @@ test "nobody can tell how a judge is ranking" {
 
     sign(ceri, f.id)
     expect announce(f.secretary, f.id) fails e and e.message.starts_with("All three judges")
+    expect f.secretary.send(Server.results.announce(f.id, Seen.of(guess))) fails e
+      and e.message.starts_with("All three judges")
   })
 }
 
