@@ -3,6 +3,7 @@
 import calls { Edit, Seen }
 import server/scenarios { TestClient, anonymous }
 import server/two_worlds
+import ../share/poem { Poem }
 import ../share/seats { Seat }
 import ./account { joined, signed_in }
 import ./cast {
@@ -112,5 +113,51 @@ test "nobody but its poet can read a comment, even on the winning poem" {
 
     sign(ceri, f.id)
     announce(f.secretary, f.id)
+  })
+}
+
+// A pen name that's taken is refused, which tells a rival that it's in use, but not by whom.
+test "while entries are open, no judge, rival or visitor can tell that someone has entered" {
+  set_time_limit(15m)
+  two_worlds.run(
+    play,
+    except: ["POST /_calls/entries/enter", "POST /_calls/entries/revise"],
+    worlds => {
+      (admin, ann, bo) = (signed_in("admin"), joined("ann"), joined("bo"))
+      id = open_competition(admin)
+      ceri = seated(admin, id, :senior, "ceri")
+      _ = worlds.secretly(
+        owner: ann,
+        outsiders: [ceri, copy bo, anonymous()],
+        () => ann.post_call(Server.entries.enter(id, poem_by("Alaw"))),
+      )
+
+      bo.send(Server.entries.enter(id, poem_by("Brân")))
+      _ = bo.send(Server.entries.revise(id, Edit.of(poem_by("Brân"), poem_by("Cadno"))))
+    },
+  )
+}
+
+test "no secretary, rival or visitor can read a poem that didn't win, or its title" {
+  set_time_limit(15m)
+  two_worlds.run(play, worlds => {
+    (admin, ann, bo) = (signed_in("admin"), joined("ann"), joined("bo"))
+    id = open_competition(admin)
+    judges = Seat.all.map(seat => seated(admin, id, seat, seat.name))
+    bo.send(Server.entries.enter(id, poem_by("Brân")))
+    _ = worlds.secretly_either(
+      owner: ann,
+      outsiders: [copy admin, bo, anonymous()],
+      () => ann.post_call(Server.entries.enter(id, poem_by("Alaw"))),
+      () => ann.post_call(Server.entries.enter(id, Poem {
+        pen_name: "Alaw",
+        title: "Trai",
+        verse: "Un",
+      })),
+    )
+
+    hand_over(admin, id)
+    for judge in judges { adjudicate(judge, id, "Brân Alaw |") }
+    announce(admin, id)
   })
 }
