@@ -81,7 +81,8 @@ pub fn adjudicate(judge: TestClient, id: Str, written: Str) {
     poem_id = poem_id_of(judge, id, pen_name)
     pile = if ranking.finds_worthy(pen_name) { Pile.worthy } else { Pile.unworthy }
     judge.send(Server.desk.place(id, poem_id, pile, none))
-    _ = judge.send(Server.desk.set_comment(id, poem_id, Edit.of("", "From {name} to {pen_name}.")))
+    saved = judge.send(Server.desk.reading(id, poem_id)).comment
+    _ = judge.send(Server.desk.set_comment(id, poem_id, Edit.of(saved, "From {name} to {pen_name}.")))
   }
 
   sign(judge, id)

@@ -1,0 +1,227 @@
+// Runs a competition on the real server and on a plain model of NOTES.md, and compares them. The
+// rules only say what's refused, so this is also what shows that the rest is allowed.
+import calls { Edit, Seen }
+import server/scenarios { TestClient, anonymous, kill, start, wait }
+import ../share/seats { Seat }
+import ./account { signed_in }
+import ./cast { adjudicate, announce, hand_over, poem_by, usual_terms }
+import ./competitions { Terms }
+import ./desk
+import ./entries
+import ./main { play }
+import ./office
+import ./panel
+import ./people { invited }
+import ./results
+
+table Person | pen_name: Str {
+  ann        | "Alaw"
+  bo         | "Brân"
+  cy         | "Cadno"
+  dai        | "Dryw"
+  efa        | "Eos"
+  fflur      | "Ffion"
+}
+
+type Digit = Int where 0 <= it <= 5
+
+// A judge's list is the entries turned round by `turn`, with up to `worthy` above the line.
+data Taste { turn: Digit, is_reversed: Bool, worthy: Digit }
+
+type Action =
+  | enter(Person)
+  | withdraw(Person)
+  | ask(Seat, Person)
+  | release(Seat)
+  | take_seat(Person)
+  | hand_over
+  | sign(Person, Taste)
+  | take_back(Person)
+  | announce
+  | pass_closing_time
+  | crash
+
+type Detours = List<(u8, Action)> where it.size <= 8
+
+data Signed { order: List<Person>, worthy: Int }
+
+data Model {
+  is_past_closing: Bool = false,
+  is_handed_over: Bool = false,
+  is_announced: Bool = false,
+  poets: List<Person> = [],
+  asked: Map<Seat, Person> = Map(),
+  seated: Set<Person> = Set(),
+  signed: Map<Person, Signed> = Map(),
+}
+
+fn Model.allows(self, action: Action) -> Bool {
+  if @is_announced {
+    return action is :pass_closing_time | :crash
+      or (action is :take_seat(person) and @seated.has(person))
+  }
+
+  is_open = not @is_past_closing and not @is_handed_over
+  match action {
+    :enter(person) => is_open and not @poets.has(person) and not @seated.has(person)
+    :withdraw(person) => is_open and @poets.has(person)
+    :ask(seat, person) => not @asked.has(seat) and not @asked.values().has(person)
+    :release(seat) => @asked.get(seat) is not some(person) or not @signed.has(person)
+    :take_seat(person) => @asked.values().has(person) and not @poets.has(person)
+    :hand_over => not @is_handed_over and not @poets.is_empty()
+    :sign(person, _) => @is_handed_over and @seated.has(person) and not @signed.has(person)
+    :take_back(person) => @is_handed_over and @seated.has(person)
+    :announce => @signed.size == 3
+    :pass_closing_time | :crash => true
+  }
+}
+
+fn Model.apply(edit self, action: Action) {
+  match action {
+    :enter(person) => @poets.push(person)
+    :withdraw(person) => @poets.retain(other => other != person)
+    :ask(seat, person) => @asked[seat] = person
+    :release(seat) => if @asked.swap_remove(seat) is some(person) {
+      _ = @seated.swap_remove(person)
+    }
+    :take_seat(person) => _ = @seated.add(person)
+    :hand_over => @is_handed_over = true
+    :sign(person, taste) => @signed[person] = @list_for(taste)
+    :take_back(person) => _ = @signed.swap_remove(person)
+    :announce => @is_announced = true
+    :pass_closing_time => @is_past_closing = true
+    :crash => {}
+  }
+}
+
+fn Model.list_for(self, taste: Taste) -> Signed {
+  turned = List.filled_by(@poets.size, i => @poets[(i + taste.turn) % @poets.size])
+  Signed {
+    order: if taste.is_reversed { turned.reversed() } else { turned },
+    worthy: min(Int(taste.worthy), @poets.size),
+  }
+}
+
+// The three judges, with the senior one first.
+fn Model.judges(self) -> List<Person> { Seat.all.filter_map(seat => @asked.get(seat)) }
+
+// Where each judge put a poet's poem, and whether that's above their line.
+fn Model.marks(self, poet: Person) -> List<(Int, Bool)> {
+  @judges().filter_map(judge => @signed.get(judge)).map(list => {
+    rank = (list.order.find(poet) else panic("every poem is ranked")) + 1
+    (rank, rank <= list.worthy)
+  })
+}
+
+fn Model.standings(self) -> List<Person> {
+  @poets.sorted_by(poet => (@marks(poet).sum(mark => mark.0), @marks(poet)[0].0))
+}
+
+fn Model.winner(self) -> Person? {
+  @standings().first_where(poet => @marks(poet).count(mark => mark.1) >= 2)
+}
+
+// ## The real server
+
+data Hall { id: Text, secretary: TestClient, people: List<(TestClient, Text)> }
+
+fn Hall.client(self, person: Person) -> TestClient { @people[Int(person)].0 }
+
+fn Hall.perform(self, action: Action, model: Model) {
+  match action {
+    :enter(person) => @client(person).send(Server.entries.enter(@id, poem_by(person.pen_name)))
+    :withdraw(person) =>
+      @client(person).send(Server.entries.withdraw(@id, Seen.of(poem_by(person.pen_name))))
+    :ask(seat, person) => @secretary.send(Server.panel.ask(@id, seat, @people[Int(person)].1))
+    :release(seat) => {
+      places = @secretary.send(Server.panel.places(@id))
+      @secretary.send(Server.panel.release(@id, Seen.of(places[Int(seat)])))
+    }
+    :take_seat(person) => @client(person).send(Server.panel.take_seat(@id))
+    :hand_over => hand_over(@secretary, @id)
+    :sign(person, taste) => {
+      list = model.list_for(taste)
+      var words = list.order.map(poet => Text(poet.pen_name))
+      words.insert(list.worthy, "|")
+
+      // refused if they can't write
+      _ = @client(person).send(Server.desk.set_remarks(@id, Edit.of("", "")))
+      adjudicate(@client(person), @id, words.join(" "))
+    }
+    :take_back(person) => @client(person).send(Server.desk.take_back_signature(@id))
+    :announce => announce(@secretary, @id)
+    :pass_closing_time => wait(10m)
+    :crash => {
+      kill()
+      start([])
+    }
+  }
+}
+
+// A broken rule or a panic would be another kind of failure, and isn't a refusal.
+fn Hall.accepts(self, action: Action, model: Model) -> Bool {
+  @perform(action, model) catch e {
+    expect e.kind is :invalid | :forbidden | :not_found
+    return false
+  }
+
+  true
+}
+
+fn Hall.expect_result(self, model: Model) {
+  outcome = anonymous().send(Server.results.outcome(@id))
+  expect (outcome is not none) == model.is_announced
+  for person in Person.all {
+    writers = if model.is_announced and model.poets.has(person) { model.judges() } else { [] }
+    expect @client(person).send(Server.results.my_comments(@id)).map(it => it.text)
+      == writers.map(judge => "From {judge.name} to {person.pen_name}.")
+  }
+
+  shown = outcome else return
+  expect shown.chaired.map(it => (it.name, Text(it.poem.pen_name)))
+    == model.winner().map(it => (Text(it.name), Text(it.pen_name)))
+  expect shown.standings.map(row => row.pen_name) == model.standings().map(it => Text(it.pen_name))
+  for at, poet in model.standings() {
+    row = shown.standings[at]
+    expect [row.senior, row.second, row.third].map(it => (it.rank, it.is_worthy))
+      == model.marks(poet)
+    expect (row.verdict is :chaired) == (model.winner() == poet)
+  }
+}
+
+// Random actions would seldom reach an announcement, so they're detours from a usual competition.
+fn usual_actions(tastes: [Taste]) -> List<Action> {
+  var actions: List<Action> = [:enter(:bo), :enter(:ann), :enter(:cy)]
+  judges = [Person.dai, Person.efa, Person.fflur]
+  for at, judge in judges {
+    actions.extend([Action.ask(Seat.all[at], judge), Action.take_seat(judge)])
+  }
+
+  actions.push(:hand_over)
+  for at, judge in judges { actions.push(:sign(judge, tastes[at])) }
+  actions.push(:announce)
+  actions
+}
+
+test "the server agrees with a plain model" (
+  senior: Taste,
+  second: Taste,
+  third: Taste,
+  detours: Detours,
+) with scenarios {
+  set_time_limit(10m)
+  var actions = usual_actions([senior, second, third])
+  for (at, detour) in detours { actions.insert(Int(at) % (actions.size + 1), detour) }
+  play(() => {
+    (secretary, people) = (signed_in("admin"), Person.all.map(person => invited(person.name)))
+    id = secretary.send(Server.office.open(Terms { ..usual_terms(), closes: Clock.now() + 10m }))
+    hall = Hall { id, secretary, people }
+    var model = Model {}
+    for action in actions {
+      expect hall.accepts(action, model) == model.allows(action)
+      if model.allows(action) { model.apply(action) }
+    }
+
+    hall.expect_result(model)
+  })
+}
