@@ -116,6 +116,31 @@ test "three judges who work at once each keep their own list" {
   })
 }
 
+test "of a signature and that judge's release at the same moment, one is refused" {
+  play(() => {
+    f = festival()
+    ceri = f.judges[0]
+    adjudicate(ceri, f.id, "Alaw | Brân Cadno")
+    ceri.send(Server.desk.take_back_signature(f.id))
+    both = [
+      (copy ceri, Server.desk.sign(f.id, Seen.of(work_of(ceri, f.id).ranking))),
+      (
+        copy f.secretary,
+        Server.panel.release(f.id, Seen.of(f.secretary.send(Server.panel.places(f.id))[0])),
+      ),
+    ]
+
+    statuses =
+      simulate(only: [], () => tasks.map_index(2, i => both[i].0.post_call(both[i].1).status()))
+    holder = f.secretary.send(Server.panel.places(f.id))[0].holder
+    expect if statuses[0] == 200 {
+      statuses[1] == 400 and holder?.progress == :signed
+    } else {
+      statuses == [403, 200] and holder is none
+    }
+  })
+}
+
 // ## Through the page
 
 // The ranks and pen names above the line, below it, and still to be placed.

@@ -1,3 +1,4 @@
+import tasks
 import test_tabs { css }
 import server/scenarios { anonymous, becomes_true }
 import ./account { joined, signed_in }
@@ -65,6 +66,34 @@ test "once the judges have the poems, the entries and the terms are fixed" with 
       and e.message == "Entries have closed."
     expect admin.send(Server.office.set_terms(id, Edit.of(summary.terms, terms))) fails e
       and e.message == "The judges already have the poems."
+  })
+}
+
+test "a poem that's sent as the entries are handed over is either judged or refused"
+    with scenarios {
+  play(() => {
+    (admin, ann, bo) = (signed_in("admin"), joined("ann"), joined("bo"))
+    id = open_competition(admin)
+    ann.send(Server.entries.enter(id, poem_by("Alaw")))
+    at_once = [
+      (copy admin, Server.office.hand_over(id, Seen.of(usual_terms()))),
+      (copy bo, Server.entries.enter(id, poem_by("Brân"))),
+      (copy ann, Server.entries.withdraw(id, Seen.of(poem_by("Alaw")))),
+    ]
+
+    [handing, entering, withdrawing] = simulate(
+      only: [],
+      () => tasks.map_index(3, i => at_once[i].0.post_call(at_once[i].1).status()),
+    ) else panic("there are three")
+    expect handing is 200 | 400 and entering is 200 | 403 and withdrawing is 200 | 403
+    summary = admin.send(Server.competitions.one(id))
+    expect summary.entry_count == [entering == 200, withdrawing != 200].count(is_in => is_in)
+    expect (summary.phase is :judging) == (handing == 200)
+    if handing == 200 {
+      expect summary.entry_count != 0
+    } else {
+      expect entering == 200 and withdrawing == 200
+    }
   })
 }
 
