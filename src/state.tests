@@ -55,7 +55,7 @@ test "only an impartial secretary runs a competition" {
   var db = with_entry()
   expect broken_rule(db, "sian", add_note) is none
   expect broken_rule(db, "bo", add_note) == rule
-  enter(edit db, "sian", "s")
+  if each(true, false) { enter(edit db, "sian", "s") } else { take_seat(edit db, "sian") }
   expect broken_rule(db, "sian", add_note) == rule
 }
 
@@ -65,6 +65,12 @@ test "a competition only moves forward" {
   expect broken_rule(db, "sian", hand_over) is none
   hand_over(edit db)
   expect broken_rule(db, "sian", state => change(edit state, it => { it.stage = :open })) == rule
+  expect broken_rule(db, "sian", it => it.competitions.remove("c")) == rule
+  expect broken_rule(with_entry(), "sian", it => announce(edit it, none)) == rule
+  expect broken_rule(db, "sian", it => it.competitions.put("d", Competition {
+    terms,
+    stage: :judging,
+  })) == rule
 }
 
 test "the task doesn't change under a poem" {
@@ -101,8 +107,13 @@ test "poems don't change once entries close" {
     change(edit db, it => { it.terms.closes = Moment.epoch() })
   }
 
-  expect broken_rule(db, "bo", it => enter(edit it, "bo", "b"))
-    == "poems don't change once entries close"
+  rule = "poems don't change once entries close"
+  expect broken_rule(db, "bo", it => enter(edit it, "bo", "b")) == rule
+  expect broken_rule(db, "ann", it => it.poems.put(("c", "a"), poem_row("Alaw"))) == rule
+  expect broken_rule(db, "ann", it => {
+    it.poems.remove(("c", "a"))
+    it.envelopes.remove(("c", "ann"))
+  }) == rule
 }
 
 test "a poem is within the line limit" {
@@ -151,8 +162,13 @@ test "no judge has a poem in their competition" {
 }
 
 test "only its judge writes on a ballot" {
-  expect broken_rule(with_panel(), each("sian", "dai"), it => take_seat(edit it, "efa"))
-    == "only its judge writes on a ballot"
+  rule = "only its judge writes on a ballot"
+  expect broken_rule(with_panel(), each("sian", "dai"), it => take_seat(edit it, "efa")) == rule
+  expect broken_rule(with_judges(), "dai", it => sign(edit it, "ceri", "a | b")) == rule
+
+  readable_by_dai = Ballot { adjudication: Private("dai", Adjudication {}) }
+  expect broken_rule(with_panel(), "ceri", it => it.ballots.put(("c", "ceri"), readable_by_dai))
+    == rule
 }
 
 test "a judge's ballot goes with their seat" {
@@ -242,6 +258,10 @@ test "nothing changes after the announcement" {
   announce(edit db, bo_wins)
   expect broken_rule(db, "sian", add_note) == "a competition only moves forward"
   expect broken_rule(db, "sian", hand_over) == "a competition only moves forward"
+  expect broken_rule(db, "sian", it => announce(edit it, none))
+    == "a competition only moves forward"
+  expect broken_rule(db, "sian", it => it.competitions.remove("c"))
+    == "a competition only moves forward"
   expect broken_rule(db, "dai", it => set_signed(edit it, "dai", false))
     == "no ballot changes after the announcement"
 }
