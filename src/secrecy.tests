@@ -116,26 +116,21 @@ test "nobody but its poet can read a comment, even on the winning poem" {
   })
 }
 
-// A pen name that's taken is refused, which tells a rival that it's in use, but not by whom.
 test "while entries are open, no judge, rival or visitor can tell that someone has entered" {
   set_time_limit(15m)
-  two_worlds.run(
-    play,
-    except: ["POST /_calls/entries/enter", "POST /_calls/entries/revise"],
-    worlds => {
-      (admin, ann, bo) = (signed_in("admin"), joined("ann"), joined("bo"))
-      id = open_competition(admin)
-      ceri = seated(admin, id, :senior, "ceri")
-      _ = worlds.secretly(
-        owner: ann,
-        outsiders: [ceri, copy bo, anonymous()],
-        () => ann.post_call(Server.entries.enter(id, poem_by("Alaw"))),
-      )
+  two_worlds.run(play, worlds => {
+    (admin, ann, bo) = (signed_in("admin"), joined("ann"), joined("bo"))
+    id = open_competition(admin)
+    ceri = seated(admin, id, :senior, "ceri")
+    _ = worlds.secretly(
+      owner: ann,
+      outsiders: [ceri, copy bo, anonymous()],
+      () => ann.post_call(Server.entries.enter(id, poem_by("Alaw"))),
+    )
 
-      bo.send(Server.entries.enter(id, poem_by("Brân")))
-      _ = bo.send(Server.entries.revise(id, Edit.of(poem_by("Brân"), poem_by("Cadno"))))
-    },
-  )
+    bo.send(Server.entries.enter(id, poem_by("Brân")))
+    _ = bo.send(Server.entries.revise(id, Edit.of(poem_by("Brân"), poem_by("Cadno"))))
+  })
 }
 
 test "no secretary, rival or visitor can read a poem that didn't win, or its title" {
