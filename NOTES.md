@@ -59,6 +59,8 @@ Who may see and do what
 - People can correct their own name, though not to their pen name until the result is announced.
   The winner's stays as it was announced, and a judge's is shown as it is now.
 - Blank lines don't count toward the line limit.
+- A comment that has only spaces or zero-width characters is no comment, so it doesn't let a judge
+  sign.
 - A poem's rank is its place in a judge's whole list, counting the poems below the line too.
 - The number of entries is public once they're handed to the judges.
 - A competition that has no poems can't be handed over. It can be extended or deleted.

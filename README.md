@@ -9,27 +9,44 @@ A web app for the chair competition at a Welsh festival. Poets enter under pen n
 Open http://127.0.0.1:8081 and sign in. An admin is also a secretary, so open a competition, invite three judges under People, and ask them from the competition's Office. Poets make their own accounts. With no mail settings, each code and link is printed. It needs Node 22.15 or later.
 
 ## What's proved
-`stet prove` shows these for every input.
+`stet prove` shows these for every input. A proof is about calls that return, so it says nothing of a panic or of timing. It takes Stet's store and sign-in on trust, and ends at the server's reply.
 
-- **The count** (src/count.stet). The winner has at least two marks, and beats every other poem that has, by its total and then by the senior judge's order. The chair is withheld exactly when no poem has two marks. Nobody loses to a poem that all three judges ranked lower.
-- **The announcement** (src/rules.stet, as are the next three). It takes three signed ballots, its winner is the count's, and the name is that poem's poet's. The competition, its poems and its ballots never change afterward.
-- **Poems.** Only its poet changes a poem, and only before entries close. A poet has one in a competition. It's within the line limit, though counting the lines is only tested.
-- **Judges.** Nobody both judges a competition and has a poem in it. Only its judge writes on a ballot. What's signed doesn't change, and its judge keeps their seat, until they take the signature back.
-- **Secretaries.** Only a secretary changes a competition, and not one that they've entered or are judging.
-- **Names** (src/secrecy.stet). A judge's list, the poem that they open and the published result are the same whoever else wrote the poems. The winner's name is copied into the result when it's announced.
+**The count** (src/count.stet). The winner has at least two marks, and beats every other poem that has, by its total and then by the senior judge's order. The chair is withheld exactly when no poem has two marks. Nobody loses to a poem that all three judges ranked lower.
 
-The compiler also checks that only the functions listed in src/main.stet can read a poem or an adjudication, and that only the module `state`, with its parts envelopes.stet and rules.stet, can see who wrote what.
+**Every change to the saved data** (src/rules.stet). These are also checked as each change is saved.
+- It takes three signed ballots to announce. The winner is the count's, and the name is that poem's poet's. The competition, its poems and its ballots never change afterward.
+- Only its poet changes a poem, and only before entries close. A poet has one in a competition. It's within the line limit, though counting the lines is only tested. The theme and the limit don't change under it.
+- Nobody both judges a competition and has a poem in it. Only its judge writes on a ballot, and they can sign only with a rank and a comment that isn't blank for every poem. What's signed doesn't change, and its judge keeps their seat, until they take the signature back.
+- Only a secretary changes a competition, and not one that they've entered or are judging.
+
+**The saved data at all times** (src/invariants.stet). A signed ballot lists each of its competition's poems once, and no others. A saved winner is still the one that the ballots give. No poem has two poets. No change can break these, and rows that another release saved are checked at the start, which is refused if they don't hold. The next two paragraphs rest on them.
+
+**The table and the result** (src/results.stet, results_spec.stet). The secretary's preview and the published table have one row for each poem, under its pen name, with the ranks and marks that were signed. The rows go by total and then by the senior judge's rank, and the first with two marks wins the chair. That row is the announced poem, and the poem and the name that are published are the saved winner's. An announcement goes through only for the table that the secretary confirmed.
+
+**A poet's comments.** After the announcement, a poet gets exactly the three signed comments on their own poem, each over its judge's name. Anyone else, or anyone who asks earlier, gets none.
+
+**A poet's and a judge's own work** (src/entries.stet, src/desk.stet, share/ranking.stet). The poem that a poet enters is the one that's saved as theirs, and a judge who opens a poem gets what's saved. A comment is filed under the poem that it was written for. A poem that's placed lands where it was put, and no other changes its order or crosses the line. Drawing the line moves no poem. A judge signs the ranking that they saw. A judge who may still write is never refused a move of an entered poem, or a signature on the complete ranking that they saw.
+
+**Secrets** (src/secrecy.stet). No query about a competition, whether it answers or refuses, depends on any of these. That covers the list, a summary, an entry, a judge's desk and reading, the seats, the preview, the result and the comments.
+- Which poem is someone else's, or whether any is. The winner's name is copied into the result when it's announced.
+- Another judge's ranking, comments and remarks, until the announcement. The exception is a secretary's preview, once all three have signed.
+- A comment, for anyone but its judge and its poet.
+
+Nor does a refusal to ask a judge, to release one or to enter a poem. A query that's added later isn't covered until it has a proof there.
+
+The compiler also checks that only the functions listed in src/main.stet can read a poem or an adjudication, and that only the module `state`, with its parts, can see who wrote what.
 
 ## What's only tested
-- That no other query or write gives away a name, a ranking or a comment (src/secrecy.tests, src/access.tests).
-- That each poet gets the right comments, and that a signed ballot's list of poems is the competition's.
-- That what should be allowed is, since the rules only say what's refused.
-- The other rules in NOTES.md, the table of standings, the mail and everything on the page, with races, lost replies and restarts.
+- That the other writes, announcing among them, give away no name, ranking or comment, and that no write copies one to where others can read it (src/secrecy.tests, src/access.tests).
+- That a losing poem's words stay with its poet and the judges, and that only a secretary sees the field grow while entries are open (src/secrecy.tests).
+- That the rest of what should be allowed is, since the rules only say what's refused. src/model.tests compares the server with a plain model on generated competitions.
+- The rules for pen names, the other rules in NOTES.md, the mail, and everything on the page, including how it draws the table and explains it.
+- Races, lost replies and restarts, each in a sample of the possible orders.
 
 Run the tests with `stet test`, and add `--scripts` to start the built server too.
 
 ## What it doesn't hide
-Whoever runs the server can tie poets to poems, from its data and its log. A secretary sees the list of accounts and the number of entries, so could guess in a very small field. Nothing stops a poet from putting their name in a poem, or from making a second account. Admins can demote or disable each other.
+Whoever runs the server can tie poets to poems, from its data and its log. A secretary sees the list of accounts and the number of entries, so could guess in a very small field. Someone who tries a pen name is told if it's taken, though not by whom. Nothing stops a poet from putting their name in a poem, from imitating a pen name in another alphabet, or from making a second account. Admins can demote or disable each other.
 
 ## Reading the code
 Start at src/state.stet for the data, src/rules.stet for how it may change, and src/access.stet for who may see and do what. The page is in site/src/, and share/ has what both sides use.
