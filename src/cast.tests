@@ -82,7 +82,9 @@ pub fn adjudicate(judge: TestClient, id: Str, written: Str) {
     pile = if ranking.finds_worthy(pen_name) { Pile.worthy } else { Pile.unworthy }
     judge.send(Server.desk.place(id, poem_id, pile, none))
     saved = judge.send(Server.desk.reading(id, poem_id)).comment
-    _ = judge.send(Server.desk.set_comment(id, poem_id, Edit.of(saved, "From {name} to {pen_name}.")))
+    _ = judge.send(
+      Server.desk.set_comment(id, poem_id, Edit.of(saved, "From {name} to {pen_name}."))
+    )
   }
 
   sign(judge, id)

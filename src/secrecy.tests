@@ -97,6 +97,7 @@ test "nobody but its poet can read a comment, even on the winning poem" {
   set_time_limit(15m)
   two_worlds.run(play, worlds => {
     f = festival()
+    _ = f.judges[1].send(Server.desk.set_remarks(f.id, Edit.of("", "A good year.")))
     f.adjudicate("Alaw | Brân Cadno", "Alaw | Brân Cadno", "Alaw | Brân Cadno")
     (ceri, alaw) = (f.judges[0], poem_id_of(f.judges[0], f.id, "Alaw"))
     ceri.send(Server.desk.take_back_signature(f.id))
