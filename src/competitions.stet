@@ -68,10 +68,13 @@ fn phase_of(competition: Competition, now: Moment) -> Phase {
   }
 }
 
+// This maps first and filters afterward, which the proofs in secrecy.stet follow more easily.
 fn seated_judges(db: State, id: Str, competition: Competition) -> List<Judge> {
-  Seat.all.filter_map(seat => {
-    judge_id = try competition.panel.get(seat)
-    if access.progress(db, id, judge_id) is :asked { return none }
-    Judge { seat, name: account.name_of(db, judge_id) }
-  })
+  Seat.all.map(seat => judge_in(db, id, competition, seat)).filter_map(judge => judge)
+}
+
+fn judge_in(db: State, id: Str, competition: Competition, seat: Seat) -> Judge? {
+  judge_id = try competition.panel.get(seat)
+  if access.progress(db, id, judge_id) is :asked { return none }
+  Judge { seat, name: account.name_of(db, judge_id) }
 }

@@ -19,7 +19,7 @@ import ./state { Adjudication, Ballot, Panel, State }
 
 pub fn list_keeps_secrets(edit db: State, change: Change, user: User?, now: Now) -> ProofOnly<Bool>
     fails nothing {
-  claim result
+  claim result by { cases change }
 
   is_kept(edit db, change, user?.id, state => competitions.list(user, state, now))
 }
