@@ -2,7 +2,9 @@ import tasks
 import test_tabs { BrowserTab, css }
 import server/scenarios { anonymous, kill, start, wait }
 import ./account { joined, signed_in }
-import ./cast { adjudicate, festival, open_competition, poem_by, poem_id_of, seated, sign, work_of }
+import ./cast {
+  Festival, adjudicate, festival, open_competition, poem_by, poem_id_of, seated, sign, work_of,
+}
 import ./count { ranking_of }
 import ./entries
 import ./main { play }
@@ -218,6 +220,39 @@ fn move_up(tab: BrowserTab, pen_name: Str) {
   tab.click("Move {pen_name}")
   tab.press("arrowup")
   tab.press("enter")
+}
+
+// Ceri's desk, with everything ranked and commented on, and Alaw open.
+fn desk_ready_to_sign(f: Festival, written: Str) -> BrowserTab {
+  adjudicate(f.judges[0], f.id, written)
+  f.judges[0].send(Server.desk.take_back_signature(f.id))
+  f.judges[0].open_tab("/competitions/{f.id}/desk")
+}
+
+// Goes as far as the page lets them, and returns the verdict that it asked them to confirm.
+fn try_to_sign(tab: BrowserTab) -> Text? {
+  tab.click("Sign my adjudication")
+  if not tab.is_visible("Sign your adjudication?") { return none }
+  verdict = tab.texts(css("dialog p")).join(" ")
+  tab.click("Sign")
+  verdict
+}
+
+test "a move that's lost on the way doesn't leave the old order signed" with test_tabs {
+  play(() => {
+    f = festival()
+    tab = desk_ready_to_sign(f, "Alaw Brân | Cadno")
+    tab.set_network(:offline)
+    move_up(tab, "Brân")
+    wait(25s)
+    expect piles(tab) == ["1 Brân 2 Alaw", "3 Cadno", ""]
+    _ = try_to_sign(tab)
+    wait(10s)
+    tab.set_network(:ok)
+    wait(1m)
+    expect piles(tab) == ["1 Alaw 2 Brân", "3 Cadno", ""]
+    expect not work_of(f.judges[0], f.id).is_signed
+  })
 }
 
 test "a judge can't sign over a comment that they haven't saved" with test_tabs {
