@@ -255,6 +255,36 @@ test "a move that's lost on the way doesn't leave the old order signed" with tes
   })
 }
 
+test "whatever becomes of their last move, a judge signs only what they saw and confirmed"
+    with test_tabs {
+  set_time_limit(5m)
+  play(() => {
+    f = festival()
+    tab = desk_ready_to_sign(f, "Alaw Brân | Cadno")
+    tab.set_network(each(:ok, :offline, :late_request(28s), :lost_reply(1)))
+    match each(0..3) {
+      0 => move_up(tab, "Brân")
+      1 => tab.click("Move the line up")
+      else => tab.click("Move the line down")
+    }
+
+    wait(each(0s, 25s))
+    on_screen = piles(tab)
+    confirmed = try_to_sign(tab)
+    wait(10s)
+    tab.set_network(:ok)
+    wait(2m)
+    if work_of(f.judges[0], f.id).is_signed {
+      tab.reload()
+      expect piles(tab) == on_screen
+      expect confirmed is some(verdict) and tab.has_text(css(".signing"), verdict)
+    } else {
+      _ = try_to_sign(tab)
+      expect work_of(f.judges[0], f.id).is_signed
+    }
+  })
+}
+
 test "a judge can't sign over a comment that they haven't saved" with test_tabs {
   play(() => {
     f = festival()
