@@ -246,7 +246,7 @@ test "a move that's lost on the way doesn't leave the old order signed" with tes
     move_up(tab, "Brân")
     wait(25s)
     expect piles(tab) == ["1 Brân 2 Alaw", "3 Cadno", ""]
-    _ = try_to_sign(tab)
+    expect try_to_sign(tab) is none and tab.screen().contains("Your last move is still being saved")
     wait(10s)
     tab.set_network(:ok)
     wait(1m)

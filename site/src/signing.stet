@@ -16,6 +16,11 @@ pub view SigningBar(summary: Summary, work: Work) {
   var is_writing_remarks = false
 
   fn sign() {
+    // Until a move has been saved or has gone back, the list on the screen may not be `work`'s.
+    if not Server.desk.place.pending.is_empty() or not Server.desk.draw_line.pending.is_empty() {
+      fail calls.invalid("Your last move is still being saved. Check your list, and then sign.")
+    }
+
     if work.poems.first_where(poem => drafts.exists(draft_name(poem.id))) is some(unsaved) {
       fail calls.invalid("Your comment to {unsaved.pen_name} has changes that aren't saved.")
     }
