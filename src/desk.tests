@@ -304,6 +304,22 @@ test "a judge can't sign over a comment that they haven't saved" with test_tabs 
   })
 }
 
+test "nor over general remarks that they closed without saving" with test_tabs {
+  play(() => {
+    f = festival()
+    tab = desk_ready_to_sign(f, "Alaw | Brân Cadno")
+    tab.click("General remarks")
+    tab.type("Your remarks on the competition", "A thin year.")
+    tab.press("escape")
+    expect try_to_sign(tab) is none
+    expect tab.screen().contains("Your general remarks have changes that aren't saved.")
+
+    tab.click("General remarks")
+    tab.click("Save remarks")
+    expect try_to_sign(tab) is not none and work_of(f.judges[0], f.id).remarks == "A thin year."
+  })
+}
+
 test "a poem is dragged from the unplaced to just above another, across the line" with test_tabs {
   play(() => {
     f = festival()
