@@ -320,6 +320,36 @@ test "nor over general remarks that they closed without saving" with test_tabs {
   })
 }
 
+test "a judge can sign just when what they've typed has been saved, wherever they typed it"
+    with test_tabs {
+  set_time_limit(5m)
+  play(() => {
+    f = festival()
+    (ceri, tab) = (f.judges[0], desk_ready_to_sign(f, "Alaw | Brân Cadno"))
+    (opener, field, save) = each(
+      ("Read Alaw", "Your comment to Alaw", "Save comment"),
+      ("Read Cadno", "Your comment to Cadno", "Save comment"),
+      ("General remarks", "Your remarks on the competition", "Save remarks"),
+    )
+
+    tab.click(opener)
+    tab.type(field, "On second thoughts.")
+    if each(false, true) {
+      tab.set_network(each(:ok, :offline))
+      tab.click(save)
+      wait(1m)
+      tab.set_network(:ok)
+    }
+
+    if each(false, true) { tab.reload() } else { tab.press("escape") }
+    tab.click("Read Brân")
+    _ = try_to_sign(tab)
+    work = work_of(ceri, f.id)
+    comments = work.poems.map(poem => ceri.send(Server.desk.reading(f.id, poem.id)).comment)
+    expect work.is_signed == (comments + [work.remarks]).has("On second thoughts.")
+  })
+}
+
 test "a poem is dragged from the unplaced to just above another, across the line" with test_tabs {
   play(() => {
     f = festival()
