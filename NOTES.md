@@ -61,8 +61,8 @@ Who may see and do what
 - Blank lines don't count toward the line limit.
 - A comment that has only spaces or zero-width characters is no comment, so it doesn't let a judge
   sign.
-- The page doesn't let a judge sign while a move is still being saved, or over a comment that they've
-  typed and not saved.
+- The page doesn't let a judge sign while a move is still being saved, or over a comment or general
+  remarks that they've typed and not saved.
 - A poem's rank is its place in a judge's whole list, counting the poems below the line too.
 - The number of entries is public once they're handed to the judges.
 - A competition that has no poems can't be handed over. It can be extended or deleted.

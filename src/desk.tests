@@ -320,6 +320,18 @@ test "nor over general remarks that they closed without saving" with test_tabs {
   })
 }
 
+test "remarks that were canceled, or only looked at, don't stop a signature" with test_tabs {
+  play(() => {
+    tab = desk_ready_to_sign(festival(), "Alaw | Brân Cadno")
+    tab.click("General remarks")
+    tab.type("Your remarks on the competition", "A thin year.")
+    tab.click("Cancel")
+    tab.click("General remarks")
+    tab.press("escape")
+    expect try_to_sign(tab) is not none
+  })
+}
+
 test "a judge can sign just when what they've typed has been saved, wherever they typed it"
     with test_tabs {
   set_time_limit(5m)

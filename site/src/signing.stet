@@ -9,6 +9,8 @@ import ../../src/desk { Work }
 import ./layout { TextArea }
 import ./reading_pane { draft_name }
 
+const remarks_draft = "remarks"
+
 pub view SigningBar(summary: Summary, work: Work) {
   live decision = calls.deciding_on(work.ranking)
   live commented = work.poems.count(poem => poem.has_comment)
@@ -16,15 +18,7 @@ pub view SigningBar(summary: Summary, work: Work) {
   var is_writing_remarks = false
 
   fn sign() {
-    // Until a move has been saved or has gone back, the list on the screen may not be `work`'s.
-    if not Server.desk.place.pending.is_empty() or not Server.desk.draw_line.pending.is_empty() {
-      fail calls.invalid("Your last move is still being saved. Check your list, and then sign.")
-    }
-
-    if work.poems.first_where(poem => drafts.exists(draft_name(poem.id))) is some(unsaved) {
-      fail calls.invalid("Your comment to {unsaved.pen_name} has changes that aren't saved.")
-    }
-
+    check_all_is_saved(work)
     if await dialog.confirm("Sign your adjudication?", detail: verdict(work), accept: "Sign") {
       await Server.desk.sign(summary.id, @decision.seen)
     }
@@ -49,6 +43,21 @@ pub view SigningBar(summary: Summary, work: Work) {
   </div>
   if @is_writing_remarks {
     <RemarksDialog id={summary.id} remarks={work.remarks} on.close={@is_writing_remarks = false}/>
+  }
+}
+
+// A signature covers what the server has, so the page mustn't be holding anything newer.
+fn check_all_is_saved(work: Work) {
+  if not Server.desk.place.pending.is_empty() or not Server.desk.draw_line.pending.is_empty() {
+    fail calls.invalid("Your last move is still being saved. Check your list, and then sign.")
+  }
+
+  if work.poems.first_where(poem => drafts.exists(draft_name(poem.id))) is some(unsaved) {
+    fail calls.invalid("Your comment to {unsaved.pen_name} has changes that aren't saved.")
+  }
+
+  if drafts.exists(remarks_draft) {
+    fail calls.invalid("Your general remarks have changes that aren't saved.")
   }
 }
 
@@ -83,7 +92,7 @@ view RemarksDialog(id: Text, remarks: Notes, on.close) {
         class="long-field"
         value={edit @draft}
       />
-      <drafts.Autosave name="remarks"/>
+      <drafts.Autosave name={remarks_draft}/>
       <footer>
         <button class="primary">"Save remarks"</button>
         <button
