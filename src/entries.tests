@@ -165,6 +165,23 @@ test "a visitor joins, enters a poem, revises it and withdraws it" with test_tab
   })
 }
 
+// Some word processors end a line of verse with U+2028, and it survives being pasted.
+test "a poem whose lines end in line separators keeps its lines, and is held to the limit"
+    with test_tabs {
+  play(() => {
+    tab = joined("ann").open_tab("/competitions/{open_competition(signed_in("admin"))}/entry")
+    tab.type("Pen name", "Alaw")
+    tab.type("Title", "Trai")
+    tab.type("Poem", "un\u{2028}dau\u{2028}tri\u{2028}pedwar\u{2028}pump")
+    tab.click("Enter this poem")
+    expect tab.is_visible("Your poem has 5 lines, and the limit is 4.")
+
+    tab.type("Poem", "un\u{2028}dau")
+    tab.click("Enter this poem")
+    expect tab.is_visible("Your poem is in") and tab.texts(css(".verse p")) == ["un", "dau"]
+  })
+}
+
 test "a half-written poem survives a reload, and a lost reply doesn't refuse it" with test_tabs {
   play(() => {
     tab = joined("ann").open_tab("/competitions/{open_competition(signed_in("admin"))}/entry")
