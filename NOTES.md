@@ -58,7 +58,7 @@ Who may see and do what
   the poet's own name. Capitals, extra spaces and invisible characters don't make a name different.
 - People can correct their own name, though not to their pen name until the result is announced.
   The winner's stays as it was announced, and a judge's is shown as it is now.
-- Blank lines don't count toward the line limit.
+- Any of Unicode's line endings ends a line. Blank lines don't count toward the line limit.
 - A comment that has only spaces or zero-width characters is no comment, so it doesn't let a judge
   sign.
 - The page doesn't let a judge sign while a move is still being saved, or over a comment or general

@@ -21,9 +21,18 @@ pub fn name_as_read(name: Str) -> Text {
 
 expect name_as_read(" GŴR\u{200b}\u{a0}y \tLlan") == "gŵr y llan"
 
+// A poem is shown and counted by these. Pasted text can have any of Unicode's line endings.
+pub fn lines_of(verse: Str) -> List<Str> {
+  verse.lines().flat_map(
+    line => unicode.split_where(line, c => c is '\u{b}'..='\r' | '\u{85}' | '\u{2028}' | '\u{2029}')
+  )
+}
+
+expect lines_of("un\r\n\r\ndau\u{2028}\u{2028}tri\n") == ["un", "", "dau", "", "tri"]
+
 // The blank lines between stanzas don't count.
 pub fn count_lines(verse: Str) -> Int {
-  verse.lines().count(line => not unicode.trim(line).is_empty())
+  lines_of(verse).count(line => not unicode.trim(line).is_empty())
 }
 
 expect count_lines("un\ndau\n\n \u{a0}\ntri\n") == 3
