@@ -73,7 +73,7 @@ test "a comment that has only invisible characters doesn't count" {
     ceri = f.judges[0]
     adjudicate(ceri, f.id, "Alaw | Brân Cadno")
     ceri.send(Server.desk.take_back_signature(f.id))
-    erasing: Edit<Notes> = Edit.of("From ceri to Alaw.", "\u{200b} \u{2060}")
+    erasing: Edit<Notes> = Edit.of("From ceri to Alaw.", each("\u{200b} \u{2060}", "\u{200e}"))
     _ = ceri.send(Server.desk.set_comment(f.id, poem_id_of(ceri, f.id, "Alaw"), erasing))
     expect work_of(ceri, f.id).poems.map(it => it.has_comment) == [false, true, true]
     expect sign(ceri, f.id) fails e and e.message.starts_with("Rank every poem and comment")

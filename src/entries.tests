@@ -62,6 +62,22 @@ test "nor can it pass for one of those by a difference that doesn't show" {
   })
 }
 
+test "a stanza break that has a zero-width space in it isn't a line" {
+  play(() => {
+    poem = Poem { ..poem_by("Alaw"), verse: "un\ndau\n\u{200b}\ntri\npedwar" }
+    joined("ann").send(Server.entries.enter(open_competition(signed_in("admin")), poem))
+  })
+}
+
+test "a poem that's only a zero-width space isn't entered" {
+  play(() => {
+    (id, poem) =
+      (open_competition(signed_in("admin")), Poem { ..poem_by("Alaw"), verse: "\u{200b}" })
+    expect joined("ann").send(Server.entries.enter(id, poem)) fails e
+      and e.message == "Enter a poem."
+  })
+}
+
 test "of several poets who want one pen name at the same moment, one gets it" {
   play(() => {
     simulate(only: [], () => {

@@ -96,6 +96,15 @@ test "a poet can't take their pen name as their own until the result is announce
   })
 }
 
+test "a winner can't be announced under a name that doesn't show" {
+  play(() => {
+    f = won_by_bo()
+    _ = f.poets[1].post_call(Server.account.set_name(Edit.of("bo", "\u{200e}")))
+    announce(f.secretary, f.id)
+    expect anonymous().send(Server.competitions.one(f.id)).phase == :chaired("bo")
+  })
+}
+
 test "a secretary can't change a poet's name by inviting them again" {
   play(() => {
     f = won_by_bo()
