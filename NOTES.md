@@ -59,8 +59,8 @@ Who may see and do what
 - People can correct their own name, though not to their pen name until the result is announced.
   The winner's stays as it was announced, and a judge's is shown as it is now.
 - Any of Unicode's line endings ends a line. Blank lines don't count toward the line limit.
-- A comment that has only spaces or zero-width characters is no comment, so it doesn't let a judge
-  sign.
+- Text that has only spaces or invisible characters is blank. It's refused as a name, a title, a theme
+  or a poem, isn't a line, and is no comment, so it doesn't let a judge sign.
 - The page doesn't let a judge sign while a move is still being saved, or over a comment or general
   remarks that they've typed and not saved.
 - A poem's rank is its place in a judge's whole list, counting the poems below the line too.

@@ -1,6 +1,7 @@
 // A poem as its judges read it, with nothing that says whose it is.
 import unicode
 import ./fields { Title, is_filled }
+import ./visible { is_visible }
 
 pub type PenName = Text where is_filled(it, 40), "Enter a pen name of up to 40 characters."
 pub type Verse = Text where is_filled(it, 60_000), "Enter a poem of up to 60,000 characters."
@@ -31,9 +32,7 @@ pub fn lines_of(verse: Str) -> List<Str> {
 expect lines_of("un\r\n\r\ndau\u{2028}\u{2028}tri\n") == ["un", "", "dau", "", "tri"]
 
 // The blank lines between stanzas don't count.
-pub fn count_lines(verse: Str) -> Int {
-  lines_of(verse).count(line => not unicode.trim(line).is_empty())
-}
+pub fn count_lines(verse: Str) -> Int { lines_of(verse).count(line => is_visible(line)) }
 
 expect count_lines("un\ndau\n\n \u{a0}\ntri\n") == 3
 expect count_lines("un\r\n\r\ndau") == 2

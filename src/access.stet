@@ -7,6 +7,7 @@ import server/backend { Staff, Tx, User }
 import server/private_rows
 import ../share/poem { Poem }
 import ../share/seats { Seat }
+import ../share/visible { is_visible }
 import ./account
 import ./count { Rankings }
 import ./roles { Role }

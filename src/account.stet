@@ -3,6 +3,7 @@ import calls { Edit }
 import server/backend { Password, Session, User }
 import ../share/joining { anyone_may_join }
 import ../share/poem { name_as_read }
+import ../share/visible { check_visible }
 import ./access
 import ./account_mail
 import ./roles { Role }
@@ -26,6 +27,7 @@ export query my_name(user: User, db: State) -> UserName {
 // A name that has been announced is a copy, and stays as it was.
 export mutation set_name(user: User, edit db: State, change: Edit<UserName>) -> UserName {
   name = change.over(my_name(user, db))
+  check_visible(name, "Enter a name.")
   if is_competing_as(user, db, name) {
     fail calls.invalid("That's your pen name, which can't be your own name too.")
   }
@@ -57,6 +59,7 @@ export mutation join(
   safe to repeat
 
   if not anyone_may_join { fail calls.forbidden("You need an invitation to join.") }
+  check_visible(name, "Enter a name.", field: "name")
   account_mail.check_can_send()
   backend.sign_up_with_code(edit session, email, password, code, database, (draft, user) => {
     draft.state.names.insert(user.id, name)

@@ -6,6 +6,7 @@ import server/private_rows { Private }
 import ../share/fields { Notes }
 import ../share/poem { Poem }
 import ../share/ranking { Pile, Ranking }
+import ../share/visible { is_visible }
 import ./access
 import ./state { Adjudication, Ballot, State }
 
@@ -112,7 +113,7 @@ export mutation set_comment(
   var adjudication = access.adjudication_to_write(db, user, id)
   _ = access.poem_to_judge(db, user, id, poem_id)
   comment = change.over(adjudication.comments.get(poem_id) else "")
-  is_blank = comment.is_blank()
+  is_blank = not is_visible(comment)
   if is_blank {
     _ = adjudication.comments.swap_remove(poem_id)
   } else {

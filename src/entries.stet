@@ -5,6 +5,7 @@ import sha256
 import server/backend { Now, Tx, User }
 import server/private_rows { Private }
 import ../share/poem { Poem, count_lines, name_as_read }
+import ../share/visible { check_visible }
 import ./access
 import ./account
 import ./state { Manuscript, State }
@@ -63,8 +64,11 @@ export mutation withdraw(user: User, edit db: State, edit tx: Tx, id: Text, seen
 fn new_poem_id(edit tx: Tx) -> Text { codec.hex(sha256.sha256(tx.new_id())[..16]) }
 
 fn check_poem(db: State, user: User, id: Str, poem_id: Str, poem: Poem) {
+  check_visible(poem.pen_name, "Enter a pen name.", field: "pen_name")
+  check_visible(poem.title, "Enter a title.", field: "title")
+  check_visible(poem.verse, "Enter a poem.", field: "verse")
+
   pen_name = name_as_read(poem.pen_name)
-  if pen_name.is_empty() { fail calls.invalid("Enter a pen name.", field: "pen_name") }
   if pen_name == name_as_read(account.name_of(db, user.id)) {
     fail calls.invalid("That's your own name, which the judges mustn't see.", field: "pen_name")
   }

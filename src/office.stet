@@ -2,6 +2,7 @@
 import calls { Edit, Seen }
 import server/backend { Staff, Tx }
 import ../share/seats { Seat }
+import ../share/visible { check_visible }
 import ./access
 import ./competitions { Terms }
 import ./notices
@@ -9,6 +10,7 @@ import ./panel
 import ./state { Competition, State }
 
 export mutation open(_staff: Staff, edit db: State, edit tx: Tx, terms: Terms) -> Text {
+  check_wording(terms)
   check_is_ahead(terms.closes, tx.now)
   id = tx.new_id()
   db.competitions.insert(id, Competition { terms })
@@ -24,6 +26,7 @@ export mutation set_terms(
 ) -> Terms {
   competition = competition_before_judging(db, staff, tx, id)
   terms = change.over(competition.terms)
+  check_wording(terms)
   if terms.closes != competition.terms.closes { check_is_ahead(terms.closes, tx.now) }
   if not terms.sets_same_task(competition.terms) and db.poems.count_under(id) > 0 {
     fail calls.invalid("Poems have been entered, so the theme and the line limit can't change.")
@@ -64,6 +67,11 @@ fn competition_before_judging(db: State, staff: Staff, tx: Tx, id: Str) -> Compe
   competition = access.competition_to_change(db, staff, tx, id)
   if competition.stage is not :open { fail calls.invalid("The judges already have the poems.") }
   competition
+}
+
+fn check_wording(terms: Terms) {
+  check_visible(terms.title, "Enter a title.", field: "title")
+  check_visible(terms.theme, "Enter a theme.", field: "theme")
 }
 
 fn check_is_ahead(closes: Moment, now: Moment) {

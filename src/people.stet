@@ -9,6 +9,7 @@ import fields
 import server/backend { After, Staff, Tx }
 import server/members
 import server/password_reset
+import ../share/visible { check_visible }
 import ./access
 import ./account
 import ./account { UserName }
@@ -58,6 +59,7 @@ export query list(staff: Staff) -> List<Person> {
 // Checking the mail settings needs a port, which a transaction can't use. So this returns `After`,
 // and Invitation's `save` is the transaction.
 export mutation invite(_: Staff, name: UserName, email: Text, role: Role) -> After<Invitation, ()> {
+  check_visible(name, "Enter a name.", field: "name")
   account_mail.check_can_send()
   After(Invitation { name, email, role })
 }

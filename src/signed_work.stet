@@ -33,7 +33,7 @@ pub fn published(db: State, id: Str) -> Published? {
     announcement,
     count: count_of(db, id, saved) else panic("it was announced with three signatures"),
     remarks: letters(db, id, saved, adjudication => adjudication.remarks)
-      .filter(letter => not letter.text.is_blank()),
+      .filter(letter => is_visible(letter.text)),
     winning_poem: announcement.winner.map(winner => read_poem(db.poems, id, winner.poem_id)),
   }
 }

@@ -10,6 +10,7 @@ import ../share/fields { LineLimit, Notes, Theme, Title }
 import ../share/poem { Poem, count_lines, name_as_read }
 import ../share/ranking { Ranking }
 import ../share/seats { Seat }
+import ../share/visible { is_visible }
 import ./count { Rankings }
 import ./notices
 import ./roles { Role }
@@ -86,7 +87,7 @@ pub data Adjudication {
 
 // A comment in which there's nothing to see doesn't count.
 pub fn Adjudication.has_comment(self, poem_id: Str) -> Bool {
-  @comments.get(poem_id) is some(comment) and not comment.is_blank()
+  @comments.get(poem_id) is some(comment) and is_visible(comment)
 }
 
 // Whether each of these poems is ranked just once and has a comment.
@@ -94,7 +95,7 @@ pub fn Adjudication.covers(self, poem_ids: [Text]) -> Bool {
   claim result
     == (@ranking.order.size == poem_ids.size
       and (every id in poem_ids {
-        @ranking.order.has(id) and @comments.get(id) is some(comment) and not comment.is_blank()
+        @ranking.order.has(id) and @comments.get(id) is some(comment) and is_visible(comment)
       }))
 
   @ranking.lists_just(poem_ids) and poem_ids.all(id => @has_comment(id))

@@ -1,6 +1,7 @@
 // A competition's public screen.
 import locale
 import ../../share/seats { Seat }
+import ../../share/visible { is_visible }
 import ../../src/competitions { Summary }
 import ../../src/results
 import ./ceremony { Ceremony }
@@ -35,7 +36,7 @@ view TermsList(summary: Summary) {
         <div><dt>"Entries"</dt><dd>{count.with_noun("poem", "poems")}</dd></div>
       }
     </dl>
-    if not terms.notes.is_blank() { <p class="prose">{terms.notes}</p> }
+    if is_visible(terms.notes) { <p class="prose">{terms.notes}</p> }
     if summary.phase is :open and summary.part is :onlooker | :asked {
       <p><a class="button primary" href="/competitions/{summary.id}/entry">"Enter a poem"</a></p>
     }
