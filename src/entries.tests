@@ -62,6 +62,16 @@ test "nor can it pass for one of those by a difference that doesn't show" {
   })
 }
 
+test "nor by being written backward, or by a symbol that's drawn as nothing" {
+  play(() => {
+    (id, ann, bo) = (open_competition(signed_in("admin")), joined("ann"), joined("bo"))
+    ann.send(Server.entries.enter(id, poem_by("Alaw")))
+    disguised = poem_by(each("\u{202e}walA", "Alaw\u{2800}", "Alaw\u{fffc}"))
+    expect bo.send(Server.entries.enter(id, disguised)) fails e
+      and e.message.starts_with("That pen name has a hidden character")
+  })
+}
+
 test "a stanza break that has a zero-width space in it isn't a line" {
   play(() => {
     poem = Poem { ..poem_by("Alaw"), verse: "un\ndau\n\u{200b}\ntri\npedwar" }
