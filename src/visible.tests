@@ -88,3 +88,25 @@ test "a comment or a remark that has nothing to see is none" {
     expect anonymous().send(Server.results.outcome(f.id))?.remarks.size == 0
   })
 }
+
+test "no character that doesn't show makes a new pen name of one that's taken" {
+  play(() => {
+    (id, ann, bo) = (open_competition(signed_in("admin")), joined("ann"), joined("bo"))
+    ann.send(Server.entries.enter(id, poem_by("Alaw")))
+    disguises = unseen_characters().map(c => "Alaw{c}")
+      + characters_with("Cc").map(c => "Al{c}aw")
+      + characters_with("Bidi_Control").map(c => "{c}walA")
+    for pen_name in disguises {
+      expect bo.send(Server.entries.enter(id, poem_by(pen_name))) fails e and e.field == "pen_name"
+    }
+  })
+}
+
+test "a pen name can be in any language, even one that needs a joiner" {
+  play(() => {
+    (id, ann) = (open_competition(signed_in("admin")), joined("ann"))
+    poem =
+      poem_by(each("Gŵr o’r Llan", "Gw\u{302}r\u{a0}Llŷn", "李白", "دل\u{200c}تنگ", "❤\u{fe0f}"))
+    ann.send(Server.entries.enter(id, poem))
+  })
+}
