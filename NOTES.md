@@ -56,6 +56,7 @@ Who may see and do what
   which may be early, and can't be undone. Until then the closing time can be moved.
 - A pen name is used once, in any competition, since a winner's is no longer a secret. It can't be
   the poet's own name. Capitals, extra spaces and invisible characters don't make a name different.
+  One that has a control character, a direction mark or a blank symbol is refused.
 - People can correct their own name, though not to their pen name until the result is announced.
   The winner's stays as it was announced, and a judge's is shown as it is now.
 - Any of Unicode's line endings ends a line. Blank lines don't count toward the line limit.

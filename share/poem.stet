@@ -1,7 +1,7 @@
 // A poem as its judges read it, with nothing that says whose it is.
 import unicode
 import ./fields { Title, is_filled }
-import ./visible { is_visible }
+import ./visible { is_drawn, is_visible }
 
 pub type PenName = Text where is_filled(it, 40), "Enter a pen name of up to 40 characters."
 pub type Verse = Text where is_filled(it, 60_000), "Enter a poem of up to 60,000 characters."
@@ -21,6 +21,20 @@ pub fn name_as_read(name: Str) -> Text {
 }
 
 expect name_as_read(" GŴR\u{200b}\u{a0}y \tLlan") == "gŵr y llan"
+
+// Whether the name could look like one that has another key, by a character that's unseen and that
+// the key keeps, or by one that reorders the rest. Such a name is refused, since a stricter key
+// would stop a release from starting on pen names that are already saved.
+pub fn has_hidden_character(name: Str) -> Bool {
+  name.chars.any(c => {
+    is_allowed_for = c.is_space() or unicode.is_default_ignorable(c)
+    unicode.category(c) is :control or sets_direction(c) or not (is_drawn(c) or is_allowed_for)
+  })
+}
+
+fn sets_direction(c: Char) -> Bool {
+  c is '\u{61c}' | '\u{200e}' | '\u{200f}' | '\u{202a}'..='\u{202e}' | '\u{2066}'..='\u{2069}'
+}
 
 // A poem is shown and counted by these. Pasted text can have any of Unicode's line endings.
 pub fn lines_of(verse: Str) -> List<Str> {

@@ -16,7 +16,7 @@ pub fn is_visible(text: Str) -> Bool {
 }
 
 // The three at the end are symbols that are drawn as nothing, such as a blank cell of braille.
-fn is_drawn(c: Char) -> Bool {
+pub fn is_drawn(c: Char) -> Bool {
   not c.is_space()
     and not unicode.is_default_ignorable(c)
     and unicode.category(c) is not :control | :format

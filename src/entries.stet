@@ -4,7 +4,7 @@ import codec
 import sha256
 import server/backend { Now, Tx, User }
 import server/private_rows { Private }
-import ../share/poem { Poem, count_lines, name_as_read }
+import ../share/poem { Poem, count_lines, has_hidden_character, name_as_read }
 import ../share/visible { check_visible }
 import ./access
 import ./account
@@ -67,6 +67,9 @@ fn check_poem(db: State, user: User, id: Str, poem_id: Str, poem: Poem) {
   check_visible(poem.pen_name, "Enter a pen name.", field: "pen_name")
   check_visible(poem.title, "Enter a title.", field: "title")
   check_visible(poem.verse, "Enter a poem.", field: "verse")
+  if has_hidden_character(poem.pen_name) {
+    fail calls.invalid("That pen name has a hidden character. Type it afresh.", field: "pen_name")
+  }
 
   pen_name = name_as_read(poem.pen_name)
   if pen_name == name_as_read(account.name_of(db, user.id)) {
