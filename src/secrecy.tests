@@ -8,10 +8,12 @@ import ../share/seats { Seat }
 import ./account { joined, signed_in }
 import ./cast {
   adjudicate, announce, festival, hand_over, open_competition, poem_by, poem_id_of, seated, sign,
+  usual_terms,
 }
 import ./desk
 import ./entries
 import ./main { play }
+import ./office
 import ./panel
 import ./people { invited }
 import ./results
@@ -54,6 +56,9 @@ test "a secretary can't find out who has entered by asking them to judge" {
   two_worlds.run(play, worlds => {
     (admin, (ann, ann_id), bo) = (signed_in("admin"), invited("ann"), joined("bo"))
     announce_another(admin)
+
+    // two_worlds needs a call to delete that has worked, too.
+    admin.send(Server.office.delete(open_competition(admin), Seen.of(usual_terms())))
     id = open_competition(admin)
     _ = worlds.secretly_either(
       owner: ann,
@@ -65,6 +70,8 @@ test "a secretary can't find out who has entered by asking them to judge" {
     admin.send(Server.panel.ask(id, :senior, ann_id))
     expect announce(admin, id) fails e
       and e.message == "The judges haven't been given the poems yet."
+    expect admin.send(Server.office.delete(id, Seen.of(usual_terms()))) fails e
+      and e.message.starts_with("A poem has been entered")
   })
 }
 
