@@ -9,7 +9,18 @@
 - **What is published besides the winner's name?** We publish the winning poem, the judges' general
   remarks, and each judge's ranks and marks by pen name. Other poems, their titles and all comments
   stay private.
-- **Can a poem be disqualified?** Not yet. Judges can only put it below their line.
+- **Can a poem be disqualified?** Not yet. Judges can only put it below their line. So they
+  also have to rank and comment on junk, and on poems from someone's second account.
+- **Should a pen name that only looks like another be refused?** "AIaw" with a capital i, or a Cyrillic
+  А, passes for "Alaw", and a pen name can be someone else's real name. The count isn't affected, but
+  the published table can mislead. A secretary could be given a way to turn such a name down.
+- **How far apart should running a competition and taking part in it be kept?** We go by what someone
+  is now. A secretary who chose the judges can enter once an admin has made them a member. A poet who is
+  made a secretary can't run that competition, but can disable its judges' and rivals' accounts.
+- **Should a secretary see the number of entries as it grows?** They do, and they see each new account,
+  so they can tell that a newcomer has entered. It could be hidden until entries close.
+- **Should the judges' names be fixed at the announcement?** Only the winner's is. A judge who renames
+  their account changes the name on the published result and on the poets' comments.
 
 ## Rules that always hold
 Names

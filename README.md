@@ -16,16 +16,16 @@ Open http://127.0.0.1:8081 and sign in. An admin is also a secretary, so open a 
 **Every change to the saved data** (src/rules.stet). These are also checked as each change is saved.
 - It takes three signed ballots to announce. The winner is the count's, and the name is that poem's poet's. The competition, its poems and its ballots never change afterward.
 - Only its poet changes a poem, and only before entries close. A poet has one in a competition. It's within the line limit, though counting the lines is only tested. The theme and the limit don't change under it.
-- Nobody both judges a competition and has a poem in it. Only its judge writes on a ballot, and they can sign only with a rank and a comment that isn't blank for every poem. What's signed doesn't change, and its judge keeps their seat, until they take the signature back.
+- Nobody both judges a competition and has a poem in it. Only its judge writes on a ballot, and they can sign only with a rank and a comment for every poem. Spaces aren't a comment, and that the rarer invisible characters aren't is only tested. What's signed doesn't change, and its judge keeps their seat, until they take the signature back.
 - Only a secretary changes a competition, and not one that they've entered or are judging.
 
-**The saved data at all times** (src/invariants.stet). A signed ballot lists each of its competition's poems once, and no others. A saved winner is still the one that the ballots give. No poem has two poets. No change can break these, and rows that another release saved are checked at the start, which is refused if they don't hold. The next two paragraphs rest on them.
+**The saved data at all times** (src/invariants.stet). A signed ballot lists each of its competition's poems once, and no others. A saved winner is still the one that the ballots give. No poem has two poets. No change can break these, and the next two paragraphs rest on them. If the rows were saved by a release that didn't have these same checks, they're checked at the start, which is refused if they don't hold. No other start checks them, so run only a release whose proofs have passed.
 
 **The table and the result** (src/results.stet, results_spec.stet). The secretary's preview and the published table have one row for each poem, under its pen name, with the ranks and marks that were signed. The rows go by total and then by the senior judge's rank, and the first with two marks wins the chair. That row is the announced poem, and the poem and the name that are published are the saved winner's. An announcement goes through only for the table that the secretary confirmed.
 
 **A poet's comments.** After the announcement, a poet gets exactly the three signed comments on their own poem, each over its judge's name. Anyone else, or anyone who asks earlier, gets none.
 
-**A poet's and a judge's own work** (src/entries.stet, src/desk.stet, share/ranking.stet). The poem that a poet enters is the one that's saved as theirs, and a judge who opens a poem gets what's saved. A comment is filed under the poem that it was written for. A poem that's placed lands where it was put, and no other changes its order or crosses the line. Drawing the line moves no poem. A judge signs the ranking that they saw. A judge who may still write is never refused a move of an entered poem, or a signature on the complete ranking that they saw.
+**A poet's and a judge's own work** (src/entries.stet, src/desk.stet, share/ranking.stet). The poem that a poet enters is the one that's saved as theirs, and a judge who opens a poem gets what's saved. A comment is filed under the poem that it was written for. A poem that's placed lands where it was put, and no other changes its order or crosses the line. Drawing the line moves no poem. A signature goes through only if the ranking that's sent with it is the saved one. That it's also the one on the judge's screen is only tested. The server never refuses a judge who may still write a move of an entered poem, or a signature on their saved ranking once every poem has a rank and a comment.
 
 **Secrets** (src/secrecy.stet). No query about a competition, whether it answers or refuses, depends on any of these. That covers the list, a summary, an entry, a judge's desk and reading, the seats, the preview, the result and the comments.
 - Which poem is someone else's, or whether any is. The winner's name is copied into the result when it's announced.
@@ -40,13 +40,14 @@ The compiler also checks that only the functions listed in src/main.stet can rea
 - That the other writes, announcing among them, give away no name, ranking or comment, and that no write copies one to where others can read it (src/secrecy.tests, src/access.tests).
 - That a losing poem's words stay with its poet and the judges, and that only a secretary sees the field grow while entries are open (src/secrecy.tests).
 - That the rest of what should be allowed is, since the rules only say what's refused. src/model.tests compares the server with a plain model on generated competitions.
-- The rules for pen names, the other rules in NOTES.md, the mail, and everything on the page, including how it draws the table and explains it.
+- That a judge's general remarks are saved, kept and published, and that no secretary's call renames a poet.
+- The rules for pen names and blank text, the other rules in NOTES.md, the mail, and everything on the page, including how it draws the table and explains it.
 - Races, lost replies and restarts, each in a sample of the possible orders.
 
 Run the tests with `stet test`, and add `--scripts` to start the built server too.
 
 ## What it doesn't hide
-Whoever runs the server can tie poets to poems, from its data and its log. A secretary sees the list of accounts and the number of entries, so could guess in a very small field. Someone who tries a pen name is told if it's taken, though not by whom. Nothing stops a poet from putting their name in a poem, from imitating a pen name in another alphabet, or from making a second account. Admins can demote or disable each other.
+Whoever runs the server can tie poets to poems, from its data and its log. A secretary who watches the accounts and the number of entries can work out that someone has entered, and in a very small field which poem is theirs. Someone who tries a pen name is told if it's taken, though not by whom. Nothing stops a poet from putting their name in a poem, from imitating a pen name with letters that look alike, or from making a second account. Admins can demote or disable each other.
 
 ## Reading the code
 Start at src/state.stet for the data, src/rules.stet for how it may change, and src/access.stet for who may see and do what. The page is in site/src/, and share/ has what both sides use.
