@@ -2,10 +2,11 @@
 import calls { Edit, Seen }
 import time
 import server/scenarios { TestClient }
+import ../share/fields { Notes }
 import ../share/poem { PenName, Poem }
 import ../share/ranking { Pile }
 import ../share/seats { Seat }
-import ./account { joined, signed_in }
+import ./account { UserName, joined, signed_in }
 import ./competitions { Terms }
 import ./count { ranking_of }
 import ./desk { Work }
@@ -46,11 +47,12 @@ pub fn hand_over(secretary: TestClient, id: Str) {
 pub data Festival {
   id: Text,
   secretary: TestClient,
-  poets: List<TestClient>,   // Ann as Alaw, Bo as Brân and Cy as Cadno
-  judges: List<TestClient>,  // Ceri, who is senior, Dai and Efa
+  poets: List<TestClient>,
+  judges: List<TestClient>,  // with the senior one first
 }
 
-// A competition whose three poems have just been handed over.
+// A competition whose poems have just been handed over to Ceri, Dai and Efa. Ann has entered as
+// Alaw, Bo as Brân and Cy as Cadno.
 pub fn festival() -> Festival {
   secretary = signed_in("admin")
   id = open_competition(secretary)
@@ -63,6 +65,30 @@ pub fn festival() -> Festival {
   )
   hand_over(secretary, id)
   Festival { id, secretary, poets, judges }
+}
+
+// A competition that's still open, in which Mair, Huw and Non have taken their seats. Ann Jones has
+// entered as Alaw, and Bo Evans as Brân.
+pub fn open_festival() -> Festival {
+  secretary = signed_in("admin")
+  id = open_competition(secretary)
+  (ann, bo) = (joined("ann"), joined("bo"))
+  rename(ann, "Ann Jones")
+  rename(bo, "Bo Evans")
+  ann.send(Server.entries.enter(id, poem_by("Alaw")))
+  bo.send(Server.entries.enter(id, poem_by("Brân")))
+  judges = [(Seat.senior, "Mair"), (Seat.second, "Huw"), (Seat.third, "Non")].map(
+    ((seat, name)) => seated(secretary, id, seat, name)
+  )
+  Festival { id, secretary, poets: [ann, bo], judges }
+}
+
+pub fn rename(person: TestClient, name: UserName) {
+  _ = person.send(Server.account.set_name(Edit.of(person.send(Server.account.my_name()), name)))
+}
+
+pub fn set_remarks(judge: TestClient, id: Str, remarks: Notes) {
+  _ = judge.send(Server.desk.set_remarks(id, Edit.of(work_of(judge, id).remarks, remarks)))
 }
 
 pub fn work_of(judge: TestClient, id: Str) -> Work {

@@ -3,11 +3,15 @@ import tasks
 import test_tabs { BrowserTab, css, open_tab }
 import server/scenarios { anonymous, becomes_true, kill, start }
 import ./account
-import ./cast { Festival, adjudicate, announce, festival, sign }
+import ./cast {
+  Festival, adjudicate, announce, festival, hand_over, open_competition, open_festival, rename,
+  set_remarks, sign,
+}
 import ./desk
 import ./main { play }
 import ./competitions
-import ./people
+import ./panel
+import ./people { id_of }
 
 with scenarios
 
@@ -138,6 +142,58 @@ test "an announcement is made once, even if the server crashes or its disk fails
     _ = simulate(() => same_call.post_call(Server.results.announce(f.id, Seen.of(count))))
     same_call.send(Server.results.announce(f.id, Seen.of(count)))
     expect anonymous().send(Server.competitions.one(f.id)).phase == :chaired("bo")
+  })
+}
+
+// ## The judges' names
+
+// Looks at the competition, its row in the list, the seats and each poet's comments.
+fn expect_judges(f: Festival, names: [Text]) {
+  expect anonymous().send(Server.competitions.one(f.id)).judges.map(it => it.name) == names
+  listed = anonymous().send(Server.competitions.list()).filter(it => it.id == f.id)
+  expect listed[0].judges.map(it => it.name) == names
+  expect f.secretary.send(Server.panel.places(f.id)).filter_map(it => it.holder?.name) == names
+  for poet in f.poets {
+    expect poet.send(Server.results.my_comments(f.id)).map(it => it.judge) == names
+  }
+}
+
+test "a judge's new name shows only in the competitions that aren't announced" with test_tabs {
+  play(() => {
+    f = open_festival()
+    (mair, next) = (f.judges[0], open_competition(f.secretary))
+    f.secretary.send(Server.panel.ask(next, :senior, id_of(f.secretary, "mair")))
+    mair.send(Server.panel.take_seat(next))
+    hand_over(f.secretary, f.id)
+    set_remarks(mair, f.id, "A good year.")
+    f.adjudicate("Alaw | Brân", "Alaw | Brân", "Alaw | Brân")
+    announce(f.secretary, f.id)
+    rename(mair, "Someone Else")
+    if each(false, true) {
+      kill()
+      start([])
+    }
+
+    expect_judges(f, ["Mair", "Huw", "Non"])
+    hall = open_tab("/competitions/{f.id}")
+    expect hall.texts(css(".judges dd")) == ["Mair", "Huw", "Non"]
+    expect hall.texts(css("th")) == ["Pen name", "Mair (senior)", "Huw", "Non", "Total", "Verdict"]
+    expect hall.texts(css(".letter :is(p, strong)")) == ["A good year.", "Mair"]
+    hall.visit("/competitions/{next}")
+    expect hall.texts(css(".judges dd")) == ["Someone Else", "To be named", "To be named"]
+  })
+}
+
+test "a judge who corrects their name after signing is announced by it, for good" {
+  play(() => {
+    f = open_festival()
+    hand_over(f.secretary, f.id)
+    f.adjudicate("Alaw | Brân", "Alaw | Brân", "Alaw | Brân")
+    rename(f.judges[1], "Huw Prys")
+    announce(f.secretary, f.id)
+    expect_judges(f, ["Mair", "Huw Prys", "Non"])
+    rename(f.judges[1], "Someone Else")
+    expect_judges(f, ["Mair", "Huw Prys", "Non"])
   })
 }
 
