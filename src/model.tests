@@ -4,7 +4,7 @@ import calls { Edit, Seen }
 import server/scenarios { TestClient, anonymous, kill, start, wait }
 import ../share/seats { Seat }
 import ./account { signed_in }
-import ./cast { adjudicate, announce, hand_over, poem_by, usual_terms }
+import ./cast { adjudicate, announce, hand_over, poem_by, rename, usual_terms }
 import ./competitions { Terms }
 import ./desk
 import ./entries
@@ -23,6 +23,7 @@ table Person | pen_name: Str {
   fflur      | "Ffion"
 }
 
+type NewName = gwen | huw | mair
 type Digit = Int where 0 <= it <= 5
 
 // A judge's list is the entries turned round by `turn`, with up to `worthy` above the line.
@@ -38,12 +39,14 @@ type Action =
   | sign(Person, Taste)
   | take_back(Person)
   | announce
+  | rename(Person, NewName)
   | pass_closing_time
   | crash
 
 type Detours = List<(u8, Action)> where it.size <= 8
 
-data Signed { order: List<Person>, worthy: Int }
+// The judge's comments mention the name that they had as they wrote them.
+data Signed { order: List<Person>, worthy: Int, written_as: Text }
 
 data Model {
   is_past_closing: Bool = false,
@@ -53,11 +56,18 @@ data Model {
   asked: Map<Seat, Person> = Map(),
   seated: Set<Person> = Set(),
   signed: Map<Person, Signed> = Map(),
+  names: List<Text> = Person.all.map(person => Text(person.name)),
+  announced_names: List<Text> = [],
+}
+
+// The name that the competition gives a judge or its winner.
+fn Model.shown_name(self, person: Person) -> Text {
+  if @is_announced { @announced_names[Int(person)] } else { @names[Int(person)] }
 }
 
 fn Model.allows(self, action: Action) -> Bool {
   if @is_announced {
-    return action is :pass_closing_time | :crash
+    return action is :rename(_, _) | :pass_closing_time | :crash
       or (action is :take_seat(person) and @seated.has(person))
   }
 
@@ -72,7 +82,7 @@ fn Model.allows(self, action: Action) -> Bool {
     :sign(person, _) => @is_handed_over and @seated.has(person) and not @signed.has(person)
     :take_back(person) => @is_handed_over and @seated.has(person)
     :announce => @signed.size == 3
-    :pass_closing_time | :crash => true
+    :rename(_, _) | :pass_closing_time | :crash => true
   }
 }
 
@@ -86,19 +96,24 @@ fn Model.apply(edit self, action: Action) {
     }
     :take_seat(person) => _ = @seated.add(person)
     :hand_over => @is_handed_over = true
-    :sign(person, taste) => @signed[person] = @list_for(taste)
+    :sign(person, taste) => @signed[person] = @list_for(person, taste)
     :take_back(person) => _ = @signed.swap_remove(person)
-    :announce => @is_announced = true
+    :announce => {
+      @is_announced = true
+      @announced_names = @names
+    }
+    :rename(person, new) => @names[Int(person)] = new.name
     :pass_closing_time => @is_past_closing = true
     :crash => {}
   }
 }
 
-fn Model.list_for(self, taste: Taste) -> Signed {
+fn Model.list_for(self, judge: Person, taste: Taste) -> Signed {
   turned = List.filled_by(@poets.size, i => @poets[(i + taste.turn) % @poets.size])
   Signed {
     order: if taste.is_reversed { turned.reversed() } else { turned },
     worthy: min(Int(taste.worthy), @poets.size),
+    written_as: @names[Int(judge)],
   }
 }
 
@@ -140,7 +155,7 @@ fn Hall.perform(self, action: Action, model: Model) {
     :take_seat(person) => @client(person).send(Server.panel.take_seat(@id))
     :hand_over => hand_over(@secretary, @id)
     :sign(person, taste) => {
-      list = model.list_for(taste)
+      list = model.list_for(person, taste)
       var words = list.order.map(poet => Text(poet.pen_name))
       words.insert(list.worthy, "|")
 
@@ -150,6 +165,7 @@ fn Hall.perform(self, action: Action, model: Model) {
     }
     :take_back(person) => @client(person).send(Server.desk.take_back_signature(@id))
     :announce => announce(@secretary, @id)
+    :rename(person, new) => rename(@client(person), new.name)
     :pass_closing_time => wait(10m)
     :crash => {
       kill()
@@ -168,18 +184,33 @@ fn Hall.accepts(self, action: Action, model: Model) -> Bool {
   true
 }
 
+fn Hall.expect_names(self, model: Model) {
+  expect Person.all.map(person => Text(@client(person).send(Server.account.my_name())))
+    == model.names
+  expect @secretary.send(Server.panel.places(@id)).filter_map(it => it.holder?.name)
+    == model.judges().map(judge => model.shown_name(judge))
+  seated = model.judges().filter(judge => model.seated.has(judge))
+  for summary in anonymous().send(Server.competitions.list())
+      + [anonymous().send(Server.competitions.one(@id))] {
+    expect summary.judges.map(it => it.name) == seated.map(judge => model.shown_name(judge))
+  }
+}
+
 fn Hall.expect_result(self, model: Model) {
   outcome = anonymous().send(Server.results.outcome(@id))
   expect (outcome is not none) == model.is_announced
   for person in Person.all {
     writers = if model.is_announced and model.poets.has(person) { model.judges() } else { [] }
-    expect @client(person).send(Server.results.my_comments(@id)).map(it => it.text)
-      == writers.map(judge => "From {judge.name} to {person.pen_name}.")
+    comments = @client(person).send(Server.results.my_comments(@id))
+    expect comments.map(it => it.judge) == writers.map(judge => model.shown_name(judge))
+    expect comments.map(it => it.text) == writers
+      .filter_map(judge => model.signed.get(judge))
+      .map(list => "From {list.written_as} to {person.pen_name}.")
   }
 
   shown = outcome else return
   expect shown.chaired.map(it => (it.name, Text(it.poem.pen_name)))
-    == model.winner().map(it => (Text(it.name), Text(it.pen_name)))
+    == model.winner().map(it => (model.shown_name(it), Text(it.pen_name)))
   expect shown.standings.map(row => row.pen_name) == model.standings().map(it => Text(it.pen_name))
   for at, poet in model.standings() {
     row = shown.standings[at]
@@ -212,6 +243,7 @@ test "the server agrees with a plain model" (
   set_time_limit(10m)
   var actions = usual_actions([senior, second, third])
   for (at, detour) in detours { actions.insert(Int(at) % (actions.size + 1), detour) }
+  for person in Person.all { actions.push(:rename(person, :gwen)) }
   play(() => {
     (secretary, people) = (signed_in("admin"), Person.all.map(person => invited(person.name)))
     id = secretary.send(Server.office.open(Terms { ..usual_terms(), closes: Clock.now() + 10m }))
@@ -222,6 +254,7 @@ test "the server agrees with a plain model" (
       if model.allows(action) { model.apply(action) }
     }
 
+    hall.expect_names(model)
     hall.expect_result(model)
   })
 }
