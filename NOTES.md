@@ -19,8 +19,6 @@
   made a secretary can't run that competition, but can disable its judges' and rivals' accounts.
 - **Should a secretary see the number of entries as it grows?** They do, and they see each new account,
   so they can tell that a newcomer has entered. It could be hidden until entries close.
-- **Should the judges' names be fixed at the announcement?** Only the winner's is. A judge who renames
-  their account changes the name on the published result and on the poets' comments.
 
 ## Rules that always hold
 Names
@@ -46,7 +44,8 @@ The result
 - Among those poems, the lowest total of ranks wins. Equal totals follow the senior judge's order.
 - If no poem has two marks, the chair is withheld.
 - The name that's announced is that of the winning poem's poet.
-- Once it's announced, nothing about the competition changes.
+- Once it's announced, nothing about the competition changes. Wherever it names a judge or the winner,
+  it gives the name that they had at the announcement.
 
 Who may see and do what
 
@@ -69,7 +68,9 @@ Who may see and do what
   the poet's own name. Capitals, extra spaces and invisible characters don't make a name different.
   One that has a control character, a direction mark or a blank symbol is refused.
 - People can correct their own name, though not to their pen name until the result is announced.
-  The winner's stays as it was announced, and a judge's is shown as it is now.
+  Competitions that aren't yet announced follow the correction.
+- A result that an earlier release saved without its judges' names keeps the ones that they had when
+  this release first started.
 - Any of Unicode's line endings ends a line. Blank lines don't count toward the line limit.
 - Text that has only spaces or invisible characters is blank. It's refused as a name, a title, a theme
   or a poem, isn't a line, and is no comment, so it doesn't let a judge sign.

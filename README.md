@@ -14,7 +14,7 @@ Open http://127.0.0.1:8081 and sign in. An admin is also a secretary, so open a 
 **The count** (src/count.stet). The winner has at least two marks, and beats every other poem that has, by its total and then by the senior judge's order. The chair is withheld exactly when no poem has two marks. Nobody loses to a poem that all three judges ranked lower.
 
 **Every change to the saved data** (src/rules.stet). These are also checked as each change is saved.
-- It takes three signed ballots to announce. The winner is the count's, and the name is that poem's poet's. The competition, its poems and its ballots never change afterward.
+- It takes three signed ballots to announce. The winner is the count's, and the name is that poem's poet's. The names that the three judges have then are saved with it. The competition, its poems, its ballots and those names never change afterward.
 - Only its poet changes a poem, and only before entries close. A poet has one in a competition. It's within the line limit, though counting the lines is only tested. The theme and the limit don't change under it.
 - Nobody both judges a competition and has a poem in it. Only its judge writes on a ballot, and they can sign only with a rank and a comment for every poem. Spaces aren't a comment, and that the rarer invisible characters aren't is only tested. What's signed doesn't change, and its judge keeps their seat, until they take the signature back.
 - Only a secretary changes a competition, and not one that they've entered or are judging.
@@ -23,7 +23,9 @@ Open http://127.0.0.1:8081 and sign in. An admin is also a secretary, so open a 
 
 **The table and the result** (src/results.stet, results_spec.stet). The secretary's preview and the published table have one row for each poem, under its pen name, with the ranks and marks that were signed. The rows go by total and then by the senior judge's rank, and the first with two marks wins the chair. That row is the announced poem, and the poem and the name that are published are the saved winner's. An announcement goes through only for the table that the secretary confirmed.
 
-**A poet's comments.** After the announcement, a poet gets exactly the three signed comments on their own poem, each over its judge's name. Anyone else, or anyone who asks earlier, gets none.
+**A poet's comments.** After the announcement, a poet gets exactly the three signed comments on their own poem, each over the name that was saved for its judge. Anyone else, or anyone who asks earlier, gets none.
+
+**The names on a result** (src/permanence.stet). Renaming someone changes nothing in an announced competition's summary, seats, result or comments. A query that's added later isn't covered until it has a proof there.
 
 **A poet's and a judge's own work** (src/entries.stet, src/desk.stet, share/ranking.stet). The poem that a poet enters is the one that's saved as theirs, and a judge who opens a poem gets what's saved. A comment is filed under the poem that it was written for. A poem that's placed lands where it was put, and no other changes its order or crosses the line. Drawing the line moves no poem. A signature goes through only if the ranking that's sent with it is the saved one. That it's also the one on the judge's screen is only tested. The server never refuses a judge who may still write a move of an entered poem, or a signature on their saved ranking once every poem has a rank and a comment.
 
@@ -41,6 +43,7 @@ The compiler also checks that only the functions listed in src/main.stet can rea
 - That a losing poem's words stay with its poet and the judges, and that only a secretary sees the field grow while entries are open (src/secrecy.tests).
 - That the rest of what should be allowed is, since the rules only say what's refused. src/model.tests compares the server with a plain model on generated competitions.
 - That a judge's general remarks are saved, kept and published, and that no secretary's call renames a poet.
+- That the list, a summary and the seats put the right judge's name in each seat, and that a first start saves the judges' names for an earlier release's results (test/upgrade.sh).
 - The rules for pen names and blank text, the other rules in NOTES.md, the mail, and everything on the page, including how it draws the table and explains it.
 - Races, lost replies and restarts, each in a sample of the possible orders.
 
@@ -63,3 +66,5 @@ For a hosting service, run `stet release --verify --target x86_64-linux-gnu` and
 - DATA is the folder that it saves in, which has to be on a disk that lasts. After the first start, set DATA_THERE=1, so that it won't start empty if that disk is missing. Back it up with `out/backup --from FOLDER --to NEW_FOLDER`, and never with cp.
 - ADMIN_EMAIL and ADMIN_PASSWORD add an admin. Use an address that's yours, since its mail can reset the password. If no admin can sign in, a new address adds another.
 - SMTP is the mail relay's HOST:PORT, and SMTP_LOGIN is user:password@HOST if it needs a login. MAIL_FROM is the sender's address, and SITE_URL is where a mail's links lead.
+
+Take a backup before you upgrade from a release that didn't save the judges' names with a result. It won't start on data that has them.

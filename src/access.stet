@@ -8,7 +8,6 @@ import server/private_rows
 import ../share/poem { Poem }
 import ../share/seats { Seat }
 import ../share/visible { is_visible }
-import ./account
 import ./count { Rankings }
 import ./roles { Role }
 import ./state { Adjudication, Announcement, Ballot, Competition, Poems, Stage, State }

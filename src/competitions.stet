@@ -2,7 +2,6 @@
 import server/backend { Now, User }
 import ../share/seats { Seat }
 import ./access
-import ./account
 import ./roles { Role }
 import ./state { Announcement, Competition, State }
 
@@ -76,5 +75,5 @@ fn seated_judges(db: State, id: Str, competition: Competition) -> List<Judge> {
 fn judge_in(db: State, id: Str, competition: Competition, seat: Seat) -> Judge? {
   judge_id = try competition.panel.get(seat)
   if access.progress(db, id, judge_id) is :asked { return none }
-  Judge { seat, name: account.name_of(db, judge_id) }
+  Judge { seat, name: db.judge_name(id, competition, seat) }
 }

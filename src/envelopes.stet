@@ -35,6 +35,7 @@ pub fn State.announce(edit self, tx: saved_state.Tx, competition_id: Str, winnin
 
   competition.stage = :announced(Announcement { at: tx.now, winner })
   @competitions.put(competition_id, competition)
+  @record_judge_names(competition_id)
 }
 
 fn State.name_behind(self, competition_id: Str, poem_id: Str) -> UserName? {

@@ -6,7 +6,6 @@ import server/backend { Staff, Tx, User }
 import server/private_rows { Private }
 import ../share/seats { Seat }
 import ./access
-import ./account
 import ./notices
 import ./roles { Role }
 import ./state { Adjudication, Ballot, Competition, State }
@@ -23,7 +22,7 @@ export query places(staff: Staff, db: State, id: Text) -> List<Place> {
 pub fn place(db: State, id: Str, competition: Competition, seat: Seat) -> Place {
   holder = competition.panel.get(seat).map(judge_id => Holder {
     id: judge_id,
-    name: account.name_of(db, judge_id),
+    name: db.judge_name(id, competition, seat),
     progress: access.progress(db, id, judge_id),
   })
 

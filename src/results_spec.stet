@@ -83,7 +83,7 @@ spec fn are_remarks(db: State, id: Str, letters: [Letter]) -> Bool {
   panel = db.competitions.row(id)?.panel else return false
   every letter in letters {
     panel.get(letter.seat) is some(judge_id)
-      and letter.judge == (db.names.row(judge_id) else "")
+      and letter.judge == db.judge_names.row(id)?.get(letter.seat)
       and letter.text == db.signed_adjudication(id, judge_id)?.remarks
   }
 }
@@ -108,7 +108,7 @@ spec fn is_comment(
   judge_id = holder else return false
   adjudication = db.signed_adjudication(id, judge_id) else return false
   letter.seat == seat
-    and letter.judge == (db.names.row(judge_id) else "")
+    and letter.judge == db.judge_names.row(id)?.get(seat)
     and adjudication.comments.get(poem_id) is some(comment)
     and letter.text == comment
 }

@@ -10,7 +10,7 @@ pub State is saved_state.Stored {
 
   fn rules(before: State, after: State, edit tx: saved_state.Tx) {
     // A new table won't compile until it's listed here.
-    State { names, competitions: _, poems: _, ballots: _, envelopes: _ } = after
+    State { names, competitions: _, poems: _, ballots: _, judge_names: _, envelopes: _ } = after
     is_secretary = tx.role >= Role.secretary.rank()
 
     only_own_name = names.all_changes(before.names, (member_id, _, _) => member_id == tx.user_id)
@@ -70,6 +70,9 @@ pub State is saved_state.Stored {
       keeps_announced_ballots(before, after),
     )
     proved require settled
+
+    recorded = tx.keeps_rule("a result keeps its judges' names", keeps_judge_names(before, after))
+    proved require recorded
 
     // Every change keeps what invariants.stet says of the rows. Only the tests skip the proof.
     if not tx.skips_proof {
@@ -249,4 +252,15 @@ fn follows_the_count(before: State, after: State) -> Bool {
 
 fn keeps_announced_ballots(before: State, after: State) -> Bool {
   after.ballots.all_changes(before.ballots, ((id, _), _, _) => not after.is_announced(id))
+}
+
+// An announcement saves the names that the judges have then, and those are never edited or removed.
+fn keeps_judge_names(before: State, after: State) -> Bool {
+  are_saved = after.competitions.all_changes(before.competitions, (id, _, _) => {
+    not after.is_announced(id) or after.judge_names.get(id) == before.present_judge_names(id)
+  })
+
+  are_saved and after.judge_names.all_changes(before.judge_names, (id, was, now) => {
+    was is none and after.is_announced(id) and now == before.present_judge_names(id)
+  })
 }

@@ -84,7 +84,7 @@ fn letter_from(
   judge_id = try saved.panel.get(seat)
   Letter {
     seat,
-    judge: account.name_of(db, judge_id),
+    judge: db.judge_name(id, saved, seat),
     text: pick(try db.signed_adjudication(id, judge_id)),
   }
 }

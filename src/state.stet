@@ -1,9 +1,10 @@
 // What the server saves. rules.stet has what every change to it has to obey.
-part envelopes, invariants, rules
+part envelopes, invariants, judge_names, rules
 
 import server/backend { Staff, User }
 import server/members
 import server/private_rows { Private }
+import server/rules { no_caller }
 import server/saved_state
 import server/store
 import ../share/fields { LineLimit, Notes, Theme, Title }
@@ -113,6 +114,9 @@ pub type State {
   pub poems: store.Table<Key, Private<Manuscript>, store.InMemory, PoemIndexes> = store.Table(),
 
   pub ballots: store.Table<Key, Ballot> = store.Table(),  // by competition and judge
+
+  // By competition, once it's announced. To name a judge, call `judge_name`.
+  pub judge_names: store.Table<Text, JudgeNames> = store.Table(),
 
   // The id of each poet's poem. Only envelopes.stet and the rules can read this.
   envelopes: store.Table<Key, Text> = store.Table(),

@@ -225,14 +225,22 @@ test "a signed ballot covers every poem" {
 // Every judge has signed, and Bo's poem has won.
 fn with_signatures() -> State {
   var db = with_judges()
-  for (id, name) in [("ann", "Ann"), ("bo", "Bo")] { db.names.put(id, name) }
+  for (id, name) in [
+    ("ann", "Ann"), ("bo", "Bo"), ("ceri", "Ceri"), ("dai", "Dai"), ("efa", "Efa"),
+  ] {
+    db.names.put(id, name)
+  }
+
   sign(edit db, "ceri", "a b |")
   sign(edit db, "dai", "b | a")
   sign(edit db, "efa", "b a |")
   db
 }
 
+const judge_names = JudgeNames { senior: "Ceri", second: "Dai", third: "Efa" }
+
 fn announce(edit db: State, winner: Winner?) {
+  db.judge_names.put("c", judge_names)
   change(edit db, it => {
     it.stage = :announced(Announcement { at: Moment.epoch(), winner })
   })
@@ -264,6 +272,32 @@ test "nothing changes after the announcement" {
     == "a competition only moves forward"
   expect broken_rule(db, "dai", it => set_signed(edit it, "dai", false))
     == "no ballot changes after the announcement"
+}
+
+test "a result keeps its judges' names" {
+  rule = "a result keeps its judges' names"
+  others = JudgeNames { ..judge_names, second: "Someone Else" }
+  var db = with_signatures()
+  expect broken_rule(db, "sian", it => it.judge_names.put("c", judge_names)) == rule
+  expect broken_rule(db, "sian", it => {
+    announce(edit it, bo_wins)
+    it.judge_names.remove("c")
+  }) == rule
+
+  expect broken_rule(db, "sian", it => {
+    announce(edit it, bo_wins)
+    it.judge_names.put("c", others)
+  }) == rule
+
+  announce(edit db, bo_wins)
+  db.names.put("dai", "Someone Else")
+  expect broken_rule(db, each("dai", "sian", ""), it => it.judge_names.put("c", others)) == rule
+  expect broken_rule(db, "sian", it => it.judge_names.remove("c")) == rule
+
+  // An earlier release's result can be given only the names that its judges have now.
+  db.judge_names.remove("c")
+  expect broken_rule(db, "", it => it.judge_names.put("c", others)) is none
+  expect broken_rule(db, "", it => it.judge_names.put("c", judge_names)) == rule
 }
 
 // ## The rows that a release starts on
