@@ -1,6 +1,9 @@
-import test_tabs { open_tab }
-import server/scenarios { TestClient, anonymous, checkpoint }
+import calls { Seen }
+import test_tabs { css, open_tab }
+import server/scenarios { TestClient, anonymous, becomes_true, checkpoint }
 import ./account { mailed_code, signed_in }
+import ./cast { announce, hand_over, open_festival, poem_by }
+import ./entries
 import ./main { play }
 import ./people
 import ./reset
@@ -59,5 +62,78 @@ test "an admin can disable another, even the first, but not themselves" with sce
     ann.send(Server.people.set_disabled(id_of(ann, "admin"), true))
     expect first.send(Server.people.list()) fails e and e.kind is :signed_out
     expect ann.send(Server.people.set_disabled(ann_id, true)) fails e and e.kind is :forbidden
+  })
+}
+
+// ## Staff who are competing or judging
+
+const taking_part = "You can't change anyone's account while you have a poem or a seat in a competition that hasn't been announced."
+
+test "a poet who is made an admin changes no account until they withdraw" with scenarios {
+  play(() => {
+    f = open_festival()
+    (admin, bo, (sian, _)) = (f.secretary, f.poets[1], invited("sian", :secretary))
+    ((_, cy), (_, dai), mair) = (invited("cy"), invited("dai"), id_of(admin, "mair"))
+    admin.send(Server.people.set_disabled(dai, true))
+    admin.send(Server.people.invite("Efa", "efa@example.com", :member))
+    admin.send(Server.people.set_role(id_of(admin, "bo"), :admin))
+    accounts = admin.send(Server.people.list())
+    changes = [
+      Server.people.set_disabled(mair, true),
+      Server.people.set_disabled(id_of(admin, "ann"), true),
+      Server.people.set_disabled(cy, true),
+      Server.people.set_role(id_of(admin, "huw"), :secretary),
+      Server.people.invite("Gwen", "gwen@example.com", :member),
+      Server.people.withdraw(id_of(admin, "efa")),
+      Server.people.set_disabled(dai, false),
+    ]
+
+    for change in changes {
+      expect bo.send(change) fails e and e.kind is :forbidden and e.message == taking_part
+    }
+
+    expect admin.send(Server.people.list()) == accounts
+    disable_and_enable(sian, mair)
+    bo.send(Server.entries.withdraw(f.id, Seen.of(poem_by("Brân"))))
+    disable_and_enable(bo, mair)
+  })
+}
+
+fn disable_and_enable(staff: TestClient, id: Str) {
+  for is_disabled in [true, false] {
+    staff.send(Server.people.set_disabled(id, is_disabled))
+    expect staff.send(Server.people.list()).any(it => it.id == id and it.is_disabled == is_disabled)
+  }
+}
+
+test "a judge who is made a secretary still judges, and changes no account until the announcement"
+    with scenarios {
+  play(() => {
+    f = open_festival()
+    (non, huw) = (f.judges[2], id_of(f.secretary, "huw"))
+    f.secretary.send(Server.people.set_role(id_of(f.secretary, "non"), :secretary))
+    hand_over(f.secretary, f.id)
+    f.adjudicate("Alaw | Brân", "Alaw | Brân", "Alaw | Brân")
+    expect non.send(Server.people.set_disabled(huw, true)) fails e and e.message == taking_part
+    announce(f.secretary, f.id)
+    disable_and_enable(non, huw)
+  })
+}
+
+test "their People screen says why and offers no change, and nobody else's tells"
+    with scenarios, test_tabs {
+  play(() => {
+    f = open_festival()
+    f.secretary.send(Server.people.set_role(id_of(f.secretary, "bo"), :admin))
+    (own, other) = (f.poets[1].open_tab("/people"), f.secretary.open_tab("/people"))
+    menus = css(`button[aria-label^="Change "]`)
+    expect own.is_visible(taking_part) and own.is_visible("mair@example.com")
+    expect own.count(menus) == 0 and not own.is_visible("Invite someone")
+    expect not other.is_visible(taking_part)
+    expect other.count(menus) == 5 and other.is_visible("Invite someone")
+
+    f.poets[1].send(Server.entries.withdraw(f.id, Seen.of(poem_by("Brân"))))
+    expect becomes_true(15s, () => not own.is_visible(taking_part))
+    expect own.count(menus) == 5 and own.is_visible("Invite someone")
   })
 }
