@@ -66,6 +66,16 @@ pub fn competition_to_change(db: State, staff: Staff, tx: Tx, id: Str) -> Compet
   saved
 }
 
+// ## People's accounts
+
+// Whether they have a poem in, or have taken a seat in, a competition that isn't yet announced.
+pub spec fn is_taking_part(db: State, staff: Staff) -> Bool {
+  any id: Text {
+    db.competitions.row(id)?.stage is some(:open | :judging)
+      and (db.has_own_poem(staff, id) or db.ballots.has((id, staff.id)))
+  }
+}
+
 // ## Poets
 
 // Returns why the user can't enter, revise or withdraw a poem now, or none if they can.

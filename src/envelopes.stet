@@ -13,6 +13,8 @@ pub fn State.own_poem_id(self, user: User, competition_id: Str) -> Text? {
 
 // The same for a secretary, who may have entered before they were made one.
 pub fn State.has_own_poem(self, staff: Staff, competition_id: Str) -> Bool {
+  claim result == (@envelopes.row((competition_id, staff.id)) is not none)
+
   @envelopes.has((competition_id, staff.id))
 }
 

@@ -10,6 +10,7 @@ import server/compression
 import server/config
 import server/earlier_pages
 import server/http
+import server/members
 import server/private_rows
 import server/saved_state
 import ./access
@@ -32,6 +33,18 @@ claim never uses private_rows.read_as except [
   state.State.rules,
   state.State.invariants,
 ]
+
+// Only these can get the permission to change someone else's account, and each claims who is
+// refused.
+claim never uses members.as_staff except [
+  people.Invitation.save,
+  people.withdraw,
+  people.set_role,
+  people.set_disabled,
+]
+
+claim never uses members.allowed_by_app
+claim never uses members.add_account
 
 fn main() {
   system.private_file_modes()  // so that this machine's other users can't read what it saves

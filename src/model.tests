@@ -40,6 +40,7 @@ type Action =
   | take_back(Person)
   | announce
   | rename(Person, NewName)
+  | suspend(Person, Person)  // The first is made an admin while they disable and enable the second.
   | pass_closing_time
   | crash
 
@@ -69,6 +70,7 @@ fn Model.allows(self, action: Action) -> Bool {
   if @is_announced {
     return action is :rename(_, _) | :pass_closing_time | :crash
       or (action is :take_seat(person) and @seated.has(person))
+      or (action is :suspend(admin, other) and admin != other)
   }
 
   is_open = not @is_past_closing and not @is_handed_over
@@ -82,6 +84,7 @@ fn Model.allows(self, action: Action) -> Bool {
     :sign(person, _) => @is_handed_over and @seated.has(person) and not @signed.has(person)
     :take_back(person) => @is_handed_over and @seated.has(person)
     :announce => @signed.size == 3
+    :suspend(admin, other) => admin != other and not @poets.has(admin) and not @seated.has(admin)
     :rename(_, _) | :pass_closing_time | :crash => true
   }
 }
@@ -104,7 +107,7 @@ fn Model.apply(edit self, action: Action) {
     }
     :rename(person, new) => @names[Int(person)] = new.name
     :pass_closing_time => @is_past_closing = true
-    :crash => {}
+    :suspend(_, _) | :crash => {}
   }
 }
 
@@ -142,7 +145,7 @@ data Hall { id: Text, secretary: TestClient, people: List<(TestClient, Text)> }
 
 fn Hall.client(self, person: Person) -> TestClient { @people[Int(person)].0 }
 
-fn Hall.perform(self, action: Action, model: Model) {
+fn Hall.perform(edit self, action: Action, model: Model) {
   match action {
     :enter(person) => @client(person).send(Server.entries.enter(@id, poem_by(person.pen_name)))
     :withdraw(person) =>
@@ -166,6 +169,7 @@ fn Hall.perform(self, action: Action, model: Model) {
     :take_back(person) => @client(person).send(Server.desk.take_back_signature(@id))
     :announce => announce(@secretary, @id)
     :rename(person, new) => rename(@client(person), new.name)
+    :suspend(admin, other) => @suspend(admin, other)
     :pass_closing_time => wait(10m)
     :crash => {
       kill()
@@ -174,8 +178,22 @@ fn Hall.perform(self, action: Action, model: Model) {
   }
 }
 
+fn Hall.suspend(edit self, admin: Person, other: Person) {
+  (admin_id, other_id) = (@people[Int(admin)].1, @people[Int(other)].1)
+  @secretary.send(Server.people.set_role(admin_id, :admin))
+  for is_disabled in [true, false] {
+    @client(admin).send(Server.people.set_disabled(other_id, is_disabled)) catch refusal {
+      @secretary.send(Server.people.set_role(admin_id, :member))
+      fail refusal
+    }
+  }
+
+  @secretary.send(Server.people.set_role(admin_id, :member))
+  @people[Int(other)].0 = signed_in(other.name)
+}
+
 // A broken rule or a panic would be another kind of failure, and isn't a refusal.
-fn Hall.accepts(self, action: Action, model: Model) -> Bool {
+fn Hall.accepts(edit self, action: Action, model: Model) -> Bool {
   @perform(action, model) catch e {
     expect e.kind is :invalid | :forbidden | :not_found
     return false
@@ -247,7 +265,7 @@ test "the server agrees with a plain model" (
   play(() => {
     (secretary, people) = (signed_in("admin"), Person.all.map(person => invited(person.name)))
     id = secretary.send(Server.office.open(Terms { ..usual_terms(), closes: Clock.now() + 10m }))
-    hall = Hall { id, secretary, people }
+    var hall = Hall { id, secretary, people }
     var model = Model {}
     for action in actions {
       expect hall.accepts(action, model) == model.allows(action)

@@ -2,9 +2,10 @@ import calls { Seen }
 import test_tabs { css, open_tab }
 import server/scenarios { TestClient, anonymous, becomes_true, checkpoint }
 import ./account { mailed_code, signed_in }
-import ./cast { announce, hand_over, open_festival, poem_by }
+import ./cast { announce, hand_over, open_competition, open_festival, poem_by }
 import ./entries
 import ./main { play }
+import ./panel
 import ./people
 import ./reset
 import ./roles { Role }
@@ -117,6 +118,45 @@ test "a judge who is made a secretary still judges, and changes no account until
     expect non.send(Server.people.set_disabled(huw, true)) fails e and e.message == taking_part
     announce(f.secretary, f.id)
     disable_and_enable(non, huw)
+  })
+}
+
+test "the refusal is the same for every change, whoever it's aimed at" with scenarios {
+  play(() => {
+    f = open_festival()
+    (admin, name) = (f.secretary, each("bo", "non"))
+    (_, cy) = invited("cy")
+    admin.send(Server.people.set_disabled(cy, true))
+    admin.send(Server.people.invite("Efa", "efa@example.com", :member))
+    admin.send(Server.panel.ask(open_competition(admin), :senior, id_of(admin, "efa")))
+    admin.send(Server.people.set_role(id_of(admin, name), each(Role.secretary, Role.admin)))
+    if each(false, true) { hand_over(admin, f.id) }
+
+    (staff, accounts) = (signed_in(name), admin.send(Server.people.list()))
+    stranger: (Text, Text) = ("made-up", "gwen@example.com")
+    for (id, email) in accounts.map(it => (it.id, it.email)) + [stranger] {
+      changes = [Server.people.withdraw(id)]
+        + [true, false].map(is_disabled => Server.people.set_disabled(id, is_disabled))
+        + Role.all.map(role => Server.people.set_role(id, role))
+        + Role.all.map(role => Server.people.invite("Gwen", email, role))
+      for change in changes {
+        expect staff.send(change) fails e and e.kind is :forbidden and e.message == taking_part
+      }
+    }
+
+    expect admin.send(Server.people.list()) == accounts
+  })
+}
+
+test "someone who was only asked to judge, or has been released, can change accounts"
+    with scenarios {
+  play(() => {
+    f = open_festival()
+    (admin, non) = (f.secretary, id_of(f.secretary, "non"))
+    admin.send(Server.panel.ask(open_competition(admin), :senior, non))
+    admin.send(Server.people.set_role(non, :secretary))
+    admin.send(Server.panel.release(f.id, Seen.of(admin.send(Server.panel.places(f.id))[2])))
+    disable_and_enable(f.judges[2], id_of(admin, "huw"))
   })
 }
 
