@@ -14,9 +14,6 @@
 - **Should a pen name that only looks like another be refused?** "AIaw" with a capital i, or a Cyrillic
   А, passes for "Alaw", and a pen name can be someone else's real name. The count isn't affected, but
   the published table can mislead. A secretary could be given a way to turn such a name down.
-- **How far apart should running a competition and taking part in it be kept?** We go by what someone
-  is now. A secretary who chose the judges can enter once an admin has made them a member. A poet who is
-  made a secretary can't run that competition, but can disable its judges' and rivals' accounts.
 - **Should a secretary see the number of entries as it grows?** They do, and they see each new account,
   so they can tell that a newcomer has entered. It could be hidden until entries close.
 
@@ -25,6 +22,12 @@ Names
 - The app never shows anyone who is behind a pen name, or whether someone else has entered. The
   one exception is the winner, whose name is published with the result.
 - Nobody both judges a competition and has a poem in it. Nobody who does either can run it.
+
+Accounts
+- Nobody who has a poem in, or has taken a seat in, a competition that isn't yet announced can change
+  another person's account, even as an admin. That covers inviting, withdrawing an invitation,
+  disabling, enabling and changing a role.
+- That refusal is the same whoever it's aimed at, and nobody else is told of it.
 
 Poems
 - Only its poet can enter, change or withdraw a poem, and only until entries close.
@@ -60,7 +63,10 @@ Who may see and do what
 ## Other rules
 - A secretary asks someone to judge, and that person then takes the seat. Someone who has a poem in
   is refused at that point, and only they are told why.
-- Secretaries and admins can't enter or judge.
+- Secretaries and admins can't enter or take a seat. Someone who is made one keeps the poem or the seat
+  that they have, and a former secretary may enter.
+- Staff who are competing or judging still see the People screen, which says why they can't change an
+  account and offers no change. Only being asked to judge doesn't count.
 - A judge who is replaced loses their unsigned ranking and comments.
 - Entries stop at the closing time. The judges get the poems when the secretary hands them over,
   which may be early, and can't be undone. Until then the closing time can be moved.

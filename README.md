@@ -29,6 +29,8 @@ Open http://127.0.0.1:8081 and sign in. An admin is also a secretary, so open a 
 
 **A poet's and a judge's own work** (src/entries.stet, src/desk.stet, share/ranking.stet). The poem that a poet enters is the one that's saved as theirs, and a judge who opens a poem gets what's saved. A comment is filed under the poem that it was written for. A poem that's placed lands where it was put, and no other changes its order or crosses the line. Drawing the line moves no poem. A signature goes through only if the ranking that's sent with it is the saved one. That it's also the one on the judge's screen is only tested. The server never refuses a judge who may still write a move of an entered poem, or a signature on their saved ranking once every poem has a rank and a comment.
 
+**Accounts** (src/access.stet, src/people.stet). Someone who has a poem or a seat in a competition that isn't yet announced can't invite, withdraw an invitation, disable, enable or change a role. Nobody else is barred for that reason, and whether someone is doesn't depend on who else has entered.
+
 **Secrets** (src/secrecy.stet). No query about a competition, whether it answers or refuses, depends on any of these. That covers the list, a summary, an entry, a judge's desk and reading, the seats, the preview, the result and the comments.
 - Which poem is someone else's, or whether any is. The winner's name is copied into the result when it's announced.
 - Another judge's ranking, comments and remarks, until the announcement. The exception is a secretary's preview, once all three have signed.
@@ -36,10 +38,11 @@ Open http://127.0.0.1:8081 and sign in. An admin is also a secretary, so open a 
 
 Nor does a refusal to ask a judge, to release one or to enter a poem. A query that's added later isn't covered until it has a proof there.
 
-The compiler also checks that only the functions listed in src/main.stet can read a poem or an adjudication, and that only the module `state`, with its parts, can see who wrote what.
+The compiler also checks that only the functions listed in src/main.stet can read a poem or an adjudication, or get a secretary's permission over accounts, and that only the module `state`, with its parts, can see who wrote what.
 
 ## What's only tested
 - That the other writes, announcing among them, give away no name, ranking or comment, and that no write copies one to where others can read it (src/secrecy.tests, src/access.tests).
+- That staff who are taking part get the very same refusal whoever they aim at, and that the list of accounts doesn't tell others that they're barred (src/people.tests, src/secrecy.tests).
 - That a losing poem's words stay with its poet and the judges, and that only a secretary sees the field grow while entries are open (src/secrecy.tests).
 - That the rest of what should be allowed is, since the rules only say what's refused. src/model.tests compares the server with a plain model on generated competitions.
 - That a judge's general remarks are saved, kept and published, and that no secretary's call renames a poet.

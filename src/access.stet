@@ -4,6 +4,7 @@ part signed_work
 
 import calls
 import server/backend { Staff, Tx, User }
+import server/members
 import server/private_rows
 import ../share/poem { Poem }
 import ../share/seats { Seat }
@@ -48,8 +49,12 @@ pub fn entry_count(db: State, part: Part, id: Str, stage: Stage) -> Int? {
 
 // ## The secretary
 
+fn has_part(db: State, staff: Staff, id: Str) -> Bool {
+  db.has_own_poem(staff, id) or db.ballots.has((id, staff.id))
+}
+
 pub fn competition_to_run(db: State, staff: Staff, id: Str) -> Competition {
-  if db.has_own_poem(staff, id) or db.ballots.has((id, staff.id)) {
+  if has_part(db, staff, id) {
     fail calls.forbidden(
       "You're taking part in this competition, so another secretary has to run it."
     )
@@ -67,6 +72,24 @@ pub fn competition_to_change(db: State, staff: Staff, tx: Tx, id: Str) -> Compet
 }
 
 // ## People's accounts
+
+// Returns why a secretary or an admin can't change anyone's account now, or none if they can.
+pub fn account_refusal(db: State, staff: Staff) -> Text? {
+  claim (result is not none) == is_taking_part(db, staff)
+
+  has_stake =
+    db.competitions.all().keys().any(id => not db.is_announced(id) and has_part(db, staff, id))
+  if not has_stake { return none }
+  "You can't change anyone's account while you have a poem or a seat in a competition that hasn't been announced."
+}
+
+// Get this before anything else is checked, so that the refusal is the same whoever is aimed at.
+pub fn account_permission(db: State, staff: Staff) -> members.Permission {
+  claim fails == is_taking_part(db, staff)
+
+  if account_refusal(db, staff) is some(reason) { fail calls.forbidden(reason) }
+  members.as_staff(staff)
+}
 
 // Whether they have a poem in, or have taken a seat in, a competition that isn't yet announced.
 pub spec fn is_taking_part(db: State, staff: Staff) -> Bool {

@@ -34,14 +34,8 @@ claim never uses private_rows.read_as except [
   state.State.invariants,
 ]
 
-// Only these can get the permission to change someone else's account, and each claims who is
-// refused.
-claim never uses members.as_staff except [
-  people.Invitation.save,
-  people.withdraw,
-  people.set_role,
-  people.set_disabled,
-]
+// This is the only way to change someone else's account, and it claims who is refused.
+claim never uses members.as_staff except [access.account_permission]
 
 claim never uses members.allowed_by_app
 claim never uses members.add_account

@@ -1,6 +1,6 @@
 // What staff and admins do to other people's accounts. Each can change those of a lower rank, and
 // admins can also demote or disable each other. Nobody can change their own, so an admin is always
-// left.
+// left. Staff who are competing or judging can't change any.
 //
 // Nothing here sets a password or an address, since whoever can do that can sign in as anyone, and
 // read what's private to them. People choose their own passwords, by a link that's mailed to them.
@@ -43,6 +43,7 @@ pub data Person {
 pub Person is fields.Fields
 
 export query list(staff: Staff) -> List<Person> {
+  is_impartial = access.account_refusal(database.state(), staff) is none
   database.members().list().items.map(member => Person {
     id: member.id,
     name: account.name_of(database.state(), member.id),
@@ -50,10 +51,16 @@ export query list(staff: Staff) -> List<Person> {
     role: roles.with_rank(member.role),
     is_invited: member.invited,
     is_disabled: member.disabled,
-    may_change: member.role < staff.role
-      or (member.role == staff.role and staff.role >= Role.admin.rank() and member.id != staff.id),
+    may_change: is_impartial
+      and (member.role < staff.role
+        or (member.role == staff.role
+          and staff.role >= Role.admin.rank()
+          and member.id != staff.id)),
   })
 }
+
+// Returns why the caller can't change any account now, or none if they can.
+export query my_refusal(staff: Staff, db: State) -> Text? { access.account_refusal(db, staff) }
 
 // Adds a member, and mails them a link. Until they've used it, inviting them again sends a new one.
 // Checking the mail settings needs a port, which a transaction can't use. So this returns `After`,
@@ -70,9 +77,10 @@ Invitation is backend.Change {
   fn save(self, staff: Staff, edit db: State, edit tx: Tx) {
     claim if access.is_taking_part(old db, staff) { fails }
 
+    permission = access.account_permission(db, staff)
     if @role is not :member { roles.check_at_least(staff.role, :admin) }
-    member = password_reset.invite(edit tx, @email, members.as_staff(staff), database)
-    members.set_role(edit tx, member.id, @role.rank(), members.as_staff(staff), database)
+    member = password_reset.invite(edit tx, @email, permission, database)
+    members.set_role(edit tx, member.id, @role.rank(), permission, database)
     db.names.put(member.id, @name)
   }
 }
@@ -81,19 +89,21 @@ Invitation is backend.Change {
 export mutation withdraw(staff: Staff, edit db: State, edit tx: Tx, id: Text) {
   claim if access.is_taking_part(old db, staff) { fails }
 
+  permission = access.account_permission(db, staff)
   if access.competitions(db).any(((_, competition)) => competition.panel.has(id)) {
     fail calls.invalid("They've been asked to judge. Release them from that seat first.")
   }
 
-  members.withdraw_invitation(edit tx, id, members.as_staff(staff), database)
+  members.withdraw_invitation(edit tx, id, permission, database)
   db.names.remove(id)
 }
 
 export mutation set_role(staff: Staff, edit db: State, edit tx: Tx, id: Text, role: Role) {
   claim if access.is_taking_part(old db, staff) { fails }
 
+  permission = access.account_permission(db, staff)
   roles.check_at_least(staff.role, :admin)
-  members.set_role(edit tx, id, role.rank(), members.as_staff(staff), database)
+  members.set_role(edit tx, id, role.rank(), permission, database)
 }
 
 // For someone who has left. They're signed out and can't sign in, and their rows stay.
@@ -106,9 +116,10 @@ export mutation set_disabled(
 ) {
   claim if access.is_taking_part(old db, staff) { fails }
 
+  permission = access.account_permission(db, staff)
   if is_disabled {
-    members.disable(edit tx, id, members.as_staff(staff), database)
+    members.disable(edit tx, id, permission, database)
   } else {
-    members.enable(edit tx, id, members.as_staff(staff), database)
+    members.enable(edit tx, id, permission, database)
   }
 }

@@ -14,6 +14,7 @@ import ./competitions
 import ./desk
 import ./entries
 import ./panel
+import ./people
 import ./results
 import ./state { Adjudication, Ballot, Panel, State }
 
@@ -114,6 +115,17 @@ pub fn comments_keep_secrets(
   }
 
   is_kept(edit db, change, user.id, state => results.my_comments(user, state, id))
+}
+
+// Each change to an account is refused with this same reason.
+pub fn account_refusal_keeps_secrets(
+  edit db: State,
+  change: Change,
+  staff: Staff,
+) -> ProofOnly<Bool> fails nothing {
+  claim result
+
+  is_kept(edit db, change, staff.id, state => people.my_refusal(staff, state))
 }
 
 // This doesn't call `signed_rankings`, or a slip there would change the rule along with the code.

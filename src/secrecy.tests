@@ -75,6 +75,38 @@ test "a secretary can't find out who has entered by asking them to judge" {
   })
 }
 
+test "no admin, even a competing one, can tell from the accounts who else has entered" {
+  set_time_limit(15m)
+  two_worlds.run(play, worlds => {
+    (admin, (ann, ann_id), (bo, bo_id)) = (signed_in("admin"), invited("ann"), invited("bo"))
+    (cy, cy_id) = invited("cy")
+    announce_another(admin)
+    admin.send(Server.office.delete(open_competition(admin), Seen.of(usual_terms())))
+    id = open_competition(admin)
+    bo.send(Server.entries.enter(id, poem_by("Brân")))
+    admin.send(Server.people.set_role(bo_id, :admin))
+    _ = worlds.secretly_either(
+      owner: ann,
+      outsiders: [copy admin, copy bo],
+      () => ann.post_call(Server.entries.enter(id, poem_by("Alaw"))),
+      () => cy.post_call(Server.entries.enter(id, poem_by("Alaw"))),
+    )
+
+    // Ann is barred from the accounts in only one of the worlds.
+    admin.send(Server.people.set_role(ann_id, :secretary))
+    for rival_id in [ann_id, cy_id] {
+      expect bo.send(Server.people.set_disabled(rival_id, true)) fails e and e.kind is :forbidden
+      expect bo.send(Server.people.withdraw(rival_id)) fails e and e.kind is :forbidden
+      _ = admin.post_call(Server.people.withdraw(rival_id))
+    }
+
+    // two_worlds finds no arguments of its own for this call.
+    for outsider in [admin, bo] {
+      _ = outsider.post_call(Server.desk.set_remarks(id, Edit.of("", "Da iawn.")))
+    }
+  })
+}
+
 test "nobody can tell how a judge is ranking" {
   set_time_limit(15m)
   two_worlds.run(play, worlds => {

@@ -13,6 +13,7 @@ import ./layout { Field, Shell }
 view PeopleScreen() at "/people" in Shell {
   live everyone = await Server.people.list()
   live is_admin = await Server.account.is_admin()
+  live refusal = await Server.people.my_refusal()
   live columns = [
     data_table.column("name", "Name"),
     data_table.column("email", "Email"),
@@ -28,8 +29,11 @@ view PeopleScreen() at "/people" in Shell {
       <h1>"People"</h1>
       <p>"Poets and judges are all members. Nobody is shown which of them have entered."</p>
     </hgroup>
-    <button class="primary" on.click={@is_inviting = true}>"Invite someone"</button>
+    if @refusal is none {
+      <button class="primary" on.click={@is_inviting = true}>"Invite someone"</button>
+    }
   </header>
+  if @refusal is some(reason) { <p class="alert">{reason}</p> }
   <DataTable table={@table} label="People">
     view cell(person, field) {
       match field {
