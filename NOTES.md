@@ -37,6 +37,8 @@ Poems
 Judging
 - A competition has three different judges, of whom one is the senior judge.
 - Only a judge can change their own ranking, line of worthiness and comments.
+- Each thing that a judge saves changes only that part of their work. So their remarks stay until they
+  change them, and saving those moves no poem or line.
 - A judge can sign only when they've ranked every poem once and commented on each.
 - What a judge has signed doesn't change, and they can't be replaced, unless they take their
   signature back.

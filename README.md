@@ -16,7 +16,7 @@ Open http://127.0.0.1:8081 and sign in. An admin is also a secretary, so open a 
 **Every change to the saved data** (src/rules.stet). These are also checked as each change is saved.
 - It takes three signed ballots to announce. The winner is the count's, and the name is that poem's poet's. The names that the three judges have then are saved with it. The competition, its poems, its ballots and those names never change afterward.
 - Only its poet changes a poem, and only before entries close. A poet has one in a competition. It's within the line limit, though counting the lines is only tested. The theme and the limit don't change under it.
-- Nobody both judges a competition and has a poem in it. Only its judge writes on a ballot, and they can sign only with a rank and a comment for every poem. Spaces aren't a comment, and that the rarer invisible characters aren't is only tested. What's signed doesn't change, and its judge keeps their seat, until they take the signature back.
+- Nobody both judges a competition and has a poem in it. Only its judge writes on a ballot, and they can sign only with a rank and a comment for every poem. Spaces aren't a comment, and that the rarer invisible characters aren't is only tested. What's signed doesn't change, and its judge keeps their seat, until they take the signature back. No change to a name, a competition or a poem also edits a judge's work.
 - Only a secretary changes a competition, and not one that they've entered or are judging.
 
 **The saved data at all times** (src/invariants.stet). A signed ballot lists each of its competition's poems once, and no others. A saved winner is still the one that the ballots give. No poem has two poets. No change can break these, and the next two paragraphs rest on them. If the rows were saved by a release that didn't have these same checks, they're checked at the start, which is refused if they don't hold. No other start checks them, so run only a release whose proofs have passed.
@@ -27,7 +27,7 @@ Open http://127.0.0.1:8081 and sign in. An admin is also a secretary, so open a 
 
 **The names on a result** (src/permanence.stet). Renaming someone changes nothing in an announced competition's summary, seats, result or comments. A query that's added later isn't covered until it has a proof there.
 
-**A poet's and a judge's own work** (src/entries.stet, src/desk.stet, share/ranking.stet). The poem that a poet enters is the one that's saved as theirs, and a judge who opens a poem gets what's saved. A comment is filed under the poem that it was written for. A poem that's placed lands where it was put, and no other changes its order or crosses the line. Drawing the line moves no poem. A signature goes through only if the ranking that's sent with it is the saved one. That it's also the one on the judge's screen is only tested. The server never refuses a judge who may still write a move of an entered poem, or a signature on their saved ranking once every poem has a rank and a comment.
+**A poet's and a judge's own work** (src/entries.stet, src/desk.stet, share/ranking.stet). The poem that a poet enters is the one that's saved as theirs, and a judge who opens a poem gets what's saved. A comment is filed under the poem that it was written for. A poem that's placed lands where it was put, and no other changes its order or crosses the line. Drawing the line moves no poem. A move or a line changes only the ranking, a comment only that comment, and remarks only the remarks. Signing, taking a signature back and taking a seat again change none of those, and none of these calls touches another ballot. A signature goes through only if the ranking that's sent with it is the saved one. That it's also the one on the judge's screen is only tested. The server never refuses a judge who may still write a move of an entered poem, or a signature on their saved ranking once every poem has a rank and a comment.
 
 **Accounts** (src/access.stet, src/people.stet). Someone who has a poem or a seat in a competition that isn't yet announced can't invite, withdraw an invitation, disable, enable or change a role. Nobody else is barred for that reason, and whether someone is doesn't depend on who else has entered.
 
@@ -45,7 +45,7 @@ The compiler also checks that only the functions listed in src/main.stet can rea
 - That staff who are taking part get the very same refusal whoever they aim at, and that the list of accounts doesn't tell others that they're barred (src/people.tests, src/secrecy.tests).
 - That a losing poem's words stay with its poet and the judges, and that only a secretary sees the field grow while entries are open (src/secrecy.tests).
 - That the rest of what should be allowed is, since the rules only say what's refused. src/model.tests compares the server with a plain model on generated competitions.
-- That a judge's general remarks are saved, kept and published, and that no secretary's call renames a poet.
+- That the comments and remarks that are saved are what the judge typed, that no judge's signed remarks are left out of the result, and that no secretary's call renames a poet.
 - That the list, a summary and the seats put the right judge's name in each seat, and that a first start saves the judges' names for an earlier release's results (test/upgrade.sh).
 - The rules for pen names and blank text, the other rules in NOTES.md, the mail, and everything on the page, including how it draws the table and explains it.
 - Races, lost replies and restarts, each in a sample of the possible orders.

@@ -100,8 +100,13 @@ pub fn poem_id_of(judge: TestClient, id: Str, pen_name: Str) -> Text {
   work_of(judge, id).poems.first_where(it => it.pen_name == pen_name)?.id else panic("no such poem")
 }
 
-// Ranks the pen names as they're written, as in "Alaw | Brân", comments on each and signs.
 pub fn adjudicate(judge: TestClient, id: Str, written: Str) {
+  rank_and_comment(judge, id, written)
+  sign(judge, id)
+}
+
+// Ranks the pen names as they're written, as in "Alaw | Brân", and comments on each.
+pub fn rank_and_comment(judge: TestClient, id: Str, written: Str) {
   (ranking, name) = (ranking_of(written), judge.send(Server.account.me())?.name else "")
   for pen_name in ranking.order {
     poem_id = poem_id_of(judge, id, pen_name)
@@ -112,8 +117,6 @@ pub fn adjudicate(judge: TestClient, id: Str, written: Str) {
       Server.desk.set_comment(id, poem_id, Edit.of(saved, "From {name} to {pen_name}."))
     )
   }
-
-  sign(judge, id)
 }
 
 pub fn sign(judge: TestClient, id: Str) {

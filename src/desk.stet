@@ -66,7 +66,7 @@ export mutation place(
     (old db).saved_adjudication(id, user.id) is some(was)
       and db.saved_adjudication(id, user.id) is some(now)
       and now.ranking.has_placed(was.ranking, poem_id, pile, before)
-      and identical(now.comments, was.comments)
+      and has_saved_just(db, old db, user, id, Adjudication { ..was, ranking: now.ranking })
   }
 
   var adjudication = access.adjudication_to_write(db, user, id)
@@ -80,7 +80,7 @@ export mutation draw_line(user: User, edit db: State, id: Text, last_worthy: Tex
     (old db).saved_adjudication(id, user.id) is some(was)
       and db.saved_adjudication(id, user.id) is some(now)
       and now.ranking.has_drawn_line(was.ranking, last_worthy)
-      and identical(now.comments, was.comments)
+      and has_saved_just(db, old db, user, id, Adjudication { ..was, ranking: now.ranking })
   }
 
   var adjudication = access.adjudication_to_write(db, user, id)
@@ -107,7 +107,7 @@ export mutation set_comment(
       and (every other: Text {
         other == poem_id or now.comments.get(other) == was.comments.get(other)
       })
-      and now.ranking == was.ranking
+      and has_saved_just(db, old db, user, id, Adjudication { ..was, comments: now.comments })
   }
 
   var adjudication = access.adjudication_to_write(db, user, id)
@@ -125,6 +125,11 @@ export mutation set_comment(
 }
 
 export mutation set_remarks(user: User, edit db: State, id: Text, change: Edit<Notes>) -> Notes {
+  claim if succeeds {
+    (old db).saved_adjudication(id, user.id) is some(was)
+      and has_saved_just(db, old db, user, id, Adjudication { ..was, remarks: result })
+  }
+
   var adjudication = access.adjudication_to_write(db, user, id)
   remarks = change.over(adjudication.remarks)
   adjudication.remarks = remarks
@@ -140,6 +145,7 @@ export mutation sign(user: User, edit db: State, id: Text, seen: Seen<Ranking>) 
       and own.covers((old db).poem_ids(id)))
   claim if succeeds {
     identical(db.signed_adjudication(id, user.id), (old db).saved_adjudication(id, user.id))
+      and db.ballots.differs_only_at((old db).ballots, (id, user.id))
   }
 
   adjudication = access.adjudication_to_write(db, user, id)
@@ -155,6 +161,10 @@ export mutation sign(user: User, edit db: State, id: Text, seen: Seen<Ranking>) 
 }
 
 export mutation take_back_signature(user: User, edit db: State, id: Text) {
+  claim if succeeds {
+    (old db).saved_adjudication(id, user.id) is some(was) and has_saved_just(db, old db, user, id, was)
+  }
+
   access.check_not_announced(db, id)
   save(edit db, user, id, access.own_adjudication(db, user, id))
 }
@@ -162,6 +172,12 @@ export mutation take_back_signature(user: User, edit db: State, id: Text) {
 // Saves it unsigned.
 fn save(edit db: State, user: User, id: Str, take adjudication: Adjudication) {
   db.ballots.put((id, user.id), Ballot { adjudication: Private(user.id, adjudication) })
+}
+
+// Whether this is now the judge's work, unsigned, and every other ballot is as it was.
+spec fn has_saved_just(db: State, before: State, user: User, id: Str, work: Adjudication) -> Bool {
+  identical(db.ballots.row((id, user.id)), some(Ballot { adjudication: Private(user.id, work) }))
+    and db.ballots.differs_only_at(before.ballots, (id, user.id))
 }
 
 // A judge writes from when the poems are handed over until they sign.

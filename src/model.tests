@@ -2,6 +2,7 @@
 // rules only say what's refused, so this is also what shows that the rest is allowed.
 import calls { Edit, Seen }
 import server/scenarios { TestClient, anonymous, kill, start, wait }
+import ../share/fields { Notes }
 import ../share/seats { Seat }
 import ./account { signed_in }
 import ./cast { adjudicate, announce, hand_over, poem_by, rename, usual_terms }
@@ -36,6 +37,7 @@ type Action =
   | release(Seat)
   | take_seat(Person)
   | hand_over
+  | remark(Person, Digit)
   | sign(Person, Taste)
   | take_back(Person)
   | announce
@@ -56,6 +58,7 @@ data Model {
   poets: List<Person> = [],
   asked: Map<Seat, Person> = Map(),
   seated: Set<Person> = Set(),
+  remarks: Map<Person, Notes> = Map(),
   signed: Map<Person, Signed> = Map(),
   names: List<Text> = Person.all.map(person => Text(person.name)),
   announced_names: List<Text> = [],
@@ -81,7 +84,8 @@ fn Model.allows(self, action: Action) -> Bool {
     :release(seat) => @asked.get(seat) is not some(person) or not @signed.has(person)
     :take_seat(person) => @asked.values().has(person) and not @poets.has(person)
     :hand_over => not @is_handed_over and not @poets.is_empty()
-    :sign(person, _) => @is_handed_over and @seated.has(person) and not @signed.has(person)
+    :remark(person, _) | :sign(person, _) =>
+      @is_handed_over and @seated.has(person) and not @signed.has(person)
     :take_back(person) => @is_handed_over and @seated.has(person)
     :announce => @signed.size == 3
     :suspend(admin, other) => admin != other and not @poets.has(admin) and not @seated.has(admin)
@@ -96,9 +100,11 @@ fn Model.apply(edit self, action: Action) {
     :ask(seat, person) => @asked[seat] = person
     :release(seat) => if @asked.swap_remove(seat) is some(person) {
       _ = @seated.swap_remove(person)
+      _ = @remarks.swap_remove(person)
     }
     :take_seat(person) => _ = @seated.add(person)
     :hand_over => @is_handed_over = true
+    :remark(person, draft) => @remarks[person] = "Draft {draft}."
     :sign(person, taste) => @signed[person] = @list_for(person, taste)
     :take_back(person) => _ = @signed.swap_remove(person)
     :announce => {
@@ -157,13 +163,18 @@ fn Hall.perform(edit self, action: Action, model: Model) {
     }
     :take_seat(person) => @client(person).send(Server.panel.take_seat(@id))
     :hand_over => hand_over(@secretary, @id)
+    :remark(person, draft) => {
+      saved = model.remarks.get(person) else ""
+      _ = @client(person).send(Server.desk.set_remarks(@id, Edit.of(saved, "Draft {draft}.")))
+    }
     :sign(person, taste) => {
       list = model.list_for(person, taste)
       var words = list.order.map(poet => Text(poet.pen_name))
       words.insert(list.worthy, "|")
 
       // refused if they can't write
-      _ = @client(person).send(Server.desk.set_remarks(@id, Edit.of("", "")))
+      saved = model.remarks.get(person) else ""
+      _ = @client(person).send(Server.desk.set_remarks(@id, Edit.of(saved, saved)))
       adjudicate(@client(person), @id, words.join(" "))
     }
     :take_back(person) => @client(person).send(Server.desk.take_back_signature(@id))
@@ -227,6 +238,10 @@ fn Hall.expect_result(self, model: Model) {
   }
 
   shown = outcome else return
+  expect shown.remarks.map(it => (it.judge, it.text)) == model.judges().filter_map(judge => {
+    model.remarks.get(judge).map(text => (model.shown_name(judge), Text(text)))
+  })
+
   expect shown.chaired.map(it => (it.name, Text(it.poem.pen_name)))
     == model.winner().map(it => (model.shown_name(it), Text(it.pen_name)))
   expect shown.standings.map(row => row.pen_name) == model.standings().map(it => Text(it.pen_name))
@@ -247,6 +262,7 @@ fn usual_actions(tastes: [Taste]) -> List<Action> {
   }
 
   actions.push(:hand_over)
+  actions.push(:remark(:efa, 1))
   for at, judge in judges { actions.push(:sign(judge, tastes[at])) }
   actions.push(:announce)
   actions

@@ -70,6 +70,13 @@ pub fn discard_ballot(edit db: State, id: Str, holder: Text?) {
 }
 
 export mutation take_seat(user: User, edit db: State, id: Text) {
+  // A second press loses none of the judge's work.
+  claim if (old db).ballots.has((id, user.id)) or fails {
+    identical(db.ballots, (old db).ballots)
+  } else {
+    db.ballots.differs_only_at((old db).ballots, (id, user.id))
+  }
+
   access.check_was_asked(db, user, id)
   if access.seat_refusal(db, user, id) is some(reason) { fail calls.forbidden(reason) }
   if db.ballots.has((id, user.id)) { return }

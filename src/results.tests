@@ -4,8 +4,8 @@ import test_tabs { BrowserTab, css, open_tab }
 import server/scenarios { anonymous, becomes_true, kill, start }
 import ./account
 import ./cast {
-  Festival, adjudicate, announce, festival, hand_over, open_competition, open_festival, rename,
-  set_remarks, sign,
+  Festival, adjudicate, announce, festival, hand_over, open_competition, open_festival, poem_id_of,
+  rank_and_comment, rename, set_remarks, sign,
 }
 import ./desk
 import ./main { play }
@@ -142,6 +142,40 @@ test "an announcement is made once, even if the server crashes or its disk fails
     _ = simulate(() => same_call.post_call(Server.results.announce(f.id, Seen.of(count))))
     same_call.send(Server.results.announce(f.id, Seen.of(count)))
     expect anonymous().send(Server.competitions.one(f.id)).phase == :chaired("bo")
+  })
+}
+
+test "remarks that are saved last make no poem worthy" {
+  play(() => {
+    f = open_festival()
+    hand_over(f.secretary, f.id)
+    for judge in f.judges {
+      rank_and_comment(judge, f.id, "| Alaw Brân")
+      set_remarks(judge, f.id, "A thin year.")
+      sign(judge, f.id)
+    }
+
+    announce(f.secretary, f.id)
+    shown = anonymous().send(Server.results.outcome(f.id)) else panic("it's announced")
+    expect shown.chaired is none
+    expect shown.standings.map(row => [row.senior, row.second, row.third].count(it => it.is_worthy))
+      == [0, 0]
+  })
+}
+
+test "remarks that are saved before the line is drawn are published" {
+  play(() => {
+    f = open_festival()
+    hand_over(f.secretary, f.id)
+    mair = f.judges[0]
+    rank_and_comment(mair, f.id, "| Alaw Brân")
+    set_remarks(mair, f.id, "A good year.")
+    mair.send(Server.desk.draw_line(f.id, poem_id_of(mair, f.id, "Alaw")))
+    sign(mair, f.id)
+    for judge in f.judges[1..] { adjudicate(judge, f.id, "Alaw | Brân") }
+    announce(f.secretary, f.id)
+    shown = anonymous().send(Server.results.outcome(f.id)) else panic("it's announced")
+    expect shown.remarks == [Letter { seat: :senior, judge: "Mair", text: "A good year." }]
   })
 }
 

@@ -62,6 +62,10 @@ pub State is saved_state.Stored {
       tx.keeps_rule("a signed ballot covers every poem", is_complete_if_signed(before, after))
     proved require complete
 
+    alone =
+      tx.keeps_rule("a judge's work isn't edited in passing", edits_ballots_alone(before, after))
+    proved require alone
+
     counted = tx.keeps_rule("the announcement follows the count", follows_the_count(before, after))
     proved require counted
 
@@ -232,6 +236,15 @@ fn is_complete_if_signed(before: State, after: State) -> Bool {
         is some(adjudication)
       and adjudication.covers(after.poem_ids(id))
   })
+}
+
+// The claims in desk.stet say which part each of its calls edits. This keeps a call that's about a
+// name, a competition or a poem from editing any.
+fn edits_ballots_alone(before: State, after: State) -> Bool {
+  after.ballots.all_changes(before.ballots, (_, was, now) => was is none or now is none)
+    or (after.names.all_changes(before.names, (_, _, _) => false)
+      and after.competitions.all_changes(before.competitions, (_, _, _) => false)
+      and after.poems.all_changes(before.poems, (_, _, _) => false))
 }
 
 // ## The result

@@ -222,6 +222,13 @@ test "a signed ballot covers every poem" {
   expect broken_rule(with_panel(), "ceri", it => sign(edit it, "ceri", "a |")) == rule
 }
 
+test "a judge's work isn't edited in passing" {
+  expect broken_rule(with_judges(), "ceri", it => {
+    it.names.put("ceri", "Ceri Wyn")
+    sign(edit it, "ceri", "a | b")
+  }) == "a judge's work isn't edited in passing"
+}
+
 // Every judge has signed, and Bo's poem has won.
 fn with_signatures() -> State {
   var db = with_judges()
