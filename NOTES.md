@@ -24,6 +24,7 @@ Names
 - Nobody both judges a competition and has a poem in it. Nobody who does either can run it.
 
 Accounts
+- Once someone has joined, only they change their name.
 - Nobody who has a poem in, or has taken a seat in, a competition that isn't yet announced can change
   another person's account, even as an admin. That covers inviting, withdrawing an invitation,
   disabling, enabling and changing a role.

@@ -18,6 +18,7 @@ Open http://127.0.0.1:8081 and sign in. An admin is also a secretary, so open a 
 - Only its poet changes a poem, and only before entries close. A poet has one in a competition. It's within the line limit, though counting the lines is only tested. The theme and the limit don't change under it.
 - Nobody both judges a competition and has a poem in it. Only its judge writes on a ballot, and they can sign only with a rank and a comment for every poem. Spaces aren't a comment, and that the rarer invisible characters aren't is only tested. What's signed doesn't change, and its judge keeps their seat, until they take the signature back. No change to a name, a competition or a poem also edits a judge's work.
 - Only a secretary changes a competition, and not one that they've entered or are judging.
+- Once someone has joined, only they change their name. Inviting and withdrawing an invitation check that on every call.
 
 **The saved data at all times** (src/invariants.stet). A signed ballot lists each of its competition's poems once, and no others. A saved winner is still the one that the ballots give. No poem has two poets. No change can break these, and the next two paragraphs rest on them. If the rows were saved by a release that didn't have these same checks, they're checked at the start, which is refused if they don't hold. No other start checks them, so run only a release whose proofs have passed.
 
@@ -45,7 +46,7 @@ The compiler also checks that only the functions listed in src/main.stet can rea
 - That staff who are taking part get the very same refusal whoever they aim at, and that the list of accounts doesn't tell others that they're barred (src/people.tests, src/secrecy.tests).
 - That a losing poem's words stay with its poet and the judges, and that only a secretary sees the field grow while entries are open (src/secrecy.tests).
 - That the rest of what should be allowed is, since the rules only say what's refused. src/model.tests compares the server with a plain model on generated competitions.
-- That the comments and remarks that are saved are what the judge typed, that no judge's signed remarks are left out of the result, and that no secretary's call renames a poet.
+- That the comments and remarks that are saved are what the judge typed, and that no judge's signed remarks are left out of the result.
 - That the list, a summary and the seats put the right judge's name in each seat, and that a first start saves the judges' names for an earlier release's results (test/upgrade.sh).
 - The rules for pen names and blank text, the other rules in NOTES.md, the mail, and everything on the page, including how it draws the table and explains it.
 - Races, lost replies and restarts, each in a sample of the possible orders.

@@ -16,7 +16,7 @@ import ./account { UserName }
 import ./account_mail
 import ./roles
 import ./roles { Role }
-import ./state { database, State }
+import ./state { database, has_joined, State }
 
 // If the role went to whoever joined first, a stranger could take over a new server. If no admin
 // can sign in, a new ADMIN_EMAIL adds another, who can then disable the old ones.
@@ -81,6 +81,7 @@ Invitation is backend.Change {
     if @role is not :member { roles.check_at_least(staff.role, :admin) }
     member = password_reset.invite(edit tx, @email, permission, database)
     members.set_role(edit tx, member.id, @role.rank(), permission, database)
+    if has_joined(tx, member.id) { panic("`invite` refuses someone who has joined") }
     db.names.put(member.id, @name)
   }
 }
@@ -95,6 +96,7 @@ export mutation withdraw(staff: Staff, edit db: State, edit tx: Tx, id: Text) {
   }
 
   members.withdraw_invitation(edit tx, id, permission, database)
+  if has_joined(tx, id) { panic("their account has just been removed") }
   db.names.remove(id)
 }
 

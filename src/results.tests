@@ -118,6 +118,17 @@ test "a secretary can't change a poet's name by inviting them again" {
   })
 }
 
+test "a winner whose account has been disabled is announced by their own name" {
+  play(() => {
+    f = open_festival()
+    hand_over(f.secretary, f.id)
+    f.adjudicate("Alaw | Brân", "Alaw | Brân", "Alaw | Brân")
+    f.secretary.send(Server.people.set_disabled(id_of(f.secretary, "ann"), true))
+    announce(f.secretary, f.id)
+    expect anonymous().send(Server.results.outcome(f.id))?.chaired?.name == "Ann Jones"
+  })
+}
+
 test "of an announcement and a signature that's taken back at that moment, one is refused" {
   play(() => {
     f = won_by_bo()

@@ -18,6 +18,12 @@ pub State is saved_state.Stored {
       tx.keeps_rule("only a secretary can set someone else's name", only_own_name or is_secretary)
     proved require names_kept
 
+    own_name = tx.keeps_rule(
+      "once someone has joined, only they change their name",
+      is_own_name(before, after, tx),
+    )
+    proved require own_name
+
     impartial = tx.keeps_rule(
       "only an impartial secretary runs a competition",
       is_run_by_secretary(before, after, tx),
@@ -103,6 +109,19 @@ pub State is saved_state.Stored {
       after.is_valid()
     }
   }
+}
+
+// ## Names
+
+// A secretary names someone as they invite them, and removes the name with the invitation.
+fn is_own_name(before: State, after: State, tx: saved_state.Tx) -> Bool {
+  after.names.all_changes(before.names, (member_id, _, _) => {
+    member_id == tx.user_id or not has_joined(tx, member_id)
+  })
+}
+
+pub fn has_joined(tx: saved_state.Tx, member_id: Str) -> Bool {
+  tx.members.get(member_id) is some(member) and not member.invited
 }
 
 // ## Competitions

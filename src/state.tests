@@ -1,5 +1,6 @@
 // These tests break each rule in rules.stet on purpose. The mutations never do, so nothing else
 // would notice if a rule were weakened or removed.
+import system
 import ../share/poem { PenName, Verse }
 import ./count { ranking_of }
 
@@ -19,6 +20,29 @@ test "only a secretary can set someone else's name" {
   expect broken_rule(State {}, each("ann", "sian"), db => db.names.put("ann", "Ann")) is none
   expect broken_rule(State {}, "bo", db => db.names.put("ann", "Ann"))
     == "only a secretary can set someone else's name"
+}
+
+test "once someone has joined, only they change their name" {
+  with Fs, Disk, FileInfo, FileControl = system.FakeDisk.new() {
+    with saved_state.Store = database.open_in("data") {
+      new_name = each(some(UserName("Former member")), none)
+      expect rule_against_renaming(members.no_password(), new_name) is none
+      expect rule_against_renaming(members.hash_password("a-password", database), new_name)
+        == "once someone has joined, only they change their name"
+    }
+  }
+}
+
+// Returns the rule that stops an admin from changing or removing the name of someone who has this
+// password. Someone who is only invited has none.
+fn rule_against_renaming(password: members.PasswordHash, new_name: UserName?) -> Text? {
+  var before = State {}, tx = saved_state.fake_tx("sian", Moment.epoch(), Role.admin.rank())
+  ann = members.add_account(edit tx, "ann", password, database)
+  before.names.put(ann.id, "Ann")
+  var after = copy before
+  if new_name is some(name) { after.names.put(ann.id, name) } else { after.names.remove(ann.id) }
+  saved_state.run_rules(before, after, edit tx)
+  tx.broken_rule.map(error => "{error.text()}")
 }
 
 // Ann has entered the poem "a" in the competition "c".
