@@ -242,6 +242,24 @@ test "a judge who corrects their name after signing is announced by it, for good
   })
 }
 
+test "a judge who is renamed at the moment of the announcement has one name on it, for good" {
+  play(() => {
+    f = won_by_bo()
+    simulate(only: [], () => {
+      _ = tasks.map_index(2, i => if i == 0 {
+        announce(f.secretary, f.id)
+      } else {
+        rename(f.judges[1], "Dai Prys")
+      })
+    })
+
+    name = copy anonymous().send(Server.competitions.one(f.id)).judges[1].name
+    expect name == "dai" or name == "Dai Prys"
+    rename(f.judges[1], "Someone Else")
+    expect_judges(f, ["ceri", name, "efa"])
+  })
+}
+
 // ## Through the page
 
 fn cells(tab: BrowserTab) -> List<Text> {
