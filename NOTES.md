@@ -1,26 +1,13 @@
 # Notes
 
 ## Open questions
-- **What if the poem with the best total isn't worthy, but a lower one is?** The brief's first line
-  could mean that the chair is then withheld. We follow its fuller wording: the best total *among the
-  worthy poems* wins, and the chair is withheld only if no poem has two marks.
-- **May the secretary know who the poets are?** The brief only hides them from the judges. We hide
-  them from the secretary and the admins too, so nobody can remove an entry by its author.
-- **What is published besides the winner's name?** We publish the winning poem, the judges' general
-  remarks, and each judge's ranks and marks by pen name. Other poems, their titles and all comments
-  stay private.
 - **Can a poem be disqualified?** Not yet. Judges can only put it below their line. So they
   also have to rank and comment on junk, and on poems from someone's second account.
-- **Should a pen name that only looks like another be refused?** "AIaw" with a capital i, or a Cyrillic
-  А, passes for "Alaw", and a pen name can be someone else's real name. The count isn't affected, but
-  the published table can mislead. A secretary could be given a way to turn such a name down.
-- **Should a secretary see the number of entries as it grows?** They do, and they see each new account,
-  so they can tell that a newcomer has entered. It could be hidden until entries close.
 
 ## Rules that always hold
 Names
-- The app never shows anyone who is behind a pen name, or whether someone else has entered. The
-  one exception is the winner, whose name is published with the result.
+- The app never shows anyone who is behind a pen name, or whether someone else has entered. That
+  goes for secretaries and admins too. The one exception is the winner, whose name is published.
 - Nobody both judges a competition and has a poem in it. Nobody who does either can run it.
 
 Accounts
@@ -48,7 +35,10 @@ The result
 - Only a secretary can announce it, and only when all three judges have signed.
 - A poem needs at least two judges' marks of worthiness to win.
 - Among those poems, the lowest total of ranks wins. Equal totals follow the senior judge's order.
-- If no poem has two marks, the chair is withheld.
+- The chair is withheld just when no poem has two marks. So a worthy poem wins over an unworthy one
+  that has a better total.
+- What's published is the winner's name and poem, the judges' general remarks, and each judge's ranks
+  and marks by pen name. Other poems, their titles and all comments stay private.
 - The name that's announced is that of the winning poem's poet.
 - Once it's announced, nothing about the competition changes. Wherever it names a judge or the winner,
   it gives the name that they had at the announcement.
@@ -86,7 +76,8 @@ Who may see and do what
 - The page doesn't let a judge sign while a move is still being saved, or over a comment or general
   remarks that they've typed and not saved.
 - A poem's rank is its place in a judge's whole list, counting the poems below the line too.
-- The number of entries is public once they're handed to the judges.
+- A secretary sees the number of entries grow, to decide on an extension. It's public once they're
+  handed to the judges.
 - A competition that has no poems can't be handed over. It can be extended or deleted.
 - Judges are mailed when they're asked and when the poems are ready, and poets at the announcement.
   No mail has a pen name, a comment or the result in it.

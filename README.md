@@ -54,7 +54,7 @@ The compiler also checks that only the functions listed in src/main.stet can rea
 Run the tests with `stet test`, and add `--scripts` to start the built server too.
 
 ## What it doesn't hide
-Whoever runs the server can tie poets to poems, from its data and its log. A secretary who watches the accounts and the number of entries can work out that someone has entered, and in a very small field which poem is theirs. Someone who tries a pen name is told if it's taken, though not by whom. Nothing stops a poet from putting their name in a poem, from imitating a pen name with letters that look alike, or from making a second account. Admins can demote or disable each other.
+Whoever runs the server can tie poets to poems, from its data and its log. A secretary who watches the accounts and the number of entries can work out that someone has entered, and in a very small field which poem is theirs. Someone who tries a pen name is told if it's taken, though not by whom. Pen names that only look alike are allowed, such as "Alaw" and "AIaw" with a capital i. Nothing stops a poet from putting their name in a poem, or from making a second account. An admin who isn't competing or judging can demote or disable any other.
 
 ## Reading the code
 Start at src/state.stet for the data, src/rules.stet for how it may change, and src/access.stet for who may see and do what. The page is in site/src/, and share/ has what both sides use.
