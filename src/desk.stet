@@ -162,7 +162,8 @@ export mutation sign(user: User, edit db: State, id: Text, seen: Seen<Ranking>) 
 
 export mutation take_back_signature(user: User, edit db: State, id: Text) {
   claim if succeeds {
-    (old db).saved_adjudication(id, user.id) is some(was) and has_saved_just(db, old db, user, id, was)
+    (old db).saved_adjudication(id, user.id) is some(was)
+      and has_saved_just(db, old db, user, id, was)
   }
 
   access.check_not_announced(db, id)

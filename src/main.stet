@@ -37,6 +37,7 @@ claim never uses private_rows.read_as except [
 // This is the only way to change someone else's account, and it claims who is refused.
 claim never uses members.as_staff except [access.account_permission]
 
+// These would get around it.
 claim never uses members.allowed_by_app
 claim never uses members.add_account
 
