@@ -1,14 +1,16 @@
 # Notes
 
 ## Open questions
-- **Can a poem be disqualified?** Not yet. Judges can only put it below their line. So they
-  also have to rank and comment on junk, and on poems from someone's second account.
+- **May a judge who is released, and then seated again, object to the same poem again?** Not today,
+  since each judge objects to a poem once. Their lapsed objection stays lapsed, and another judge
+  can still object.
 
 ## Rules that always hold
 Names
 - The app never shows anyone who is behind a pen name, or whether someone else has entered. That
   goes for secretaries and admins too. The one exception is the winner, whose name is published.
 - Nobody both judges a competition and has a poem in it. Nobody who does either can run it.
+- A poet whose poem is out still counts as having one in, here and under Accounts.
 
 Accounts
 - Once someone has joined, only they change their name.
@@ -18,7 +20,9 @@ Accounts
 - That refusal is the same whoever it's aimed at, and nobody else is told of it.
 
 Poems
-- Only its poet can enter, change or withdraw a poem, and only until entries close.
+- Only its poet can enter or change a poem, and only until entries close.
+- Only its poet can withdraw a poem. Until the hand-over that deletes it, even after the closing
+  time. From then until the announcement, it puts the poem out.
 - A poet has one poem in a competition, and no two poems share a pen name.
 - The theme and the line limit don't change under a poem that has been entered.
 
@@ -27,18 +31,36 @@ Judging
 - Only a judge can change their own ranking, line of worthiness and comments.
 - Each thing that a judge saves changes only that part of their work. So their remarks stay until they
   change them, and saving those moves no poem or line.
-- A judge can sign only when they've ranked every poem once and commented on each.
+- A judge can sign only when they've ranked every poem that's still in once, and commented on each.
 - What a judge has signed doesn't change, and they can't be replaced, unless they take their
-  signature back.
+  signature back. A poem that goes out is only passed over in it.
+
+Objections
+- Only a seated judge objects, to a poem that's still in, from the hand-over until the announcement.
+  Each does so once for a poem, with a reason. That leaves their ranking, comments and signature alone.
+- Only that judge and the secretaries who may run the competition learn of it.
+- Only one of those secretaries dismisses or upholds it, and only while it waits. It lapses if its
+  poem goes out or its judge is released.
+- A secretary can read a poem only while an objection to it waits.
+
+A poem that's out
+- A poem goes out only by its own poet's withdrawal, or by a judge's objection that a secretary
+  upholds, and never after the announcement. It then stays out.
+- It never wins, and the count is just what the three signed lists would give if it had never been
+  in them. The poems under it move up a rank, and keep their order and their side of the line.
+- It can't be moved, commented on or objected to. Signatures stand.
+- Its poet gets no comments. Only they are shown the secretary's reason for disqualifying it, and
+  they aren't shown who objected or why.
 
 The result
-- Only a secretary can announce it, and only when all three judges have signed.
+- Only a secretary can announce it, and only when all three judges have signed and no objection waits.
 - A poem needs at least two judges' marks of worthiness to win.
 - Among those poems, the lowest total of ranks wins. Equal totals follow the senior judge's order.
 - The chair is withheld just when no poem has two marks. So a worthy poem wins over an unworthy one
   that has a better total.
 - What's published is the winner's name and poem, the judges' general remarks, and each judge's ranks
-  and marks by pen name. Other poems, their titles and all comments stay private.
+  and marks by pen name. Other poems, their titles and all comments stay private. Of the poems that
+  are out, it says only how many were disqualified and how many withdrawn.
 - The name that's announced is that of the winning poem's poet.
 - Once it's announced, nothing about the competition changes. Wherever it names a judge or the winner,
   it gives the name that they had at the announcement.
@@ -48,9 +70,9 @@ Who may see and do what
 | | Sees | Does |
 |-|-|-|
 | Anyone, signed in or not | Each competition's terms and seated judges, and what's published | Joins |
-| A poet | Their own poem. After the announcement, the comments on it, which no other poet sees | Enters, revises and withdraws a poem |
-| A judge | The poems under their pen names, once entries are handed over. Their own ranking and comments, and no other judge's ranking until the announcement | Takes their seat, ranks, draws the line, comments and signs |
-| A secretary | The accounts, how many poems are in, and who has signed. Once all three have, the count by pen name | Opens a competition, asks the judges, closes entries and announces |
+| A poet | Their own poem, and whether it's out. After the announcement, the comments on it, which no other poet sees | Enters, revises and withdraws a poem |
+| A judge | The poems under their pen names, once entries are handed over, and which are out. Their own ranking, comments and objections, and no other judge's ranking until the announcement | Takes their seat, ranks, draws the line, comments, objects and signs |
+| A secretary | The accounts, how many poems are in, and who has signed. Each waiting objection, with its poem. Once all three have signed, and while none waits, the count by pen name | Opens a competition, asks the judges, closes entries, rules on objections and announces |
 | An admin | The same as a secretary | The same, and makes secretaries |
 
 ## Other rules
@@ -65,19 +87,28 @@ Who may see and do what
   which may be early, and can't be undone. Until then the closing time can be moved.
 - A pen name is used once, in any competition, since a winner's is no longer a secret. It can't be
   the poet's own name. Capitals, extra spaces and invisible characters don't make a name different.
-  One that has a control character, a direction mark or a blank symbol is refused.
+  One that has a control character, a direction mark or a blank symbol is refused. The pen name of a
+  poem that's out stays used.
 - People can correct their own name, though not to their pen name until the result is announced.
   Competitions that aren't yet announced follow the correction.
 - A result that an earlier release saved without its judges' names keeps the ones that they had when
   this release first started.
 - Any of Unicode's line endings ends a line. Blank lines don't count toward the line limit.
-- Text that has only spaces or invisible characters is blank. It's refused as a name, a title, a theme
-  or a poem, isn't a line, and is no comment, so it doesn't let a judge sign.
+- Text that has only spaces or invisible characters is blank. It's refused as a name, a title, a theme,
+  a poem or a reason, isn't a line, and is no comment, so it doesn't let a judge sign.
+- The reason for an objection or a disqualification can be as long as a comment.
+- The page asks before it puts a poem out. A withdrawal that was confirmed as a deletion, and arrives
+  after the hand-over, is refused, so that the poet is asked again.
+- A judge can still read a poem that's out, and the comment that they'd saved on it.
+- If no poem is left, the judges can still sign, and the chair is withheld.
 - The page doesn't let a judge sign while a move is still being saved, or over a comment or general
   remarks that they've typed and not saved.
-- A poem's rank is its place in a judge's whole list, counting the poems below the line too.
+- A poem's rank is its place in a judge's whole list, counting the poems below the line too, but
+  not those that are out.
 - A secretary sees the number of entries grow, to decide on an extension. It's public once they're
-  handed to the judges.
+  handed to the judges, and doesn't drop when a poem goes out.
 - A competition that has no poems can't be handed over. It can be extended or deleted.
-- Judges are mailed when they're asked and when the poems are ready, and poets at the announcement.
-  No mail has a pen name, a comment or the result in it.
+- Judges are mailed when they're asked and when the poems are ready, and those who are seated when a
+  poem goes out. The secretaries who may run a competition are mailed at each objection. A poet is
+  mailed if their poem is disqualified, and at the announcement if it's still in.
+- No mail has a pen name, a comment, a reason, a ruling or the result in it.
