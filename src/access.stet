@@ -101,7 +101,7 @@ pub spec fn is_taking_part(db: State, staff: Staff) -> Bool {
 
 // ## Poets
 
-// Returns why the user can't enter, revise or withdraw a poem now, or none if they can.
+// Returns why the user can't enter or revise a poem now, or none if they can.
 pub fn entry_refusal(db: State, user: User, now: Moment, id: Str) -> Text? {
   if not competition(db, id).takes_entries(now) { return "Entries have closed." }
   match part_in(db, user, id) {
@@ -124,6 +124,16 @@ pub fn own_poem(db: State, user: User, id: Str) -> Poem? {
 // Returns the user's poem and its id.
 pub fn poem_to_change(db: State, user: User, now: Moment, id: Str) -> (Text, Poem) {
   check_may_enter(db, user, now, id)
+  own_entry(db, user, id)
+}
+
+// The same for a withdrawal, which doesn't stop at the closing time.
+pub fn poem_to_withdraw(db: State, user: User, id: Str) -> (Text, Poem) {
+  check_not_announced(db, id)
+  own_entry(db, user, id)
+}
+
+fn own_entry(db: State, user: User, id: Str) -> (Text, Poem) {
   poem_id =
     db.own_poem_id(user, id) else fail calls.not_found("You have no poem in this competition.")
   (poem_id, own_poem(db, user, id) else panic("an envelope has its poem"))

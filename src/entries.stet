@@ -49,12 +49,17 @@ export mutation revise(
   poem
 }
 
-export mutation withdraw(user: User, edit db: State, edit tx: Tx, id: Text, seen: Seen<Poem>) {
+// Deletes a poem that the judges haven't been given.
+export mutation withdraw(user: User, edit db: State, id: Text, seen: Seen<Poem>) {
   claim if succeeds {
     entered_poem(old db, user, id) == seen.value and entered_poem(db, user, id) is none
   }
 
-  (poem_id, saved) = access.poem_to_change(db, user, tx.now, id)
+  (poem_id, saved) = access.poem_to_withdraw(db, user, id)
+  if access.competition(db, id).stage is not :open {
+    fail calls.forbidden("The judges now have your poem, so it can't be deleted.")
+  }
+
   seen.check_unchanged(saved)
   db.poems.remove((id, poem_id))
   db.return_envelope(user, id)

@@ -3,7 +3,7 @@ import test_tabs { css, open_tab }
 import server/saved_state
 import server/scenarios { anonymous, kill, start, wait }
 import ./account { join_by_form, joined, signed_in }
-import ./cast { open_competition, poem_by, usual_terms }
+import ./cast { hand_over, open_competition, open_festival, poem_by, usual_terms, work_of }
 import ./competitions { Terms }
 import ./main { play }
 import ./people { invited }
@@ -100,7 +100,7 @@ test "of several poets who want one pen name at the same moment, one gets it" {
   })
 }
 
-test "nothing is entered, revised or withdrawn after the closing time, unless that's moved" {
+test "nothing is entered or revised after the closing time, unless that's moved" {
   play(() => {
     (admin, ann, bo) = (signed_in("admin"), joined("ann"), joined("bo"))
     terms = Terms { ..usual_terms(), closes: Clock.now() + 1h }
@@ -111,11 +111,28 @@ test "nothing is entered, revised or withdrawn after the closing time, unless th
     expect bo.send(Server.entries.enter(id, poem_by("Eos"))) fails e and e.message == closed
     expect ann.send(Server.entries.revise(id, Edit.of(poem, poem_by("Eos")))) fails e
       and e.message == closed
-    expect ann.send(Server.entries.withdraw(id, Seen.of(poem))) fails e and e.message == closed
 
     saved = admin.send(Server.competitions.one(id)).terms
     _ = admin.send(Server.office.set_terms(id, Edit.of(saved, usual_terms())))
     bo.send(Server.entries.enter(id, poem_by("Eos")))
+  })
+}
+
+test "a poem is withdrawn after the closing time, and the judges never see it" {
+  play(() => {
+    f = open_festival()
+    (bo, poem) = (f.poets[1], poem_by("Brân"))
+    closing_soon = Terms { ..usual_terms(), closes: Clock.now() + 1h }
+    _ = f.secretary.send(Server.office.set_terms(f.id, Edit.of(usual_terms(), closing_soon)))
+    wait(1h)
+    closed = "Entries have closed."
+    expect bo.send(Server.entries.revise(f.id, Edit.of(poem, poem))) fails e and e.message == closed
+    bo.send(Server.entries.withdraw(f.id, Seen.of(poem)))
+    expect bo.send(Server.entries.enter(f.id, poem)) fails e and e.message == closed
+
+    hand_over(f.secretary, f.id)
+    expect work_of(f.judges[0], f.id).poems.map(it => it.pen_name) == ["Alaw"]
+    expect bo.send(Server.competitions.one(f.id)).entry_count == 1
   })
 }
 
@@ -233,5 +250,25 @@ test "a poet who is still writing at the closing time is told, and can copy thei
     wait(11m)
     tab.reload()
     expect tab.is_visible("Entries have closed.") and tab.screen().contains("Daw'r llanw")
+  })
+}
+
+test "a poet who withdraws after the closing time is warned, even on a screen from before it"
+    with test_tabs {
+  play(() => {
+    terms = Terms { ..usual_terms(), closes: Clock.now() + 10m }
+    (id, ann) = (signed_in("admin").send(Server.office.open(terms)), joined("ann"))
+    ann.send(Server.entries.enter(id, poem_by("Alaw")))
+    tab = ann.open_tab("/competitions/{id}/entry")
+    wait(11m)
+    if each(false, true) {
+      tab.reload()
+      expect not tab.is_visible("Revise")
+    }
+
+    tab.click("Withdraw")
+    expect tab.has_text(css("dialog"), "Entries have closed, so you can't enter again.")
+    tab.click("Withdraw it")
+    expect ann.send(Server.entries.mine(id)).poem is none
   })
 }

@@ -79,7 +79,7 @@ fn Model.allows(self, action: Action) -> Bool {
   is_open = not @is_past_closing and not @is_handed_over
   match action {
     :enter(person) => is_open and not @poets.has(person) and not @seated.has(person)
-    :withdraw(person) => is_open and @poets.has(person)
+    :withdraw(person) => not @is_handed_over and @poets.has(person)
     :ask(seat, person) => not @asked.has(seat) and not @asked.values().has(person)
     :release(seat) => @asked.get(seat) is not some(person) or not @signed.has(person)
     :take_seat(person) => @asked.values().has(person) and not @poets.has(person)

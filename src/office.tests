@@ -63,7 +63,7 @@ test "once the judges have the poems, the entries and the terms are fixed" with 
     summary = ann.send(Server.competitions.one(id))
     expect summary.entry_count == 1 and summary.terms.closes <= Clock.now()
     expect ann.send(Server.entries.withdraw(id, Seen.of(poem_by("Alaw")))) fails e
-      and e.message == "Entries have closed."
+      and e.message.starts_with("The judges now have your poem")
     expect admin.send(Server.office.set_terms(id, Edit.of(summary.terms, terms))) fails e
       and e.message == "The judges already have the poems."
   })

@@ -175,11 +175,12 @@ fn envelopes_match_poems(before: State, after: State, tx: saved_state.Tx) -> Boo
   })
 }
 
+// A poem can still be deleted after the closing time, until the hand-over.
 fn is_in_time(before: State, after: State, tx: saved_state.Tx) -> Bool {
-  after.poems.all_changes(before.poems, ((id, _), _, _) => {
+  after.poems.all_changes(before.poems, ((id, _), _, now) => {
     before.competitions.get(id) is some(competition)
       and competition.stage is :open
-      and tx.now < competition.terms.closes
+      and (now is none or tx.now < competition.terms.closes)
   })
 }
 

@@ -125,7 +125,8 @@ test "an envelope stays with its poem" {
 
 test "poems don't change once entries close" {
   var db = with_entry()
-  if each(true, false) {
+  is_handed_over = each(true, false)
+  if is_handed_over {
     hand_over(edit db)
   } else {
     change(edit db, it => { it.terms.closes = Moment.epoch() })
@@ -137,7 +138,7 @@ test "poems don't change once entries close" {
   expect broken_rule(db, "ann", it => {
     it.poems.remove(("c", "a"))
     it.envelopes.remove(("c", "ann"))
-  }) == rule
+  }) == if is_handed_over { some(Text(rule)) } else { none }
 }
 
 test "a poem is within the line limit" {

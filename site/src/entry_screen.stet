@@ -36,7 +36,13 @@ view EnteredPoem(summary: Summary, poem: Poem, may_change: Bool) {
   var is_revising = false
 
   fn withdraw() {
-    detail = "It will be deleted. You can enter again until entries close."
+    // The screen isn't redrawn at the closing time, so this asks the clock too.
+    detail = if may_change and Clock.now() < summary.terms.closes {
+      "It will be deleted. You can enter again until entries close."
+    } else {
+      "It will be deleted. Entries have closed, so you can't enter again."
+    }
+
     if await dialog.confirm(
       "Withdraw your poem?",
       detail: detail,
@@ -60,14 +66,16 @@ view EnteredPoem(summary: Summary, poem: Poem, may_change: Bool) {
           <p class="muted">
             "You can change it until entries close, on {locale.date_time(summary.terms.closes, :long)}."
           </p>
-          <div class="row">
-            <button on.click={@is_revising = true}>"Revise"</button>
-            <button class="ghost" on.click={await withdraw()}>"Withdraw"</button>
-          </div>
         } else {
           <p class="muted">
             "Entries have closed. The judges' comments will be here when the result is announced."
           </p>
+        }
+        if summary.phase is :open | :closed {
+          <div class="row">
+            if may_change { <button on.click={@is_revising = true}>"Revise"</button> }
+            <button class.ghost={may_change} on.click={await withdraw()}>"Withdraw"</button>
+          </div>
         }
       </aside>
     </div>
