@@ -11,7 +11,7 @@ import ../share/seats { Seat }
 import ../share/visible { is_visible }
 import ./count { Rankings }
 import ./roles { Role }
-import ./state { Adjudication, Announcement, Ballot, Competition, Poems, Stage, State }
+import ./state { Adjudication, Announcement, Ballot, Competition, Exit, Poems, Stage, State }
 
 // Competitions are public. The newest comes first.
 pub fn competitions(db: State) -> List<(Text, Competition)> {
@@ -121,6 +121,11 @@ pub fn own_poem(db: State, user: User, id: Str) -> Poem? {
   read_poem(db.poems, id, try db.own_poem_id(user, id))
 }
 
+// Returns how the user's poem went out, or none if it hasn't.
+pub fn own_exit(db: State, user: User, id: Str) -> Exit? {
+  db.exits.get((id, try db.own_poem_id(user, id)))
+}
+
 // Returns the user's poem and its id.
 pub fn poem_to_change(db: State, user: User, now: Moment, id: Str) -> (Text, Poem) {
   check_may_enter(db, user, now, id)
@@ -187,8 +192,14 @@ pub fn poem_to_judge(db: State, user: User, id: Str, poem_id: Str) -> Poem {
   read_poem(db.poems, id, poem_id)
 }
 
+// A judge can still read a poem that's out, but can do nothing else with it.
+pub fn check_still_in(db: State, user: User, id: Str, poem_id: Str) {
+  _ = poem_to_judge(db, user, id, poem_id)
+  if db.exits.has((id, poem_id)) { fail calls.invalid("That poem is out of the competition.") }
+}
+
 // What a judge's list shows of a poem.
-pub data Heading { id: Text, pen_name: Text, title: Text }
+pub data Heading { id: Text, pen_name: Text, title: Text, exit: Exit? }
 
 pub fn headings_to_judge(db: State, user: User, id: Str) -> List<Heading> {
   claim if succeeds {
@@ -198,7 +209,7 @@ pub fn headings_to_judge(db: State, user: User, id: Str) -> List<Heading> {
   _ = own_ballot(db, user, id)
   db.poem_ids(id).map(poem_id => {
     Poem { pen_name, title, .. } = read_poem(db.poems, id, poem_id)
-    Heading { id: poem_id, pen_name, title }
+    Heading { id: poem_id, pen_name, title, exit: db.exits.get((id, poem_id)) }
   })
 }
 

@@ -4,7 +4,9 @@ import server/scenarios { TestClient, anonymous }
 import server/two_worlds
 import ../share/seats { Seat }
 import ./account { joined, signed_in }
-import ./cast { adjudicate, announce, hand_over, open_competition, poem_by, seated, usual_terms }
+import ./cast {
+  adjudicate, announce, hand_over, open_competition, poem_by, seated, usual_terms, withdraw_late,
+}
 import ./desk
 import ./entries
 import ./main { play }
@@ -83,18 +85,21 @@ fn enter_twice(poet: TestClient, id: Str, name: Str) {
   poet.send(Server.entries.enter(id, first))
 }
 
-// Leaves one competition being judged and another announced, and returns their judges.
+// Leaves one competition being judged and another announced, and returns those who took part.
 fn judge_twice(admin: TestClient, poet: TestClient, name: Str) -> List<TestClient> {
   (current, finished) = (open_competition(admin), open_competition(admin))
   at_work = seated(admin, current, :senior, "judge-{name}")
   panel = Seat.all.map(seat => seated(admin, finished, seat, "{seat.name}-{name}"))
   poet.send(Server.entries.enter(current, poem_by("Bardd-{name}")))
   poet.send(Server.entries.enter(finished, poem_by("Hen-{name}")))
+  leaver = joined("late-{name}")
+  leaver.send(Server.entries.enter(current, poem_by("Hwyr-{name}")))
   for id in [copy current, copy finished] { hand_over(admin, id) }
 
+  withdraw_late(leaver, current)
   adjudicate(at_work, current, "Bardd-{name} |")
   at_work.send(Server.desk.take_back_signature(current))
   for judge in panel { adjudicate(judge, finished, "| Hen-{name}") }
   announce(admin, finished)
-  [at_work] + panel
+  [at_work, leaver] + panel
 }

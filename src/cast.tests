@@ -1,7 +1,7 @@
 // The people and the first steps that the scenes share.
 import calls { Edit, Seen }
 import time
-import server/scenarios { TestClient }
+import server/scenarios { TestClient, anonymous }
 import ../share/fields { Notes }
 import ../share/poem { PenName, Poem }
 import ../share/ranking { Pile }
@@ -14,7 +14,7 @@ import ./entries
 import ./office
 import ./panel
 import ./people { invited }
-import ./results
+import ./results { Outcome, Standing }
 
 // A scene starts on 1 March 2027, so these close in a month.
 pub fn usual_terms() -> Terms {
@@ -83,6 +83,22 @@ pub fn open_festival() -> Festival {
   Festival { id, secretary, poets: [ann, bo], judges }
 }
 
+// The same once Cy Rees has entered as Cadno too, and the poems have been handed over.
+pub fn judged_festival() -> Festival {
+  var f = open_festival()
+  cy = joined("cy")
+  rename(cy, "Cy Rees")
+  cy.send(Server.entries.enter(f.id, poem_by("Cadno")))
+  f.poets.push(cy)
+  hand_over(f.secretary, f.id)
+  f
+}
+
+pub fn withdraw_late(poet: TestClient, id: Str) {
+  poem = poet.send(Server.entries.mine(id)).poem else panic("they have no poem")
+  poet.send(Server.entries.withdraw_late(id, Seen.of(poem)))
+}
+
 pub fn rename(person: TestClient, name: UserName) {
   _ = person.send(Server.account.set_name(Edit.of(person.send(Server.account.my_name()), name)))
 }
@@ -97,7 +113,18 @@ pub fn work_of(judge: TestClient, id: Str) -> Work {
 }
 
 pub fn poem_id_of(judge: TestClient, id: Str, pen_name: Str) -> Text {
-  work_of(judge, id).poems.first_where(it => it.pen_name == pen_name)?.id else panic("no such poem")
+  work = work_of(judge, id)
+  (work.poems + work.out).first_where(it => it.pen_name == pen_name)?.id else panic("no such poem")
+}
+
+// A judge's list as their desk has it, as in "Alaw | Brân".
+pub fn list_of(judge: TestClient, id: Str) -> Text {
+  work = work_of(judge, id)
+  var words = work.ranking.order.map(
+    poem_id => work.poems.first_where(it => it.id == poem_id)?.pen_name else "?"
+  )
+  words.insert(work.ranking.worthy_count, "|")
+  words.join(" ")
 }
 
 pub fn adjudicate(judge: TestClient, id: Str, written: Str) {
@@ -125,6 +152,27 @@ pub fn sign(judge: TestClient, id: Str) {
 
 pub fn Festival.adjudicate(self, senior: Str, second: Str, third: Str) {
   for i, written in [senior, second, third] { adjudicate(@judges[i], @id, written) }
+}
+
+// Each row of a count, with a star for each mark, as in "Alaw 1* 1 2 = 4".
+pub fn rows_of(standings: [Standing]) -> List<Text> {
+  standings.map(row => {
+    ranks = [row.senior, row.second, row.third].map(mark => if mark.is_worthy {
+      "{mark.rank}*"
+    } else {
+      "{mark.rank}"
+    })
+
+    "{row.pen_name} {ranks.join(" ")} = {row.total}"
+  })
+}
+
+pub fn Festival.count(self) -> List<Standing> {
+  @secretary.send(Server.results.preview(@id)) else panic("there's no count")
+}
+
+pub fn Festival.outcome(self) -> Outcome {
+  anonymous().send(Server.results.outcome(@id)) else panic("it isn't announced")
 }
 
 pub fn announce(secretary: TestClient, id: Str) {

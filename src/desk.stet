@@ -10,10 +10,18 @@ import ../share/visible { is_visible }
 import ./access
 import ./state { Adjudication, Ballot, State }
 
-pub data Listed { key id: Text, pen_name: Text, title: Text, has_comment: Bool }
+pub type Exit = state.Exit
+pub data Listed { key id: Text, pen_name: Text, title: Text, has_comment: Bool, exit: Exit? }
 
-// The poems are in the order of their pen names, which says nothing about who entered when.
-pub data Work { poems: List<Listed>, ranking: Ranking, remarks: Notes, is_signed: Bool }
+// The poems are in the order of their pen names, which says nothing about who entered when. Those
+// that are out are only in `out`.
+pub data Work {
+  poems: List<Listed>,
+  out: List<Listed>,
+  ranking: Ranking,
+  remarks: Notes,
+  is_signed: Bool,
+}
 
 pub type Desk = asked | barred(reason: Text) | waiting | working(Work)
 
@@ -33,11 +41,17 @@ export query overview(user: User, db: State, id: Text) -> Desk {
     pen_name: poem.pen_name,
     title: poem.title,
     has_comment: adjudication.has_comment(poem.id),
+    exit: poem.exit,
   })
 
   by_pen_name = poems.sorted_by(poem => unicode.name_key(poem.pen_name))
-  Adjudication { ranking, remarks, .. } = adjudication
-  :working(Work { poems: by_pen_name, ranking, remarks, is_signed: progress is :signed })
+  :working(Work {
+    poems: by_pen_name.filter(poem => poem.exit is none),
+    out: by_pen_name.filter(poem => poem.exit is not none),
+    ranking: db.as_counted(id, adjudication.ranking),
+    remarks: adjudication.remarks,
+    is_signed: progress is :signed,
+  })
 }
 
 export query reading(user: User, db: State, id: Text, poem_id: Text) -> Reading {
@@ -61,7 +75,7 @@ export mutation place(
   pile: Pile,
   before: Text?,
 ) {
-  claim succeeds == (may_write(old db, user, id) and (old db).poems.has((id, poem_id)))
+  claim succeeds == (may_write(old db, user, id) and (old db).is_in(id, poem_id))
   claim if succeeds {
     (old db).saved_adjudication(id, user.id) is some(was)
       and db.saved_adjudication(id, user.id) is some(now)
@@ -70,7 +84,7 @@ export mutation place(
   }
 
   var adjudication = access.adjudication_to_write(db, user, id)
-  _ = access.poem_to_judge(db, user, id, poem_id)
+  access.check_still_in(db, user, id, poem_id)
   adjudication.ranking.place(poem_id, pile, before)
   save(edit db, user, id, adjudication)
 }
@@ -84,7 +98,8 @@ export mutation draw_line(user: User, edit db: State, id: Text, last_worthy: Tex
   }
 
   var adjudication = access.adjudication_to_write(db, user, id)
-  if last_worthy is some(poem_id) and not adjudication.ranking.order.has(poem_id) {
+  if last_worthy is some(poem_id)
+      and not db.as_counted(id, adjudication.ranking).order.has(poem_id) {
     fail calls.invalid("That poem isn't in your list.")
   }
 
@@ -99,6 +114,8 @@ export mutation set_comment(
   poem_id: Text,
   change: Edit<Notes>,
 ) -> Notes {
+  claim if succeeds { (old db).is_in(id, poem_id) }
+
   // What the judge is told was saved is filed under this poem, and nothing else is touched.
   claim if succeeds {
     (old db).saved_adjudication(id, user.id) is some(was)
@@ -111,7 +128,7 @@ export mutation set_comment(
   }
 
   var adjudication = access.adjudication_to_write(db, user, id)
-  _ = access.poem_to_judge(db, user, id, poem_id)
+  access.check_still_in(db, user, id, poem_id)
   comment = change.over(adjudication.comments.get(poem_id) else "")
   is_blank = not is_visible(comment)
   if is_blank {
@@ -141,16 +158,16 @@ export mutation sign(user: User, edit db: State, id: Text, seen: Seen<Ranking>) 
   claim succeeds
     == (may_write(old db, user, id)
       and (old db).saved_adjudication(id, user.id) is some(own)
-      and own.ranking == seen.value
-      and own.covers((old db).poem_ids(id)))
+      and (old db).as_counted(id, own.ranking) == seen.value
+      and Adjudication { ..own, ranking: seen.value }.covers((old db).ids_still_in(id)))
   claim if succeeds {
     identical(db.signed_adjudication(id, user.id), (old db).saved_adjudication(id, user.id))
       and db.ballots.differs_only_at((old db).ballots, (id, user.id))
   }
 
   adjudication = access.adjudication_to_write(db, user, id)
-  seen.check_unchanged(adjudication.ranking)
-  if not adjudication.covers(db.poem_ids(id)) {
+  seen.check_unchanged(db.as_counted(id, adjudication.ranking))
+  if not db.is_ready_to_sign(id, adjudication) {
     fail calls.invalid("Rank every poem and comment on each before you sign.")
   }
 

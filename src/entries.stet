@@ -10,13 +10,19 @@ import ./access
 import ./account
 import ./state { Manuscript, State }
 
+pub type Exit = state.Exit
+
 // `refusal` says why the poet can't enter or change a poem now, if they can't.
-pub data Entry { poem: Poem?, refusal: Text? }
+pub data Entry { poem: Poem?, refusal: Text?, exit: Exit? }
 
 export query mine(user: User, db: State, now: Now, id: Text) -> Entry {
   claim if succeeds { result.poem == entered_poem(db, user, id) }
 
-  Entry { poem: access.own_poem(db, user, id), refusal: access.entry_refusal(db, user, now, id) }
+  Entry {
+    poem: access.own_poem(db, user, id),
+    refusal: access.entry_refusal(db, user, now, id),
+    exit: access.own_exit(db, user, id),
+  }
 }
 
 export mutation enter(user: User, edit db: State, edit tx: Tx, id: Text, poem: Poem) {
@@ -57,12 +63,35 @@ export mutation withdraw(user: User, edit db: State, id: Text, seen: Seen<Poem>)
 
   (poem_id, saved) = access.poem_to_withdraw(db, user, id)
   if access.competition(db, id).stage is not :open {
-    fail calls.forbidden("The judges now have your poem, so it can't be deleted.")
+    fail calls.forbidden(
+      "The judges now have your poem, so it can't be deleted. You can still withdraw it for good."
+    )
   }
 
   seen.check_unchanged(saved)
   db.poems.remove((id, poem_id))
   db.return_envelope(user, id)
+}
+
+// Puts out a poem that the judges have. This is a call of its own, so that a poet who was told that
+// they could enter again never does it by mistake.
+export mutation withdraw_late(user: User, edit db: State, edit tx: Tx, id: Text, seen: Seen<Poem>) {
+  spec own_id = (old db).own_poem_id(user, id)
+  claim succeeds
+    == ((old db).competitions.row(id)?.stage == :judging
+      and own_id is some(poem_id)
+      and (old db).is_in(id, poem_id)
+      and entered_poem(old db, user, id) == seen.value)
+  claim if succeeds and own_id is some(poem_id) { db.exits.row((id, poem_id)) == :withdrawn }
+
+  (poem_id, saved) = access.poem_to_withdraw(db, user, id)
+  if access.competition(db, id).stage is :open {
+    fail calls.forbidden("The poems haven't been handed over yet.")
+  }
+
+  if db.exits.has((id, poem_id)) { fail calls.invalid("Your poem is already out.") }
+  seen.check_unchanged(saved)
+  db.put_out(edit tx, id, poem_id, :withdrawn)
 }
 
 // An ordinary id begins with the time, from which a judge could tell when a poem was entered.

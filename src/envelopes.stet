@@ -55,7 +55,8 @@ fn State.name_behind(self, competition_id: Str, poem_id: Str) -> UserName? {
 
 // The poets' ids go straight into the queue of mail, and aren't given to the caller.
 pub fn State.tell_poets(self, edit tx: saved_state.Tx, competition_id: Str) {
-  for (_, poet_id) in @envelopes.all().under(competition_id).keys() {
+  for ((_, poet_id), poem_id) in @envelopes.all().under(competition_id).to_list() {
+    if @exits.has((competition_id, poem_id)) { continue }
     notices.queue(edit tx, :announced, competition_id, poet_id)
   }
 }

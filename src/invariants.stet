@@ -8,20 +8,23 @@ pub spec fn State.is_valid(self) -> Bool {
 
 pub proof fn new_state_is_valid() { claim State {}.is_valid() }
 
-// Nothing is signed until the poems are fixed, and what's signed deals with just those poems.
+// Nothing is signed until the hand-over. Apart from the poems that are out, what's signed deals
+// with just those that are in.
 spec fn State.has_complete_ballots(self) -> Bool {
   every id: Text, judge_id: Text {
     if @signed_adjudication(id, judge_id) is some(adjudication) {
       @is_handed_over(id)
-        and @lists_each_poem_once(id, adjudication.ranking.order)
-        and (every poem_id in adjudication.ranking.order { adjudication.comments.has(poem_id) })
+        and @lists_each_poem_once(id, @as_counted(id, adjudication.ranking).order)
+        and (every poem_id: Text {
+          if @is_in(id, poem_id) { adjudication.comments.has(poem_id) }
+        })
     }
   }
 }
 
 pub spec fn State.lists_each_poem_once(self, id: Str, order: [Text]) -> Bool {
   order.all_distinct(poem_id => poem_id)
-    and (every poem_id: Text { order.has(poem_id) == @poems.has((id, poem_id)) })
+    and (every poem_id: Text { order.has(poem_id) == @is_in(id, poem_id) })
 }
 
 // What was announced is still what the three signed ballots give.
@@ -64,12 +67,14 @@ fn State.is_handed_over(self, id: Str) -> Bool {
 
 fn State.is_complete(self, id: Str, adjudication: Adjudication) -> Bool {
   claim if result {
-    @lists_each_poem_once(id, adjudication.ranking.order)
-      and (every poem_id in adjudication.ranking.order { adjudication.comments.has(poem_id) })
+    @lists_each_poem_once(id, @as_counted(id, adjudication.ranking).order)
+      and (every poem_id: Text {
+        if @is_in(id, poem_id) { adjudication.comments.has(poem_id) }
+      })
   }
 
-  poem_ids = @poem_ids(id)
-  adjudication.ranking.lists_just(poem_ids)
+  poem_ids = @ids_still_in(id)
+  @as_counted(id, adjudication.ranking).lists_just(poem_ids)
     and poem_ids.all(poem_id => adjudication.comments.has(poem_id))
 }
 

@@ -1,5 +1,5 @@
 // The mail that tells someone that there's something for them. It has only a link, so that a pen
-// name, a comment or the result is never read by anyone who hasn't signed in.
+// name, a comment, a reason, a ruling or the result is never read by anyone who hasn't signed in.
 import json { Json }
 import smtp
 import server/jobs
@@ -12,6 +12,7 @@ pub table Kind   | subject: Str              | screen: Str | sentence: Str {
   asked_to_judge | "Will you judge?"         | "desk"      | "You've been asked to be one of the three judges."
   poems_ready    | "The poems are ready"     | "desk"      | "Entries have closed, and the poems are on your desk."
   announced      | "The result is announced" | "entry"     | "The judges have written to you about your poem."
+  list_changed   | "Your list has changed"   | "desk"      | "There's one poem fewer to judge. If you've signed, that stands, and you can take it back to reconsider your line."
 }
 
 Kind is Json { is_saved = true }

@@ -2,7 +2,7 @@ import server/scenarios { Checkpoint, checkpoint, last_as_reply, wait }
 import ./cast { announce, festival }
 import ./main { play }
 
-fn mail_to(name: Str, since: Checkpoint) -> List<Text> {
+pub fn mail_to(name: Str, since: Checkpoint) -> List<Text> {
   since.outgoing_calls("MAIL {name}@example.com").map(call => last_as_reply([call]).body)
 }
 

@@ -34,7 +34,14 @@ pub type Letter = access.Letter
 pub data Chaired { name: Text, poem: Poem }
 
 // `chaired` is none if the chair was withheld.
-pub data Outcome { at: Moment, chaired: Chaired?, standings: List<Standing>, remarks: List<Letter> }
+pub data Outcome {
+  at: Moment,
+  chaired: Chaired?,
+  standings: List<Standing>,
+  remarks: List<Letter>,
+  disqualified_count: Int,
+  withdrawn_count: Int,
+}
 
 // Returns none until all three judges have signed.
 export query preview(staff: Staff, db: State, id: Text) -> List<Standing>? {
@@ -86,13 +93,15 @@ export query outcome(_user: User?, db: State, id: Text) -> Outcome? by anyone {
     chaired: chaired(published),
     standings: standings(published.count),
     remarks: published.remarks,
+    disqualified_count: published.exits.count(exit => exit is :disqualified),
+    withdrawn_count: published.exits.count(exit => exit is :withdrawn),
   }
 }
 
 export query my_comments(user: User, db: State, id: Text) -> List<Letter> {
   claim succeeds == db.competitions.has(id)
   claim if succeeds and db.is_valid() {
-    if db.is_announced(id) and db.own_poem_id(user, id) is some(poem_id) {
+    if db.is_announced(id) and db.own_poem_id(user, id) is some(poem_id) and db.is_in(id, poem_id) {
       are_comments_on(db, id, poem_id, result)
     } else {
       result.is_empty()

@@ -7,8 +7,8 @@ spec fn signed_rankings(db: State, id: Str) -> Rankings? {
   db.signed_rankings(id, try db.competitions.row(id)?.panel)
 }
 
-// Whether the table has one row for each of the competition's poems, in the order of the standings,
-// which says what the three judges signed.
+// Whether the table has one row for each poem that's still in, in the order of the standings, which
+// says what the three judges signed.
 spec fn is_signed_count(db: State, id: Str, rows: [Standing]) -> Bool {
   rankings = signed_rankings(db, id) else return false
   poem_ids = rankings.standings()

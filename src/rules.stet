@@ -10,7 +10,8 @@ pub State is saved_state.Stored {
 
   fn rules(before: State, after: State, edit tx: saved_state.Tx) {
     // A new table won't compile until it's listed here.
-    State { names, competitions: _, poems: _, ballots: _, judge_names: _, envelopes: _ } = after
+    State { names, competitions: _, poems: _, ballots: _, exits: _, judge_names: _, envelopes: _ } =
+      after
     is_secretary = tx.role >= Role.secretary.rank()
 
     only_own_name = names.all_changes(before.names, (member_id, _, _) => member_id == tx.user_id)
@@ -71,6 +72,12 @@ pub State is saved_state.Stored {
     alone =
       tx.keeps_rule("a judge's work isn't edited in passing", edits_ballots_alone(before, after))
     proved require alone
+
+    out_for_cause = tx.keeps_rule(
+      "a poem goes out only by its poet or on an objection, and for good",
+      goes_out_for_cause(before, after, tx),
+    )
+    proved require out_for_cause
 
     counted = tx.keeps_rule("the announcement follows the count", follows_the_count(before, after))
     proved require counted
@@ -246,7 +253,7 @@ fn keeps_what_is_signed(before: State, after: State) -> Bool {
   })
 }
 
-// The poems are fixed by then, so it stays complete.
+// No poem comes in after that, so it stays complete.
 fn is_complete_if_signed(before: State, after: State) -> Bool {
   after.ballots.all_changes(before.ballots, ((id, _), _, now) => {
     ballot = now else return true
@@ -254,7 +261,7 @@ fn is_complete_if_signed(before: State, after: State) -> Bool {
     before.competitions.get(id)?.stage == :judging
       and ballot.adjudication.read(private_rows.read_as(ballot.adjudication.owner))
         is some(adjudication)
-      and adjudication.covers(after.poem_ids(id))
+      and after.is_ready_to_sign(id, adjudication)
   })
 }
 
@@ -264,7 +271,23 @@ fn edits_ballots_alone(before: State, after: State) -> Bool {
   after.ballots.all_changes(before.ballots, (_, was, now) => was is none or now is none)
     or (after.names.all_changes(before.names, (_, _, _) => false)
       and after.competitions.all_changes(before.competitions, (_, _, _) => false)
-      and after.poems.all_changes(before.poems, (_, _, _) => false))
+      and after.poems.all_changes(before.poems, (_, _, _) => false)
+      and after.exits.all_changes(before.exits, (_, _, _) => false))
+}
+
+// ## Poems that go out
+
+fn goes_out_for_cause(before: State, after: State, tx: saved_state.Tx) -> Bool {
+  after.exits.all_changes(before.exits, ((id, poem_id), was, now) => {
+    is_being_judged(before, after, id) and match (was, now) {
+      (none, some(:withdrawn)) => before.envelopes.get((id, tx.user_id)) == poem_id
+      else => false
+    }
+  })
+}
+
+fn is_being_judged(before: State, after: State, id: Str) -> Bool {
+  before.competitions.get(id)?.stage == :judging and after.competitions.get(id)?.stage == :judging
 }
 
 // ## The result
@@ -277,6 +300,7 @@ fn follows_the_count(before: State, after: State) -> Bool {
     winner?.poem_id == rankings.winner()
       and (if winner is some(named) {
         before.name_behind(id, named.poem_id) == named.name
+          and not after.exits.has((id, named.poem_id))
       } else {
         true
       })

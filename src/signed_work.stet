@@ -13,6 +13,7 @@ pub data Published {
   count: Count,
   remarks: List<Letter>,
   winning_poem: Poem?,
+  exits: List<Exit>,
 }
 
 // Returns none until all three judges have signed.
@@ -35,6 +36,7 @@ pub fn published(db: State, id: Str) -> Published? {
     remarks: letters(db, id, saved, adjudication => adjudication.remarks)
       .filter(letter => is_visible(letter.text)),
     winning_poem: announcement.winner.map(winner => read_poem(db.poems, id, winner.poem_id)),
+    exits: db.exits.all().under(id).values(),
   }
 }
 
@@ -46,6 +48,7 @@ pub fn own_comments(db: State, user: User, id: Str) -> List<Letter> {
   saved = competition(db, id)
   if saved.stage is not :announced(_) { return [] }
   poem_id = db.own_poem_id(user, id) else return []
+  if db.exits.has((id, poem_id)) { return [] }
   letters(db, id, saved, adjudication => adjudication.comments.get(poem_id) else "")
 }
 

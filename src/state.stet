@@ -1,5 +1,5 @@
 // What the server saves. rules.stet has what every change to it has to obey.
-part envelopes, invariants, judge_names, rules
+part envelopes, exits, invariants, judge_names, rules
 
 import server/backend { Staff, User }
 import server/members
@@ -115,6 +115,9 @@ pub type State {
 
   pub ballots: store.Table<Key, Ballot> = store.Table(),  // by competition and judge
 
+  // By competition and poem. To read a judge's list without these, call `as_counted`.
+  pub exits: store.Table<Key, Exit> = store.Table(),
+
   // By competition, once it's announced. To name a judge, call `judge_name`.
   pub judge_names: store.Table<Text, JudgeNames> = store.Table(),
 
@@ -124,6 +127,7 @@ pub type State {
 
 pub State is store.Tables
 
+// This has the poems that are out too.
 pub fn State.poem_ids(self, competition_id: Str) -> List<Text> {
   claim result.all_distinct(poem_id => poem_id)
   claim every poem_id: Text { result.has(poem_id) == @poems.has((competition_id, poem_id)) }
@@ -164,7 +168,7 @@ pub fn State.signed_adjudication(self, competition_id: Str, judge_id: Str) -> Ad
   if ballot.is_signed { ballot.adjudication.read(private_rows.read_as(judge_id)) } else { none }
 }
 
-// Returns none unless all three judges have signed.
+// The three lists, without the poems that are out. Returns none unless all three have signed.
 pub fn State.signed_rankings(self, competition_id: Str, panel: Panel) -> Rankings? {
   // The rules call this too, so only this claim would notice if it mixed up the seats.
   claim if result is some(found) {
@@ -180,14 +184,20 @@ pub fn State.signed_rankings(self, competition_id: Str, panel: Panel) -> Ranking
   }
 
   Rankings {
-    senior: try @signed_adjudication(competition_id, try panel.senior)?.ranking,
-    second: try @signed_adjudication(competition_id, try panel.second)?.ranking,
-    third: try @signed_adjudication(competition_id, try panel.third)?.ranking,
+    senior: try @signed_ranking(competition_id, try panel.senior),
+    second: try @signed_ranking(competition_id, try panel.second),
+    third: try @signed_ranking(competition_id, try panel.third),
   }
 }
 
+fn State.signed_ranking(self, competition_id: Str, judge_id: Str) -> Ranking? {
+  @as_counted(competition_id, try @signed_adjudication(competition_id, judge_id)?.ranking)
+}
+
 spec fn State.has_signed(self, competition_id: Str, holder: Text?, ranking: Ranking) -> Bool {
-  holder is some(judge_id) and @signed_adjudication(competition_id, judge_id)?.ranking == ranking
+  holder is some(judge_id)
+    and @signed_adjudication(competition_id, judge_id) is some(signed)
+    and ranking == @as_counted(competition_id, signed.ranking)
 }
 
 pub const database = saved_state.Database<State>.new()

@@ -254,6 +254,27 @@ test "a judge's work isn't edited in passing" {
   }) == "a judge's work isn't edited in passing"
 }
 
+const exit_rule = "a poem goes out only by its poet or on an objection, and for good"
+
+fn withdraw_a(edit db: State) { db.exits.put(("c", "a"), :withdrawn) }
+
+test "only its poet withdraws a poem, while it's being judged, and for good" {
+  var db = with_judges()
+  expect broken_rule(db, "ann", withdraw_a) is none
+  expect broken_rule(db, each("bo", "ceri", "sian"), withdraw_a) == exit_rule
+  expect broken_rule(with_panel(), "ann", withdraw_a) == exit_rule
+  withdraw_a(edit db)
+  expect broken_rule(db, "ann", it => it.exits.remove(("c", "a"))) == exit_rule
+}
+
+test "a ballot is signed without a poem that's out, but not without one that's in" {
+  var db = with_judges()
+  withdraw_a(edit db)
+  expect broken_rule(db, "ceri", it => sign(edit it, "ceri", each("b |", "a | b"))) is none
+  expect broken_rule(db, "ceri", it => sign(edit it, "ceri", "a |"))
+    == "a signed ballot covers every poem"
+}
+
 // Every judge has signed, and Bo's poem has won.
 fn with_signatures() -> State {
   var db = with_judges()
@@ -293,6 +314,15 @@ test "the announcement follows the count" {
   expect broken_rule(db, "sian", it => announce(edit it, bo_wins)) == rule
 }
 
+test "a poem that's out isn't announced" {
+  var db = with_signatures()
+  db.exits.put(("c", "b"), each(Exit.withdrawn, Exit.disqualified))
+  expect broken_rule(db, "sian", it => announce(edit it, bo_wins))
+    == "the announcement follows the count"
+  expect broken_rule(db, "sian", it => announce(edit it, Winner { poem_id: "a", name: "Ann" }))
+    is none
+}
+
 test "nothing changes after the announcement" {
   var db = with_signatures()
   announce(edit db, bo_wins)
@@ -304,6 +334,7 @@ test "nothing changes after the announcement" {
     == "a competition only moves forward"
   expect broken_rule(db, "dai", it => set_signed(edit it, "dai", false))
     == "no ballot changes after the announcement"
+  expect broken_rule(db, "ann", withdraw_a) == exit_rule
 }
 
 test "a result keeps its judges' names" {

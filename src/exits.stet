@@ -1,0 +1,48 @@
+// The poems that have gone out since the hand-over. Such a poem keeps its row, its envelope and its
+// place in each saved list, so that nothing a judge signed is edited. It's passed over when a list
+// is read.
+part of state
+
+pub type Exit = disqualified | withdrawn
+pub type Exits = store.Table<Key, Exit>
+
+pub fn State.is_in(self, id: Str, poem_id: Str) -> Bool {
+  @poems.has((id, poem_id)) and not @exits.has((id, poem_id))
+}
+
+pub fn State.ids_still_in(self, id: Str) -> List<Text> {
+  claim result.all_distinct(poem_id => poem_id)
+  claim every poem_id: Text { result.has(poem_id) == @is_in(id, poem_id) }
+
+  still_in(@exits, id, @poem_ids(id))
+}
+
+// A judge's list, as they see it and as it's counted.
+pub fn State.as_counted(self, id: Str, ranking: Ranking) -> Ranking {
+  // The rules call this too, so only these claims would notice a slip here.
+  claim result.order == ranking.order.filter(poem_id => not @exits.has((id, poem_id)))
+  claim result.worthy() == ranking.worthy().filter(poem_id => not @exits.has((id, poem_id)))
+
+  Ranking {
+    order: still_in(@exits, id, ranking.order),
+    worthy_count: still_in(@exits, id, ranking.worthy()).size,
+  }
+}
+
+fn still_in(exits: Exits, id: Str, poem_ids: [Text]) -> List<Text> {
+  poem_ids.filter(poem_id => not exits.has((id, poem_id)))
+}
+
+// Whether the judge has ranked each poem that's still in just once, and commented on it.
+pub fn State.is_ready_to_sign(self, id: Str, adjudication: Adjudication) -> Bool {
+  counted = Adjudication { ..adjudication, ranking: @as_counted(id, adjudication.ranking) }
+  counted.covers(@ids_still_in(id))
+}
+
+// The judges are mailed, since they may want to move their lines.
+pub fn State.put_out(edit self, edit tx: saved_state.Tx, id: Str, poem_id: Str, exit: Exit) {
+  @exits.insert((id, poem_id), exit)
+  for (_, judge_id) in @ballots.all().under(id).keys() {
+    notices.queue(edit tx, :list_changed, id, judge_id)
+  }
+}

@@ -1,0 +1,161 @@
+// A poet withdraws after the hand-over, and their poem is out.
+import calls { Edit, Seen }
+import tasks
+import server/scenarios { checkpoint, wait }
+import ./cast {
+  adjudicate, announce, judged_festival, list_of, open_festival, poem_by, poem_id_of,
+  rank_and_comment, rows_of, seated, sign, withdraw_late, work_of,
+}
+import ./competitions
+import ./desk
+import ./entries
+import ./main { play }
+import ./notices { mail_to }
+import ./panel
+import ./results
+
+with scenarios
+
+test "a withdrawal changes the count, and its poet gets no comments and no mail" {
+  play(() => {
+    f = judged_festival()
+    f.adjudicate("Alaw Cadno Brân |", "Brân Alaw | Cadno", "Brân Alaw | Cadno")
+    seen = f.count()
+    expect rows_of(seen) == ["Alaw 1* 2* 2* = 5", "Brân 3* 1* 1* = 5", "Cadno 2* 3 3 = 8"]
+    expect seen[0].verdict is :chaired
+    wait(1m)
+    since = checkpoint()
+    withdraw_late(f.poets[2], f.id)
+    expect f.secretary.send(Server.results.announce(f.id, Seen.of(seen))) fails e
+      and e.code == "changed_elsewhere"
+    expect rows_of(f.count()) == ["Brân 2* 1* 1* = 4", "Alaw 1* 2* 2* = 5"]
+
+    announce(f.secretary, f.id)
+    shown = f.outcome()
+    expect shown.chaired?.name == "Bo Evans" and shown.standings == f.count()
+    expect (shown.disqualified_count, shown.withdrawn_count) == (0, 1)
+    expect f.poets[0].send(Server.competitions.one(f.id)).entry_count == 3
+    expect f.poets.map(it => it.send(Server.results.my_comments(f.id)).size) == [3, 3, 0]
+    wait(1m)
+    expect ["ann", "bo", "cy"].map(name => mail_to(name, since).size) == [1, 1, 0]
+  })
+}
+
+test "a judge signs without a poem that's out, and so does one who comes later" {
+  play(() => {
+    f = judged_festival()
+    huw = f.judges[1]
+    cadno = poem_id_of(huw, f.id, "Cadno")
+    rank_and_comment(huw, f.id, "Alaw | Brân")
+    huw.send(Server.desk.place(f.id, cadno, :worthy, none))
+    expect sign(huw, f.id) fails e and e.message.starts_with("Rank every poem and comment")
+    on_old_screen = work_of(huw, f.id).ranking
+
+    withdraw_late(f.poets[2], f.id)
+    expect list_of(huw, f.id) == "Alaw | Brân"
+    expect work_of(huw, f.id).out.map(it => (it.pen_name, it.exit)) == [("Cadno", some(:withdrawn))]
+    is_out = "That poem is out of the competition."
+    expect huw.send(Server.desk.place(f.id, cadno, :unworthy, none)) fails e and e.message == is_out
+    expect huw.send(Server.desk.set_comment(f.id, cadno, Edit.of("", "Da."))) fails e
+      and e.message == is_out
+    expect huw.send(Server.desk.draw_line(f.id, cadno)) fails e
+      and e.message == "That poem isn't in your list."
+    expect huw.send(Server.desk.sign(f.id, Seen.of(on_old_screen))) fails e
+      and e.code == "changed_elsewhere"
+    sign(huw, f.id)
+
+    places = f.secretary.send(Server.panel.places(f.id))
+    f.secretary.send(Server.panel.release(f.id, Seen.of(places[2])))
+    efa = seated(f.secretary, f.id, :third, "Efa")
+    expect adjudicate(efa, f.id, "Alaw |") fails e and e.message.starts_with("Rank every poem")
+    adjudicate(efa, f.id, "Alaw | Brân")
+  })
+}
+
+test "the poems under one that's out keep their side of the line, and still move as they should" {
+  play(() => {
+    f = judged_festival()
+    mair = f.judges[0]
+    (ranked, left) = each(
+      ("Cadno | Alaw Brân", "| Alaw Brân"),
+      ("Cadno Alaw | Brân", "Alaw | Brân"),
+      ("Alaw Cadno | Brân", "Alaw | Brân"),
+      ("Alaw | Cadno Brân", "Alaw | Brân"),
+      ("Alaw Brân | Cadno", "Alaw Brân |"),
+    )
+
+    rank_and_comment(mair, f.id, ranked)
+    withdraw_late(f.poets[2], f.id)
+    expect list_of(mair, f.id) == left
+    (alaw, bran) = (poem_id_of(mair, f.id, "Alaw"), poem_id_of(mair, f.id, "Brân"))
+    mair.send(Server.desk.draw_line(f.id, alaw))
+    expect list_of(mair, f.id) == "Alaw | Brân"
+    mair.send(Server.desk.place(f.id, bran, :worthy, alaw))
+    expect list_of(mair, f.id) == "Brân Alaw |"
+  })
+}
+
+test "a late withdrawal is only for one's own poem, once, from the hand-over to the announcement" {
+  play(() => {
+    f = judged_festival()
+    expect f.judges[0].send(Server.entries.withdraw_late(f.id, Seen.of(poem_by("Alaw")))) fails e
+      and e.kind is :not_found
+    expect f.poets[1].send(Server.entries.withdraw_late(f.id, Seen.of(poem_by("Alaw")))) fails e
+      and e.code == "changed_elsewhere"
+    withdraw_late(f.poets[2], f.id)
+    expect withdraw_late(f.poets[2], f.id) fails e and e.message == "Your poem is already out."
+    expect f.poets[2].send(Server.entries.withdraw(f.id, Seen.of(poem_by("Cadno")))) fails e
+      and e.kind is :forbidden
+    expect f.poets[2].send(Server.entries.mine(f.id)).poem == poem_by("Cadno")
+
+    f.adjudicate("Alaw | Brân", "Alaw | Brân", "Alaw | Brân")
+    announce(f.secretary, f.id)
+    expect withdraw_late(f.poets[0], f.id) fails e
+      and e.message == "The result has already been announced."
+  })
+}
+
+test "before the hand-over, a poem is deleted and not put out" {
+  play(() => {
+    f = open_festival()
+    expect withdraw_late(f.poets[0], f.id) fails e
+      and e.message == "The poems haven't been handed over yet."
+  })
+}
+
+test "the seated judges are mailed, without the pen name, and one who's only asked isn't" {
+  play(() => {
+    f = judged_festival()
+    third = copy f.secretary.send(Server.panel.places(f.id))[2]
+    f.secretary.send(Server.panel.release(f.id, Seen.of(third)))
+    f.secretary.send(Server.panel.ask(f.id, :third, third.holder?.id else panic("it was Non's")))
+    wait(1m)
+    since = checkpoint()
+    withdraw_late(f.poets[2], f.id)
+    wait(1m)
+    [mail] = mail_to("mair", since) else panic("she gets one")
+    expect mail.contains("/competitions/{f.id}/desk") and not mail.contains("Cadno")
+    expect mail_to("huw", since) == [mail]
+    expect ["non", "admin", "ann", "cy"].all(name => mail_to(name, since).is_empty())
+  })
+}
+
+test "of an announcement and the winner's withdrawal at that moment, one is refused" {
+  play(() => {
+    f = judged_festival()
+    f.adjudicate("Alaw | Brân Cadno", "Alaw | Brân Cadno", "Alaw | Brân Cadno")
+    both = [
+      (copy f.secretary, Server.results.announce(f.id, Seen.of(f.count()))),
+      (copy f.poets[0], Server.entries.withdraw_late(f.id, Seen.of(poem_by("Alaw")))),
+    ]
+    statuses =
+      simulate(only: [], () => tasks.map_index(2, i => both[i].0.post_call(both[i].1).status()))
+    is_out = f.poets[0].send(Server.entries.mine(f.id)).exit is not none
+    phase = f.secretary.send(Server.competitions.one(f.id)).phase
+    expect if is_out {
+      statuses == [400, 200] and phase is :judging
+    } else {
+      statuses == [200, 400] and phase == :chaired("Ann Jones")
+    }
+  })
+}
