@@ -146,7 +146,7 @@ test "of a signature and that judge's release at the same moment, one is refused
 // ## Through the page
 
 // The ranks and pen names above the line, below it, and still to be placed.
-fn piles(tab: BrowserTab) -> List<Text> {
+pub fn piles(tab: BrowserTab) -> List<Text> {
   Pile.all.map(
     pile => tab.texts(css(".pile-{pile.name} :is(.rank, strong)")).filter(it => it != "").join(" ")
   )

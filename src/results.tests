@@ -262,7 +262,7 @@ test "a judge who is renamed at the moment of the announcement has one name on i
 
 // ## Through the page
 
-fn cells(tab: BrowserTab) -> List<Text> {
+pub fn cells(tab: BrowserTab) -> List<Text> {
   tab.texts(css("tbody td")).chunks(6).map(row => row.join(" | "))
 }
 

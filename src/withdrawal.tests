@@ -1,18 +1,19 @@
 // A poet withdraws after the hand-over, and their poem is out.
 import calls { Edit, Seen }
 import tasks
-import server/scenarios { checkpoint, wait }
+import test_tabs { css, open_tab, role }
+import server/scenarios { becomes_true, checkpoint, wait }
 import ./cast {
-  adjudicate, announce, judged_festival, list_of, open_festival, poem_by, poem_id_of,
+  adjudicate, announce, hand_over, judged_festival, list_of, open_festival, poem_by, poem_id_of,
   rank_and_comment, rows_of, seated, sign, withdraw_late, work_of,
 }
 import ./competitions
-import ./desk
+import ./desk { piles }
 import ./entries
 import ./main { play }
 import ./notices { mail_to }
 import ./panel
-import ./results
+import ./results { cells }
 
 with scenarios
 
@@ -157,5 +158,91 @@ test "of an announcement and the winner's withdrawal at that moment, one is refu
     } else {
       statuses == [200, 400] and phase == :chaired("Ann Jones")
     }
+  })
+}
+
+// ## Through the page
+
+test "a poet is asked before they withdraw, and then isn't offered any comments" with test_tabs {
+  play(() => {
+    f = judged_festival()
+    f.adjudicate("Alaw Cadno Brân |", "Brân Alaw | Cadno", "Brân Alaw | Cadno")
+    tab = f.poets[2].open_tab("/competitions/{f.id}/entry")
+    tab.click("Withdraw")
+    expect tab.has_text(css("dialog"), "It will be out for good")
+    tab.click("Cancel")
+    expect f.count().size == 3
+    tab.click("Withdraw")
+    tab.click("Withdraw it")
+    expect tab.is_visible("Your poem was withdrawn") and not tab.is_visible("Withdraw")
+    expect tab.texts(css(".sheet h2")) == ["Cerdd Cadno"]
+
+    announce(f.secretary, f.id)
+    tab.visit("/competitions/{f.id}")
+    expect tab.texts(css(".exits")) == ["1 poem was withdrawn."]
+    expect cells(tab) == [
+      "Brân | worthy, 2 | worthy, 1 | worthy, 1 | 4 | Wins the chair",
+      "Alaw | worthy, 1 | worthy, 2 | worthy, 2 | 5 | Worthy",
+    ]
+
+    expect tab.is_visible("3 poems") and not tab.screen().contains("The judges have written")
+  })
+}
+
+test "a poet who was told that they could enter again is asked afresh after the hand-over"
+    with test_tabs {
+  play(() => {
+    f = open_festival()
+    tab = f.poets[0].open_tab("/competitions/{f.id}/entry")
+    tab.click("Withdraw")
+    hand_over(f.secretary, f.id)
+    tab.click("Withdraw it")
+    expect tab.screen().contains("You can still withdraw it for good.")
+    expect f.poets[0].send(Server.entries.mine(f.id)).exit is none
+    wait(15s)
+    tab.click("Withdraw")
+    expect tab.has_text(css("dialog"), "It will be out for good")
+  })
+}
+
+test "a desk lists a withdrawn poem apart, and an unsaved comment on it stops no signature"
+    with test_tabs {
+  play(() => {
+    f = judged_festival()
+    huw = f.judges[1]
+    rank_and_comment(huw, f.id, "Alaw | Brân")
+    huw.send(Server.desk.place(f.id, poem_id_of(huw, f.id, "Cadno"), :worthy, none))
+    tab = huw.open_tab("/competitions/{f.id}/desk")
+    tab.click("Read Cadno")
+    tab.type("Your comment to Cadno", "Half a thought")
+    expect tab.is_disabled("Sign my adjudication")
+
+    withdraw_late(f.poets[2], f.id)
+    expect becomes_true(15s, () => piles(tab) == ["1 Alaw", "2 Brân", ""])
+    expect tab.texts(css(".pile-out :is(strong, .badge)")) == ["Cadno", "Withdrawn"]
+    expect tab.is_visible("Ranked 2 of 2") and tab.is_visible("Commented 2 of 2")
+    expect tab.is_visible("This poem was withdrawn, so it's out of your list.")
+    expect ["Move Cadno", "Worthy", "Save comment"].all(name => tab.count(role(:button, name)) == 0)
+    tab.click("Next poem")
+    expect tab.texts(css(".sheet h2")) == ["Cerdd Alaw"]
+    tab.click("Sign my adjudication")
+    expect tab.has_text(css("dialog"), "You put Alaw first, and find 1 of 2 worthy of the chair.")
+    tab.click("Sign")
+
+    // The list changed while it was on the screen, so the page has him look at it once more.
+    expect tab.screen().contains("changed") and not work_of(huw, f.id).is_signed
+    tab.click("Sign my adjudication")
+    tab.click("Sign")
+    expect work_of(huw, f.id).is_signed
+  })
+}
+
+test "a result with every poem in says nothing of any that are out" with test_tabs {
+  play(() => {
+    f = judged_festival()
+    f.adjudicate("Alaw | Brân Cadno", "Alaw | Brân Cadno", "Alaw | Brân Cadno")
+    announce(f.secretary, f.id)
+    expect open_tab("/competitions/{f.id}").count(css(".exits")) == 0
+    expect not f.poets[1].open_tab("/competitions/{f.id}/entry").is_visible("Withdraw")
   })
 }

@@ -16,7 +16,7 @@ pub view CountToAnnounce(summary: Summary, standings: List<Standing>) {
       none => ("Withhold the chair?", "The count is published")
     }
 
-    detail = "{naming}, and every poet gets their comments. This can't be undone."
+    detail = "{naming}, and every poet who is still in gets their comments. This can't be undone."
     if await dialog.confirm(question, detail: detail, accept: "Announce") {
       await Server.results.announce(summary.id, @decision.seen)
       router.push("/competitions/{summary.id}")

@@ -44,14 +44,15 @@ view Invitation(summary: Summary) {
 }
 
 view Workspace(summary: Summary, work: Work, edit chosen: Text) {
-  live position = work.poems.find_where(poem => poem.id == @chosen) else 0
+  live readable = work.poems + work.out
+  live position = @readable.find_where(poem => poem.id == @chosen) else 0
 
   fn open(poem_id: Text) {
     @chosen = poem_id
     Window.focus("reading")
   }
 
-  current = work.poems.get(@position) else return
+  current = @readable.get(@position) else return
 
   <SigningBar summary={summary} work={work}/>
   <div class="desk">
@@ -61,8 +62,9 @@ view Workspace(summary: Summary, work: Work, edit chosen: Text) {
         key={current.id}
         id={summary.id}
         poem_id={current.id}
+        exit={current.exit}
         work={work}
-        on.next={open(work.poems[(@position + 1) % work.poems.size].id)}
+        on.next={open((work.poems.get(@position + 1) else @readable[0]).id)}
       />
     </div>
   </div>

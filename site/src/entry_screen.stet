@@ -5,7 +5,7 @@ import widgets/dialog
 import widgets/toasts
 import ../../share/poem { Poem }
 import ../../src/competitions { Summary }
-import ../../src/entries
+import ../../src/entries { Exit }
 import ../../src/results { Letter, Standing }
 import ./competition_header { CompetitionHeader }
 import ./entry_forms { NewEntryForm, RevisionForm }
@@ -22,6 +22,8 @@ view EntryScreen(id: Text) at "/competitions/{id}/entry" in Shell {
   <CompetitionHeader summary={@summary}/>
   if @entry.poem is some(poem) and not @comments.is_empty() {
     <JudgedPoem id={id} poem={poem} comments={@comments}/>
+  } else if @entry.poem is some(poem) and @entry.exit is some(exit) {
+    <PoemThatIsOut poem={poem} exit={exit}/>
   } else if @entry.poem is some(poem) {
     <EnteredPoem summary={@summary} poem={poem} may_change={@entry.refusal is none}/>
   } else if @entry.refusal is some(reason) {
@@ -54,6 +56,19 @@ view EnteredPoem(summary: Summary, poem: Poem, may_change: Bool) {
     }
   }
 
+  fn withdraw_late() {
+    detail =
+      "It will be out for good, and you'll get no comments. The judges will see that {poem.pen_name} has withdrawn."
+    if await dialog.confirm(
+      "Withdraw your poem?",
+      detail: detail,
+      accept: "Withdraw it",
+      is_destructive: true,
+    ) {
+      await Server.entries.withdraw_late(summary.id, @decision.seen)
+    }
+  }
+
   if @is_revising {
     <RevisionForm summary={summary} poem={poem} on.close={@is_revising = false}/>
   } else {
@@ -76,10 +91,24 @@ view EnteredPoem(summary: Summary, poem: Poem, may_change: Bool) {
             if may_change { <button on.click={@is_revising = true}>"Revise"</button> }
             <button class.ghost={may_change} on.click={await withdraw()}>"Withdraw"</button>
           </div>
+        } else if summary.phase is :judging {
+          <p><button on.click={await withdraw_late()}>"Withdraw"</button></p>
         }
       </aside>
     </div>
   }
+}
+
+view PoemThatIsOut(poem: Poem, exit: Exit) {
+  <div class="spread">
+    <PoemSheet title={poem.title} pen_name={poem.pen_name} verse={poem.verse}/>
+    <aside class="card stack">
+      <h2>"Your poem was {exit.name}"</h2>
+      <p class="muted">
+        "It's out of the competition, so you'll get no comments. Your name stays sealed."
+      </p>
+    </aside>
+  </div>
 }
 
 view JudgedPoem(id: Text, poem: Poem, comments: List<Letter>) {

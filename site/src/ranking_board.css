@@ -2,7 +2,7 @@
 
 .pile { position: relative; padding: 0.75rem; border-radius: var(--radius); background: var(--muted) }
 .pile-worthy { background: var(--gold-wash) }
-.pile-unplaced { margin-top: 0.6rem; border: 1px dashed var(--border); background: none }
+.pile-unplaced, .pile-out { margin-top: 0.6rem; border: 1px dashed var(--border); background: none }
 .pile h2 { margin-bottom: 0.5rem; font-size: 1.15rem }
 .pile :global(ul) { display: grid; gap: 0.35rem; min-height: 3.25rem; margin: 0; padding: 0; list-style: none }
 

@@ -2,14 +2,14 @@
 import icons { Icon }
 import extra/sortable
 import ../../share/ranking { Pile, Ranking }
-import ../../src/desk { Listed, Work }
+import ../../src/desk { Exit, Listed, Work }
 
 pub view RankingBoard(id: Text, work: Work, open_id: Text, on.open: Text) {
   // A move shows at once, and goes back if it can't be saved.
   live ranking = {
     var shown = copy work.ranking
     for call in Server.desk.place.pending {
-      if call.args.id != id { continue }
+      if call.args.id != id or work.out.any(poem => poem.id == call.args.poem_id) { continue }
       shown.place(call.args.poem_id, call.args.pile, call.args.before)
     }
 
@@ -64,6 +64,23 @@ pub view RankingBoard(id: Text, work: Work, open_id: Text, on.open: Text) {
         <LineControl id={id} ranking={@ranking} is_fixed={work.is_signed}/>
       }
     }
+    if not work.out.is_empty() {
+      <div class="pile pile-out">
+        <h2>"Out of the competition"</h2>
+        <ul>
+          for poem in work.out {
+            <li>
+              <PoemRow
+                poem={poem}
+                ranking={@ranking}
+                is_open={poem.id == open_id}
+                on.click={on.open(poem.id)}
+              />
+            </li>
+          }
+        </ul>
+      </div>
+    }
   </div>
 }
 
@@ -71,6 +88,11 @@ table heading(pile: Pile) -> Str {
   :worthy   => "Worthy of the chair"
   :unworthy => "Not worthy"
   :unplaced => "Still to place"
+}
+
+table label(exit: Exit) -> Str {
+  :disqualified => "Disqualified"
+  :withdrawn    => "Withdrawn"
 }
 
 fn poems_in(pile: Pile, ranking: Ranking, poems: List<Listed>) -> List<Listed> {
@@ -94,7 +116,9 @@ view PoemRow(poem: Listed, ranking: Ranking, is_open: Bool, ...button) {
       if ranking.order.has(poem.id) { "{ranking.rank_of(poem.id)}" }
     </span>
     <span class="names"><strong>{poem.pen_name}</strong><small>{poem.title}</small></span>
-    if poem.has_comment {
+    if poem.exit is some(exit) {
+      <span class="badge">{label(exit)}</span>
+    } else if poem.has_comment {
       <span class="commented" title="You've commented">
         <Icon name={icons.message_square_check}/>
       </span>

@@ -3,11 +3,11 @@ import drafts
 import editing { Draft }
 import icons { Icon }
 import ../../share/fields { Notes }
-import ../../src/desk { Work }
+import ../../src/desk { Exit, Work }
 import ./layout { TextArea }
 import ./poem_sheet { PoemSheet }
 
-pub view ReadingPane(id: Text, poem_id: Text, work: Work, on.next) {
+pub view ReadingPane(id: Text, poem_id: Text, exit: Exit?, work: Work, on.next) {
   live loaded = Server.desk.reading(id, poem_id)
 
   reading = @loaded else return
@@ -16,7 +16,9 @@ pub view ReadingPane(id: Text, poem_id: Text, work: Work, on.next) {
   <div class="stack">
     <PoemSheet title={poem.title} pen_name={poem.pen_name} verse={poem.verse}/>
     <div class="row">
-      if not work.ranking.order.has(poem_id) {
+      if exit is some(how) {
+        <span class="muted">"This poem was {how.name}, so it's out of your list."</span>
+      } else if not work.ranking.order.has(poem_id) {
         <span class="muted">"Add it to your list as"</span>
         <button on.click={await Server.desk.place(id, poem_id, :worthy, none)}>"Worthy"</button>
         <button on.click={await Server.desk.place(id, poem_id, :unworthy, none)}>
@@ -34,13 +36,14 @@ pub view ReadingPane(id: Text, poem_id: Text, work: Work, on.next) {
         </button>
       }
     </div>
-    if work.is_signed {
+    if not work.is_signed and exit is none {
+      <CommentForm id={id} poem_id={poem_id} pen_name={poem.pen_name} comment={reading.comment}/>
+    } else if not reading.comment.is_empty() {
       <div class="card stack">
         <h3>"Your comment to {poem.pen_name}"</h3>
         <p class="prose">{reading.comment}</p>
+        if exit is not none { <p class="muted">"Its poet won't be sent this."</p> }
       </div>
-    } else {
-      <CommentForm id={id} poem_id={poem_id} pen_name={poem.pen_name} comment={reading.comment}/>
     }
   </div>
 }

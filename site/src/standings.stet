@@ -17,6 +17,11 @@ pub view Standings(standings: List<Standing>, judges: List<Judge>) {
   ]
   live table = data_table.table(standings, row => row.pen_name, @columns, is_paged: false)
 
+  if standings.is_empty() {
+    <p class="reasons">"No poem is left in the competition, so the chair is withheld."</p>
+    return
+  }
+
   <p class="reasons">{reasons(standings).join(" ")}</p>
   <data_table.Table table={@table} label="The count">
     view cell(row, field) {
