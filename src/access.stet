@@ -1,6 +1,6 @@
 // Who may see and do what. Queries and mutations get their rows from these functions, and don't
 // test the user themselves.
-part signed_work
+part objection_access, signed_work
 
 import calls
 import server/backend { Staff, Tx, User }
@@ -11,7 +11,10 @@ import ../share/seats { Seat }
 import ../share/visible { is_visible }
 import ./count { Rankings }
 import ./roles { Role }
-import ./state { Adjudication, Announcement, Ballot, Competition, Exit, Poems, Stage, State }
+import ./state {
+  Adjudication, Announcement, Ballot, Competition, Exit, Fate, Objection, ObjectionKey, Poems,
+  Stage, State,
+}
 
 // Competitions are public. The newest comes first.
 pub fn competitions(db: State) -> List<(Text, Competition)> {

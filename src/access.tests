@@ -5,7 +5,8 @@ import server/two_worlds
 import ../share/seats { Seat }
 import ./account { joined, signed_in }
 import ./cast {
-  adjudicate, announce, hand_over, open_competition, poem_by, seated, usual_terms, withdraw_late,
+  adjudicate, announce, hand_over, object, open_competition, poem_by, seated, usual_terms,
+  withdraw_late,
 }
 import ./desk
 import ./entries
@@ -59,12 +60,15 @@ fn set_up_users(name: Str) -> Customer {
   judges = judge_twice(admin, user, name)
   enter_twice(user, open_competition(admin), name)
   admin.send(Server.office.delete(open_competition(admin), Seen.of(usual_terms())))
+  _ = open_competition(admin)  // one that can always be deleted
   Customer {
     people: [user] + judges,
     staff: [copy admin, copy clerk],
     staff_only: [
       "/_calls/people/*",
       "/_calls/office/*",
+      "/_calls/objections/waiting",
+      "/_calls/objections/dismiss",
       "/_calls/panel/places",
       "/_calls/panel/ask",
       "/_calls/panel/release",
@@ -92,14 +96,15 @@ fn judge_twice(admin: TestClient, poet: TestClient, name: Str) -> List<TestClien
   panel = Seat.all.map(seat => seated(admin, finished, seat, "{seat.name}-{name}"))
   poet.send(Server.entries.enter(current, poem_by("Bardd-{name}")))
   poet.send(Server.entries.enter(finished, poem_by("Hen-{name}")))
-  leaver = joined("late-{name}")
-  leaver.send(Server.entries.enter(current, poem_by("Hwyr-{name}")))
+  late = joined("late-{name}")
+  late.send(Server.entries.enter(current, poem_by("Hwyr-{name}")))
   for id in [copy current, copy finished] { hand_over(admin, id) }
 
-  withdraw_late(leaver, current)
+  withdraw_late(late, current)
+  object(at_work, current, "Bardd-{name}")
   adjudicate(at_work, current, "Bardd-{name} |")
   at_work.send(Server.desk.take_back_signature(current))
   for judge in panel { adjudicate(judge, finished, "| Hen-{name}") }
   announce(admin, finished)
-  [at_work, leaver] + panel
+  [at_work, late] + panel
 }

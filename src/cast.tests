@@ -11,6 +11,7 @@ import ./competitions { Terms }
 import ./count { ranking_of }
 import ./desk { Work }
 import ./entries
+import ./objections { Waiting }
 import ./office
 import ./panel
 import ./people { invited }
@@ -152,6 +153,32 @@ pub fn sign(judge: TestClient, id: Str) {
 
 pub fn Festival.adjudicate(self, senior: Str, second: Str, third: Str) {
   for i, written in [senior, second, third] { adjudicate(@judges[i], @id, written) }
+}
+
+pub fn object(judge: TestClient, id: Str, pen_name: Str, reason: Notes = "It's copied.") {
+  judge.send(Server.objections.object(id, poem_id_of(judge, id, pen_name), reason))
+}
+
+// What has become of each of a judge's objections, as in "Alaw waiting".
+pub fn objections_of(judge: TestClient, id: Str) -> List<Text> {
+  work = work_of(judge, id)
+  (work.poems + work.out).filter_map(poem => poem.objection.map(it => "{poem.pen_name} {it.fate.name}"))
+}
+
+pub fn Festival.waiting(self) -> List<Waiting> { @secretary.send(Server.objections.waiting(@id)) }
+
+pub fn Festival.objection(self, judge: Str, pen_name: Str) -> Waiting {
+  @waiting().first_where(it => it.judge == judge and it.poem.pen_name == pen_name)
+    else panic("it isn't waiting")
+}
+
+pub fn dismiss(secretary: TestClient, id: Str, objection: Waiting) {
+  secretary.send(Server.objections.dismiss(id, objection.poem_id, objection.judge_id))
+}
+
+pub fn Festival.release(self, seat: Seat) {
+  places = @secretary.send(Server.panel.places(@id))
+  @secretary.send(Server.panel.release(@id, Seen.of(places[Int(seat)])))
 }
 
 // Each row of a count, with a star for each mark, as in "Alaw 1* 1 2 = 4".

@@ -11,7 +11,16 @@ import ./access
 import ./state { Adjudication, Ballot, State }
 
 pub type Exit = state.Exit
-pub data Listed { key id: Text, pen_name: Text, title: Text, has_comment: Bool, exit: Exit? }
+pub type OwnObjection = access.OwnObjection
+
+pub data Listed {
+  key id: Text,
+  pen_name: Text,
+  title: Text,
+  has_comment: Bool,
+  exit: Exit?,
+  objection: OwnObjection?,
+}
 
 // The poems are in the order of their pen names, which says nothing about who entered when. Those
 // that are out are only in `out`.
@@ -42,6 +51,7 @@ export query overview(user: User, db: State, id: Text) -> Desk {
     title: poem.title,
     has_comment: adjudication.has_comment(poem.id),
     exit: poem.exit,
+    objection: access.own_objection(db, user, id, poem.id),
   })
 
   by_pen_name = poems.sorted_by(poem => unicode.name_key(poem.pen_name))

@@ -60,3 +60,13 @@ pub fn State.tell_poets(self, edit tx: saved_state.Tx, competition_id: Str) {
     notices.queue(edit tx, :announced, competition_id, poet_id)
   }
 }
+
+// This is here so that its caller doesn't learn which secretaries have entered.
+pub fn State.tell_secretaries(self, edit tx: saved_state.Tx, competition_id: Str) {
+  secretaries = tx.members.list().items.filter(member => member.role >= Role.secretary.rank())
+  for secretary in secretaries {
+    key = (competition_id, secretary.id)
+    if @envelopes.has(key) or @ballots.has(key) { continue }
+    notices.queue(edit tx, :objection_made, competition_id, secretary.id)
+  }
+}

@@ -42,6 +42,7 @@ pub fn State.is_ready_to_sign(self, id: Str, adjudication: Adjudication) -> Bool
 // The judges are mailed, since they may want to move their lines.
 pub fn State.put_out(edit self, edit tx: saved_state.Tx, id: Str, poem_id: Str, exit: Exit) {
   @exits.insert((id, poem_id), exit)
+  @lapse_objections_to(id, poem_id)
   for (_, judge_id) in @ballots.all().under(id).keys() {
     notices.queue(edit tx, :list_changed, id, judge_id)
   }

@@ -27,6 +27,8 @@ claim never uses private_rows.read_as except [
   access.poem_to_judge,
   access.headings_to_judge,
   access.own_adjudication,
+  access.own_objection,
+  access.objections_to_rule_on,
   access.own_comments,
   access.count_to_announce,
   access.published,

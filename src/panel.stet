@@ -67,6 +67,7 @@ pub fn discard_ballot(edit db: State, id: Str, holder: Text?) {
   }
 
   db.ballots.remove((id, judge_id))
+  db.lapse_objections_by(id, judge_id)
 }
 
 export mutation take_seat(user: User, edit db: State, id: Text) {

@@ -43,9 +43,9 @@ pub data Outcome {
   withdrawn_count: Int,
 }
 
-// Returns none until all three judges have signed.
+// Returns none until all three judges have signed, and while an objection waits.
 export query preview(staff: Staff, db: State, id: Text) -> List<Standing>? {
-  claim if succeeds { (result is none) == (signed_rankings(db, id) is none) }
+  claim if succeeds { (result is none) == (signed_rankings(db, id) is none or db.has_waiting_objection(id)) }
   claim if succeeds and db.is_valid() and result is some(rows) { is_signed_count(db, id, rows) }
 
   access.count_to_announce(db, staff, id).map(count => standings(count))
@@ -65,6 +65,10 @@ export mutation announce(
 
   if access.competition_to_change(db, staff, tx, id).stage is :open {
     fail calls.invalid("The judges haven't been given the poems yet.")
+  }
+
+  if db.has_waiting_objection(id) {
+    fail calls.invalid("Every objection has to be ruled on before the result is announced.")
   }
 
   count = access.count_to_announce(db, staff, id)

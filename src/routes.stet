@@ -7,6 +7,7 @@ import ./competitions
 import ./desk
 import ./entries
 import ./notices
+import ./objections
 import ./office
 import ./panel
 import ./people
@@ -27,6 +28,7 @@ pub fn add(edit router: backend.Router) {
   competitions.add_routes(edit router)
   desk.add_routes(edit router)
   entries.add_routes(edit router)
+  objections.add_routes(edit router)
   office.add_routes(edit router)
   panel.add_routes(edit router)
   people.add_routes(edit router)

@@ -10,8 +10,17 @@ pub State is saved_state.Stored {
 
   fn rules(before: State, after: State, edit tx: saved_state.Tx) {
     // A new table won't compile until it's listed here.
-    State { names, competitions: _, poems: _, ballots: _, exits: _, judge_names: _, envelopes: _ } =
-      after
+    State {
+      names,
+      competitions: _,
+      poems: _,
+      ballots: _,
+      exits: _,
+      objections: _,
+      judge_names: _,
+      envelopes: _,
+    } = after
+
     is_secretary = tx.role >= Role.secretary.rank()
 
     only_own_name = names.all_changes(before.names, (member_id, _, _) => member_id == tx.user_id)
@@ -72,6 +81,18 @@ pub State is saved_state.Stored {
     alone =
       tx.keeps_rule("a judge's work isn't edited in passing", edits_ballots_alone(before, after))
     proved require alone
+
+    objected = tx.keeps_rule(
+      "a judge objects, and an impartial secretary rules once",
+      objections_take_their_course(before, after, tx),
+    )
+    proved require objected
+
+    lapsed = tx.keeps_rule(
+      "no objection waits once its poem, its judge or the judging has gone",
+      leaves_no_objection_behind(before, after),
+    )
+    proved require lapsed
 
     out_for_cause = tx.keeps_rule(
       "a poem goes out only by its poet or on an objection, and for good",
@@ -266,13 +287,55 @@ fn is_complete_if_signed(before: State, after: State) -> Bool {
 }
 
 // The claims in desk.stet say which part each of its calls edits. This keeps a call that's about a
-// name, a competition or a poem from editing any.
+// name, a competition, a poem or an objection from editing any.
 fn edits_ballots_alone(before: State, after: State) -> Bool {
   after.ballots.all_changes(before.ballots, (_, was, now) => was is none or now is none)
     or (after.names.all_changes(before.names, (_, _, _) => false)
       and after.competitions.all_changes(before.competitions, (_, _, _) => false)
       and after.poems.all_changes(before.poems, (_, _, _) => false)
-      and after.exits.all_changes(before.exits, (_, _, _) => false))
+      and after.exits.all_changes(before.exits, (_, _, _) => false)
+      and after.objections.all_changes(before.objections, (_, _, _) => false))
+}
+
+// ## Objections
+
+fn objections_take_their_course(before: State, after: State, tx: saved_state.Tx) -> Bool {
+  after.objections.all_changes(before.objections, ((id, poem_id, judge_id), was, now) => {
+    objection = now else return false
+    is_live = after.is_in(id, poem_id) and after.ballots.has((id, judge_id))
+    earlier = was
+      else return objection.fate is :waiting
+        and judge_id == tx.user_id
+        and objection.reason.owner == judge_id
+        and is_live
+        and is_being_judged(before, after, id)
+
+    if earlier.fate is not :waiting or objection.reason != earlier.reason { return false }
+    match objection.fate {
+      :dismissed => may_rule(before, after, tx, id)
+      :lapsed => not is_live and not before.is_announced(id)
+      :waiting | :upheld => false
+    }
+  })
+}
+
+fn may_rule(before: State, after: State, tx: saved_state.Tx, id: Str) -> Bool {
+  tx.role >= Role.secretary.rank()
+    and not before.envelopes.has((id, tx.user_id))
+    and not before.ballots.has((id, tx.user_id))
+    and is_being_judged(before, after, id)
+}
+
+fn leaves_no_objection_behind(before: State, after: State) -> Bool {
+  after.exits.all_changes(before.exits, ((id, poem_id), _, _) => {
+    after.waiting_objections(id).all(key => key.1 != poem_id)
+  })
+    and after.ballots.all_changes(before.ballots, ((id, judge_id), _, now) => {
+      now is not none or after.waiting_objections(id).all(key => key.2 != judge_id)
+    })
+    and after.competitions.all_changes(before.competitions, (id, _, _) => {
+      not after.is_announced(id) or not after.has_waiting_objection(id)
+    })
 }
 
 // ## Poems that go out

@@ -16,13 +16,14 @@ pub data Published {
   exits: List<Exit>,
 }
 
-// Returns none until all three judges have signed.
+// Returns none until all three judges have signed, and while an objection waits.
 pub fn count_to_announce(db: State, staff: Staff, id: Str) -> Count? {
   claim if succeeds {
     not db.has_own_poem(staff, id) and not db.ballots.has((id, staff.id))
   }
 
-  count_of(db, id, competition_to_run(db, staff, id))
+  saved = competition_to_run(db, staff, id)
+  if db.has_waiting_objection(id) { none } else { count_of(db, id, saved) }
 }
 
 pub fn published(db: State, id: Str) -> Published? {

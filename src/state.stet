@@ -1,5 +1,5 @@
 // What the server saves. rules.stet has what every change to it has to obey.
-part envelopes, exits, invariants, judge_names, rules
+part envelopes, exits, invariants, judge_names, objection_rows, rules
 
 import server/backend { Staff, User }
 import server/members
@@ -117,6 +117,8 @@ pub type State {
 
   // By competition and poem. To read a judge's list without these, call `as_counted`.
   pub exits: store.Table<Key, Exit> = store.Table(),
+
+  pub objections: store.Table<ObjectionKey, Objection> = store.Table(),
 
   // By competition, once it's announced. To name a judge, call `judge_name`.
   pub judge_names: store.Table<Text, JudgeNames> = store.Table(),

@@ -275,6 +275,63 @@ test "a ballot is signed without a poem that's out, but not without one that's i
     == "a signed ballot covers every poem"
 }
 
+const objection_rule = "a judge objects, and an impartial secretary rules once"
+
+fn object(edit db: State, judge_id: Str, poem_id: Str) {
+  db.objections.put(("c", poem_id, judge_id), Objection { reason: Private(judge_id, "Copied.") })
+}
+
+// Ceri's objection to Ann's poem is waiting.
+fn with_objection() -> State {
+  var db = with_judges()
+  object(edit db, "ceri", "a")
+  db
+}
+
+fn settle(edit db: State, fate: Fate) { db.settle(("c", "a", "ceri"), fate) }
+
+test "only a seated judge objects, in their own name, to a poem that's being judged" {
+  var db = with_judges()
+  expect broken_rule(db, "ceri", it => object(edit it, "ceri", "a")) is none
+  expect broken_rule(db, "dai", it => object(edit it, "ceri", "a")) == objection_rule
+  expect broken_rule(db, "sian", it => object(edit it, "sian", "a")) == objection_rule
+  expect broken_rule(db, "ceri", it => object(edit it, "ceri", "z")) == objection_rule
+  expect broken_rule(with_panel(), "ceri", it => object(edit it, "ceri", "a")) == objection_rule
+  expect broken_rule(db, "ceri", it => {
+    object(edit it, "ceri", "a")
+    sign(edit it, "ceri", "b | a")
+  }) == "a judge's work isn't edited in passing"
+
+  withdraw_a(edit db)
+  expect broken_rule(db, "ceri", it => object(edit it, "ceri", "a")) == objection_rule
+}
+
+test "only an impartial secretary dismisses an objection, and it doesn't lapse or go for nothing" {
+  var db = with_objection()
+  expect broken_rule(db, "sian", it => settle(edit it, :dismissed)) is none
+  expect broken_rule(db, each("ann", "ceri", "efa"), it => settle(edit it, :dismissed))
+    == objection_rule
+  expect broken_rule(db, "sian", it => settle(edit it, :lapsed)) == objection_rule
+  expect broken_rule(db, "ceri", it => it.objections.remove(("c", "a", "ceri"))) == objection_rule
+  if each(true, false) { enter(edit db, "sian", "s") } else { take_seat(edit db, "sian") }
+  expect broken_rule(db, "sian", it => settle(edit it, :dismissed)) == objection_rule
+}
+
+test "an objection that's settled isn't made again" {
+  var db = with_objection()
+  settle(edit db, each(Fate.dismissed, Fate.lapsed))
+  expect broken_rule(db, "ceri", it => object(edit it, "ceri", "a")) == objection_rule
+}
+
+test "no objection waits once its poem, its judge or the judging has gone" {
+  rule = "no objection waits once its poem, its judge or the judging has gone"
+  expect broken_rule(with_objection(), "ann", withdraw_a) == rule
+  expect broken_rule(with_objection(), "sian", release_ceri) == rule
+  var db = with_signatures()
+  object(edit db, "ceri", "a")
+  expect broken_rule(db, "sian", it => announce(edit it, bo_wins)) == rule
+}
+
 // Every judge has signed, and Bo's poem has won.
 fn with_signatures() -> State {
   var db = with_judges()
@@ -335,6 +392,7 @@ test "nothing changes after the announcement" {
   expect broken_rule(db, "dai", it => set_signed(edit it, "dai", false))
     == "no ballot changes after the announcement"
   expect broken_rule(db, "ann", withdraw_a) == exit_rule
+  expect broken_rule(db, "dai", it => object(edit it, "dai", "a")) == objection_rule
 }
 
 test "a result keeps its judges' names" {

@@ -4,7 +4,7 @@ import unicode
 import server/scenarios { Reply, anonymous }
 import ../share/poem { Poem }
 import ./account { joined, signed_in }
-import ./cast { announce, festival, open_competition, poem_by, poem_id_of, usual_terms }
+import ./cast { announce, festival, object, open_competition, poem_by, poem_id_of, usual_terms }
 import ./competitions { Terms }
 import ./desk
 import ./entries
@@ -86,6 +86,15 @@ test "a comment or a remark that has nothing to see is none" {
     f.adjudicate("Alaw | Brân Cadno", "Alaw | Brân Cadno", "Alaw | Brân Cadno")
     announce(f.secretary, f.id)
     expect anonymous().send(Server.results.outcome(f.id))?.remarks.size == 0
+  })
+}
+
+test "a reason that has nothing to see is refused" {
+  play(() => {
+    f = festival()
+    for text in unseen_texts() + [""] {
+      expect object(f.judges[0], f.id, "Alaw", text) fails e and e.message == "Enter a reason."
+    }
   })
 }
 

@@ -4,8 +4,8 @@ import tasks
 import test_tabs { css, open_tab, role }
 import server/scenarios { becomes_true, checkpoint, wait }
 import ./cast {
-  adjudicate, announce, hand_over, judged_festival, list_of, open_festival, poem_by, poem_id_of,
-  rank_and_comment, rows_of, seated, sign, withdraw_late, work_of,
+  adjudicate, announce, hand_over, judged_festival, list_of, object, open_festival, poem_by,
+  poem_id_of, rank_and_comment, rows_of, seated, sign, withdraw_late, work_of,
 }
 import ./competitions
 import ./desk { piles }
@@ -59,14 +59,14 @@ test "a judge signs without a poem that's out, and so does one who comes later" 
     expect huw.send(Server.desk.place(f.id, cadno, :unworthy, none)) fails e and e.message == is_out
     expect huw.send(Server.desk.set_comment(f.id, cadno, Edit.of("", "Da."))) fails e
       and e.message == is_out
+    expect object(huw, f.id, "Cadno") fails e and e.message == is_out
     expect huw.send(Server.desk.draw_line(f.id, cadno)) fails e
       and e.message == "That poem isn't in your list."
     expect huw.send(Server.desk.sign(f.id, Seen.of(on_old_screen))) fails e
       and e.code == "changed_elsewhere"
     sign(huw, f.id)
 
-    places = f.secretary.send(Server.panel.places(f.id))
-    f.secretary.send(Server.panel.release(f.id, Seen.of(places[2])))
+    f.release(:third)
     efa = seated(f.secretary, f.id, :third, "Efa")
     expect adjudicate(efa, f.id, "Alaw |") fails e and e.message.starts_with("Rank every poem")
     adjudicate(efa, f.id, "Alaw | Brân")
@@ -111,8 +111,9 @@ test "a late withdrawal is only for one's own poem, once, from the hand-over to 
 
     f.adjudicate("Alaw | Brân", "Alaw | Brân", "Alaw | Brân")
     announce(f.secretary, f.id)
-    expect withdraw_late(f.poets[0], f.id) fails e
-      and e.message == "The result has already been announced."
+    too_late = "The result has already been announced."
+    expect withdraw_late(f.poets[0], f.id) fails e and e.message == too_late
+    expect object(f.judges[0], f.id, "Alaw") fails e and e.message == too_late
   })
 }
 

@@ -1,0 +1,41 @@
+// The objections that are saved. One is never removed, so that its judge can see what became of it,
+// and can't make it twice.
+part of state
+
+pub type Fate = waiting | dismissed | upheld | lapsed
+
+// The reason's owner is the judge.
+pub data Objection { reason: Private<Notes>, fate: Fate = :waiting }
+
+// The ids of a competition, one of its poems and the judge who objects to it.
+pub type ObjectionKey = (Text, Text, Text)
+
+pub fn State.is_waiting(self, key: ObjectionKey) -> Bool { @objections.get(key)?.fate == :waiting }
+
+pub fn State.waiting_objections(self, id: Str) -> List<ObjectionKey> {
+  claim every key: ObjectionKey {
+    result.has(key) == (key.0 == id and @objections.row(key)?.fate == :waiting)
+  }
+
+  @objections.all().under(id).keys().filter(key => @is_waiting(key))
+}
+
+pub fn State.has_waiting_objection(self, id: Str) -> Bool {
+  claim result == (any poem_id: Text, judge_id: Text {
+    @objections.row((id, poem_id, judge_id))?.fate == :waiting
+  })
+
+  not @waiting_objections(id).is_empty()
+}
+
+pub fn State.settle(edit self, key: ObjectionKey, fate: Fate) {
+  _ = @objections.update(key, objection => { objection.fate = fate })
+}
+
+pub fn State.lapse_objections_to(edit self, id: Str, poem_id: Str) {
+  for key in @waiting_objections(id).filter(it => it.1 == poem_id) { @settle(key, :lapsed) }
+}
+
+pub fn State.lapse_objections_by(edit self, id: Str, judge_id: Str) {
+  for key in @waiting_objections(id).filter(it => it.2 == judge_id) { @settle(key, :lapsed) }
+}

@@ -1,0 +1,50 @@
+// A judge objects to a poem, and a secretary rules on that.
+import server/backend { Staff, Tx, User }
+import server/private_rows { Private }
+import ../share/fields { Notes }
+import ../share/visible { check_visible }
+import ./access
+import ./state { Objection, State }
+
+pub type Waiting = access.Waiting
+
+export mutation object(
+  user: User,
+  edit db: State,
+  edit tx: Tx,
+  id: Text,
+  poem_id: Text,
+  reason: Notes,
+) {
+  claim if succeeds {
+    db.objections.row((id, poem_id, user.id)) == Objection { reason: Private(user.id, reason) }
+      and db.objections.differs_only_at((old db).objections, (id, poem_id, user.id))
+  }
+
+  access.check_may_object(db, user, id, poem_id)
+  check_visible(reason, "Enter a reason.", field: "reason")
+  db.objections.insert((id, poem_id, user.id), Objection { reason: Private(user.id, reason) })
+  db.tell_secretaries(edit tx, id)
+}
+
+export query waiting(staff: Staff, db: State, id: Text) -> List<Waiting> {
+  access.objections_to_rule_on(db, staff, id)
+}
+
+// An objection and its poem never change, so there's nothing else for the secretary to confirm.
+export mutation dismiss(
+  staff: Staff,
+  edit db: State,
+  edit tx: Tx,
+  id: Text,
+  poem_id: Text,
+  judge_id: Text,
+) {
+  claim if succeeds {
+    db.objections.row((id, poem_id, judge_id))?.fate == :dismissed
+      and db.objections.differs_only_at((old db).objections, (id, poem_id, judge_id))
+  }
+
+  access.check_may_rule(db, staff, tx, (id, poem_id, judge_id))
+  db.settle((id, poem_id, judge_id), :dismissed)
+}
