@@ -129,6 +129,18 @@ pub fn own_exit(db: State, user: User, id: Str) -> Exit? {
   db.exits.get((id, try db.own_poem_id(user, id)))
 }
 
+// Returns why the user's poem was disqualified, or none if it wasn't.
+pub fn own_exit_reason(db: State, user: User, id: Str) -> Text? {
+  claim if result is some(reason) {
+    db.own_poem_id(user, id) is some(poem_id)
+      and db.exit_reasons.row((id, poem_id))?.read(private_rows.read_as(poem_id)) == reason
+  }
+
+  poem_id = try db.own_poem_id(user, id)
+  stored = try db.exit_reasons.get((id, poem_id))
+  stored.read(private_rows.read_as(poem_id)) else panic("a reason's owner is its poem")
+}
+
 // Returns the user's poem and its id.
 pub fn poem_to_change(db: State, user: User, now: Moment, id: Str) -> (Text, Poem) {
   check_may_enter(db, user, now, id)

@@ -69,6 +69,7 @@ fn set_up_users(name: Str) -> Customer {
       "/_calls/office/*",
       "/_calls/objections/waiting",
       "/_calls/objections/dismiss",
+      "/_calls/objections/uphold",
       "/_calls/panel/places",
       "/_calls/panel/ask",
       "/_calls/panel/release",

@@ -176,6 +176,10 @@ pub fn dismiss(secretary: TestClient, id: Str, objection: Waiting) {
   secretary.send(Server.objections.dismiss(id, objection.poem_id, objection.judge_id))
 }
 
+pub fn uphold(secretary: TestClient, id: Str, objection: Waiting, reason: Notes = "Published before.") {
+  secretary.send(Server.objections.uphold(id, objection.poem_id, objection.judge_id, reason))
+}
+
 pub fn Festival.release(self, seat: Seat) {
   places = @secretary.send(Server.panel.places(@id))
   @secretary.send(Server.panel.release(@id, Seen.of(places[Int(seat)])))

@@ -13,7 +13,7 @@ import ./state { Manuscript, State }
 pub type Exit = state.Exit
 
 // `refusal` says why the poet can't enter or change a poem now, if they can't.
-pub data Entry { poem: Poem?, refusal: Text?, exit: Exit? }
+pub data Entry { poem: Poem?, refusal: Text?, exit: Exit?, exit_reason: Text? }
 
 export query mine(user: User, db: State, now: Now, id: Text) -> Entry {
   claim if succeeds { result.poem == entered_poem(db, user, id) }
@@ -22,6 +22,7 @@ export query mine(user: User, db: State, now: Now, id: Text) -> Entry {
     poem: access.own_poem(db, user, id),
     refusal: access.entry_refusal(db, user, now, id),
     exit: access.own_exit(db, user, id),
+    exit_reason: access.own_exit_reason(db, user, id),
   }
 }
 

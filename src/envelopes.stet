@@ -61,6 +61,14 @@ pub fn State.tell_poets(self, edit tx: saved_state.Tx, competition_id: Str) {
   }
 }
 
+pub fn State.tell_poet_of(self, edit tx: saved_state.Tx, competition_id: Str, poem_id: Str) {
+  for ((_, poet_id), sealed_id) in @envelopes.all().under(competition_id).to_list() {
+    if sealed_id == poem_id {
+      notices.queue(edit tx, :news_of_poem, competition_id, poet_id)
+    }
+  }
+}
+
 // This is here so that its caller doesn't learn which secretaries have entered.
 pub fn State.tell_secretaries(self, edit tx: saved_state.Tx, competition_id: Str) {
   secretaries = tx.members.list().items.filter(member => member.role >= Role.secretary.rank())

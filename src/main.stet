@@ -24,6 +24,7 @@ import ./state { database }
 // and the other two only say yes or no.
 claim never uses private_rows.read_as except [
   access.own_poem,
+  access.own_exit_reason,
   access.poem_to_judge,
   access.headings_to_judge,
   access.own_adjudication,

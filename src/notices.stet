@@ -14,6 +14,7 @@ pub table Kind   | subject: Str              | screen: Str | sentence: Str {
   announced      | "The result is announced" | "entry"     | "The judges have written to you about your poem."
   list_changed   | "Your list has changed"   | "desk"      | "There's one poem fewer to judge. If you've signed, that stands, and you can take it back to reconsider your line."
   objection_made | "An objection is waiting" | "office"    | "A judge has objected to a poem, and a secretary has to rule on that."
+  news_of_poem   | "About your poem"         | "entry"     | "The secretary has written to you about your poem."
 }
 
 Kind is Json { is_saved = true }

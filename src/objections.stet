@@ -48,3 +48,28 @@ export mutation dismiss(
   access.check_may_rule(db, staff, tx, (id, poem_id, judge_id))
   db.settle((id, poem_id, judge_id), :dismissed)
 }
+
+// Disqualifies the poem. The reason is for its poet, who never sees the judge's.
+export mutation uphold(
+  staff: Staff,
+  edit db: State,
+  edit tx: Tx,
+  id: Text,
+  poem_id: Text,
+  judge_id: Text,
+  reason: Notes,
+) {
+  claim if succeeds {
+    db.objections.row((id, poem_id, judge_id))?.fate == :upheld
+      and db.exits.row((id, poem_id)) == :disqualified
+      and db.exits.differs_only_at((old db).exits, (id, poem_id))
+      and db.exit_reasons.row((id, poem_id)) == Private(poem_id, reason)
+  }
+
+  access.check_may_rule(db, staff, tx, (id, poem_id, judge_id))
+  check_visible(reason, "Enter a reason.", field: "reason")
+  db.settle((id, poem_id, judge_id), :upheld)
+  db.put_out(edit tx, id, poem_id, :disqualified)
+  db.exit_reasons.insert((id, poem_id), Private(poem_id, reason))
+  db.tell_poet_of(edit tx, id, poem_id)
+}

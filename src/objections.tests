@@ -1,9 +1,12 @@
 import calls { Seen }
-import server/scenarios { checkpoint, wait }
+import tasks
+import server/scenarios { checkpoint, kill, start, wait }
 import ./cast {
   announce, dismiss, judged_festival, object, objections_of, open_competition, poem_by, poem_id_of,
-  rows_of, withdraw_late, work_of,
+  rows_of, sign, uphold, withdraw_late, work_of,
 }
+import ./competitions
+import ./desk
 import ./entries
 import ./main { play }
 import ./notices { mail_to }
@@ -56,6 +59,7 @@ test "only a seated judge objects, and only a secretary sees an objection or rul
     for other in f.judges + f.poets {
       expect other.send(Server.objections.waiting(f.id)) fails e and e.kind is :forbidden
       expect dismiss(other, f.id, huws) fails e and e.kind is :forbidden
+      expect uphold(other, f.id, huws) fails e and e.kind is :forbidden
     }
   })
 }
@@ -114,6 +118,7 @@ test "a secretary whose poem is out still takes part, and hears nothing of an ob
     for staff in [copy cy, copy f.judges[0]] {
       expect staff.send(Server.objections.waiting(f.id)) fails e and e.message.starts_with(barred)
       expect dismiss(staff, f.id, huws) fails e and e.message.starts_with(barred)
+      expect uphold(staff, f.id, huws) fails e and e.message.starts_with(barred)
       expect staff.send(Server.results.announce(f.id, Seen.of(seen))) fails e
         and e.message.starts_with(barred)
     }
@@ -137,5 +142,155 @@ test "a poet whose poem is out can't take a seat" {
     f.secretary.send(Server.panel.ask(f.id, :third, id_of(f.secretary, "cy")))
     expect f.poets[2].send(Server.panel.take_seat(f.id)) fails e
       and e.message.starts_with("You have a poem")
+  })
+}
+
+// ## Upholding
+
+test "an objection that's upheld takes the leader out, and a judge reconsiders his line" {
+  play(() => {
+    f = judged_festival()
+    (huw, non, cy) = (f.judges[1], f.judges[2], f.poets[2])
+    f.adjudicate("Cadno Alaw | Brân", "Cadno | Alaw Brân", "Cadno | Brân Alaw")
+    expect rows_of(f.count())[0] == "Cadno 1* 1* 1* = 3"
+    object(non, f.id, "Cadno", "It was printed last spring.")
+    expect f.waiting().map(it => it.poem) == [poem_by("Cadno")]
+    uphold(f.secretary, f.id, f.objection("Non", "Cadno"), "Published before.")
+    expect f.judges.all(judge => work_of(judge, f.id).is_signed)
+    expect objections_of(non, f.id) == ["Cadno upheld"] and f.waiting().is_empty()
+    expect rows_of(f.count()) == ["Alaw 1* 1 2 = 4", "Brân 2 2 1 = 5"]
+    expect f.count().all(row => row.verdict is :not_worthy)
+
+    huw.send(Server.desk.take_back_signature(f.id))
+    huw.send(Server.desk.draw_line(f.id, poem_id_of(huw, f.id, "Alaw")))
+    sign(huw, f.id)
+    announce(f.secretary, f.id)
+    if each(false, true) {
+      kill()
+      start([])
+    }
+
+    shown = f.outcome()
+    expect shown.chaired?.name == "Ann Jones"
+    expect rows_of(shown.standings) == ["Alaw 1* 1* 2 = 4", "Brân 2 2 1 = 5"]
+    expect (shown.disqualified_count, shown.withdrawn_count) == (1, 0)
+    expect not cy.post_call(Server.results.outcome(f.id)).contains("Cadno")
+    expect cy.send(Server.competitions.one(f.id)).entry_count == 3
+    entry = cy.send(Server.entries.mine(f.id))
+    expect entry.poem == poem_by("Cadno") and entry.exit == :disqualified
+    expect entry.exit_reason == "Published before."
+    expect cy.send(Server.results.my_comments(f.id)).is_empty()
+  })
+}
+
+test "an objection that has lapsed, or was never made, can't be upheld" {
+  play(() => {
+    f = judged_festival()
+    (huw, non) = (f.judges[1], f.judges[2])
+    for judge in [copy huw, copy non] { object(judge, f.id, "Cadno") }
+    object(non, f.id, "Alaw")
+    (huws, to_cadno, to_alaw) =
+      (f.objection("Huw", "Cadno"), f.objection("Non", "Cadno"), f.objection("Non", "Alaw"))
+    uphold(f.secretary, f.id, huws)
+    expect objections_of(non, f.id) == ["Alaw waiting", "Cadno lapsed"]
+    f.release(:third)
+    for gone in [copy huws, to_cadno, copy to_alaw, Waiting { ..huws, poem_id: to_alaw.poem_id }] {
+      expect uphold(f.secretary, f.id, gone) fails e and e.message.contains("isn't waiting")
+    }
+
+    expect work_of(huw, f.id).poems.map(it => it.pen_name) == ["Alaw", "Brân"]
+    expect f.waiting().is_empty()
+    expect withdraw_late(f.poets[2], f.id) fails e and e.message == "Your poem is already out."
+  })
+}
+
+test "a disqualified poet and the judges are mailed, with no pen name, reason or ruling" {
+  play(() => {
+    f = judged_festival()
+    f.adjudicate("Alaw | Brân Cadno", "Alaw | Brân Cadno", "Alaw | Brân Cadno")
+    for pen_name in ["Alaw", "Cadno"] { object(f.judges[2], f.id, pen_name) }
+    wait(1m)
+    since = checkpoint()
+    dismiss(f.secretary, f.id, f.objection("Non", "Alaw"))
+    uphold(f.secretary, f.id, f.objection("Non", "Cadno"))
+    wait(1m)
+    expect ["ann", "bo", "admin"].all(name => mail_to(name, since).is_empty())
+    announce(f.secretary, f.id)
+    wait(1m)
+    for (name, screen) in [("cy", "entry"), ("mair", "desk"), ("huw", "desk"), ("non", "desk")] {
+      [mail] = mail_to(name, since) else panic("each gets one")
+      expect mail.contains("/competitions/{f.id}/{screen}")
+      expect ["Cadno", "Published", "copied", "isqualif", "pheld"].all(
+        word => not mail.contains(word)
+      )
+    }
+  })
+}
+
+test "each reason can be as long as a comment" {
+  play(() => {
+    f = judged_festival()
+    longest = "ŵ".repeat(5_000)
+    object(f.judges[0], f.id, "Alaw", longest)
+    expect f.waiting()[0].reason == longest
+    uphold(f.secretary, f.id, f.waiting()[0], longest)
+    expect f.poets[0].send(Server.entries.mine(f.id)).exit_reason == longest
+  })
+}
+
+test "of two rulings, a withdrawal and a release at the same moment, one settles the objection" {
+  play(() => {
+    f = judged_festival()
+    (sian, _) = invited("sian", :secretary)
+    object(f.judges[2], f.id, "Cadno")
+    Waiting { poem_id, judge_id, .. } = f.objection("Non", "Cadno")
+    third = copy f.secretary.send(Server.panel.places(f.id))[2]
+    at_once = [
+      (copy f.secretary, Server.objections.uphold(f.id, poem_id, judge_id, "Published before.")),
+      (copy sian, Server.objections.dismiss(f.id, poem_id, judge_id)),
+      (copy f.poets[2], Server.entries.withdraw_late(f.id, Seen.of(poem_by("Cadno")))),
+      (sian, Server.panel.release(f.id, Seen.of(third))),
+    ]
+    statuses = simulate(
+      only: [],
+      () => tasks.map_index(4, i => at_once[i].0.post_call(at_once[i].1).status()),
+    )
+    entry = f.poets[2].send(Server.entries.mine(f.id))
+    expect f.waiting().is_empty()
+      and if statuses[0] == 200 {
+        statuses == [200, 400, 400, 200] and entry.exit == :disqualified
+      } else {
+        statuses is [400, 200 | 400, 200, 200]
+          and entry.exit == :withdrawn
+          and entry.exit_reason is none
+      }
+  })
+}
+
+test "of an announcement and an objection at that moment, one is refused" {
+  play(() => {
+    f = judged_festival()
+    f.adjudicate("Alaw | Brân Cadno", "Alaw | Brân Cadno", "Alaw | Brân Cadno")
+    alaw = poem_id_of(f.judges[0], f.id, "Alaw")
+    both = [
+      (copy f.secretary, Server.results.announce(f.id, Seen.of(f.count()))),
+      (copy f.judges[0], Server.objections.object(f.id, alaw, "It's copied.")),
+    ]
+    statuses =
+      simulate(only: [], () => tasks.map_index(2, i => both[i].0.post_call(both[i].1).status()))
+    expect statuses.sorted() == [200, 400] and f.waiting().is_empty() == (statuses[0] == 200)
+  })
+}
+
+test "a poem is disqualified once, even if the server crashes or its disk fails" {
+  play(() => {
+    f = judged_festival()
+    object(f.judges[2], f.id, "Cadno")
+    Waiting { poem_id, judge_id, .. } = f.objection("Non", "Cadno")
+    upholding = Server.objections.uphold(f.id, poem_id, judge_id, "Published before.")
+    same_call = f.secretary.with_header("idempotency-key", "uphold")
+    _ = simulate(() => same_call.post_call(upholding))
+    same_call.send(upholding)
+    expect f.poets[2].send(Server.entries.mine(f.id)).exit_reason == "Published before."
   })
 }

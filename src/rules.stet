@@ -16,6 +16,7 @@ pub State is saved_state.Stored {
       poems: _,
       ballots: _,
       exits: _,
+      exit_reasons: _,
       objections: _,
       judge_names: _,
       envelopes: _,
@@ -99,6 +100,10 @@ pub State is saved_state.Stored {
       goes_out_for_cause(before, after, tx),
     )
     proved require out_for_cause
+
+    explained =
+      tx.keeps_rule("a disqualification keeps its reason", keeps_exit_reasons(before, after))
+    proved require explained
 
     counted = tx.keeps_rule("the announcement follows the count", follows_the_count(before, after))
     proved require counted
@@ -314,7 +319,8 @@ fn objections_take_their_course(before: State, after: State, tx: saved_state.Tx)
     match objection.fate {
       :dismissed => may_rule(before, after, tx, id)
       :lapsed => not is_live and not before.is_announced(id)
-      :waiting | :upheld => false
+      :upheld => may_rule(before, after, tx, id) and after.exits.get((id, poem_id)) == :disqualified
+      :waiting => false
     }
   })
 }
@@ -344,8 +350,26 @@ fn goes_out_for_cause(before: State, after: State, tx: saved_state.Tx) -> Bool {
   after.exits.all_changes(before.exits, ((id, poem_id), was, now) => {
     is_being_judged(before, after, id) and match (was, now) {
       (none, some(:withdrawn)) => before.envelopes.get((id, tx.user_id)) == poem_id
+      (none, some(:disqualified)) => may_rule(before, after, tx, id)
+        and before.waiting_objections(id).any(key => {
+          key.1 == poem_id and after.objections.get(key)?.fate == :upheld
+        })
       else => false
     }
+  })
+}
+
+// The reason is saved with the disqualification, and is never edited or removed.
+fn keeps_exit_reasons(before: State, after: State) -> Bool {
+  are_saved = after.exits.all_changes(before.exits, (key, _, now) => {
+    now != :disqualified or after.exit_reasons.has(key)
+  })
+
+  are_saved and after.exit_reasons.all_changes(before.exit_reasons, (key, was, now) => {
+    was is none
+      and now?.owner == key.1
+      and not before.exits.has(key)
+      and after.exits.get(key) == :disqualified
   })
 }
 

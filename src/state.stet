@@ -118,6 +118,10 @@ pub type State {
   // By competition and poem. To read a judge's list without these, call `as_counted`.
   pub exits: store.Table<Key, Exit> = store.Table(),
 
+  // What the poet of each disqualified poem is told. Its owner is the poem, as the row mustn't name
+  // its poet.
+  pub exit_reasons: store.Table<Key, Private<Notes>> = store.Table(),
+
   pub objections: store.Table<ObjectionKey, Objection> = store.Table(),
 
   // By competition, once it's announced. To name a judge, call `judge_name`.

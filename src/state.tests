@@ -317,6 +317,47 @@ test "only an impartial secretary dismisses an objection, and it doesn't lapse o
   expect broken_rule(db, "sian", it => settle(edit it, :dismissed)) == objection_rule
 }
 
+fn disqualify(edit db: State, poem_id: Str) {
+  db.exits.put(("c", poem_id), :disqualified)
+  db.exit_reasons.put(("c", poem_id), Private(poem_id, "Published before."))
+}
+
+fn uphold(edit db: State) {
+  settle(edit db, :upheld)
+  disqualify(edit db, "a")
+}
+
+test "a poem is disqualified just when an impartial secretary upholds an objection to it" {
+  db = with_objection()
+  expect broken_rule(db, "sian", uphold) is none
+  expect broken_rule(db, each("ann", "ceri"), uphold) == objection_rule
+  expect broken_rule(db, "sian", it => settle(edit it, :upheld)) == objection_rule
+  expect broken_rule(db, "sian", it => disqualify(edit it, "b")) == exit_rule
+  expect broken_rule(db, "sian", it => {
+    uphold(edit it)
+    disqualify(edit it, "b")
+  }) == exit_rule
+
+  expect broken_rule(db, "sian", it => {
+    settle(edit it, each(Fate.dismissed, Fate.lapsed))
+    disqualify(edit it, "a")
+  }) == exit_rule
+}
+
+test "a disqualification keeps its reason" {
+  rule = "a disqualification keeps its reason"
+  var db = with_objection()
+  expect broken_rule(db, "sian", it => {
+    uphold(edit it)
+    it.exit_reasons.remove(("c", "a"))
+  }) == rule
+
+  uphold(edit db)
+  poem_id = each("a", "b")
+  expect broken_rule(db, "sian", it => it.exit_reasons.put(("c", poem_id), Private(poem_id, "No.")))
+    == rule
+}
+
 test "an objection that's settled isn't made again" {
   var db = with_objection()
   settle(edit db, each(Fate.dismissed, Fate.lapsed))

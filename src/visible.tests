@@ -4,7 +4,9 @@ import unicode
 import server/scenarios { Reply, anonymous }
 import ../share/poem { Poem }
 import ./account { joined, signed_in }
-import ./cast { announce, festival, object, open_competition, poem_by, poem_id_of, usual_terms }
+import ./cast {
+  announce, festival, object, open_competition, poem_by, poem_id_of, uphold, usual_terms,
+}
 import ./competitions { Terms }
 import ./desk
 import ./entries
@@ -92,7 +94,10 @@ test "a comment or a remark that has nothing to see is none" {
 test "a reason that has nothing to see is refused" {
   play(() => {
     f = festival()
+    object(f.judges[1], f.id, "Alaw")
+    dais = f.objection("dai", "Alaw")
     for text in unseen_texts() + [""] {
+      expect uphold(f.secretary, f.id, dais, text) fails e and e.message == "Enter a reason."
       expect object(f.judges[0], f.id, "Alaw", text) fails e and e.message == "Enter a reason."
     }
   })
