@@ -11,6 +11,7 @@ import ./access
 import ./state { Adjudication, Ballot, State }
 
 pub type Exit = state.Exit
+pub type Fate = state.Fate
 pub type OwnObjection = access.OwnObjection
 
 pub data Listed {

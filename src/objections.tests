@@ -1,18 +1,19 @@
 import calls { Seen }
 import tasks
-import server/scenarios { checkpoint, kill, start, wait }
+import test_tabs { css, open_tab, role }
+import server/scenarios { becomes_true, checkpoint, kill, start, wait }
 import ./cast {
   announce, dismiss, judged_festival, object, objections_of, open_competition, poem_by, poem_id_of,
   rows_of, sign, uphold, withdraw_late, work_of,
 }
 import ./competitions
-import ./desk
+import ./desk { piles }
 import ./entries
 import ./main { play }
 import ./notices { mail_to }
 import ./panel
 import ./people { id_of, invited }
-import ./results
+import ./results { cells }
 
 with scenarios
 
@@ -292,5 +293,118 @@ test "a poem is disqualified once, even if the server crashes or its disk fails"
     _ = simulate(() => same_call.post_call(upholding))
     same_call.send(upholding)
     expect f.poets[2].send(Server.entries.mine(f.id)).exit_reason == "Published before."
+  })
+}
+
+// ## Through the page
+
+test "a judge objects, the secretary upholds it, and the poet reads only the secretary's reason"
+    with test_tabs {
+  set_time_limit(2m)
+  play(() => {
+    f = judged_festival()
+    f.adjudicate("Cadno Alaw | Brân", "Cadno | Alaw Brân", "Cadno | Brân Alaw")
+    desk = f.judges[2].open_tab("/competitions/{f.id}/desk")
+    desk.click("Read Cadno")
+    desk.click("Object to this poem")
+    desk.type("Your reason", "   ")
+    desk.click("Send the objection")
+    expect desk.is_visible("Enter a reason.")
+    desk.type("Your reason", "It was printed last spring.")
+    desk.click("Send the objection")
+    expect desk.texts(css(".objection p"))
+      == ["It was printed last spring.", "It's waiting for a secretary's ruling."]
+    expect desk.is_visible("Take back my signature") and not desk.is_visible("Object to this poem")
+
+    office = f.secretary.open_tab("/competitions/{f.id}/office")
+    expect office.texts(css(".objection :is(h3, p)"))
+      == ["Non's objection to Cadno", "It was printed last spring."]
+    expect office.texts(css(".sheet :is(h2, p)"))
+      == ["Cerdd Cadno", "Cadno", "Daw'r llanw", "", "a'r trai"]
+    expect not office.is_visible("Announce the result")
+      and not office.received_text().contains("Alaw")
+    office.click("Uphold Non's objection to Cadno")
+    expect office.has_text(css("dialog"), "This can't be undone.")
+    office.type("Your reason, for the poet", "Published before.")
+    office.click("Disqualify it")
+    expect office.count(css(".sheet")) == 0 and office.is_visible("The chair is withheld")
+    expect cells(office)
+      == ["Alaw | worthy, 1 | 1 | 2 | 4 | Not worthy", "Brân | 2 | 2 | 1 | 5 | Not worthy"]
+
+    expect becomes_true(15s, () => desk.is_visible("A secretary upheld it."))
+    expect piles(desk) == ["", "1 Brân 2 Alaw", ""]
+    expect desk.texts(css(".pile-out :is(strong, .fate, .badge)"))
+      == ["Cadno", "Your objection: upheld", "Disqualified"]
+
+    announce(f.secretary, f.id)
+    hall = open_tab("/competitions/{f.id}", browser: "visitor")
+    expect hall.texts(css(".exits")) == ["1 poem was disqualified."]
+    expect not hall.received_text().contains("Cadno")
+    entry = f.poets[2].open_tab("/competitions/{f.id}/entry")
+    expect entry.is_visible("Your poem was disqualified") and entry.is_visible("Published before.")
+    expect not entry.received_text().contains("spring") and entry.count(css(".letter")) == 0
+    desk.reload()
+    desk.click("Read Alaw")
+    expect not desk.is_visible("Object to this poem")
+  })
+}
+
+test "a secretary dismisses one of two objections, and what they typed for it isn't offered for the other"
+    with test_tabs {
+  play(() => {
+    f = judged_festival()
+    object(f.judges[0], f.id, "Alaw")
+    object(f.judges[1], f.id, "Brân")
+    office = f.secretary.open_tab("/competitions/{f.id}/office")
+    expect office.is_visible("2 objections are waiting")
+    office.click("Uphold Huw's objection to Brân")
+    office.type("Your reason, for the poet", "Half a thought")
+    office.press("escape")
+    office.click("Dismiss Huw's objection to Brân")
+    office.click("Dismiss it")
+    expect office.is_visible("1 objection is waiting")
+    expect office.texts(css(".sheet h2")) == ["Cerdd Alaw"]
+    office.click("Uphold Mair's objection to Alaw")
+    expect office.value("Your reason, for the poet") == ""
+    office.click("Cancel")
+    expect f.waiting().size == 1
+
+    desk = f.judges[1].open_tab("/competitions/{f.id}/desk")
+    expect desk.texts(css(".fate")) == ["Your objection: dismissed"]
+  })
+}
+
+test "a reason that's half typed for one poem isn't offered for another" with test_tabs {
+  play(() => {
+    f = judged_festival()
+    desk = f.judges[0].open_tab("/competitions/{f.id}/desk")
+    desk.click("Object to this poem")
+    desk.type("Your reason", "Half a thought")
+    desk.press("escape")
+    desk.click("Next poem")
+    desk.click("Object to this poem")
+    expect desk.value("Your reason") == ""
+  })
+}
+
+test "with no poem left, the judges sign and the chair is withheld" with test_tabs {
+  play(() => {
+    f = judged_festival()
+    for poet in f.poets[..2] { withdraw_late(poet, f.id) }
+    object(f.judges[0], f.id, "Cadno")
+    uphold(f.secretary, f.id, f.objection("Mair", "Cadno"))
+    desk = f.judges[1].open_tab("/competitions/{f.id}/desk")
+    expect desk.texts(css(".pile-out .badge")) == ["Withdrawn", "Withdrawn", "Disqualified"]
+    expect desk.count(role(:button, "Object to this poem")) == 0
+    desk.click("Sign my adjudication")
+    desk.click("Sign")
+    for judge in [copy f.judges[0], copy f.judges[2]] { sign(judge, f.id) }
+
+    office = f.secretary.open_tab("/competitions/{f.id}/office")
+    office.click("Announce the result")
+    office.click("Announce")
+    expect office.texts(css(".banner h2")) == ["The chair is withheld"]
+    expect f.outcome().standings.is_empty() and office.count(css("table")) == 0
+    expect office.texts(css(".exits")) == ["1 poem was disqualified and 2 were withdrawn."]
   })
 }

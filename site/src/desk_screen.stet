@@ -61,8 +61,8 @@ view Workspace(summary: Summary, work: Work, edit chosen: Text) {
       <ReadingPane
         key={current.id}
         id={summary.id}
-        poem_id={current.id}
-        exit={current.exit}
+        listed={current}
+        is_judging={summary.phase is :judging}
         work={work}
         on.next={open((work.poems.get(@position + 1) else @readable[0]).id)}
       />

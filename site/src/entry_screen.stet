@@ -23,7 +23,7 @@ view EntryScreen(id: Text) at "/competitions/{id}/entry" in Shell {
   if @entry.poem is some(poem) and not @comments.is_empty() {
     <JudgedPoem id={id} poem={poem} comments={@comments}/>
   } else if @entry.poem is some(poem) and @entry.exit is some(exit) {
-    <PoemThatIsOut poem={poem} exit={exit}/>
+    <PoemThatIsOut poem={poem} exit={exit} reason={@entry.exit_reason}/>
   } else if @entry.poem is some(poem) {
     <EnteredPoem summary={@summary} poem={poem} may_change={@entry.refusal is none}/>
   } else if @entry.refusal is some(reason) {
@@ -99,11 +99,14 @@ view EnteredPoem(summary: Summary, poem: Poem, may_change: Bool) {
   }
 }
 
-view PoemThatIsOut(poem: Poem, exit: Exit) {
+view PoemThatIsOut(poem: Poem, exit: Exit, reason: Text?) {
   <div class="spread">
     <PoemSheet title={poem.title} pen_name={poem.pen_name} verse={poem.verse}/>
     <aside class="card stack">
       <h2>"Your poem was {exit.name}"</h2>
+      if reason is some(text) {
+        <div><p class="eyebrow">"The secretary's reason"</p><p class="prose">{text}</p></div>
+      }
       <p class="muted">
         "It's out of the competition, so you'll get no comments. Your name stays sealed."
       </p>

@@ -4,6 +4,7 @@ import locale
 import router
 import widgets/dialog
 import ../../src/competitions { Summary }
+import ../../src/objections
 import ../../src/office
 import ../../src/panel
 import ../../src/people
@@ -11,12 +12,14 @@ import ../../src/results
 import ./announcing { CountToAnnounce }
 import ./competition_header { CompetitionHeader }
 import ./layout { Shell }
+import ./ruling { WaitingObjections }
 import ./seat_row { SeatRow }
 
 view OfficeScreen(id: Text) at "/competitions/{id}/office" in Shell {
   live summary = await Server.competitions.one(id)
   live places = await Server.panel.places(id)
   live count = await Server.results.preview(id)
+  live waiting = await Server.objections.waiting(id)
   live everyone = await Server.people.list()
   live candidates = @everyone.filter(person => {
     person.role is :member
@@ -26,6 +29,7 @@ view OfficeScreen(id: Text) at "/competitions/{id}/office" in Shell {
 
   <title>"Office"</title>
   <CompetitionHeader summary={@summary}/>
+  if not @waiting.is_empty() { <WaitingObjections id={id} waiting={@waiting}/> }
   if @summary.phase is :judging and @count is some(standings) {
     <CountToAnnounce summary={@summary} standings={standings}/>
   }
@@ -109,7 +113,7 @@ view EntriesCard(summary: Summary) {
       <p class="muted">
         "The judges were given them under their pen names. "
         if summary.phase is :judging {
-          "The result can be announced when all three have signed."
+          "The result can be announced when all three have signed and no objection is waiting."
         } else {
           "The result has been announced."
         }

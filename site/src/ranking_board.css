@@ -33,6 +33,7 @@
 .names { display: grid; flex: 1; min-width: 0; line-height: 1.3 }
 .names > * { overflow: hidden; text-overflow: ellipsis; white-space: nowrap }
 .names small { color: var(--muted-foreground) }
+.names .fate { font-style: italic }
 .commented { color: var(--primary-text) }
 
 .line { display: flex; align-items: center; gap: 0.4rem }

@@ -115,7 +115,11 @@ view PoemRow(poem: Listed, ranking: Ranking, is_open: Bool, ...button) {
     <span class="rank">
       if ranking.order.has(poem.id) { "{ranking.rank_of(poem.id)}" }
     </span>
-    <span class="names"><strong>{poem.pen_name}</strong><small>{poem.title}</small></span>
+    <span class="names">
+      <strong>{poem.pen_name}</strong>
+      <small>{poem.title}</small>
+      if poem.objection is some(own) { <small class="fate">"Your objection: {own.fate.name}"</small> }
+    </span>
     if poem.exit is some(exit) {
       <span class="badge">{label(exit)}</span>
     } else if poem.has_comment {

@@ -3,15 +3,16 @@ import drafts
 import editing { Draft }
 import icons { Icon }
 import ../../share/fields { Notes }
-import ../../src/desk { Exit, Work }
+import ../../src/desk { Listed, Work }
 import ./layout { TextArea }
+import ./objecting { Objecting }
 import ./poem_sheet { PoemSheet }
 
-pub view ReadingPane(id: Text, poem_id: Text, exit: Exit?, work: Work, on.next) {
-  live loaded = Server.desk.reading(id, poem_id)
+pub view ReadingPane(id: Text, listed: Listed, is_judging: Bool, work: Work, on.next) {
+  live loaded = Server.desk.reading(id, listed.id)
 
   reading = @loaded else return
-  poem = reading.poem
+  (poem, poem_id, exit) = (reading.poem, listed.id, listed.exit)
 
   <div class="stack">
     <PoemSheet title={poem.title} pen_name={poem.pen_name} verse={poem.verse}/>
@@ -45,6 +46,7 @@ pub view ReadingPane(id: Text, poem_id: Text, exit: Exit?, work: Work, on.next) 
         if exit is not none { <p class="muted">"Its poet won't be sent this."</p> }
       </div>
     }
+    <Objecting id={id} poem={listed} is_judging={is_judging}/>
   </div>
 }
 
