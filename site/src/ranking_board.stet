@@ -56,7 +56,7 @@ pub view RankingBoard(id: Text, work: Work, open_id: Text, on.open: Text) {
         }
         if @piles[at].is_empty() {
           <p class="hint">
-            if work.is_signed { "None" } else { "Drag a poem here" }
+            if work.is_signed or work.poems.is_empty() { "None" } else { "Drag a poem here" }
           </p>
         }
       </div>

@@ -11,7 +11,7 @@ pub view SeatRow(id: Text, place: Place, candidates: List<Person>) {
   live decision = calls.deciding_on(place)
 
   fn release(holder: Holder) {
-    detail = "Any ranking and comments that they've begun will be deleted."
+    detail = "Any ranking and comments that they've begun will be deleted, and any objection of theirs that's waiting will lapse."
     if await dialog.confirm(
       "Release {holder.name}?",
       detail: detail,
