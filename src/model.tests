@@ -5,11 +5,12 @@ import server/scenarios { TestClient, anonymous, kill, start, wait }
 import ../share/fields { Notes }
 import ../share/seats { Seat }
 import ./account { signed_in }
-import ./cast { adjudicate, announce, hand_over, poem_by, rename, usual_terms }
+import ./cast { adjudicate, announce, hand_over, objections_of, poem_by, rename, usual_terms }
 import ./competitions { Terms }
-import ./desk
+import ./desk { Exit, Fate }
 import ./entries
 import ./main { play }
+import ./objections
 import ./office
 import ./panel
 import ./people { invited }
@@ -40,6 +41,11 @@ type Action =
   | remark(Person, Digit)
   | sign(Person, Taste)
   | take_back(Person)
+  | withdraw_late(Person)
+  // Here and in the next two, the first is the judge and the second the poet.
+  | object(Person, Person)
+  | dismiss(Person, Person)
+  | uphold(Person, Person)
   | announce
   | rename(Person, NewName)
   | suspend(Person, Person)  // The first is made an admin while they disable and enable the second.
@@ -47,6 +53,11 @@ type Action =
   | crash
 
 type Detours = List<(u8, Action)> where it.size <= 8
+
+// Detours would seldom make an objection and then settle it, so these steps come in pairs.
+type Ending = dismissal | upholding | withdrawal | release
+data Dispute { judge: Seat, poet: Digit, ending: Ending, starts: u8, lasts: Digit }
+type Disputes = List<Dispute> where it.size <= 4
 
 // The judge's comments mention the name that they had as they wrote them.
 data Signed { order: List<Person>, worthy: Int, written_as: Text }
@@ -60,6 +71,8 @@ data Model {
   seated: Set<Person> = Set(),
   remarks: Map<Person, Notes> = Map(),
   signed: Map<Person, Signed> = Map(),
+  out: Map<Person, Exit> = Map(),
+  objections: Map<(Person, Person), Fate> = Map(),  // by judge and poet
   names: List<Text> = Person.all.map(person => Text(person.name)),
   announced_names: List<Text> = [],
 }
@@ -67,6 +80,12 @@ data Model {
 // The name that the competition gives a judge or its winner.
 fn Model.shown_name(self, person: Person) -> Text {
   if @is_announced { @announced_names[Int(person)] } else { @names[Int(person)] }
+}
+
+fn Model.still_in(self) -> List<Person> { @poets.filter(poet => not @out.has(poet)) }
+
+fn Model.waiting(self) -> List<(Person, Person)> {
+  @objections.keys().filter(key => @objections.get(key) == :waiting)
 }
 
 fn Model.allows(self, action: Action) -> Bool {
@@ -87,7 +106,13 @@ fn Model.allows(self, action: Action) -> Bool {
     :remark(person, _) | :sign(person, _) =>
       @is_handed_over and @seated.has(person) and not @signed.has(person)
     :take_back(person) => @is_handed_over and @seated.has(person)
-    :announce => @signed.size == 3
+    :withdraw_late(poet) => @is_handed_over and @still_in().has(poet)
+    :object(judge, poet) => @is_handed_over
+      and @seated.has(judge)
+      and @still_in().has(poet)
+      and not @objections.has((judge, poet))
+    :dismiss(judge, poet) | :uphold(judge, poet) => @waiting().has((judge, poet))
+    :announce => @signed.size == 3 and @waiting().is_empty()
     :suspend(admin, other) => admin != other and not @poets.has(admin) and not @seated.has(admin)
     :rename(_, _) | :pass_closing_time | :crash => true
   }
@@ -101,12 +126,22 @@ fn Model.apply(edit self, action: Action) {
     :release(seat) => if @asked.swap_remove(seat) is some(person) {
       _ = @seated.swap_remove(person)
       _ = @remarks.swap_remove(person)
+      for key in @waiting() {
+        if key.0 == person { @objections[key] = :lapsed }
+      }
     }
     :take_seat(person) => _ = @seated.add(person)
     :hand_over => @is_handed_over = true
     :remark(person, draft) => @remarks[person] = "Draft {draft}."
     :sign(person, taste) => @signed[person] = @list_for(person, taste)
     :take_back(person) => _ = @signed.swap_remove(person)
+    :withdraw_late(poet) => @take_out(poet, :withdrawn)
+    :object(judge, poet) => @objections[(judge, poet)] = :waiting
+    :dismiss(judge, poet) => @objections[(judge, poet)] = :dismissed
+    :uphold(judge, poet) => {
+      @objections[(judge, poet)] = :upheld
+      @take_out(poet, :disqualified)
+    }
     :announce => {
       @is_announced = true
       @announced_names = @names
@@ -117,11 +152,27 @@ fn Model.apply(edit self, action: Action) {
   }
 }
 
+// The server leaves the signed lists alone. This strikes the poem from each, as if on paper.
+fn Model.take_out(edit self, poet: Person, exit: Exit) {
+  @out[poet] = exit
+  for key in @waiting() {
+    if key.1 == poet { @objections[key] = :lapsed }
+  }
+
+  for judge in @signed.keys() {
+    edit list = @signed.get(judge) else continue
+    at = list.order.find(poet) else panic("every poem is ranked")
+    _ = list.order.remove(at)
+    if at < list.worthy { list.worthy -= 1 }
+  }
+}
+
 fn Model.list_for(self, judge: Person, taste: Taste) -> Signed {
-  turned = List.filled_by(@poets.size, i => @poets[(i + taste.turn) % @poets.size])
+  poets = @still_in()
+  turned = List.filled_by(poets.size, i => poets[(i + taste.turn) % poets.size])
   Signed {
     order: if taste.is_reversed { turned.reversed() } else { turned },
-    worthy: min(Int(taste.worthy), @poets.size),
+    worthy: min(Int(taste.worthy), poets.size),
     written_as: @names[Int(judge)],
   }
 }
@@ -138,7 +189,7 @@ fn Model.marks(self, poet: Person) -> List<(Int, Bool)> {
 }
 
 fn Model.standings(self) -> List<Person> {
-  @poets.sorted_by(poet => (@marks(poet).sum(mark => mark.0), @marks(poet)[0].0))
+  @still_in().sorted_by(poet => (@marks(poet).sum(mark => mark.0), @marks(poet)[0].0))
 }
 
 fn Model.winner(self) -> Person? {
@@ -147,9 +198,16 @@ fn Model.winner(self) -> Person? {
 
 // ## The real server
 
-data Hall { id: Text, secretary: TestClient, people: List<(TestClient, Text)> }
+data Hall {
+  id: Text,
+  secretary: TestClient,
+  people: List<(TestClient, Text)>,
+  poem_ids: Map<Text, Text> = Map(),  // by pen name, once a judge has seen them
+}
 
 fn Hall.client(self, person: Person) -> TestClient { @people[Int(person)].0 }
+
+fn Hall.poem_id(self, poet: Person) -> Text { @poem_ids.get(poet.pen_name) else "unknown" }
 
 fn Hall.perform(edit self, action: Action, model: Model) {
   match action {
@@ -178,6 +236,20 @@ fn Hall.perform(edit self, action: Action, model: Model) {
       adjudicate(@client(person), @id, words.join(" "))
     }
     :take_back(person) => @client(person).send(Server.desk.take_back_signature(@id))
+    :withdraw_late(poet) =>
+      @client(poet).send(Server.entries.withdraw_late(@id, Seen.of(poem_by(poet.pen_name))))
+    :object(judge, poet) => {
+      if @client(judge).send(Server.desk.overview(@id)) is :working(work) {
+        for poem in work.poems + work.out { @poem_ids[poem.pen_name] = poem.id }
+      }
+
+      @client(judge).send(Server.objections.object(@id, @poem_id(poet), "Says {judge.name}."))
+    }
+    :dismiss(judge, poet) =>
+      @secretary.send(Server.objections.dismiss(@id, @poem_id(poet), @people[Int(judge)].1))
+    :uphold(judge, poet) => @secretary.send(
+      Server.objections.uphold(@id, @poem_id(poet), @people[Int(judge)].1, "To {poet.name}.")
+    )
     :announce => announce(@secretary, @id)
     :rename(person, new) => rename(@client(person), new.name)
     :suspend(admin, other) => @suspend(admin, other)
@@ -225,11 +297,33 @@ fn Hall.expect_names(self, model: Model) {
   }
 }
 
+fn Hall.expect_objections(self, model: Model) {
+  waiting = @secretary.send(Server.objections.waiting(@id))
+  expect waiting.map(it => "{it.judge} on {it.poem.pen_name}: {it.reason}").sorted()
+    == model.waiting()
+      .map(((judge, poet)) => {
+        "{model.shown_name(judge)} on {poet.pen_name}: Says {judge.name}."
+      })
+      .sorted()
+  expect (@secretary.send(Server.results.preview(@id)) is not none)
+    == (model.signed.size == 3 and waiting.is_empty())
+  for person in Person.all {
+    entry = @client(person).send(Server.entries.mine(@id))
+    expect entry.exit == model.out.get(person)
+    expect entry.exit_reason
+      == if entry.exit == :disqualified { some("To {person.name}.") } else { none }
+    if not model.is_handed_over or not model.seated.has(person) { continue }
+    expect objections_of(@client(person), @id).sorted() == Person.all.filter_map(poet => {
+      model.objections.get((person, poet)).map(fate => "{poet.pen_name} {fate.name}")
+    })
+  }
+}
+
 fn Hall.expect_result(self, model: Model) {
   outcome = anonymous().send(Server.results.outcome(@id))
   expect (outcome is not none) == model.is_announced
   for person in Person.all {
-    writers = if model.is_announced and model.poets.has(person) { model.judges() } else { [] }
+    writers = if model.is_announced and model.still_in().has(person) { model.judges() } else { [] }
     comments = @client(person).send(Server.results.my_comments(@id))
     expect comments.map(it => it.judge) == writers.map(judge => model.shown_name(judge))
     expect comments.map(it => it.text) == writers
@@ -238,6 +332,8 @@ fn Hall.expect_result(self, model: Model) {
   }
 
   shown = outcome else return
+  expect shown.disqualified_count == model.out.count((_, exit) => exit is :disqualified)
+  expect shown.withdrawn_count == model.out.count((_, exit) => exit is :withdrawn)
   expect shown.remarks.map(it => (it.judge, it.text)) == model.judges().filter_map(judge => {
     model.remarks.get(judge).map(text => (model.shown_name(judge), Text(text)))
   })
@@ -254,7 +350,7 @@ fn Hall.expect_result(self, model: Model) {
 }
 
 // Random actions would seldom reach an announcement, so they're detours from a usual competition.
-fn usual_actions(tastes: [Taste]) -> List<Action> {
+fn usual_actions(tastes: [Taste], disputes: [Dispute]) -> List<Action> {
   var actions: List<Action> = [:enter(:bo), :enter(:ann), :enter(:cy)]
   judges = [Person.dai, Person.efa, Person.fflur]
   for at, judge in judges {
@@ -262,8 +358,30 @@ fn usual_actions(tastes: [Taste]) -> List<Action> {
   }
 
   actions.push(:hand_over)
+  judging_starts = actions.size
   actions.push(:remark(:efa, 1))
   for at, judge in judges { actions.push(:sign(judge, tastes[at])) }
+  for dispute in disputes {
+    (judge, poet) = (judges[Int(dispute.judge)], Person.all[dispute.poet % 3])
+    at = judging_starts + Int(dispute.starts) % (actions.size - judging_starts + 1)
+    ending: List<Action> = match dispute.ending {
+      :dismissal => [:dismiss(judge, poet)]
+      :upholding => [:uphold(judge, poet)]
+      :withdrawal => [:withdraw_late(poet)]
+      :release => [
+        :take_back(judge),
+        :release(dispute.judge),
+        :ask(dispute.judge, judge),
+        :take_seat(judge),
+        :sign(judge, tastes[0]),
+      ]
+    }
+
+    ends = min(at + dispute.lasts, actions.size)
+    actions =
+      actions[..at] + [Action.object(judge, poet)] + actions[at..ends] + ending + actions[ends..]
+  }
+
   actions.push(:announce)
   actions
 }
@@ -272,10 +390,11 @@ test "the server agrees with a plain model" (
   senior: Taste,
   second: Taste,
   third: Taste,
+  disputes: Disputes,
   detours: Detours,
 ) with scenarios {
   set_time_limit(10m)
-  var actions = usual_actions([senior, second, third])
+  var actions = usual_actions([senior, second, third], disputes)
   for (at, detour) in detours { actions.insert(Int(at) % (actions.size + 1), detour) }
   for person in Person.all { actions.push(:rename(person, :gwen)) }
   play(() => {
@@ -289,6 +408,7 @@ test "the server agrees with a plain model" (
     }
 
     hall.expect_names(model)
+    hall.expect_objections(model)
     hall.expect_result(model)
   })
 }
