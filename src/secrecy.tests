@@ -7,28 +7,68 @@ import ../share/poem { Poem }
 import ../share/seats { Seat }
 import ./account { joined, signed_in }
 import ./cast {
-  adjudicate, announce, festival, hand_over, open_competition, poem_by, poem_id_of, seated, sign,
-  usual_terms,
+  adjudicate, announce, dismiss, festival, hand_over, object, open_competition, poem_by, poem_id_of,
+  seated, set_remarks, sign, uphold, usual_terms, withdraw_late,
 }
 import ./desk
 import ./entries
 import ./main { play }
+import ./objections
 import ./office
 import ./panel
-import ./people { invited }
+import ./people { id_of, invited }
 import ./results
 
 with scenarios
 
 // Takes another competition to its end, since two_worlds makes up its own calls to announce from
-// one that has worked.
-fn announce_another(secretary: TestClient) {
+// one that has worked. Returns its judges.
+fn announce_another(secretary: TestClient) -> List<TestClient> {
   id = open_competition(secretary)
   judges = Seat.all.map(seat => seated(secretary, id, seat, seat.name))
   joined("huw").send(Server.entries.enter(id, poem_by("Eos")))
   hand_over(secretary, id)
   for judge in judges { adjudicate(judge, id, "Eos |") }
   announce(secretary, id)
+  judges
+}
+
+// The same for the calls that take a poem out. Its judge and its two poets are three people whom
+// the scene already has, since each new one multiplies the reads to try.
+fn take_two_out(secretary: TestClient, three: [TestClient]) {
+  (id, judge) = (open_competition(secretary), three[0])
+  secretary.send(
+    Server.panel.ask(id, :senior, id_of(secretary, judge.send(Server.account.my_name())))
+  )
+  judge.send(Server.panel.take_seat(id))
+  three[1].send(Server.entries.enter(id, poem_by("Un")))
+  three[1].send(Server.entries.withdraw(id, Seen.of(poem_by("Un"))))
+  for at, pen_name in ["Un", "Dau"] {
+    three[at + 1].send(Server.entries.enter(id, poem_by(pen_name)))
+  }
+
+  hand_over(secretary, id)
+  set_remarks(judge, id, "Un")
+  object(judge, id, "Un", "Un")
+  dismiss(secretary, id, secretary.send(Server.objections.waiting(id))[0])
+  object(judge, id, "Dau", "Un")
+  uphold(secretary, id, secretary.send(Server.objections.waiting(id))[0], "Un")
+  withdraw_late(three[1], id)
+}
+
+// Each outsider tries to take a poem out, in every way that there is. If one is the judge and
+// another a secretary, the objection is dismissed.
+fn try_to_take_out(outsiders: [TestClient], id: Str, poem_id: Str, judge_id: Str) {
+  attempts = [
+    Server.entries.withdraw(id, Seen.of(poem_by("Alaw"))),
+    Server.entries.withdraw_late(id, Seen.of(poem_by("Alaw"))),
+    Server.objections.object(id, poem_id, "It's copied."),
+    Server.objections.dismiss(id, poem_id, judge_id),
+    Server.objections.uphold(id, poem_id, judge_id, "Published before."),
+  ]
+  for attempt in attempts {
+    for outsider in outsiders { _ = outsider.post_call(attempt) }
+  }
 }
 
 test "no judge, secretary or rival can tell who wrote a poem that didn't win" {
@@ -37,6 +77,8 @@ test "no judge, secretary or rival can tell who wrote a poem that didn't win" {
     (admin, ann, bo, cy) = (signed_in("admin"), joined("ann"), joined("bo"), joined("cy"))
     id = open_competition(admin)
     judges = Seat.all.map(seat => seated(admin, id, seat, seat.name))
+    take_two_out(admin, judges)
+    admin.send(Server.office.delete(open_competition(admin), Seen.of(usual_terms())))
     cy.send(Server.entries.enter(id, poem_by("Cadno")))
     _ = worlds.secretly_either(
       owner: ann,
@@ -46,6 +88,8 @@ test "no judge, secretary or rival can tell who wrote a poem that didn't win" {
     )
 
     hand_over(admin, id)
+    alaw = poem_id_of(judges[0], id, "Alaw")
+    try_to_take_out([copy judges[0], copy admin, cy], id, alaw, id_of(admin, "senior"))
     for judge in judges { adjudicate(judge, id, "Cadno Alaw |") }
     announce(admin, id)
   })
@@ -55,7 +99,7 @@ test "a secretary can't find out who has entered by asking them to judge" {
   set_time_limit(15m)
   two_worlds.run(play, worlds => {
     (admin, (ann, ann_id), bo) = (signed_in("admin"), invited("ann"), joined("bo"))
-    announce_another(admin)
+    take_two_out(admin, announce_another(admin))
 
     // two_worlds needs a call to delete that has worked, too.
     admin.send(Server.office.delete(open_competition(admin), Seen.of(usual_terms())))
@@ -68,6 +112,7 @@ test "a secretary can't find out who has entered by asking them to judge" {
     )
 
     admin.send(Server.panel.ask(id, :senior, ann_id))
+    try_to_take_out([copy admin], id, "unknown", ann_id)
     expect announce(admin, id) fails e
       and e.message == "The judges haven't been given the poems yet."
     expect admin.send(Server.office.delete(id, Seen.of(usual_terms()))) fails e
@@ -80,7 +125,7 @@ test "no admin, even a competing one, can tell from the accounts who else has en
   two_worlds.run(play, worlds => {
     (admin, (ann, ann_id), (bo, bo_id)) = (signed_in("admin"), invited("ann"), invited("bo"))
     (cy, cy_id) = invited("cy")
-    announce_another(admin)
+    take_two_out(admin, announce_another(admin))
     admin.send(Server.office.delete(open_competition(admin), Seen.of(usual_terms())))
     id = open_competition(admin)
     bo.send(Server.entries.enter(id, poem_by("Brân")))
@@ -100,6 +145,8 @@ test "no admin, even a competing one, can tell from the accounts who else has en
       _ = admin.post_call(Server.people.withdraw(rival_id))
     }
 
+    try_to_take_out([copy admin, copy bo], id, "unknown", ann_id)
+
     // two_worlds finds no arguments of its own for this call.
     for outsider in [admin, bo] {
       _ = outsider.post_call(Server.desk.set_remarks(id, Edit.of("", "Da iawn.")))
@@ -112,7 +159,7 @@ test "nobody can tell how a judge is ranking" {
   two_worlds.run(play, worlds => {
     f = festival()
     (ceri, alaw) = (f.judges[0], poem_id_of(f.judges[0], f.id, "Alaw"))
-    announce_another(f.secretary)
+    _ = announce_another(f.secretary)
 
     // The secretary keeps this table, which is still right in only one of the worlds.
     f.adjudicate("Brân | Cadno Alaw", "Alaw | Brân Cadno", "Alaw | Brân Cadno")
@@ -136,6 +183,7 @@ test "nobody but its poet can read a comment, even on the winning poem" {
   set_time_limit(15m)
   two_worlds.run(play, worlds => {
     f = festival()
+    take_two_out(f.secretary, f.judges)
     _ = f.judges[1].send(Server.desk.set_remarks(f.id, Edit.of("", "A good year.")))
     f.adjudicate("Alaw | Brân Cadno", "Alaw | Brân Cadno", "Alaw | Brân Cadno")
     (ceri, alaw) = (f.judges[0], poem_id_of(f.judges[0], f.id, "Alaw"))
@@ -152,6 +200,8 @@ test "nobody but its poet can read a comment, even on the winning poem" {
     )
 
     sign(ceri, f.id)
+    outsiders = [copy f.judges[1], copy f.secretary, copy f.poets[1]]
+    try_to_take_out(outsiders, f.id, alaw, id_of(f.secretary, "dai"))
     announce(f.secretary, f.id)
   })
 }
@@ -179,6 +229,7 @@ test "no secretary, rival or visitor can read a poem that didn't win, or its tit
     (admin, ann, bo) = (signed_in("admin"), joined("ann"), joined("bo"))
     id = open_competition(admin)
     judges = Seat.all.map(seat => seated(admin, id, seat, seat.name))
+    take_two_out(admin, judges)
     bo.send(Server.entries.enter(id, poem_by("Brân")))
     _ = worlds.secretly_either(
       owner: ann,
@@ -192,7 +243,106 @@ test "no secretary, rival or visitor can read a poem that didn't win, or its tit
     )
 
     hand_over(admin, id)
+    try_to_take_out([copy admin, bo], id, poem_id_of(judges[0], id, "Alaw"), id_of(admin, "senior"))
     for judge in judges { adjudicate(judge, id, "Brân Alaw |") }
+    announce(admin, id)
+  })
+}
+
+// ## Objections, and poems that are out
+
+test "no other judge, poet or competing secretary can tell that a judge has objected" {
+  set_time_limit(15m)
+  two_worlds.run(play, worlds => {
+    f = festival()
+    f.secretary.send(Server.people.set_role(id_of(f.secretary, "cy"), :secretary))
+    f.adjudicate("Alaw | Brân Cadno", "Alaw | Brân Cadno", "Alaw | Brân Cadno")
+    (dai, bran) = (f.judges[1], poem_id_of(f.judges[1], f.id, "Brân"))
+    _ = worlds.secretly(
+      owner: dai,
+      outsiders: [copy f.judges[0], copy f.poets[1], copy f.poets[2], anonymous()],
+      () => dai.post_call(Server.objections.object(f.id, bran, "It's copied.")),
+    )
+
+    object(f.judges[0], f.id, "Brân")
+    withdraw_late(f.poets[1], f.id)
+  })
+}
+
+test "a disqualified poet can't tell who objected, or why" {
+  set_time_limit(15m)
+  two_worlds.run(play, worlds => {
+    f = festival()
+    take_two_out(f.secretary, f.judges)
+    f.adjudicate("Alaw | Brân Cadno", "Alaw | Brân Cadno", "Alaw | Brân Cadno")
+    (dai, efa, cadno) = (f.judges[1], f.judges[2], poem_id_of(f.judges[1], f.id, "Cadno"))
+    _ = worlds.secretly_either(
+      owner: dai,
+      outsiders: [copy f.judges[0], copy f.poets[2], anonymous()],
+      () => dai.post_call(Server.objections.object(f.id, cadno, "It's copied.")),
+      () => efa.post_call(Server.objections.object(f.id, cadno, "It's in print.")),
+    )
+
+    try_to_take_out([copy f.judges[0], copy f.poets[2]], f.id, cadno, id_of(f.secretary, "dai"))
+    uphold(f.secretary, f.id, f.objection("ceri", "Cadno"))
+    announce(f.secretary, f.id)
+  })
+}
+
+test "no judge, rival or visitor can read why a poem was disqualified" {
+  set_time_limit(15m)
+  two_worlds.run(play, worlds => {
+    f = festival()
+    take_two_out(f.secretary, f.judges)
+    f.adjudicate("Alaw | Brân Cadno", "Alaw | Brân Cadno", "Alaw | Brân Cadno")
+    object(f.judges[1], f.id, "Cadno")
+    (poem_id, judge_id) = (f.waiting()[0].poem_id, f.waiting()[0].judge_id)
+    _ = worlds.secretly_either(
+      owner: f.poets[2],
+      outsiders: [copy f.judges[1], copy f.poets[1], anonymous()],
+      () => f.secretary.post_call(Server.objections.uphold(f.id, poem_id, judge_id, "Copied.")),
+      () => f.secretary.post_call(Server.objections.uphold(f.id, poem_id, judge_id, "In print.")),
+    )
+
+    try_to_take_out([copy f.judges[1], copy f.poets[1]], f.id, poem_id, judge_id)
+    announce(f.secretary, f.id)
+  })
+}
+
+test "no judge, secretary or rival can tell who wrote a poem that's out" {
+  set_time_limit(15m)
+  two_worlds.run(play, worlds => {
+    (admin, ann, bo, cy) = (signed_in("admin"), joined("ann"), joined("bo"), joined("cy"))
+    id = open_competition(admin)
+    judges = Seat.all.map(seat => seated(admin, id, seat, seat.name))
+    take_two_out(admin, judges)
+    admin.send(Server.office.delete(open_competition(admin), Seen.of(usual_terms())))
+    cy.send(Server.entries.enter(id, poem_by("Cadno")))
+
+    // Ann and Bo swap pen names between the worlds.
+    _ = worlds.secretly_either(
+      owner: ann,
+      outsiders: [copy judges[0], copy admin, cy, anonymous()],
+      () => {
+        ann.send(Server.entries.enter(id, poem_by("Alaw")))
+        bo.post_call(Server.entries.enter(id, poem_by("Brân")))
+      },
+      () => {
+        bo.send(Server.entries.enter(id, poem_by("Alaw")))
+        ann.post_call(Server.entries.enter(id, poem_by("Brân")))
+      },
+    )
+
+    hand_over(admin, id)
+    object(judges[0], id, "Alaw")
+    uphold(admin, id, admin.send(Server.objections.waiting(id))[0])
+    for poet in [ann, bo] {
+      if poet.send(Server.entries.mine(id)).exit is none { withdraw_late(poet, id) }
+    }
+
+    alaw = poem_id_of(judges[0], id, "Alaw")
+    try_to_take_out([copy judges[0], copy admin, cy], id, alaw, id_of(admin, "senior"))
+    for judge in judges { adjudicate(judge, id, "Cadno |") }
     announce(admin, id)
   })
 }
