@@ -162,7 +162,9 @@ pub fn object(judge: TestClient, id: Str, pen_name: Str, reason: Notes = "It's c
 // What has become of each of a judge's objections, as in "Alaw waiting".
 pub fn objections_of(judge: TestClient, id: Str) -> List<Text> {
   work = work_of(judge, id)
-  (work.poems + work.out).filter_map(poem => poem.objection.map(it => "{poem.pen_name} {it.fate.name}"))
+  (work.poems + work.out).filter_map(
+    poem => poem.objection.map(it => "{poem.pen_name} {it.fate.name}")
+  )
 }
 
 pub fn Festival.waiting(self) -> List<Waiting> { @secretary.send(Server.objections.waiting(@id)) }
@@ -176,7 +178,12 @@ pub fn dismiss(secretary: TestClient, id: Str, objection: Waiting) {
   secretary.send(Server.objections.dismiss(id, objection.poem_id, objection.judge_id))
 }
 
-pub fn uphold(secretary: TestClient, id: Str, objection: Waiting, reason: Notes = "Published before.") {
+pub fn uphold(
+  secretary: TestClient,
+  id: Str,
+  objection: Waiting,
+  reason: Notes = "Published before.",
+) {
   secretary.send(Server.objections.uphold(id, objection.poem_id, objection.judge_id, reason))
 }
 

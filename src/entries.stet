@@ -93,6 +93,7 @@ export mutation withdraw_late(user: User, edit db: State, edit tx: Tx, id: Text,
   if db.exits.has((id, poem_id)) { fail calls.invalid("Your poem is already out.") }
   seen.check_unchanged(saved)
   db.put_out(edit tx, id, poem_id, :withdrawn)
+  proof state.stays_valid(old db, db, id, poem_id)
 }
 
 // An ordinary id begins with the time, from which a judge could tell when a poem was entered.

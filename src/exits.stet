@@ -39,6 +39,14 @@ pub fn State.is_ready_to_sign(self, id: Str, adjudication: Adjudication) -> Bool
   counted.covers(@ids_still_in(id))
 }
 
+pub fn State.exit_count(self, id: Str, exit: Exit) -> Int {
+  count_exits(@exits, id, @poem_ids(id), exit)
+}
+
+fn count_exits(exits: Exits, id: Str, poem_ids: [Text], exit: Exit) -> Int {
+  poem_ids.count(poem_id => exits.get((id, poem_id)) == exit)
+}
+
 // The judges are mailed, since they may want to move their lines.
 pub fn State.put_out(edit self, edit tx: saved_state.Tx, id: Str, poem_id: Str, exit: Exit) {
   @exits.insert((id, poem_id), exit)

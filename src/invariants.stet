@@ -50,6 +50,46 @@ spec fn State.has_one_poet_per_poem(self) -> Bool {
   }
 }
 
+// When a poem goes out, each signed list is still complete, and no announced count changes.
+pub proof fn stays_valid(before: State, after: State, id: Str, poem_id: Str) {
+  require identical(after.competitions, before.competitions)
+  require identical(after.poems, before.poems) and identical(after.ballots, before.ballots)
+  require identical(after.envelopes, before.envelopes)
+  require after.exits.differs_only_at(before.exits, (id, poem_id))
+    and after.exits.has((id, poem_id))
+  require not before.is_announced(id)
+  claim if before.is_valid() { after.is_valid() }
+
+  prove every other_id: Text, ranking: Ranking {
+    other_id == id
+      or identical(after.as_counted(other_id, ranking), before.as_counted(other_id, ranking))
+  }
+
+  prove every ranking: Ranking {
+    if before.lists_each_poem_once(id, before.as_counted(id, ranking).order) {
+      after.lists_each_poem_once(id, after.as_counted(id, ranking).order)
+    }
+  } by {
+    loses_one(before.exits, after.exits, id, poem_id, ranking.order)
+  }
+
+  prove if before.has_complete_ballots() { after.has_complete_ballots() }
+  prove if before.has_counted_results() { after.has_counted_results() }
+}
+
+proof fn loses_one(was: Exits, now: Exits, id: Str, poem_id: Str, poem_ids: [Text]) {
+  require every other: Text {
+    now.has((id, other)) == (other == poem_id or was.has((id, other)))
+  }
+
+  claim poem_ids.filter(other => not now.has((id, other)))
+    == poem_ids.filter(other => not was.has((id, other))).filter(other => other != poem_id)
+
+  if poem_ids.size > 0 {
+    loses_one(was, now, id, poem_id, poem_ids[..poem_ids.size - 1])
+  }
+}
+
 // ## The same, as tests that a start can run
 
 fn State.all_ballots_are_complete(self) -> Bool {

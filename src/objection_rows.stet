@@ -10,6 +10,8 @@ pub data Objection { reason: Private<Notes>, fate: Fate = :waiting }
 // The ids of a competition, one of its poems and the judge who objects to it.
 pub type ObjectionKey = (Text, Text, Text)
 
+pub type Objections = store.Table<ObjectionKey, Objection>
+
 pub fn State.is_waiting(self, key: ObjectionKey) -> Bool { @objections.get(key)?.fate == :waiting }
 
 pub fn State.waiting_objections(self, id: Str) -> List<ObjectionKey> {
@@ -33,9 +35,30 @@ pub fn State.settle(edit self, key: ObjectionKey, fate: Fate) {
 }
 
 pub fn State.lapse_objections_to(edit self, id: Str, poem_id: Str) {
-  for key in @waiting_objections(id).filter(it => it.1 == poem_id) { @settle(key, :lapsed) }
+  lapse(edit @objections, @waiting_objections(id).filter(key => key.1 == poem_id))
 }
 
 pub fn State.lapse_objections_by(edit self, id: Str, judge_id: Str) {
-  for key in @waiting_objections(id).filter(it => it.2 == judge_id) { @settle(key, :lapsed) }
+  lapse(edit @objections, @waiting_objections(id).filter(key => key.2 == judge_id))
+}
+
+fn lapse(edit objections: Objections, keys: [ObjectionKey]) {
+  claim has_lapsed(objections, old objections, keys)
+
+  for at, key in keys {
+    invariant has_lapsed(objections, old objections, keys[..at])
+
+    _ = objections.update(key, objection => { objection.fate = :lapsed })
+  }
+}
+
+// Whether these have lapsed, and nothing else has changed.
+spec fn has_lapsed(now: Objections, was: Objections, keys: [ObjectionKey]) -> Bool {
+  every key: ObjectionKey {
+    if keys.has(key) and was.row(key) is some(earlier) {
+      identical(now.row(key), some(Objection { ..earlier, fate: :lapsed }))
+    } else {
+      identical(now.row(key), was.row(key))
+    }
+  }
 }

@@ -72,4 +72,5 @@ export mutation uphold(
   db.put_out(edit tx, id, poem_id, :disqualified)
   db.exit_reasons.insert((id, poem_id), Private(poem_id, reason))
   db.tell_poet_of(edit tx, id, poem_id)
+  proof state.stays_valid(old db, db, id, poem_id)
 }

@@ -9,7 +9,7 @@ import ../share/ranking { Ranking }
 import ../share/seats { Seat }
 import ./access
 import ./count { Rankings }
-import ./state { State }
+import ./state { Exit, State }
 
 // Where one judge put a poem.
 pub data Mark { rank: Int, is_worthy: Bool }
@@ -45,7 +45,10 @@ pub data Outcome {
 
 // Returns none until all three judges have signed, and while an objection waits.
 export query preview(staff: Staff, db: State, id: Text) -> List<Standing>? {
-  claim if succeeds { (result is none) == (signed_rankings(db, id) is none or db.has_waiting_objection(id)) }
+  claim if succeeds {
+    (result is none) == (signed_rankings(db, id) is none or db.has_waiting_objection(id))
+  }
+
   claim if succeeds and db.is_valid() and result is some(rows) { is_signed_count(db, id, rows) }
 
   access.count_to_announce(db, staff, id).map(count => standings(count))
@@ -91,14 +94,19 @@ export query outcome(_user: User?, db: State, id: Text) -> Outcome? by anyone {
     are_remarks(db, id, shown.remarks)
   }
 
+  claim if succeeds and result is some(shown) {
+    shown.disqualified_count == count_of_exit(db, id, :disqualified)
+      and shown.withdrawn_count == count_of_exit(db, id, :withdrawn)
+  }
+
   published = try access.published(db, id)
   Outcome {
     at: published.announcement.at,
     chaired: chaired(published),
     standings: standings(published.count),
     remarks: published.remarks,
-    disqualified_count: published.exits.count(exit => exit is :disqualified),
-    withdrawn_count: published.exits.count(exit => exit is :withdrawn),
+    disqualified_count: db.exit_count(id, :disqualified),
+    withdrawn_count: db.exit_count(id, :withdrawn),
   }
 }
 

@@ -76,6 +76,10 @@ spec fn is_as_announced(db: State, id: Str, shown: Outcome) -> Bool {
     }
 }
 
+spec fn count_of_exit(db: State, id: Str, exit: Exit) -> Int {
+  db.poem_ids(id).count(poem_id => db.exits.row((id, poem_id)) == exit)
+}
+
 // ## The judges' words
 
 // Whether each is the general remarks that its judge signed, and so isn't a comment to a poet.

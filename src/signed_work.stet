@@ -13,7 +13,6 @@ pub data Published {
   count: Count,
   remarks: List<Letter>,
   winning_poem: Poem?,
-  exits: List<Exit>,
 }
 
 // Returns none until all three judges have signed, and while an objection waits.
@@ -37,7 +36,6 @@ pub fn published(db: State, id: Str) -> Published? {
     remarks: letters(db, id, saved, adjudication => adjudication.remarks)
       .filter(letter => is_visible(letter.text)),
     winning_poem: announcement.winner.map(winner => read_poem(db.poems, id, winner.poem_id)),
-    exits: db.exits.all().under(id).values(),
   }
 }
 
@@ -57,6 +55,10 @@ fn count_of(db: State, id: Str, saved: Competition) -> Count? {
   claim result?.rankings == db.signed_rankings(id, saved.panel)
   claim if result is some(count) {
     every poem_id, pen_name in count.pen_names { pen_name == db.saved_poem(id, poem_id)?.pen_name }
+  }
+
+  claim if db.is_valid() and result is some(count) {
+    db.lists_each_poem_once(id, count.rankings.senior.order) and count.rankings.have_same_poems()
   }
 
   Count {

@@ -60,7 +60,6 @@ fn exits_in_words(outcome: Outcome) -> Text? {
     (0, 0) => none
     (count, 0) => "{count.with_noun("poem was", "poems were")} disqualified."
     (0, count) => "{count.with_noun("poem was", "poems were")} withdrawn."
-    (disqualified, withdrawn) =>
-      "{disqualified.with_noun("poem was", "poems were")} disqualified and {withdrawn.with_noun("was", "were")} withdrawn."
+    (disqualified, withdrawn) => "{disqualified.with_noun("poem was", "poems were")} disqualified and {withdrawn.with_noun("was", "were")} withdrawn."
   }
 }

@@ -57,8 +57,7 @@ view EnteredPoem(summary: Summary, poem: Poem, may_change: Bool) {
   }
 
   fn withdraw_late() {
-    detail =
-      "It will be out for good, and you'll get no comments. The judges will see that {poem.pen_name} has withdrawn."
+    detail = "It will be out for good, and you'll get no comments. The judges will see that {poem.pen_name} has withdrawn."
     if await dialog.confirm(
       "Withdraw your poem?",
       detail: detail,

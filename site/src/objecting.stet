@@ -15,7 +15,9 @@ pub view Objecting(id: Text, poem: Listed, is_judging: Bool) {
     </div>
   } else if is_judging and poem.exit is none {
     <p><button class="ghost" on.click={@is_writing = true}>"Object to this poem"</button></p>
-    if @is_writing { <ObjectionDialog id={id} poem={poem} on.close={@is_writing = false}/> }
+    if @is_writing {
+      <ObjectionDialog id={id} poem={poem} on.close={@is_writing = false}/>
+    }
   }
 }
 

@@ -118,7 +118,9 @@ view PoemRow(poem: Listed, ranking: Ranking, is_open: Bool, ...button) {
     <span class="names">
       <strong>{poem.pen_name}</strong>
       <small>{poem.title}</small>
-      if poem.objection is some(own) { <small class="fate">"Your objection: {own.fate.name}"</small> }
+      if poem.objection is some(own) {
+        <small class="fate">"Your objection: {own.fate.name}"</small>
+      }
     </span>
     if poem.exit is some(exit) {
       <span class="badge">{label(exit)}</span>
