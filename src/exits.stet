@@ -29,6 +29,14 @@ pub fn State.as_counted(self, id: Str, ranking: Ranking) -> Ranking {
   }
 }
 
+// The harm to another poet would be to lose their place in a list, or a mark, or to see a rival
+// gain one.
+pub proof fn moves_no_poem_across_the_line(db: State, id: Str, ranking: Ranking, poem_id: Str) {
+  require db.is_in(id, poem_id)
+  claim db.as_counted(id, ranking).order.has(poem_id) == ranking.order.has(poem_id)
+  claim db.as_counted(id, ranking).finds_worthy(poem_id) == ranking.finds_worthy(poem_id)
+}
+
 fn still_in(exits: Exits, id: Str, poem_ids: [Text]) -> List<Text> {
   poem_ids.filter(poem_id => not exits.has((id, poem_id)))
 }

@@ -2,9 +2,9 @@
 import server/backend { Staff, Tx, User }
 import server/private_rows { Private }
 import ../share/fields { Notes }
-import ../share/visible { check_visible }
+import ../share/visible { check_visible, is_visible }
 import ./access
-import ./state { Objection, State }
+import ./state { Objection, ObjectionKey, State }
 
 pub type Waiting = access.Waiting
 
@@ -16,6 +16,12 @@ export mutation object(
   poem_id: Text,
   reason: Notes,
 ) {
+  claim succeeds
+    == ((old db).competitions.row(id)?.stage == :judging
+      and (old db).ballots.has((id, user.id))
+      and (old db).is_in(id, poem_id)
+      and not (old db).objections.has((id, poem_id, user.id))
+      and is_visible(reason))
   claim if succeeds {
     db.objections.row((id, poem_id, user.id)) == Objection { reason: Private(user.id, reason) }
       and db.objections.differs_only_at((old db).objections, (id, poem_id, user.id))
@@ -28,6 +34,15 @@ export mutation object(
 }
 
 export query waiting(staff: Staff, db: State, id: Text) -> List<Waiting> {
+  // One that was left out would hold up the result for ever.
+  claim if succeeds {
+    every poem_id: Text, judge_id: Text {
+      if db.objections.row((id, poem_id, judge_id))?.fate == :waiting {
+        any shown in result { shown.poem_id == poem_id and shown.judge_id == judge_id }
+      }
+    }
+  }
+
   access.objections_to_rule_on(db, staff, id)
 }
 
@@ -40,6 +55,7 @@ export mutation dismiss(
   poem_id: Text,
   judge_id: Text,
 ) {
+  claim succeeds == may_rule(old db, staff, (id, poem_id, judge_id))
   claim if succeeds {
     db.objections.row((id, poem_id, judge_id))?.fate == :dismissed
       and db.objections.differs_only_at((old db).objections, (id, poem_id, judge_id))
@@ -59,6 +75,7 @@ export mutation uphold(
   judge_id: Text,
   reason: Notes,
 ) {
+  claim succeeds == (may_rule(old db, staff, (id, poem_id, judge_id)) and is_visible(reason))
   claim if succeeds {
     db.objections.row((id, poem_id, judge_id))?.fate == :upheld
       and db.exits.row((id, poem_id)) == :disqualified
@@ -73,4 +90,11 @@ export mutation uphold(
   db.exit_reasons.insert((id, poem_id), Private(poem_id, reason))
   db.tell_poet_of(edit tx, id, poem_id)
   proof state.stays_valid(old db, db, id, poem_id)
+}
+
+spec fn may_rule(db: State, staff: Staff, key: ObjectionKey) -> Bool {
+  db.competitions.row(key.0)?.stage == :judging
+    and db.objections.row(key)?.fate == :waiting
+    and not db.has_own_poem(staff, key.0)
+    and not db.ballots.has((key.0, staff.id))
 }

@@ -3,6 +3,7 @@
 // that names a judge or a poet.
 import server/backend { Now, Staff, User }
 import ./competitions
+import ./objections
 import ./panel
 import ./results
 import ./state { State, UserName }
@@ -30,6 +31,17 @@ pub fn seats_keep_names(
   claim result
 
   outlasts(edit db, renaming, id, state => panel.places(staff, state, id))
+}
+
+pub fn objections_keep_names(
+  edit db: State,
+  renaming: Renaming,
+  staff: Staff,
+  id: Text,
+) -> ProofOnly<Bool> fails nothing {
+  claim result
+
+  outlasts(edit db, renaming, id, state => objections.waiting(staff, state, id))
 }
 
 pub fn outcome_keeps_names(

@@ -13,10 +13,11 @@ import ./access
 import ./competitions
 import ./desk
 import ./entries
+import ./objections
 import ./panel
 import ./people
 import ./results
-import ./state { Adjudication, Ballot, Panel, State }
+import ./state { Adjudication, Ballot, Objection, Panel, State }
 
 pub fn list_keeps_secrets(edit db: State, change: Change, user: User?, now: Now) -> ProofOnly<Bool>
     fails nothing {
@@ -45,6 +46,11 @@ pub fn entry_keeps_secrets(
   id: Text,
 ) -> ProofOnly<Bool> fails nothing {
   claim result
+
+  // A poet sees why their own poem was disqualified.
+  if db.own_poem_id(user, id) is some(poem_id) and change.is_reason_for(id, poem_id) {
+    return proof_only(true)
+  }
 
   is_kept(edit db, change, user.id, state => entries.mine(user, state, now, id))
 }
@@ -81,12 +87,29 @@ pub fn preview_keeps_secrets(
   staff: Staff,
   id: Text,
 ) -> ProofOnly<Bool> fails nothing {
-  claim result
+  claim result by { cases change }
 
   // A secretary sees the rankings once all three judges have signed.
   if change.rewrites_in(id) and have_all_signed(db, id) { return proof_only(true) }
 
+  // An objection holds up their count.
+  if change.is_objection_in(id) and may_run(db, staff, id) { return proof_only(true) }
+
   is_kept(edit db, change, staff.id, state => results.preview(staff, state, id))
+}
+
+pub fn objections_keep_secrets(
+  edit db: State,
+  change: Change,
+  staff: Staff,
+  id: Text,
+) -> ProofOnly<Bool> fails nothing {
+  claim result by { cases change }
+
+  // The query's own claims say that they're shown just this competition's waiting objections.
+  if change is :objection(_, _, _, _) and may_run(db, staff, id) { return proof_only(true) }
+
+  is_kept(edit db, change, staff.id, state => objections.waiting(staff, state, id))
 }
 
 // The winner's name is copied out at the announcement, so this holds for their envelope too.
@@ -96,7 +119,7 @@ pub fn outcome_keeps_secrets(
   user: User?,
   id: Text,
 ) -> ProofOnly<Bool> fails nothing {
-  claim result
+  claim result by { cases change }
 
   is_kept(edit db, change, user?.id, state => results.outcome(user, state, id))
 }
@@ -126,6 +149,10 @@ pub fn account_refusal_keeps_secrets(
   claim result
 
   is_kept(edit db, change, staff.id, state => people.my_refusal(staff, state))
+}
+
+fn may_run(db: State, staff: Staff, id: Str) -> Bool {
+  not db.has_own_poem(staff, id) and not db.ballots.has((id, staff.id))
 }
 
 // This doesn't call `signed_rankings`, or a slip there would change the rule along with the code.
@@ -203,6 +230,33 @@ pub fn entering_keeps_secrets(
       state,
       tx,
       (edit trial, edit trial_tx) => entries.enter(user, edit trial, edit trial_tx, id, poem),
+    )
+  })
+}
+
+pub fn objecting_keeps_secrets(
+  edit db: State,
+  tx: Tx,
+  change: Change,
+  user: User,
+  id: Text,
+  poem_id: Text,
+  reason: Notes,
+) -> ProofOnly<Bool> fails nothing {
+  claim result
+
+  is_kept(edit db, change, user.id, state => {
+    dry_run(
+      state,
+      tx,
+      (edit trial, edit trial_tx) => objections.object(
+        user,
+        edit trial,
+        edit trial_tx,
+        id,
+        poem_id,
+        reason,
+      ),
     )
   })
 }

@@ -6,6 +6,9 @@ pub type Change =
   | envelope(id: Text, poet: User, poem_id: Text?)  // makes them the author of a poem, or of none
   | adjudication(id: Text, judge_id: Text, other: Adjudication)  // before the announcement
   | comment(id: Text, judge_id: Text, poem_id: Text, other: Notes)  // a signed one, at any time
+  // or whether there is one
+  | objection(id: Text, judge_id: Text, poem_id: Text, other: Objection?)
+  | exit_reason(id: Text, poem_id: Text, other: Notes)  // why a poem was disqualified
 
 // Whether the change makes no difference to a query's reply. Its owner may see it, of course.
 fn is_kept<T: Owned, E: Owned>(
@@ -14,17 +17,19 @@ fn is_kept<T: Owned, E: Owned>(
   asker_id: Text?,
   query: fn(State) -> T fails E,
 ) -> ProofOnly<Bool> fails nothing {
-  if asker_id == change.owner_id() { return proof_only(true) }
+  if asker_id is some(person_id) and change.owner_id() == person_id { return proof_only(true) }
   before = reply(() => query(db))
   change.apply(edit db)
   after = reply(() => query(db))
   proof_only(identical(before, after))
 }
 
-fn Change.owner_id(self) -> Text {
+fn Change.owner_id(self) -> Text? {
   match self {
     :envelope(_, poet, _) => poet.id
     :adjudication(_, judge_id, _) | :comment(_, judge_id, _, _) => judge_id
+    :objection(_, judge_id, _, _) => judge_id
+    :exit_reason(_, _, _) => none
   }
 }
 
@@ -34,6 +39,14 @@ fn Change.rewrites_in(self, id: Str) -> Bool {
 
 fn Change.is_comment_on(self, id: Str, poem_id: Str) -> Bool {
   self is :comment(changed_id, _, changed_poem, _) and changed_id == id and changed_poem == poem_id
+}
+
+fn Change.is_reason_for(self, id: Str, poem_id: Str) -> Bool {
+  self is :exit_reason(changed_id, changed_poem, _) and changed_id == id and changed_poem == poem_id
+}
+
+fn Change.is_objection_in(self, id: Str) -> Bool {
+  self is :objection(changed_id, _, _, _) and changed_id == id
 }
 
 fn Change.apply(self, edit db: State) {
@@ -59,6 +72,10 @@ fn Change.apply(self, edit db: State) {
       or identical(now?.comments.get(poem_id), was?.comments.get(poem_id))
   }
 
+  claim every id: Text {
+    @is_objection_in(id) or db.has_waiting_objection(id) == (old db).has_waiting_objection(id)
+  }
+
   match self {
     :envelope(id, poet, some(poem_id)) => db.seal_envelope(poet, id, poem_id)
     :envelope(id, poet, none) => db.return_envelope(poet, id)
@@ -75,6 +92,10 @@ fn Change.apply(self, edit db: State) {
         is_signed: true,
       })
     }
+    :objection(id, judge_id, poem_id, some(other)) =>
+      db.objections.put((id, poem_id, judge_id), other)
+    :objection(id, judge_id, poem_id, none) => db.objections.remove((id, poem_id, judge_id))
+    :exit_reason(id, poem_id, other) => db.exit_reasons.put((id, poem_id), Private(poem_id, other))
   }
 }
 
