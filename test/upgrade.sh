@@ -1,17 +1,17 @@
 #!/bin/sh
-# Starts the built server on data from commit 2032901, which didn't save the judges' names with a
-# result. Mair, Huw and Non have judged one competition, and Huw became Huw Prys between signing and
-# its announcement. He also has a seat in another, which isn't announced.
+# Starts the built server on data that earlier releases saved.
 set -eu
-announced='{"id":"0664968a67a058685c1088ee8802a87b"}'
-unannounced='{"id":"0664968a6adc782aca442f7fef106eeb"}'
 
-old_data="$(cd "$(dirname "$0")" && pwd)/old_data/announced.tar.gz"
+old_data="$(cd "$(dirname "$0")" && pwd)/old_data"
 folder=$(mktemp -d)
 server=
 trap '[ -z "$server" ] || stop; rm -rf "$folder"' EXIT
-mkdir "$folder/data"
-tar -xzf "$old_data" -C "$folder/data"
+
+unpack() {
+  rm -rf "$folder/data" "$folder"/*.cookies
+  mkdir "$folder/data"
+  tar -xzf "$old_data/$1.tar.gz" -C "$folder/data"
+}
 
 start() {
   DATA="$folder/data" DATA_THERE=1 timeout 120 "$PROGRAM" &
@@ -38,6 +38,19 @@ expect() {
   [ "$found" = "$5" ] || { echo "$2 gave $found, and not $5"; exit 1; }
 }
 
+sign_in() {
+  for person in "$@"; do
+    login="{\"email\":\"$person@example.com\",\"password\":\"a-password\"}"
+    call "$person" account/sign_in "$login" > /dev/null
+  done
+}
+
+# Commit 2032901 didn't save the judges' names with a result. Mair, Huw and Non have judged one
+# competition, and Huw became Huw Prys between signing and its announcement. He also has a seat in
+# another, which isn't announced.
+announced='{"id":"0664968a67a058685c1088ee8802a87b"}'
+unannounced='{"id":"0664968a6adc782aca442f7fef106eeb"}'
+
 expect_names() {
   expect visitor competitions/one "$announced" name 'Mair,Huw Prys,Non'
   expect visitor results/outcome "$announced" judge 'Mair,Huw Prys,Non'
@@ -46,12 +59,9 @@ expect_names() {
   expect visitor competitions/one "$unannounced" name 'Someone Else'
 }
 
+unpack announced
 start
-for person in admin ann huw; do
-  login="{\"email\":\"$person@example.com\",\"password\":\"a-password\"}"
-  call "$person" account/sign_in "$login" > /dev/null
-done
-
+sign_in admin ann huw
 call huw account/set_name '{"change":{"was":"Huw Prys","now":"Someone Else"}}' > /dev/null
 expect_names
 
@@ -59,3 +69,23 @@ expect_names
 stop
 start
 expect_names
+stop
+
+# At commit 9dde54b no poem could go out. Ann Jones has won one competition as Eos. In another, Mair
+# has signed "Alaw Cadno Bran |", and Huw and Non "Bran Alaw | Cadno".
+announced='{"id":"066498cd268038735b41e6ccd2b05123"}'
+judging_id='"id":"066498cd26ddf8f40e93028e8691956e"'
+
+unpack judging
+start
+sign_in admin cy
+expect admin results/preview "{$judging_id}" pen_name 'Alaw,Bran,Cadno'
+cadno='{"pen_name":"Cadno","title":"Cerdd","verse":"Llanw"}'
+call cy entries/withdraw_late "{$judging_id,\"seen\":$cadno}" > /dev/null
+stop
+
+start
+expect admin results/preview "{$judging_id}" pen_name 'Bran,Alaw'
+expect visitor results/outcome "$announced" name 'Ann Jones'
+expect visitor results/outcome "$announced" verdict 'chaired,worthy,not_worthy'
+expect cy results/my_comments "$announced" judge 'Mair,Huw,Non'
