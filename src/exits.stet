@@ -7,6 +7,9 @@ pub type Exit = disqualified | withdrawn
 pub type Exits = store.Table<Key, Exit>
 
 pub fn State.is_in(self, id: Str, poem_id: Str) -> Bool {
+  // The rules and the claims call this too, so only this claim would notice a slip here.
+  claim result == (@poems.row((id, poem_id)) is not none and @exits.row((id, poem_id)) is none)
+
   @poems.has((id, poem_id)) and not @exits.has((id, poem_id))
 }
 
