@@ -1,9 +1,13 @@
 # Notes
 
 ## Open questions
-- **May a judge who is released, and then seated again, object to the same poem again?** Not today,
-  since each judge objects to a poem once. Their lapsed objection stays lapsed, and another judge
-  can still object.
+- **What if a judge signed while a poem was out, and never ranked it or commented on it?** Then it
+  can't be put back until they take their signature back. The ticket makes no such exception, but a
+  signed list has to cover every poem that's in, and only its judge can change it or unsign it. The
+  refusal tells the secretary that there's such a judge, and not which. A judge who won't take their
+  signature back therefore keeps the poem out.
+- **Should a judge who rearranged their list while a poem was out have to sign again when it's put
+  back?** Not today. Their signature stands and they're mailed, but the secretary needn't wait.
 
 ## Rules that always hold
 Names
@@ -33,11 +37,12 @@ Judging
   change them, and saving those moves no poem or line.
 - A judge can sign only when they've ranked every poem that's still in once, and commented on each.
 - What a judge has signed doesn't change, and they can't be replaced, unless they take their
-  signature back. A poem that goes out is only passed over in it.
+  signature back. A poem that goes out is only passed over in it, until it's put back.
 
 Objections
 - Only a seated judge objects, to a poem that's still in, from the hand-over until the announcement.
-  Each does so once for a poem, with a reason. That leaves their ranking, comments and signature alone.
+  Each does so once for a poem, with a reason, even if they're released and seated again or the poem
+  is put back. That leaves their ranking, comments and signature alone.
 - Only that judge and the secretaries who may run the competition learn of it.
 - Only one of those secretaries dismisses or upholds it, and only while it waits. It lapses if its
   poem goes out or its judge is released.
@@ -45,12 +50,21 @@ Objections
 
 A poem that's out
 - A poem goes out only by its own poet's withdrawal, or by a judge's objection that a secretary
-  upholds, and never after the announcement. It then stays out.
+  upholds, and never after the announcement. A withdrawn poem stays out.
 - It never wins, and the count is just what the three signed lists would give if it had never been
   in them. The poems under it move up a rank, and keep their order and their side of the line.
 - It can't be moved, commented on or objected to. Signatures stand.
 - Its poet gets no comments. Only they are shown the secretary's reason for disqualifying it, and
   they aren't shown who objected or why.
+
+Putting a poem back
+- Only a secretary who may run the competition puts a poem back, only a disqualified one, and never
+  after the announcement. That shows nobody who is behind its pen name.
+- It isn't put back while any judge's signed work lacks a rank or a comment for it.
+- It's then in, like any other. It returns to where each judge had it, with their comment, and the
+  poems under it move down a rank. Signatures stand.
+- The ruling that disqualified it is overturned, and the reason is deleted. Objections that lapsed
+  stay lapsed. The result doesn't count it as disqualified, or say that it ever was.
 
 The result
 - Only a secretary can announce it, and only when all three judges have signed and no objection waits.
@@ -72,7 +86,7 @@ Who may see and do what
 | Anyone, signed in or not | Each competition's terms and seated judges, and what's published | Joins |
 | A poet | Their own poem, and whether it's out. After the announcement, the comments on it, which no other poet sees | Enters, revises and withdraws a poem |
 | A judge | The poems under their pen names, once entries are handed over, and which are out. Their own ranking, comments and objections, and no other judge's ranking until the announcement | Takes their seat, ranks, draws the line, comments, objects and signs |
-| A secretary | The accounts, how many poems are in, and who has signed. Each waiting objection, with its poem. Once all three have signed, and while none waits, the count by pen name | Opens a competition, asks the judges, closes entries, rules on objections and announces |
+| A secretary | The accounts, how many poems are in, and who has signed. Each waiting objection, with its poem. Until the announcement, the disqualified poems' pen names. Once all three have signed, and while none waits, the count by pen name | Opens a competition, asks the judges, closes entries, rules on objections, puts a poem back and announces |
 | An admin | The same as a secretary | The same, and makes secretaries |
 
 ## Other rules
@@ -99,7 +113,12 @@ Who may see and do what
 - The reason for an objection or a disqualification can be as long as a comment.
 - The page asks before it puts a poem out. A withdrawal that was confirmed as a deletion, and arrives
   after the hand-over, is refused, so that the poet is asked again.
+- The page asks before it puts a poem back, and needs no reason. If the poem has been put back and
+  disqualified again since the secretary saw it, they're refused and asked again.
 - A judge can still read a poem that's out, and the comment that they'd saved on it.
+- A poem that's out keeps its place among those that a judge doesn't move. It keeps its side of the
+  line too, unless the judge moves the line past it and another poem, and it crosses back if they
+  move the line back. One that they hadn't ranked comes back unranked.
 - If no poem is left, the judges can still sign, and the chair is withheld.
 - The page doesn't let a judge sign while a move is still being saved, or over a comment or general
   remarks that they've typed and not saved.
@@ -109,6 +128,7 @@ Who may see and do what
   handed to the judges, and doesn't drop when a poem goes out.
 - A competition that has no poems can't be handed over. It can be extended or deleted.
 - Judges are mailed when they're asked and when the poems are ready, and those who are seated when a
-  poem goes out. The secretaries who may run a competition are mailed at each objection. A poet is
-  mailed if their poem is disqualified, and at the announcement if it's still in.
+  poem goes out or is put back. The secretaries who may run a competition are mailed at each
+  objection. A poet is mailed if their poem is disqualified or put back, and at the announcement if
+  it's in.
 - No mail has a pen name, a comment, a reason, a ruling or the result in it.
