@@ -70,6 +70,7 @@ fn set_up_users(name: Str) -> Customer {
       "/_calls/objections/waiting",
       "/_calls/objections/dismiss",
       "/_calls/objections/uphold",
+      "/_calls/objections/disqualified",
       "/_calls/panel/places",
       "/_calls/panel/ask",
       "/_calls/panel/release",

@@ -11,7 +11,7 @@ import ./competitions { Terms }
 import ./count { ranking_of }
 import ./desk { Work }
 import ./entries
-import ./objections { Waiting }
+import ./objections { Disqualified, Waiting }
 import ./office
 import ./panel
 import ./people { invited }
@@ -185,6 +185,16 @@ pub fn uphold(
   reason: Notes = "Published before.",
 ) {
   secretary.send(Server.objections.uphold(id, objection.poem_id, objection.judge_id, reason))
+}
+
+// Non objects to the poem, and the secretary upholds that.
+pub fn Festival.disqualify(self, pen_name: Str) {
+  object(@judges[2], @id, pen_name)
+  uphold(@secretary, @id, @objection("Non", pen_name))
+}
+
+pub fn Festival.disqualified(self) -> List<Disqualified> {
+  @secretary.send(Server.objections.disqualified(@id))
 }
 
 pub fn Festival.release(self, seat: Seat) {

@@ -20,6 +20,10 @@ pub fn State.ids_still_in(self, id: Str) -> List<Text> {
   still_in(@exits, id, @poem_ids(id))
 }
 
+pub fn State.disqualified_ids(self, id: Str) -> List<Text> {
+  @exits.all().under(id).keys().filter(key => @exits.get(key) == :disqualified).map(key => key.1)
+}
+
 // A judge's list, as they see it and as it's counted.
 pub fn State.as_counted(self, id: Str, ranking: Ranking) -> Ranking {
   // The rules call this too, so only these claims would notice a slip here.

@@ -1,4 +1,4 @@
-// Who may make an objection, read one or rule on it.
+// Who may make an objection, read one, rule on it or overturn that ruling.
 part of access
 
 // A judge may object whether or not they've signed.
@@ -65,4 +65,19 @@ pub fn check_may_rule(db: State, staff: Staff, tx: Tx, key: ObjectionKey) {
   if competition_to_change(db, staff, tx, key.0).stage is :open or not db.is_waiting(key) {
     fail calls.invalid("That objection isn't waiting. It may have lapsed, or been ruled on.")
   }
+}
+
+// ## Putting a poem back
+
+// This is all that a secretary sees of a disqualified poem.
+pub data Disqualified { key poem_id: Text, pen_name: Text }
+
+pub fn poems_to_put_back(db: State, staff: Staff, id: Str) -> List<Disqualified> {
+  claim if succeeds {
+    not db.has_own_poem(staff, id) and not db.ballots.has((id, staff.id))
+  }
+
+  if competition_to_run(db, staff, id).stage is not :judging { return [] }
+  db.disqualified_ids(id)
+    .map(poem_id => Disqualified { poem_id, pen_name: read_poem(db.poems, id, poem_id).pen_name })
 }

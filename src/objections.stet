@@ -1,4 +1,5 @@
 // A judge objects to a poem, and a secretary rules on that.
+import unicode
 import server/backend { Staff, Tx, User }
 import server/private_rows { Private }
 import ../share/fields { Notes }
@@ -7,6 +8,7 @@ import ./access
 import ./state { Objection, ObjectionKey, State }
 
 pub type Waiting = access.Waiting
+pub type Disqualified = access.Disqualified
 
 export mutation object(
   user: User,
@@ -90,6 +92,11 @@ export mutation uphold(
   db.exit_reasons.insert((id, poem_id), Private(poem_id, reason))
   db.tell_poet_of(edit tx, id, poem_id)
   proof state.stays_valid(old db, db, id, poem_id)
+}
+
+// The list is empty once the result is announced.
+export query disqualified(staff: Staff, db: State, id: Text) -> List<Disqualified> {
+  access.poems_to_put_back(db, staff, id).sorted_by(poem => unicode.name_key(poem.pen_name))
 }
 
 spec fn may_rule(db: State, staff: Staff, key: ObjectionKey) -> Bool {

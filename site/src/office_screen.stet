@@ -12,6 +12,7 @@ import ../../src/results
 import ./announcing { CountToAnnounce }
 import ./competition_header { CompetitionHeader }
 import ./layout { Shell }
+import ./putting_back { DisqualifiedPoems }
 import ./ruling { WaitingObjections }
 import ./seat_row { SeatRow }
 
@@ -20,6 +21,7 @@ view OfficeScreen(id: Text) at "/competitions/{id}/office" in Shell {
   live places = await Server.panel.places(id)
   live count = await Server.results.preview(id)
   live waiting = await Server.objections.waiting(id)
+  live disqualified = await Server.objections.disqualified(id)
   live everyone = await Server.people.list()
   live candidates = @everyone.filter(person => {
     person.role is :member
@@ -33,6 +35,7 @@ view OfficeScreen(id: Text) at "/competitions/{id}/office" in Shell {
   if @summary.phase is :judging and @count is some(standings) {
     <CountToAnnounce summary={@summary} standings={standings}/>
   }
+  if not @disqualified.is_empty() { <DisqualifiedPoems poems={@disqualified}/> }
   <div class="spread">
     <div class="card stack">
       <h2>"The judges"</h2>
