@@ -5,12 +5,13 @@ import server/two_worlds
 import ../share/seats { Seat }
 import ./account { joined, signed_in }
 import ./cast {
-  adjudicate, announce, hand_over, object, open_competition, poem_by, seated, usual_terms,
-  withdraw_late,
+  adjudicate, announce, hand_over, object, open_competition, poem_by, put_back, seated, uphold,
+  usual_terms, withdraw_late,
 }
 import ./desk
 import ./entries
 import ./main { play }
+import ./objections { Disqualified }
 import ./office
 import ./people { invited }
 
@@ -37,10 +38,16 @@ test "only a secretary can tell what a member's email address is" with scenarios
     (admin, (bo, _)) = (signed_in("admin"), invited("bo"))
     _ = worlds.secretly_either(
       owner: admin,
-      outsiders: [bo, anonymous()],
+      outsiders: [copy bo, anonymous()],
       () => admin.post_call(Server.people.invite("Ann", "ann@example.com", :member)),
       () => admin.post_call(Server.people.invite("Ann", "amy@example.com", :member)),
     )
+
+    // two_worlds finds no arguments of its own for this call.
+    made_up = Disqualified { poem_id: "unknown", pen_name: "Alaw", times_put_back: 0 }
+    for outsider in [bo, anonymous()] {
+      _ = outsider.post_call(Server.objections.put_back("unknown", Seen.of(made_up)))
+    }
   })
 }
 
@@ -71,6 +78,7 @@ fn set_up_users(name: Str) -> Customer {
       "/_calls/objections/dismiss",
       "/_calls/objections/uphold",
       "/_calls/objections/disqualified",
+      "/_calls/objections/put_back",
       "/_calls/panel/places",
       "/_calls/panel/ask",
       "/_calls/panel/release",
@@ -95,6 +103,9 @@ fn enter_twice(poet: TestClient, id: Str, name: Str) {
 fn judge_twice(admin: TestClient, poet: TestClient, name: Str) -> List<TestClient> {
   (current, finished) = (open_competition(admin), open_competition(admin))
   at_work = seated(admin, current, :senior, "judge-{name}")
+
+  // The test can't try the hand-over as someone whom a later ruling names, so that's another judge.
+  objector = seated(admin, current, :second, "objector-{name}")
   panel = Seat.all.map(seat => seated(admin, finished, seat, "{seat.name}-{name}"))
   poet.send(Server.entries.enter(current, poem_by("Bardd-{name}")))
   poet.send(Server.entries.enter(finished, poem_by("Hen-{name}")))
@@ -102,11 +113,14 @@ fn judge_twice(admin: TestClient, poet: TestClient, name: Str) -> List<TestClien
   late.send(Server.entries.enter(current, poem_by("Hwyr-{name}")))
   for id in [copy current, copy finished] { hand_over(admin, id) }
 
+  object(objector, current, "Hwyr-{name}")
+  uphold(admin, current, admin.send(Server.objections.waiting(current))[0])
+  put_back(admin, current, admin.send(Server.objections.disqualified(current))[0])
   withdraw_late(late, current)
   object(at_work, current, "Bardd-{name}")
   adjudicate(at_work, current, "Bardd-{name} |")
   at_work.send(Server.desk.take_back_signature(current))
   for judge in panel { adjudicate(judge, finished, "| Hen-{name}") }
   announce(admin, finished)
-  [at_work, late] + panel
+  [at_work, late] + panel + [objector]
 }

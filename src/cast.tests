@@ -197,6 +197,10 @@ pub fn Festival.disqualified(self) -> List<Disqualified> {
   @secretary.send(Server.objections.disqualified(@id))
 }
 
+pub fn put_back(secretary: TestClient, id: Str, poem: Disqualified) {
+  secretary.send(Server.objections.put_back(id, Seen.of(poem)))
+}
+
 pub fn Festival.release(self, seat: Seat) {
   places = @secretary.send(Server.panel.places(@id))
   @secretary.send(Server.panel.release(@id, Seen.of(places[Int(seat)])))

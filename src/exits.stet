@@ -1,6 +1,6 @@
 // The poems that have gone out since the hand-over. Such a poem keeps its row, its envelope and its
 // place in each saved list, so that nothing a judge signed is edited. It's passed over when a list
-// is read.
+// is read, and so is where it was if it's put back.
 part of state
 
 pub type Exit = disqualified | withdrawn
@@ -69,4 +69,19 @@ pub fn State.put_out(edit self, edit tx: saved_state.Tx, id: Str, poem_id: Str, 
   for (_, judge_id) in @ballots.all().under(id).keys() {
     notices.queue(edit tx, :list_changed, id, judge_id)
   }
+}
+
+// Whether each judge who has signed has ranked the poem and commented on it. One who signed while
+// it was out needn't have. This looks inside private rows, so main.stet limits who may call it.
+pub fn State.do_signatures_cover(self, id: Str, poem_id: Str) -> Bool {
+  @ballots.all().under(id).keys().all(((_, judge_id)) => {
+    signed = @signed_adjudication(id, judge_id) else return true
+    signed.ranking.order.count(other => other == poem_id) == 1 and signed.has_comment(poem_id)
+  })
+}
+
+pub fn State.put_back(edit self, id: Str, poem_id: Str) {
+  @exits.remove((id, poem_id))
+  @exit_reasons.remove((id, poem_id))
+  @overturn_ruling_on(id, poem_id)
 }

@@ -31,6 +31,7 @@ claim never uses private_rows.read_as except [
   access.own_objection,
   access.objections_to_rule_on,
   access.poems_to_put_back,
+  access.poem_to_put_back,
   access.own_comments,
   access.count_to_announce,
   access.published,

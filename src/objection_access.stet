@@ -69,8 +69,9 @@ pub fn check_may_rule(db: State, staff: Staff, tx: Tx, key: ObjectionKey) {
 
 // ## Putting a poem back
 
-// This is all that a secretary sees of a disqualified poem.
-pub data Disqualified { key poem_id: Text, pen_name: Text }
+// This is all that a secretary is sent of a disqualified poem. `times_put_back` tells one of its
+// disqualifications from the next.
+pub data Disqualified { key poem_id: Text, pen_name: Text, times_put_back: Int }
 
 pub fn poems_to_put_back(db: State, staff: Staff, id: Str) -> List<Disqualified> {
   claim if succeeds {
@@ -78,6 +79,33 @@ pub fn poems_to_put_back(db: State, staff: Staff, id: Str) -> List<Disqualified>
   }
 
   if competition_to_run(db, staff, id).stage is not :judging { return [] }
-  db.disqualified_ids(id)
-    .map(poem_id => Disqualified { poem_id, pen_name: read_poem(db.poems, id, poem_id).pen_name })
+  db.disqualified_ids(id).map(poem_id => disqualified(db, id, poem_id))
+}
+
+pub fn poem_to_put_back(db: State, staff: Staff, tx: Tx, id: Str, poem_id: Str) -> Disqualified {
+  claim if succeeds {
+    not db.has_own_poem(staff, id) and not db.ballots.has((id, staff.id))
+  }
+
+  if competition_to_change(db, staff, tx, id).stage is :open
+      or db.exits.get((id, poem_id)) != :disqualified {
+    fail calls.invalid("That poem isn't disqualified. It may have been put back already.")
+  }
+
+  // A secretary isn't shown a judge's work, so this doesn't say whose it is.
+  if not db.do_signatures_cover(id, poem_id) {
+    fail calls.invalid(
+      "A judge has signed without a rank or a comment for this poem. Ask those who signed while it was out to take back their signatures, and then put it back."
+    )
+  }
+
+  disqualified(db, id, poem_id)
+}
+
+fn disqualified(db: State, id: Str, poem_id: Str) -> Disqualified {
+  Disqualified {
+    poem_id,
+    pen_name: read_poem(db.poems, id, poem_id).pen_name,
+    times_put_back: db.objections_to(id, poem_id, :overturned).size,
+  }
 }

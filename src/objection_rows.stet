@@ -2,7 +2,8 @@
 // and can't make it twice.
 part of state
 
-pub type Fate = waiting | dismissed | upheld | lapsed
+// One that was upheld is `overturned` when its poem is put back.
+pub type Fate = waiting | dismissed | upheld | lapsed | overturned
 
 // The reason's owner is the judge.
 pub data Objection { reason: Private<Notes>, fate: Fate = :waiting }
@@ -30,33 +31,42 @@ pub fn State.has_waiting_objection(self, id: Str) -> Bool {
   not @waiting_objections(id).is_empty()
 }
 
+pub fn State.objections_to(self, id: Str, poem_id: Str, fate: Fate) -> List<ObjectionKey> {
+  keys = @objections.all().under(id).keys()
+  keys.filter(key => key.1 == poem_id and @objections.get(key)?.fate == fate)
+}
+
 pub fn State.settle(edit self, key: ObjectionKey, fate: Fate) {
   _ = @objections.update(key, objection => { objection.fate = fate })
 }
 
 pub fn State.lapse_objections_to(edit self, id: Str, poem_id: Str) {
-  lapse(edit @objections, @waiting_objections(id).filter(key => key.1 == poem_id))
+  settle_all(edit @objections, @waiting_objections(id).filter(key => key.1 == poem_id), :lapsed)
 }
 
 pub fn State.lapse_objections_by(edit self, id: Str, judge_id: Str) {
-  lapse(edit @objections, @waiting_objections(id).filter(key => key.2 == judge_id))
+  settle_all(edit @objections, @waiting_objections(id).filter(key => key.2 == judge_id), :lapsed)
 }
 
-fn lapse(edit objections: Objections, keys: [ObjectionKey]) {
-  claim has_lapsed(objections, old objections, keys)
+fn State.overturn_ruling_on(edit self, id: Str, poem_id: Str) {
+  settle_all(edit @objections, @objections_to(id, poem_id, :upheld), :overturned)
+}
+
+fn settle_all(edit objections: Objections, keys: [ObjectionKey], fate: Fate) {
+  claim has_settled(objections, old objections, keys, fate)
 
   for at, key in keys {
-    invariant has_lapsed(objections, old objections, keys[..at])
+    invariant has_settled(objections, old objections, keys[..at], fate)
 
-    _ = objections.update(key, objection => { objection.fate = :lapsed })
+    _ = objections.update(key, objection => { objection.fate = fate })
   }
 }
 
-// Whether these have lapsed, and nothing else has changed.
-spec fn has_lapsed(now: Objections, was: Objections, keys: [ObjectionKey]) -> Bool {
+// Whether these have that fate, and nothing else has changed.
+spec fn has_settled(now: Objections, was: Objections, keys: [ObjectionKey], fate: Fate) -> Bool {
   every key: ObjectionKey {
     if keys.has(key) and was.row(key) is some(earlier) {
-      identical(now.row(key), some(Objection { ..earlier, fate: :lapsed }))
+      identical(now.row(key), some(Objection { ..earlier, fate }))
     } else {
       identical(now.row(key), was.row(key))
     }

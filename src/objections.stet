@@ -1,4 +1,6 @@
-// A judge objects to a poem, and a secretary rules on that.
+// A judge objects to a poem, and a secretary rules on that. A poem that was disqualified by mistake
+// is put back.
+import calls { Seen }
 import unicode
 import server/backend { Staff, Tx, User }
 import server/private_rows { Private }
@@ -97,6 +99,18 @@ export mutation uphold(
 // The list is empty once the result is announced.
 export query disqualified(staff: Staff, db: State, id: Text) -> List<Disqualified> {
   access.poems_to_put_back(db, staff, id).sorted_by(poem => unicode.name_key(poem.pen_name))
+}
+
+export mutation put_back(
+  staff: Staff,
+  edit db: State,
+  edit tx: Tx,
+  id: Text,
+  seen: Seen<Disqualified>,
+) {
+  poem_id = seen.value.poem_id
+  seen.check_unchanged(access.poem_to_put_back(db, staff, tx, id, poem_id))
+  db.put_back(id, poem_id)
 }
 
 spec fn may_rule(db: State, staff: Staff, key: ObjectionKey) -> Bool {

@@ -1,10 +1,18 @@
 // A secretary puts back a poem that was disqualified by mistake.
+import calls { Edit, Seen }
+import tasks
 import test_tabs { css }
-import server/scenarios
-import ./cast { announce, judged_festival, withdraw_late }
+import server/scenarios { kill, start }
+import ./cast {
+  adjudicate, announce, judged_festival, list_of, object, objections_of, poem_id_of, put_back,
+  rank_and_comment, rows_of, seated, sign, uphold, withdraw_late, work_of,
+}
+import ./desk
+import ./entries
 import ./main { play }
-import ./objections
-import ./people { id_of }
+import ./objections { Disqualified }
+import ./people { id_of, invited }
+import ./results
 
 with scenarios
 
@@ -27,6 +35,194 @@ test "only a secretary who may run the competition sees its disqualified poems, 
 
     announce(f.secretary, f.id)
     expect f.disqualified().is_empty()
+  })
+}
+
+test "a poem that's put back wins the chair, and nothing says that it was ever out" {
+  play(() => {
+    f = judged_festival()
+    cy = f.poets[2]
+    f.adjudicate("Cadno Alaw | Brân", "Cadno | Alaw Brân", "Cadno | Brân Alaw")
+    f.disqualify("Cadno")
+    expect f.count().all(row => row.verdict is :not_worthy)
+    put_back(f.secretary, f.id, f.disqualified()[0])
+    announce(f.secretary, f.id)
+    if each(false, true) {
+      kill()
+      start([])
+    }
+
+    shown = f.outcome()
+    expect shown.chaired?.name == "Cy Rees"
+    expect rows_of(shown.standings) == ["Cadno 1* 1* 1* = 3", "Alaw 2* 2 3 = 7", "Brân 3 3 2 = 8"]
+    expect (shown.disqualified_count, shown.withdrawn_count) == (0, 0)
+    entry = cy.send(Server.entries.mine(f.id))
+    expect entry.exit is none and entry.exit_reason is none
+    expect cy.send(Server.results.my_comments(f.id)).map(it => it.text)
+      == ["From Mair to Cadno.", "From Huw to Cadno.", "From Non to Cadno."]
+  })
+}
+
+test "a count that was opened before a poem was put back can't be announced" {
+  play(() => {
+    f = judged_festival()
+    f.adjudicate("Alaw Cadno Brân |", "Brân Alaw | Cadno", "Brân Alaw | Cadno")
+    f.disqualify("Cadno")
+    seen = f.count()
+    expect rows_of(seen)[0] == "Brân 2* 1* 1* = 4"
+    put_back(invited("sian", :secretary).0, f.id, f.disqualified()[0])
+    expect f.secretary.send(Server.results.announce(f.id, Seen.of(seen))) fails e
+      and e.code == "changed_elsewhere"
+    expect rows_of(f.count()) == ["Alaw 1* 2* 2* = 5", "Brân 3* 1* 1* = 5", "Cadno 2* 3 3 = 8"]
+    announce(f.secretary, f.id)
+    expect f.outcome().chaired?.name == "Ann Jones"
+  })
+}
+
+test "a poem returns to where each judge had it, with their comment" {
+  play(() => {
+    f = judged_festival()
+    (mair, huw) = (f.judges[0], f.judges[1])
+    rank_and_comment(huw, f.id, "Alaw Cadno | Brân")
+    (cadno, huws_desk) = (poem_id_of(huw, f.id, "Cadno"), work_of(huw, f.id))
+    f.disqualify("Cadno")
+    put_back(f.secretary, f.id, f.disqualified()[0])
+    expect list_of(huw, f.id) == "Alaw Cadno | Brân" and work_of(huw, f.id) == huws_desk
+    expect huw.send(Server.desk.reading(f.id, cadno)).comment == "From Huw to Cadno."
+    huw.send(Server.desk.place(f.id, cadno, :unworthy, none))
+    expect list_of(huw, f.id) == "Alaw | Brân Cadno"
+    expect list_of(mair, f.id) == "|" and work_of(mair, f.id).poems.size == 3
+  })
+}
+
+test "the ruling is overturned, and only a judge who hasn't objected can have it disqualified again" {
+  play(() => {
+    f = judged_festival()
+    (mair, huw, non, cy) = (f.judges[0], f.judges[1], f.judges[2], f.poets[2])
+    for judge in [copy huw, copy non] { object(judge, f.id, "Cadno") }
+    uphold(f.secretary, f.id, f.objection("Huw", "Cadno"), "Published before.")
+    first_time = copy f.disqualified()[0]
+    put_back(f.secretary, f.id, first_time)
+    expect f.waiting().is_empty()
+    for judge in [copy huw, copy non] {
+      expect object(judge, f.id, "Cadno") fails e and e.message.starts_with("You've already")
+    }
+
+    object(mair, f.id, "Cadno")
+    uphold(f.secretary, f.id, f.objection("Mair", "Cadno"), "Copied.")
+    expect f.judges.flat_map(judge => objections_of(judge, f.id))
+      == ["Cadno upheld", "Cadno overturned", "Cadno lapsed"]
+    expect cy.send(Server.entries.mine(f.id)).exit_reason == "Copied."
+
+    // A secretary who knows only of the first ruling doesn't overturn the second.
+    expect put_back(f.secretary, f.id, first_time) fails e and e.code == "changed_elsewhere"
+    f.adjudicate("Alaw | Brân", "Alaw | Brân", "Alaw | Brân")
+    announce(f.secretary, f.id)
+    expect f.outcome().disqualified_count == 1
+  })
+}
+
+const not_disqualified = "That poem isn't disqualified. It may have been put back already."
+
+test "only a poem that's disqualified is put back" {
+  play(() => {
+    f = judged_festival()
+    withdraw_late(f.poets[1], f.id)
+    f.disqualify("Cadno")
+    [cadno] = f.disqualified() else panic("only Cadno is offered")
+    for pen_name in ["Alaw", "Brân"] {
+      other = Disqualified { ..cadno, poem_id: poem_id_of(f.judges[0], f.id, pen_name), pen_name }
+      expect put_back(f.secretary, f.id, other) fails e and e.message == not_disqualified
+    }
+
+    put_back(f.secretary, f.id, cadno)
+    expect put_back(f.secretary, f.id, cadno) fails e and e.message == not_disqualified
+    withdraw_late(f.poets[2], f.id)
+    expect put_back(f.secretary, f.id, cadno) fails e and e.message == not_disqualified
+    expect f.disqualified().is_empty()
+  })
+}
+
+test "only a secretary who may run the competition puts a poem back, and not after the announcement" {
+  play(() => {
+    f = judged_festival()
+    f.adjudicate("Alaw | Brân Cadno", "Alaw | Brân Cadno", "Alaw | Brân Cadno")
+    f.disqualify("Cadno")
+    cadno = copy f.disqualified()[0]
+    for (name, person) in [("cy", copy f.poets[2]), ("mair", copy f.judges[0])] {
+      expect put_back(person, f.id, cadno) fails e and e.kind is :forbidden
+      f.secretary.send(Server.people.set_role(id_of(f.secretary, name), :secretary))
+      expect put_back(person, f.id, cadno) fails e and e.message.starts_with("You're taking part")
+    }
+
+    announce(f.secretary, f.id)
+    expect put_back(f.secretary, f.id, cadno) fails e
+      and e.message == "The result has already been announced."
+    expect f.outcome().disqualified_count == 1
+  })
+}
+
+test "a poem isn't put back until a judge who signed without it takes their signature back" {
+  play(() => {
+    f = judged_festival()
+    (mair, huw, non) = (f.judges[0], f.judges[1], f.judges[2])
+    adjudicate(mair, f.id, "Cadno | Alaw Brân")
+    rank_and_comment(non, f.id, "Cadno | Alaw Brân")
+    poem_id = poem_id_of(huw, f.id, "Cadno")
+    match each("neither", "rank", "comment") {
+      "rank" => huw.send(Server.desk.place(f.id, poem_id, :worthy, none))
+      "comment" => _ = huw.send(Server.desk.set_comment(f.id, poem_id, Edit.of("", "Da.")))
+      else => {}
+    }
+
+    f.disqualify("Cadno")
+    adjudicate(huw, f.id, "Alaw | Brân")
+    sign(non, f.id)
+    (cadno, seen) = (copy f.disqualified()[0], f.count())
+    expect put_back(f.secretary, f.id, cadno) fails e
+      and e.message.starts_with("A judge has signed without")
+    expect f.count() == seen
+
+    // Non signed while it was out too, but she had ranked it and commented on it.
+    huw.send(Server.desk.take_back_signature(f.id))
+    put_back(f.secretary, f.id, cadno)
+    expect sign(huw, f.id) fails e and e.message.starts_with("Rank every poem")
+    adjudicate(huw, f.id, "Alaw Cadno | Brân")
+    expect rows_of(f.count())[0] == "Cadno 1* 2* 1* = 4"
+  })
+}
+
+test "a poem is put back after the judge who objected has been replaced" {
+  play(() => {
+    f = judged_festival()
+    f.disqualify("Cadno")
+    f.release(:third)
+    efa = seated(f.secretary, f.id, :third, "Efa")
+    put_back(f.secretary, f.id, f.disqualified()[0])
+    expect work_of(efa, f.id).poems.size == 3 and objections_of(efa, f.id).is_empty()
+  })
+}
+
+test "of putting a poem back and an announcement or a signature without it, one is refused" {
+  play(() => {
+    f = judged_festival()
+    (non, is_announcing) = (f.judges[2], each(true, false))
+    for judge in f.judges[..2] { adjudicate(judge, f.id, "Cadno Alaw | Brân") }
+    if is_announcing { adjudicate(non, f.id, "Cadno Alaw | Brân") }
+    f.disqualify("Cadno")
+    other = if is_announcing {
+      (copy f.secretary, Server.results.announce(f.id, Seen.of(f.count())))
+    } else {
+      rank_and_comment(non, f.id, "Alaw | Brân")
+      (copy non, Server.desk.sign(f.id, Seen.of(work_of(non, f.id).ranking)))
+    }
+
+    (sian, _) = invited("sian", :secretary)
+    both = [(sian, Server.objections.put_back(f.id, Seen.of(f.disqualified()[0]))), other]
+    statuses =
+      simulate(only: [], () => tasks.map_index(2, i => both[i].0.post_call(both[i].1).status()))
+    is_in = f.poets[2].send(Server.entries.mine(f.id)).exit is none
+    expect statuses == if is_in { [200, 400] } else { [400, 200] }
   })
 }
 

@@ -96,10 +96,16 @@ pub State is saved_state.Stored {
     proved require lapsed
 
     out_for_cause = tx.keeps_rule(
-      "a poem goes out only by its poet or on an objection, and for good",
+      "a poem goes out only by its poet or on an objection",
       goes_out_for_cause(before, after, tx),
     )
     proved require out_for_cause
+
+    back_for_cause = tx.keeps_rule(
+      "only an impartial secretary puts a poem back, and only a disqualified one",
+      comes_back_by_ruling(before, after, tx),
+    )
+    proved require back_for_cause
 
     explained =
       tx.keeps_rule("a disqualification keeps its reason", keeps_exit_reasons(before, after))
@@ -279,9 +285,13 @@ fn keeps_what_is_signed(before: State, after: State) -> Bool {
   })
 }
 
-// No poem comes in after that, so it stays complete.
+// No poem is entered after that, and none is put back unless it's covered, so it stays complete.
 fn is_complete_if_signed(before: State, after: State) -> Bool {
-  after.ballots.all_changes(before.ballots, ((id, _), _, now) => {
+  covers_returns = after.exits.all_changes(before.exits, ((id, poem_id), _, now) => {
+    now is not none or after.do_signatures_cover(id, poem_id)
+  })
+
+  covers_returns and after.ballots.all_changes(before.ballots, ((id, _), _, now) => {
     ballot = now else return true
     if not ballot.is_signed { return true }
     before.competitions.get(id)?.stage == :judging
@@ -315,12 +325,15 @@ fn objections_take_their_course(before: State, after: State, tx: saved_state.Tx)
         and is_live
         and is_being_judged(before, after, id)
 
-    if earlier.fate is not :waiting or objection.reason != earlier.reason { return false }
-    match objection.fate {
-      :dismissed => may_rule(before, after, tx, id)
-      :lapsed => not is_live and not before.is_announced(id)
-      :upheld => may_rule(before, after, tx, id) and after.exits.get((id, poem_id)) == :disqualified
-      :waiting => false
+    if objection.reason != earlier.reason { return false }
+    match (earlier.fate, objection.fate) {
+      (:waiting, :dismissed) => may_rule(before, after, tx, id)
+      (:waiting, :lapsed) => not is_live and not before.is_announced(id)
+      (:waiting, :upheld) =>
+        may_rule(before, after, tx, id) and after.exits.get((id, poem_id)) == :disqualified
+      (:upheld, :overturned) =>
+        may_rule(before, after, tx, id) and is_put_back(before, after, (id, poem_id))
+      else => false
     }
   })
 }
@@ -333,8 +346,8 @@ fn may_rule(before: State, after: State, tx: saved_state.Tx, id: Str) -> Bool {
 }
 
 fn leaves_no_objection_behind(before: State, after: State) -> Bool {
-  after.exits.all_changes(before.exits, ((id, poem_id), _, _) => {
-    after.waiting_objections(id).all(key => key.1 != poem_id)
+  after.exits.all_changes(before.exits, ((id, poem_id), _, now) => {
+    now is none or after.waiting_objections(id).all(key => key.1 != poem_id)
   })
     and after.ballots.all_changes(before.ballots, ((id, judge_id), _, now) => {
       now is not none or after.waiting_objections(id).all(key => key.2 != judge_id)
@@ -344,13 +357,14 @@ fn leaves_no_objection_behind(before: State, after: State) -> Bool {
     })
 }
 
-// ## Poems that go out
+// ## Poems that go out, and come back
 
 fn goes_out_for_cause(before: State, after: State, tx: saved_state.Tx) -> Bool {
   after.exits.all_changes(before.exits, ((id, poem_id), was, now) => {
-    is_being_judged(before, after, id) and match (was, now) {
-      (none, some(:withdrawn)) => before.envelopes.get((id, tx.user_id)) == poem_id
-      (none, some(:disqualified)) => may_rule(before, after, tx, id)
+    exit = now else return true  // The next rule is about those that come back.
+    is_being_judged(before, after, id) and match (was, exit) {
+      (none, :withdrawn) => before.envelopes.get((id, tx.user_id)) == poem_id
+      (none, :disqualified) => may_rule(before, after, tx, id)
         and before.waiting_objections(id).any(key => {
           key.1 == poem_id and after.objections.get(key)?.fate == :upheld
         })
@@ -359,13 +373,32 @@ fn goes_out_for_cause(before: State, after: State, tx: saved_state.Tx) -> Bool {
   })
 }
 
-// The reason is saved with the disqualification, and is never edited or removed.
+fn comes_back_by_ruling(before: State, after: State, tx: saved_state.Tx) -> Bool {
+  after.exits.all_changes(before.exits, ((id, poem_id), was, now) => {
+    now is not none
+      or (was == :disqualified
+        and may_rule(before, after, tx, id)
+        and after.objections_to(id, poem_id, :upheld).is_empty())
+  })
+}
+
+fn is_put_back(before: State, after: State, key: Key) -> Bool {
+  before.exits.get(key) == :disqualified and not after.exits.has(key)
+}
+
+// The reason is saved with the disqualification, is never edited, and is removed just when the poem
+// is put back.
 fn keeps_exit_reasons(before: State, after: State) -> Bool {
   are_saved = after.exits.all_changes(before.exits, (key, _, now) => {
-    now != :disqualified or after.exit_reasons.has(key)
+    match now {
+      some(:disqualified) => after.exit_reasons.has(key)
+      some(:withdrawn) => true
+      none => not after.exit_reasons.has(key)
+    }
   })
 
   are_saved and after.exit_reasons.all_changes(before.exit_reasons, (key, was, now) => {
+    if now is none { return is_put_back(before, after, key) }
     was is none
       and now?.owner == key.1
       and not before.exits.has(key)

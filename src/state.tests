@@ -254,7 +254,8 @@ test "a judge's work isn't edited in passing" {
   }) == "a judge's work isn't edited in passing"
 }
 
-const exit_rule = "a poem goes out only by its poet or on an objection, and for good"
+const exit_rule = "a poem goes out only by its poet or on an objection"
+const return_rule = "only an impartial secretary puts a poem back, and only a disqualified one"
 
 fn withdraw_a(edit db: State) { db.exits.put(("c", "a"), :withdrawn) }
 
@@ -264,7 +265,7 @@ test "only its poet withdraws a poem, while it's being judged, and for good" {
   expect broken_rule(db, each("bo", "ceri", "sian"), withdraw_a) == exit_rule
   expect broken_rule(with_panel(), "ann", withdraw_a) == exit_rule
   withdraw_a(edit db)
-  expect broken_rule(db, "ann", it => it.exits.remove(("c", "a"))) == exit_rule
+  expect broken_rule(db, each("ann", "sian"), it => it.exits.remove(("c", "a"))) == return_rule
 }
 
 test "a ballot is signed without a poem that's out, but not without one that's in" {
@@ -353,14 +354,47 @@ test "a disqualification keeps its reason" {
   }) == rule
 
   uphold(edit db)
+  expect broken_rule(db, "sian", it => it.exit_reasons.remove(("c", "a"))) == rule
+  expect broken_rule(db, "sian", it => {
+    it.exits.remove(("c", "a"))
+    settle(edit it, :overturned)
+  }) == rule
+
   poem_id = each("a", "b")
   expect broken_rule(db, "sian", it => it.exit_reasons.put(("c", poem_id), Private(poem_id, "No.")))
     == rule
 }
 
+fn put_back_a(edit db: State) { db.put_back("c", "a") }
+
+test "only an impartial secretary puts a poem back, and the ruling is overturned just then" {
+  var db = with_objection()
+  expect broken_rule(db, "sian", it => settle(edit it, :overturned)) == objection_rule
+  uphold(edit db)
+  expect broken_rule(db, "sian", put_back_a) is none
+  expect broken_rule(db, each("ann", "ceri", "cy"), put_back_a) == objection_rule
+  expect broken_rule(db, "sian", it => settle(edit it, :overturned)) == objection_rule
+  expect broken_rule(db, "sian", it => it.exits.remove(("c", "a"))) == return_rule
+
+  // With no ruling to overturn, the rule about poems has to stop it alone.
+  db.objections.remove(("c", "a", "ceri"))
+  expect broken_rule(db, "cy", put_back_a) == return_rule
+  if each(true, false) { enter(edit db, "sian", "s") } else { take_seat(edit db, "sian") }
+  expect broken_rule(db, "sian", put_back_a) == return_rule
+}
+
+test "a poem isn't put back under a signature that doesn't cover it" {
+  var db = with_objection()
+  uphold(edit db)
+  sign(edit db, "dai", "a | b")
+  expect broken_rule(db, "sian", put_back_a) is none
+  sign(edit db, "efa", each("b |", "a b | a"))
+  expect broken_rule(db, "sian", put_back_a) == "a signed ballot covers every poem"
+}
+
 test "an objection that's settled isn't made again" {
   var db = with_objection()
-  settle(edit db, each(Fate.dismissed, Fate.lapsed))
+  settle(edit db, each(Fate.dismissed, Fate.lapsed, Fate.overturned))
   expect broken_rule(db, "ceri", it => object(edit it, "ceri", "a")) == objection_rule
 }
 
@@ -434,6 +468,8 @@ test "nothing changes after the announcement" {
     == "no ballot changes after the announcement"
   expect broken_rule(db, "ann", withdraw_a) == exit_rule
   expect broken_rule(db, "dai", it => object(edit it, "dai", "a")) == objection_rule
+  disqualify(edit db, "a")
+  expect broken_rule(db, "sian", put_back_a) == return_rule
 }
 
 test "a result keeps its judges' names" {

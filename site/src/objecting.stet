@@ -22,10 +22,11 @@ pub view Objecting(id: Text, poem: Listed, is_judging: Bool) {
 }
 
 table what_became_of(fate: Fate) -> Str {
-  :waiting   => "It's waiting for a secretary's ruling."
-  :dismissed => "A secretary dismissed it."
-  :upheld    => "A secretary upheld it."
-  :lapsed    => "It lapsed without a ruling."
+  :waiting    => "It's waiting for a secretary's ruling."
+  :dismissed  => "A secretary dismissed it."
+  :upheld     => "A secretary upheld it."
+  :lapsed     => "It lapsed without a ruling."
+  :overturned => "A secretary upheld it, and that ruling was overturned."
 }
 
 view ObjectionDialog(id: Text, poem: Listed, on.close) {
