@@ -66,8 +66,12 @@ fn count_exits(exits: Exits, id: Str, poem_ids: [Text], exit: Exit) -> Int {
 pub fn State.put_out(edit self, edit tx: saved_state.Tx, id: Str, poem_id: Str, exit: Exit) {
   @exits.insert((id, poem_id), exit)
   @lapse_objections_to(id, poem_id)
+  @tell_judges(edit tx, :list_changed, id)
+}
+
+pub fn State.tell_judges(self, edit tx: saved_state.Tx, kind: notices.Kind, id: Str) {
   for (_, judge_id) in @ballots.all().under(id).keys() {
-    notices.queue(edit tx, :list_changed, id, judge_id)
+    notices.queue(edit tx, kind, id, judge_id)
   }
 }
 

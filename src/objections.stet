@@ -92,7 +92,7 @@ export mutation uphold(
   db.settle((id, poem_id, judge_id), :upheld)
   db.put_out(edit tx, id, poem_id, :disqualified)
   db.exit_reasons.insert((id, poem_id), Private(poem_id, reason))
-  db.tell_poet_of(edit tx, id, poem_id)
+  db.tell_poet_of(edit tx, :news_of_poem, id, poem_id)
   proof state.stays_valid(old db, db, id, poem_id)
 }
 
@@ -111,6 +111,8 @@ export mutation put_back(
   poem_id = seen.value.poem_id
   seen.check_unchanged(access.poem_to_put_back(db, staff, tx, id, poem_id))
   db.put_back(id, poem_id)
+  db.tell_judges(edit tx, :list_grew, id)
+  db.tell_poet_of(edit tx, :poem_back, id, poem_id)
 }
 
 spec fn may_rule(db: State, staff: Staff, key: ObjectionKey) -> Bool {

@@ -2,7 +2,7 @@
 import calls { Edit, Seen }
 import tasks
 import test_tabs { css }
-import server/scenarios { kill, start }
+import server/scenarios { checkpoint, kill, start, wait }
 import ./cast {
   adjudicate, announce, judged_festival, list_of, object, objections_of, poem_id_of, put_back,
   rank_and_comment, rows_of, seated, sign, uphold, withdraw_late, work_of,
@@ -10,6 +10,7 @@ import ./cast {
 import ./desk
 import ./entries
 import ./main { play }
+import ./notices { mail_to }
 import ./objections { Disqualified }
 import ./people { id_of, invited }
 import ./results
@@ -223,6 +224,46 @@ test "of putting a poem back and an announcement or a signature without it, one 
       simulate(only: [], () => tasks.map_index(2, i => both[i].0.post_call(both[i].1).status()))
     is_in = f.poets[2].send(Server.entries.mine(f.id)).exit is none
     expect statuses == if is_in { [200, 400] } else { [400, 200] }
+  })
+}
+
+test "its poet and the seated judges are mailed once, with no pen name or ruling" {
+  play(() => {
+    f = judged_festival()
+    f.adjudicate("Cadno Alaw | Brân", "Cadno | Alaw Brân", "Cadno | Brân Alaw")
+    f.disqualify("Cadno")
+    wait(1m)
+    (since, cadno) = (checkpoint(), copy f.disqualified()[0])
+    put_back(f.secretary, f.id, cadno)
+    expect put_back(f.secretary, f.id, cadno) fails e and e.message == not_disqualified
+    wait(1m)
+    expect ["ann", "bo", "admin"].all(name => mail_to(name, since).is_empty())
+    for (name, screen) in [("cy", "entry"), ("mair", "desk"), ("huw", "desk"), ("non", "desk")] {
+      [mail] = mail_to(name, since) else panic("each gets one")
+      expect mail.contains("/competitions/{f.id}/{screen}")
+      expect ["Cadno", "Published", "isqualif", "verturn", "put back", "fewer"].all(
+        word => not mail.contains(word)
+      )
+    }
+
+    later = checkpoint()
+    announce(f.secretary, f.id)
+    wait(1m)
+    expect mail_to("cy", later).size == 1 and mail_to("cy", later) == mail_to("ann", later)
+  })
+}
+
+test "a poem is put back once, even if the server crashes or its disk fails" {
+  play(() => {
+    f = judged_festival()
+    f.disqualify("Cadno")
+    putting_back = Server.objections.put_back(f.id, Seen.of(f.disqualified()[0]))
+    same_call = f.secretary.with_header("idempotency-key", "put-back")
+    _ = simulate(() => same_call.post_call(putting_back))
+    same_call.send(putting_back)
+    entry = f.poets[2].send(Server.entries.mine(f.id))
+    expect entry.exit is none and entry.exit_reason is none
+    expect objections_of(f.judges[2], f.id) == ["Cadno overturned"]
   })
 }
 
