@@ -324,7 +324,7 @@ test "a judge objects, the secretary upholds it, and the poet reads only the sec
     expect not office.is_visible("Announce the result")
       and not office.received_text().contains("Alaw")
     office.click("Uphold Non's objection to Cadno")
-    expect office.has_text(css("dialog"), "This can't be undone.")
+    expect office.has_text(css("dialog"), "The poem will be out, unless a secretary puts it back")
     office.type("Your reason, for the poet", "Published before.")
     office.click("Disqualify it")
     expect office.count(css(".sheet")) == 0 and office.is_visible("The chair is withheld")

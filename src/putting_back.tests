@@ -2,18 +2,18 @@
 import calls { Edit, Seen }
 import tasks
 import test_tabs { css }
-import server/scenarios { checkpoint, kill, start, wait }
+import server/scenarios { becomes_true, checkpoint, kill, start, wait }
 import ./cast {
   adjudicate, announce, judged_festival, list_of, object, objections_of, poem_id_of, put_back,
   rank_and_comment, rows_of, seated, sign, uphold, withdraw_late, work_of,
 }
-import ./desk
+import ./desk { piles }
 import ./entries
 import ./main { play }
 import ./notices { mail_to }
 import ./objections { Disqualified }
 import ./people { id_of, invited }
-import ./results
+import ./results { cells }
 
 with scenarios
 
@@ -278,5 +278,51 @@ test "the Office lists a disqualified poem without its title or its words" with 
     office = f.secretary.open_tab("/competitions/{f.id}/office")
     expect office.texts(css(".disqualified :is(h2, strong)")) == ["1 poem is disqualified", "Cadno"]
     expect ["Cerdd", "a'r trai", "Brân"].all(word => not office.received_text().contains(word))
+  })
+}
+
+test "a secretary is asked before a poem is put back, and then everyone sees that it's in"
+    with test_tabs {
+  set_time_limit(2m)
+  play(() => {
+    f = judged_festival()
+    f.adjudicate("Cadno Alaw | Brân", "Cadno | Alaw Brân", "Cadno | Brân Alaw")
+    f.disqualify("Cadno")
+    desk = f.judges[2].open_tab("/competitions/{f.id}/desk")
+    entry = f.poets[2].open_tab("/competitions/{f.id}/entry")
+    office = f.secretary.open_tab("/competitions/{f.id}/office")
+    expect entry.is_visible("Published before.") and office.is_visible("The chair is withheld")
+    office.click("Put back Cadno")
+    office.click("Cancel")
+    expect f.disqualified().size == 1
+    office.click("Put back Cadno")
+    office.click("Put it back")
+    expect office.is_visible("Cadno is back in the competition.")
+    expect office.count(css(".disqualified")) == 0 and office.is_visible("The chair goes to Cadno")
+
+    expect becomes_true(15s, () => piles(desk) == ["1 Cadno", "2 Brân 3 Alaw", ""])
+    desk.click("Read Cadno")
+    expect desk.count(css(".pile-out")) == 0 and not desk.is_visible("Object to this poem")
+    expect desk.texts(css(".fate")) == ["Your objection: overturned"]
+    expect desk.is_visible("A secretary upheld it, and that ruling was overturned.")
+    expect becomes_true(15s, () => entry.is_visible("Your poem is in"))
+    expect entry.is_visible("Withdraw") and not entry.is_visible("Published before.")
+
+    office.click("Announce the result")
+    office.click("Announce")
+    expect cells(office).size == 3 and not office.screen().contains("isqualified")
+  })
+}
+
+test "the Office says why a poem can't be put back yet" with test_tabs {
+  play(() => {
+    f = judged_festival()
+    f.disqualify("Cadno")
+    adjudicate(f.judges[1], f.id, "Alaw | Brân")
+    office = f.secretary.open_tab("/competitions/{f.id}/office")
+    office.click("Put back Cadno")
+    office.click("Put it back")
+    expect office.screen().contains("to take back their signatures, and then put it back.")
+    expect office.is_visible("Put back Cadno") and not office.screen().contains("is back")
   })
 }

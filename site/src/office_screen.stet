@@ -35,7 +35,7 @@ view OfficeScreen(id: Text) at "/competitions/{id}/office" in Shell {
   if @summary.phase is :judging and @count is some(standings) {
     <CountToAnnounce summary={@summary} standings={standings}/>
   }
-  if not @disqualified.is_empty() { <DisqualifiedPoems poems={@disqualified}/> }
+  if not @disqualified.is_empty() { <DisqualifiedPoems id={id} poems={@disqualified}/> }
   <div class="spread">
     <div class="card stack">
       <h2>"The judges"</h2>

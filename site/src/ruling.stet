@@ -57,7 +57,7 @@ view UpholdDialog(id: Text, objection: Waiting, on.close) {
       }
     >
       <h2>{question}</h2>
-      <p>"The poem will be out for good. This can't be undone."</p>
+      <p>"The poem will be out, unless a secretary puts it back before the announcement."</p>
       <TextArea
         label="Your reason, for the poet"
         hint="Only the poet sees this. They aren't told who objected, or what that judge wrote."
