@@ -117,8 +117,8 @@ Who may see and do what
   disqualified again since the secretary saw it, they're refused and asked again.
 - A judge can still read a poem that's out, and the comment that they'd saved on it.
 - A poem that's out keeps its place among those that a judge doesn't move. It keeps its side of the
-  line too, unless the judge moves the line past it and another poem, and it crosses back if they
-  move the line back. One that they hadn't ranked comes back unranked.
+  line too, unless they draw the line under a poem that's below it, or over one that's above it. It
+  crosses back if they move the line back. One that they hadn't ranked comes back unranked.
 - If no poem is left, the judges can still sign, and the chair is withheld.
 - The page doesn't let a judge sign while a move is still being saved, or over a comment or general
   remarks that they've typed and not saved.

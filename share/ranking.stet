@@ -61,14 +61,23 @@ fn insert_before(edit poems: List<Text>, poem: Str, before: Text?) {
   poems.insert(poems.find_where(other => other == before) else poems.size, poem)
 }
 
-// Makes `last_worthy` the last poem above the line. With none, no poem is worthy.
-pub fn Ranking.draw_line(edit self, last_worthy: Text?) {
-  claim @has_drawn_line(old self, last_worthy)
+// The poems in a list that its judge isn't shown, and whether they had found each one worthy.
+pub type Hidden = Map<Text, Bool>
+
+// Makes `last_worthy` the last poem that's shown above the line. With none, no such poem is worthy.
+// A hidden poem goes on the side where the judge had it, as far as the order allows.
+pub fn Ranking.draw_line(edit self, last_worthy: Text?, hidden: Hidden) {
+  claim @has_drawn_line(old self, last_worthy, hidden)
 
   @worthy_count = if @order.find_where(poem => poem == last_worthy) is some(at) {
     at + 1
   } else {
     0
+  }
+
+  for at in @worthy_count..@order.size {
+    was_worthy = hidden.get(@order[at]) else break
+    if was_worthy { @worthy_count = at + 1 }
   }
 }
 
@@ -85,12 +94,14 @@ pub spec fn Ranking.has_placed(self, was: Ranking, poem: Str, pile: Pile, before
     and without(@unworthy(), poem) == without(was.unworthy(), poem)
 }
 
-// No poem has moved, and one is worthy exactly when it's ranked at least as high as `last_worthy`.
-pub spec fn Ranking.has_drawn_line(self, was: Ranking, last_worthy: Text?) -> Bool {
+// No poem has moved, and one that's shown is worthy exactly when it's ranked at least as high as
+// `last_worthy`.
+pub spec fn Ranking.has_drawn_line(self, was: Ranking, last_worthy: Text?, hidden: Hidden) -> Bool {
   @order == was.order
     and (every poem in @order {
-      @finds_worthy(poem)
-        == (last_worthy is some(last) and @order.has(last) and @rank_of(poem) <= @rank_of(last))
+      hidden.has(poem)
+        or @finds_worthy(poem)
+          == (last_worthy is some(last) and @order.has(last) and @rank_of(poem) <= @rank_of(last))
     })
 }
 

@@ -91,12 +91,20 @@ export mutation place(
     (old db).saved_adjudication(id, user.id) is some(was)
       and db.saved_adjudication(id, user.id) is some(now)
       and now.ranking.has_placed(was.ranking, poem_id, pile, before)
-      and has_saved_just(db, old db, user, id, Adjudication { ..was, ranking: now.ranking })
+      and (every other: Text {
+        now.hidden.get(other) == if other == poem_id { none } else { was.hidden.get(other) }
+      })
+      and has_saved_just(db, old db, user, id, Adjudication {
+        ..was,
+        ranking: now.ranking,
+        hidden: now.hidden,
+      })
   }
 
   var adjudication = access.adjudication_to_write(db, user, id)
   access.check_still_in(db, user, id, poem_id)
   adjudication.ranking.place(poem_id, pile, before)
+  _ = adjudication.hidden.swap_remove(poem_id)
   save(edit db, user, id, adjudication)
 }
 
@@ -104,8 +112,13 @@ export mutation draw_line(user: User, edit db: State, id: Text, last_worthy: Tex
   claim if succeeds {
     (old db).saved_adjudication(id, user.id) is some(was)
       and db.saved_adjudication(id, user.id) is some(now)
-      and now.ranking.has_drawn_line(was.ranking, last_worthy)
-      and has_saved_just(db, old db, user, id, Adjudication { ..was, ranking: now.ranking })
+      and now.hidden == db.hidden_in(id, was)
+      and now.ranking.has_drawn_line(was.ranking, last_worthy, now.hidden)
+      and has_saved_just(db, old db, user, id, Adjudication {
+        ..was,
+        ranking: now.ranking,
+        hidden: now.hidden,
+      })
   }
 
   var adjudication = access.adjudication_to_write(db, user, id)
@@ -114,7 +127,8 @@ export mutation draw_line(user: User, edit db: State, id: Text, last_worthy: Tex
     fail calls.invalid("That poem isn't in your list.")
   }
 
-  adjudication.ranking.draw_line(last_worthy)
+  adjudication.hidden = db.hidden_in(id, adjudication)
+  adjudication.ranking.draw_line(last_worthy, adjudication.hidden)
   save(edit db, user, id, adjudication)
 }
 

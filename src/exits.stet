@@ -48,6 +48,13 @@ fn still_in(exits: Exits, id: Str, poem_ids: [Text]) -> List<Text> {
   poem_ids.filter(poem_id => not exits.has((id, poem_id)))
 }
 
+// The poems in a judge's list that are out, and the side of the line that the judge gave each.
+pub fn State.hidden_in(self, id: Str, adjudication: Adjudication) -> Hidden {
+  Adjudication { ranking, hidden, .. } = adjudication
+  out = ranking.order.filter(poem_id => @exits.has((id, poem_id)))
+  Map.of(out, poem_id => (poem_id, hidden.get(poem_id) else ranking.finds_worthy(poem_id)))
+}
+
 // Whether the judge has ranked each poem that's still in just once, and commented on it.
 pub fn State.is_ready_to_sign(self, id: Str, adjudication: Adjudication) -> Bool {
   counted = Adjudication { ..adjudication, ranking: @as_counted(id, adjudication.ranking) }

@@ -96,6 +96,72 @@ test "a poem returns to where each judge had it, with their comment" {
   })
 }
 
+test "a poem keeps its side of a line that's moved while it's out, if the order allows" {
+  play(() => {
+    f = judged_festival()
+    huw = f.judges[1]
+
+    // Huw draws his line under each of the second in turn, where "top" is above them all.
+    (ranked, lines, returned) = each(
+      ("Cadno Alaw | Brân", "top", "Cadno | Alaw Brân"),
+      ("Cadno | Alaw Brân", "Alaw", "Cadno Alaw | Brân"),
+      ("Alaw Cadno Brân |", "Alaw", "Alaw Cadno | Brân"),
+      ("| Alaw Cadno Brân", "Alaw", "Alaw | Cadno Brân"),
+      ("Alaw | Cadno Brân", "Brân", "Alaw Cadno Brân |"),
+      ("Alaw | Cadno Brân", "Brân Alaw", "Alaw | Cadno Brân"),
+      ("Alaw Cadno | Brân", "top", "| Alaw Cadno Brân"),
+      ("Alaw Cadno | Brân", "top Alaw", "Alaw Cadno | Brân"),
+    )
+
+    rank_and_comment(huw, f.id, ranked)
+    f.disqualify("Cadno")
+    for last in lines.words() {
+      last_worthy = if last == "top" { none } else { some(poem_id_of(huw, f.id, last)) }
+      huw.send(Server.desk.draw_line(f.id, last_worthy))
+    }
+
+    sign(huw, f.id)
+    put_back(f.secretary, f.id, f.disqualified()[0])
+    expect list_of(huw, f.id) == returned and work_of(huw, f.id).is_signed
+  })
+}
+
+test "a poem that's put back twice returns to where the judge last had it" {
+  play(() => {
+    f = judged_festival()
+    huw = f.judges[1]
+    rank_and_comment(huw, f.id, "Alaw | Cadno Brân")
+    (alaw, cadno) = (poem_id_of(huw, f.id, "Alaw"), poem_id_of(huw, f.id, "Cadno"))
+    f.disqualify("Cadno")
+    huw.send(Server.desk.draw_line(f.id, alaw))
+    put_back(f.secretary, f.id, f.disqualified()[0])
+    if each(true, false) {
+      huw.send(Server.desk.place(f.id, cadno, :worthy, none))
+    } else {
+      huw.send(Server.desk.draw_line(f.id, cadno))
+    }
+
+    object(f.judges[0], f.id, "Cadno")
+    uphold(f.secretary, f.id, f.objection("Mair", "Cadno"))
+    huw.send(Server.desk.draw_line(f.id, alaw))
+    put_back(f.secretary, f.id, f.disqualified()[0])
+    expect list_of(huw, f.id) == "Alaw Cadno | Brân"
+  })
+}
+
+test "a poem keeps its place among those that a judge doesn't move while it's out" {
+  play(() => {
+    f = judged_festival()
+    huw = f.judges[1]
+    rank_and_comment(huw, f.id, "Alaw Cadno | Brân")
+    f.disqualify("Cadno")
+    (alaw, bran) = (poem_id_of(huw, f.id, "Alaw"), poem_id_of(huw, f.id, "Brân"))
+    huw.send(Server.desk.place(f.id, bran, :worthy, alaw))
+    put_back(f.secretary, f.id, f.disqualified()[0])
+    expect list_of(huw, f.id) == "Brân Alaw Cadno |"
+  })
+}
+
 test "the ruling is overturned, and only a judge who hasn't objected can have it disqualified again" {
   play(() => {
     f = judged_festival()

@@ -9,7 +9,7 @@ import server/saved_state
 import server/store
 import ../share/fields { LineLimit, Notes, Theme, Title }
 import ../share/poem { Poem, count_lines, name_as_read }
-import ../share/ranking { Ranking }
+import ../share/ranking { Hidden, Ranking }
 import ../share/seats { Seat }
 import ../share/visible { is_visible }
 import ./count { Rankings }
@@ -84,6 +84,10 @@ pub data Adjudication {
   ranking: Ranking = Ranking {},
   comments: Map<Text, Notes> = Map(),
   remarks: Notes = "",
+
+  // The poems that were out when the line was last drawn, so that one which it has passed can cross
+  // back with it.
+  hidden: Hidden = Map(),
 }
 
 // A comment in which there's nothing to see doesn't count.
