@@ -5,12 +5,14 @@ import server/scenarios { TestClient, anonymous, kill, start, wait }
 import ../share/fields { Notes }
 import ../share/seats { Seat }
 import ./account { signed_in }
-import ./cast { adjudicate, announce, hand_over, objections_of, poem_by, rename, usual_terms }
+import ./cast {
+  adjudicate, announce, hand_over, objections_of, poem_by, put_back, rename, usual_terms,
+}
 import ./competitions { Terms }
 import ./desk { Exit, Fate }
 import ./entries
 import ./main { play }
-import ./objections
+import ./objections { Disqualified }
 import ./office
 import ./panel
 import ./people { invited }
@@ -46,6 +48,7 @@ type Action =
   | object(Person, Person)
   | dismiss(Person, Person)
   | uphold(Person, Person)
+  | put_back(Person)
   | announce
   | rename(Person, NewName)
   | suspend(Person, Person)  // The first is made an admin while they disable and enable the second.
@@ -55,12 +58,20 @@ type Action =
 type Detours = List<(u8, Action)> where it.size <= 8
 
 // Detours would seldom make an objection and then settle it, so these steps come in pairs.
-type Ending = dismissal | upholding | withdrawal | release
-data Dispute { judge: Seat, poet: Digit, ending: Ending, starts: u8, lasts: Digit }
+type Ending = dismissal | upholding | overturning | withdrawal | release
+
+data Dispute {
+  judge: Seat,
+  poet: Digit,
+  ending: Ending,
+  starts: u8,
+  lasts: Digit,
+  stays_out: Digit,
+}
+
 type Disputes = List<Dispute> where it.size <= 4
 
-// The judge's comments mention the name that they had as they wrote them.
-data Signed { order: List<Person>, worthy: Int, written_as: Text }
+data Signed { order: List<Person>, worthy: Int }
 
 data Model {
   is_past_closing: Bool = false,
@@ -71,6 +82,8 @@ data Model {
   seated: Set<Person> = Set(),
   remarks: Map<Person, Notes> = Map(),
   signed: Map<Person, Signed> = Map(),
+  unstruck: Map<Person, Signed> = Map(),  // each judge's last list, with the poems that are out
+  written_as: Map<(Person, Person), Text> = Map(),  // the name in a comment, by judge and poet
   out: Map<Person, Exit> = Map(),
   objections: Map<(Person, Person), Fate> = Map(),  // by judge and poet
   names: List<Text> = Person.all.map(person => Text(person.name)),
@@ -112,6 +125,8 @@ fn Model.allows(self, action: Action) -> Bool {
       and @still_in().has(poet)
       and not @objections.has((judge, poet))
     :dismiss(judge, poet) | :uphold(judge, poet) => @waiting().has((judge, poet))
+    :put_back(poet) => @out.get(poet) == :disqualified
+      and @signed.keys().all(judge => @unstruck.get(judge)?.order.has(poet) == true)
     :announce => @signed.size == 3 and @waiting().is_empty()
     :suspend(admin, other) => admin != other and not @poets.has(admin) and not @seated.has(admin)
     :rename(_, _) | :pass_closing_time | :crash => true
@@ -126,6 +141,7 @@ fn Model.apply(edit self, action: Action) {
     :release(seat) => if @asked.swap_remove(seat) is some(person) {
       _ = @seated.swap_remove(person)
       _ = @remarks.swap_remove(person)
+      _ = @unstruck.swap_remove(person)
       for key in @waiting() {
         if key.0 == person { @objections[key] = :lapsed }
       }
@@ -133,7 +149,7 @@ fn Model.apply(edit self, action: Action) {
     :take_seat(person) => _ = @seated.add(person)
     :hand_over => @is_handed_over = true
     :remark(person, draft) => @remarks[person] = "Draft {draft}."
-    :sign(person, taste) => @signed[person] = @list_for(person, taste)
+    :sign(person, taste) => @sign(person, @list_for(taste))
     :take_back(person) => _ = @signed.swap_remove(person)
     :withdraw_late(poet) => @take_out(poet, :withdrawn)
     :object(judge, poet) => @objections[(judge, poet)] = :waiting
@@ -142,6 +158,7 @@ fn Model.apply(edit self, action: Action) {
       @objections[(judge, poet)] = :upheld
       @take_out(poet, :disqualified)
     }
+    :put_back(poet) => @put_back(poet)
     :announce => {
       @is_announced = true
       @announced_names = @names
@@ -161,19 +178,45 @@ fn Model.take_out(edit self, poet: Person, exit: Exit) {
 
   for judge in @signed.keys() {
     edit list = @signed.get(judge) else continue
-    at = list.order.find(poet) else panic("every poem is ranked")
-    _ = list.order.remove(at)
-    if at < list.worthy { list.worthy -= 1 }
+    list.strike(poet)
   }
 }
 
-fn Model.list_for(self, judge: Person, taste: Taste) -> Signed {
+fn Signed.strike(edit self, poet: Person) {
+  at = @order.find(poet) else panic("every poem is ranked")
+  _ = @order.remove(at)
+  if at < @worthy { @worthy -= 1 }
+}
+
+fn Model.put_back(edit self, poet: Person) {
+  _ = @out.swap_remove(poet)
+  for judge in Person.all {
+    if @objections.get((judge, poet)) == :upheld { @objections[(judge, poet)] = :overturned }
+  }
+
+  for judge in @signed.keys() {
+    var list = @unstruck.get(judge) else panic("they've made a list")
+    for other in list.order.filter(it => @out.has(it)) { list.strike(other) }
+    @signed[judge] = list
+  }
+}
+
+// The judge puts each poem in turn last on its side of the line, so any that are out end up first.
+fn Model.sign(edit self, judge: Person, list: Signed) {
+  last = @unstruck.get(judge) else Signed { order: [], worthy: 0 }
+  above = last.order[..last.worthy].filter(it => @out.has(it)) + list.order[..list.worthy]
+  below = last.order[last.worthy..].filter(it => @out.has(it)) + list.order[list.worthy..]
+  @unstruck[judge] = Signed { worthy: above.size, order: above + below }
+  @signed[judge] = list
+  for poet in list.order { @written_as[(judge, poet)] = @names[Int(judge)] }
+}
+
+fn Model.list_for(self, taste: Taste) -> Signed {
   poets = @still_in()
   turned = List.filled_by(poets.size, i => poets[(i + taste.turn) % poets.size])
   Signed {
     order: if taste.is_reversed { turned.reversed() } else { turned },
     worthy: min(Int(taste.worthy), poets.size),
-    written_as: @names[Int(judge)],
   }
 }
 
@@ -226,7 +269,7 @@ fn Hall.perform(edit self, action: Action, model: Model) {
       _ = @client(person).send(Server.desk.set_remarks(@id, Edit.of(saved, "Draft {draft}.")))
     }
     :sign(person, taste) => {
-      list = model.list_for(person, taste)
+      list = model.list_for(taste)
       var words = list.order.map(poet => Text(poet.pen_name))
       words.insert(list.worthy, "|")
 
@@ -250,6 +293,11 @@ fn Hall.perform(edit self, action: Action, model: Model) {
     :uphold(judge, poet) => @secretary.send(
       Server.objections.uphold(@id, @poem_id(poet), @people[Int(judge)].1, "To {poet.name}.")
     )
+    :put_back(poet) => put_back(@secretary, @id, Disqualified {
+      poem_id: @poem_id(poet),
+      pen_name: poet.pen_name,
+      times_put_back: model.objections.count((key, fate) => key.1 == poet and fate is :overturned),
+    })
     :announce => announce(@secretary, @id)
     :rename(person, new) => rename(@client(person), new.name)
     :suspend(admin, other) => @suspend(admin, other)
@@ -307,6 +355,10 @@ fn Hall.expect_objections(self, model: Model) {
       .sorted()
   expect (@secretary.send(Server.results.preview(@id)) is not none)
     == (model.signed.size == 3 and waiting.is_empty())
+  expect @secretary.send(Server.objections.disqualified(@id)).map(it => it.pen_name)
+    == Person.all
+      .filter(poet => not model.is_announced and model.out.get(poet) == :disqualified)
+      .map(poet => Text(poet.pen_name))
   for person in Person.all {
     entry = @client(person).send(Server.entries.mine(@id))
     expect entry.exit == model.out.get(person)
@@ -326,9 +378,10 @@ fn Hall.expect_result(self, model: Model) {
     writers = if model.is_announced and model.still_in().has(person) { model.judges() } else { [] }
     comments = @client(person).send(Server.results.my_comments(@id))
     expect comments.map(it => it.judge) == writers.map(judge => model.shown_name(judge))
-    expect comments.map(it => it.text) == writers
-      .filter_map(judge => model.signed.get(judge))
-      .map(list => "From {list.written_as} to {person.pen_name}.")
+    expect comments.map(it => it.text)
+      == writers
+        .filter_map(judge => model.written_as.get((judge, person)))
+        .map(name => "From {name} to {person.pen_name}.")
   }
 
   shown = outcome else return
@@ -366,7 +419,7 @@ fn usual_actions(tastes: [Taste], disputes: [Dispute]) -> List<Action> {
     at = judging_starts + Int(dispute.starts) % (actions.size - judging_starts + 1)
     ending: List<Action> = match dispute.ending {
       :dismissal => [:dismiss(judge, poet)]
-      :upholding => [:uphold(judge, poet)]
+      :upholding | :overturning => [:uphold(judge, poet)]
       :withdrawal => [:withdraw_late(poet)]
       :release => [
         :take_back(judge),
@@ -380,6 +433,9 @@ fn usual_actions(tastes: [Taste], disputes: [Dispute]) -> List<Action> {
     ends = min(at + dispute.lasts, actions.size)
     actions =
       actions[..at] + [Action.object(judge, poet)] + actions[at..ends] + ending + actions[ends..]
+    if dispute.ending is :overturning {
+      actions.insert(min(ends + 2 + dispute.stays_out, actions.size), :put_back(poet))
+    }
   }
 
   actions.push(:announce)
