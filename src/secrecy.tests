@@ -8,7 +8,7 @@ import ../share/seats { Seat }
 import ./account { joined, signed_in }
 import ./cast {
   adjudicate, announce, dismiss, festival, hand_over, object, open_competition, poem_by, poem_id_of,
-  seated, set_remarks, sign, uphold, usual_terms, withdraw_late,
+  put_back, seated, set_remarks, sign, uphold, usual_terms, withdraw_late,
 }
 import ./desk
 import ./entries
@@ -33,8 +33,8 @@ fn announce_another(secretary: TestClient) -> List<TestClient> {
   judges
 }
 
-// The same for the calls that take a poem out. Its judge and its two poets are three people whom
-// the scene already has, since each new one multiplies the reads to try.
+// The same for the calls that take a poem out or put it back. Its judge and its two poets are three
+// people whom the scene already has, since each new one multiplies the reads to try.
 fn take_two_out(secretary: TestClient, three: [TestClient]) {
   (id, judge) = (open_competition(secretary), three[0])
   secretary.send(
@@ -53,6 +53,7 @@ fn take_two_out(secretary: TestClient, three: [TestClient]) {
   dismiss(secretary, id, secretary.send(Server.objections.waiting(id))[0])
   object(judge, id, "Dau", "Un")
   uphold(secretary, id, secretary.send(Server.objections.waiting(id))[0], "Un")
+  put_back(secretary, id, secretary.send(Server.objections.disqualified(id))[0])
   withdraw_late(three[1], id)
 }
 
@@ -147,9 +148,10 @@ test "no admin, even a competing one, can tell from the accounts who else has en
 
     try_to_take_out([copy admin, copy bo], id, "unknown", ann_id)
 
-    // two_worlds finds no arguments of its own for this call.
+    // two_worlds finds no arguments of its own for these calls.
     for outsider in [admin, bo] {
       _ = outsider.post_call(Server.desk.set_remarks(id, Edit.of("", "Da iawn.")))
+      _ = outsider.post_call(Server.desk.draw_line(id, none))
     }
   })
 }
@@ -343,6 +345,38 @@ test "no judge, secretary or rival can tell who wrote a poem that's out" {
     alaw = poem_id_of(judges[0], id, "Alaw")
     try_to_take_out([copy judges[0], copy admin, cy], id, alaw, id_of(admin, "senior"))
     for judge in judges { adjudicate(judge, id, "Cadno |") }
+    announce(admin, id)
+  })
+}
+
+test "no judge, secretary or rival can tell who wrote a poem that's put back" {
+  set_time_limit(15m)
+  two_worlds.run(play, worlds => {
+    (admin, ann, bo, (cy, cy_id)) = (signed_in("admin"), joined("ann"), joined("bo"), invited("cy"))
+    id = open_competition(admin)
+    judges = Seat.all.map(seat => seated(admin, id, seat, seat.name))
+    take_two_out(admin, judges)
+    admin.send(Server.office.delete(open_competition(admin), Seen.of(usual_terms())))
+    cy.send(Server.entries.enter(id, poem_by("Cadno")))
+    admin.send(Server.people.set_role(cy_id, :secretary))
+    _ = worlds.secretly_either(
+      owner: ann,
+      outsiders: [copy judges[0], copy admin, copy cy, anonymous()],
+      () => ann.post_call(Server.entries.enter(id, poem_by("Alaw"))),
+      () => bo.post_call(Server.entries.enter(id, poem_by("Alaw"))),
+    )
+
+    hand_over(admin, id)
+    object(judges[0], id, "Alaw")
+    uphold(admin, id, admin.send(Server.objections.waiting(id))[0])
+    alaw = copy admin.send(Server.objections.disqualified(id))[0]
+    for outsider in [copy judges[0], copy cy] {
+      expect put_back(outsider, id, alaw) fails e and e.kind is :forbidden
+    }
+
+    put_back(admin, id, alaw)
+    try_to_take_out([copy judges[0], copy admin, cy], id, alaw.poem_id, id_of(admin, "senior"))
+    for judge in judges { adjudicate(judge, id, "Cadno Alaw |") }
     announce(admin, id)
   })
 }
