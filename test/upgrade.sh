@@ -89,3 +89,24 @@ expect admin results/preview "{$judging_id}" pen_name 'Bran,Alaw'
 expect visitor results/outcome "$announced" name 'Ann Jones'
 expect visitor results/outcome "$announced" verdict 'chaired,worthy,not_worthy'
 expect cy results/my_comments "$announced" judge 'Mair,Huw,Non'
+stop
+
+# At commit 9af881a a disqualification was final. Non's objection to Cadno has been upheld, and no
+# judge has begun.
+id='"id":"066499468de8588876082793de9dab60"'
+cadno='{"poem_id":"4a689dbbeec03f9168d4b321b370efe7","pen_name":"Cadno","times_put_back":0}'
+
+unpack disqualified
+start
+sign_in admin cy non
+expect cy entries/mine "{$id}" exit disqualified
+expect cy entries/mine "{$id}" exit_reason 'Published before.'
+expect admin objections/disqualified "{$id}" pen_name Cadno
+call admin objections/put_back "{$id,\"seen\":$cadno}" > /dev/null
+stop
+
+start
+expect cy entries/mine "{$id}" pen_name Cadno
+expect cy entries/mine "{$id}" exit ''
+expect cy entries/mine "{$id}" exit_reason ''
+expect non desk/overview "{$id}" fate overturned
