@@ -61,11 +61,15 @@ pub fn State.tell_poets(self, edit tx: saved_state.Tx, competition_id: Str) {
   }
 }
 
-pub fn State.tell_poet_of(self, edit tx: saved_state.Tx, kind: notices.Kind, competition_id: Str, poem_id: Str) {
+pub fn State.tell_poet_of(
+  self,
+  edit tx: saved_state.Tx,
+  kind: notices.Kind,
+  competition_id: Str,
+  poem_id: Str,
+) {
   for ((_, poet_id), sealed_id) in @envelopes.all().under(competition_id).to_list() {
-    if sealed_id == poem_id {
-      notices.queue(edit tx, kind, competition_id, poet_id)
-    }
+    if sealed_id == poem_id { notices.queue(edit tx, kind, competition_id, poet_id) }
   }
 }
 

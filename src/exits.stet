@@ -21,7 +21,12 @@ pub fn State.ids_still_in(self, id: Str) -> List<Text> {
 }
 
 pub fn State.disqualified_ids(self, id: Str) -> List<Text> {
-  @exits.all().under(id).keys().filter(key => @exits.get(key) == :disqualified).map(key => key.1)
+  claim every poem_id: Text {
+    result.has(poem_id) == (@exits.row((id, poem_id)) == :disqualified)
+  }
+
+  out = @exits.all().under(id).keys().map(key => key.1)
+  out.filter(poem_id => @exits.get((id, poem_id)) == :disqualified)
 }
 
 // A judge's list, as they see it and as it's counted.
@@ -50,6 +55,15 @@ fn still_in(exits: Exits, id: Str, poem_ids: [Text]) -> List<Text> {
 
 // The poems in a judge's list that are out, and the side of the line that the judge gave each.
 pub fn State.hidden_in(self, id: Str, adjudication: Adjudication) -> Hidden {
+  claim every poem_id: Text {
+    result.get(poem_id)
+      == if adjudication.ranking.order.has(poem_id) and @exits.has((id, poem_id)) {
+        some(adjudication.hidden.get(poem_id) else adjudication.ranking.finds_worthy(poem_id))
+      } else {
+        none
+      }
+  }
+
   Adjudication { ranking, hidden, .. } = adjudication
   out = ranking.order.filter(poem_id => @exits.has((id, poem_id)))
   Map.of(out, poem_id => (poem_id, hidden.get(poem_id) else ranking.finds_worthy(poem_id)))
@@ -85,6 +99,13 @@ pub fn State.tell_judges(self, edit tx: saved_state.Tx, kind: notices.Kind, id: 
 // Whether each judge who has signed has ranked the poem and commented on it. One who signed while
 // it was out needn't have. This looks inside private rows, so main.stet limits who may call it.
 pub fn State.do_signatures_cover(self, id: Str, poem_id: Str) -> Bool {
+  // The rules call this too, so only this claim would notice a slip here.
+  claim result == (every judge_id: Text {
+    if @signed_adjudication(id, judge_id) is some(signed) {
+      signed.ranking.order.count(other => other == poem_id) == 1 and signed.has_comment(poem_id)
+    }
+  })
+
   @ballots.all().under(id).keys().all(((_, judge_id)) => {
     signed = @signed_adjudication(id, judge_id) else return true
     signed.ranking.order.count(other => other == poem_id) == 1 and signed.has_comment(poem_id)

@@ -77,6 +77,50 @@ pub proof fn stays_valid(before: State, after: State, id: Str, poem_id: Str) {
   prove if before.has_counted_results() { after.has_counted_results() }
 }
 
+// The same when one is put back, so long as each signed list has it.
+pub proof fn stays_valid_when_put_back(before: State, after: State, id: Str, poem_id: Str) {
+  require identical(after.competitions, before.competitions)
+  require identical(after.poems, before.poems) and identical(after.ballots, before.ballots)
+  require identical(after.envelopes, before.envelopes)
+  require after.exits.differs_only_at(before.exits, (id, poem_id))
+    and before.exits.has((id, poem_id))
+    and after.is_in(id, poem_id)
+  require not before.is_announced(id) and before.do_signatures_cover(id, poem_id)
+  claim if before.is_valid() { after.is_valid() }
+
+  prove every other_id: Text, ranking: Ranking {
+    other_id == id
+      or identical(after.as_counted(other_id, ranking), before.as_counted(other_id, ranking))
+  }
+
+  prove every ranking: Ranking {
+    if before.lists_each_poem_once(id, before.as_counted(id, ranking).order)
+        and ranking.order.count(other => other == poem_id) == 1 {
+      after.lists_each_poem_once(id, after.as_counted(id, ranking).order)
+    }
+  } by {
+    gains_one(before.exits, after.exits, id, poem_id, ranking.order)
+  }
+
+  prove if before.has_complete_ballots() { after.has_complete_ballots() }
+  prove if before.has_counted_results() { after.has_counted_results() }
+}
+
+proof fn gains_one(was: Exits, now: Exits, id: Str, poem_id: Str, poem_ids: [Text]) {
+  require every other: Text {
+    was.has((id, other)) == (other == poem_id or now.has((id, other)))
+  }
+
+  claim if poem_ids.count(other => other == poem_id) <= 1
+      and poem_ids.filter(other => not was.has((id, other))).all_distinct(other => other) {
+    poem_ids.filter(other => not now.has((id, other))).all_distinct(other => other)
+  }
+
+  if poem_ids.size > 0 {
+    gains_one(was, now, id, poem_id, poem_ids[..poem_ids.size - 1])
+  }
+}
+
 proof fn loses_one(was: Exits, now: Exits, id: Str, poem_id: Str, poem_ids: [Text]) {
   require every other: Text {
     now.has((id, other)) == (other == poem_id or was.has((id, other)))

@@ -15,8 +15,8 @@ pub table Kind   | subject: Str              | screen: Str | sentence: Str {
   list_changed   | "Your list has changed"   | "desk"      | "There's one poem fewer to judge. If you've signed, that stands, and you can take it back to reconsider your line."
   objection_made | "An objection is waiting" | "office"    | "A judge has objected to a poem, and a secretary has to rule on that."
   news_of_poem   | "About your poem"         | "entry"     | "The secretary has written to you about your poem."
-  list_grew | "Your list has changed" | "desk" | "Please look at it again. If you've signed, that stands, and you can take it back to reconsider."
-  poem_back | "About your poem" | "entry" | "There's news of your poem."
+  list_grew      | "Your list has changed"   | "desk"      | "Please look at it again. If you've signed, that stands, and you can take it back to reconsider."
+  poem_back      | "About your poem"         | "entry"     | "There's news of your poem."
 }
 
 Kind is Json { is_saved = true }

@@ -32,6 +32,10 @@ pub fn State.has_waiting_objection(self, id: Str) -> Bool {
 }
 
 pub fn State.objections_to(self, id: Str, poem_id: Str, fate: Fate) -> List<ObjectionKey> {
+  claim every key: ObjectionKey {
+    result.has(key) == (key.0 == id and key.1 == poem_id and @objections.row(key)?.fate == fate)
+  }
+
   keys = @objections.all().under(id).keys()
   keys.filter(key => key.1 == poem_id and @objections.get(key)?.fate == fate)
 }

@@ -7,7 +7,7 @@ import server/private_rows { Private }
 import ../share/fields { Notes }
 import ../share/visible { check_visible, is_visible }
 import ./access
-import ./state { Objection, ObjectionKey, State }
+import ./state { Fate, Objection, ObjectionKey, State }
 
 pub type Waiting = access.Waiting
 pub type Disqualified = access.Disqualified
@@ -98,6 +98,16 @@ export mutation uphold(
 
 // The list is empty once the result is announced.
 export query disqualified(staff: Staff, db: State, id: Text) -> List<Disqualified> {
+  claim if succeeds {
+    every poem_id: Text {
+      (any shown in result { shown.poem_id == poem_id }) == may_put_back(db, staff, id, poem_id)
+    }
+  }
+
+  claim if succeeds {
+    every shown in result { shown.pen_name == db.saved_poem(id, shown.poem_id)?.pen_name }
+  }
+
   access.poems_to_put_back(db, staff, id).sorted_by(poem => unicode.name_key(poem.pen_name))
 }
 
@@ -108,11 +118,42 @@ export mutation put_back(
   id: Text,
   seen: Seen<Disqualified>,
 ) {
+  spec chosen = seen.value.poem_id
+  claim succeeds
+    == (may_put_back(old db, staff, id, chosen)
+      and (old db).do_signatures_cover(id, chosen)
+      and seen.value.pen_name == (old db).saved_poem(id, chosen)?.pen_name
+      and seen.value.times_put_back == (old db).objections_to(id, chosen, :overturned).size)
+
+  // Every list and comment is as it was saved, and this poem alone is no longer passed over.
+  claim if succeeds {
+    db.is_in(id, chosen)
+      and db.exits.differs_only_at((old db).exits, (id, chosen))
+      and not db.exit_reasons.has((id, chosen))
+      and identical(db.ballots, (old db).ballots)
+  }
+
+  claim if succeeds {
+    every key: ObjectionKey {
+      was = (old db).objections.row(key)?.fate
+      is_ruling = key.0 == id and key.1 == chosen and was == :upheld
+      db.objections.row(key)?.fate == if is_ruling { some(Fate.overturned) } else { was }
+    }
+  }
+
   poem_id = seen.value.poem_id
   seen.check_unchanged(access.poem_to_put_back(db, staff, tx, id, poem_id))
   db.put_back(id, poem_id)
   db.tell_judges(edit tx, :list_grew, id)
   db.tell_poet_of(edit tx, :poem_back, id, poem_id)
+  proof state.stays_valid_when_put_back(old db, db, id, poem_id)
+}
+
+spec fn may_put_back(db: State, staff: Staff, id: Str, poem_id: Str) -> Bool {
+  db.competitions.row(id)?.stage == :judging
+    and db.exits.row((id, poem_id)) == :disqualified
+    and not db.has_own_poem(staff, id)
+    and not db.ballots.has((id, staff.id))
 }
 
 spec fn may_rule(db: State, staff: Staff, key: ObjectionKey) -> Bool {

@@ -112,6 +112,20 @@ pub fn objections_keep_secrets(
   is_kept(edit db, change, staff.id, state => objections.waiting(staff, state, id))
 }
 
+pub fn disqualified_keep_secrets(
+  edit db: State,
+  change: Change,
+  staff: Staff,
+  id: Text,
+) -> ProofOnly<Bool> fails nothing {
+  claim result by { cases change }
+
+  // They're sent how many of a poem's rulings were overturned.
+  if change is :objection(_, _, _, _) and may_run(db, staff, id) { return proof_only(true) }
+
+  is_kept(edit db, change, staff.id, state => objections.disqualified(staff, state, id))
+}
+
 // The winner's name is copied out at the announcement, so this holds for their envelope too.
 pub fn outcome_keeps_secrets(
   edit db: State,
@@ -256,6 +270,37 @@ pub fn objecting_keeps_secrets(
         id,
         poem_id,
         reason,
+      ),
+    )
+  })
+}
+
+pub fn putting_back_keeps_secrets(
+  edit db: State,
+  tx: Tx,
+  change: Change,
+  staff: Staff,
+  id: Text,
+  seen: Seen<objections.Disqualified>,
+) -> ProofOnly<Bool> fails nothing {
+  claim result by { cases change }
+
+  // They learn whether every signed list has a rank and a comment for the poem.
+  is_signed_work = change.rewrites_in(id) or change.is_comment_on(id, seen.value.poem_id)
+  if (is_signed_work or change is :objection(_, _, _, _)) and may_run(db, staff, id) {
+    return proof_only(true)
+  }
+
+  is_kept(edit db, change, staff.id, state => {
+    dry_run(
+      state,
+      tx,
+      (edit trial, edit trial_tx) => objections.put_back(
+        staff,
+        edit trial,
+        edit trial_tx,
+        id,
+        seen,
       ),
     )
   })

@@ -72,6 +72,12 @@ fn Change.apply(self, edit db: State) {
       or identical(now?.comments.get(poem_id), was?.comments.get(poem_id))
   }
 
+  claim every id: Text, poem_id: Text {
+    @rewrites_in(id)
+      or @is_comment_on(id, poem_id)
+      or db.do_signatures_cover(id, poem_id) == (old db).do_signatures_cover(id, poem_id)
+  }
+
   claim every id: Text {
     @is_objection_in(id) or db.has_waiting_objection(id) == (old db).has_waiting_objection(id)
   }
