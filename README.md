@@ -1,6 +1,6 @@
 # The Poetry Chair
 
-A web app for the chair competition at a Welsh festival. Poets enter under pen names. Three judges each comment on every poem, rank them, and draw a line under the last that's worthy of the prize. The best total among the poems that two judges find worthy wins, or else the chair is withheld. The secretary announces it, only the winner is named, and each poet gets their own comments. Until then a poem can go out, if its poet withdraws it or the secretary upholds a judge's objection. NOTES.md has the rules and the open questions.
+A web app for the chair competition at a Welsh festival. Poets enter under pen names. Three judges each comment on every poem, rank them, and draw a line under the last that's worthy of the prize. The best total among the poems that two judges find worthy wins, or else the chair is withheld. The secretary announces it, only the winner is named, and each poet gets their own comments. Until then a poem can go out, if its poet withdraws it or the secretary upholds a judge's objection, and a secretary can put back one that was disqualified by mistake. NOTES.md has the rules and the open questions.
 
 ## Starting it
 
@@ -16,8 +16,9 @@ Open http://127.0.0.1:8081 and sign in. An admin is also a secretary, so open a 
 **Every change to the saved data** (src/rules.stet). These are also checked as each change is saved.
 - It takes three signed ballots to announce, with no objection waiting. The winner is the count's, it isn't out, and the name is that poem's poet's. The names that the three judges have then are saved with it. The competition, its poems, its ballots and those names never change afterward.
 - Only its poet changes a poem, and only before entries close, though they can delete it until the hand-over. A poet has one in a competition. It's within the line limit, though counting the lines is only tested. The theme and the limit don't change under it.
-- Nobody both judges a competition and has a poem in it. Only its judge writes on a ballot, and they can sign only with a rank and a comment for every poem that's still in. Spaces aren't a comment, and that the rarer invisible characters aren't is only tested. What's signed doesn't change, and its judge keeps their seat, until they take the signature back. No change to a name, a competition, a poem or an objection also edits a judge's work or signature, and nor does a poem's going out.
-- A poem goes out only between the hand-over and the announcement, and stays out. Either its own poet withdraws it, or a secretary upholds a waiting objection to it and saves a reason, which never changes.
+- Nobody both judges a competition and has a poem in it. Only its judge writes on a ballot, and they can sign only with a rank and a comment for every poem that's still in. Spaces aren't a comment, and that the rarer invisible characters aren't is only tested. What's signed doesn't change, and its judge keeps their seat, until they take the signature back. No change to a name, a competition, a poem or an objection also edits a judge's work or signature, and nor does a poem's going out or being put back.
+- A poem goes out only between the hand-over and the announcement. Either its own poet withdraws it, or a secretary upholds a waiting objection to it and saves a reason, which is never edited.
+- Only a disqualified poem is put back, by a secretary who has no poem or seat there, before the announcement, and only if every signed ballot has a rank and a comment for it. Its reason is deleted, and the ruling overturned, just then.
 - Only a seated judge objects, in their own name, to a poem that's in, and once. Only a secretary who has no poem or seat there dismisses or upholds it, and only while it waits. It lapses just when its poem goes out or its judge is released.
 - Only a secretary changes a competition, and not one that they've entered or are judging.
 - Once someone has joined, only they change their name. Inviting and withdrawing an invitation check that on every call.
@@ -30,20 +31,22 @@ Open http://127.0.0.1:8081 and sign in. An admin is also a secretary, so open a 
 
 **The names on a result** (src/permanence.stet). Renaming someone changes nothing in an announced competition's summary, seats, objections, result or comments. A query that's added later isn't covered until it has a proof there.
 
-**A poet's and a judge's own work** (src/entries.stet, src/desk.stet, share/ranking.stet). The poem that a poet enters is the one that's saved as theirs, and a judge who opens a poem gets what's saved. A comment is filed under the poem that it was written for. A poem that's placed lands where it was put, and no other changes its order or crosses the line. Drawing the line moves no poem. Those two are about the saved list, which keeps the poems that are out, and that the desk shows it without them is only tested. A poem that's out can't be placed or commented on. A move or a line changes only the ranking, a comment only that comment, and remarks only the remarks. Signing, taking a signature back and taking a seat again change none of those, and none of these calls touches another ballot. A signature goes through only if the ranking that's sent with it is the saved one, less the poems that are out. That it's also the one on the judge's screen is only tested. The server never refuses a judge who may still write a move of a poem that's in, or a signature on that ranking once every such poem has a rank and a comment.
+**A poet's and a judge's own work** (src/entries.stet, src/desk.stet, share/ranking.stet). The poem that a poet enters is the one that's saved as theirs, and a judge who opens a poem gets what's saved. A comment is filed under the poem that it was written for. A poem that's placed lands where it was put, and no other changes its order or crosses the line. Drawing the line moves no poem, and one that's out stays on the side where the judge had it, as far as the order allows. Those two are about the saved list, which keeps the poems that are out, and that the desk shows it without them is only tested. A poem that's out can't be placed or commented on. A move or a line changes only the ranking and the record of those sides, a comment only that comment, and remarks only the remarks. Signing, taking a signature back and taking a seat again change none of those, and none of these calls touches another ballot. A signature goes through only if the ranking that's sent with it is the saved one, less the poems that are out. That it's also the one on the judge's screen is only tested. The server never refuses a judge who may still write a move of a poem that's in, or a signature on that ranking once every such poem has a rank and a comment.
 
 **Objections and late withdrawals** (src/objections.stet, src/objection_access.stet, src/entries.stet). While the poems are with the judges, the server never refuses a seated judge's first objection to a poem that's in, an impartial secretary's ruling on one that waits, or a poet's withdrawal of their poem that's in, unless a reason is blank. Each saves what was asked. Those secretaries are shown just the waiting objections, each with its saved reason and poem, and get no count while there's one.
 
+**Putting a poem back** (src/objections.stet). Until the announcement, those secretaries are shown just the disqualified poems, under their saved pen names. One that's sent back as it's now shown is put back, unless a signed ballot lacks a rank or a comment for it. It's then in. No ballot changes, no other poem goes in or out, and no objection's fate changes but the one that was upheld.
+
 **Accounts** (src/access.stet, src/people.stet). Someone who has a poem, even one that's out, or a seat in a competition that isn't yet announced can't invite, withdraw an invitation, disable, enable or change a role. Nobody else is barred for that reason, and whether someone is doesn't depend on who else has entered.
 
-**Secrets** (src/secrecy.stet). No query about a competition, whether it answers or refuses, depends on any of these. That covers the list, a summary, an entry, a judge's desk and reading, the seats, the waiting objections, the preview, the result and the comments.
+**Secrets** (src/secrecy.stet). No query about a competition, whether it answers or refuses, depends on any of these. That covers the list, a summary, an entry, a judge's desk and reading, the seats, the waiting objections, the disqualified poems, the preview, the result and the comments.
 - Which poem is someone else's, or whether any is. The winner's name is copied into the result when it's announced.
 - Another judge's ranking, comments and remarks, until the announcement. The exception is a secretary's preview, once all three have signed.
 - A comment, for anyone but its judge and its poet.
-- Whether a judge has objected, why, and what became of it, for anyone but that judge and the secretaries who may run the competition. The judges do see that a poem was disqualified, and so does its poet.
+- Whether a judge has objected, why, and what became of it, for anyone but that judge and the secretaries who may run the competition. The judges do see that a poem was disqualified or put back, and so does its poet.
 - The reason for a disqualification, for anyone but that poem's poet.
 
-Nor does a refusal to ask a judge, to release one, to enter a poem or to object to one. A query that's added later isn't covered until it has a proof there.
+Nor does a refusal to ask a judge, to release one, to enter a poem, to object to one or to put one back, except that the last can depend on the judges' work when a secretary who may run the competition asks. A query that's added later isn't covered until it has a proof there.
 
 The compiler also checks that only the functions listed in src/main.stet can read a poem, an adjudication or a reason, or get a secretary's permission over accounts, and that only the module `state`, with its parts, can see who wrote what.
 
@@ -53,7 +56,7 @@ The compiler also checks that only the functions listed in src/main.stet can rea
 - That a losing poem's words stay with its poet and the judges unless an objection to it waits, and that only a secretary sees the field grow while entries are open (src/secrecy.tests).
 - That the rest of what should be allowed is, since the rules only say what's refused. src/model.tests compares the server with a plain model on generated competitions.
 - That the comments and remarks that are saved are what the judge typed, and that no judge's signed remarks are left out of the result.
-- That the list, a summary, the seats and an objection have the right judge's name. That a first start saves the judges' names for an earlier release's results, and opens its data with every poem in (test/upgrade.sh).
+- That the list, a summary, the seats and an objection have the right judge's name. That a first start saves the judges' names for an earlier release's results, and opens its data with the same poems in and out (test/upgrade.sh).
 - That a desk and a poet's entry say rightly which poems are out, and that the number of entries doesn't drop.
 - The rules for pen names and blank text, the other rules in NOTES.md, the mail, and everything on the page, including how it draws the table and explains it.
 - Races, lost replies and restarts, each in a sample of the possible orders.
@@ -61,7 +64,7 @@ The compiler also checks that only the functions listed in src/main.stet can rea
 Run the tests with `stet test`, and add `--scripts` to start the built server too.
 
 ## What it doesn't hide
-Whoever runs the server can tie poets to poems, from its data and its log. A secretary who watches the accounts and the number of entries can work out that someone has entered, and in a very small field which poem is theirs. Someone who tries a pen name is told if it's taken, though not by whom. Pen names that only look alike are allowed, such as "Alaw" and "AIaw" with a capital i. A judge who sees a poem disqualified, and didn't object, knows that another judge did. A secretary may have seen the count before an objection was made. General remarks are published as they were signed, even if they mention a poem that has since gone out. Nothing stops a poet from putting their name in a poem, or from making a second account. An admin who isn't competing or judging can demote or disable any other.
+Whoever runs the server can tie poets to poems, from its data and its log. A secretary who watches the accounts and the number of entries can work out that someone has entered, and in a very small field which poem is theirs. Someone who tries a pen name is told if it's taken, though not by whom. Pen names that only look alike are allowed, such as "Alaw" and "AIaw" with a capital i. A judge who sees a poem disqualified, and didn't object, knows that another judge did. A secretary may have seen the count before an objection was made, and so may know what putting a poem back would do to it. One who is refused learns that some judge signed without a rank or a comment for that poem. General remarks are published as they were signed, even if they mention a poem that has since gone out. Nothing stops a poet from putting their name in a poem, or from making a second account. An admin who isn't competing or judging can demote or disable any other.
 
 ## Reading the code
 Start at src/state.stet for the data, src/rules.stet for how it may change, and src/access.stet for who may see and do what. The page is in site/src/, and share/ has what both sides use.
@@ -78,4 +81,4 @@ For a hosting service, run `stet release --verify --target x86_64-linux-gnu` and
 - ADMIN_EMAIL and ADMIN_PASSWORD add an admin. Use an address that's yours, since its mail can reset the password. If no admin can sign in, a new address adds another.
 - SMTP is the mail relay's HOST:PORT, and SMTP_LOGIN is user:password@HOST if it needs a login. MAIL_FROM is the sender's address, and SITE_URL is where a mail's links lead.
 
-Take a backup before you upgrade. An earlier release won't start on data that has what it didn't save, such as the judges' names on a result, an objection or a poem that's out.
+Take a backup before you upgrade. An earlier release won't start on data that has what it didn't save, such as the judges' names on a result, an objection, a poem that's out or a ruling that was overturned. The release before this one may also refuse any judge's work that this one has saved.
