@@ -98,6 +98,10 @@ export mutation uphold(
 
 // The list is empty once the result is announced.
 export query disqualified(staff: Staff, db: State, id: Text) -> List<Disqualified> {
+  claim succeeds
+    == (db.competitions.has(id)
+      and not db.has_own_poem(staff, id)
+      and not db.ballots.has((id, staff.id)))
   claim if succeeds {
     every poem_id: Text {
       (any shown in result { shown.poem_id == poem_id }) == may_put_back(db, staff, id, poem_id)
@@ -105,7 +109,7 @@ export query disqualified(staff: Staff, db: State, id: Text) -> List<Disqualifie
   }
 
   claim if succeeds {
-    every shown in result { shown.pen_name == db.saved_poem(id, shown.poem_id)?.pen_name }
+    every shown in result { is_current(db, id, shown) }
   }
 
   access.poems_to_put_back(db, staff, id).sorted_by(poem => unicode.name_key(poem.pen_name))
@@ -122,8 +126,7 @@ export mutation put_back(
   claim succeeds
     == (may_put_back(old db, staff, id, chosen)
       and (old db).do_signatures_cover(id, chosen)
-      and seen.value.pen_name == (old db).saved_poem(id, chosen)?.pen_name
-      and seen.value.times_put_back == (old db).objections_to(id, chosen, :overturned).size)
+      and is_current(old db, id, seen.value))
 
   // Every list and comment is as it was saved, and this poem alone is no longer passed over.
   claim if succeeds {
@@ -147,6 +150,11 @@ export mutation put_back(
   db.tell_judges(edit tx, :list_grew, id)
   db.tell_poet_of(edit tx, :poem_back, id, poem_id)
   proof state.stays_valid_when_put_back(old db, db, id, poem_id)
+}
+
+spec fn is_current(db: State, id: Str, shown: Disqualified) -> Bool {
+  shown.pen_name == db.saved_poem(id, shown.poem_id)?.pen_name
+    and shown.times_put_back == db.objections_to(id, shown.poem_id, :overturned).size
 }
 
 spec fn may_put_back(db: State, staff: Staff, id: Str, poem_id: Str) -> Bool {
