@@ -9,16 +9,16 @@ A web app for the chair competition at a Welsh festival. Poets enter under pen n
 Open http://127.0.0.1:8081 and sign in. An admin is also a secretary, so open a competition, invite three judges under People, and ask them from the competition's Office. Poets make their own accounts. With no mail settings, each code and link is printed. It needs Node 22.15 or later.
 
 ## What's proved
-`stet prove` shows these for every input. A proof is about calls that return, so it says nothing of a panic or of timing. It takes Stet's store and sign-in on trust, and ends at the server's reply.
+`stet prove` shows these for every input. A proof is about calls that return, so it says nothing of a panic or of timing. It takes Stet's store and sign-in on trust, and ends at the server's reply. Where a rule needs a comment or a reason, it's proved that spaces don't count as one. Which other text counts is only tested.
 
 **The count** (src/count.stet). The winner has at least two marks, and beats every other poem that has, by its total and then by the senior judge's order. The chair is withheld exactly when no poem has two marks. Nobody loses to a poem that all three judges ranked lower.
 
 **Every change to the saved data** (src/rules.stet). These are also checked as each change is saved.
 - It takes three signed ballots to announce, with no objection waiting. The winner is the count's, it isn't out, and the name is that poem's poet's. The names that the three judges have then are saved with it. The competition, its poems, its ballots and those names never change afterward.
 - Only its poet changes a poem, and only before entries close, though they can delete it until the hand-over. A poet has one in a competition. It's within the line limit, though counting the lines is only tested. The theme and the limit don't change under it.
-- Nobody both judges a competition and has a poem in it. Only its judge writes on a ballot, and they can sign only with a rank and a comment for every poem that's still in. Spaces aren't a comment, and that the rarer invisible characters aren't is only tested. What's signed doesn't change, and its judge keeps their seat, until they take the signature back. No change to a name, a competition, a poem or an objection also edits a judge's work or signature, and nor does a poem's going out or being put back.
+- Nobody both judges a competition and has a poem in it. Only its judge writes on a ballot, and they can sign only with a rank and a comment for every poem that's still in. What's signed doesn't change, and its judge keeps their seat, until they take the signature back. A judge's saved work and signature aren't edited when a name, a competition, a poem or an objection changes, or when a poem goes out or is put back.
 - A poem goes out only between the hand-over and the announcement. Either its own poet withdraws it, or a secretary upholds a waiting objection to it and saves a reason, which is never edited.
-- Only a disqualified poem is put back, by a secretary who has no poem or seat there, before the announcement, and only if every signed ballot has a rank and a comment for it. Its reason is deleted, and the ruling overturned, just then.
+- Only a disqualified poem is put back, by a secretary who has no poem or seat there, before the announcement, and only if every signed ballot has a rank and a comment for it. That deletes the reason and overturns the ruling, which nothing else does.
 - Only a seated judge objects, in their own name, to a poem that's in, and once. Only a secretary who has no poem or seat there dismisses or upholds it, and only while it waits. It lapses just when its poem goes out or its judge is released.
 - Only a secretary changes a competition, and not one that they've entered or are judging.
 - Once someone has joined, only they change their name. Inviting and withdrawing an invitation check that on every call.
@@ -31,11 +31,19 @@ Open http://127.0.0.1:8081 and sign in. An admin is also a secretary, so open a 
 
 **The names on a result** (src/permanence.stet). Renaming someone changes nothing in an announced competition's summary, seats, objections, result or comments. A query that's added later isn't covered until it has a proof there.
 
-**A poet's and a judge's own work** (src/entries.stet, src/desk.stet, share/ranking.stet). The poem that a poet enters is the one that's saved as theirs, and a judge who opens a poem gets what's saved. A comment is filed under the poem that it was written for. A poem that's placed lands where it was put, and no other changes its order or crosses the line. Drawing the line moves no poem, and one that's out stays on the side where the judge had it, as far as the order allows. Those two are about the saved list, which keeps the poems that are out, and that the desk shows it without them is only tested. A poem that's out can't be placed or commented on. A move or a line changes only the ranking and the record of those sides, a comment only that comment, and remarks only the remarks. Signing, taking a signature back and taking a seat again change none of those, and none of these calls touches another ballot. A signature goes through only if the ranking that's sent with it is the saved one, less the poems that are out. That it's also the one on the judge's screen is only tested. The server never refuses a judge who may still write a move of a poem that's in, or a signature on that ranking once every such poem has a rank and a comment.
+**A poet's and a judge's own work** (src/entries.stet, src/desk.stet, share/ranking.stet).
+- The poem that a poet enters is the one that's saved as theirs, and a judge who opens a poem gets what's saved. A comment is filed under the poem that it was written for.
+- A poem that a judge places lands where it was put, and no other changes its order or crosses the line. Drawing the line changes no poem's rank, and of the poems that are in, just those above it are worthy. That the desk shows this list rightly is only tested.
+- A poem that's out can't be placed or commented on.
+- Moving a poem or the line changes only the list, saving a comment only that comment, and saving remarks only the remarks. Signing, taking a signature back and taking a seat again change none of those. None of these touches another judge's work.
+- A signature goes through only if the list that's sent with it is the saved one, less the poems that are out. That it's also the one on the judge's screen is only tested.
+- From the hand-over until they sign, a seated judge can always move a poem that's in, and can sign once each such poem has a rank and a comment.
 
 **Objections and late withdrawals** (src/objections.stet, src/objection_access.stet, src/entries.stet). While the poems are with the judges, the server never refuses a seated judge's first objection to a poem that's in, an impartial secretary's ruling on one that waits, or a poet's withdrawal of their poem that's in, unless a reason is blank. Each saves what was asked. Those secretaries are shown just the waiting objections, each with its saved reason and poem, and get no count while there's one.
 
-**Putting a poem back** (src/objections.stet). Until the announcement, those secretaries are shown just the disqualified poems, under their saved pen names. One that's sent back as it's now shown is put back, unless a signed ballot lacks a rank or a comment for it. It's then in. No ballot changes, no other poem goes in or out, and no objection's fate changes but the one that was upheld.
+**Putting a poem back** (src/objections.stet, share/ranking.stet). Until the announcement, those secretaries are shown just the disqualified poems, under their saved pen names. They can put any of them back, unless their list is out of date or a judge has signed without a rank or a comment for it. The poem is then in. No judge's saved work changes, no other poem goes in or out, and no objection changes but the one that was upheld.
+
+The poem should return to where each judge had it. That's proved only for a judge who moved no poem and no line while it was out. For any other, it's proved only that each single move follows its own rule, and not that the moves together leave the poem where it was. **It can come back with a different rank, or on the other side of the line, in a list that's already signed, and that can change who wins.** REVIEWS.md has the cases.
 
 **Accounts** (src/access.stet, src/people.stet). Someone who has a poem, even one that's out, or a seat in a competition that isn't yet announced can't invite, withdraw an invitation, disable, enable or change a role. Nobody else is barred for that reason, and whether someone is doesn't depend on who else has entered.
 
@@ -46,7 +54,7 @@ Open http://127.0.0.1:8081 and sign in. An admin is also a secretary, so open a 
 - Whether a judge has objected, why, and what became of it, for anyone but that judge and the secretaries who may run the competition. The judges do see that a poem was disqualified or put back, and so does its poet.
 - The reason for a disqualification, for anyone but that poem's poet.
 
-Nor does a refusal to ask a judge, to release one, to enter a poem, to object to one or to put one back, except that the last can depend on the judges' work when a secretary who may run the competition asks. A query that's added later isn't covered until it has a proof there.
+Nor do those secrets affect a refusal to ask or release a judge, or to enter, object to or put back a poem. The exception is that when a secretary who may run the competition tries to put one back, the refusal can depend on the judges' work. A query that's added later isn't covered until it has a proof there.
 
 The compiler also checks that only the functions listed in src/main.stet can read a poem, an adjudication or a reason, or get a secretary's permission over accounts, and that only the module `state`, with its parts, can see who wrote what.
 
