@@ -42,3 +42,37 @@ Each of these was seen, and is allowed by NOTES.md or README.md.
 - **Remarks about a poem that has since gone out are published,** so they can tell everyone which pen name was disqualified.
 - **A judge can enter their own competition from a second account,** even under the same name.
 - **"Alaw" and "AIaw", with a capital i, can both enter,** and judges may mix them up.
+
+## 2027-01-09, a second review, at commit 1d8f573
+
+Two small bugs, and neither changes a count or gives a name away. The code is the same as in the review above, so its four bugs are still open. This one looked at everything but putting a poem back.
+
+### What was tried
+- In Chromium, against the built server: entering, revising, the terms, inviting, asking judges, the desk and announcing. That was with two tabs or devices, a slow or dead network, full storage, a session that ends, a phone's width, and plain HTTP under a local name. No judge could sign over an unsaved comment in the same browser, and no confirmation announced a count that had changed.
+- 400 races between demoting, entering, changing terms, deleting, asking a judge and withdrawing an invitation. There was always one admin left, and nothing panicked. In scenes, a judge's call that arrived three minutes late undid nothing.
+- Mail through a relay: accented addresses and domains, titles with control characters, and a restart just after announcing to 303 poets, who each got one mail.
+- Fields of 12 to 303 poems, the largest with comments near the limit. No save of a judge's took over 40 ms, and every row of a result of 150 could be scrolled to.
+- README.md's steps for starting it, and `stet release`. Its `--verify`, `stet deploy docker` and backups couldn't be tried, since they need tools that weren't installed.
+
+### Bugs
+**1. A poet is told that they can enter again, and their poem is deleted when they can't.**
+- Input: ten seconds before the closing time, Bo presses "Withdraw", as he might to swap his poem for another. The dialog says "It will be deleted. You can enter again until entries close." He presses "Withdraw it" 30 seconds later.
+- Right: he's warned or asked again before the poem goes, since he agreed on terms that no longer hold. He is warned if he opens the dialog after the closing time, and is asked again if the hand-over comes while it's open.
+- Seen: the dialog keeps its words, though the screen behind it has changed to "Entries have closed." The poem is deleted, its words are no longer on the screen, and entering it again is refused.
+
+**2. Started as README.md says, an invitation's link opens a blank page.**
+- Input: in a fresh checkout, run the command under "Starting it", which is `stet run --watch` with an admin's address and password. Open the page on port 8081, sign in, and invite a judge under People. Open the link that's printed.
+- Right: "Choose a password". Inviting three judges is one of README.md's first steps, and it says that each link is printed.
+- Seen: the link is to port 8080, and the page there stays blank, with no message. The same link works if its port is changed to 8081 by hand, and so does one from `stet run` without `--watch`, or from the built server.
+
+### For the owner to decide
+Each of these was seen, and nothing in SPEC.md, NOTES.md or README.md rules it out.
+- **A secretary who has seen the count can become a judge.** Gwen saw Alaw leading, and released Non, who had taken back her signature. An admin made Gwen a member and asked her to judge. She knew the other two lists, and hers gave Brân the chair.
+- **A secretary can rule knowing what it does to the result.** One saw Cadno leading, upheld an objection to it, and then saw Alaw leading. They could then announce either of the two, by putting Cadno back or not.
+- **A small field gives its losers away to the secretary.** With two entries, and only two accounts that aren't staff or judges, naming the winner shows whose the other poem is.
+- **A poet can use someone else's real name as a pen name.** Bo entered as "Cy Rees", who has an account. The judges saw that name, and the result lists "Cy Rees" as not worthy, for good.
+- **Nobody sees the winner's name before it's published for good.** Ann renamed herself "Buy pills at example.com" after the secretary had opened the count, and was announced by that. A typo would stay too.
+- **The list of competitions leaves out the closing hour.** One that closes at 00:00 on 1 March says "by March 1, 2027", so a poet who comes that day is too late. Only the Overview gives the time, and the form for entering doesn't.
+- **Escape discards a typed reason** for an objection or a disqualification, with no question or notice. The dialog for general remarks keeps its text.
+- **An unsent poem stays in the browser after signing out,** with its pen name and its account's id. The page doesn't show it to the next person, but the browser's own tools do. README.md doesn't list this under "What it doesn't hide".
+- **A very large field takes a lot of disk.** With 300 poems and under 5 MB of comments, saved at full speed, the data folder stayed at 470 MB. With 303 it reached 1.4 GB.
