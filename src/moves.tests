@@ -1,0 +1,147 @@
+// What a judge's moves do to a poem that's out, once it's put back.
+import calls { Edit }
+import server/scenarios { checkpoint, kill, start, wait }
+import ../share/fields { Notes }
+import ../share/ranking { Pile }
+import ./cast {
+  Festival, adjudicate, announce, judged_festival, list_of, object, poem_id_of, put_back,
+  rank_and_comment, rows_of, set_remarks, sign, uphold, work_of,
+}
+import ./desk
+import ./main { play }
+import ./notices { mail_to }
+
+with scenarios
+
+// Huw puts a poem last in a pile.
+fn place(f: Festival, pen_name: Str, pile: Pile) {
+  f.judges[1].send(Server.desk.place(f.id, poem_id_of(f.judges[1], f.id, pen_name), pile, none))
+}
+
+// Huw draws his line under a poem, or over them all.
+fn draw_line(f: Festival, last_worthy: Str?) {
+  poem_id = last_worthy.map(pen_name => poem_id_of(f.judges[1], f.id, pen_name))
+  f.judges[1].send(Server.desk.draw_line(f.id, poem_id))
+}
+
+fn bring_back(f: Festival, pen_name: Str) {
+  poem = f.disqualified().first_where(it => it.pen_name == pen_name) else panic("it isn't out")
+  put_back(f.secretary, f.id, poem)
+}
+
+test "a poem that's put back doesn't win by a mark that nobody gave" {
+  play(() => {
+    f = judged_festival()
+    huw = f.judges[1]
+    f.adjudicate("Cadno Alaw | Brân", "Alaw | Cadno Brân", "| Cadno Brân Alaw")
+    f.disqualify("Cadno")
+    huw.send(Server.desk.take_back_signature(f.id))
+    draw_line(f, "Brân")
+    sign(huw, f.id)
+    wait(1m)
+    since = checkpoint()
+    expect bring_back(f, "Cadno") fails e and e.message.starts_with("A judge has signed without")
+    wait(1m)
+    expect ["cy", "mair", "huw", "non", "admin"].all(name => mail_to(name, since).is_empty())
+    expect rows_of(f.count()) == ["Alaw 1* 1* 2 = 4", "Brân 2 2* 1 = 5"]
+
+    huw.send(Server.desk.take_back_signature(f.id))
+    bring_back(f, "Cadno")
+    expect f.judges.map(judge => (list_of(judge, f.id), work_of(judge, f.id).is_signed))
+      == [("Cadno Alaw | Brân", true), ("Alaw Brân |", false), ("| Cadno Brân Alaw", true)]
+    expect huw.send(Server.desk.reading(f.id, poem_id_of(huw, f.id, "Cadno"))).comment
+      == "From Huw to Cadno."
+    expect sign(huw, f.id) fails e and e.message.starts_with("Rank every poem")
+
+    place(f, "Cadno", :unworthy)
+    sign(huw, f.id)
+    announce(f.secretary, f.id)
+    expect rows_of(f.outcome().standings)
+      == ["Cadno 1* 3 1 = 5", "Alaw 2* 1* 3 = 6", "Brân 3 2* 2 = 7"]
+    expect f.outcome().chaired?.name == "Ann Jones"
+  })
+}
+
+// Mair and Non have signed, and Huw has "Alaw Cadno | Brân", unsigned.
+fn with_cadno_out() -> Festival {
+  f = judged_festival()
+  adjudicate(f.judges[0], f.id, "Alaw Cadno | Brân")
+  rank_and_comment(f.judges[1], f.id, "Alaw Cadno | Brân")
+  adjudicate(f.judges[2], f.id, "Cadno Alaw | Brân")
+  f.disqualify("Cadno")
+  f
+}
+
+test "a poem comes back unranked even after a move that was undone" {
+  play(() => {
+    f = with_cadno_out()
+    (leaves_by_line, returns_by_line) = each((false, false), (true, true), (true, false))
+    if leaves_by_line { draw_line(f, none) } else { place(f, "Alaw", :unworthy) }
+    if returns_by_line { draw_line(f, "Alaw") } else { place(f, "Alaw", :worthy) }
+    bring_back(f, "Cadno")
+    expect list_of(f.judges[1], f.id) == "Alaw | Brân"
+      and work_of(f.judges[1], f.id).poems.size == 3
+  })
+}
+
+test "a comment, remarks, a signature and a move that changes nothing leave a poem where it was" {
+  play(() => {
+    f = with_cadno_out()
+    huw = f.judges[1]
+    comment: Edit<Notes> = Edit.of("From Huw to Alaw.", "Better each time.")
+    _ = huw.send(Server.desk.set_comment(f.id, poem_id_of(huw, f.id, "Alaw"), comment))
+    set_remarks(huw, f.id, "A good year.")
+    if each(false, true) {
+      place(f, "Alaw", :worthy)
+      draw_line(f, "Alaw")
+    }
+
+    sign(huw, f.id)
+    bring_back(f, "Cadno")
+    expect list_of(huw, f.id) == "Alaw Cadno | Brân" and work_of(huw, f.id).is_signed
+    announce(f.secretary, f.id)
+    expect rows_of(f.outcome().standings)[..2] == ["Alaw 1* 1* 2* = 4", "Cadno 2* 2* 1* = 5"]
+    expect f.outcome().chaired?.name == "Ann Jones"
+  })
+}
+
+test "only the moves since a poem last went out count against it" {
+  play(() => {
+    f = judged_festival()
+    huw = f.judges[1]
+    rank_and_comment(huw, f.id, "Alaw | Cadno Brân")
+    f.disqualify("Cadno")
+    draw_line(f, "Brân")
+    bring_back(f, "Cadno")
+    (cadno, bran) = (poem_id_of(huw, f.id, "Cadno"), poem_id_of(huw, f.id, "Brân"))
+    huw.send(Server.desk.place(f.id, cadno, :worthy, bran))
+    sign(huw, f.id)
+
+    object(f.judges[0], f.id, "Cadno")
+    uphold(f.secretary, f.id, f.objection("Mair", "Cadno"))
+    is_moving = each(false, true)
+    if is_moving {
+      huw.send(Server.desk.take_back_signature(f.id))
+      draw_line(f, "Alaw")
+    }
+
+    bring_back(f, "Cadno")
+    expect (list_of(huw, f.id), work_of(huw, f.id).is_signed)
+      == if is_moving { ("Alaw | Brân", false) } else { ("Alaw Cadno Brân |", true) }
+  })
+}
+
+test "a move counts only against the poems that were out then, even after a restart" {
+  play(() => {
+    f = judged_festival()
+    rank_and_comment(f.judges[1], f.id, "Alaw Cadno | Brân")
+    f.disqualify("Cadno")
+    draw_line(f, "Brân")
+    f.disqualify("Brân")
+    kill()
+    start([])
+    for pen_name in each(["Cadno", "Brân"], ["Brân", "Cadno"]) { bring_back(f, pen_name) }
+    expect list_of(f.judges[1], f.id) == "Alaw Brân |"
+    expect work_of(f.judges[1], f.id).poems.size == 3
+  })
+}
