@@ -145,3 +145,72 @@ test "a move counts only against the poems that were out then, even after a rest
     expect work_of(f.judges[1], f.id).poems.size == 3
   })
 }
+
+// ## Any moves, with poems going out and coming back between them
+
+table Entry | pen_name: Str {
+  alaw      | "Alaw"
+  bran      | "Brân"
+  cadno     | "Cadno"
+}
+
+// Huw takes the first three. The last disqualifies a poem that's in, and puts back one that's out.
+type Step = place(Entry, Pile) | draw_line(Entry?) | sign_or_take_back | out_or_back(Entry)
+type Steps = List<Step> where it.size <= 24
+
+// The list as it's written, as in "Alaw | Brân", without these pen names.
+fn struck(list: Str, out: [Text]) -> Text {
+  list.words().list().filter(word => not out.has(word)).join(" ")
+}
+
+test "a judge's list is always the last one that they made, less the poems that are out" (
+  first_out: Entry,
+  steps: Steps,
+) {
+  set_time_limit(5m)
+  play(() => {
+    f = judged_festival()
+    huw = f.judges[1]
+    var made = "Alaw Cadno | Brân"
+    var is_signed = false
+    var out = List<Text>()
+    var times_out = Map<Entry, Int>()
+    rank_and_comment(huw, f.id, made)
+    for step in [Step.out_or_back(first_out)] + steps {
+      shown = struck(made, out)
+      match step {
+        :place(entry, pile) => if not is_signed and not out.has(entry.pen_name) {
+          place(f, entry.pen_name, pile)
+        }
+        :draw_line(entry) => if not is_signed and shown.contains(entry?.pen_name else "|") {
+          draw_line(f, entry?.pen_name)
+        }
+        :sign_or_take_back => if is_signed {
+          huw.send(Server.desk.take_back_signature(f.id))
+          is_signed = false
+        } else if Entry.all.all(it => out.has(it.pen_name) or shown.contains(it.pen_name)) {
+          sign(huw, f.id)
+          is_signed = true
+        }
+        :out_or_back(entry) => if not out.has(entry.pen_name) {
+          // Each judge can object to it once.
+          objector = f.judges.get(times_out.get(entry) else 0) else continue
+          times_out.get_or_insert(entry, 0) += 1
+          object(objector, f.id, entry.pen_name)
+          uphold(f.secretary, f.id, f.waiting()[0])
+          out.push(entry.pen_name)
+        } else if is_signed and not made.contains(entry.pen_name) {
+          expect bring_back(f, entry.pen_name) fails e
+            and e.message.starts_with("A judge has signed")
+        } else {
+          bring_back(f, entry.pen_name)
+          out.retain(pen_name => pen_name != entry.pen_name)
+        }
+      }
+
+      now = list_of(huw, f.id)
+      if step is :place(_, _) | :draw_line(_) and now != shown { made = now }
+      expect now == struck(made, out) and work_of(huw, f.id).is_signed == is_signed
+    }
+  })
+}

@@ -83,6 +83,12 @@ pub State is saved_state.Stored {
       tx.keeps_rule("a judge's work isn't edited in passing", edits_ballots_alone(before, after))
     proved require alone
 
+    unseen = tx.keeps_rule(
+      "a list that's changed has no poem that's out",
+      moves_nothing_unseen(before, after),
+    )
+    proved require unseen
+
     objected = tx.keeps_rule(
       "a judge objects, and an impartial secretary rules once",
       objections_take_their_course(before, after, tx),
@@ -310,6 +316,20 @@ fn edits_ballots_alone(before: State, after: State) -> Bool {
       and after.poems.all_changes(before.poems, (_, _, _) => false)
       and after.exits.all_changes(before.exits, (_, _, _) => false)
       and after.objections.all_changes(before.objections, (_, _, _) => false))
+}
+
+// A judge isn't shown a poem that's out, so they can't have chosen its rank or its mark in a new
+// list.
+fn moves_nothing_unseen(before: State, after: State) -> Bool {
+  after.ballots.all_changes(before.ballots, ((id, _), was, now) => {
+    ranking = ranking_on(now) else return true
+    ranking_on(was) == ranking or ranking.order.all(poem_id => not after.exits.has((id, poem_id)))
+  })
+}
+
+fn ranking_on(ballot: Ballot?) -> Ranking? {
+  stored = try ballot?.adjudication
+  stored.read(private_rows.read_as(stored.owner))?.ranking
 }
 
 // ## Objections

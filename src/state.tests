@@ -226,6 +226,8 @@ test "what's signed doesn't change" {
   var db = with_judges()
   sign(edit db, "ceri", "a | b")
   expect broken_rule(db, "ceri", it => set_signed(edit it, "ceri", false)) is none
+  expect broken_rule(db, each("sian", "dai"), it => set_signed(edit it, "ceri", false))
+    == "only its judge writes on a ballot"
   expect broken_rule(db, "ceri", it => sign(edit it, "ceri", "b | a"))
     == "what's signed doesn't change"
 }
@@ -270,10 +272,23 @@ test "only its poet withdraws a poem, while it's being judged, and for good" {
 
 test "a ballot is signed without a poem that's out, but not without one that's in" {
   var db = with_judges()
+  sign(edit db, "ceri", "a | b")
+  set_signed(edit db, "ceri", false)
   withdraw_a(edit db)
   expect broken_rule(db, "ceri", it => sign(edit it, "ceri", each("b |", "a | b"))) is none
   expect broken_rule(db, "ceri", it => sign(edit it, "ceri", "a |"))
     == "a signed ballot covers every poem"
+}
+
+test "a list that's changed has no poem that's out" {
+  var db = with_judges()
+  sign(edit db, "ceri", "a | b")
+  set_signed(edit db, "ceri", false)
+  withdraw_a(edit db)
+  rule = "a list that's changed has no poem that's out"
+  expect broken_rule(db, "ceri", it => sign(edit it, "ceri", each("a b |", "| a b", "b | a")))
+    == rule
+  expect broken_rule(db, "dai", it => sign(edit it, "dai", "a | b")) == rule
 }
 
 const objection_rule = "a judge objects, and an impartial secretary rules once"
