@@ -1,13 +1,7 @@
 # Notes
 
 ## Open questions
-- **What if a judge signed while a poem was out, and never ranked it or commented on it?** Then it
-  can't be put back until they take their signature back. The ticket makes no such exception, but a
-  signed list has to cover every poem that's in, and only its judge can change it or unsign it. The
-  refusal tells the secretary that there's such a judge, and not which. A judge who won't take their
-  signature back therefore keeps the poem out.
-- **Should a judge who rearranged their list while a poem was out have to sign again when it's put
-  back?** Not today. Their signature stands and they're mailed, but the secretary needn't wait.
+None.
 
 ## Rules that always hold
 Names
@@ -38,6 +32,8 @@ Judging
 - A judge can sign only when they've ranked every poem that's still in once, and commented on each.
 - What a judge has signed doesn't change, and they can't be replaced, unless they take their
   signature back. A poem that goes out is only passed over in it, until it's put back.
+- Only a judge takes back their own signature.
+- A poem's rank and mark are counted only from a list that its judge saw with that poem in it.
 
 Objections
 - Only a seated judge objects, to a poem that's still in, from the hand-over until the announcement.
@@ -60,9 +56,13 @@ A poem that's out
 Putting a poem back
 - Only a secretary who may run the competition puts a poem back, only a disqualified one, and never
   after the announcement. That shows nobody who is behind its pen name.
-- It isn't put back while any judge's signed work lacks a rank or a comment for it.
-- It's then in, like any other. It returns to where each judge had it, with their comment, and the
-  poems under it move down a rank. Signatures stand.
+- If a judge moves any poem or their line while it's out, even if they move it back, it comes back
+  unranked for them, with their comment. Commenting, signing, and another poem going out or coming
+  back aren't moves.
+- It isn't put back while any judge's signed work lacks a rank or a comment for it. So a judge who
+  won't take their signature back can keep it out.
+- It's then in, like any other. For a judge who moved nothing, it returns to where they had it, with
+  their comment, and the poems under it move down a rank. Signatures stand.
 - The ruling that disqualified it is overturned, and the reason is deleted. Objections that lapsed
   stay lapsed. The result doesn't count it as disqualified, or say that it ever was.
 
@@ -116,9 +116,9 @@ Who may see and do what
 - The page asks before it puts a poem back, and needs no reason. If the poem has been put back and
   disqualified again since the secretary saw it, they're refused and asked again.
 - A judge can still read a poem that's out, and the comment that they'd saved on it.
-- A poem that's out keeps its place among those that a judge doesn't move. It keeps its side of the
-  line too, unless they draw the line under a poem that's below it, or over one that's above it. It
-  crosses back if they move the line back. One that they hadn't ranked comes back unranked.
+- Placing a poem for the first time is a move. Dropping one where it already is, or drawing the line
+  where it already is, isn't. A poem that a judge hadn't ranked comes back unranked.
+- A secretary who can't put a poem back is told that a judge has signed without it, and not which.
 - If no poem is left, the judges can still sign, and the chair is withheld.
 - The page doesn't let a judge sign while a move is still being saved, or over a comment or general
   remarks that they've typed and not saved.

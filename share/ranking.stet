@@ -61,30 +61,14 @@ fn insert_before(edit poems: List<Text>, poem: Str, before: Text?) {
   poems.insert(poems.find_where(other => other == before) else poems.size, poem)
 }
 
-// The poems in a list that its judge isn't shown, and whether they had found each one worthy.
-pub type Hidden = Map<Text, Bool>
-
-// Makes `last_worthy` the last poem that's shown above the line. With none, no such poem is worthy.
-// A hidden poem goes on the side where the judge had it, as far as the order allows.
-pub fn Ranking.draw_line(edit self, last_worthy: Text?, hidden: Hidden) {
-  require last_worthy is not some(last) or not hidden.has(last)
-  claim @has_drawn_line(old self, last_worthy, hidden)
+// Makes `last_worthy` the last poem above the line. With none, no poem is worthy.
+pub fn Ranking.draw_line(edit self, last_worthy: Text?) {
+  claim @has_drawn_line(old self, last_worthy)
 
   @worthy_count = if @order.find_where(poem => poem == last_worthy) is some(at) {
     at + 1
   } else {
     0
-  }
-
-  spec start = @worthy_count
-  for at in @worthy_count..@order.size {
-    invariant @order == old @order and start <= @worthy_count <= at
-    invariant every passed in start..at { hidden.has(@order[passed]) }
-    invariant @worthy_count == start or hidden.get(@order[@worthy_count - 1]) == true
-    invariant every below in @worthy_count..at { hidden.get(@order[below]) == false }
-
-    was_worthy = hidden.get(@order[at]) else break
-    if was_worthy { @worthy_count = at + 1 }
   }
 }
 
@@ -101,29 +85,13 @@ pub spec fn Ranking.has_placed(self, was: Ranking, poem: Str, pile: Pile, before
     and without(@unworthy(), poem) == without(was.unworthy(), poem)
 }
 
-// No poem has moved, and one that's shown is worthy exactly when it's ranked at least as high as
-// `last_worthy`.
-pub spec fn Ranking.has_drawn_line(self, was: Ranking, last_worthy: Text?, hidden: Hidden) -> Bool {
+// No poem has moved, and one is worthy exactly when it's ranked at least as high as `last_worthy`.
+pub spec fn Ranking.has_drawn_line(self, was: Ranking, last_worthy: Text?) -> Bool {
   @order == was.order
     and (every poem in @order {
-      hidden.has(poem)
-        or @finds_worthy(poem)
-          == (last_worthy is some(last) and @order.has(last) and @rank_of(poem) <= @rank_of(last))
+      @finds_worthy(poem)
+        == (last_worthy is some(last) and @order.has(last) and @rank_of(poem) <= @rank_of(last))
     })
-    and @is_fair_to(hidden)
-}
-
-// The harm to a hidden poem would be to lose a mark, or gain one, for no reason. It loses one only
-// under a poem that's shown as unworthy, and gains one only over a poem that's worthy.
-spec fn Ranking.is_fair_to(self, hidden: Hidden) -> Bool {
-  every at in 0..@order.size {
-    match hidden.get(@order[at]) {
-      some(true) =>
-        at < @worthy_count or (any above in @worthy_count..at { not hidden.has(@order[above]) })
-      some(false) => at + 1 != @worthy_count
-      none => true
-    }
-  }
 }
 
 spec fn without(poems: [Text], poem: Str) -> [Text] { poems.filter(other => other != poem) }

@@ -22,8 +22,8 @@ test "a poem goes above the one that's named, or else last in its pile" {
 
 test "drawing the line leaves the order alone" {
   var ranking = sample()
-  ranking.draw_line("c", Map())
+  ranking.draw_line("c")
   expect ranking == Ranking { ..sample(), worthy_count: 3 }
-  ranking.draw_line(none, Map())
+  ranking.draw_line(none)
   expect ranking == Ranking { ..sample(), worthy_count: 0 }
 }

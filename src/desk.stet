@@ -90,21 +90,18 @@ export mutation place(
   claim if succeeds {
     (old db).saved_adjudication(id, user.id) is some(was)
       and db.saved_adjudication(id, user.id) is some(now)
-      and now.ranking.has_placed(was.ranking, poem_id, pile, before)
-      and (every other: Text {
-        now.hidden.get(other) == if other == poem_id { none } else { was.hidden.get(other) }
-      })
-      and has_saved_just(db, old db, user, id, Adjudication {
-        ..was,
-        ranking: now.ranking,
-        hidden: now.hidden,
-      })
+      and db.as_counted(id, now.ranking)
+        .has_placed(db.as_counted(id, was.ranking), poem_id, pile, before)
+      and drops_just_if_moved(db, id, was.ranking, now.ranking)
+      and has_saved_just(db, old db, user, id, Adjudication { ..was, ranking: now.ranking })
   }
 
   var adjudication = access.adjudication_to_write(db, user, id)
   access.check_still_in(db, user, id, poem_id)
-  adjudication.ranking.place(poem_id, pile, before)
-  _ = adjudication.hidden.swap_remove(poem_id)
+  shown = db.as_counted(id, adjudication.ranking)
+  var moved = copy shown
+  moved.place(poem_id, pile, before)
+  if moved != shown { adjudication.ranking = moved }
   save(edit db, user, id, adjudication)
 }
 
@@ -112,23 +109,20 @@ export mutation draw_line(user: User, edit db: State, id: Text, last_worthy: Tex
   claim if succeeds {
     (old db).saved_adjudication(id, user.id) is some(was)
       and db.saved_adjudication(id, user.id) is some(now)
-      and now.hidden == db.hidden_in(id, was)
-      and now.ranking.has_drawn_line(was.ranking, last_worthy, now.hidden)
-      and has_saved_just(db, old db, user, id, Adjudication {
-        ..was,
-        ranking: now.ranking,
-        hidden: now.hidden,
-      })
+      and db.as_counted(id, now.ranking).has_drawn_line(db.as_counted(id, was.ranking), last_worthy)
+      and drops_just_if_moved(db, id, was.ranking, now.ranking)
+      and has_saved_just(db, old db, user, id, Adjudication { ..was, ranking: now.ranking })
   }
 
   var adjudication = access.adjudication_to_write(db, user, id)
-  if last_worthy is some(poem_id)
-      and not db.as_counted(id, adjudication.ranking).order.has(poem_id) {
+  shown = db.as_counted(id, adjudication.ranking)
+  if last_worthy is some(poem_id) and not shown.order.has(poem_id) {
     fail calls.invalid("That poem isn't in your list.")
   }
 
-  adjudication.hidden = db.hidden_in(id, adjudication)
-  adjudication.ranking.draw_line(last_worthy, adjudication.hidden)
+  var moved = copy shown
+  moved.draw_line(last_worthy)
+  if moved != shown { adjudication.ranking = moved }
   save(edit db, user, id, adjudication)
 }
 
@@ -221,6 +215,12 @@ fn save(edit db: State, user: User, id: Str, take adjudication: Adjudication) {
 spec fn has_saved_just(db: State, before: State, user: User, id: Str, work: Adjudication) -> Bool {
   identical(db.ballots.row((id, user.id)), some(Ballot { adjudication: Private(user.id, work) }))
     and db.ballots.differs_only_at(before.ballots, (id, user.id))
+}
+
+// A move leaves the poems that are out unranked, since only the judge could say where they now
+// belong. A call that leaves the list looking as it did isn't a move.
+spec fn drops_just_if_moved(db: State, id: Str, was: Ranking, now: Ranking) -> Bool {
+  now == if db.as_counted(id, now) == db.as_counted(id, was) { was } else { db.as_counted(id, now) }
 }
 
 // A judge writes from when the poems are handed over until they sign.

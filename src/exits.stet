@@ -1,6 +1,6 @@
 // The poems that have gone out since the hand-over. Such a poem keeps its row, its envelope and its
 // place in each saved list, so that nothing a judge signed is edited. It's passed over when a list
-// is read, and so is where it was if it's put back.
+// is read, and so is where it was if it's put back, unless a move of that judge's has dropped it.
 part of state
 
 pub type Exit = disqualified | withdrawn
@@ -51,22 +51,6 @@ pub proof fn moves_no_poem_across_the_line(db: State, id: Str, ranking: Ranking,
 
 fn still_in(exits: Exits, id: Str, poem_ids: [Text]) -> List<Text> {
   poem_ids.filter(poem_id => not exits.has((id, poem_id)))
-}
-
-// The poems in a judge's list that are out, and the side of the line that the judge gave each.
-pub fn State.hidden_in(self, id: Str, adjudication: Adjudication) -> Hidden {
-  claim every poem_id: Text {
-    result.get(poem_id)
-      == if adjudication.ranking.order.has(poem_id) and @exits.has((id, poem_id)) {
-        some(adjudication.hidden.get(poem_id) else adjudication.ranking.finds_worthy(poem_id))
-      } else {
-        none
-      }
-  }
-
-  Adjudication { ranking, hidden, .. } = adjudication
-  out = ranking.order.filter(poem_id => @exits.has((id, poem_id)))
-  Map.of(out, poem_id => (poem_id, hidden.get(poem_id) else ranking.finds_worthy(poem_id)))
 }
 
 // Whether the judge has ranked each poem that's still in just once, and commented on it.

@@ -201,12 +201,15 @@ fn Model.put_back(edit self, poet: Person) {
   }
 }
 
-// The judge puts each poem in turn last on its side of the line, so any that are out end up first.
+// The judge puts each poem in turn last on its side of the line. If that moves any, even for a
+// moment, those that are out lose their places.
 fn Model.sign(edit self, judge: Person, list: Signed) {
-  last = @unstruck.get(judge) else Signed { order: [], worthy: 0 }
-  above = last.order[..last.worthy].filter(it => @out.has(it)) + list.order[..list.worthy]
-  below = last.order[last.worthy..].filter(it => @out.has(it)) + list.order[list.worthy..]
-  @unstruck[judge] = Signed { worthy: above.size, order: above + below }
+  var shown = copy @unstruck.get(judge) else Signed { order: [], worthy: 0 }
+  for poet in shown.order.filter(it => @out.has(it)) { shown.strike(poet) }
+  if shown != list or list.worthy > 1 or list.order.size - list.worthy > 1 {
+    @unstruck[judge] = list
+  }
+
   @signed[judge] = list
   for poet in list.order { @written_as[(judge, poet)] = @names[Int(judge)] }
 }

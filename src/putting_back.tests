@@ -96,21 +96,21 @@ test "a poem returns to where each judge had it, with their comment" {
   })
 }
 
-test "a poem keeps its side of a line that's moved while it's out, if the order allows" {
+test "a poem comes back unranked if the line was moved while it was out, wherever it stood" {
   play(() => {
     f = judged_festival()
     huw = f.judges[1]
 
     // Huw draws his line under each of the second in turn, where "top" is above them all.
     (ranked, lines, returned) = each(
-      ("Cadno Alaw | Brân", "top", "Cadno | Alaw Brân"),
-      ("Cadno | Alaw Brân", "Alaw", "Cadno Alaw | Brân"),
-      ("Alaw Cadno Brân |", "Alaw", "Alaw Cadno | Brân"),
-      ("| Alaw Cadno Brân", "Alaw", "Alaw | Cadno Brân"),
-      ("Alaw | Cadno Brân", "Brân", "Alaw Cadno Brân |"),
-      ("Alaw | Cadno Brân", "Brân Alaw", "Alaw | Cadno Brân"),
-      ("Alaw Cadno | Brân", "top", "| Alaw Cadno Brân"),
-      ("Alaw Cadno | Brân", "top Alaw", "Alaw Cadno | Brân"),
+      ("Cadno Alaw | Brân", "top", "| Alaw Brân"),
+      ("Cadno | Alaw Brân", "Alaw", "Alaw | Brân"),
+      ("Alaw Cadno Brân |", "Alaw", "Alaw | Brân"),
+      ("| Alaw Cadno Brân", "Alaw", "Alaw | Brân"),
+      ("Alaw | Cadno Brân", "Brân", "Alaw Brân |"),
+      ("Alaw | Cadno Brân", "Brân Alaw", "Alaw | Brân"),
+      ("Alaw Cadno | Brân", "top", "| Alaw Brân"),
+      ("Alaw Cadno | Brân", "top Alaw", "Alaw | Brân"),
     )
 
     rank_and_comment(huw, f.id, ranked)
@@ -120,9 +120,8 @@ test "a poem keeps its side of a line that's moved while it's out, if the order 
       huw.send(Server.desk.draw_line(f.id, last_worthy))
     }
 
-    sign(huw, f.id)
     put_back(f.secretary, f.id, f.disqualified()[0])
-    expect list_of(huw, f.id) == returned and work_of(huw, f.id).is_signed
+    expect list_of(huw, f.id) == returned
   })
 }
 
@@ -149,7 +148,7 @@ test "a poem that's put back twice returns to where the judge last had it" {
   })
 }
 
-test "a poem keeps its place among those that a judge doesn't move while it's out" {
+test "a poem comes back unranked if another was moved while it was out" {
   play(() => {
     f = judged_festival()
     huw = f.judges[1]
@@ -158,7 +157,7 @@ test "a poem keeps its place among those that a judge doesn't move while it's ou
     (alaw, bran) = (poem_id_of(huw, f.id, "Alaw"), poem_id_of(huw, f.id, "Brân"))
     huw.send(Server.desk.place(f.id, bran, :worthy, alaw))
     put_back(f.secretary, f.id, f.disqualified()[0])
-    expect list_of(huw, f.id) == "Brân Alaw Cadno |"
+    expect list_of(huw, f.id) == "Brân Alaw |"
   })
 }
 
@@ -359,6 +358,7 @@ test "a secretary is asked before a poem is put back, and then everyone sees tha
     office = f.secretary.open_tab("/competitions/{f.id}/office")
     expect entry.is_visible("Published before.") and office.is_visible("The chair is withheld")
     office.click("Put back Cadno")
+    expect office.has_text(css("dialog"), "since it went out has to place it again.")
     office.click("Cancel")
     expect f.disqualified().size == 1
     office.click("Put back Cadno")

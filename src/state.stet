@@ -9,7 +9,7 @@ import server/saved_state
 import server/store
 import ../share/fields { LineLimit, Notes, Theme, Title }
 import ../share/poem { Poem, count_lines, name_as_read }
-import ../share/ranking { Hidden, Ranking }
+import ../share/ranking { Ranking }
 import ../share/seats { Seat }
 import ../share/visible { is_visible }
 import ./count { Rankings }
@@ -84,11 +84,9 @@ pub data Adjudication {
   ranking: Ranking = Ranking {},
   comments: Map<Text, Notes> = Map(),
   remarks: Notes = "",
-
-  // The poems that were out when the line was last drawn, so that one which it has passed can cross
-  // back with it.
-  hidden: Hidden = Map(),
 }
+
+pub Adjudication is store.Row { removed = ["hidden"] }
 
 // A comment in which there's nothing to see doesn't count.
 pub fn Adjudication.has_comment(self, poem_id: Str) -> Bool {

@@ -22,7 +22,7 @@ view DisqualifiedRow(id: Text, poem: Disqualified) {
   live decision = calls.deciding_on(poem)
 
   fn put_back() {
-    detail = "It returns to where each judge had it, and can win the chair. Its poet and the judges are mailed."
+    detail = "It can then win the chair. It returns to where each judge had it, but one who has moved a poem or their line since it went out has to place it again. Its poet and the judges are mailed."
     if await dialog.confirm("Put {poem.pen_name} back?", detail: detail, accept: "Put it back") {
       await Server.objections.put_back(id, @decision.seen)
       toasts.show("{poem.pen_name} is back in the competition.")
