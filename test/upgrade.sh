@@ -110,3 +110,17 @@ expect cy entries/mine "{$id}" pen_name Cadno
 expect cy entries/mine "{$id}" exit ''
 expect cy entries/mine "{$id}" exit_reason ''
 expect non desk/overview "{$id}" fate overturned
+stop
+
+# At commit 4e0b9f3 a move didn't unrank a poem that was out, and a judge's work had a field for
+# such poems. This is the competition that was being judged above. Cadno has been disqualified, and
+# Huw has since moved his line up and signed "Bran | Alaw".
+cadno='{"poem_id":"2e87caf2d377b5486e9c9feccac81307","pen_name":"Cadno","times_put_back":0}'
+
+unpack moved
+start
+sign_in admin huw
+expect admin results/preview "{$judging_id}" pen_name 'Bran,Alaw'
+call admin objections/put_back "{$judging_id,\"seen\":$cadno}" > /dev/null
+expect admin results/preview "{$judging_id}" pen_name 'Alaw,Bran,Cadno'
+call huw desk/overview "{$judging_id}" | grep -q '"worthy_count":1},"remarks":"","is_signed":true'
