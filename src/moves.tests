@@ -1,5 +1,6 @@
 // What a judge's moves do to a poem that's out, once it's put back.
 import calls { Edit }
+import test_tabs
 import server/scenarios { checkpoint, kill, start, wait }
 import ../share/fields { Notes }
 import ../share/ranking { Pile }
@@ -7,7 +8,7 @@ import ./cast {
   Festival, adjudicate, announce, judged_festival, list_of, object, poem_id_of, put_back,
   rank_and_comment, rows_of, set_remarks, sign, uphold, work_of,
 }
-import ./desk
+import ./desk { piles }
 import ./main { play }
 import ./notices { mail_to }
 
@@ -143,6 +144,29 @@ test "a move counts only against the poems that were out then, even after a rest
     for pen_name in each(["Cadno", "Brân"], ["Brân", "Cadno"]) { bring_back(f, pen_name) }
     expect list_of(f.judges[1], f.id) == "Alaw Brân |"
     expect work_of(f.judges[1], f.id).poems.size == 3
+  })
+}
+
+test "a move that's made while a poem is out unranks it, even if it arrives once the poem is back"
+    with test_tabs {
+  play(() => {
+    f = with_cadno_out()
+    desk = f.judges[1].open_tab("/competitions/{f.id}/desk")
+    if each(false, true) { desk.set_network(:late_request(10s)) }
+    if each(true, false) {
+      desk.click("Move the line down")
+    } else {
+      desk.click("Move Brân")
+      for key in ["arrowleft", "arrowdown", "enter"] { desk.press(key) }
+    }
+
+    wait(1s)
+    bring_back(f, "Cadno")
+    wait(1m)
+    expect piles(desk) == ["1 Alaw 2 Brân", "", "Cadno"]
+    desk.click("Read Cadno")
+    expect desk.value("Your comment to Cadno") == "From Huw to Cadno."
+    expect desk.is_disabled("Sign my adjudication")
   })
 }
 
