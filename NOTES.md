@@ -118,6 +118,7 @@ Who may see and do what
 - A judge can still read a poem that's out, and the comment that they'd saved on it.
 - Placing a poem for the first time is a move. Dropping one where it already is, or drawing the line
   where it already is, isn't. A poem that a judge hadn't ranked comes back unranked.
+- A move that was made on a desk that still showed a poem as out counts as made while it was out.
 - A secretary who can't put a poem back is told that a judge has signed without it, and not which.
 - If no poem is left, the judges can still sign, and the chair is withheld.
 - The page doesn't let a judge sign while a move is still being saved, or over a comment or general

@@ -38,11 +38,24 @@ pub type Pile = worthy | unworthy | unplaced
 pub fn Ranking.worthy(self) -> List<Text> { @order[..@worthy_count] }
 pub fn Ranking.unworthy(self) -> List<Text> { @order[@worthy_count..] }
 
+// The other poems keep their order and their side of the line.
+pub fn Ranking.without(self, poems: [Text]) -> Ranking {
+  claim result.worthy() == @worthy().filter(poem => not poems.has(poem))
+  claim result.unworthy() == @unworthy().filter(poem => not poems.has(poem))
+
+  above = @worthy().filter(poem => not poems.has(poem))
+  Ranking {
+    worthy_count: above.size,
+    order: above + @unworthy().filter(poem => not poems.has(poem)),
+  }
+}
+
 // Puts a poem just above the poem `before`, or last in the pile if that isn't there. No other poem
 // crosses the line or passes another.
 pub fn Ranking.place(edit self, poem: Str, pile: Pile, before: Text?) {
   claim @has_placed(old self, poem, pile, before)
   claim @finds_worthy(poem) == (pile is :worthy) and @order.has(poem) == (pile is not :unplaced)
+  claim every other in @order { other == poem or (old @order).has(other) }
 
   var above = @worthy().filter(other => other != poem)
   var below = @unworthy().filter(other => other != poem)

@@ -78,6 +78,8 @@ export query reading(user: User, db: State, id: Text, poem_id: Text) -> Reading 
   }
 }
 
+// Here and in `draw_line`, `shown_out` has the poems that were out on the judge's screen. One of
+// them may have been put back by the time that the move arrives.
 export mutation place(
   user: User,
   edit db: State,
@@ -85,37 +87,49 @@ export mutation place(
   poem_id: Text,
   pile: Pile,
   before: Text?,
+  shown_out: List<Text> = [],
 ) {
   claim succeeds == (may_write(old db, user, id) and (old db).is_in(id, poem_id))
   claim if succeeds {
+    has_saved_move(db, old db, user, id, shown_out, (moved, shown) => {
+      moved.has_placed(shown, poem_id, pile, before)
+    })
+  }
+
+  // The rule about poems that are out needs this spelled out.
+  claim if succeeds {
     (old db).saved_adjudication(id, user.id) is some(was)
       and db.saved_adjudication(id, user.id) is some(now)
-      and db.as_counted(id, now.ranking)
-        .has_placed(db.as_counted(id, was.ranking), poem_id, pile, before)
-      and drops_just_if_moved(db, id, was.ranking, now.ranking)
-      and has_saved_just(db, old db, user, id, Adjudication { ..was, ranking: now.ranking })
+      and (now.ranking == was.ranking
+        or (every listed in now.ranking.order { not db.exits.has((id, listed)) }))
   }
 
   var adjudication = access.adjudication_to_write(db, user, id)
   access.check_still_in(db, user, id, poem_id)
-  shown = db.as_counted(id, adjudication.ranking)
+  shown = db.as_counted(id, adjudication.ranking.without(shown_out))
   var moved = copy shown
   moved.place(poem_id, pile, before)
   if moved != shown { adjudication.ranking = moved }
+  spec work = adjudication
   save(edit db, user, id, adjudication)
+  prove identical(db.saved_adjudication(id, user.id), some(work))
 }
 
-export mutation draw_line(user: User, edit db: State, id: Text, last_worthy: Text?) {
+export mutation draw_line(
+  user: User,
+  edit db: State,
+  id: Text,
+  last_worthy: Text?,
+  shown_out: List<Text> = [],
+) {
   claim if succeeds {
-    (old db).saved_adjudication(id, user.id) is some(was)
-      and db.saved_adjudication(id, user.id) is some(now)
-      and db.as_counted(id, now.ranking).has_drawn_line(db.as_counted(id, was.ranking), last_worthy)
-      and drops_just_if_moved(db, id, was.ranking, now.ranking)
-      and has_saved_just(db, old db, user, id, Adjudication { ..was, ranking: now.ranking })
+    has_saved_move(db, old db, user, id, shown_out, (moved, shown) => {
+      moved.has_drawn_line(shown, last_worthy)
+    })
   }
 
   var adjudication = access.adjudication_to_write(db, user, id)
-  shown = db.as_counted(id, adjudication.ranking)
+  shown = db.as_counted(id, adjudication.ranking.without(shown_out))
   if last_worthy is some(poem_id) and not shown.order.has(poem_id) {
     fail calls.invalid("That poem isn't in your list.")
   }
@@ -217,10 +231,22 @@ spec fn has_saved_just(db: State, before: State, user: User, id: Str, work: Adju
     and db.ballots.differs_only_at(before.ballots, (id, user.id))
 }
 
-// A move leaves the poems that are out unranked, since only the judge could say where they now
-// belong. A call that leaves the list looking as it did isn't a move.
-spec fn drops_just_if_moved(db: State, id: Str, was: Ranking, now: Ranking) -> Bool {
-  now == if db.as_counted(id, now) == db.as_counted(id, was) { was } else { db.as_counted(id, now) }
+// A move is made on the list that the judge was shown, and so leaves the other poems unranked,
+// since only the judge could say where they now belong. One that changes nothing leaves the saved
+// list.
+spec fn has_saved_move(
+  db: State,
+  before: State,
+  user: User,
+  id: Str,
+  shown_out: [Text],
+  is_move: fn(Ranking, Ranking) -> Bool,
+) -> Bool {
+  was = before.saved_adjudication(id, user.id) else return false
+  now = db.saved_adjudication(id, user.id)?.ranking else return false
+  shown = before.as_counted(id, was.ranking.without(shown_out))
+  has_saved_just(db, before, user, id, Adjudication { ..was, ranking: now })
+    and ((now != shown and is_move(now, shown)) or (now == was.ranking and is_move(shown, shown)))
 }
 
 // A judge writes from when the poems are handed over until they sign.

@@ -1,6 +1,6 @@
 // What a judge's moves do to a poem that's out, once it's put back.
 import calls { Edit }
-import test_tabs
+import test_tabs { role }
 import server/scenarios { checkpoint, kill, start, wait }
 import ../share/fields { Notes }
 import ../share/ranking { Pile }
@@ -149,21 +149,32 @@ test "a move counts only against the poems that were out then, even after a rest
 
 test "a move that's made while a poem is out unranks it, even if it arrives once the poem is back"
     with test_tabs {
+  set_time_limit(3m)
   play(() => {
-    f = with_cadno_out()
+    (button, above, below) = each(
+      ("Move the line down", "1 Alaw 2 Brân", ""),
+      ("Move the line up", "", "1 Alaw 2 Brân"),
+      ("Move Brân", "1 Alaw 2 Brân", ""),
+      ("Worthy", "1 Alaw 2 Brân", ""),
+      ("Not worthy", "1 Alaw", "2 Brân"),
+    )
+
+    f = judged_festival()
+    rank_and_comment(f.judges[1], f.id, "Alaw Cadno | Brân")
+    if button is "Worthy" | "Not worthy" { place(f, "Brân", :unplaced) }
+    f.disqualify("Cadno")
     desk = f.judges[1].open_tab("/competitions/{f.id}/desk")
+    desk.click("Read Brân")
     if each(false, true) { desk.set_network(:late_request(10s)) }
-    if each(true, false) {
-      desk.click("Move the line down")
-    } else {
-      desk.click("Move Brân")
+    desk.click(role(:button, button))
+    if button == "Move Brân" {
       for key in ["arrowleft", "arrowdown", "enter"] { desk.press(key) }
     }
 
     wait(1s)
     bring_back(f, "Cadno")
     wait(1m)
-    expect piles(desk) == ["1 Alaw 2 Brân", "", "Cadno"]
+    expect piles(desk) == [above, below, "Cadno"]
     desk.click("Read Cadno")
     expect desk.value("Your comment to Cadno") == "From Huw to Cadno."
     expect desk.is_disabled("Sign my adjudication")

@@ -21,7 +21,7 @@ pub view RankingBoard(id: Text, work: Work, open_id: Text, on.open: Text) {
     @piles,
     poem => poem.id,
     poem => poem.pen_name,
-    on.move: Server.desk.place(id, value.id, Pile.all[value.to.list], value.before),
+    on.move: Server.desk.place(id, value.id, Pile.all[value.to.list], value.before, out_ids(work)),
   )
 
   <div class="board">
@@ -61,7 +61,7 @@ pub view RankingBoard(id: Text, work: Work, open_id: Text, on.open: Text) {
         }
       </div>
       if pile is :worthy {
-        <LineControl id={id} ranking={@ranking} is_fixed={work.is_signed}/>
+        <LineControl id={id} ranking={@ranking} out={out_ids(work)} is_fixed={work.is_signed}/>
       }
     }
     if not work.out.is_empty() {
@@ -83,6 +83,9 @@ pub view RankingBoard(id: Text, work: Work, open_id: Text, on.open: Text) {
     }
   </div>
 }
+
+// Each move is sent with these, so that it can't shift a poem that has just been put back.
+pub fn out_ids(work: Work) -> List<Text> { work.out.map(poem => poem.id) }
 
 table heading(pile: Pile) -> Str {
   :worthy   => "Worthy of the chair"
@@ -134,7 +137,7 @@ view PoemRow(poem: Listed, ranking: Ranking, is_open: Bool, ...button) {
 
 // The buttons name the poem that will be last above the line, and not a step, so that a press on a
 // screen that's out of date still means what the judge saw.
-view LineControl(id: Text, ranking: Ranking, is_fixed: Bool) {
+view LineControl(id: Text, ranking: Ranking, out: List<Text>, is_fixed: Bool) {
   count = ranking.worthy_count
 
   <div class="line">
@@ -149,6 +152,7 @@ view LineControl(id: Text, ranking: Ranking, is_fixed: Bool) {
           await Server.desk.draw_line(
             id,
             if count >= 2 { ranking.order.get(count - 2) } else { none },
+            out,
           )
         }
       >
@@ -158,7 +162,7 @@ view LineControl(id: Text, ranking: Ranking, is_fixed: Bool) {
         class="icon small"
         aria-label="Move the line down"
         disabled={count == ranking.order.size}
-        on.click={await Server.desk.draw_line(id, ranking.order.get(count))}
+        on.click={await Server.desk.draw_line(id, ranking.order.get(count), out)}
       >
         <Icon name={icons.chevron_down}/>
       </button>

@@ -7,6 +7,7 @@ import ../../src/desk { Listed, Work }
 import ./layout { TextArea }
 import ./objecting { Objecting }
 import ./poem_sheet { PoemSheet }
+import ./ranking_board { out_ids }
 
 pub view ReadingPane(id: Text, listed: Listed, is_judging: Bool, work: Work, on.next) {
   live loaded = Server.desk.reading(id, listed.id)
@@ -21,8 +22,10 @@ pub view ReadingPane(id: Text, listed: Listed, is_judging: Bool, work: Work, on.
         <span class="muted">"This poem was {how.name}, so it's out of your list."</span>
       } else if not work.ranking.order.has(poem_id) {
         <span class="muted">"Add it to your list as"</span>
-        <button on.click={await Server.desk.place(id, poem_id, :worthy, none)}>"Worthy"</button>
-        <button on.click={await Server.desk.place(id, poem_id, :unworthy, none)}>
+        <button on.click={await Server.desk.place(id, poem_id, :worthy, none, out_ids(work))}>
+          "Worthy"
+        </button>
+        <button on.click={await Server.desk.place(id, poem_id, :unworthy, none, out_ids(work))}>
           "Not worthy"
         </button>
       } else {
