@@ -1,7 +1,7 @@
 import tasks
-import test_tabs { css, open_tab }
+import test_tabs { BrowserTab, css, open_tab }
 import server/saved_state
-import server/scenarios { anonymous, kill, start, wait }
+import server/scenarios { TestClient, anonymous, kill, start, wait }
 import ./account { join_by_form, joined, signed_in }
 import ./cast { hand_over, open_competition, open_festival, poem_by, usual_terms, work_of }
 import ./competitions { Terms }
@@ -270,5 +270,47 @@ test "a poet who withdraws after the closing time is warned, even on a screen fr
     expect tab.has_text(css("dialog"), "Entries have closed, so you can't enter again.")
     tab.click("Withdraw it")
     expect ann.send(Server.entries.mine(id)).poem is none
+  })
+}
+
+const promise = "It will be deleted. You can enter again until entries close."
+const closed_warning = "It will be deleted. Entries have closed, so you can't enter again."
+
+// Bo has entered as Brân, and has his poem's screen open. Entries close in two minutes.
+fn near_closing_time() -> (Text, TestClient, BrowserTab) {
+  (admin, bo) = (signed_in("admin"), joined("bo"))
+  id = admin.send(Server.office.open(Terms { ..usual_terms(), closes: Clock.now() + 2m }))
+  bo.send(Server.entries.enter(id, poem_by("Brân")))
+  (id, copy bo, bo.open_tab("/competitions/{id}/entry"))
+}
+
+test "a poet who was told that they could enter again is asked afresh after the closing time"
+    with test_tabs {
+  play(() => {
+    (id, bo, tab) = near_closing_time()
+    wait(1m)
+    tab.click("Withdraw")
+    expect tab.has_text(css("dialog"), promise)
+    is_slow_to_arrive = each(false, true)
+    if is_slow_to_arrive { tab.set_network(:late_request(2m)) } else { wait(2m) }
+    tab.click("Withdraw it")
+    wait(3m)
+    expect bo.send(Server.entries.mine(id)).poem == poem_by("Brân")
+    expect tab.has_text(css("dialog"), closed_warning)
+
+    is_sure = each(true, false)
+    tab.click(if is_sure { "Withdraw it" } else { "Cancel" })
+    expect (bo.send(Server.entries.mine(id)).poem is none) == is_sure
+    expect tab.is_visible("Your poem has been withdrawn.") == is_sure
+  })
+}
+
+test "a poet who withdraws in time is asked once, and enters again" with test_tabs {
+  play(() => {
+    (id, bo, tab) = near_closing_time()
+    tab.click("Withdraw")
+    tab.click("Withdraw it")
+    expect tab.count(css("dialog")) == 0 and tab.is_visible("Enter this poem")
+    bo.send(Server.entries.enter(id, poem_by("Brân")))
   })
 }
