@@ -56,8 +56,24 @@ export mutation revise(
   poem
 }
 
-// Deletes a poem that the judges haven't been given.
-export mutation withdraw(user: User, edit db: State, id: Text, seen: Seen<Poem>) {
+// Deletes a poem that the judges haven't been given. `is_warned` says that its poet was told that
+// they can't enter again.
+export mutation withdraw(
+  user: User,
+  edit db: State,
+  now: Now,
+  id: Text,
+  seen: Seen<Poem>,
+  is_warned: Bool = false,
+) {
+  // The harm would be to give up a poem in order to enter another, and then be turned away.
+  claim if succeeds and not is_warned {
+    db.competitions.row(id) is some(competition)
+      and competition.stage is :open
+      and now < competition.terms.closes
+      and access.entry_refusal(db, user, now, id) is none
+  }
+
   claim if succeeds {
     entered_poem(old db, user, id) == seen.value and entered_poem(db, user, id) is none
   }
