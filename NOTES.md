@@ -21,6 +21,7 @@ Poems
 - Only its poet can enter or change a poem, and only until entries close.
 - Only its poet can withdraw a poem. Until the hand-over that deletes it, even after the closing
   time. From then until the announcement, it puts the poem out.
+- A poem is never deleted on a promise that its poet can enter again, once entries have closed.
 - A poet has one poem in a competition, and no two poems share a pen name.
 - The theme and the line limit don't change under a poem that has been entered.
 
@@ -113,6 +114,9 @@ Who may see and do what
 - The reason for an objection or a disqualification can be as long as a comment.
 - The page asks before it puts a poem out. A withdrawal that was confirmed as a deletion, and arrives
   after the hand-over, is refused, so that the poet is asked again.
+- A poet who couldn't enter again, because entries have closed or they've been made a secretary, is
+  warned before their poem is deleted. If that's so by the time that an unwarned withdrawal arrives,
+  nothing is deleted, and they're asked again with the warning.
 - The page asks before it puts a poem back, and needs no reason. If the poem has been put back and
   disqualified again since the secretary saw it, they're refused and asked again.
 - A judge can still read a poem that's out, and the comment that they'd saved on it.

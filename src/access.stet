@@ -9,6 +9,7 @@ import server/private_rows
 import ../share/poem { Poem }
 import ../share/seats { Seat }
 import ../share/visible { is_visible }
+import ../share/withdrawing { closed_warning }
 import ./count { Rankings }
 import ./roles { Role }
 import ./state {
@@ -112,6 +113,13 @@ pub fn entry_refusal(db: State, user: User, now: Moment, id: Str) -> Text? {
     :judge => "You're judging this competition, so you can't enter it."
     :secretary => "A secretary can't enter."
   }
+}
+
+// Returns why a poet couldn't enter again if they withdrew now, or none if they could.
+pub fn withdrawal_warning(db: State, user: User, now: Moment, id: Str) -> Text? {
+  if not competition(db, id).takes_entries(now) { return closed_warning }
+  if user.role < Role.secretary.rank() { return none }
+  "You're now a secretary, so you can't enter again."
 }
 
 pub fn check_may_enter(db: State, user: User, now: Moment, id: Str) {

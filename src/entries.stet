@@ -6,14 +6,22 @@ import server/backend { Now, Tx, User }
 import server/private_rows { Private }
 import ../share/poem { Poem, count_lines, has_hidden_character, name_as_read }
 import ../share/visible { check_visible }
+import ../share/withdrawing { needs_warning }
 import ./access
 import ./account
+import ./roles { Role }
 import ./state { Manuscript, State }
 
 pub type Exit = state.Exit
 
 // `refusal` says why the poet can't enter or change a poem now, if they can't.
-pub data Entry { poem: Poem?, refusal: Text?, exit: Exit?, exit_reason: Text? }
+pub data Entry {
+  poem: Poem?,
+  refusal: Text?,
+  withdrawal_warning: Text?,
+  exit: Exit?,
+  exit_reason: Text?,
+}
 
 export query mine(user: User, db: State, now: Now, id: Text) -> Entry {
   claim if succeeds { result.poem == entered_poem(db, user, id) }
@@ -21,6 +29,7 @@ export query mine(user: User, db: State, now: Now, id: Text) -> Entry {
   Entry {
     poem: access.own_poem(db, user, id),
     refusal: access.entry_refusal(db, user, now, id),
+    withdrawal_warning: access.withdrawal_warning(db, user, now, id),
     exit: access.own_exit(db, user, id),
     exit_reason: access.own_exit_reason(db, user, id),
   }
@@ -66,12 +75,19 @@ export mutation withdraw(
   seen: Seen<Poem>,
   is_warned: Bool = false,
 ) {
-  // The harm would be to give up a poem in order to enter another, and then be turned away.
+  claim succeeds
+    == ((old db).competitions.row(id) is some(competition)
+      and competition.stage is :open
+      and entered_poem(old db, user, id) == seen.value
+      and (is_warned or (now < competition.terms.closes and user.role < Role.secretary.rank())))
+
+  // The harm would be to give up a poem in order to enter another, and then be turned away. The
+  // rules keep a poet from having a ballot.
   claim if succeeds and not is_warned {
     db.competitions.row(id) is some(competition)
       and competition.stage is :open
       and now < competition.terms.closes
-      and access.entry_refusal(db, user, now, id) is none
+      and (db.ballots.has((id, user.id)) or access.entry_refusal(db, user, now, id) is none)
   }
 
   claim if succeeds {
@@ -86,6 +102,10 @@ export mutation withdraw(
   }
 
   seen.check_unchanged(saved)
+  if not is_warned and access.withdrawal_warning(db, user, now, id) is some(warning) {
+    fail calls.forbidden(warning).with_code(needs_warning)
+  }
+
   db.poems.remove((id, poem_id))
   db.return_envelope(user, id)
 }

@@ -6,7 +6,7 @@ import ./account { join_by_form, joined, signed_in }
 import ./cast { hand_over, open_competition, open_festival, poem_by, usual_terms, work_of }
 import ./competitions { Terms }
 import ./main { play }
-import ./people { invited }
+import ./people { id_of, invited }
 import ./office
 
 with scenarios
@@ -127,7 +127,8 @@ test "a poem is withdrawn after the closing time, and the judges never see it" {
     wait(1h)
     closed = "Entries have closed."
     expect bo.send(Server.entries.revise(f.id, Edit.of(poem, poem))) fails e and e.message == closed
-    bo.send(Server.entries.withdraw(f.id, Seen.of(poem)))
+    expect bo.send(Server.entries.withdraw(f.id, Seen.of(poem))) fails e and e.code == needs_warning
+    bo.send(Server.entries.withdraw(f.id, Seen.of(poem), is_warned: true))
     expect bo.send(Server.entries.enter(f.id, poem)) fails e and e.message == closed
 
     hand_over(f.secretary, f.id)
@@ -274,7 +275,7 @@ test "a poet who withdraws after the closing time is warned, even on a screen fr
 }
 
 const promise = "It will be deleted. You can enter again until entries close."
-const closed_warning = "It will be deleted. Entries have closed, so you can't enter again."
+const too_late = "It will be deleted. Entries have closed, so you can't enter again."
 
 // Bo has entered as Brân, and has his poem's screen open. Entries close in two minutes.
 fn near_closing_time() -> (Text, TestClient, BrowserTab) {
@@ -291,12 +292,15 @@ test "a poet who was told that they could enter again is asked afresh after the 
     wait(1m)
     tab.click("Withdraw")
     expect tab.has_text(css("dialog"), promise)
+
+    // The page sends a slow call again, so he confirms too late for that to arrive in time.
     is_slow_to_arrive = each(false, true)
-    if is_slow_to_arrive { tab.set_network(:late_request(2m)) } else { wait(2m) }
+    wait(if is_slow_to_arrive { 58s } else { 2m })
+    if is_slow_to_arrive { tab.set_network(:late_request(each(5s, 62s))) }
     tab.click("Withdraw it")
     wait(3m)
     expect bo.send(Server.entries.mine(id)).poem == poem_by("Brân")
-    expect tab.has_text(css("dialog"), closed_warning)
+    expect tab.has_text(css("dialog"), too_late)
 
     is_sure = each(true, false)
     tab.click(if is_sure { "Withdraw it" } else { "Cancel" })
@@ -312,5 +316,21 @@ test "a poet who withdraws in time is asked once, and enters again" with test_ta
     tab.click("Withdraw it")
     expect tab.count(css("dialog")) == 0 and tab.is_visible("Enter this poem")
     bo.send(Server.entries.enter(id, poem_by("Brân")))
+  })
+}
+
+test "a poet who has been made a secretary isn't promised that they can enter again"
+    with test_tabs {
+  play(() => {
+    (id, bo, tab) = near_closing_time()
+    (admin, is_already_asked) = (signed_in("admin"), each(false, true))
+    if is_already_asked { tab.click("Withdraw") }
+    admin.send(Server.people.set_role(id_of(admin, "bo"), :secretary))
+    wait(15s)
+    tab.click(if is_already_asked { "Withdraw it" } else { "Withdraw" })
+    expect tab.has_text(css("dialog"), "You're now a secretary, so you can't enter again.")
+    expect bo.send(Server.entries.mine(id)).poem == poem_by("Brân")
+    tab.click("Withdraw it")
+    expect bo.send(Server.entries.mine(id)).poem is none
   })
 }

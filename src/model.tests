@@ -35,7 +35,7 @@ data Taste { turn: Digit, is_reversed: Bool, worthy: Digit }
 
 type Action =
   | enter(Person)
-  | withdraw(Person)
+  | withdraw(Person, is_warned: Bool)
   | ask(Seat, Person)
   | release(Seat)
   | take_seat(Person)
@@ -111,7 +111,8 @@ fn Model.allows(self, action: Action) -> Bool {
   is_open = not @is_past_closing and not @is_handed_over
   match action {
     :enter(person) => is_open and not @poets.has(person) and not @seated.has(person)
-    :withdraw(person) => not @is_handed_over and @poets.has(person)
+    :withdraw(person, is_warned) =>
+      @poets.has(person) and (is_open or (is_warned and not @is_handed_over))
     :ask(seat, person) => not @asked.has(seat) and not @asked.values().has(person)
     :release(seat) => @asked.get(seat) is not some(person) or not @signed.has(person)
     :take_seat(person) => @asked.values().has(person) and not @poets.has(person)
@@ -136,7 +137,7 @@ fn Model.allows(self, action: Action) -> Bool {
 fn Model.apply(edit self, action: Action) {
   match action {
     :enter(person) => @poets.push(person)
-    :withdraw(person) => @poets.retain(other => other != person)
+    :withdraw(person, _) => @poets.retain(other => other != person)
     :ask(seat, person) => @asked[seat] = person
     :release(seat) => if @asked.swap_remove(seat) is some(person) {
       _ = @seated.swap_remove(person)
@@ -258,8 +259,8 @@ fn Hall.poem_id(self, poet: Person) -> Text { @poem_ids.get(poet.pen_name) else 
 fn Hall.perform(edit self, action: Action, model: Model) {
   match action {
     :enter(person) => @client(person).send(Server.entries.enter(@id, poem_by(person.pen_name)))
-    :withdraw(person) =>
-      @client(person).send(Server.entries.withdraw(@id, Seen.of(poem_by(person.pen_name))))
+    :withdraw(person, is_warned) => @client(person)
+      .send(Server.entries.withdraw(@id, Seen.of(poem_by(person.pen_name)), is_warned))
     :ask(seat, person) => @secretary.send(Server.panel.ask(@id, seat, @people[Int(person)].1))
     :release(seat) => {
       places = @secretary.send(Server.panel.places(@id))

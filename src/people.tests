@@ -95,7 +95,7 @@ test "a poet who is made an admin changes no account until they withdraw" with s
 
     expect admin.send(Server.people.list()) == accounts
     disable_and_enable(sian, mair)
-    bo.send(Server.entries.withdraw(f.id, Seen.of(poem_by("Brân"))))
+    bo.send(Server.entries.withdraw(f.id, Seen.of(poem_by("Brân")), is_warned: true))
     disable_and_enable(bo, mair)
   })
 }
@@ -172,7 +172,7 @@ test "their People screen says why and offers no change, and nobody else's tells
     expect not other.is_visible(taking_part)
     expect other.count(menus) == 5 and other.is_visible("Invite someone")
 
-    f.poets[1].send(Server.entries.withdraw(f.id, Seen.of(poem_by("Brân"))))
+    f.poets[1].send(Server.entries.withdraw(f.id, Seen.of(poem_by("Brân")), is_warned: true))
     expect becomes_true(15s, () => not own.is_visible(taking_part))
     expect own.count(menus) == 5 and own.is_visible("Invite someone")
   })

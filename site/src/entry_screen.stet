@@ -4,6 +4,7 @@ import locale
 import widgets/dialog
 import widgets/toasts
 import ../../share/poem { Poem }
+import ../../share/withdrawing { closed_warning, needs_warning }
 import ../../src/competitions { Summary }
 import ../../src/entries { Exit }
 import ../../src/results { Letter, Standing }
@@ -25,7 +26,12 @@ view EntryScreen(id: Text) at "/competitions/{id}/entry" in Shell {
   } else if @entry.poem is some(poem) and @entry.exit is some(exit) {
     <PoemThatIsOut poem={poem} exit={exit} reason={@entry.exit_reason}/>
   } else if @entry.poem is some(poem) {
-    <EnteredPoem summary={@summary} poem={poem} may_change={@entry.refusal is none}/>
+    <EnteredPoem
+      summary={@summary}
+      poem={poem}
+      may_change={@entry.refusal is none}
+      warning={@entry.withdrawal_warning}
+    />
   } else if @entry.refusal is some(reason) {
     <p class="empty">{reason}</p>
   } else {
@@ -33,27 +39,21 @@ view EntryScreen(id: Text) at "/competitions/{id}/entry" in Shell {
   }
 }
 
-view EnteredPoem(summary: Summary, poem: Poem, may_change: Bool) {
+view EnteredPoem(summary: Summary, poem: Poem, may_change: Bool, warning: Text?) {
   live decision = calls.deciding_on(poem)
   var is_revising = false
 
   fn withdraw() {
     // The screen isn't redrawn at the closing time, so this asks the clock too.
-    detail = if may_change and Clock.now() < summary.terms.closes {
-      "It will be deleted. You can enter again until entries close."
-    } else {
-      "It will be deleted. Entries have closed, so you can't enter again."
+    told = if Clock.now() < summary.terms.closes { warning } else { some(Text(closed_warning)) }
+    if not await confirm_deletion(told) { return }
+    await Server.entries.withdraw(summary.id, @decision.seen, told is not none) catch refusal {
+      if refusal.code != needs_warning { fail refusal }
+      if not await confirm_deletion(refusal.message) { return }
+      await Server.entries.withdraw(summary.id, @decision.seen, true)
     }
 
-    if await dialog.confirm(
-      "Withdraw your poem?",
-      detail: detail,
-      accept: "Withdraw it",
-      is_destructive: true,
-    ) {
-      await Server.entries.withdraw(summary.id, @decision.seen)
-      toasts.show("Your poem has been withdrawn.")
-    }
+    toasts.show("Your poem has been withdrawn.")
   }
 
   fn withdraw_late() {
@@ -96,6 +96,16 @@ view EnteredPoem(summary: Summary, poem: Poem, may_change: Bool) {
       </aside>
     </div>
   }
+}
+
+fn confirm_deletion(warning: Text?) -> Bool {
+  outlook = warning else "You can enter again until entries close."
+  await dialog.confirm(
+    "Withdraw your poem?",
+    detail: "It will be deleted. {outlook}",
+    accept: "Withdraw it",
+    is_destructive: true,
+  )
 }
 
 view PoemThatIsOut(poem: Poem, exit: Exit, reason: Text?) {
