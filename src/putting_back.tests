@@ -1,7 +1,7 @@
 // A secretary puts back a poem that was disqualified by mistake.
 import calls { Edit, Seen }
 import tasks
-import test_tabs { css }
+import test_tabs { BrowserTab, css }
 import server/scenarios { becomes_true, checkpoint, kill, start, wait }
 import ./cast {
   adjudicate, announce, judged_festival, list_of, object, objections_of, poem_id_of, put_back,
@@ -390,5 +390,31 @@ test "the Office says why a poem can't be put back yet" with test_tabs {
     office.click("Put it back")
     expect office.screen().contains("to take back their signatures, and then put it back.")
     expect office.is_visible("Put back Cadno") and not office.screen().contains("is back")
+  })
+}
+
+const never_sent = "Its poet won't be sent this."
+const sent_if_back = "Its poet will be sent this if the poem is put back."
+
+// What a judge's desk says will become of their comment on a poem.
+fn note_under_comment(desk: BrowserTab, pen_name: Str) -> List<Text> {
+  desk.click("Read {pen_name}")
+  desk.texts(css("#reading .card .muted"))
+}
+
+test "a desk says that a comment will be sent if its poem is put back, until it can't be"
+    with test_tabs {
+  play(() => {
+    f = judged_festival()
+    f.adjudicate("Alaw | Brân Cadno", "Alaw | Brân Cadno", "Alaw | Brân Cadno")
+    withdraw_late(f.poets[1], f.id)
+    f.disqualify("Cadno")
+    desk = f.judges[1].open_tab("/competitions/{f.id}/desk")
+    expect note_under_comment(desk, "Brân") == [never_sent]
+    expect note_under_comment(desk, "Cadno") == [sent_if_back]
+
+    announce(f.secretary, f.id)
+    wait(15s)
+    for pen_name in ["Brân", "Cadno"] { expect note_under_comment(desk, pen_name) == [never_sent] }
   })
 }
