@@ -418,3 +418,38 @@ test "a desk says that a comment will be sent if its poem is put back, until it 
     for pen_name in ["Brân", "Cadno"] { expect note_under_comment(desk, pen_name) == [never_sent] }
   })
 }
+
+test "a judge or a poet is told that a comment won't be sent only when nothing could send it"
+    with test_tabs {
+  set_time_limit(3m)
+  play(() => {
+    f = judged_festival()
+    (huw, cy) = (f.judges[1], f.poets[2])
+    f.adjudicate("Alaw | Brân Cadno", "Alaw | Brân Cadno", "Alaw | Brân Cadno")
+    if each(true, false) { f.disqualify("Cadno") } else { withdraw_late(cy, f.id) }
+    match each("signed", "unsigned", "signed without it", "announced") {
+      "signed" => {}
+      "announced" => announce(f.secretary, f.id)
+      stage => {
+        huw.send(Server.desk.take_back_signature(f.id))
+        if stage != "unsigned" { adjudicate(huw, f.id, "Brân Alaw |") }
+      }
+    }
+
+    to_judge = note_under_comment(huw.open_tab("/competitions/{f.id}/desk"), "Cadno")
+    to_poet = cy.open_tab("/competitions/{f.id}/entry").screen()
+
+    // Everyone then does all that they can to have it sent.
+    if f.disqualified().first() is some(cadno) {
+      huw.send(Server.desk.take_back_signature(f.id))
+      put_back(f.secretary, f.id, cadno)
+      adjudicate(huw, f.id, "Alaw | Brân Cadno")
+      announce(f.secretary, f.id)
+    }
+
+    is_sent = not cy.send(Server.results.my_comments(f.id)).is_empty()
+    expect to_judge == [if is_sent { sent_if_back } else { never_sent }]
+    expect to_poet.contains("you'll get no comments")
+      and to_poet.contains("puts it back") == is_sent
+  })
+}
