@@ -119,7 +119,9 @@ Who may see and do what
   nothing is deleted, and they're asked again with the warning.
 - The page asks before it puts a poem back, and needs no reason. If the poem has been put back and
   disqualified again since the secretary saw it, they're refused and asked again.
-- A judge can still read a poem that's out, and the comment that they'd saved on it.
+- A judge can still read a poem that's out, and the comment that they'd saved on it. While the poem
+  can still be put back, they're told that the comment will be sent if it is, and its poet is told
+  that it can be.
 - Placing a poem for the first time is a move. Dropping one where it already is, or drawing the line
   where it already is, isn't. A poem that a judge hadn't ranked comes back unranked.
 - A move that was made on a desk that still showed a poem as out counts as made while it was out.

@@ -24,7 +24,12 @@ view EntryScreen(id: Text) at "/competitions/{id}/entry" in Shell {
   if @entry.poem is some(poem) and not @comments.is_empty() {
     <JudgedPoem id={id} poem={poem} comments={@comments}/>
   } else if @entry.poem is some(poem) and @entry.exit is some(exit) {
-    <PoemThatIsOut poem={poem} exit={exit} reason={@entry.exit_reason}/>
+    <PoemThatIsOut
+      poem={poem}
+      exit={exit}
+      reason={@entry.exit_reason}
+      is_judging={@summary.phase is :judging}
+    />
   } else if @entry.poem is some(poem) {
     <EnteredPoem
       summary={@summary}
@@ -108,7 +113,7 @@ fn confirm_deletion(warning: Text?) -> Bool {
   )
 }
 
-view PoemThatIsOut(poem: Poem, exit: Exit, reason: Text?) {
+view PoemThatIsOut(poem: Poem, exit: Exit, reason: Text?, is_judging: Bool) {
   <div class="spread">
     <PoemSheet title={poem.title} pen_name={poem.pen_name} verse={poem.verse}/>
     <aside class="card stack">
@@ -119,6 +124,11 @@ view PoemThatIsOut(poem: Poem, exit: Exit, reason: Text?) {
       <p class="muted">
         "It's out of the competition, so you'll get no comments. Your name stays sealed."
       </p>
+      if is_judging and exit is :disqualified {
+        <p class="muted">
+          "That changes only if a secretary puts it back before the announcement."
+        </p>
+      }
     </aside>
   </div>
 }

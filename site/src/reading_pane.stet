@@ -46,7 +46,11 @@ pub view ReadingPane(id: Text, listed: Listed, is_judging: Bool, work: Work, on.
       <div class="card stack">
         <h3>"Your comment to {poem.pen_name}"</h3>
         <p class="prose">{reading.comment}</p>
-        if exit is not none { <p class="muted">"Its poet won't be sent this."</p> }
+        if is_judging and exit == :disqualified {
+          <p class="muted">"Its poet will be sent this if the poem is put back."</p>
+        } else if exit is not none {
+          <p class="muted">"Its poet won't be sent this."</p>
+        }
       </div>
     }
     <Objecting id={id} poem={listed} is_judging={is_judging}/>
