@@ -100,6 +100,8 @@ Who may see and do what
 - A judge who is replaced loses their unsigned ranking and comments.
 - Entries stop at the closing time. The judges get the poems when the secretary hands them over,
   which may be early, and can't be undone. Until then the closing time can be moved.
+- The list of competitions, the Overview and the form for entering give the closing date and time, by
+  the reader's own clock.
 - A pen name is used once, in any competition, since a winner's is no longer a secret. It can't be
   the poet's own name. Capitals, extra spaces and invisible characters don't make a name different.
   One that has a control character, a direction mark or a blank symbol is refused. The pen name of a

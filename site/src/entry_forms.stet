@@ -1,6 +1,7 @@
 // The forms for entering a poem and revising it, which show it as the judges will see it.
 import drafts
 import editing { Draft }
+import locale
 import widgets/toasts
 import ../../share/poem { Poem, count_lines }
 import ../../src/competitions { Summary }
@@ -21,6 +22,7 @@ pub view NewEntryForm(summary: Summary) {
         toasts.show("Your poem has been entered. Pob lwc!", kind: :success)
       }
     >
+      <p>"Entries close on {locale.date_time(summary.terms.closes, :long)}."</p>
       <PoemFields poem={edit @draft} line_limit={summary.terms.line_limit}/>
       <drafts.Autosave name="entry"/>
       <p class="muted">

@@ -41,7 +41,7 @@ view CompetitionTile(summary: Summary) {
       <h3 class="theme">{terms.theme}</h3>
       <p class="muted">
         match summary.phase {
-          :open => "Up to {terms.line_limit.with_noun("line", "lines")}, by {locale.moment_date(terms.closes, :long)}"
+          :open => "Up to {terms.line_limit.with_noun("line", "lines")}, by {locale.date_time(terms.closes, :long)}"
           :closed => "The poems go to the judges next."
           :judging => "The judges are reading {(summary.entry_count else 0).with_noun("poem", "poems")}."
           :chaired(name) => "Won by {name}"
