@@ -408,3 +408,22 @@ test "with no poem left, the judges sign and the chair is withheld" with test_ta
     expect office.texts(css(".exits")) == ["1 poem was disqualified and 2 were withdrawn."]
   })
 }
+
+const none_worthy = "No poem that's still in was found worthy by two judges"
+
+test "a withheld result speaks only of the poems that are still in" with test_tabs {
+  play(() => {
+    f = judged_festival()
+    f.adjudicate("Cadno | Alaw Brân", "Cadno | Alaw Brân", "Cadno | Alaw Brân")
+    f.disqualify("Cadno")
+    tab = f.secretary.open_tab("/competitions/{f.id}/office")
+    expect tab.texts(css(".reasons")) == ["{none_worthy}, so the chair is withheld."]
+    announce(f.secretary, f.id)
+    tab.visit("/competitions/{f.id}")
+    expect tab.texts(css(".banner p"))
+      == ["Atal y Gadair", "{none_worthy}, and every name stays sealed."]
+    expect tab.texts(css(".reasons")) == ["{none_worthy}, so the chair is withheld."]
+    tab.visit("/")
+    expect tab.texts(css(".tile p")) == ["{none_worthy}."]
+  })
+}
