@@ -414,7 +414,8 @@ const none_worthy = "No poem that's still in was found worthy by two judges"
 test "a withheld result speaks only of the poems that are still in" with test_tabs {
   play(() => {
     f = judged_festival()
-    f.adjudicate("Cadno | Alaw Brân", "Cadno | Alaw Brân", "Cadno | Alaw Brân")
+    list = each("Cadno | Alaw Brân", "| Cadno Alaw Brân")
+    f.adjudicate(list, list, list)
     f.disqualify("Cadno")
     tab = f.secretary.open_tab("/competitions/{f.id}/office")
     expect tab.texts(css(".reasons")) == ["{none_worthy}, so the chair is withheld."]
@@ -425,5 +426,32 @@ test "a withheld result speaks only of the poems that are still in" with test_ta
     expect tab.texts(css(".reasons")) == ["{none_worthy}, so the chair is withheld."]
     tab.visit("/")
     expect tab.texts(css(".tile p")) == ["{none_worthy}."]
+  })
+}
+
+test "no screen says that no poem was worthy, when one that's out was" with test_tabs {
+  set_time_limit(3m)
+  play(() => {
+    f = judged_festival()
+    f.adjudicate("Cadno | Alaw Brân", "Cadno | Alaw Brân", "Cadno | Alaw Brân")
+    if each(true, false) { f.disqualify("Cadno") } else { withdraw_late(f.poets[2], f.id) }
+    for poet in f.poets[..each(0, 2)] { withdraw_late(poet, f.id) }
+    if each(false, true) { announce(f.secretary, f.id) }
+
+    for (person, own) in [
+      (copy f.secretary, "office"),
+      (copy f.judges[0], "desk"),
+      (copy f.poets[0], "entry"),
+    ] {
+      for address in ["/", "/competitions/{f.id}", "/competitions/{f.id}/{own}"] {
+        tab = person.open_tab(address)
+        words = tab.screen().lower_ascii()
+        tab.close()
+        expect words.contains("llanw") and not words.contains("neb yn deilwng")  // "none worthy"
+        for rest in words.split_text("no poem ").list()[1..] {
+          expect rest.starts_with("that's still in") or rest.starts_with("is left")
+        }
+      }
+    }
   })
 }
