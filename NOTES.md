@@ -71,8 +71,10 @@ The result
 - Only a secretary can announce it, and only when all three judges have signed and no objection waits.
 - A poem needs at least two judges' marks of worthiness to win.
 - Among those poems, the lowest total of ranks wins. Equal totals follow the senior judge's order.
-- The chair is withheld just when no poem has two marks. So a worthy poem wins over an unworthy one
-  that has a better total.
+- The chair is withheld just when no poem that's still in has two marks. So a worthy poem wins over an
+  unworthy one that has a better total.
+- Wherever the app says why a chair is withheld, it speaks only of the poems that are still in, in
+  words that don't show whether one that's out was found worthy.
 - What's published is the winner's name and poem, the judges' general remarks, and each judge's ranks
   and marks by pen name. Other poems, their titles and all comments stay private. Of the poems that
   are out, it says only how many were disqualified and how many withdrawn.

@@ -5,7 +5,7 @@ import ../../src/results { Outcome }
 import ./chair { Chair }
 import ./letters { Letters }
 import ./poem_sheet { PoemSheet }
-import ./standings { Standings }
+import ./standings { Standings, none_worthy }
 
 pub view Ceremony(summary: Summary, outcome: Outcome) {
   <div class="banner">
@@ -17,9 +17,9 @@ pub view Ceremony(summary: Summary, outcome: Outcome) {
           "wins the chair for “{chaired.poem.title}”, under the pen name {chaired.poem.pen_name}."
         </p>
       } else {
-        <p class="eyebrow" lang="cy">"Neb yn deilwng"</p>
+        <p class="eyebrow" lang="cy">"Atal y Gadair"</p>
         <h2>"The chair is withheld"</h2>
-        <p>"No poem was found worthy by two judges, and every name stays sealed."</p>
+        <p>"{none_worthy}, and every name stays sealed."</p>
       }
       <small>"Announced on {locale.moment_date(outcome.at, :long)}"</small>
     </div>

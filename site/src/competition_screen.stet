@@ -68,7 +68,7 @@ view HowItIsWon() {
       <li>
         "Of the poems that at least two judges find worthy, the lowest total of ranks wins. A tie follows the senior judge's order."
       </li>
-      <li>"If no poem is worthy, the chair is withheld."</li>
+      <li>"If no poem that's still in is worthy, the chair is withheld."</li>
       <li>"Only the winner is named. Every poet who is still in receives their own comments."</li>
     </ol>
   </aside>

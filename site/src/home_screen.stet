@@ -4,6 +4,7 @@ import ../../src/competitions { Summary }
 import ./chair { Chair }
 import ./competition_header { PhaseBadge }
 import ./layout { Shell }
+import ./standings { none_worthy }
 import ../../src/account
 
 view HomeScreen() at "/" in Shell {
@@ -45,7 +46,7 @@ view CompetitionTile(summary: Summary) {
           :closed => "The poems go to the judges next."
           :judging => "The judges are reading {(summary.entry_count else 0).with_noun("poem", "poems")}."
           :chaired(name) => "Won by {name}"
-          :withheld => "No poem was found worthy by two judges."
+          :withheld => "{none_worthy}."
         }
       </p>
       <div class="row">

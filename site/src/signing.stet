@@ -62,7 +62,8 @@ fn check_all_is_saved(work: Work) {
 }
 
 fn verdict(work: Work) -> Text {
-  best = work.ranking.worthy().first() else return "You find no poem worthy of the chair."
+  which = if work.out.is_empty() { "no poem" } else { "no poem that's still in" }
+  best = work.ranking.worthy().first() else return "You find {which} worthy of the chair."
   pen_name = work.poems.first_where(poem => poem.id == best)?.pen_name else ""
   "You put {pen_name} first, and find {work.ranking.worthy_count} of {work.poems.size} worthy of the chair."
 }

@@ -5,6 +5,9 @@ import ../../share/seats { Seat }
 import ../../src/competitions { Judge }
 import ../../src/results { Mark, Standing }
 
+// Why a chair is withheld. A poem that's out may have been found worthy, and this mustn't say.
+pub const none_worthy = "No poem that's still in was found worthy by two judges"
+
 // `standings` is in the order of the totals, with ties in the senior judge's order.
 pub view Standings(standings: List<Standing>, judges: List<Judge>) {
   live columns = [
@@ -61,7 +64,7 @@ view Rank(mark: Mark) {
 // Says why the chair went as it did, including whatever might look like a mistake in the table.
 fn reasons(standings: List<Standing>) -> List<Text> {
   winner = standings.first_where(row => row.verdict is :chaired)
-    else return ["No poem was found worthy by two of the three judges, so the chair is withheld."]
+    else return ["{none_worthy}, so the chair is withheld."]
   var sentences: List<Text> = [
     "{winner.pen_name} has the best total of the poems that at least two judges found worthy.",
   ]
