@@ -1,5 +1,6 @@
 // What a judge's moves do to a poem that's out, once it's put back.
-import calls { Edit }
+import calls { Edit, Seen }
+import tasks
 import test_tabs { role }
 import server/scenarios { checkpoint, kill, start, wait }
 import ../share/fields { Notes }
@@ -11,6 +12,7 @@ import ./cast {
 import ./desk { piles }
 import ./main { play }
 import ./notices { mail_to }
+import ./objections
 
 with scenarios
 
@@ -144,6 +146,21 @@ test "a move counts only against the poems that were out then, even after a rest
     for pen_name in each(["Cadno", "Brân"], ["Brân", "Cadno"]) { bring_back(f, pen_name) }
     expect list_of(f.judges[1], f.id) == "Alaw Brân |"
     expect work_of(f.judges[1], f.id).poems.size == 3
+  })
+}
+
+test "a move and putting the poem back at the same moment leave it unranked, whichever is first" {
+  play(() => {
+    f = with_cadno_out()
+    huw = f.judges[1]
+    (bran, cadno) = (poem_id_of(huw, f.id, "Brân"), poem_id_of(huw, f.id, "Cadno"))
+    both = [
+      (copy huw, Server.desk.draw_line(f.id, bran, shown_out: [cadno])),
+      (copy f.secretary, Server.objections.put_back(f.id, Seen.of(f.disqualified()[0]))),
+    ]
+    statuses =
+      simulate(only: [], () => tasks.map_index(2, i => both[i].0.post_call(both[i].1).status()))
+    expect statuses == [200, 200] and list_of(huw, f.id) == "Alaw Brân |"
   })
 }
 
