@@ -16,7 +16,7 @@ Open http://127.0.0.1:8081 and sign in. An admin is also a secretary, so open a 
 **Every change to the saved data** (src/rules.stet). These are also checked as each change is saved.
 - It takes three signed ballots to announce, with no objection waiting. The winner is the count's, it isn't out, and the name is that poem's poet's. The names that the three judges have then are saved with it. The competition, its poems, its ballots and those names never change afterward.
 - Only its poet changes a poem, and only before entries close, though they can delete it until the hand-over. A poet has one in a competition. It's within the line limit, though counting the lines is only tested. The theme and the limit don't change under it.
-- Nobody both judges a competition and has a poem in it. Only its judge writes on a ballot, and they can sign only with a rank and a comment for every poem that's still in. What's signed doesn't change, and its judge keeps their seat, until they take the signature back. A judge's saved work and signature aren't edited when a name, a competition, a poem or an objection changes, or when a poem goes out or is put back.
+- Nobody both judges a competition and has a poem in it. Only its judge writes on a ballot, and they can sign only with a rank and a comment for every poem that's still in. What's signed doesn't change, and its judge keeps their seat, until they take the signature back, which nobody else can do. A list that's changed has no poem that's out. A judge's saved work and signature aren't edited when a name, a competition, a poem or an objection changes, or when a poem goes out or is put back.
 - A poem goes out only between the hand-over and the announcement. Either its own poet withdraws it, or a secretary upholds a waiting objection to it and saves a reason, which is never edited.
 - Only a disqualified poem is put back, by a secretary who has no poem or seat there, before the announcement, and only if every signed ballot has a rank and a comment for it. That deletes the reason and overturns the ruling, which nothing else does.
 - Only a seated judge objects, in their own name, to a poem that's in, and once. Only a secretary who has no poem or seat there dismisses or upholds it, and only while it waits. It lapses just when its poem goes out or its judge is released.
@@ -33,7 +33,8 @@ Open http://127.0.0.1:8081 and sign in. An admin is also a secretary, so open a 
 
 **A poet's and a judge's own work** (src/entries.stet, src/desk.stet, share/ranking.stet).
 - The poem that a poet enters is the one that's saved as theirs, and a judge who opens a poem gets what's saved. A comment is filed under the poem that it was written for.
-- A poem that a judge places lands where it was put, and no other changes its order or crosses the line. Drawing the line changes no poem's rank, and of the poems that are in, just those above it are worthy. That the desk shows this list rightly is only tested.
+- Until the hand-over, a poet can always delete their poem, unless it has changed since they saw it, once they've been warned that they can't enter again. Without that warning, entries also have to be open, and they mustn't be a secretary. That the page says truly whether it warned them, and asks again when it's refused, is only tested.
+- A move is made on the judge's list less the poems that are out, and any that their page says it showed as out. A poem that they place lands where it was put, and no other in that list changes its order or crosses the line. Drawing the line changes no rank in it, and just the poems above the line are worthy. That the desk shows this list rightly is only tested.
 - A poem that's out can't be placed or commented on.
 - Moving a poem or the line changes only the list, saving a comment only that comment, and saving remarks only the remarks. Signing, taking a signature back and taking a seat again change none of those. None of these touches another judge's work.
 - A signature goes through only if the list that's sent with it is the saved one, less the poems that are out. That it's also the one on the judge's screen is only tested.
@@ -43,7 +44,9 @@ Open http://127.0.0.1:8081 and sign in. An admin is also a secretary, so open a 
 
 **Putting a poem back** (src/objections.stet, share/ranking.stet). Until the announcement, those secretaries are shown just the disqualified poems, under their saved pen names. They can put any of them back, unless their list is out of date or a judge has signed without a rank or a comment for it. The poem is then in. No judge's saved work changes, no other poem goes in or out, and no objection changes but the one that was upheld.
 
-The poem should return to where each judge had it. That's proved only for a judge who moved no poem and no line while it was out. For any other, it's proved only that each single move follows its own rule, and not that the moves together leave the poem where it was. **It can come back with a different rank, or on the other side of the line, in a list that's already signed, and that can change who wins.** REVIEWS.md has the cases.
+A judge's move leaves every poem that's out unranked for them, and keeps their comments. Commenting, signing, and a poem going out or coming back don't change their saved list, so for a judge who moved nothing, the poem returns to where they had it. That the page sends which poems it showed as out, for a move that arrives just after one is put back, is only tested.
+
+**Moves that were made under an earlier release don't count.** If a poem was out when you upgraded, and a judge had already moved something without it, it comes back wherever that release left it, with a rank or a mark that they may not have given. Have the judges check their lists before you announce such a result, or one whose poem that release put back.
 
 **Accounts** (src/access.stet, src/people.stet). Someone who has a poem, even one that's out, or a seat in a competition that isn't yet announced can't invite, withdraw an invitation, disable, enable or change a role. Nobody else is barred for that reason, and whether someone is doesn't depend on who else has entered.
 
@@ -62,7 +65,7 @@ The compiler also checks that only the functions listed in src/main.stet can rea
 - That the other writes, announcing among them, give away no name, ranking, comment, objection or reason, and that no write copies one to where others can read it (src/secrecy.tests, src/access.tests).
 - That staff who are taking part get the very same refusal whoever they aim at, and that the list of accounts doesn't tell others that they're barred (src/people.tests, src/secrecy.tests).
 - That a losing poem's words stay with its poet and the judges unless an objection to it waits, and that only a secretary sees the field grow while entries are open (src/secrecy.tests).
-- That the rest of what should be allowed is, since the rules only say what's refused. src/model.tests compares the server with a plain model on generated competitions.
+- That the rest of what should be allowed is, since the rules only say what's refused. src/model.tests compares the server with a plain model on generated competitions, and src/moves.tests follows a judge's list through generated moves, with poems going out and coming back.
 - That the comments and remarks that are saved are what the judge typed, and that no judge's signed remarks are left out of the result.
 - That the list, a summary, the seats and an objection have the right judge's name. That a first start saves the judges' names for an earlier release's results, and opens its data with the same poems in and out (test/upgrade.sh).
 - That a desk and a poet's entry say rightly which poems are out, and that the number of entries doesn't drop.
@@ -89,4 +92,4 @@ For a hosting service, run `stet release --verify --target x86_64-linux-gnu` and
 - ADMIN_EMAIL and ADMIN_PASSWORD add an admin. Use an address that's yours, since its mail can reset the password. If no admin can sign in, a new address adds another.
 - SMTP is the mail relay's HOST:PORT, and SMTP_LOGIN is user:password@HOST if it needs a login. MAIL_FROM is the sender's address, and SITE_URL is where a mail's links lead.
 
-Take a backup before you upgrade. An earlier release won't start on data that has what it didn't save, such as the judges' names on a result, an objection, a poem that's out or a ruling that was overturned. The release before this one may also refuse any judge's work that this one has saved.
+Take a backup before you upgrade. An earlier release won't start on data that has what it didn't save, such as the judges' names on a result, an objection, a poem that's out or a ruling that was overturned. Earlier releases may also refuse any judge's work that this one has saved.
