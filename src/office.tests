@@ -21,7 +21,7 @@ test "a secretary opens a competition, but not in the past" with scenarios, test
     tab.type("Entries close", "2027-05-01T12:00")
     tab.click("Open for entries")
     tab.visit("/")
-    expect tab.texts(css(".tile p")) == ["Up to 60 lines, by May 1, 2027"]
+    expect tab.texts(css(".tile p")) == ["Up to 60 lines, by May 1, 2027 at 12:00 PM"]
     tab.click("Eisteddfod y Bont")
     expect tab.texts(css("h1")) == ["Drysau"] and tab.is_visible("Up to 60 lines")
   })
