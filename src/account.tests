@@ -12,17 +12,21 @@ pub fn joined(name: Str) -> TestClient {
   if not anyone_may_join { return invited(name).0 }
   since = checkpoint()
   _ = post_join(name, none)
-  as_user(name).with_login(post_join(name, mailed_code(name, since)))
+  as_user(login_of(name)).with_login(post_join(name, mailed_code(name, since)))
 }
 
+// The address of "Ann Jones" is ann@example.com.
+pub fn login_of(name: Str) -> Text { name.cut(' ').0.lower_ascii() }
+
 fn post_join(name: Str, code: Text?) -> Reply {
-  anonymous().post_call(Server.account.join(name, "{name}@example.com", "a-password", code))
+  email: Text = "{login_of(name)}@example.com"
+  anonymous().post_call(Server.account.join(name, email, "a-password", code))
 }
 
 // Returns the code in the newest mail to them, which starts with that or with a link that ends in
 // it.
 pub fn mailed_code(name: Str, since: Checkpoint) -> Text {
-  to_them: Text = "MAIL {name.lower_ascii()}@example.com"
+  to_them: Text = "MAIL {login_of(name)}@example.com"
   expect becomes_true(20s, () => not since.outgoing_calls(to_them).is_empty())
   line = copy last_as_reply(since.outgoing_calls(to_them)).body.lines()[0]
   Text(line.cut('#').1 else line)

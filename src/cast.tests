@@ -45,52 +45,41 @@ pub fn hand_over(secretary: TestClient, id: Str) {
   )
 }
 
+// Ann Jones is Alaw, Bo Evans is Brân and Cy Rees is Cadno. Mair is the senior judge, with Huw and
+// Non. The secretary is the first admin.
 pub data Festival {
   id: Text,
   secretary: TestClient,
-  poets: List<TestClient>,
-  judges: List<TestClient>,  // with the senior one first
+  ann: TestClient,
+  bo: TestClient,
+  cy: TestClient,
+  mair: TestClient,
+  huw: TestClient,
+  non: TestClient,
 }
 
-// A competition whose poems have just been handed over to Ceri, Dai and Efa. Ann has entered as
-// Alaw, Bo as Brân and Cy as Cadno.
-pub fn festival() -> Festival {
-  secretary = signed_in("admin")
-  id = open_competition(secretary)
-  poets = ["ann", "bo", "cy"].map(joined)
-  poets[2].send(Server.entries.enter(id, poem_by("Cadno")))
-  poets[0].send(Server.entries.enter(id, poem_by("Alaw")))
-  poets[1].send(Server.entries.enter(id, poem_by("Brân")))
-  judges = [(Seat.senior, "ceri"), (Seat.second, "dai"), (Seat.third, "efa")].map(
-    ((seat, name)) => seated(secretary, id, seat, name)
-  )
-  hand_over(secretary, id)
-  Festival { id, secretary, poets, judges }
-}
+pub fn Festival.poets(self) -> List<TestClient> { [@ann, @bo, @cy] }
+pub fn Festival.judges(self) -> List<TestClient> { [@mair, @huw, @non] }
 
-// A competition that's still open, in which Mair, Huw and Non have taken their seats. Ann Jones has
-// entered as Alaw, and Bo Evans as Brân.
+// Entries are still open. The three poems are in, and the judges have taken their seats.
 pub fn open_festival() -> Festival {
   secretary = signed_in("admin")
   id = open_competition(secretary)
-  (ann, bo) = (joined("ann"), joined("bo"))
-  rename(ann, "Ann Jones")
-  rename(bo, "Bo Evans")
+  (ann, bo, cy) = (joined("Ann Jones"), joined("Bo Evans"), joined("Cy Rees"))
+
+  // Cadno comes first, so that the order of entry can't pass for that of the pen names.
+  cy.send(Server.entries.enter(id, poem_by("Cadno")))
   ann.send(Server.entries.enter(id, poem_by("Alaw")))
   bo.send(Server.entries.enter(id, poem_by("Brân")))
-  judges = [(Seat.senior, "Mair"), (Seat.second, "Huw"), (Seat.third, "Non")].map(
-    ((seat, name)) => seated(secretary, id, seat, name)
-  )
-  Festival { id, secretary, poets: [ann, bo], judges }
+  mair = seated(secretary, id, :senior, "Mair")
+  huw = seated(secretary, id, :second, "Huw")
+  non = seated(secretary, id, :third, "Non")
+  Festival { id, secretary, ann, bo, cy, mair, huw, non }
 }
 
-// The same once Cy Rees has entered as Cadno too, and the poems have been handed over.
-pub fn judged_festival() -> Festival {
-  var f = open_festival()
-  cy = joined("cy")
-  rename(cy, "Cy Rees")
-  cy.send(Server.entries.enter(f.id, poem_by("Cadno")))
-  f.poets.push(cy)
+// The same once the poems have been handed over. No judge has begun.
+pub fn festival() -> Festival {
+  f = open_festival()
   hand_over(f.secretary, f.id)
   f
 }
@@ -152,7 +141,7 @@ pub fn sign(judge: TestClient, id: Str) {
 }
 
 pub fn Festival.adjudicate(self, senior: Str, second: Str, third: Str) {
-  for i, written in [senior, second, third] { adjudicate(@judges[i], @id, written) }
+  for i, written in [senior, second, third] { adjudicate(@judges()[i], @id, written) }
 }
 
 pub fn object(judge: TestClient, id: Str, pen_name: Str, reason: Notes = "It's copied.") {
@@ -187,10 +176,11 @@ pub fn uphold(
   secretary.send(Server.objections.uphold(id, objection.poem_id, objection.judge_id, reason))
 }
 
-// Non objects to the poem, and the secretary upholds that.
-pub fn Festival.disqualify(self, pen_name: Str) {
-  object(@judges[2], @id, pen_name)
-  uphold(@secretary, @id, @objection("Non", pen_name))
+// A judge objects to the poem, and the secretary upholds that. It's Non unless another is given.
+pub fn Festival.disqualify(self, pen_name: Str, objector: TestClient? = none) {
+  judge = objector else @non
+  object(judge, @id, pen_name)
+  uphold(@secretary, @id, @objection(judge.send(Server.account.my_name()), pen_name))
 }
 
 pub fn Festival.disqualified(self) -> List<Disqualified> {

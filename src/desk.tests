@@ -16,11 +16,11 @@ with scenarios
 test "a judge gets the poems in the order of their pen names, once they're handed over" {
   play(() => {
     f = festival()
-    expect work_of(f.judges[0], f.id).poems.map(it => it.pen_name) == ["Alaw", "Brân", "Cadno"]
+    expect work_of(f.mair, f.id).poems.map(it => it.pen_name) == ["Alaw", "Brân", "Cadno"]
 
     id = open_competition(f.secretary)
     gwen = seated(f.secretary, id, :senior, "gwen")
-    joined("huw").send(Server.entries.enter(id, poem_by("Eos")))
+    joined("iwan").send(Server.entries.enter(id, poem_by("Eos")))
     expect gwen.send(Server.desk.overview(id)) is :waiting
     expect gwen.send(Server.desk.set_remarks(id, Edit.of("", "Early."))) fails e
       and e.message == "The poems haven't been handed over yet."
@@ -30,9 +30,9 @@ test "a judge gets the poems in the order of their pen names, once they're hande
 test "only a competition's judges read its poems or rank them" {
   play(() => {
     f = festival()
-    alaw = poem_id_of(f.judges[0], f.id, "Alaw")
+    alaw = poem_id_of(f.mair, f.id, "Alaw")
     other_judge = seated(f.secretary, open_competition(f.secretary), :senior, "gwen")
-    for outsider in [copy f.secretary, copy f.poets[1], other_judge] {
+    for outsider in [copy f.secretary, copy f.bo, other_judge] {
       expect outsider.send(Server.desk.overview(f.id)) fails e and e.kind is :forbidden
       expect outsider.send(Server.desk.reading(f.id, alaw)) fails e and e.kind is :forbidden
       expect outsider.send(Server.desk.place(f.id, alaw, :worthy, none)) fails e
@@ -40,9 +40,9 @@ test "only a competition's judges read its poems or rank them" {
     }
 
     expect anonymous().send(Server.desk.reading(f.id, alaw)) fails e and e.kind is :signed_out
-    expect f.judges[0].send(Server.desk.place(f.id, "made-up", :worthy, none)) fails e
+    expect f.mair.send(Server.desk.place(f.id, "made-up", :worthy, none)) fails e
       and e.kind is :not_found
-    expect f.judges[0].send(Server.desk.draw_line(f.id, alaw)) fails e
+    expect f.mair.send(Server.desk.draw_line(f.id, alaw)) fails e
       and e.message == "That poem isn't in your list."
   })
 }
@@ -50,19 +50,19 @@ test "only a competition's judges read its poems or rank them" {
 test "signing takes a rank and a comment for every poem" {
   play(() => {
     f = festival()
-    (ceri, unfinished) = (f.judges[0], "Rank every poem and comment on each before you sign.")
-    expect adjudicate(ceri, f.id, "Alaw | Brân") fails e and e.message == unfinished
-    cadno = poem_id_of(ceri, f.id, "Cadno")
-    ceri.send(Server.desk.place(f.id, cadno, :unworthy, none))
-    _ = ceri.send(Server.desk.set_comment(f.id, cadno, Edit.of("", " \n")))
-    expect sign(ceri, f.id) fails e and e.message == unfinished
+    unfinished = "Rank every poem and comment on each before you sign."
+    expect adjudicate(f.mair, f.id, "Alaw | Brân") fails e and e.message == unfinished
+    cadno = poem_id_of(f.mair, f.id, "Cadno")
+    f.mair.send(Server.desk.place(f.id, cadno, :unworthy, none))
+    _ = f.mair.send(Server.desk.set_comment(f.id, cadno, Edit.of("", " \n")))
+    expect sign(f.mair, f.id) fails e and e.message == unfinished
 
-    _ = ceri.send(Server.desk.set_comment(f.id, cadno, Edit.of("", "Promising.")))
-    on_old_screen = work_of(ceri, f.id).ranking
-    ceri.send(Server.desk.draw_line(f.id, none))
-    expect ceri.send(Server.desk.sign(f.id, Seen.of(on_old_screen))) fails e
+    _ = f.mair.send(Server.desk.set_comment(f.id, cadno, Edit.of("", "Promising.")))
+    on_old_screen = work_of(f.mair, f.id).ranking
+    f.mair.send(Server.desk.draw_line(f.id, none))
+    expect f.mair.send(Server.desk.sign(f.id, Seen.of(on_old_screen))) fails e
       and e.code == "changed_elsewhere"
-    sign(ceri, f.id)
+    sign(f.mair, f.id)
   })
 }
 
@@ -70,35 +70,33 @@ test "signing takes a rank and a comment for every poem" {
 test "a comment that has only invisible characters doesn't count" {
   play(() => {
     f = festival()
-    ceri = f.judges[0]
-    adjudicate(ceri, f.id, "Alaw | Brân Cadno")
-    ceri.send(Server.desk.take_back_signature(f.id))
-    erasing: Edit<Notes> = Edit.of("From ceri to Alaw.", each("\u{200b} \u{2060}", "\u{200e}"))
-    _ = ceri.send(Server.desk.set_comment(f.id, poem_id_of(ceri, f.id, "Alaw"), erasing))
-    expect work_of(ceri, f.id).poems.map(it => it.has_comment) == [false, true, true]
-    expect sign(ceri, f.id) fails e and e.message.starts_with("Rank every poem and comment")
+    adjudicate(f.mair, f.id, "Alaw | Brân Cadno")
+    f.mair.send(Server.desk.take_back_signature(f.id))
+    erasing: Edit<Notes> = Edit.of("From Mair to Alaw.", each("\u{200b} \u{2060}", "\u{200e}"))
+    _ = f.mair.send(Server.desk.set_comment(f.id, poem_id_of(f.mair, f.id, "Alaw"), erasing))
+    expect work_of(f.mair, f.id).poems.map(it => it.has_comment) == [false, true, true]
+    expect sign(f.mair, f.id) fails e and e.message.starts_with("Rank every poem and comment")
   })
 }
 
 test "a judge who has signed is neither replaced nor changes a thing, until they take it back" {
   play(() => {
     f = festival()
-    ceri = f.judges[0]
-    adjudicate(ceri, f.id, "Alaw | Brân Cadno")
+    adjudicate(f.mair, f.id, "Alaw | Brân Cadno")
     kill()
     start([])
-    expect ceri.send(Server.desk.draw_line(f.id, none)) fails e
+    expect f.mair.send(Server.desk.draw_line(f.id, none)) fails e
       and e.message.starts_with("You've signed")
     expect f.secretary.send(
       Server.panel.release(f.id, Seen.of(f.secretary.send(Server.panel.places(f.id))[0]))
     ) fails e and e.message.starts_with("They've signed")
 
-    ceri.send(Server.desk.take_back_signature(f.id))
-    ceri.send(Server.desk.draw_line(f.id, none))
+    f.mair.send(Server.desk.take_back_signature(f.id))
+    f.mair.send(Server.desk.draw_line(f.id, none))
     f.secretary.send(
       Server.panel.release(f.id, Seen.of(f.secretary.send(Server.panel.places(f.id))[0]))
     )
-    expect ceri.send(Server.desk.overview(f.id)) fails e and e.kind is :forbidden
+    expect f.mair.send(Server.desk.overview(f.id)) fails e and e.kind is :forbidden
     expect work_of(seated(f.secretary, f.id, :senior, "gwen"), f.id).ranking == Ranking {}
   })
 }
@@ -108,8 +106,8 @@ test "three judges who work at once each keep their own list" {
     simulate(only: [], () => {
       f = festival()
       lists = ["Alaw | Brân Cadno", "Cadno Brân | Alaw", "| Brân Cadno Alaw"]
-      _ = tasks.map_index(3, i => adjudicate(f.judges[i], f.id, lists[i]))
-      for i, judge in f.judges {
+      _ = tasks.map_index(3, i => adjudicate(f.judges()[i], f.id, lists[i]))
+      for i, judge in f.judges() {
         ranking = work_of(judge, f.id).ranking
         pen_names = ranking.order.map(it => judge.send(Server.desk.reading(f.id, it)).poem.pen_name)
         expect Ranking { ..ranking, order: pen_names.map(it => Text(it)) } == ranking_of(lists[i])
@@ -121,11 +119,10 @@ test "three judges who work at once each keep their own list" {
 test "of a signature and that judge's release at the same moment, one is refused" {
   play(() => {
     f = festival()
-    ceri = f.judges[0]
-    adjudicate(ceri, f.id, "Alaw | Brân Cadno")
-    ceri.send(Server.desk.take_back_signature(f.id))
+    adjudicate(f.mair, f.id, "Alaw | Brân Cadno")
+    f.mair.send(Server.desk.take_back_signature(f.id))
     both = [
-      (copy ceri, Server.desk.sign(f.id, Seen.of(work_of(ceri, f.id).ranking))),
+      (copy f.mair, Server.desk.sign(f.id, Seen.of(work_of(f.mair, f.id).ranking))),
       (
         copy f.secretary,
         Server.panel.release(f.id, Seen.of(f.secretary.send(Server.panel.places(f.id))[0])),
@@ -160,9 +157,9 @@ fn comment_on(tab: BrowserTab, pen_name: Str) {
 
 test "someone who is asked finds their way to the seat" with test_tabs {
   play(() => {
-    (admin, (ceri, ceri_id)) = (signed_in("admin"), invited("ceri"))
-    admin.send(Server.panel.ask(open_competition(admin), :third, ceri_id))
-    tab = ceri.open_tab("/")
+    (admin, (mair, mair_id)) = (signed_in("admin"), invited("Mair"))
+    admin.send(Server.panel.ask(open_competition(admin), :third, mair_id))
+    tab = mair.open_tab("/")
     expect tab.is_visible("You're asked to judge")
     tab.click("Eisteddfod Llanfair")
     tab.click("Your desk")
@@ -174,7 +171,7 @@ test "someone who is asked finds their way to the seat" with test_tabs {
 test "a judge reads, places, moves the line, comments and signs" with test_tabs {
   play(() => {
     f = festival()
-    tab = f.judges[0].open_tab("/competitions/{f.id}/desk")
+    tab = f.mair.open_tab("/competitions/{f.id}/desk")
     expect piles(tab) == ["", "", "Alaw Brân Cadno"] and tab.is_visible("Cerdd Alaw")
     tab.click(css("button", text: "Not worthy"))
     tab.click("Next poem")
@@ -196,15 +193,15 @@ test "a judge reads, places, moves the line, comments and signs" with test_tabs 
     expect tab.has_text(css("dialog"), "You put Brân first, and find 2 of 3 worthy of the chair.")
     tab.click("Sign")
     expect piles(tab) == ["1 Brân 2 Cadno", "3 Alaw", ""] and tab.is_visible("Diolch, Cadno.")
-    expect work_of(f.judges[0], f.id).is_signed
+    expect work_of(f.mair, f.id).is_signed
   })
 }
 
 test "a move shows at once, and goes back if it can't be saved" with test_tabs {
   play(() => {
     f = festival()
-    expect adjudicate(f.judges[0], f.id, "Alaw Brân |") fails _
-    tab = f.judges[0].open_tab("/competitions/{f.id}/desk")
+    expect adjudicate(f.mair, f.id, "Alaw Brân |") fails _
+    tab = f.mair.open_tab("/competitions/{f.id}/desk")
     move_up(tab, "Brân")
     tab.reload()
     expect piles(tab) == ["1 Brân 2 Alaw", "", "Cadno"]
@@ -222,11 +219,11 @@ fn move_up(tab: BrowserTab, pen_name: Str) {
   tab.press("enter")
 }
 
-// Ceri's desk, with everything ranked and commented on, and Alaw open.
+// Mair's desk, with everything ranked and commented on, and Alaw open.
 fn desk_ready_to_sign(f: Festival, written: Str) -> BrowserTab {
-  adjudicate(f.judges[0], f.id, written)
-  f.judges[0].send(Server.desk.take_back_signature(f.id))
-  f.judges[0].open_tab("/competitions/{f.id}/desk")
+  adjudicate(f.mair, f.id, written)
+  f.mair.send(Server.desk.take_back_signature(f.id))
+  f.mair.open_tab("/competitions/{f.id}/desk")
 }
 
 // Goes as far as the page lets them, and returns the verdict that it asked them to confirm.
@@ -251,7 +248,7 @@ test "a move that's lost on the way doesn't leave the old order signed" with tes
     tab.set_network(:ok)
     wait(1m)
     expect piles(tab) == ["1 Alaw 2 Brân", "3 Cadno", ""]
-    expect not work_of(f.judges[0], f.id).is_signed
+    expect not work_of(f.mair, f.id).is_signed
   })
 }
 
@@ -274,13 +271,13 @@ test "whatever becomes of their last move, a judge signs only what they saw and 
     wait(10s)
     tab.set_network(:ok)
     wait(2m)
-    if work_of(f.judges[0], f.id).is_signed {
+    if work_of(f.mair, f.id).is_signed {
       tab.reload()
       expect piles(tab) == on_screen
       expect confirmed is some(verdict) and tab.has_text(css(".signing"), verdict)
     } else {
       _ = try_to_sign(tab)
-      expect work_of(f.judges[0], f.id).is_signed
+      expect work_of(f.mair, f.id).is_signed
     }
   })
 }
@@ -288,8 +285,8 @@ test "whatever becomes of their last move, a judge signs only what they saw and 
 test "a judge can't sign over a comment that they haven't saved" with test_tabs {
   play(() => {
     f = festival()
-    adjudicate(f.judges[0], f.id, "Alaw | Brân Cadno")
-    tab = f.judges[0].open_tab("/competitions/{f.id}/desk")
+    adjudicate(f.mair, f.id, "Alaw | Brân Cadno")
+    tab = f.mair.open_tab("/competitions/{f.id}/desk")
     tab.click("Take back my signature")
     tab.type("Your comment to Alaw", "On second thoughts.")
     tab.click("Next poem")
@@ -316,7 +313,7 @@ test "nor over general remarks that they closed without saving" with test_tabs {
 
     tab.click("General remarks")
     tab.click("Save remarks")
-    expect try_to_sign(tab) is not none and work_of(f.judges[0], f.id).remarks == "A thin year."
+    expect try_to_sign(tab) is not none and work_of(f.mair, f.id).remarks == "A thin year."
   })
 }
 
@@ -337,7 +334,7 @@ test "a judge can sign just when what they've typed has been saved, wherever the
   set_time_limit(5m)
   play(() => {
     f = festival()
-    (ceri, tab) = (f.judges[0], desk_ready_to_sign(f, "Alaw | Brân Cadno"))
+    tab = desk_ready_to_sign(f, "Alaw | Brân Cadno")
     (opener, field, save) = each(
       ("Read Alaw", "Your comment to Alaw", "Save comment"),
       ("Read Cadno", "Your comment to Cadno", "Save comment"),
@@ -356,8 +353,8 @@ test "a judge can sign just when what they've typed has been saved, wherever the
     if each(false, true) { tab.reload() } else { tab.press("escape") }
     tab.click("Read Brân")
     _ = try_to_sign(tab)
-    work = work_of(ceri, f.id)
-    comments = work.poems.map(poem => ceri.send(Server.desk.reading(f.id, poem.id)).comment)
+    work = work_of(f.mair, f.id)
+    comments = work.poems.map(poem => f.mair.send(Server.desk.reading(f.id, poem.id)).comment)
     expect work.is_signed == (comments + [work.remarks]).has("On second thoughts.")
   })
 }
@@ -365,8 +362,8 @@ test "a judge can sign just when what they've typed has been saved, wherever the
 test "a poem is dragged from the unplaced to just above another, across the line" with test_tabs {
   play(() => {
     f = festival()
-    expect adjudicate(f.judges[0], f.id, "Alaw | Brân") fails _
-    tab = f.judges[0].open_tab("/competitions/{f.id}/desk")
+    expect adjudicate(f.mair, f.id, "Alaw | Brân") fails _
+    tab = f.mair.open_tab("/competitions/{f.id}/desk")
     tab.resize(1280, 1200)
     tab.point_at(css("li", showing: "Cadno"), 20.0, 20.0)
     tab.pointer_down()

@@ -121,19 +121,21 @@ test "nothing is entered or revised after the closing time, unless that's moved"
 test "a poem is withdrawn after the closing time, and the judges never see it" {
   play(() => {
     f = open_festival()
-    (bo, poem) = (f.poets[1], poem_by("Brân"))
+    poem = poem_by("Brân")
     closing_soon = Terms { ..usual_terms(), closes: Clock.now() + 1h }
     _ = f.secretary.send(Server.office.set_terms(f.id, Edit.of(usual_terms(), closing_soon)))
     wait(1h)
     closed = "Entries have closed."
-    expect bo.send(Server.entries.revise(f.id, Edit.of(poem, poem))) fails e and e.message == closed
-    expect bo.send(Server.entries.withdraw(f.id, Seen.of(poem))) fails e and e.code == needs_warning
-    bo.send(Server.entries.withdraw(f.id, Seen.of(poem), is_warned: true))
-    expect bo.send(Server.entries.enter(f.id, poem)) fails e and e.message == closed
+    expect f.bo.send(Server.entries.revise(f.id, Edit.of(poem, poem))) fails e
+      and e.message == closed
+    expect f.bo.send(Server.entries.withdraw(f.id, Seen.of(poem))) fails e
+      and e.code == needs_warning
+    f.bo.send(Server.entries.withdraw(f.id, Seen.of(poem), is_warned: true))
+    expect f.bo.send(Server.entries.enter(f.id, poem)) fails e and e.message == closed
 
     hand_over(f.secretary, f.id)
-    expect work_of(f.judges[0], f.id).poems.map(it => it.pen_name) == ["Alaw"]
-    expect bo.send(Server.competitions.one(f.id)).entry_count == 1
+    expect work_of(f.mair, f.id).poems.map(it => it.pen_name) == ["Alaw", "Cadno"]
+    expect f.bo.send(Server.competitions.one(f.id)).entry_count == 2
   })
 }
 

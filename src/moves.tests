@@ -6,8 +6,8 @@ import server/scenarios { checkpoint, kill, start, wait }
 import ../share/fields { Notes }
 import ../share/ranking { Pile }
 import ./cast {
-  Festival, adjudicate, announce, judged_festival, list_of, object, poem_id_of, put_back,
-  rank_and_comment, rows_of, set_remarks, sign, uphold, work_of,
+  Festival, adjudicate, announce, festival, list_of, object, poem_id_of, put_back, rank_and_comment,
+  rows_of, set_remarks, sign, uphold, work_of,
 }
 import ./desk { piles }
 import ./main { play }
@@ -18,13 +18,13 @@ with scenarios
 
 // Huw puts a poem last in a pile.
 fn place(f: Festival, pen_name: Str, pile: Pile) {
-  f.judges[1].send(Server.desk.place(f.id, poem_id_of(f.judges[1], f.id, pen_name), pile, none))
+  f.huw.send(Server.desk.place(f.id, poem_id_of(f.huw, f.id, pen_name), pile, none))
 }
 
 // Huw draws his line under a poem, or over them all.
 fn draw_line(f: Festival, last_worthy: Str?) {
-  poem_id = last_worthy.map(pen_name => poem_id_of(f.judges[1], f.id, pen_name))
-  f.judges[1].send(Server.desk.draw_line(f.id, poem_id))
+  poem_id = last_worthy.map(pen_name => poem_id_of(f.huw, f.id, pen_name))
+  f.huw.send(Server.desk.draw_line(f.id, poem_id))
 }
 
 fn bring_back(f: Festival, pen_name: Str) {
@@ -34,13 +34,12 @@ fn bring_back(f: Festival, pen_name: Str) {
 
 test "a poem that's put back doesn't win by a mark that nobody gave" {
   play(() => {
-    f = judged_festival()
-    huw = f.judges[1]
+    f = festival()
     f.adjudicate("Cadno Alaw | Brân", "Alaw | Cadno Brân", "| Cadno Brân Alaw")
     f.disqualify("Cadno")
-    huw.send(Server.desk.take_back_signature(f.id))
+    f.huw.send(Server.desk.take_back_signature(f.id))
     draw_line(f, "Brân")
-    sign(huw, f.id)
+    sign(f.huw, f.id)
     wait(1m)
     since = checkpoint()
     expect bring_back(f, "Cadno") fails e and e.message.starts_with("A judge has signed without")
@@ -48,16 +47,16 @@ test "a poem that's put back doesn't win by a mark that nobody gave" {
     expect ["cy", "mair", "huw", "non", "admin"].all(name => mail_to(name, since).is_empty())
     expect rows_of(f.count()) == ["Alaw 1* 1* 2 = 4", "Brân 2 2* 1 = 5"]
 
-    huw.send(Server.desk.take_back_signature(f.id))
+    f.huw.send(Server.desk.take_back_signature(f.id))
     bring_back(f, "Cadno")
-    expect f.judges.map(judge => (list_of(judge, f.id), work_of(judge, f.id).is_signed))
+    expect f.judges().map(judge => (list_of(judge, f.id), work_of(judge, f.id).is_signed))
       == [("Cadno Alaw | Brân", true), ("Alaw Brân |", false), ("| Cadno Brân Alaw", true)]
-    expect huw.send(Server.desk.reading(f.id, poem_id_of(huw, f.id, "Cadno"))).comment
+    expect f.huw.send(Server.desk.reading(f.id, poem_id_of(f.huw, f.id, "Cadno"))).comment
       == "From Huw to Cadno."
-    expect sign(huw, f.id) fails e and e.message.starts_with("Rank every poem")
+    expect sign(f.huw, f.id) fails e and e.message.starts_with("Rank every poem")
 
     place(f, "Cadno", :unworthy)
-    sign(huw, f.id)
+    sign(f.huw, f.id)
     announce(f.secretary, f.id)
     expect rows_of(f.outcome().standings)
       == ["Cadno 1* 3 1 = 5", "Alaw 2* 1* 3 = 6", "Brân 3 2* 2 = 7"]
@@ -67,10 +66,10 @@ test "a poem that's put back doesn't win by a mark that nobody gave" {
 
 // Mair and Non have signed, and Huw has "Alaw Cadno | Brân", unsigned.
 fn with_cadno_out() -> Festival {
-  f = judged_festival()
-  adjudicate(f.judges[0], f.id, "Alaw Cadno | Brân")
-  rank_and_comment(f.judges[1], f.id, "Alaw Cadno | Brân")
-  adjudicate(f.judges[2], f.id, "Cadno Alaw | Brân")
+  f = festival()
+  adjudicate(f.mair, f.id, "Alaw Cadno | Brân")
+  rank_and_comment(f.huw, f.id, "Alaw Cadno | Brân")
+  adjudicate(f.non, f.id, "Cadno Alaw | Brân")
   f.disqualify("Cadno")
   f
 }
@@ -82,26 +81,24 @@ test "a poem comes back unranked even after a move that was undone" {
     if leaves_by_line { draw_line(f, none) } else { place(f, "Alaw", :unworthy) }
     if returns_by_line { draw_line(f, "Alaw") } else { place(f, "Alaw", :worthy) }
     bring_back(f, "Cadno")
-    expect list_of(f.judges[1], f.id) == "Alaw | Brân"
-      and work_of(f.judges[1], f.id).poems.size == 3
+    expect list_of(f.huw, f.id) == "Alaw | Brân" and work_of(f.huw, f.id).poems.size == 3
   })
 }
 
 test "a comment, remarks, a signature and a move that changes nothing leave a poem where it was" {
   play(() => {
     f = with_cadno_out()
-    huw = f.judges[1]
     comment: Edit<Notes> = Edit.of("From Huw to Alaw.", "Better each time.")
-    _ = huw.send(Server.desk.set_comment(f.id, poem_id_of(huw, f.id, "Alaw"), comment))
-    set_remarks(huw, f.id, "A good year.")
+    _ = f.huw.send(Server.desk.set_comment(f.id, poem_id_of(f.huw, f.id, "Alaw"), comment))
+    set_remarks(f.huw, f.id, "A good year.")
     if each(false, true) {
       place(f, "Alaw", :worthy)
       draw_line(f, "Alaw")
     }
 
-    sign(huw, f.id)
+    sign(f.huw, f.id)
     bring_back(f, "Cadno")
-    expect list_of(huw, f.id) == "Alaw Cadno | Brân" and work_of(huw, f.id).is_signed
+    expect list_of(f.huw, f.id) == "Alaw Cadno | Brân" and work_of(f.huw, f.id).is_signed
     announce(f.secretary, f.id)
     expect rows_of(f.outcome().standings)[..2] == ["Alaw 1* 1* 2* = 4", "Cadno 2* 2* 1* = 5"]
     expect f.outcome().chaired?.name == "Ann Jones"
@@ -110,57 +107,54 @@ test "a comment, remarks, a signature and a move that changes nothing leave a po
 
 test "only the moves since a poem last went out count against it" {
   play(() => {
-    f = judged_festival()
-    huw = f.judges[1]
-    rank_and_comment(huw, f.id, "Alaw | Cadno Brân")
+    f = festival()
+    rank_and_comment(f.huw, f.id, "Alaw | Cadno Brân")
     f.disqualify("Cadno")
     draw_line(f, "Brân")
     bring_back(f, "Cadno")
-    (cadno, bran) = (poem_id_of(huw, f.id, "Cadno"), poem_id_of(huw, f.id, "Brân"))
-    huw.send(Server.desk.place(f.id, cadno, :worthy, bran))
-    sign(huw, f.id)
+    (cadno, bran) = (poem_id_of(f.huw, f.id, "Cadno"), poem_id_of(f.huw, f.id, "Brân"))
+    f.huw.send(Server.desk.place(f.id, cadno, :worthy, bran))
+    sign(f.huw, f.id)
 
-    object(f.judges[0], f.id, "Cadno")
-    uphold(f.secretary, f.id, f.objection("Mair", "Cadno"))
+    f.disqualify("Cadno", objector: f.mair)
     is_moving = each(false, true)
     if is_moving {
-      huw.send(Server.desk.take_back_signature(f.id))
+      f.huw.send(Server.desk.take_back_signature(f.id))
       draw_line(f, "Alaw")
     }
 
     bring_back(f, "Cadno")
-    expect (list_of(huw, f.id), work_of(huw, f.id).is_signed)
+    expect (list_of(f.huw, f.id), work_of(f.huw, f.id).is_signed)
       == if is_moving { ("Alaw | Brân", false) } else { ("Alaw Cadno Brân |", true) }
   })
 }
 
 test "a move counts only against the poems that were out then, even after a restart" {
   play(() => {
-    f = judged_festival()
-    rank_and_comment(f.judges[1], f.id, "Alaw Cadno | Brân")
+    f = festival()
+    rank_and_comment(f.huw, f.id, "Alaw Cadno | Brân")
     f.disqualify("Cadno")
     draw_line(f, "Brân")
     f.disqualify("Brân")
     kill()
     start([])
     for pen_name in each(["Cadno", "Brân"], ["Brân", "Cadno"]) { bring_back(f, pen_name) }
-    expect list_of(f.judges[1], f.id) == "Alaw Brân |"
-    expect work_of(f.judges[1], f.id).poems.size == 3
+    expect list_of(f.huw, f.id) == "Alaw Brân |"
+    expect work_of(f.huw, f.id).poems.size == 3
   })
 }
 
 test "a move and putting the poem back at the same moment leave it unranked, whichever is first" {
   play(() => {
     f = with_cadno_out()
-    huw = f.judges[1]
-    (bran, cadno) = (poem_id_of(huw, f.id, "Brân"), poem_id_of(huw, f.id, "Cadno"))
+    (bran, cadno) = (poem_id_of(f.huw, f.id, "Brân"), poem_id_of(f.huw, f.id, "Cadno"))
     both = [
-      (copy huw, Server.desk.draw_line(f.id, bran, shown_out: [cadno])),
+      (copy f.huw, Server.desk.draw_line(f.id, bran, shown_out: [cadno])),
       (copy f.secretary, Server.objections.put_back(f.id, Seen.of(f.disqualified()[0]))),
     ]
     statuses =
       simulate(only: [], () => tasks.map_index(2, i => both[i].0.post_call(both[i].1).status()))
-    expect statuses == [200, 200] and list_of(huw, f.id) == "Alaw Brân |"
+    expect statuses == [200, 200] and list_of(f.huw, f.id) == "Alaw Brân |"
   })
 }
 
@@ -176,11 +170,11 @@ test "a move that's made while a poem is out unranks it, even if it arrives once
       ("Not worthy", "1 Alaw", "2 Brân"),
     )
 
-    f = judged_festival()
-    rank_and_comment(f.judges[1], f.id, "Alaw Cadno | Brân")
+    f = festival()
+    rank_and_comment(f.huw, f.id, "Alaw Cadno | Brân")
     if button is "Worthy" | "Not worthy" { place(f, "Brân", :unplaced) }
     f.disqualify("Cadno")
-    desk = f.judges[1].open_tab("/competitions/{f.id}/desk")
+    desk = f.huw.open_tab("/competitions/{f.id}/desk")
     desk.click("Read Brân")
     if each(false, true) { desk.set_network(:late_request(10s)) }
     desk.click(role(:button, button))
@@ -221,13 +215,12 @@ test "a judge's list is always the last one that they made, less the poems that 
 ) {
   set_time_limit(5m)
   play(() => {
-    f = judged_festival()
-    huw = f.judges[1]
+    f = festival()
     var made = "Alaw Cadno | Brân"
     var is_signed = false
     var out = List<Text>()
     var times_out = Map<Entry, Int>()
-    rank_and_comment(huw, f.id, made)
+    rank_and_comment(f.huw, f.id, made)
     for step in [Step.out_or_back(first_out)] + steps {
       shown = struck(made, out)
       match step {
@@ -238,15 +231,15 @@ test "a judge's list is always the last one that they made, less the poems that 
           draw_line(f, entry?.pen_name)
         }
         :sign_or_take_back => if is_signed {
-          huw.send(Server.desk.take_back_signature(f.id))
+          f.huw.send(Server.desk.take_back_signature(f.id))
           is_signed = false
         } else if Entry.all.all(it => out.has(it.pen_name) or shown.contains(it.pen_name)) {
-          sign(huw, f.id)
+          sign(f.huw, f.id)
           is_signed = true
         }
         :out_or_back(entry) => if not out.has(entry.pen_name) {
           // Each judge can object to it once.
-          objector = f.judges.get(times_out.get(entry) else 0) else continue
+          objector = f.judges().get(times_out.get(entry) else 0) else continue
           times_out.get_or_insert(entry, 0) += 1
           object(objector, f.id, entry.pen_name)
           uphold(f.secretary, f.id, f.waiting()[0])
@@ -260,9 +253,9 @@ test "a judge's list is always the last one that they made, less the poems that 
         }
       }
 
-      now = list_of(huw, f.id)
+      now = list_of(f.huw, f.id)
       if step is :place(_, _) | :draw_line(_) and now != shown { made = now }
-      expect now == struck(made, out) and work_of(huw, f.id).is_signed == is_signed
+      expect now == struck(made, out) and work_of(f.huw, f.id).is_signed == is_signed
     }
   })
 }

@@ -11,7 +11,7 @@ test "judges are told when they're asked and when the poems come" with scenarios
     since = checkpoint()
     f = festival()
     wait(1m)
-    about_desk = mail_to(each("ceri", "dai", "efa"), since)
+    about_desk = mail_to(each("mair", "huw", "non"), since)
       .filter(it => it.contains("/competitions/{f.id}/desk"))
     expect about_desk.count(it => it.contains("You've been asked")) == 1
     expect about_desk.count(it => it.contains("the poems are on your desk")) == 1
@@ -30,6 +30,6 @@ test "each poet gets the same mail at the announcement, whether or not they won"
     expect to_winner.size == 1
       and to_winner[0].contains("https://app.example/competitions/{f.id}/entry")
     expect mail_to("bo", since) == to_winner and mail_to("cy", since) == to_winner
-    expect mail_to("ceri", since).is_empty()
+    expect mail_to("mair", since).is_empty()
   })
 }

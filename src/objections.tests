@@ -3,7 +3,7 @@ import tasks
 import test_tabs { css, open_tab, role }
 import server/scenarios { becomes_true, checkpoint, kill, start, wait }
 import ./cast {
-  announce, dismiss, judged_festival, object, objections_of, open_competition, poem_by, poem_id_of,
+  announce, dismiss, festival, object, objections_of, open_competition, poem_by, poem_id_of,
   rows_of, sign, uphold, withdraw_late, work_of,
 }
 import ./competitions
@@ -19,14 +19,13 @@ with scenarios
 
 test "an objection holds up the count until it's dismissed, and each judge has one for a poem" {
   play(() => {
-    f = judged_festival()
-    (mair, huw) = (f.judges[0], f.judges[1])
+    f = festival()
     f.adjudicate("Brân Alaw | Cadno", "Brân | Alaw Cadno", "Alaw Brân | Cadno")
-    (seen, mairs_desk) = (f.count(), work_of(mair, f.id))
-    expect object(huw, f.id, "Brân", "  ") fails e and e.field == "reason"
-    object(huw, f.id, "Brân", "I've read it before.")
-    expect objections_of(huw, f.id) == ["Brân waiting"] and work_of(huw, f.id).is_signed
-    expect work_of(mair, f.id) == mairs_desk
+    (seen, mairs_desk) = (f.count(), work_of(f.mair, f.id))
+    expect object(f.huw, f.id, "Brân", "  ") fails e and e.field == "reason"
+    object(f.huw, f.id, "Brân", "I've read it before.")
+    expect objections_of(f.huw, f.id) == ["Brân waiting"] and work_of(f.huw, f.id).is_signed
+    expect work_of(f.mair, f.id) == mairs_desk
     expect f.waiting().map(it => (it.judge, it.reason, it.poem))
       == [("Huw", "I've read it before.", poem_by("Brân"))]
     expect f.secretary.send(Server.results.preview(f.id)) is none
@@ -35,11 +34,11 @@ test "an objection holds up the count until it's dismissed, and each judge has o
 
     huws = f.objection("Huw", "Brân")
     dismiss(f.secretary, f.id, huws)
-    expect f.waiting().is_empty() and objections_of(huw, f.id) == ["Brân dismissed"]
+    expect f.waiting().is_empty() and objections_of(f.huw, f.id) == ["Brân dismissed"]
     expect dismiss(f.secretary, f.id, huws) fails e and e.message.contains("isn't waiting")
-    expect object(huw, f.id, "Brân") fails e and e.message.starts_with("You've already objected")
+    expect object(f.huw, f.id, "Brân") fails e and e.message.starts_with("You've already objected")
 
-    object(mair, f.id, "Brân")
+    object(f.mair, f.id, "Brân")
     dismiss(f.secretary, f.id, f.objection("Mair", "Brân"))
     expect f.count() == seen and rows_of(seen)[0] == "Brân 1* 1* 2* = 4"
   })
@@ -47,17 +46,17 @@ test "an objection holds up the count until it's dismissed, and each judge has o
 
 test "only a seated judge objects, and only a secretary sees an objection or rules on it" {
   play(() => {
-    f = judged_festival()
-    object(f.judges[1], f.id, "Brân")
+    f = festival()
+    object(f.huw, f.id, "Brân")
     huws = f.objection("Huw", "Brân")
-    for other in [copy f.secretary, copy f.poets[0]] {
+    for other in [copy f.secretary, copy f.ann] {
       expect other.send(Server.objections.object(f.id, huws.poem_id, "No.")) fails e
         and e.kind is :forbidden
     }
 
-    expect f.judges[0].send(Server.objections.object(f.id, "made-up", "No.")) fails e
+    expect f.mair.send(Server.objections.object(f.id, "made-up", "No.")) fails e
       and e.kind is :not_found
-    for other in f.judges + f.poets {
+    for other in f.judges() + f.poets() {
       expect other.send(Server.objections.waiting(f.id)) fails e and e.kind is :forbidden
       expect dismiss(other, f.id, huws) fails e and e.kind is :forbidden
       expect uphold(other, f.id, huws) fails e and e.kind is :forbidden
@@ -67,12 +66,12 @@ test "only a seated judge objects, and only a secretary sees an objection or rul
 
 test "an objection lapses when its poem is withdrawn, and the others still wait" {
   play(() => {
-    f = judged_festival()
-    for judge in f.judges { object(judge, f.id, "Cadno") }
-    object(f.judges[0], f.id, "Alaw")
+    f = festival()
+    for judge in f.judges() { object(judge, f.id, "Cadno") }
+    object(f.mair, f.id, "Alaw")
     dismiss(f.secretary, f.id, f.objection("Non", "Cadno"))
-    withdraw_late(f.poets[2], f.id)
-    expect f.judges.map(judge => objections_of(judge, f.id).join(", "))
+    withdraw_late(f.cy, f.id)
+    expect f.judges().map(judge => objections_of(judge, f.id).join(", "))
       == ["Alaw waiting, Cadno lapsed", "Cadno lapsed", "Cadno dismissed"]
     expect f.waiting().map(it => it.poem.pen_name) == ["Alaw"]
   })
@@ -80,35 +79,34 @@ test "an objection lapses when its poem is withdrawn, and the others still wait"
 
 test "an objection that lapsed with its judge's release doesn't come back with them" {
   play(() => {
-    f = judged_festival()
-    (huw, non) = (f.judges[1], f.judges[2])
-    for judge in [copy huw, copy non] { object(judge, f.id, "Alaw") }
+    f = festival()
+    for judge in [copy f.huw, copy f.non] { object(judge, f.id, "Alaw") }
     f.release(:third)
     f.secretary.send(Server.panel.ask(f.id, :third, id_of(f.secretary, "non")))
-    bran = poem_id_of(huw, f.id, "Brân")
-    expect non.send(Server.objections.object(f.id, bran, "No.")) fails e and e.kind is :forbidden
-    non.send(Server.panel.take_seat(f.id))
-    expect objections_of(non, f.id) == ["Alaw lapsed"]
+    bran = poem_id_of(f.huw, f.id, "Brân")
+    expect f.non.send(Server.objections.object(f.id, bran, "No.")) fails e and e.kind is :forbidden
+    f.non.send(Server.panel.take_seat(f.id))
+    expect objections_of(f.non, f.id) == ["Alaw lapsed"]
       and f.waiting().map(it => it.judge) == ["Huw"]
-    expect object(non, f.id, "Alaw") fails e and e.message.starts_with("You've already objected")
+    expect object(f.non, f.id, "Alaw") fails e and e.message.starts_with("You've already objected")
   })
 }
 
 test "a secretary whose poem is out still takes part, and hears nothing of an objection" {
   play(() => {
-    f = judged_festival()
-    (cy, ann_id) = (f.poets[2], id_of(f.secretary, "ann"))
+    f = festival()
+    ann_id = id_of(f.secretary, "ann")
     _ = invited("sian", :secretary)
     for name in ["cy", "mair"] {
       f.secretary.send(Server.people.set_role(id_of(f.secretary, name), :secretary))
     }
 
-    withdraw_late(cy, f.id)
+    withdraw_late(f.cy, f.id)
     f.adjudicate("Alaw | Brân", "Alaw | Brân", "Alaw | Brân")
     seen = f.count()
     wait(1m)
     since = checkpoint()
-    object(f.judges[1], f.id, "Alaw", "It's copied.")
+    object(f.huw, f.id, "Alaw", "It's copied.")
     wait(1m)
     [mail] = mail_to("admin", since) else panic("they get one")
     expect mail.contains("/competitions/{f.id}/office") and mail_to("sian", since) == [mail]
@@ -116,7 +114,7 @@ test "a secretary whose poem is out still takes part, and hears nothing of an ob
     expect ["cy", "mair", "huw", "non", "ann"].all(name => mail_to(name, since).is_empty())
 
     (huws, barred) = (f.objection("Huw", "Alaw"), "You're taking part")
-    for staff in [copy cy, copy f.judges[0]] {
+    for staff in [copy f.cy, copy f.mair] {
       expect staff.send(Server.objections.waiting(f.id)) fails e and e.message.starts_with(barred)
       expect dismiss(staff, f.id, huws) fails e and e.message.starts_with(barred)
       expect uphold(staff, f.id, huws) fails e and e.message.starts_with(barred)
@@ -124,24 +122,24 @@ test "a secretary whose poem is out still takes part, and hears nothing of an ob
         and e.message.starts_with(barred)
     }
 
-    expect cy.send(Server.people.set_disabled(ann_id, true)) fails e and e.kind is :forbidden
+    expect f.cy.send(Server.people.set_disabled(ann_id, true)) fails e and e.kind is :forbidden
     next = open_competition(f.secretary)
-    expect f.poets[0].send(Server.entries.enter(next, poem_by("Cadno"))) fails e
+    expect f.ann.send(Server.entries.enter(next, poem_by("Cadno"))) fails e
       and e.message.starts_with("That pen name has been used")
 
     dismiss(f.secretary, f.id, huws)
     announce(f.secretary, f.id)
-    cy.send(Server.people.set_disabled(ann_id, true))
+    f.cy.send(Server.people.set_disabled(ann_id, true))
   })
 }
 
 test "a poet whose poem is out can't take a seat" {
   play(() => {
-    f = judged_festival()
-    withdraw_late(f.poets[2], f.id)
+    f = festival()
+    withdraw_late(f.cy, f.id)
     f.release(:third)
     f.secretary.send(Server.panel.ask(f.id, :third, id_of(f.secretary, "cy")))
-    expect f.poets[2].send(Server.panel.take_seat(f.id)) fails e
+    expect f.cy.send(Server.panel.take_seat(f.id)) fails e
       and e.message.starts_with("You have a poem")
   })
 }
@@ -150,21 +148,20 @@ test "a poet whose poem is out can't take a seat" {
 
 test "an objection that's upheld takes the leader out, and a judge reconsiders his line" {
   play(() => {
-    f = judged_festival()
-    (huw, non, cy) = (f.judges[1], f.judges[2], f.poets[2])
+    f = festival()
     f.adjudicate("Cadno Alaw | Brân", "Cadno | Alaw Brân", "Cadno | Brân Alaw")
     expect rows_of(f.count())[0] == "Cadno 1* 1* 1* = 3"
-    object(non, f.id, "Cadno", "It was printed last spring.")
+    object(f.non, f.id, "Cadno", "It was printed last spring.")
     expect f.waiting().map(it => it.poem) == [poem_by("Cadno")]
     uphold(f.secretary, f.id, f.objection("Non", "Cadno"), "Published before.")
-    expect f.judges.all(judge => work_of(judge, f.id).is_signed)
-    expect objections_of(non, f.id) == ["Cadno upheld"] and f.waiting().is_empty()
+    expect f.judges().all(judge => work_of(judge, f.id).is_signed)
+    expect objections_of(f.non, f.id) == ["Cadno upheld"] and f.waiting().is_empty()
     expect rows_of(f.count()) == ["Alaw 1* 1 2 = 4", "Brân 2 2 1 = 5"]
     expect f.count().all(row => row.verdict is :not_worthy)
 
-    huw.send(Server.desk.take_back_signature(f.id))
-    huw.send(Server.desk.draw_line(f.id, poem_id_of(huw, f.id, "Alaw")))
-    sign(huw, f.id)
+    f.huw.send(Server.desk.take_back_signature(f.id))
+    f.huw.send(Server.desk.draw_line(f.id, poem_id_of(f.huw, f.id, "Alaw")))
+    sign(f.huw, f.id)
     announce(f.secretary, f.id)
     if each(false, true) {
       kill()
@@ -175,41 +172,40 @@ test "an objection that's upheld takes the leader out, and a judge reconsiders h
     expect shown.chaired?.name == "Ann Jones"
     expect rows_of(shown.standings) == ["Alaw 1* 1* 2 = 4", "Brân 2 2 1 = 5"]
     expect (shown.disqualified_count, shown.withdrawn_count) == (1, 0)
-    expect not cy.post_call(Server.results.outcome(f.id)).contains("Cadno")
-    expect cy.send(Server.competitions.one(f.id)).entry_count == 3
-    entry = cy.send(Server.entries.mine(f.id))
+    expect not f.cy.post_call(Server.results.outcome(f.id)).contains("Cadno")
+    expect f.cy.send(Server.competitions.one(f.id)).entry_count == 3
+    entry = f.cy.send(Server.entries.mine(f.id))
     expect entry.poem == poem_by("Cadno") and entry.exit == :disqualified
     expect entry.exit_reason == "Published before."
-    expect cy.send(Server.results.my_comments(f.id)).is_empty()
+    expect f.cy.send(Server.results.my_comments(f.id)).is_empty()
   })
 }
 
 test "an objection that has lapsed, or was never made, can't be upheld" {
   play(() => {
-    f = judged_festival()
-    (huw, non) = (f.judges[1], f.judges[2])
-    for judge in [copy huw, copy non] { object(judge, f.id, "Cadno") }
-    object(non, f.id, "Alaw")
+    f = festival()
+    for judge in [copy f.huw, copy f.non] { object(judge, f.id, "Cadno") }
+    object(f.non, f.id, "Alaw")
     (huws, to_cadno, to_alaw) =
       (f.objection("Huw", "Cadno"), f.objection("Non", "Cadno"), f.objection("Non", "Alaw"))
     uphold(f.secretary, f.id, huws)
-    expect objections_of(non, f.id) == ["Alaw waiting", "Cadno lapsed"]
+    expect objections_of(f.non, f.id) == ["Alaw waiting", "Cadno lapsed"]
     f.release(:third)
     for gone in [copy huws, to_cadno, copy to_alaw, Waiting { ..huws, poem_id: to_alaw.poem_id }] {
       expect uphold(f.secretary, f.id, gone) fails e and e.message.contains("isn't waiting")
     }
 
-    expect work_of(huw, f.id).poems.map(it => it.pen_name) == ["Alaw", "Brân"]
+    expect work_of(f.huw, f.id).poems.map(it => it.pen_name) == ["Alaw", "Brân"]
     expect f.waiting().is_empty()
-    expect withdraw_late(f.poets[2], f.id) fails e and e.message == "Your poem is already out."
+    expect withdraw_late(f.cy, f.id) fails e and e.message == "Your poem is already out."
   })
 }
 
 test "a disqualified poet and the judges are mailed, with no pen name, reason or ruling" {
   play(() => {
-    f = judged_festival()
+    f = festival()
     f.adjudicate("Alaw | Brân Cadno", "Alaw | Brân Cadno", "Alaw | Brân Cadno")
-    for pen_name in ["Alaw", "Cadno"] { object(f.judges[2], f.id, pen_name) }
+    for pen_name in ["Alaw", "Cadno"] { object(f.non, f.id, pen_name) }
     wait(1m)
     since = checkpoint()
     dismiss(f.secretary, f.id, f.objection("Non", "Alaw"))
@@ -230,33 +226,33 @@ test "a disqualified poet and the judges are mailed, with no pen name, reason or
 
 test "each reason can be as long as a comment" {
   play(() => {
-    f = judged_festival()
+    f = festival()
     longest = "ŵ".repeat(5_000)
-    object(f.judges[0], f.id, "Alaw", longest)
+    object(f.mair, f.id, "Alaw", longest)
     expect f.waiting()[0].reason == longest
     uphold(f.secretary, f.id, f.waiting()[0], longest)
-    expect f.poets[0].send(Server.entries.mine(f.id)).exit_reason == longest
+    expect f.ann.send(Server.entries.mine(f.id)).exit_reason == longest
   })
 }
 
 test "of two rulings, a withdrawal and a release at the same moment, one settles the objection" {
   play(() => {
-    f = judged_festival()
+    f = festival()
     (sian, _) = invited("sian", :secretary)
-    object(f.judges[2], f.id, "Cadno")
+    object(f.non, f.id, "Cadno")
     Waiting { poem_id, judge_id, .. } = f.objection("Non", "Cadno")
     third = copy f.secretary.send(Server.panel.places(f.id))[2]
     at_once = [
       (copy f.secretary, Server.objections.uphold(f.id, poem_id, judge_id, "Published before.")),
       (copy sian, Server.objections.dismiss(f.id, poem_id, judge_id)),
-      (copy f.poets[2], Server.entries.withdraw_late(f.id, Seen.of(poem_by("Cadno")))),
+      (copy f.cy, Server.entries.withdraw_late(f.id, Seen.of(poem_by("Cadno")))),
       (sian, Server.panel.release(f.id, Seen.of(third))),
     ]
     statuses = simulate(
       only: [],
       () => tasks.map_index(4, i => at_once[i].0.post_call(at_once[i].1).status()),
     )
-    entry = f.poets[2].send(Server.entries.mine(f.id))
+    entry = f.cy.send(Server.entries.mine(f.id))
     expect f.waiting().is_empty()
       and if statuses[0] == 200 {
         statuses == [200, 400, 400, 200] and entry.exit == :disqualified
@@ -270,12 +266,12 @@ test "of two rulings, a withdrawal and a release at the same moment, one settles
 
 test "of an announcement and an objection at that moment, one is refused" {
   play(() => {
-    f = judged_festival()
+    f = festival()
     f.adjudicate("Alaw | Brân Cadno", "Alaw | Brân Cadno", "Alaw | Brân Cadno")
-    alaw = poem_id_of(f.judges[0], f.id, "Alaw")
+    alaw = poem_id_of(f.mair, f.id, "Alaw")
     both = [
       (copy f.secretary, Server.results.announce(f.id, Seen.of(f.count()))),
-      (copy f.judges[0], Server.objections.object(f.id, alaw, "It's copied.")),
+      (copy f.mair, Server.objections.object(f.id, alaw, "It's copied.")),
     ]
     statuses =
       simulate(only: [], () => tasks.map_index(2, i => both[i].0.post_call(both[i].1).status()))
@@ -285,14 +281,14 @@ test "of an announcement and an objection at that moment, one is refused" {
 
 test "a poem is disqualified once, even if the server crashes or its disk fails" {
   play(() => {
-    f = judged_festival()
-    object(f.judges[2], f.id, "Cadno")
+    f = festival()
+    object(f.non, f.id, "Cadno")
     Waiting { poem_id, judge_id, .. } = f.objection("Non", "Cadno")
     upholding = Server.objections.uphold(f.id, poem_id, judge_id, "Published before.")
     same_call = f.secretary.with_header("idempotency-key", "uphold")
     _ = simulate(() => same_call.post_call(upholding))
     same_call.send(upholding)
-    expect f.poets[2].send(Server.entries.mine(f.id)).exit_reason == "Published before."
+    expect f.cy.send(Server.entries.mine(f.id)).exit_reason == "Published before."
   })
 }
 
@@ -302,9 +298,9 @@ test "a judge objects, the secretary upholds it, and the poet reads only the sec
     with test_tabs {
   set_time_limit(2m)
   play(() => {
-    f = judged_festival()
+    f = festival()
     f.adjudicate("Cadno Alaw | Brân", "Cadno | Alaw Brân", "Cadno | Brân Alaw")
-    desk = f.judges[2].open_tab("/competitions/{f.id}/desk")
+    desk = f.non.open_tab("/competitions/{f.id}/desk")
     desk.click("Read Cadno")
     desk.click("Object to this poem")
     desk.type("Your reason", "   ")
@@ -340,7 +336,7 @@ test "a judge objects, the secretary upholds it, and the poet reads only the sec
     hall = open_tab("/competitions/{f.id}", browser: "visitor")
     expect hall.texts(css(".exits")) == ["1 poem was disqualified."]
     expect not hall.received_text().contains("Cadno")
-    entry = f.poets[2].open_tab("/competitions/{f.id}/entry")
+    entry = f.cy.open_tab("/competitions/{f.id}/entry")
     expect entry.is_visible("Your poem was disqualified") and entry.is_visible("Published before.")
     expect not entry.received_text().contains("spring") and entry.count(css(".letter")) == 0
     desk.reload()
@@ -352,9 +348,9 @@ test "a judge objects, the secretary upholds it, and the poet reads only the sec
 test "a secretary dismisses one of two objections, and what they typed for it isn't offered for the other"
     with test_tabs {
   play(() => {
-    f = judged_festival()
-    object(f.judges[0], f.id, "Alaw")
-    object(f.judges[1], f.id, "Brân")
+    f = festival()
+    object(f.mair, f.id, "Alaw")
+    object(f.huw, f.id, "Brân")
     office = f.secretary.open_tab("/competitions/{f.id}/office")
     expect office.is_visible("2 objections are waiting")
     office.click("Uphold Huw's objection to Brân")
@@ -369,15 +365,15 @@ test "a secretary dismisses one of two objections, and what they typed for it is
     office.click("Cancel")
     expect f.waiting().size == 1
 
-    desk = f.judges[1].open_tab("/competitions/{f.id}/desk")
+    desk = f.huw.open_tab("/competitions/{f.id}/desk")
     expect desk.texts(css(".fate")) == ["Your objection: dismissed"]
   })
 }
 
 test "a reason that's half typed for one poem isn't offered for another" with test_tabs {
   play(() => {
-    f = judged_festival()
-    desk = f.judges[0].open_tab("/competitions/{f.id}/desk")
+    f = festival()
+    desk = f.mair.open_tab("/competitions/{f.id}/desk")
     desk.click("Object to this poem")
     desk.type("Your reason", "Half a thought")
     desk.press("escape")
@@ -389,16 +385,15 @@ test "a reason that's half typed for one poem isn't offered for another" with te
 
 test "with no poem left, the judges sign and the chair is withheld" with test_tabs {
   play(() => {
-    f = judged_festival()
-    for poet in f.poets[..2] { withdraw_late(poet, f.id) }
-    object(f.judges[0], f.id, "Cadno")
-    uphold(f.secretary, f.id, f.objection("Mair", "Cadno"))
-    desk = f.judges[1].open_tab("/competitions/{f.id}/desk")
+    f = festival()
+    for poet in f.poets()[..2] { withdraw_late(poet, f.id) }
+    f.disqualify("Cadno", objector: f.mair)
+    desk = f.huw.open_tab("/competitions/{f.id}/desk")
     expect desk.texts(css(".pile-out .badge")) == ["Withdrawn", "Withdrawn", "Disqualified"]
     expect desk.count(role(:button, "Object to this poem")) == 0
     desk.click("Sign my adjudication")
     desk.click("Sign")
-    for judge in [copy f.judges[0], copy f.judges[2]] { sign(judge, f.id) }
+    for judge in [copy f.mair, copy f.non] { sign(judge, f.id) }
 
     office = f.secretary.open_tab("/competitions/{f.id}/office")
     office.click("Announce the result")
@@ -413,7 +408,7 @@ const none_worthy = "No poem that's still in was found worthy by two judges"
 
 test "a withheld result speaks only of the poems that are still in" with test_tabs {
   play(() => {
-    f = judged_festival()
+    f = festival()
     list = each("Cadno | Alaw Brân", "| Cadno Alaw Brân")
     f.adjudicate(list, list, list)
     f.disqualify("Cadno")
@@ -432,16 +427,16 @@ test "a withheld result speaks only of the poems that are still in" with test_ta
 test "no screen says that no poem was worthy, when one that's out was" with test_tabs {
   set_time_limit(3m)
   play(() => {
-    f = judged_festival()
+    f = festival()
     f.adjudicate("Cadno | Alaw Brân", "Cadno | Alaw Brân", "Cadno | Alaw Brân")
-    if each(true, false) { f.disqualify("Cadno") } else { withdraw_late(f.poets[2], f.id) }
-    for poet in f.poets[..each(0, 2)] { withdraw_late(poet, f.id) }
+    if each(true, false) { f.disqualify("Cadno") } else { withdraw_late(f.cy, f.id) }
+    for poet in f.poets()[..each(0, 2)] { withdraw_late(poet, f.id) }
     if each(false, true) { announce(f.secretary, f.id) }
 
     for (person, own) in [
       (copy f.secretary, "office"),
-      (copy f.judges[0], "desk"),
-      (copy f.poets[0], "entry"),
+      (copy f.mair, "desk"),
+      (copy f.ann, "entry"),
     ] {
       for address in ["/", "/competitions/{f.id}", "/competitions/{f.id}/{own}"] {
         tab = person.open_tab(address)

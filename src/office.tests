@@ -99,19 +99,19 @@ test "a poem that's sent as the entries are handed over is either judged or refu
 
 test "a secretary asks a judge, sees them seated, and hands over early" with scenarios, test_tabs {
   play(() => {
-    (admin, (ceri, _)) = (signed_in("admin"), invited("ceri"))
+    (admin, (mair, _)) = (signed_in("admin"), invited("Mair"))
     id = open_competition(admin)
     for name in ["ann", "bo"] {
       joined(name).send(Server.entries.enter(id, poem_by("Bardd {name}")))
     }
 
     tab = admin.open_tab("/competitions/{id}/office")
-    tab.type("Second judge", "cer")
-    tab.click("ceri (ceri@example.com)")
+    tab.type("Second judge", "mai")
+    tab.click("Mair (mair@example.com)")
     tab.click("Ask the second judge")
     expect tab.texts(css(".seat .status")) == ["Asked"] and tab.texts(css(".figure")) == ["2 poems"]
     expect anonymous().send(Server.competitions.one(id)).judges.is_empty()
-    ceri.send(Server.panel.take_seat(id))
+    mair.send(Server.panel.take_seat(id))
     expect becomes_true(15s, () => tab.texts(css(".seat .status")) == ["Seated"])
 
     tab.click("Hand over to the judges")
@@ -119,7 +119,7 @@ test "a secretary asks a judge, sees them seated, and hands over early" with sce
     tab.click("Hand them over")
     tab.click("Overview")
     expect tab.is_visible("With the judges")
-    expect tab.texts(css(".judges dd")) == ["To be named", "ceri", "To be named"]
+    expect tab.texts(css(".judges dd")) == ["To be named", "Mair", "To be named"]
     expect tab.is_visible("2 poems")
     tab.visit("/")
     expect tab.texts(css(".tile p")) == ["The judges are reading 2 poems."]
@@ -130,7 +130,7 @@ test "a competition that nobody has entered can be deleted" with scenarios, test
   play(() => {
     admin = signed_in("admin")
     id = open_competition(admin)
-    _ = seated(admin, id, :senior, "ceri")
+    _ = seated(admin, id, :senior, "Mair")
     tab = admin.open_tab("/competitions/{id}/office")
     tab.click("Delete")
     tab.click("Delete it")

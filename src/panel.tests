@@ -12,12 +12,12 @@ test "only someone who was asked takes a seat, and then they can't enter" {
   play(() => {
     (admin, bo) = (signed_in("admin"), joined("bo"))
     id = open_competition(admin)
-    ceri = seated(admin, id, :second, "ceri")
+    mair = seated(admin, id, :second, "Mair")
     expect admin.send(Server.panel.places(id)).map(it => it.holder?.progress)
       == [none, some(:seated), none]
     expect bo.send(Server.panel.take_seat(id)) fails e and e.kind is :forbidden
-    expect ceri.send(Server.panel.places(id)) fails e and e.kind is :forbidden
-    expect ceri.send(Server.entries.enter(id, poem_by("Alaw"))) fails e
+    expect mair.send(Server.panel.places(id)) fails e and e.kind is :forbidden
+    expect mair.send(Server.entries.enter(id, poem_by("Alaw"))) fails e
       and e.message.starts_with("You're judging")
   })
 }
@@ -48,33 +48,33 @@ test "someone who enters and takes their seat at the same moment does only one" 
 
 test "a seat has one judge, who has no other seat and isn't a secretary" {
   play(() => {
-    (admin, (_, ceri), (_, dai)) = (signed_in("admin"), invited("ceri"), invited("dai"))
+    (admin, (_, mair), (_, huw)) = (signed_in("admin"), invited("Mair"), invited("Huw"))
     (id, (_, sian)) = (open_competition(admin), invited("sian", :secretary))
-    admin.send(Server.panel.ask(id, :senior, ceri))
-    expect admin.send(Server.panel.ask(id, :third, ceri)) fails e
+    admin.send(Server.panel.ask(id, :senior, mair))
+    expect admin.send(Server.panel.ask(id, :third, mair)) fails e
       and e.message.contains("already have")
-    expect admin.send(Server.panel.ask(id, :senior, dai)) fails e
+    expect admin.send(Server.panel.ask(id, :senior, huw)) fails e
       and e.message.contains("just been asked")
     expect admin.send(Server.panel.ask(id, :third, sian)) fails e
       and e.message == "A secretary can't judge."
-    expect admin.send(Server.people.withdraw(ceri)) fails e and e.message.contains("asked to judge")
-    admin.send(Server.people.set_disabled(dai, true))
-    expect admin.send(Server.panel.ask(id, :third, dai)) fails e and e.message.contains("disabled")
+    expect admin.send(Server.people.withdraw(mair)) fails e and e.message.contains("asked to judge")
+    admin.send(Server.people.set_disabled(huw, true))
+    expect admin.send(Server.panel.ask(id, :third, huw)) fails e and e.message.contains("disabled")
   })
 }
 
 test "a judge isn't released from a screen that's out of date" {
   play(() => {
-    (admin, (ceri, ceri_id)) = (signed_in("admin"), invited("ceri"))
+    (admin, (mair, mair_id)) = (signed_in("admin"), invited("Mair"))
     id = open_competition(admin)
-    admin.send(Server.panel.ask(id, :senior, ceri_id))
+    admin.send(Server.panel.ask(id, :senior, mair_id))
     as_asked = copy admin.send(Server.panel.places(id))[0]
-    ceri.send(Server.panel.take_seat(id))
+    mair.send(Server.panel.take_seat(id))
     expect admin.send(Server.panel.release(id, Seen.of(as_asked))) fails e
       and e.code == "changed_elsewhere"
 
     admin.send(Server.panel.release(id, Seen.of(admin.send(Server.panel.places(id))[0])))
-    expect ceri.send(Server.panel.take_seat(id)) fails e and e.kind is :forbidden
-    ceri.send(Server.entries.enter(id, poem_by("Alaw")))
+    expect mair.send(Server.panel.take_seat(id)) fails e and e.kind is :forbidden
+    mair.send(Server.entries.enter(id, poem_by("Alaw")))
   })
 }

@@ -1,7 +1,7 @@
 import calls { Seen }
 import test_tabs { css, open_tab }
 import server/scenarios { TestClient, anonymous, becomes_true, checkpoint }
-import ./account { mailed_code, signed_in }
+import ./account { login_of, mailed_code, signed_in }
 import ./cast { announce, hand_over, open_competition, open_festival, poem_by }
 import ./entries
 import ./main { play }
@@ -12,15 +12,15 @@ import ./roles { Role }
 
 // Returns someone whom the admin has invited, and their account's id.
 pub fn invited(name: Str, role: Role = :member) -> (TestClient, Text) {
-  (admin, since, login) = (signed_in("admin"), checkpoint(), name.lower_ascii())
+  (admin, since, login) = (signed_in("admin"), checkpoint(), login_of(name))
   admin.send(Server.people.invite(name, "{login}@example.com", role))
   anonymous().send(Server.reset.set_password(mailed_code(name, since), "a-password"))
   (signed_in(login), id_of(admin, login))
 }
 
 pub fn id_of(staff: TestClient, name: Str) -> Text {
-  everyone = staff.send(Server.people.list())
-  copy (everyone.first_where(it => it.email == "{name}@example.com") else panic("not listed")).id
+  (everyone, email) = (staff.send(Server.people.list()), "{login_of(name)}@example.com")
+  copy (everyone.first_where(it => it.email == email) else panic("not listed")).id
 }
 
 test "an admin invites someone as a secretary, demotes them, and disables them"
@@ -73,8 +73,8 @@ const taking_part = "You can't change anyone's account while you have a poem or 
 test "a poet who is made an admin changes no account until they withdraw" with scenarios {
   play(() => {
     f = open_festival()
-    (admin, bo, (sian, _)) = (f.secretary, f.poets[1], invited("sian", :secretary))
-    ((_, cy), (_, dai), mair) = (invited("cy"), invited("dai"), id_of(admin, "mair"))
+    (admin, bo, (sian, _)) = (f.secretary, f.bo, invited("sian", :secretary))
+    ((_, eleri), (_, dai), mair) = (invited("eleri"), invited("dai"), id_of(admin, "mair"))
     admin.send(Server.people.set_disabled(dai, true))
     admin.send(Server.people.invite("Efa", "efa@example.com", :member))
     admin.send(Server.people.set_role(id_of(admin, "bo"), :admin))
@@ -82,7 +82,7 @@ test "a poet who is made an admin changes no account until they withdraw" with s
     changes = [
       Server.people.set_disabled(mair, true),
       Server.people.set_disabled(id_of(admin, "ann"), true),
-      Server.people.set_disabled(cy, true),
+      Server.people.set_disabled(eleri, true),
       Server.people.set_role(id_of(admin, "huw"), :secretary),
       Server.people.invite("Gwen", "gwen@example.com", :member),
       Server.people.withdraw(id_of(admin, "efa")),
@@ -111,13 +111,13 @@ test "a judge who is made a secretary still judges, and changes no account until
     with scenarios {
   play(() => {
     f = open_festival()
-    (non, huw) = (f.judges[2], id_of(f.secretary, "huw"))
+    huw = id_of(f.secretary, "huw")
     f.secretary.send(Server.people.set_role(id_of(f.secretary, "non"), :secretary))
     hand_over(f.secretary, f.id)
-    f.adjudicate("Alaw | Brân", "Alaw | Brân", "Alaw | Brân")
-    expect non.send(Server.people.set_disabled(huw, true)) fails e and e.message == taking_part
+    f.adjudicate("Alaw | Brân Cadno", "Alaw | Brân Cadno", "Alaw | Brân Cadno")
+    expect f.non.send(Server.people.set_disabled(huw, true)) fails e and e.message == taking_part
     announce(f.secretary, f.id)
-    disable_and_enable(non, huw)
+    disable_and_enable(f.non, huw)
   })
 }
 
@@ -125,8 +125,8 @@ test "the refusal is the same for every change, whoever it's aimed at" with scen
   play(() => {
     f = open_festival()
     (admin, name) = (f.secretary, each("bo", "non"))
-    (_, cy) = invited("cy")
-    admin.send(Server.people.set_disabled(cy, true))
+    (_, dai) = invited("dai")
+    admin.send(Server.people.set_disabled(dai, true))
     admin.send(Server.people.invite("Efa", "efa@example.com", :member))
     admin.send(Server.panel.ask(open_competition(admin), :senior, id_of(admin, "efa")))
     admin.send(Server.people.set_role(id_of(admin, name), each(Role.secretary, Role.admin)))
@@ -156,7 +156,7 @@ test "someone who was only asked to judge, or has been released, can change acco
     admin.send(Server.panel.ask(open_competition(admin), :senior, non))
     admin.send(Server.people.set_role(non, :secretary))
     admin.send(Server.panel.release(f.id, Seen.of(admin.send(Server.panel.places(f.id))[2])))
-    disable_and_enable(f.judges[2], id_of(admin, "huw"))
+    disable_and_enable(f.non, id_of(admin, "huw"))
   })
 }
 
@@ -165,15 +165,15 @@ test "their People screen says why and offers no change, and nobody else's tells
   play(() => {
     f = open_festival()
     f.secretary.send(Server.people.set_role(id_of(f.secretary, "bo"), :admin))
-    (own, other) = (f.poets[1].open_tab("/people"), f.secretary.open_tab("/people"))
+    (own, other) = (f.bo.open_tab("/people"), f.secretary.open_tab("/people"))
     menus = css(`button[aria-label^="Change "]`)
     expect own.is_visible(taking_part) and own.is_visible("mair@example.com")
     expect own.count(menus) == 0 and not own.is_visible("Invite someone")
     expect not other.is_visible(taking_part)
-    expect other.count(menus) == 5 and other.is_visible("Invite someone")
+    expect other.count(menus) == 6 and other.is_visible("Invite someone")
 
-    f.poets[1].send(Server.entries.withdraw(f.id, Seen.of(poem_by("Brân")), is_warned: true))
+    f.bo.send(Server.entries.withdraw(f.id, Seen.of(poem_by("Brân")), is_warned: true))
     expect becomes_true(15s, () => not own.is_visible(taking_part))
-    expect own.count(menus) == 5 and own.is_visible("Invite someone")
+    expect own.count(menus) == 6 and own.is_visible("Invite someone")
   })
 }

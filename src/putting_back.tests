@@ -4,7 +4,7 @@ import tasks
 import test_tabs { BrowserTab, css }
 import server/scenarios { becomes_true, checkpoint, kill, start, wait }
 import ./cast {
-  adjudicate, announce, judged_festival, list_of, object, objections_of, poem_id_of, put_back,
+  adjudicate, announce, festival, list_of, object, objections_of, poem_id_of, put_back,
   rank_and_comment, rows_of, seated, sign, uphold, withdraw_late, work_of,
 }
 import ./desk { piles }
@@ -19,10 +19,10 @@ with scenarios
 
 test "only a secretary who may run the competition sees its disqualified poems, until it's announced" {
   play(() => {
-    f = judged_festival()
+    f = festival()
     f.adjudicate("Alaw | Brân Cadno", "Alaw | Brân Cadno", "Alaw | Brân Cadno")
     expect f.disqualified().is_empty()
-    withdraw_late(f.poets[1], f.id)
+    withdraw_late(f.bo, f.id)
     for pen_name in ["Cadno", "Alaw"] { f.disqualify(pen_name) }
     expect f.disqualified().map(it => it.pen_name) == ["Alaw", "Cadno"]
 
@@ -30,7 +30,7 @@ test "only a secretary who may run the competition sees its disqualified poems, 
       f.secretary.send(Server.people.set_role(id_of(f.secretary, name), :secretary))
     }
 
-    for other in f.judges + f.poets {
+    for other in f.judges() + f.poets() {
       expect other.send(Server.objections.disqualified(f.id)) fails e and e.kind is :forbidden
     }
 
@@ -41,8 +41,7 @@ test "only a secretary who may run the competition sees its disqualified poems, 
 
 test "a poem that's put back wins the chair, and nothing says that it was ever out" {
   play(() => {
-    f = judged_festival()
-    cy = f.poets[2]
+    f = festival()
     f.adjudicate("Cadno Alaw | Brân", "Cadno | Alaw Brân", "Cadno | Brân Alaw")
     f.disqualify("Cadno")
     expect f.count().all(row => row.verdict is :not_worthy)
@@ -57,16 +56,16 @@ test "a poem that's put back wins the chair, and nothing says that it was ever o
     expect shown.chaired?.name == "Cy Rees"
     expect rows_of(shown.standings) == ["Cadno 1* 1* 1* = 3", "Alaw 2* 2 3 = 7", "Brân 3 3 2 = 8"]
     expect (shown.disqualified_count, shown.withdrawn_count) == (0, 0)
-    entry = cy.send(Server.entries.mine(f.id))
+    entry = f.cy.send(Server.entries.mine(f.id))
     expect entry.exit is none and entry.exit_reason is none
-    expect cy.send(Server.results.my_comments(f.id)).map(it => it.text)
+    expect f.cy.send(Server.results.my_comments(f.id)).map(it => it.text)
       == ["From Mair to Cadno.", "From Huw to Cadno.", "From Non to Cadno."]
   })
 }
 
 test "a count that was opened before a poem was put back can't be announced" {
   play(() => {
-    f = judged_festival()
+    f = festival()
     f.adjudicate("Alaw Cadno Brân |", "Brân Alaw | Cadno", "Brân Alaw | Cadno")
     f.disqualify("Cadno")
     seen = f.count()
@@ -82,24 +81,22 @@ test "a count that was opened before a poem was put back can't be announced" {
 
 test "a poem returns to where each judge had it, with their comment" {
   play(() => {
-    f = judged_festival()
-    (mair, huw) = (f.judges[0], f.judges[1])
-    rank_and_comment(huw, f.id, "Alaw Cadno | Brân")
-    (cadno, huws_desk) = (poem_id_of(huw, f.id, "Cadno"), work_of(huw, f.id))
+    f = festival()
+    rank_and_comment(f.huw, f.id, "Alaw Cadno | Brân")
+    (cadno, huws_desk) = (poem_id_of(f.huw, f.id, "Cadno"), work_of(f.huw, f.id))
     f.disqualify("Cadno")
     put_back(f.secretary, f.id, f.disqualified()[0])
-    expect list_of(huw, f.id) == "Alaw Cadno | Brân" and work_of(huw, f.id) == huws_desk
-    expect huw.send(Server.desk.reading(f.id, cadno)).comment == "From Huw to Cadno."
-    huw.send(Server.desk.place(f.id, cadno, :unworthy, none))
-    expect list_of(huw, f.id) == "Alaw | Brân Cadno"
-    expect list_of(mair, f.id) == "|" and work_of(mair, f.id).poems.size == 3
+    expect list_of(f.huw, f.id) == "Alaw Cadno | Brân" and work_of(f.huw, f.id) == huws_desk
+    expect f.huw.send(Server.desk.reading(f.id, cadno)).comment == "From Huw to Cadno."
+    f.huw.send(Server.desk.place(f.id, cadno, :unworthy, none))
+    expect list_of(f.huw, f.id) == "Alaw | Brân Cadno"
+    expect list_of(f.mair, f.id) == "|" and work_of(f.mair, f.id).poems.size == 3
   })
 }
 
 test "a poem comes back unranked if the line was moved while it was out, wherever it stood" {
   play(() => {
-    f = judged_festival()
-    huw = f.judges[1]
+    f = festival()
 
     // Huw draws his line under each of the second in turn, where "top" is above them all.
     (ranked, lines, returned) = each(
@@ -113,72 +110,68 @@ test "a poem comes back unranked if the line was moved while it was out, whereve
       ("Alaw Cadno | Brân", "top Alaw", "Alaw | Brân"),
     )
 
-    rank_and_comment(huw, f.id, ranked)
+    rank_and_comment(f.huw, f.id, ranked)
     f.disqualify("Cadno")
     for last in lines.words() {
-      last_worthy = if last == "top" { none } else { some(poem_id_of(huw, f.id, last)) }
-      huw.send(Server.desk.draw_line(f.id, last_worthy))
+      last_worthy = if last == "top" { none } else { some(poem_id_of(f.huw, f.id, last)) }
+      f.huw.send(Server.desk.draw_line(f.id, last_worthy))
     }
 
     put_back(f.secretary, f.id, f.disqualified()[0])
-    expect list_of(huw, f.id) == returned
+    expect list_of(f.huw, f.id) == returned
   })
 }
 
 test "a poem that's put back twice returns to where the judge last had it" {
   play(() => {
-    f = judged_festival()
-    huw = f.judges[1]
-    rank_and_comment(huw, f.id, "Alaw | Cadno Brân")
-    (alaw, cadno) = (poem_id_of(huw, f.id, "Alaw"), poem_id_of(huw, f.id, "Cadno"))
+    f = festival()
+    rank_and_comment(f.huw, f.id, "Alaw | Cadno Brân")
+    (alaw, cadno) = (poem_id_of(f.huw, f.id, "Alaw"), poem_id_of(f.huw, f.id, "Cadno"))
     f.disqualify("Cadno")
-    huw.send(Server.desk.draw_line(f.id, alaw))
+    f.huw.send(Server.desk.draw_line(f.id, alaw))
     put_back(f.secretary, f.id, f.disqualified()[0])
     if each(true, false) {
-      huw.send(Server.desk.place(f.id, cadno, :worthy, none))
+      f.huw.send(Server.desk.place(f.id, cadno, :worthy, none))
     } else {
-      huw.send(Server.desk.draw_line(f.id, cadno))
+      f.huw.send(Server.desk.draw_line(f.id, cadno))
     }
 
-    object(f.judges[0], f.id, "Cadno")
-    uphold(f.secretary, f.id, f.objection("Mair", "Cadno"))
-    huw.send(Server.desk.draw_line(f.id, alaw))
+    f.disqualify("Cadno", objector: f.mair)
+    f.huw.send(Server.desk.draw_line(f.id, alaw))
     put_back(f.secretary, f.id, f.disqualified()[0])
-    expect list_of(huw, f.id) == "Alaw Cadno | Brân"
+    expect list_of(f.huw, f.id) == "Alaw Cadno | Brân"
   })
 }
 
 test "a poem comes back unranked if another was moved while it was out" {
   play(() => {
-    f = judged_festival()
-    huw = f.judges[1]
-    rank_and_comment(huw, f.id, "Alaw Cadno | Brân")
+    f = festival()
+    rank_and_comment(f.huw, f.id, "Alaw Cadno | Brân")
     f.disqualify("Cadno")
-    (alaw, bran) = (poem_id_of(huw, f.id, "Alaw"), poem_id_of(huw, f.id, "Brân"))
-    huw.send(Server.desk.place(f.id, bran, :worthy, alaw))
+    (alaw, bran) = (poem_id_of(f.huw, f.id, "Alaw"), poem_id_of(f.huw, f.id, "Brân"))
+    f.huw.send(Server.desk.place(f.id, bran, :worthy, alaw))
     put_back(f.secretary, f.id, f.disqualified()[0])
-    expect list_of(huw, f.id) == "Brân Alaw |"
+    expect list_of(f.huw, f.id) == "Brân Alaw |"
   })
 }
 
 test "the ruling is overturned, and only a judge who hasn't objected can have it disqualified again" {
   play(() => {
-    f = judged_festival()
-    (mair, huw, non, cy) = (f.judges[0], f.judges[1], f.judges[2], f.poets[2])
-    for judge in [copy huw, copy non] { object(judge, f.id, "Cadno") }
+    f = festival()
+    for judge in [copy f.huw, copy f.non] { object(judge, f.id, "Cadno") }
     uphold(f.secretary, f.id, f.objection("Huw", "Cadno"), "Published before.")
     first_time = copy f.disqualified()[0]
     put_back(f.secretary, f.id, first_time)
     expect f.waiting().is_empty()
-    for judge in [copy huw, copy non] {
+    for judge in [copy f.huw, copy f.non] {
       expect object(judge, f.id, "Cadno") fails e and e.message.starts_with("You've already")
     }
 
-    object(mair, f.id, "Cadno")
+    object(f.mair, f.id, "Cadno")
     uphold(f.secretary, f.id, f.objection("Mair", "Cadno"), "Copied.")
-    expect f.judges.flat_map(judge => objections_of(judge, f.id))
+    expect f.judges().flat_map(judge => objections_of(judge, f.id))
       == ["Cadno upheld", "Cadno overturned", "Cadno lapsed"]
-    expect cy.send(Server.entries.mine(f.id)).exit_reason == "Copied."
+    expect f.cy.send(Server.entries.mine(f.id)).exit_reason == "Copied."
 
     // A secretary who knows only of the first ruling doesn't overturn the second.
     expect put_back(f.secretary, f.id, first_time) fails e and e.code == "changed_elsewhere"
@@ -192,18 +185,18 @@ const not_disqualified = "That poem isn't disqualified. It may have been put bac
 
 test "only a poem that's disqualified is put back" {
   play(() => {
-    f = judged_festival()
-    withdraw_late(f.poets[1], f.id)
+    f = festival()
+    withdraw_late(f.bo, f.id)
     f.disqualify("Cadno")
     [cadno] = f.disqualified() else panic("only Cadno is offered")
     for pen_name in ["Alaw", "Brân"] {
-      other = Disqualified { ..cadno, poem_id: poem_id_of(f.judges[0], f.id, pen_name), pen_name }
+      other = Disqualified { ..cadno, poem_id: poem_id_of(f.mair, f.id, pen_name), pen_name }
       expect put_back(f.secretary, f.id, other) fails e and e.message == not_disqualified
     }
 
     put_back(f.secretary, f.id, cadno)
     expect put_back(f.secretary, f.id, cadno) fails e and e.message == not_disqualified
-    withdraw_late(f.poets[2], f.id)
+    withdraw_late(f.cy, f.id)
     expect put_back(f.secretary, f.id, cadno) fails e and e.message == not_disqualified
     expect f.disqualified().is_empty()
   })
@@ -211,11 +204,11 @@ test "only a poem that's disqualified is put back" {
 
 test "only a secretary who may run the competition puts a poem back, and not after the announcement" {
   play(() => {
-    f = judged_festival()
+    f = festival()
     f.adjudicate("Alaw | Brân Cadno", "Alaw | Brân Cadno", "Alaw | Brân Cadno")
     f.disqualify("Cadno")
     cadno = copy f.disqualified()[0]
-    for (name, person) in [("cy", copy f.poets[2]), ("mair", copy f.judges[0])] {
+    for (name, person) in [("cy", copy f.cy), ("mair", copy f.mair)] {
       expect put_back(person, f.id, cadno) fails e and e.kind is :forbidden
       f.secretary.send(Server.people.set_role(id_of(f.secretary, name), :secretary))
       expect put_back(person, f.id, cadno) fails e and e.message.starts_with("You're taking part")
@@ -230,37 +223,36 @@ test "only a secretary who may run the competition puts a poem back, and not aft
 
 test "a poem isn't put back until a judge who signed without it takes their signature back" {
   play(() => {
-    f = judged_festival()
-    (mair, huw, non) = (f.judges[0], f.judges[1], f.judges[2])
-    adjudicate(mair, f.id, "Cadno | Alaw Brân")
-    rank_and_comment(non, f.id, "Cadno | Alaw Brân")
-    poem_id = poem_id_of(huw, f.id, "Cadno")
+    f = festival()
+    adjudicate(f.mair, f.id, "Cadno | Alaw Brân")
+    rank_and_comment(f.non, f.id, "Cadno | Alaw Brân")
+    poem_id = poem_id_of(f.huw, f.id, "Cadno")
     match each("neither", "rank", "comment") {
-      "rank" => huw.send(Server.desk.place(f.id, poem_id, :worthy, none))
-      "comment" => _ = huw.send(Server.desk.set_comment(f.id, poem_id, Edit.of("", "Da.")))
+      "rank" => f.huw.send(Server.desk.place(f.id, poem_id, :worthy, none))
+      "comment" => _ = f.huw.send(Server.desk.set_comment(f.id, poem_id, Edit.of("", "Da.")))
       else => {}
     }
 
     f.disqualify("Cadno")
-    adjudicate(huw, f.id, "Alaw | Brân")
-    sign(non, f.id)
+    adjudicate(f.huw, f.id, "Alaw | Brân")
+    sign(f.non, f.id)
     (cadno, seen) = (copy f.disqualified()[0], f.count())
     expect put_back(f.secretary, f.id, cadno) fails e
       and e.message.starts_with("A judge has signed without")
     expect f.count() == seen
 
     // Non signed while it was out too, but she had ranked it and commented on it.
-    huw.send(Server.desk.take_back_signature(f.id))
+    f.huw.send(Server.desk.take_back_signature(f.id))
     put_back(f.secretary, f.id, cadno)
-    expect sign(huw, f.id) fails e and e.message.starts_with("Rank every poem")
-    adjudicate(huw, f.id, "Alaw Cadno | Brân")
+    expect sign(f.huw, f.id) fails e and e.message.starts_with("Rank every poem")
+    adjudicate(f.huw, f.id, "Alaw Cadno | Brân")
     expect rows_of(f.count())[0] == "Cadno 1* 2* 1* = 4"
   })
 }
 
 test "a poem is put back after the judge who objected has been replaced" {
   play(() => {
-    f = judged_festival()
+    f = festival()
     f.disqualify("Cadno")
     f.release(:third)
     efa = seated(f.secretary, f.id, :third, "Efa")
@@ -271,30 +263,30 @@ test "a poem is put back after the judge who objected has been replaced" {
 
 test "of putting a poem back and an announcement or a signature without it, one is refused" {
   play(() => {
-    f = judged_festival()
-    (non, is_announcing) = (f.judges[2], each(true, false))
-    for judge in f.judges[..2] { adjudicate(judge, f.id, "Cadno Alaw | Brân") }
-    if is_announcing { adjudicate(non, f.id, "Cadno Alaw | Brân") }
+    f = festival()
+    is_announcing = each(true, false)
+    for judge in f.judges()[..2] { adjudicate(judge, f.id, "Cadno Alaw | Brân") }
+    if is_announcing { adjudicate(f.non, f.id, "Cadno Alaw | Brân") }
     f.disqualify("Cadno")
     other = if is_announcing {
       (copy f.secretary, Server.results.announce(f.id, Seen.of(f.count())))
     } else {
-      rank_and_comment(non, f.id, "Alaw | Brân")
-      (copy non, Server.desk.sign(f.id, Seen.of(work_of(non, f.id).ranking)))
+      rank_and_comment(f.non, f.id, "Alaw | Brân")
+      (copy f.non, Server.desk.sign(f.id, Seen.of(work_of(f.non, f.id).ranking)))
     }
 
     (sian, _) = invited("sian", :secretary)
     both = [(sian, Server.objections.put_back(f.id, Seen.of(f.disqualified()[0]))), other]
     statuses =
       simulate(only: [], () => tasks.map_index(2, i => both[i].0.post_call(both[i].1).status()))
-    is_in = f.poets[2].send(Server.entries.mine(f.id)).exit is none
+    is_in = f.cy.send(Server.entries.mine(f.id)).exit is none
     expect statuses == if is_in { [200, 400] } else { [400, 200] }
   })
 }
 
 test "its poet and the seated judges are mailed once, with no pen name or ruling" {
   play(() => {
-    f = judged_festival()
+    f = festival()
     f.adjudicate("Cadno Alaw | Brân", "Cadno | Alaw Brân", "Cadno | Brân Alaw")
     f.disqualify("Cadno")
     wait(1m)
@@ -320,15 +312,15 @@ test "its poet and the seated judges are mailed once, with no pen name or ruling
 
 test "a poem is put back once, even if the server crashes or its disk fails" {
   play(() => {
-    f = judged_festival()
+    f = festival()
     f.disqualify("Cadno")
     putting_back = Server.objections.put_back(f.id, Seen.of(f.disqualified()[0]))
     same_call = f.secretary.with_header("idempotency-key", "put-back")
     _ = simulate(() => same_call.post_call(putting_back))
     same_call.send(putting_back)
-    entry = f.poets[2].send(Server.entries.mine(f.id))
+    entry = f.cy.send(Server.entries.mine(f.id))
     expect entry.exit is none and entry.exit_reason is none
-    expect objections_of(f.judges[2], f.id) == ["Cadno overturned"]
+    expect objections_of(f.non, f.id) == ["Cadno overturned"]
   })
 }
 
@@ -336,8 +328,8 @@ test "a poem is put back once, even if the server crashes or its disk fails" {
 
 test "the Office lists a disqualified poem without its title or its words" with test_tabs {
   play(() => {
-    f = judged_festival()
-    withdraw_late(f.poets[1], f.id)
+    f = festival()
+    withdraw_late(f.bo, f.id)
     expect f.secretary.open_tab("/competitions/{f.id}/office").count(css(".disqualified")) == 0
     f.disqualify("Cadno")
     office = f.secretary.open_tab("/competitions/{f.id}/office")
@@ -350,11 +342,11 @@ test "a secretary is asked before a poem is put back, and then everyone sees tha
     with test_tabs {
   set_time_limit(2m)
   play(() => {
-    f = judged_festival()
+    f = festival()
     f.adjudicate("Cadno Alaw | Brân", "Cadno | Alaw Brân", "Cadno | Brân Alaw")
     f.disqualify("Cadno")
-    desk = f.judges[2].open_tab("/competitions/{f.id}/desk")
-    entry = f.poets[2].open_tab("/competitions/{f.id}/entry")
+    desk = f.non.open_tab("/competitions/{f.id}/desk")
+    entry = f.cy.open_tab("/competitions/{f.id}/entry")
     office = f.secretary.open_tab("/competitions/{f.id}/office")
     expect entry.is_visible("Published before.") and office.is_visible("The chair is withheld")
     office.click("Put back Cadno")
@@ -382,9 +374,9 @@ test "a secretary is asked before a poem is put back, and then everyone sees tha
 
 test "the Office says why a poem can't be put back yet" with test_tabs {
   play(() => {
-    f = judged_festival()
+    f = festival()
     f.disqualify("Cadno")
-    adjudicate(f.judges[1], f.id, "Alaw | Brân")
+    adjudicate(f.huw, f.id, "Alaw | Brân")
     office = f.secretary.open_tab("/competitions/{f.id}/office")
     office.click("Put back Cadno")
     office.click("Put it back")
@@ -405,11 +397,11 @@ fn note_under_comment(desk: BrowserTab, pen_name: Str) -> List<Text> {
 test "a desk says that a comment will be sent if its poem is put back, until it can't be"
     with test_tabs {
   play(() => {
-    f = judged_festival()
+    f = festival()
     f.adjudicate("Alaw | Brân Cadno", "Alaw | Brân Cadno", "Alaw | Brân Cadno")
-    withdraw_late(f.poets[1], f.id)
+    withdraw_late(f.bo, f.id)
     f.disqualify("Cadno")
-    desk = f.judges[1].open_tab("/competitions/{f.id}/desk")
+    desk = f.huw.open_tab("/competitions/{f.id}/desk")
     expect note_under_comment(desk, "Brân") == [never_sent]
     expect note_under_comment(desk, "Cadno") == [sent_if_back]
 
@@ -423,31 +415,30 @@ test "a judge or a poet is told that a comment won't be sent only when nothing c
     with test_tabs {
   set_time_limit(3m)
   play(() => {
-    f = judged_festival()
-    (huw, cy) = (f.judges[1], f.poets[2])
+    f = festival()
     f.adjudicate("Alaw | Brân Cadno", "Alaw | Brân Cadno", "Alaw | Brân Cadno")
-    if each(true, false) { f.disqualify("Cadno") } else { withdraw_late(cy, f.id) }
+    if each(true, false) { f.disqualify("Cadno") } else { withdraw_late(f.cy, f.id) }
     match each("signed", "unsigned", "signed without it", "announced") {
       "signed" => {}
       "announced" => announce(f.secretary, f.id)
       stage => {
-        huw.send(Server.desk.take_back_signature(f.id))
-        if stage != "unsigned" { adjudicate(huw, f.id, "Brân Alaw |") }
+        f.huw.send(Server.desk.take_back_signature(f.id))
+        if stage != "unsigned" { adjudicate(f.huw, f.id, "Brân Alaw |") }
       }
     }
 
-    to_judge = note_under_comment(huw.open_tab("/competitions/{f.id}/desk"), "Cadno")
-    to_poet = cy.open_tab("/competitions/{f.id}/entry").screen()
+    to_judge = note_under_comment(f.huw.open_tab("/competitions/{f.id}/desk"), "Cadno")
+    to_poet = f.cy.open_tab("/competitions/{f.id}/entry").screen()
 
     // Everyone then does all that they can to have it sent.
     if f.disqualified().first() is some(cadno) {
-      huw.send(Server.desk.take_back_signature(f.id))
+      f.huw.send(Server.desk.take_back_signature(f.id))
       put_back(f.secretary, f.id, cadno)
-      adjudicate(huw, f.id, "Alaw | Brân Cadno")
+      adjudicate(f.huw, f.id, "Alaw | Brân Cadno")
       announce(f.secretary, f.id)
     }
 
-    is_sent = not cy.send(Server.results.my_comments(f.id)).is_empty()
+    is_sent = not f.cy.send(Server.results.my_comments(f.id)).is_empty()
     expect to_judge == [if is_sent { sent_if_back } else { never_sent }]
     expect to_poet.contains("you'll get no comments")
       and to_poet.contains("puts it back") == is_sent

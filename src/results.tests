@@ -25,7 +25,7 @@ fn won_by_bo() -> Festival {
 test "nothing is counted or announced until all three have signed" {
   play(() => {
     f = festival()
-    for judge in f.judges[..2] { adjudicate(judge, f.id, "Alaw | Brân Cadno") }
+    for judge in f.judges()[..2] { adjudicate(judge, f.id, "Alaw | Brân Cadno") }
     expect f.secretary.send(Server.results.preview(f.id)) is none
     expect announce(f.secretary, f.id) fails e and e.message.starts_with("All three judges")
   })
@@ -35,7 +35,7 @@ test "only the secretary sees the count or announces it, and comments wait for t
   play(() => {
     f = won_by_bo()
     count = f.secretary.send(Server.results.preview(f.id)) else panic("they've all signed")
-    for other in [copy f.judges[0], copy f.poets[1]] {
+    for other in [copy f.mair, copy f.bo] {
       expect other.send(Server.results.preview(f.id)) fails e and e.kind is :forbidden
       expect other.send(Server.results.announce(f.id, Seen.of(count))) fails e
         and e.kind is :forbidden
@@ -52,10 +52,10 @@ test "the winner is named to everyone, and each poet gets just their own comment
     kill()
     start([])
     chaired = anonymous().send(Server.results.outcome(f.id))?.chaired else panic("it has a winner")
-    expect chaired.name == "bo" and chaired.poem.pen_name == "Brân"
+    expect chaired.name == "Bo Evans" and chaired.poem.pen_name == "Brân"
     for i, pen_name in ["Alaw", "Brân", "Cadno"] {
-      expect f.poets[i].send(Server.results.my_comments(f.id)).map(it => it.text)
-        == ["ceri", "dai", "efa"].map(judge => "From {judge} to {pen_name}.")
+      expect f.poets()[i].send(Server.results.my_comments(f.id)).map(it => it.text)
+        == ["Mair", "Huw", "Non"].map(judge => "From {judge} to {pen_name}.")
     }
 
     expect f.secretary.send(Server.results.my_comments(f.id)).is_empty()
@@ -66,9 +66,9 @@ test "a count that has changed since the secretary saw it isn't announced" {
   play(() => {
     f = won_by_bo()
     count = f.secretary.send(Server.results.preview(f.id)) else panic("they've all signed")
-    f.judges[1].send(Server.desk.take_back_signature(f.id))
-    f.judges[1].send(Server.desk.draw_line(f.id, none))
-    sign(f.judges[1], f.id)
+    f.huw.send(Server.desk.take_back_signature(f.id))
+    f.huw.send(Server.desk.draw_line(f.id, none))
+    sign(f.huw, f.id)
     expect f.secretary.send(Server.results.announce(f.id, Seen.of(count))) fails e
       and e.code == "changed_elsewhere"
     announce(f.secretary, f.id)
@@ -82,30 +82,30 @@ test "the announcement is final" {
     announce(f.secretary, f.id)
     too_late = "The result has already been announced."
     expect announce(f.secretary, f.id) fails e and e.message == too_late
-    expect f.judges[0].send(Server.desk.take_back_signature(f.id)) fails e and e.message == too_late
-    expect f.judges[0].send(Server.desk.draw_line(f.id, none)) fails e and e.message == too_late
+    expect f.mair.send(Server.desk.take_back_signature(f.id)) fails e and e.message == too_late
+    expect f.mair.send(Server.desk.draw_line(f.id, none)) fails e and e.message == too_late
   })
 }
 
 test "a poet can't take their pen name as their own until the result is announced" {
   play(() => {
     f = won_by_bo()
-    renaming = Server.account.set_name(Edit.of("bo", "BRÂN"))
-    expect f.poets[1].send(renaming) fails e and e.message.starts_with("That's your pen name")
+    renaming = Server.account.set_name(Edit.of("Bo Evans", "BRÂN"))
+    expect f.bo.send(renaming) fails e and e.message.starts_with("That's your pen name")
 
     // A refusal here would tell Ann that someone has entered as Brân.
-    _ = f.poets[0].send(Server.account.set_name(Edit.of("ann", "Brân")))
+    _ = f.ann.send(Server.account.set_name(Edit.of("Ann Jones", "Brân")))
     announce(f.secretary, f.id)
-    expect f.poets[1].send(renaming) == "BRÂN"
+    expect f.bo.send(renaming) == "BRÂN"
   })
 }
 
 test "a winner can't be announced under a name that doesn't show" {
   play(() => {
     f = won_by_bo()
-    _ = f.poets[1].post_call(Server.account.set_name(Edit.of("bo", "\u{200e}")))
+    _ = f.bo.post_call(Server.account.set_name(Edit.of("Bo Evans", "\u{200e}")))
     announce(f.secretary, f.id)
-    expect anonymous().send(Server.competitions.one(f.id)).phase == :chaired("bo")
+    expect anonymous().send(Server.competitions.one(f.id)).phase == :chaired("Bo Evans")
   })
 }
 
@@ -114,15 +114,14 @@ test "a secretary can't change a poet's name by inviting them again" {
     f = won_by_bo()
     expect f.secretary.send(Server.people.invite("Sian", "bo@example.com", :member)) fails _
     announce(f.secretary, f.id)
-    expect anonymous().send(Server.competitions.one(f.id)).phase == :chaired("bo")
+    expect anonymous().send(Server.competitions.one(f.id)).phase == :chaired("Bo Evans")
   })
 }
 
 test "a winner whose account has been disabled is announced by their own name" {
   play(() => {
-    f = open_festival()
-    hand_over(f.secretary, f.id)
-    f.adjudicate("Alaw | Brân", "Alaw | Brân", "Alaw | Brân")
+    f = festival()
+    f.adjudicate("Alaw | Brân Cadno", "Alaw | Brân Cadno", "Alaw | Brân Cadno")
     f.secretary.send(Server.people.set_disabled(id_of(f.secretary, "ann"), true))
     announce(f.secretary, f.id)
     expect anonymous().send(Server.results.outcome(f.id))?.chaired?.name == "Ann Jones"
@@ -135,7 +134,7 @@ test "of an announcement and a signature that's taken back at that moment, one i
     count = f.secretary.send(Server.results.preview(f.id)) else panic("they've all signed")
     both = [
       (copy f.secretary, Server.results.announce(f.id, Seen.of(count))),
-      (copy f.judges[2], Server.desk.take_back_signature(f.id)),
+      (copy f.non, Server.desk.take_back_signature(f.id)),
     ]
 
     statuses =
@@ -152,16 +151,15 @@ test "an announcement is made once, even if the server crashes or its disk fails
     same_call = f.secretary.with_header("idempotency-key", "announce")
     _ = simulate(() => same_call.post_call(Server.results.announce(f.id, Seen.of(count))))
     same_call.send(Server.results.announce(f.id, Seen.of(count)))
-    expect anonymous().send(Server.competitions.one(f.id)).phase == :chaired("bo")
+    expect anonymous().send(Server.competitions.one(f.id)).phase == :chaired("Bo Evans")
   })
 }
 
 test "remarks that are saved last make no poem worthy" {
   play(() => {
-    f = open_festival()
-    hand_over(f.secretary, f.id)
-    for judge in f.judges {
-      rank_and_comment(judge, f.id, "| Alaw Brân")
+    f = festival()
+    for judge in f.judges() {
+      rank_and_comment(judge, f.id, "| Alaw Brân Cadno")
       set_remarks(judge, f.id, "A thin year.")
       sign(judge, f.id)
     }
@@ -170,20 +168,18 @@ test "remarks that are saved last make no poem worthy" {
     shown = anonymous().send(Server.results.outcome(f.id)) else panic("it's announced")
     expect shown.chaired is none
     expect shown.standings.map(row => [row.senior, row.second, row.third].count(it => it.is_worthy))
-      == [0, 0]
+      == [0, 0, 0]
   })
 }
 
 test "remarks that are saved before the line is drawn are published" {
   play(() => {
-    f = open_festival()
-    hand_over(f.secretary, f.id)
-    mair = f.judges[0]
-    rank_and_comment(mair, f.id, "| Alaw Brân")
-    set_remarks(mair, f.id, "A good year.")
-    mair.send(Server.desk.draw_line(f.id, poem_id_of(mair, f.id, "Alaw")))
-    sign(mair, f.id)
-    for judge in f.judges[1..] { adjudicate(judge, f.id, "Alaw | Brân") }
+    f = festival()
+    rank_and_comment(f.mair, f.id, "| Alaw Brân Cadno")
+    set_remarks(f.mair, f.id, "A good year.")
+    f.mair.send(Server.desk.draw_line(f.id, poem_id_of(f.mair, f.id, "Alaw")))
+    sign(f.mair, f.id)
+    for judge in f.judges()[1..] { adjudicate(judge, f.id, "Alaw | Brân Cadno") }
     announce(f.secretary, f.id)
     shown = anonymous().send(Server.results.outcome(f.id)) else panic("it's announced")
     expect shown.remarks == [Letter { seat: :senior, judge: "Mair", text: "A good year." }]
@@ -198,7 +194,7 @@ fn expect_judges(f: Festival, names: [Text]) {
   listed = anonymous().send(Server.competitions.list()).filter(it => it.id == f.id)
   expect listed[0].judges.map(it => it.name) == names
   expect f.secretary.send(Server.panel.places(f.id)).filter_map(it => it.holder?.name) == names
-  for poet in f.poets {
+  for poet in f.poets() {
     expect poet.send(Server.results.my_comments(f.id)).map(it => it.judge) == names
   }
 }
@@ -206,14 +202,14 @@ fn expect_judges(f: Festival, names: [Text]) {
 test "a judge's new name shows only in the competitions that aren't announced" with test_tabs {
   play(() => {
     f = open_festival()
-    (mair, next) = (f.judges[0], open_competition(f.secretary))
+    next = open_competition(f.secretary)
     f.secretary.send(Server.panel.ask(next, :senior, id_of(f.secretary, "mair")))
-    mair.send(Server.panel.take_seat(next))
+    f.mair.send(Server.panel.take_seat(next))
     hand_over(f.secretary, f.id)
-    set_remarks(mair, f.id, "A good year.")
-    f.adjudicate("Alaw | Brân", "Alaw | Brân", "Alaw | Brân")
+    set_remarks(f.mair, f.id, "A good year.")
+    f.adjudicate("Alaw | Brân Cadno", "Alaw | Brân Cadno", "Alaw | Brân Cadno")
     announce(f.secretary, f.id)
-    rename(mair, "Someone Else")
+    rename(f.mair, "Someone Else")
     if each(false, true) {
       kill()
       start([])
@@ -231,13 +227,12 @@ test "a judge's new name shows only in the competitions that aren't announced" w
 
 test "a judge who corrects their name after signing is announced by it, for good" {
   play(() => {
-    f = open_festival()
-    hand_over(f.secretary, f.id)
-    f.adjudicate("Alaw | Brân", "Alaw | Brân", "Alaw | Brân")
-    rename(f.judges[1], "Huw Prys")
+    f = festival()
+    f.adjudicate("Alaw | Brân Cadno", "Alaw | Brân Cadno", "Alaw | Brân Cadno")
+    rename(f.huw, "Huw Prys")
     announce(f.secretary, f.id)
     expect_judges(f, ["Mair", "Huw Prys", "Non"])
-    rename(f.judges[1], "Someone Else")
+    rename(f.huw, "Someone Else")
     expect_judges(f, ["Mair", "Huw Prys", "Non"])
   })
 }
@@ -249,14 +244,14 @@ test "a judge who is renamed at the moment of the announcement has one name on i
       _ = tasks.map_index(2, i => if i == 0 {
         announce(f.secretary, f.id)
       } else {
-        rename(f.judges[1], "Dai Prys")
+        rename(f.huw, "Huw Prys")
       })
     })
 
     name = copy anonymous().send(Server.competitions.one(f.id)).judges[1].name
-    expect name == "dai" or name == "Dai Prys"
-    rename(f.judges[1], "Someone Else")
-    expect_judges(f, ["ceri", name, "efa"])
+    expect name == "Huw" or name == "Huw Prys"
+    rename(f.huw, "Someone Else")
+    expect_judges(f, ["Mair", name, "Non"])
   })
 }
 
@@ -284,14 +279,14 @@ test "the secretary sees the count and announces it, and a visitor's screen foll
 
     office.click("Announce the result")
     office.click("Announce")
-    expect office.texts(css(".banner h2")) == ["bo"]
-    expect becomes_true(15s, () => hall.texts(css(".banner h2")) == ["bo"])
+    expect office.texts(css(".banner h2")) == ["Bo Evans"]
+    expect becomes_true(15s, () => hall.texts(css(".banner h2")) == ["Bo Evans"])
     expect cells(hall) == count and hall.texts(css(".sheet h2")) == ["Cerdd Brân"]
-    expect hall.texts(css("th")) == ["Pen name", "ceri (senior)", "dai", "efa", "Total", "Verdict"]
+    expect hall.texts(css("th")) == ["Pen name", "Mair (senior)", "Huw", "Non", "Total", "Verdict"]
     expect hall.has_text(css(".reasons"), "Alaw heads the table, but has fewer than two marks.")
     expect not hall.has_text(css(".reasons"), "shared")
     hall.visit("/")
-    expect hall.is_visible("Won by bo")
+    expect hall.is_visible("Won by Bo Evans")
   })
 }
 
@@ -300,8 +295,8 @@ test "a tie is explained, and a runner-up reads their comments" with test_tabs {
     f = festival()
     f.adjudicate("Cadno Brân Alaw |", "Alaw Cadno | Brân", "Brân | Alaw Cadno")
     announce(f.secretary, f.id)
-    tab = f.poets[0].open_tab("/competitions/{f.id}")
-    expect tab.texts(css(".banner h2")) == ["cy"]
+    tab = f.ann.open_tab("/competitions/{f.id}")
+    expect tab.texts(css(".banner h2")) == ["Cy Rees"]
     expect tab.has_text(
       css(".reasons"),
       "That total is shared, so the senior judge's order decides.",
@@ -310,8 +305,8 @@ test "a tie is explained, and a runner-up reads their comments" with test_tabs {
 
     tab.click("Read your comments")
     expect tab.texts(css(".letter p"))
-      == ["From ceri to Alaw.", "From dai to Alaw.", "From efa to Alaw."]
-    expect tab.texts(css(".letter strong")) == ["ceri", "dai", "efa"]
+      == ["From Mair to Alaw.", "From Huw to Alaw.", "From Non to Alaw."]
+    expect tab.texts(css(".letter strong")) == ["Mair", "Huw", "Non"]
     expect tab.is_visible(
       "Your poem didn't win, and your name stays sealed. The judges placed it 3rd, 1st and 2nd of 3, and two found it worthy."
     )
@@ -321,7 +316,7 @@ test "a tie is explained, and a runner-up reads their comments" with test_tabs {
 test "a withheld chair names nobody and publishes no poem, only a judge's remarks" with test_tabs {
   play(() => {
     f = festival()
-    desk = f.judges[1].open_tab("/competitions/{f.id}/desk")
+    desk = f.huw.open_tab("/competitions/{f.id}/desk")
     desk.click("General remarks")
     desk.type("Your remarks on the competition", "A thin year.")
     desk.click("Save remarks")
@@ -330,7 +325,7 @@ test "a withheld chair names nobody and publishes no poem, only a judge's remark
 
     hall = open_tab("/competitions/{f.id}", browser: "visitor")
     expect hall.texts(css(".banner h2")) == ["The chair is withheld"]
-    expect hall.texts(css(".letter :is(p, strong)")) == ["A thin year.", "dai"]
+    expect hall.texts(css(".letter :is(p, strong)")) == ["A thin year.", "Huw"]
     expect hall.count(css(".sheet")) == 0 and not hall.received_text().contains("Cerdd")
     expect becomes_true(15s, () => not desk.is_visible("Take back my signature"))
   })
@@ -340,13 +335,13 @@ test "a poet who corrects their name is announced by it, and can't change that a
     with test_tabs {
   play(() => {
     f = won_by_bo()
-    tab = f.poets[1].open_tab("/account")
+    tab = f.bo.open_tab("/account")
     tab.type("Your real name", "Bo ap Rhys")
     tab.click("Save name")
     announce(f.secretary, f.id)
     tab.type("Your real name", "Someone Else")
     tab.click("Save name")
-    expect f.poets[1].send(Server.account.my_name()) == "Someone Else"
+    expect f.bo.send(Server.account.my_name()) == "Someone Else"
     expect anonymous().send(Server.competitions.one(f.id)).phase == :chaired("Bo ap Rhys")
   })
 }

@@ -26,7 +26,7 @@ with scenarios
 fn announce_another(secretary: TestClient) -> List<TestClient> {
   id = open_competition(secretary)
   judges = Seat.all.map(seat => seated(secretary, id, seat, seat.name))
-  joined("huw").send(Server.entries.enter(id, poem_by("Eos")))
+  joined("iwan").send(Server.entries.enter(id, poem_by("Eos")))
   hand_over(secretary, id)
   for judge in judges { adjudicate(judge, id, "Eos |") }
   announce(secretary, id)
@@ -160,21 +160,21 @@ test "nobody can tell how a judge is ranking" {
   set_time_limit(15m)
   two_worlds.run(play, worlds => {
     f = festival()
-    (ceri, alaw) = (f.judges[0], poem_id_of(f.judges[0], f.id, "Alaw"))
+    alaw = poem_id_of(f.mair, f.id, "Alaw")
     _ = announce_another(f.secretary)
 
     // The secretary keeps this table, which is still right in only one of the worlds.
     f.adjudicate("Brân | Cadno Alaw", "Alaw | Brân Cadno", "Alaw | Brân Cadno")
     guess = f.secretary.send(Server.results.preview(f.id)) else panic("they've all signed")
-    for judge in [copy ceri, copy f.judges[2]] { judge.send(Server.desk.take_back_signature(f.id)) }
+    for judge in [copy f.mair, copy f.non] { judge.send(Server.desk.take_back_signature(f.id)) }
     _ = worlds.secretly_either(
-      owner: ceri,
-      outsiders: [copy f.judges[1], copy f.secretary, copy f.poets[0]],
-      () => ceri.post_call(Server.desk.place(f.id, alaw, :worthy, none)),
-      () => ceri.post_call(Server.desk.place(f.id, alaw, :unworthy, none)),
+      owner: f.mair,
+      outsiders: [copy f.huw, copy f.secretary, copy f.ann],
+      () => f.mair.post_call(Server.desk.place(f.id, alaw, :worthy, none)),
+      () => f.mair.post_call(Server.desk.place(f.id, alaw, :unworthy, none)),
     )
 
-    sign(ceri, f.id)
+    sign(f.mair, f.id)
     expect announce(f.secretary, f.id) fails e and e.message.starts_with("All three judges")
     expect f.secretary.send(Server.results.announce(f.id, Seen.of(guess))) fails e
       and e.message.starts_with("All three judges")
@@ -185,25 +185,25 @@ test "nobody but its poet can read a comment, even on the winning poem" {
   set_time_limit(15m)
   two_worlds.run(play, worlds => {
     f = festival()
-    take_two_out(f.secretary, f.judges)
-    _ = f.judges[1].send(Server.desk.set_remarks(f.id, Edit.of("", "A good year.")))
+    take_two_out(f.secretary, f.judges())
+    _ = f.huw.send(Server.desk.set_remarks(f.id, Edit.of("", "A good year.")))
     f.adjudicate("Alaw | Brân Cadno", "Alaw | Brân Cadno", "Alaw | Brân Cadno")
-    (ceri, alaw) = (f.judges[0], poem_id_of(f.judges[0], f.id, "Alaw"))
-    ceri.send(Server.desk.take_back_signature(f.id))
+    alaw = poem_id_of(f.mair, f.id, "Alaw")
+    f.mair.send(Server.desk.take_back_signature(f.id))
     _ = worlds.secretly_either(
-      owner: ceri,
-      outsiders: [copy f.judges[1], copy f.secretary, copy f.poets[1], anonymous()],
-      () => ceri.post_call(
-        Server.desk.set_comment(f.id, alaw, Edit.of("From ceri to Alaw.", "Superb."))
+      owner: f.mair,
+      outsiders: [copy f.huw, copy f.secretary, copy f.bo, anonymous()],
+      () => f.mair.post_call(
+        Server.desk.set_comment(f.id, alaw, Edit.of("From Mair to Alaw.", "Superb."))
       ),
-      () => ceri.post_call(
-        Server.desk.set_comment(f.id, alaw, Edit.of("From ceri to Alaw.", "Middling."))
+      () => f.mair.post_call(
+        Server.desk.set_comment(f.id, alaw, Edit.of("From Mair to Alaw.", "Middling."))
       ),
     )
 
-    sign(ceri, f.id)
-    outsiders = [copy f.judges[1], copy f.secretary, copy f.poets[1]]
-    try_to_take_out(outsiders, f.id, alaw, id_of(f.secretary, "dai"))
+    sign(f.mair, f.id)
+    outsiders = [copy f.huw, copy f.secretary, copy f.bo]
+    try_to_take_out(outsiders, f.id, alaw, id_of(f.secretary, "Huw"))
     announce(f.secretary, f.id)
   })
 }
@@ -213,10 +213,10 @@ test "while entries are open, no judge, rival or visitor can tell that someone h
   two_worlds.run(play, worlds => {
     (admin, ann, bo) = (signed_in("admin"), joined("ann"), joined("bo"))
     id = open_competition(admin)
-    ceri = seated(admin, id, :senior, "ceri")
+    mair = seated(admin, id, :senior, "Mair")
     _ = worlds.secretly(
       owner: ann,
-      outsiders: [ceri, copy bo, anonymous()],
+      outsiders: [mair, copy bo, anonymous()],
       () => ann.post_call(Server.entries.enter(id, poem_by("Alaw"))),
     )
 
@@ -259,15 +259,15 @@ test "no other judge, poet or competing secretary can tell that a judge has obje
     f = festival()
     f.secretary.send(Server.people.set_role(id_of(f.secretary, "cy"), :secretary))
     f.adjudicate("Alaw | Brân Cadno", "Alaw | Brân Cadno", "Alaw | Brân Cadno")
-    (dai, bran) = (f.judges[1], poem_id_of(f.judges[1], f.id, "Brân"))
+    bran = poem_id_of(f.huw, f.id, "Brân")
     _ = worlds.secretly(
-      owner: dai,
-      outsiders: [copy f.judges[0], copy f.poets[1], copy f.poets[2], anonymous()],
-      () => dai.post_call(Server.objections.object(f.id, bran, "It's copied.")),
+      owner: f.huw,
+      outsiders: [copy f.mair, copy f.bo, copy f.cy, anonymous()],
+      () => f.huw.post_call(Server.objections.object(f.id, bran, "It's copied.")),
     )
 
-    object(f.judges[0], f.id, "Brân")
-    withdraw_late(f.poets[1], f.id)
+    object(f.mair, f.id, "Brân")
+    withdraw_late(f.bo, f.id)
   })
 }
 
@@ -275,18 +275,18 @@ test "a disqualified poet can't tell who objected, or why" {
   set_time_limit(15m)
   two_worlds.run(play, worlds => {
     f = festival()
-    take_two_out(f.secretary, f.judges)
+    take_two_out(f.secretary, f.judges())
     f.adjudicate("Alaw | Brân Cadno", "Alaw | Brân Cadno", "Alaw | Brân Cadno")
-    (dai, efa, cadno) = (f.judges[1], f.judges[2], poem_id_of(f.judges[1], f.id, "Cadno"))
+    cadno = poem_id_of(f.huw, f.id, "Cadno")
     _ = worlds.secretly_either(
-      owner: dai,
-      outsiders: [copy f.judges[0], copy f.poets[2], anonymous()],
-      () => dai.post_call(Server.objections.object(f.id, cadno, "It's copied.")),
-      () => efa.post_call(Server.objections.object(f.id, cadno, "It's in print.")),
+      owner: f.huw,
+      outsiders: [copy f.mair, copy f.cy, anonymous()],
+      () => f.huw.post_call(Server.objections.object(f.id, cadno, "It's copied.")),
+      () => f.non.post_call(Server.objections.object(f.id, cadno, "It's in print.")),
     )
 
-    try_to_take_out([copy f.judges[0], copy f.poets[2]], f.id, cadno, id_of(f.secretary, "dai"))
-    uphold(f.secretary, f.id, f.objection("ceri", "Cadno"))
+    try_to_take_out([copy f.mair, copy f.cy], f.id, cadno, id_of(f.secretary, "Huw"))
+    uphold(f.secretary, f.id, f.objection("Mair", "Cadno"))
     announce(f.secretary, f.id)
   })
 }
@@ -295,18 +295,18 @@ test "no judge, rival or visitor can read why a poem was disqualified" {
   set_time_limit(15m)
   two_worlds.run(play, worlds => {
     f = festival()
-    take_two_out(f.secretary, f.judges)
+    take_two_out(f.secretary, f.judges())
     f.adjudicate("Alaw | Brân Cadno", "Alaw | Brân Cadno", "Alaw | Brân Cadno")
-    object(f.judges[1], f.id, "Cadno")
+    object(f.huw, f.id, "Cadno")
     (poem_id, judge_id) = (f.waiting()[0].poem_id, f.waiting()[0].judge_id)
     _ = worlds.secretly_either(
-      owner: f.poets[2],
-      outsiders: [copy f.judges[1], copy f.poets[1], anonymous()],
+      owner: f.cy,
+      outsiders: [copy f.huw, copy f.bo, anonymous()],
       () => f.secretary.post_call(Server.objections.uphold(f.id, poem_id, judge_id, "Copied.")),
       () => f.secretary.post_call(Server.objections.uphold(f.id, poem_id, judge_id, "In print.")),
     )
 
-    try_to_take_out([copy f.judges[1], copy f.poets[1]], f.id, poem_id, judge_id)
+    try_to_take_out([copy f.huw, copy f.bo], f.id, poem_id, judge_id)
     announce(f.secretary, f.id)
   })
 }

@@ -81,10 +81,10 @@ test "a line that has nothing to see doesn't count, and one that has a single ma
 test "a comment or a remark that has nothing to see is none" {
   play(() => {
     f = festival()
-    (ceri, text) = (f.judges[0], unseen_texts().join(""))
-    alaw = poem_id_of(ceri, f.id, "Alaw")
-    expect ceri.send(Server.desk.set_comment(f.id, alaw, Edit.of("", text))) == ""
-    _ = ceri.send(Server.desk.set_remarks(f.id, Edit.of("", text)))
+    text = unseen_texts().join("")
+    alaw = poem_id_of(f.mair, f.id, "Alaw")
+    expect f.mair.send(Server.desk.set_comment(f.id, alaw, Edit.of("", text))) == ""
+    _ = f.mair.send(Server.desk.set_remarks(f.id, Edit.of("", text)))
     f.adjudicate("Alaw | Brân Cadno", "Alaw | Brân Cadno", "Alaw | Brân Cadno")
     announce(f.secretary, f.id)
     expect anonymous().send(Server.results.outcome(f.id))?.remarks.size == 0
@@ -94,11 +94,11 @@ test "a comment or a remark that has nothing to see is none" {
 test "a reason that has nothing to see is refused" {
   play(() => {
     f = festival()
-    object(f.judges[1], f.id, "Alaw")
-    dais = f.objection("dai", "Alaw")
+    object(f.huw, f.id, "Alaw")
+    huws = f.objection("Huw", "Alaw")
     for text in unseen_texts() + [""] {
-      expect uphold(f.secretary, f.id, dais, text) fails e and e.message == "Enter a reason."
-      expect object(f.judges[0], f.id, "Alaw", text) fails e and e.message == "Enter a reason."
+      expect uphold(f.secretary, f.id, huws, text) fails e and e.message == "Enter a reason."
+      expect object(f.mair, f.id, "Alaw", text) fails e and e.message == "Enter a reason."
     }
   })
 }

@@ -4,8 +4,8 @@ import tasks
 import test_tabs { css, open_tab, role }
 import server/scenarios { becomes_true, checkpoint, wait }
 import ./cast {
-  adjudicate, announce, hand_over, judged_festival, list_of, object, open_festival, poem_by,
-  poem_id_of, rank_and_comment, rows_of, seated, sign, withdraw_late, work_of,
+  adjudicate, announce, hand_over, festival, list_of, object, open_festival, poem_by, poem_id_of,
+  rank_and_comment, rows_of, seated, sign, withdraw_late, work_of,
 }
 import ./competitions
 import ./desk { piles }
@@ -19,14 +19,14 @@ with scenarios
 
 test "a withdrawal changes the count, and its poet gets no comments and no mail" {
   play(() => {
-    f = judged_festival()
+    f = festival()
     f.adjudicate("Alaw Cadno Brân |", "Brân Alaw | Cadno", "Brân Alaw | Cadno")
     seen = f.count()
     expect rows_of(seen) == ["Alaw 1* 2* 2* = 5", "Brân 3* 1* 1* = 5", "Cadno 2* 3 3 = 8"]
     expect seen[0].verdict is :chaired
     wait(1m)
     since = checkpoint()
-    withdraw_late(f.poets[2], f.id)
+    withdraw_late(f.cy, f.id)
     expect f.secretary.send(Server.results.announce(f.id, Seen.of(seen))) fails e
       and e.code == "changed_elsewhere"
     expect rows_of(f.count()) == ["Brân 2* 1* 1* = 4", "Alaw 1* 2* 2* = 5"]
@@ -35,8 +35,8 @@ test "a withdrawal changes the count, and its poet gets no comments and no mail"
     shown = f.outcome()
     expect shown.chaired?.name == "Bo Evans" and shown.standings == f.count()
     expect (shown.disqualified_count, shown.withdrawn_count) == (0, 1)
-    expect f.poets[0].send(Server.competitions.one(f.id)).entry_count == 3
-    expect f.poets.map(it => it.send(Server.results.my_comments(f.id)).size) == [3, 3, 0]
+    expect f.ann.send(Server.competitions.one(f.id)).entry_count == 3
+    expect f.poets().map(it => it.send(Server.results.my_comments(f.id)).size) == [3, 3, 0]
     wait(1m)
     expect ["ann", "bo", "cy"].map(name => mail_to(name, since).size) == [1, 1, 0]
   })
@@ -44,27 +44,28 @@ test "a withdrawal changes the count, and its poet gets no comments and no mail"
 
 test "a judge signs without a poem that's out, and so does one who comes later" {
   play(() => {
-    f = judged_festival()
-    huw = f.judges[1]
-    cadno = poem_id_of(huw, f.id, "Cadno")
-    rank_and_comment(huw, f.id, "Alaw | Brân")
-    huw.send(Server.desk.place(f.id, cadno, :worthy, none))
-    expect sign(huw, f.id) fails e and e.message.starts_with("Rank every poem and comment")
-    on_old_screen = work_of(huw, f.id).ranking
+    f = festival()
+    cadno = poem_id_of(f.huw, f.id, "Cadno")
+    rank_and_comment(f.huw, f.id, "Alaw | Brân")
+    f.huw.send(Server.desk.place(f.id, cadno, :worthy, none))
+    expect sign(f.huw, f.id) fails e and e.message.starts_with("Rank every poem and comment")
+    on_old_screen = work_of(f.huw, f.id).ranking
 
-    withdraw_late(f.poets[2], f.id)
-    expect list_of(huw, f.id) == "Alaw | Brân"
-    expect work_of(huw, f.id).out.map(it => (it.pen_name, it.exit)) == [("Cadno", some(:withdrawn))]
+    withdraw_late(f.cy, f.id)
+    expect list_of(f.huw, f.id) == "Alaw | Brân"
+    expect work_of(f.huw, f.id).out.map(it => (it.pen_name, it.exit))
+      == [("Cadno", some(:withdrawn))]
     is_out = "That poem is out of the competition."
-    expect huw.send(Server.desk.place(f.id, cadno, :unworthy, none)) fails e and e.message == is_out
-    expect huw.send(Server.desk.set_comment(f.id, cadno, Edit.of("", "Da."))) fails e
+    expect f.huw.send(Server.desk.place(f.id, cadno, :unworthy, none)) fails e
       and e.message == is_out
-    expect object(huw, f.id, "Cadno") fails e and e.message == is_out
-    expect huw.send(Server.desk.draw_line(f.id, cadno)) fails e
+    expect f.huw.send(Server.desk.set_comment(f.id, cadno, Edit.of("", "Da."))) fails e
+      and e.message == is_out
+    expect object(f.huw, f.id, "Cadno") fails e and e.message == is_out
+    expect f.huw.send(Server.desk.draw_line(f.id, cadno)) fails e
       and e.message == "That poem isn't in your list."
-    expect huw.send(Server.desk.sign(f.id, Seen.of(on_old_screen))) fails e
+    expect f.huw.send(Server.desk.sign(f.id, Seen.of(on_old_screen))) fails e
       and e.code == "changed_elsewhere"
-    sign(huw, f.id)
+    sign(f.huw, f.id)
 
     f.release(:third)
     efa = seated(f.secretary, f.id, :third, "Efa")
@@ -75,8 +76,7 @@ test "a judge signs without a poem that's out, and so does one who comes later" 
 
 test "the poems under one that's out keep their side of the line, and still move as they should" {
   play(() => {
-    f = judged_festival()
-    mair = f.judges[0]
+    f = festival()
     (ranked, left) = each(
       ("Cadno | Alaw Brân", "| Alaw Brân"),
       ("Cadno Alaw | Brân", "Alaw | Brân"),
@@ -85,55 +85,55 @@ test "the poems under one that's out keep their side of the line, and still move
       ("Alaw Brân | Cadno", "Alaw Brân |"),
     )
 
-    rank_and_comment(mair, f.id, ranked)
-    withdraw_late(f.poets[2], f.id)
-    expect list_of(mair, f.id) == left
-    (alaw, bran) = (poem_id_of(mair, f.id, "Alaw"), poem_id_of(mair, f.id, "Brân"))
-    mair.send(Server.desk.draw_line(f.id, alaw))
-    expect list_of(mair, f.id) == "Alaw | Brân"
-    mair.send(Server.desk.place(f.id, bran, :worthy, alaw))
-    expect list_of(mair, f.id) == "Brân Alaw |"
+    rank_and_comment(f.mair, f.id, ranked)
+    withdraw_late(f.cy, f.id)
+    expect list_of(f.mair, f.id) == left
+    (alaw, bran) = (poem_id_of(f.mair, f.id, "Alaw"), poem_id_of(f.mair, f.id, "Brân"))
+    f.mair.send(Server.desk.draw_line(f.id, alaw))
+    expect list_of(f.mair, f.id) == "Alaw | Brân"
+    f.mair.send(Server.desk.place(f.id, bran, :worthy, alaw))
+    expect list_of(f.mair, f.id) == "Brân Alaw |"
   })
 }
 
 test "a late withdrawal is only for one's own poem, once, from the hand-over to the announcement" {
   play(() => {
-    f = judged_festival()
-    expect f.judges[0].send(Server.entries.withdraw_late(f.id, Seen.of(poem_by("Alaw")))) fails e
+    f = festival()
+    expect f.mair.send(Server.entries.withdraw_late(f.id, Seen.of(poem_by("Alaw")))) fails e
       and e.kind is :not_found
-    expect f.poets[1].send(Server.entries.withdraw_late(f.id, Seen.of(poem_by("Alaw")))) fails e
+    expect f.bo.send(Server.entries.withdraw_late(f.id, Seen.of(poem_by("Alaw")))) fails e
       and e.code == "changed_elsewhere"
-    withdraw_late(f.poets[2], f.id)
-    expect withdraw_late(f.poets[2], f.id) fails e and e.message == "Your poem is already out."
-    expect f.poets[2].send(Server.entries.withdraw(f.id, Seen.of(poem_by("Cadno")))) fails e
+    withdraw_late(f.cy, f.id)
+    expect withdraw_late(f.cy, f.id) fails e and e.message == "Your poem is already out."
+    expect f.cy.send(Server.entries.withdraw(f.id, Seen.of(poem_by("Cadno")))) fails e
       and e.kind is :forbidden
-    expect f.poets[2].send(Server.entries.mine(f.id)).poem == poem_by("Cadno")
+    expect f.cy.send(Server.entries.mine(f.id)).poem == poem_by("Cadno")
 
     f.adjudicate("Alaw | Brân", "Alaw | Brân", "Alaw | Brân")
     announce(f.secretary, f.id)
     too_late = "The result has already been announced."
-    expect withdraw_late(f.poets[0], f.id) fails e and e.message == too_late
-    expect object(f.judges[0], f.id, "Alaw") fails e and e.message == too_late
+    expect withdraw_late(f.ann, f.id) fails e and e.message == too_late
+    expect object(f.mair, f.id, "Alaw") fails e and e.message == too_late
   })
 }
 
 test "before the hand-over, a poem is deleted and not put out" {
   play(() => {
     f = open_festival()
-    expect withdraw_late(f.poets[0], f.id) fails e
+    expect withdraw_late(f.ann, f.id) fails e
       and e.message == "The poems haven't been handed over yet."
   })
 }
 
 test "the seated judges are mailed, without the pen name, and one who's only asked isn't" {
   play(() => {
-    f = judged_festival()
+    f = festival()
     third = copy f.secretary.send(Server.panel.places(f.id))[2]
     f.secretary.send(Server.panel.release(f.id, Seen.of(third)))
     f.secretary.send(Server.panel.ask(f.id, :third, third.holder?.id else panic("it was Non's")))
     wait(1m)
     since = checkpoint()
-    withdraw_late(f.poets[2], f.id)
+    withdraw_late(f.cy, f.id)
     wait(1m)
     [mail] = mail_to("mair", since) else panic("she gets one")
     expect mail.contains("/competitions/{f.id}/desk") and not mail.contains("Cadno")
@@ -144,15 +144,15 @@ test "the seated judges are mailed, without the pen name, and one who's only ask
 
 test "of an announcement and the winner's withdrawal at that moment, one is refused" {
   play(() => {
-    f = judged_festival()
+    f = festival()
     f.adjudicate("Alaw | Brân Cadno", "Alaw | Brân Cadno", "Alaw | Brân Cadno")
     both = [
       (copy f.secretary, Server.results.announce(f.id, Seen.of(f.count()))),
-      (copy f.poets[0], Server.entries.withdraw_late(f.id, Seen.of(poem_by("Alaw")))),
+      (copy f.ann, Server.entries.withdraw_late(f.id, Seen.of(poem_by("Alaw")))),
     ]
     statuses =
       simulate(only: [], () => tasks.map_index(2, i => both[i].0.post_call(both[i].1).status()))
-    is_out = f.poets[0].send(Server.entries.mine(f.id)).exit is not none
+    is_out = f.ann.send(Server.entries.mine(f.id)).exit is not none
     phase = f.secretary.send(Server.competitions.one(f.id)).phase
     expect if is_out {
       statuses == [400, 200] and phase is :judging
@@ -166,9 +166,9 @@ test "of an announcement and the winner's withdrawal at that moment, one is refu
 
 test "a poet is asked before they withdraw, and then isn't offered any comments" with test_tabs {
   play(() => {
-    f = judged_festival()
+    f = festival()
     f.adjudicate("Alaw Cadno Brân |", "Brân Alaw | Cadno", "Brân Alaw | Cadno")
-    tab = f.poets[2].open_tab("/competitions/{f.id}/entry")
+    tab = f.cy.open_tab("/competitions/{f.id}/entry")
     tab.click("Withdraw")
     expect tab.has_text(css("dialog"), "It will be out for good")
     tab.click("Cancel")
@@ -194,12 +194,12 @@ test "a poet who was told that they could enter again is asked afresh after the 
     with test_tabs {
   play(() => {
     f = open_festival()
-    tab = f.poets[0].open_tab("/competitions/{f.id}/entry")
+    tab = f.ann.open_tab("/competitions/{f.id}/entry")
     tab.click("Withdraw")
     hand_over(f.secretary, f.id)
     tab.click("Withdraw it")
     expect tab.screen().contains("You can still withdraw it for good.")
-    expect f.poets[0].send(Server.entries.mine(f.id)).exit is none
+    expect f.ann.send(Server.entries.mine(f.id)).exit is none
     wait(15s)
     tab.click("Withdraw")
     expect tab.has_text(css("dialog"), "It will be out for good")
@@ -209,16 +209,15 @@ test "a poet who was told that they could enter again is asked afresh after the 
 test "a desk lists a withdrawn poem apart, and an unsaved comment on it stops no signature"
     with test_tabs {
   play(() => {
-    f = judged_festival()
-    huw = f.judges[1]
-    rank_and_comment(huw, f.id, "Alaw | Brân")
-    huw.send(Server.desk.place(f.id, poem_id_of(huw, f.id, "Cadno"), :worthy, none))
-    tab = huw.open_tab("/competitions/{f.id}/desk")
+    f = festival()
+    rank_and_comment(f.huw, f.id, "Alaw | Brân")
+    f.huw.send(Server.desk.place(f.id, poem_id_of(f.huw, f.id, "Cadno"), :worthy, none))
+    tab = f.huw.open_tab("/competitions/{f.id}/desk")
     tab.click("Read Cadno")
     tab.type("Your comment to Cadno", "Half a thought")
     expect tab.is_disabled("Sign my adjudication")
 
-    withdraw_late(f.poets[2], f.id)
+    withdraw_late(f.cy, f.id)
     expect becomes_true(15s, () => piles(tab) == ["1 Alaw", "2 Brân", ""])
     expect tab.texts(css(".pile-out :is(strong, .badge)")) == ["Cadno", "Withdrawn"]
     expect tab.is_visible("Ranked 2 of 2") and tab.is_visible("Commented 2 of 2")
@@ -231,19 +230,19 @@ test "a desk lists a withdrawn poem apart, and an unsaved comment on it stops no
     tab.click("Sign")
 
     // The list changed while it was on the screen, so the page has him look at it once more.
-    expect tab.screen().contains("changed") and not work_of(huw, f.id).is_signed
+    expect tab.screen().contains("changed") and not work_of(f.huw, f.id).is_signed
     tab.click("Sign my adjudication")
     tab.click("Sign")
-    expect work_of(huw, f.id).is_signed
+    expect work_of(f.huw, f.id).is_signed
   })
 }
 
 test "a result with every poem in says nothing of any that are out" with test_tabs {
   play(() => {
-    f = judged_festival()
+    f = festival()
     f.adjudicate("Alaw | Brân Cadno", "Alaw | Brân Cadno", "Alaw | Brân Cadno")
     announce(f.secretary, f.id)
     expect open_tab("/competitions/{f.id}").count(css(".exits")) == 0
-    expect not f.poets[1].open_tab("/competitions/{f.id}/entry").is_visible("Withdraw")
+    expect not f.bo.open_tab("/competitions/{f.id}/entry").is_visible("Withdraw")
   })
 }
