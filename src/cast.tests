@@ -1,5 +1,6 @@
 // The people and the first steps that the scenes share.
-import calls { Edit, Seen }
+import calls { Edit, ExportCall, Seen }
+import tasks
 import time
 import server/scenarios { TestClient, anonymous }
 import ../share/fields { Notes }
@@ -220,4 +221,21 @@ pub fn Festival.outcome(self) -> Outcome {
 pub fn announce(secretary: TestClient, id: Str) {
   count = secretary.send(Server.results.preview(id)) else []
   secretary.send(Server.results.announce(id, Seen.of(count)))
+}
+
+// ## Races and faults
+
+// Sends each person's call at the same moment, and returns the replies' statuses. The rest of the
+// scene is played for each order that's tried.
+pub fn race(calls: [(TestClient, ExportCall<()>)]) -> List<Int> {
+  simulate(only: [], () => {
+    tasks.map_index(calls.size, i => calls[i].0.post_call(calls[i].1).status())
+  })
+}
+
+// Sends a call while the server crashes or its disk fails, and then again, as the page would.
+pub fn send_through_faults(person: TestClient, call: ExportCall<()>) {
+  same_call = person.with_header("idempotency-key", "once")
+  _ = simulate(() => same_call.post_call(call))
+  same_call.send(call)
 }

@@ -3,7 +3,8 @@ import test_tabs { BrowserTab, css }
 import server/scenarios { anonymous, kill, start, wait }
 import ./account { joined, signed_in }
 import ./cast {
-  Festival, adjudicate, festival, open_competition, poem_by, poem_id_of, seated, sign, work_of,
+  Festival, adjudicate, festival, open_competition, poem_by, poem_id_of, race, seated, sign,
+  work_of,
 }
 import ./count { ranking_of }
 import ./entries
@@ -121,16 +122,13 @@ test "of a signature and that judge's release at the same moment, one is refused
     f = festival()
     adjudicate(f.mair, f.id, "Alaw | Brân Cadno")
     f.mair.send(Server.desk.take_back_signature(f.id))
-    both = [
+    statuses = race([
       (copy f.mair, Server.desk.sign(f.id, Seen.of(work_of(f.mair, f.id).ranking))),
       (
         copy f.secretary,
         Server.panel.release(f.id, Seen.of(f.secretary.send(Server.panel.places(f.id))[0])),
       ),
-    ]
-
-    statuses =
-      simulate(only: [], () => tasks.map_index(2, i => both[i].0.post_call(both[i].1).status()))
+    ])
     holder = f.secretary.send(Server.panel.places(f.id))[0].holder
     expect if statuses[0] == 200 {
       statuses[1] == 400 and holder?.progress == :signed

@@ -6,7 +6,7 @@ import ../share/fields { Notes }
 import ../share/seats { Seat }
 import ./account { signed_in }
 import ./cast {
-  adjudicate, announce, hand_over, objections_of, poem_by, put_back, rename, usual_terms,
+  adjudicate, announce, hand_over, object, objections_of, poem_by, put_back, rename, usual_terms,
 }
 import ./competitions { Terms }
 import ./desk { Exit, Fate }

@@ -1,13 +1,12 @@
 // What a judge's moves do to a poem that's out, once it's put back.
 import calls { Edit, Seen }
-import tasks
 import test_tabs { role }
 import server/scenarios { checkpoint, kill, start, wait }
 import ../share/fields { Notes }
 import ../share/ranking { Pile }
 import ./cast {
-  Festival, adjudicate, announce, festival, list_of, object, poem_id_of, put_back, rank_and_comment,
-  rows_of, set_remarks, sign, uphold, work_of,
+  Festival, adjudicate, announce, festival, list_of, object, poem_id_of, put_back, race,
+  rank_and_comment, rows_of, set_remarks, sign, uphold, work_of,
 }
 import ./desk { piles }
 import ./main { play }
@@ -148,12 +147,10 @@ test "a move and putting the poem back at the same moment leave it unranked, whi
   play(() => {
     f = with_cadno_out()
     (bran, cadno) = (poem_id_of(f.huw, f.id, "Brân"), poem_id_of(f.huw, f.id, "Cadno"))
-    both = [
+    statuses = race([
       (copy f.huw, Server.desk.draw_line(f.id, bran, shown_out: [cadno])),
       (copy f.secretary, Server.objections.put_back(f.id, Seen.of(f.disqualified()[0]))),
-    ]
-    statuses =
-      simulate(only: [], () => tasks.map_index(2, i => both[i].0.post_call(both[i].1).status()))
+    ])
     expect statuses == [200, 200] and list_of(f.huw, f.id) == "Alaw Brân |"
   })
 }

@@ -1,10 +1,9 @@
 import calls { Seen }
-import tasks
 import test_tabs { css, open_tab, role }
 import server/scenarios { becomes_true, checkpoint, kill, start, wait }
 import ./cast {
-  announce, dismiss, festival, object, objections_of, open_competition, poem_by, poem_id_of,
-  rows_of, sign, uphold, withdraw_late, work_of,
+  announce, dismiss, festival, object, objections_of, open_competition, poem_by, poem_id_of, race,
+  rows_of, send_through_faults, sign, uphold, withdraw_late, work_of,
 }
 import ./competitions
 import ./desk { piles }
@@ -242,16 +241,12 @@ test "of two rulings, a withdrawal and a release at the same moment, one settles
     object(f.non, f.id, "Cadno")
     Waiting { poem_id, judge_id, .. } = f.objection("Non", "Cadno")
     third = copy f.secretary.send(Server.panel.places(f.id))[2]
-    at_once = [
+    statuses = race([
       (copy f.secretary, Server.objections.uphold(f.id, poem_id, judge_id, "Published before.")),
       (copy sian, Server.objections.dismiss(f.id, poem_id, judge_id)),
       (copy f.cy, Server.entries.withdraw_late(f.id, Seen.of(poem_by("Cadno")))),
       (sian, Server.panel.release(f.id, Seen.of(third))),
-    ]
-    statuses = simulate(
-      only: [],
-      () => tasks.map_index(4, i => at_once[i].0.post_call(at_once[i].1).status()),
-    )
+    ])
     entry = f.cy.send(Server.entries.mine(f.id))
     expect f.waiting().is_empty()
       and if statuses[0] == 200 {
@@ -269,12 +264,10 @@ test "of an announcement and an objection at that moment, one is refused" {
     f = festival()
     f.adjudicate("Alaw | Brân Cadno", "Alaw | Brân Cadno", "Alaw | Brân Cadno")
     alaw = poem_id_of(f.mair, f.id, "Alaw")
-    both = [
+    statuses = race([
       (copy f.secretary, Server.results.announce(f.id, Seen.of(f.count()))),
       (copy f.mair, Server.objections.object(f.id, alaw, "It's copied.")),
-    ]
-    statuses =
-      simulate(only: [], () => tasks.map_index(2, i => both[i].0.post_call(both[i].1).status()))
+    ])
     expect statuses.sorted() == [200, 400] and f.waiting().is_empty() == (statuses[0] == 200)
   })
 }
@@ -285,9 +278,7 @@ test "a poem is disqualified once, even if the server crashes or its disk fails"
     object(f.non, f.id, "Cadno")
     Waiting { poem_id, judge_id, .. } = f.objection("Non", "Cadno")
     upholding = Server.objections.uphold(f.id, poem_id, judge_id, "Published before.")
-    same_call = f.secretary.with_header("idempotency-key", "uphold")
-    _ = simulate(() => same_call.post_call(upholding))
-    same_call.send(upholding)
+    send_through_faults(f.secretary, upholding)
     expect f.cy.send(Server.entries.mine(f.id)).exit_reason == "Published before."
   })
 }

@@ -1,8 +1,7 @@
-import tasks
 import test_tabs { css }
 import server/scenarios { anonymous, becomes_true }
 import ./account { joined, signed_in }
-import ./cast { hand_over, open_competition, poem_by, seated, usual_terms }
+import ./cast { hand_over, open_competition, poem_by, race, seated, usual_terms }
 import ./main { play }
 import ./people { invited }
 import ./entries
@@ -81,10 +80,7 @@ test "a poem that's sent as the entries are handed over is either judged or refu
       (copy ann, Server.entries.withdraw(id, Seen.of(poem_by("Alaw")))),
     ]
 
-    [handing, entering, withdrawing] = simulate(
-      only: [],
-      () => tasks.map_index(3, i => at_once[i].0.post_call(at_once[i].1).status()),
-    ) else panic("there are three")
+    [handing, entering, withdrawing] = race(at_once) else panic("there are three")
     expect handing is 200 | 400 and entering is 200 | 403 and withdrawing is 200 | 403
     summary = admin.send(Server.competitions.one(id))
     expect summary.entry_count == [entering == 200, withdrawing != 200].count(is_in => is_in)

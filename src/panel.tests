@@ -1,7 +1,6 @@
-import tasks
 import server/scenarios
 import ./account { joined, signed_in }
-import ./cast { open_competition, poem_by, seated }
+import ./cast { open_competition, poem_by, race, seated }
 import ./entries
 import ./main { play }
 import ./people { invited }
@@ -36,13 +35,14 @@ test "a poet can be asked like anyone else, but has to withdraw before they judg
 
 test "someone who enters and takes their seat at the same moment does only one" {
   play(() => {
-    simulate(only: [], () => {
-      (admin, (ann, ann_id)) = (signed_in("admin"), invited("ann"))
-      id = open_competition(admin)
-      admin.send(Server.panel.ask(id, :senior, ann_id))
-      both = [Server.panel.take_seat(id), Server.entries.enter(id, poem_by("Alaw"))]
-      expect tasks.map_index(2, i => ann.post_call(both[i]).status()).sorted() == [200, 403]
-    })
+    (admin, (ann, ann_id)) = (signed_in("admin"), invited("ann"))
+    id = open_competition(admin)
+    admin.send(Server.panel.ask(id, :senior, ann_id))
+    statuses = race([
+      (copy ann, Server.panel.take_seat(id)),
+      (copy ann, Server.entries.enter(id, poem_by("Alaw"))),
+    ])
+    expect statuses.sorted() == [200, 403]
   })
 }
 

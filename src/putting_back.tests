@@ -1,11 +1,10 @@
 // A secretary puts back a poem that was disqualified by mistake.
 import calls { Edit, Seen }
-import tasks
 import test_tabs { BrowserTab, css }
 import server/scenarios { becomes_true, checkpoint, kill, start, wait }
 import ./cast {
-  adjudicate, announce, festival, list_of, object, objections_of, poem_id_of, put_back,
-  rank_and_comment, rows_of, seated, sign, uphold, withdraw_late, work_of,
+  adjudicate, announce, festival, list_of, object, objections_of, poem_id_of, put_back, race,
+  rank_and_comment, rows_of, seated, send_through_faults, sign, uphold, withdraw_late, work_of,
 }
 import ./desk { piles }
 import ./entries
@@ -277,8 +276,7 @@ test "of putting a poem back and an announcement or a signature without it, one 
 
     (sian, _) = invited("sian", :secretary)
     both = [(sian, Server.objections.put_back(f.id, Seen.of(f.disqualified()[0]))), other]
-    statuses =
-      simulate(only: [], () => tasks.map_index(2, i => both[i].0.post_call(both[i].1).status()))
+    statuses = race(both)
     is_in = f.cy.send(Server.entries.mine(f.id)).exit is none
     expect statuses == if is_in { [200, 400] } else { [400, 200] }
   })
@@ -315,9 +313,7 @@ test "a poem is put back once, even if the server crashes or its disk fails" {
     f = festival()
     f.disqualify("Cadno")
     putting_back = Server.objections.put_back(f.id, Seen.of(f.disqualified()[0]))
-    same_call = f.secretary.with_header("idempotency-key", "put-back")
-    _ = simulate(() => same_call.post_call(putting_back))
-    same_call.send(putting_back)
+    send_through_faults(f.secretary, putting_back)
     entry = f.cy.send(Server.entries.mine(f.id))
     expect entry.exit is none and entry.exit_reason is none
     expect objections_of(f.non, f.id) == ["Cadno overturned"]

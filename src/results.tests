@@ -5,7 +5,7 @@ import server/scenarios { anonymous, becomes_true, kill, start }
 import ./account
 import ./cast {
   Festival, adjudicate, announce, festival, hand_over, open_competition, open_festival, poem_id_of,
-  rank_and_comment, rename, set_remarks, sign,
+  race, rank_and_comment, rename, send_through_faults, set_remarks, sign,
 }
 import ./desk
 import ./main { play }
@@ -132,13 +132,10 @@ test "of an announcement and a signature that's taken back at that moment, one i
   play(() => {
     f = won_by_bo()
     count = f.secretary.send(Server.results.preview(f.id)) else panic("they've all signed")
-    both = [
+    statuses = race([
       (copy f.secretary, Server.results.announce(f.id, Seen.of(count))),
       (copy f.non, Server.desk.take_back_signature(f.id)),
-    ]
-
-    statuses =
-      simulate(only: [], () => tasks.map_index(2, i => both[i].0.post_call(both[i].1).status()))
+    ])
     expect statuses.sorted() == [200, 400]
     expect (anonymous().send(Server.results.outcome(f.id)) is not none) == (statuses[0] == 200)
   })
@@ -148,9 +145,7 @@ test "an announcement is made once, even if the server crashes or its disk fails
   play(() => {
     f = won_by_bo()
     count = f.secretary.send(Server.results.preview(f.id)) else panic("they've all signed")
-    same_call = f.secretary.with_header("idempotency-key", "announce")
-    _ = simulate(() => same_call.post_call(Server.results.announce(f.id, Seen.of(count))))
-    same_call.send(Server.results.announce(f.id, Seen.of(count)))
+    send_through_faults(f.secretary, Server.results.announce(f.id, Seen.of(count)))
     expect anonymous().send(Server.competitions.one(f.id)).phase == :chaired("Bo Evans")
   })
 }

@@ -1,11 +1,10 @@
 // A poet withdraws after the hand-over, and their poem is out.
 import calls { Edit, Seen }
-import tasks
 import test_tabs { css, open_tab, role }
 import server/scenarios { becomes_true, checkpoint, wait }
 import ./cast {
-  adjudicate, announce, hand_over, festival, list_of, object, open_festival, poem_by, poem_id_of,
-  rank_and_comment, rows_of, seated, sign, withdraw_late, work_of,
+  adjudicate, announce, festival, hand_over, list_of, object, open_festival, poem_by, poem_id_of,
+  race, rank_and_comment, rows_of, seated, sign, withdraw_late, work_of,
 }
 import ./competitions
 import ./desk { piles }
@@ -146,12 +145,10 @@ test "of an announcement and the winner's withdrawal at that moment, one is refu
   play(() => {
     f = festival()
     f.adjudicate("Alaw | Brân Cadno", "Alaw | Brân Cadno", "Alaw | Brân Cadno")
-    both = [
+    statuses = race([
       (copy f.secretary, Server.results.announce(f.id, Seen.of(f.count()))),
       (copy f.ann, Server.entries.withdraw_late(f.id, Seen.of(poem_by("Alaw")))),
-    ]
-    statuses =
-      simulate(only: [], () => tasks.map_index(2, i => both[i].0.post_call(both[i].1).status()))
+    ])
     is_out = f.ann.send(Server.entries.mine(f.id)).exit is not none
     phase = f.secretary.send(Server.competitions.one(f.id)).phase
     expect if is_out {
