@@ -118,6 +118,18 @@ pub fn list_of(judge: TestClient, id: Str) -> Text {
   words.join(" ")
 }
 
+// Puts a poem just above another, or else last in its pile.
+pub fn place(judge: TestClient, id: Str, pen_name: Str, pile: Pile, before: Str? = none) {
+  before_id = before.map(other => poem_id_of(judge, id, other))
+  judge.send(Server.desk.place(id, poem_id_of(judge, id, pen_name), pile, before_id))
+}
+
+// Draws the line under a poem, or over them all.
+pub fn draw_line(judge: TestClient, id: Str, last_worthy: Str?) {
+  poem_id = last_worthy.map(pen_name => poem_id_of(judge, id, pen_name))
+  judge.send(Server.desk.draw_line(id, poem_id))
+}
+
 pub fn adjudicate(judge: TestClient, id: Str, written: Str) {
   rank_and_comment(judge, id, written)
   sign(judge, id)
@@ -190,6 +202,11 @@ pub fn Festival.disqualified(self) -> List<Disqualified> {
 
 pub fn put_back(secretary: TestClient, id: Str, poem: Disqualified) {
   secretary.send(Server.objections.put_back(id, Seen.of(poem)))
+}
+
+pub fn Festival.put_back(self, pen_name: Str) {
+  poem = @disqualified().first_where(it => it.pen_name == pen_name) else panic("it isn't out")
+  put_back(@secretary, @id, poem)
 }
 
 pub fn Festival.release(self, seat: Seat) {

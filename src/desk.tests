@@ -3,8 +3,8 @@ import test_tabs { BrowserTab, css }
 import server/scenarios { anonymous, kill, start, wait }
 import ./account { joined, signed_in }
 import ./cast {
-  Festival, adjudicate, festival, open_competition, poem_by, poem_id_of, race, seated, sign,
-  work_of,
+  Festival, adjudicate, draw_line, festival, open_competition, place, poem_by, poem_id_of, race,
+  rank_and_comment, seated, sign, work_of,
 }
 import ./count { ranking_of }
 import ./entries
@@ -52,15 +52,16 @@ test "signing takes a rank and a comment for every poem" {
   play(() => {
     f = festival()
     unfinished = "Rank every poem and comment on each before you sign."
-    expect adjudicate(f.mair, f.id, "Alaw | Brân") fails e and e.message == unfinished
+    rank_and_comment(f.mair, f.id, "Alaw | Brân")
+    expect sign(f.mair, f.id) fails e and e.message == unfinished
     cadno = poem_id_of(f.mair, f.id, "Cadno")
-    f.mair.send(Server.desk.place(f.id, cadno, :unworthy, none))
+    place(f.mair, f.id, "Cadno", :unworthy)
     _ = f.mair.send(Server.desk.set_comment(f.id, cadno, Edit.of("", " \n")))
     expect sign(f.mair, f.id) fails e and e.message == unfinished
 
     _ = f.mair.send(Server.desk.set_comment(f.id, cadno, Edit.of("", "Promising.")))
     on_old_screen = work_of(f.mair, f.id).ranking
-    f.mair.send(Server.desk.draw_line(f.id, none))
+    draw_line(f.mair, f.id, none)
     expect f.mair.send(Server.desk.sign(f.id, Seen.of(on_old_screen))) fails e
       and e.code == "changed_elsewhere"
     sign(f.mair, f.id)
@@ -86,17 +87,12 @@ test "a judge who has signed is neither replaced nor changes a thing, until they
     adjudicate(f.mair, f.id, "Alaw | Brân Cadno")
     kill()
     start([])
-    expect f.mair.send(Server.desk.draw_line(f.id, none)) fails e
-      and e.message.starts_with("You've signed")
-    expect f.secretary.send(
-      Server.panel.release(f.id, Seen.of(f.secretary.send(Server.panel.places(f.id))[0]))
-    ) fails e and e.message.starts_with("They've signed")
+    expect draw_line(f.mair, f.id, none) fails e and e.message.starts_with("You've signed")
+    expect f.release(:senior) fails e and e.message.starts_with("They've signed")
 
     f.mair.send(Server.desk.take_back_signature(f.id))
-    f.mair.send(Server.desk.draw_line(f.id, none))
-    f.secretary.send(
-      Server.panel.release(f.id, Seen.of(f.secretary.send(Server.panel.places(f.id))[0]))
-    )
+    draw_line(f.mair, f.id, none)
+    f.release(:senior)
     expect f.mair.send(Server.desk.overview(f.id)) fails e and e.kind is :forbidden
     expect work_of(seated(f.secretary, f.id, :senior, "gwen"), f.id).ranking == Ranking {}
   })
@@ -198,7 +194,7 @@ test "a judge reads, places, moves the line, comments and signs" with test_tabs 
 test "a move shows at once, and goes back if it can't be saved" with test_tabs {
   play(() => {
     f = festival()
-    expect adjudicate(f.mair, f.id, "Alaw Brân |") fails _
+    rank_and_comment(f.mair, f.id, "Alaw Brân |")
     tab = f.mair.open_tab("/competitions/{f.id}/desk")
     move_up(tab, "Brân")
     tab.reload()
@@ -360,7 +356,7 @@ test "a judge can sign just when what they've typed has been saved, wherever the
 test "a poem is dragged from the unplaced to just above another, across the line" with test_tabs {
   play(() => {
     f = festival()
-    expect adjudicate(f.mair, f.id, "Alaw | Brân") fails _
+    rank_and_comment(f.mair, f.id, "Alaw | Brân")
     tab = f.mair.open_tab("/competitions/{f.id}/desk")
     tab.resize(1280, 1200)
     tab.point_at(css("li", showing: "Cadno"), 20.0, 20.0)

@@ -5,8 +5,8 @@ import server/scenarios { checkpoint, kill, start, wait }
 import ../share/fields { Notes }
 import ../share/ranking { Pile }
 import ./cast {
-  Festival, adjudicate, announce, festival, list_of, object, poem_id_of, put_back, race,
-  rank_and_comment, rows_of, set_remarks, sign, uphold, work_of,
+  Festival, adjudicate, announce, draw_line, festival, list_of, place, poem_id_of, race,
+  rank_and_comment, rows_of, set_remarks, sign, work_of,
 }
 import ./desk { piles }
 import ./main { play }
@@ -15,46 +15,30 @@ import ./objections
 
 with scenarios
 
-// Huw puts a poem last in a pile.
-fn place(f: Festival, pen_name: Str, pile: Pile) {
-  f.huw.send(Server.desk.place(f.id, poem_id_of(f.huw, f.id, pen_name), pile, none))
-}
-
-// Huw draws his line under a poem, or over them all.
-fn draw_line(f: Festival, last_worthy: Str?) {
-  poem_id = last_worthy.map(pen_name => poem_id_of(f.huw, f.id, pen_name))
-  f.huw.send(Server.desk.draw_line(f.id, poem_id))
-}
-
-fn bring_back(f: Festival, pen_name: Str) {
-  poem = f.disqualified().first_where(it => it.pen_name == pen_name) else panic("it isn't out")
-  put_back(f.secretary, f.id, poem)
-}
-
 test "a poem that's put back doesn't win by a mark that nobody gave" {
   play(() => {
     f = festival()
     f.adjudicate("Cadno Alaw | Brân", "Alaw | Cadno Brân", "| Cadno Brân Alaw")
     f.disqualify("Cadno")
     f.huw.send(Server.desk.take_back_signature(f.id))
-    draw_line(f, "Brân")
+    draw_line(f.huw, f.id, "Brân")
     sign(f.huw, f.id)
     wait(1m)
     since = checkpoint()
-    expect bring_back(f, "Cadno") fails e and e.message.starts_with("A judge has signed without")
+    expect f.put_back("Cadno") fails e and e.message.starts_with("A judge has signed without")
     wait(1m)
     expect ["cy", "mair", "huw", "non", "admin"].all(name => mail_to(name, since).is_empty())
     expect rows_of(f.count()) == ["Alaw 1* 1* 2 = 4", "Brân 2 2* 1 = 5"]
 
     f.huw.send(Server.desk.take_back_signature(f.id))
-    bring_back(f, "Cadno")
+    f.put_back("Cadno")
     expect f.judges().map(judge => (list_of(judge, f.id), work_of(judge, f.id).is_signed))
       == [("Cadno Alaw | Brân", true), ("Alaw Brân |", false), ("| Cadno Brân Alaw", true)]
     expect f.huw.send(Server.desk.reading(f.id, poem_id_of(f.huw, f.id, "Cadno"))).comment
       == "From Huw to Cadno."
     expect sign(f.huw, f.id) fails e and e.message.starts_with("Rank every poem")
 
-    place(f, "Cadno", :unworthy)
+    place(f.huw, f.id, "Cadno", :unworthy)
     sign(f.huw, f.id)
     announce(f.secretary, f.id)
     expect rows_of(f.outcome().standings)
@@ -77,9 +61,19 @@ test "a poem comes back unranked even after a move that was undone" {
   play(() => {
     f = with_cadno_out()
     (leaves_by_line, returns_by_line) = each((false, false), (true, true), (true, false))
-    if leaves_by_line { draw_line(f, none) } else { place(f, "Alaw", :unworthy) }
-    if returns_by_line { draw_line(f, "Alaw") } else { place(f, "Alaw", :worthy) }
-    bring_back(f, "Cadno")
+    if leaves_by_line {
+      draw_line(f.huw, f.id, none)
+    } else {
+      place(f.huw, f.id, "Alaw", :unworthy)
+    }
+
+    if returns_by_line {
+      draw_line(f.huw, f.id, "Alaw")
+    } else {
+      place(f.huw, f.id, "Alaw", :worthy)
+    }
+
+    f.put_back("Cadno")
     expect list_of(f.huw, f.id) == "Alaw | Brân" and work_of(f.huw, f.id).poems.size == 3
   })
 }
@@ -91,12 +85,12 @@ test "a comment, remarks, a signature and a move that changes nothing leave a po
     _ = f.huw.send(Server.desk.set_comment(f.id, poem_id_of(f.huw, f.id, "Alaw"), comment))
     set_remarks(f.huw, f.id, "A good year.")
     if each(false, true) {
-      place(f, "Alaw", :worthy)
-      draw_line(f, "Alaw")
+      place(f.huw, f.id, "Alaw", :worthy)
+      draw_line(f.huw, f.id, "Alaw")
     }
 
     sign(f.huw, f.id)
-    bring_back(f, "Cadno")
+    f.put_back("Cadno")
     expect list_of(f.huw, f.id) == "Alaw Cadno | Brân" and work_of(f.huw, f.id).is_signed
     announce(f.secretary, f.id)
     expect rows_of(f.outcome().standings)[..2] == ["Alaw 1* 1* 2* = 4", "Cadno 2* 2* 1* = 5"]
@@ -109,20 +103,19 @@ test "only the moves since a poem last went out count against it" {
     f = festival()
     rank_and_comment(f.huw, f.id, "Alaw | Cadno Brân")
     f.disqualify("Cadno")
-    draw_line(f, "Brân")
-    bring_back(f, "Cadno")
-    (cadno, bran) = (poem_id_of(f.huw, f.id, "Cadno"), poem_id_of(f.huw, f.id, "Brân"))
-    f.huw.send(Server.desk.place(f.id, cadno, :worthy, bran))
+    draw_line(f.huw, f.id, "Brân")
+    f.put_back("Cadno")
+    place(f.huw, f.id, "Cadno", :worthy, before: "Brân")
     sign(f.huw, f.id)
 
     f.disqualify("Cadno", objector: f.mair)
     is_moving = each(false, true)
     if is_moving {
       f.huw.send(Server.desk.take_back_signature(f.id))
-      draw_line(f, "Alaw")
+      draw_line(f.huw, f.id, "Alaw")
     }
 
-    bring_back(f, "Cadno")
+    f.put_back("Cadno")
     expect (list_of(f.huw, f.id), work_of(f.huw, f.id).is_signed)
       == if is_moving { ("Alaw | Brân", false) } else { ("Alaw Cadno Brân |", true) }
   })
@@ -133,11 +126,11 @@ test "a move counts only against the poems that were out then, even after a rest
     f = festival()
     rank_and_comment(f.huw, f.id, "Alaw Cadno | Brân")
     f.disqualify("Cadno")
-    draw_line(f, "Brân")
+    draw_line(f.huw, f.id, "Brân")
     f.disqualify("Brân")
     kill()
     start([])
-    for pen_name in each(["Cadno", "Brân"], ["Brân", "Cadno"]) { bring_back(f, pen_name) }
+    for pen_name in each(["Cadno", "Brân"], ["Brân", "Cadno"]) { f.put_back(pen_name) }
     expect list_of(f.huw, f.id) == "Alaw Brân |"
     expect work_of(f.huw, f.id).poems.size == 3
   })
@@ -169,7 +162,7 @@ test "a move that's made while a poem is out unranks it, even if it arrives once
 
     f = festival()
     rank_and_comment(f.huw, f.id, "Alaw Cadno | Brân")
-    if button is "Worthy" | "Not worthy" { place(f, "Brân", :unplaced) }
+    if button is "Worthy" | "Not worthy" { place(f.huw, f.id, "Brân", :unplaced) }
     f.disqualify("Cadno")
     desk = f.huw.open_tab("/competitions/{f.id}/desk")
     desk.click("Read Brân")
@@ -180,7 +173,7 @@ test "a move that's made while a poem is out unranks it, even if it arrives once
     }
 
     wait(1s)
-    bring_back(f, "Cadno")
+    f.put_back("Cadno")
     wait(1m)
     expect piles(desk) == [above, below, "Cadno"]
     desk.click("Read Cadno")
@@ -222,10 +215,10 @@ test "a judge's list is always the last one that they made, less the poems that 
       shown = struck(made, out)
       match step {
         :place(entry, pile) => if not is_signed and not out.has(entry.pen_name) {
-          place(f, entry.pen_name, pile)
+          place(f.huw, f.id, entry.pen_name, pile)
         }
         :draw_line(entry) => if not is_signed and shown.contains(entry?.pen_name else "|") {
-          draw_line(f, entry?.pen_name)
+          draw_line(f.huw, f.id, entry?.pen_name)
         }
         :sign_or_take_back => if is_signed {
           f.huw.send(Server.desk.take_back_signature(f.id))
@@ -238,14 +231,12 @@ test "a judge's list is always the last one that they made, less the poems that 
           // Each judge can object to it once.
           objector = f.judges().get(times_out.get(entry) else 0) else continue
           times_out.get_or_insert(entry, 0) += 1
-          object(objector, f.id, entry.pen_name)
-          uphold(f.secretary, f.id, f.waiting()[0])
+          f.disqualify(entry.pen_name, objector)
           out.push(entry.pen_name)
         } else if is_signed and not made.contains(entry.pen_name) {
-          expect bring_back(f, entry.pen_name) fails e
-            and e.message.starts_with("A judge has signed")
+          expect f.put_back(entry.pen_name) fails e and e.message.starts_with("A judge has signed")
         } else {
-          bring_back(f, entry.pen_name)
+          f.put_back(entry.pen_name)
           out.retain(pen_name => pen_name != entry.pen_name)
         }
       }

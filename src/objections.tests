@@ -2,8 +2,8 @@ import calls { Seen }
 import test_tabs { css, open_tab, role }
 import server/scenarios { becomes_true, checkpoint, kill, start, wait }
 import ./cast {
-  announce, dismiss, festival, object, objections_of, open_competition, poem_by, poem_id_of, race,
-  rows_of, send_through_faults, sign, uphold, withdraw_late, work_of,
+  announce, dismiss, draw_line, festival, object, objections_of, open_competition, poem_by,
+  poem_id_of, race, rows_of, send_through_faults, sign, uphold, withdraw_late, work_of,
 }
 import ./competitions
 import ./desk { piles }
@@ -159,7 +159,7 @@ test "an objection that's upheld takes the leader out, and a judge reconsiders h
     expect f.count().all(row => row.verdict is :not_worthy)
 
     f.huw.send(Server.desk.take_back_signature(f.id))
-    f.huw.send(Server.desk.draw_line(f.id, poem_id_of(f.huw, f.id, "Alaw")))
+    draw_line(f.huw, f.id, "Alaw")
     sign(f.huw, f.id)
     announce(f.secretary, f.id)
     if each(false, true) {

@@ -155,7 +155,7 @@ test "someone who was only asked to judge, or has been released, can change acco
     (admin, non) = (f.secretary, id_of(f.secretary, "non"))
     admin.send(Server.panel.ask(open_competition(admin), :senior, non))
     admin.send(Server.people.set_role(non, :secretary))
-    admin.send(Server.panel.release(f.id, Seen.of(admin.send(Server.panel.places(f.id))[2])))
+    f.release(:third)
     disable_and_enable(f.non, id_of(admin, "huw"))
   })
 }

@@ -3,8 +3,9 @@ import calls { Edit, Seen }
 import test_tabs { BrowserTab, css }
 import server/scenarios { becomes_true, checkpoint, kill, start, wait }
 import ./cast {
-  adjudicate, announce, festival, list_of, object, objections_of, poem_id_of, put_back, race,
-  rank_and_comment, rows_of, seated, send_through_faults, sign, uphold, withdraw_late, work_of,
+  adjudicate, announce, draw_line, festival, list_of, object, objections_of, place, poem_id_of,
+  put_back, race, rank_and_comment, rows_of, seated, send_through_faults, sign, uphold,
+  withdraw_late, work_of,
 }
 import ./desk { piles }
 import ./entries
@@ -44,7 +45,7 @@ test "a poem that's put back wins the chair, and nothing says that it was ever o
     f.adjudicate("Cadno Alaw | Brân", "Cadno | Alaw Brân", "Cadno | Brân Alaw")
     f.disqualify("Cadno")
     expect f.count().all(row => row.verdict is :not_worthy)
-    put_back(f.secretary, f.id, f.disqualified()[0])
+    f.put_back("Cadno")
     announce(f.secretary, f.id)
     if each(false, true) {
       kill()
@@ -84,10 +85,10 @@ test "a poem returns to where each judge had it, with their comment" {
     rank_and_comment(f.huw, f.id, "Alaw Cadno | Brân")
     (cadno, huws_desk) = (poem_id_of(f.huw, f.id, "Cadno"), work_of(f.huw, f.id))
     f.disqualify("Cadno")
-    put_back(f.secretary, f.id, f.disqualified()[0])
+    f.put_back("Cadno")
     expect list_of(f.huw, f.id) == "Alaw Cadno | Brân" and work_of(f.huw, f.id) == huws_desk
     expect f.huw.send(Server.desk.reading(f.id, cadno)).comment == "From Huw to Cadno."
-    f.huw.send(Server.desk.place(f.id, cadno, :unworthy, none))
+    place(f.huw, f.id, "Cadno", :unworthy)
     expect list_of(f.huw, f.id) == "Alaw | Brân Cadno"
     expect list_of(f.mair, f.id) == "|" and work_of(f.mair, f.id).poems.size == 3
   })
@@ -112,11 +113,10 @@ test "a poem comes back unranked if the line was moved while it was out, whereve
     rank_and_comment(f.huw, f.id, ranked)
     f.disqualify("Cadno")
     for last in lines.words() {
-      last_worthy = if last == "top" { none } else { some(poem_id_of(f.huw, f.id, last)) }
-      f.huw.send(Server.desk.draw_line(f.id, last_worthy))
+      draw_line(f.huw, f.id, if last == "top" { none } else { some(last) })
     }
 
-    put_back(f.secretary, f.id, f.disqualified()[0])
+    f.put_back("Cadno")
     expect list_of(f.huw, f.id) == returned
   })
 }
@@ -125,19 +125,18 @@ test "a poem that's put back twice returns to where the judge last had it" {
   play(() => {
     f = festival()
     rank_and_comment(f.huw, f.id, "Alaw | Cadno Brân")
-    (alaw, cadno) = (poem_id_of(f.huw, f.id, "Alaw"), poem_id_of(f.huw, f.id, "Cadno"))
     f.disqualify("Cadno")
-    f.huw.send(Server.desk.draw_line(f.id, alaw))
-    put_back(f.secretary, f.id, f.disqualified()[0])
+    draw_line(f.huw, f.id, "Alaw")
+    f.put_back("Cadno")
     if each(true, false) {
-      f.huw.send(Server.desk.place(f.id, cadno, :worthy, none))
+      place(f.huw, f.id, "Cadno", :worthy)
     } else {
-      f.huw.send(Server.desk.draw_line(f.id, cadno))
+      draw_line(f.huw, f.id, "Cadno")
     }
 
     f.disqualify("Cadno", objector: f.mair)
-    f.huw.send(Server.desk.draw_line(f.id, alaw))
-    put_back(f.secretary, f.id, f.disqualified()[0])
+    draw_line(f.huw, f.id, "Alaw")
+    f.put_back("Cadno")
     expect list_of(f.huw, f.id) == "Alaw Cadno | Brân"
   })
 }
@@ -147,9 +146,8 @@ test "a poem comes back unranked if another was moved while it was out" {
     f = festival()
     rank_and_comment(f.huw, f.id, "Alaw Cadno | Brân")
     f.disqualify("Cadno")
-    (alaw, bran) = (poem_id_of(f.huw, f.id, "Alaw"), poem_id_of(f.huw, f.id, "Brân"))
-    f.huw.send(Server.desk.place(f.id, bran, :worthy, alaw))
-    put_back(f.secretary, f.id, f.disqualified()[0])
+    place(f.huw, f.id, "Brân", :worthy, before: "Alaw")
+    f.put_back("Cadno")
     expect list_of(f.huw, f.id) == "Brân Alaw |"
   })
 }
@@ -227,7 +225,7 @@ test "a poem isn't put back until a judge who signed without it takes their sign
     rank_and_comment(f.non, f.id, "Cadno | Alaw Brân")
     poem_id = poem_id_of(f.huw, f.id, "Cadno")
     match each("neither", "rank", "comment") {
-      "rank" => f.huw.send(Server.desk.place(f.id, poem_id, :worthy, none))
+      "rank" => place(f.huw, f.id, "Cadno", :worthy)
       "comment" => _ = f.huw.send(Server.desk.set_comment(f.id, poem_id, Edit.of("", "Da.")))
       else => {}
     }
@@ -255,7 +253,7 @@ test "a poem is put back after the judge who objected has been replaced" {
     f.disqualify("Cadno")
     f.release(:third)
     efa = seated(f.secretary, f.id, :third, "Efa")
-    put_back(f.secretary, f.id, f.disqualified()[0])
+    f.put_back("Cadno")
     expect work_of(efa, f.id).poems.size == 3 and objections_of(efa, f.id).is_empty()
   })
 }

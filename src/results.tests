@@ -4,7 +4,7 @@ import test_tabs { BrowserTab, css, open_tab }
 import server/scenarios { anonymous, becomes_true, kill, start }
 import ./account
 import ./cast {
-  Festival, adjudicate, announce, festival, hand_over, open_competition, open_festival, poem_id_of,
+  Festival, adjudicate, announce, draw_line, festival, hand_over, open_competition, open_festival,
   race, rank_and_comment, rename, send_through_faults, set_remarks, sign,
 }
 import ./desk
@@ -34,7 +34,7 @@ test "nothing is counted or announced until all three have signed" {
 test "only the secretary sees the count or announces it, and comments wait for that" {
   play(() => {
     f = won_by_bo()
-    count = f.secretary.send(Server.results.preview(f.id)) else panic("they've all signed")
+    count = f.count()
     for other in [copy f.mair, copy f.bo] {
       expect other.send(Server.results.preview(f.id)) fails e and e.kind is :forbidden
       expect other.send(Server.results.announce(f.id, Seen.of(count))) fails e
@@ -51,7 +51,7 @@ test "the winner is named to everyone, and each poet gets just their own comment
     announce(f.secretary, f.id)
     kill()
     start([])
-    chaired = anonymous().send(Server.results.outcome(f.id))?.chaired else panic("it has a winner")
+    chaired = f.outcome().chaired else panic("it has a winner")
     expect chaired.name == "Bo Evans" and chaired.poem.pen_name == "Brân"
     for i, pen_name in ["Alaw", "Brân", "Cadno"] {
       expect f.poets()[i].send(Server.results.my_comments(f.id)).map(it => it.text)
@@ -65,9 +65,9 @@ test "the winner is named to everyone, and each poet gets just their own comment
 test "a count that has changed since the secretary saw it isn't announced" {
   play(() => {
     f = won_by_bo()
-    count = f.secretary.send(Server.results.preview(f.id)) else panic("they've all signed")
+    count = f.count()
     f.huw.send(Server.desk.take_back_signature(f.id))
-    f.huw.send(Server.desk.draw_line(f.id, none))
+    draw_line(f.huw, f.id, none)
     sign(f.huw, f.id)
     expect f.secretary.send(Server.results.announce(f.id, Seen.of(count))) fails e
       and e.code == "changed_elsewhere"
@@ -83,7 +83,7 @@ test "the announcement is final" {
     too_late = "The result has already been announced."
     expect announce(f.secretary, f.id) fails e and e.message == too_late
     expect f.mair.send(Server.desk.take_back_signature(f.id)) fails e and e.message == too_late
-    expect f.mair.send(Server.desk.draw_line(f.id, none)) fails e and e.message == too_late
+    expect draw_line(f.mair, f.id, none) fails e and e.message == too_late
   })
 }
 
@@ -124,16 +124,15 @@ test "a winner whose account has been disabled is announced by their own name" {
     f.adjudicate("Alaw | Brân Cadno", "Alaw | Brân Cadno", "Alaw | Brân Cadno")
     f.secretary.send(Server.people.set_disabled(id_of(f.secretary, "ann"), true))
     announce(f.secretary, f.id)
-    expect anonymous().send(Server.results.outcome(f.id))?.chaired?.name == "Ann Jones"
+    expect f.outcome().chaired?.name == "Ann Jones"
   })
 }
 
 test "of an announcement and a signature that's taken back at that moment, one is refused" {
   play(() => {
     f = won_by_bo()
-    count = f.secretary.send(Server.results.preview(f.id)) else panic("they've all signed")
     statuses = race([
-      (copy f.secretary, Server.results.announce(f.id, Seen.of(count))),
+      (copy f.secretary, Server.results.announce(f.id, Seen.of(f.count()))),
       (copy f.non, Server.desk.take_back_signature(f.id)),
     ])
     expect statuses.sorted() == [200, 400]
@@ -144,8 +143,7 @@ test "of an announcement and a signature that's taken back at that moment, one i
 test "an announcement is made once, even if the server crashes or its disk fails" {
   play(() => {
     f = won_by_bo()
-    count = f.secretary.send(Server.results.preview(f.id)) else panic("they've all signed")
-    send_through_faults(f.secretary, Server.results.announce(f.id, Seen.of(count)))
+    send_through_faults(f.secretary, Server.results.announce(f.id, Seen.of(f.count())))
     expect anonymous().send(Server.competitions.one(f.id)).phase == :chaired("Bo Evans")
   })
 }
@@ -160,7 +158,7 @@ test "remarks that are saved last make no poem worthy" {
     }
 
     announce(f.secretary, f.id)
-    shown = anonymous().send(Server.results.outcome(f.id)) else panic("it's announced")
+    shown = f.outcome()
     expect shown.chaired is none
     expect shown.standings.map(row => [row.senior, row.second, row.third].count(it => it.is_worthy))
       == [0, 0, 0]
@@ -172,11 +170,11 @@ test "remarks that are saved before the line is drawn are published" {
     f = festival()
     rank_and_comment(f.mair, f.id, "| Alaw Brân Cadno")
     set_remarks(f.mair, f.id, "A good year.")
-    f.mair.send(Server.desk.draw_line(f.id, poem_id_of(f.mair, f.id, "Alaw")))
+    draw_line(f.mair, f.id, "Alaw")
     sign(f.mair, f.id)
     for judge in f.judges()[1..] { adjudicate(judge, f.id, "Alaw | Brân Cadno") }
     announce(f.secretary, f.id)
-    shown = anonymous().send(Server.results.outcome(f.id)) else panic("it's announced")
+    shown = f.outcome()
     expect shown.remarks == [Letter { seat: :senior, judge: "Mair", text: "A good year." }]
   })
 }

@@ -165,7 +165,7 @@ test "nobody can tell how a judge is ranking" {
 
     // The secretary keeps this table, which is still right in only one of the worlds.
     f.adjudicate("Brân | Cadno Alaw", "Alaw | Brân Cadno", "Alaw | Brân Cadno")
-    guess = f.secretary.send(Server.results.preview(f.id)) else panic("they've all signed")
+    guess = f.count()
     for judge in [copy f.mair, copy f.non] { judge.send(Server.desk.take_back_signature(f.id)) }
     _ = worlds.secretly_either(
       owner: f.mair,

@@ -13,7 +13,6 @@ import ./entries
 import ./main { play }
 import ./office
 import ./people
-import ./results
 
 with scenarios
 
@@ -87,7 +86,7 @@ test "a comment or a remark that has nothing to see is none" {
     _ = f.mair.send(Server.desk.set_remarks(f.id, Edit.of("", text)))
     f.adjudicate("Alaw | Brân Cadno", "Alaw | Brân Cadno", "Alaw | Brân Cadno")
     announce(f.secretary, f.id)
-    expect anonymous().send(Server.results.outcome(f.id))?.remarks.size == 0
+    expect f.outcome().remarks.is_empty()
   })
 }
 

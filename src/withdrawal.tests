@@ -3,8 +3,8 @@ import calls { Edit, Seen }
 import test_tabs { css, open_tab, role }
 import server/scenarios { becomes_true, checkpoint, wait }
 import ./cast {
-  adjudicate, announce, festival, hand_over, list_of, object, open_festival, poem_by, poem_id_of,
-  race, rank_and_comment, rows_of, seated, sign, withdraw_late, work_of,
+  adjudicate, announce, draw_line, festival, hand_over, list_of, object, open_festival, place,
+  poem_by, poem_id_of, race, rank_and_comment, rows_of, seated, sign, withdraw_late, work_of,
 }
 import ./competitions
 import ./desk { piles }
@@ -12,6 +12,7 @@ import ./entries
 import ./main { play }
 import ./notices { mail_to }
 import ./panel
+import ./people { id_of }
 import ./results { cells }
 
 with scenarios
@@ -46,7 +47,7 @@ test "a judge signs without a poem that's out, and so does one who comes later" 
     f = festival()
     cadno = poem_id_of(f.huw, f.id, "Cadno")
     rank_and_comment(f.huw, f.id, "Alaw | Brân")
-    f.huw.send(Server.desk.place(f.id, cadno, :worthy, none))
+    place(f.huw, f.id, "Cadno", :worthy)
     expect sign(f.huw, f.id) fails e and e.message.starts_with("Rank every poem and comment")
     on_old_screen = work_of(f.huw, f.id).ranking
 
@@ -55,13 +56,11 @@ test "a judge signs without a poem that's out, and so does one who comes later" 
     expect work_of(f.huw, f.id).out.map(it => (it.pen_name, it.exit))
       == [("Cadno", some(:withdrawn))]
     is_out = "That poem is out of the competition."
-    expect f.huw.send(Server.desk.place(f.id, cadno, :unworthy, none)) fails e
-      and e.message == is_out
+    expect place(f.huw, f.id, "Cadno", :unworthy) fails e and e.message == is_out
     expect f.huw.send(Server.desk.set_comment(f.id, cadno, Edit.of("", "Da."))) fails e
       and e.message == is_out
     expect object(f.huw, f.id, "Cadno") fails e and e.message == is_out
-    expect f.huw.send(Server.desk.draw_line(f.id, cadno)) fails e
-      and e.message == "That poem isn't in your list."
+    expect draw_line(f.huw, f.id, "Cadno") fails e and e.message == "That poem isn't in your list."
     expect f.huw.send(Server.desk.sign(f.id, Seen.of(on_old_screen))) fails e
       and e.code == "changed_elsewhere"
     sign(f.huw, f.id)
@@ -87,10 +86,9 @@ test "the poems under one that's out keep their side of the line, and still move
     rank_and_comment(f.mair, f.id, ranked)
     withdraw_late(f.cy, f.id)
     expect list_of(f.mair, f.id) == left
-    (alaw, bran) = (poem_id_of(f.mair, f.id, "Alaw"), poem_id_of(f.mair, f.id, "Brân"))
-    f.mair.send(Server.desk.draw_line(f.id, alaw))
+    draw_line(f.mair, f.id, "Alaw")
     expect list_of(f.mair, f.id) == "Alaw | Brân"
-    f.mair.send(Server.desk.place(f.id, bran, :worthy, alaw))
+    place(f.mair, f.id, "Brân", :worthy, before: "Alaw")
     expect list_of(f.mair, f.id) == "Brân Alaw |"
   })
 }
@@ -127,9 +125,8 @@ test "before the hand-over, a poem is deleted and not put out" {
 test "the seated judges are mailed, without the pen name, and one who's only asked isn't" {
   play(() => {
     f = festival()
-    third = copy f.secretary.send(Server.panel.places(f.id))[2]
-    f.secretary.send(Server.panel.release(f.id, Seen.of(third)))
-    f.secretary.send(Server.panel.ask(f.id, :third, third.holder?.id else panic("it was Non's")))
+    f.release(:third)
+    f.secretary.send(Server.panel.ask(f.id, :third, id_of(f.secretary, "non")))
     wait(1m)
     since = checkpoint()
     withdraw_late(f.cy, f.id)
@@ -208,7 +205,7 @@ test "a desk lists a withdrawn poem apart, and an unsaved comment on it stops no
   play(() => {
     f = festival()
     rank_and_comment(f.huw, f.id, "Alaw | Brân")
-    f.huw.send(Server.desk.place(f.id, poem_id_of(f.huw, f.id, "Cadno"), :worthy, none))
+    place(f.huw, f.id, "Cadno", :worthy)
     tab = f.huw.open_tab("/competitions/{f.id}/desk")
     tab.click("Read Cadno")
     tab.type("Your comment to Cadno", "Half a thought")
