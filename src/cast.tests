@@ -62,16 +62,18 @@ pub data Festival {
 pub fn Festival.poets(self) -> List<TestClient> { [@ann, @bo, @cy] }
 pub fn Festival.judges(self) -> List<TestClient> { [@mair, @huw, @non] }
 
-// Entries are still open. The three poems are in, and the judges have taken their seats.
-pub fn open_festival() -> Festival {
+// Entries are open, and the judges have taken their seats. Without `has_poems`, nobody has entered.
+pub fn open_festival(has_poems: Bool = true) -> Festival {
   secretary = signed_in("admin")
   id = open_competition(secretary)
   (ann, bo, cy) = (joined("Ann Jones"), joined("Bo Evans"), joined("Cy Rees"))
+  if has_poems {
+    // Cadno comes first, so that the order of entry can't pass for that of the pen names.
+    cy.send(Server.entries.enter(id, poem_by("Cadno")))
+    ann.send(Server.entries.enter(id, poem_by("Alaw")))
+    bo.send(Server.entries.enter(id, poem_by("Brân")))
+  }
 
-  // Cadno comes first, so that the order of entry can't pass for that of the pen names.
-  cy.send(Server.entries.enter(id, poem_by("Cadno")))
-  ann.send(Server.entries.enter(id, poem_by("Alaw")))
-  bo.send(Server.entries.enter(id, poem_by("Brân")))
   mair = seated(secretary, id, :senior, "Mair")
   huw = seated(secretary, id, :second, "Huw")
   non = seated(secretary, id, :third, "Non")

@@ -7,8 +7,9 @@ import ../share/poem { Poem }
 import ../share/seats { Seat }
 import ./account { joined, signed_in }
 import ./cast {
-  adjudicate, announce, dismiss, festival, hand_over, object, open_competition, poem_by, poem_id_of,
-  put_back, seated, set_remarks, sign, uphold, usual_terms, withdraw_late,
+  Festival, adjudicate, announce, dismiss, festival, hand_over, object, open_competition,
+  open_festival, poem_by, poem_id_of, put_back, seated, set_remarks, sign, uphold, usual_terms,
+  withdraw_late,
 }
 import ./desk
 import ./entries
@@ -21,21 +22,11 @@ import ./results
 
 with scenarios
 
-// Takes another competition to its end, since two_worlds makes up its own calls to announce from
-// one that has worked. Returns its judges.
-fn announce_another(secretary: TestClient) -> List<TestClient> {
-  id = open_competition(secretary)
-  judges = Seat.all.map(seat => seated(secretary, id, seat, seat.name))
-  joined("iwan").send(Server.entries.enter(id, poem_by("Eos")))
-  hand_over(secretary, id)
-  for judge in judges { adjudicate(judge, id, "Eos |") }
-  announce(secretary, id)
-  judges
-}
-
-// The same for the calls that take a poem out or put it back. Its judge and its two poets are three
-// people whom the scene already has, since each new one multiplies the reads to try.
-fn take_two_out(secretary: TestClient, three: [TestClient]) {
+// two_worlds makes up the outsiders' writes from calls that have worked. So this makes, in other
+// competitions, those that a scene wouldn't: deleting one, taking a poem out and putting one back.
+// Its judge and its two poets are three people whom the scene already has, since each new one
+// multiplies the reads to try.
+fn warm_up(secretary: TestClient, three: [TestClient]) {
   (id, judge) = (open_competition(secretary), three[0])
   secretary.send(
     Server.panel.ask(id, :senior, id_of(secretary, judge.send(Server.account.my_name())))
@@ -55,6 +46,23 @@ fn take_two_out(secretary: TestClient, three: [TestClient]) {
   uphold(secretary, id, secretary.send(Server.objections.waiting(id))[0], "Un")
   put_back(secretary, id, secretary.send(Server.objections.disqualified(id))[0])
   withdraw_late(three[1], id)
+  secretary.send(Server.office.delete(open_competition(secretary), Seen.of(usual_terms())))
+}
+
+fn warmed_up(take f: Festival) -> Festival {
+  warm_up(f.secretary, f.judges())
+  f
+}
+
+// The same for a scene that won't reach its own announcement. Returns the other one's judges.
+fn announce_another(secretary: TestClient) -> List<TestClient> {
+  id = open_competition(secretary)
+  judges = Seat.all.map(seat => seated(secretary, id, seat, seat.name))
+  joined("iwan").send(Server.entries.enter(id, poem_by("Eos")))
+  hand_over(secretary, id)
+  for judge in judges { adjudicate(judge, id, "Eos |") }
+  announce(secretary, id)
+  judges
 }
 
 // Each outsider tries to take a poem out, in every way that there is. If one is the judge and
@@ -75,24 +83,21 @@ fn try_to_take_out(outsiders: [TestClient], id: Str, poem_id: Str, judge_id: Str
 test "no judge, secretary or rival can tell who wrote a poem that didn't win" {
   set_time_limit(15m)
   two_worlds.run(play, worlds => {
-    (admin, ann, bo, cy) = (signed_in("admin"), joined("ann"), joined("bo"), joined("cy"))
-    id = open_competition(admin)
-    judges = Seat.all.map(seat => seated(admin, id, seat, seat.name))
-    take_two_out(admin, judges)
-    admin.send(Server.office.delete(open_competition(admin), Seen.of(usual_terms())))
-    cy.send(Server.entries.enter(id, poem_by("Cadno")))
+    f = warmed_up(open_festival(has_poems: false))
+    f.cy.send(Server.entries.enter(f.id, poem_by("Cadno")))
     _ = worlds.secretly_either(
-      owner: ann,
-      outsiders: [copy judges[0], copy admin, cy, anonymous()],
-      () => ann.post_call(Server.entries.enter(id, poem_by("Alaw"))),
-      () => bo.post_call(Server.entries.enter(id, poem_by("Alaw"))),
+      owner: f.ann,
+      outsiders: [copy f.mair, copy f.secretary, copy f.cy, anonymous()],
+      () => f.ann.post_call(Server.entries.enter(f.id, poem_by("Alaw"))),
+      () => f.bo.post_call(Server.entries.enter(f.id, poem_by("Alaw"))),
     )
 
-    hand_over(admin, id)
-    alaw = poem_id_of(judges[0], id, "Alaw")
-    try_to_take_out([copy judges[0], copy admin, cy], id, alaw, id_of(admin, "senior"))
-    for judge in judges { adjudicate(judge, id, "Cadno Alaw |") }
-    announce(admin, id)
+    hand_over(f.secretary, f.id)
+    alaw = poem_id_of(f.mair, f.id, "Alaw")
+    outsiders = [copy f.mair, copy f.secretary, copy f.cy]
+    try_to_take_out(outsiders, f.id, alaw, id_of(f.secretary, "Mair"))
+    for judge in f.judges() { adjudicate(judge, f.id, "Cadno Alaw |") }
+    announce(f.secretary, f.id)
   })
 }
 
@@ -100,10 +105,7 @@ test "a secretary can't find out who has entered by asking them to judge" {
   set_time_limit(15m)
   two_worlds.run(play, worlds => {
     (admin, (ann, ann_id), bo) = (signed_in("admin"), invited("ann"), joined("bo"))
-    take_two_out(admin, announce_another(admin))
-
-    // two_worlds needs a call to delete that has worked, too.
-    admin.send(Server.office.delete(open_competition(admin), Seen.of(usual_terms())))
+    warm_up(admin, announce_another(admin))
     id = open_competition(admin)
     _ = worlds.secretly_either(
       owner: ann,
@@ -126,8 +128,7 @@ test "no admin, even a competing one, can tell from the accounts who else has en
   two_worlds.run(play, worlds => {
     (admin, (ann, ann_id), (bo, bo_id)) = (signed_in("admin"), invited("ann"), invited("bo"))
     (cy, cy_id) = invited("cy")
-    take_two_out(admin, announce_another(admin))
-    admin.send(Server.office.delete(open_competition(admin), Seen.of(usual_terms())))
+    warm_up(admin, announce_another(admin))
     id = open_competition(admin)
     bo.send(Server.entries.enter(id, poem_by("Brân")))
     admin.send(Server.people.set_role(bo_id, :admin))
@@ -159,7 +160,7 @@ test "no admin, even a competing one, can tell from the accounts who else has en
 test "nobody can tell how a judge is ranking" {
   set_time_limit(15m)
   two_worlds.run(play, worlds => {
-    f = festival()
+    f = festival()  // With a warm-up too, there would be more reads than two_worlds tries.
     alaw = poem_id_of(f.mair, f.id, "Alaw")
     _ = announce_another(f.secretary)
 
@@ -184,8 +185,7 @@ test "nobody can tell how a judge is ranking" {
 test "nobody but its poet can read a comment, even on the winning poem" {
   set_time_limit(15m)
   two_worlds.run(play, worlds => {
-    f = festival()
-    take_two_out(f.secretary, f.judges())
+    f = warmed_up(festival())
     _ = f.huw.send(Server.desk.set_remarks(f.id, Edit.of("", "A good year.")))
     f.adjudicate("Alaw | Brân Cadno", "Alaw | Brân Cadno", "Alaw | Brân Cadno")
     alaw = poem_id_of(f.mair, f.id, "Alaw")
@@ -228,26 +228,24 @@ test "while entries are open, no judge, rival or visitor can tell that someone h
 test "no secretary, rival or visitor can read a poem that didn't win, or its title" {
   set_time_limit(15m)
   two_worlds.run(play, worlds => {
-    (admin, ann, bo) = (signed_in("admin"), joined("ann"), joined("bo"))
-    id = open_competition(admin)
-    judges = Seat.all.map(seat => seated(admin, id, seat, seat.name))
-    take_two_out(admin, judges)
-    bo.send(Server.entries.enter(id, poem_by("Brân")))
+    f = warmed_up(open_festival(has_poems: false))
+    f.bo.send(Server.entries.enter(f.id, poem_by("Brân")))
     _ = worlds.secretly_either(
-      owner: ann,
-      outsiders: [copy admin, bo, anonymous()],
-      () => ann.post_call(Server.entries.enter(id, poem_by("Alaw"))),
-      () => ann.post_call(Server.entries.enter(id, Poem {
+      owner: f.ann,
+      outsiders: [copy f.secretary, copy f.bo, anonymous()],
+      () => f.ann.post_call(Server.entries.enter(f.id, poem_by("Alaw"))),
+      () => f.ann.post_call(Server.entries.enter(f.id, Poem {
         pen_name: "Alaw",
         title: "Trai",
         verse: "Un",
       })),
     )
 
-    hand_over(admin, id)
-    try_to_take_out([copy admin, bo], id, poem_id_of(judges[0], id, "Alaw"), id_of(admin, "senior"))
-    for judge in judges { adjudicate(judge, id, "Brân Alaw |") }
-    announce(admin, id)
+    hand_over(f.secretary, f.id)
+    outsiders = [copy f.secretary, copy f.bo]
+    try_to_take_out(outsiders, f.id, poem_id_of(f.mair, f.id, "Alaw"), id_of(f.secretary, "Mair"))
+    for judge in f.judges() { adjudicate(judge, f.id, "Brân Alaw |") }
+    announce(f.secretary, f.id)
   })
 }
 
@@ -274,8 +272,7 @@ test "no other judge, poet or competing secretary can tell that a judge has obje
 test "a disqualified poet can't tell who objected, or why" {
   set_time_limit(15m)
   two_worlds.run(play, worlds => {
-    f = festival()
-    take_two_out(f.secretary, f.judges())
+    f = warmed_up(festival())
     f.adjudicate("Alaw | Brân Cadno", "Alaw | Brân Cadno", "Alaw | Brân Cadno")
     cadno = poem_id_of(f.huw, f.id, "Cadno")
     _ = worlds.secretly_either(
@@ -294,8 +291,7 @@ test "a disqualified poet can't tell who objected, or why" {
 test "no judge, rival or visitor can read why a poem was disqualified" {
   set_time_limit(15m)
   two_worlds.run(play, worlds => {
-    f = festival()
-    take_two_out(f.secretary, f.judges())
+    f = warmed_up(festival())
     f.adjudicate("Alaw | Brân Cadno", "Alaw | Brân Cadno", "Alaw | Brân Cadno")
     object(f.huw, f.id, "Cadno")
     (poem_id, judge_id) = (f.waiting()[0].poem_id, f.waiting()[0].judge_id)
@@ -314,69 +310,61 @@ test "no judge, rival or visitor can read why a poem was disqualified" {
 test "no judge, secretary or rival can tell who wrote a poem that's out" {
   set_time_limit(15m)
   two_worlds.run(play, worlds => {
-    (admin, ann, bo, cy) = (signed_in("admin"), joined("ann"), joined("bo"), joined("cy"))
-    id = open_competition(admin)
-    judges = Seat.all.map(seat => seated(admin, id, seat, seat.name))
-    take_two_out(admin, judges)
-    admin.send(Server.office.delete(open_competition(admin), Seen.of(usual_terms())))
-    cy.send(Server.entries.enter(id, poem_by("Cadno")))
+    f = warmed_up(open_festival(has_poems: false))
+    f.cy.send(Server.entries.enter(f.id, poem_by("Cadno")))
 
     // Ann and Bo swap pen names between the worlds.
     _ = worlds.secretly_either(
-      owner: ann,
-      outsiders: [copy judges[0], copy admin, cy, anonymous()],
+      owner: f.ann,
+      outsiders: [copy f.mair, copy f.secretary, copy f.cy, anonymous()],
       () => {
-        ann.send(Server.entries.enter(id, poem_by("Alaw")))
-        bo.post_call(Server.entries.enter(id, poem_by("Brân")))
+        f.ann.send(Server.entries.enter(f.id, poem_by("Alaw")))
+        f.bo.post_call(Server.entries.enter(f.id, poem_by("Brân")))
       },
       () => {
-        bo.send(Server.entries.enter(id, poem_by("Alaw")))
-        ann.post_call(Server.entries.enter(id, poem_by("Brân")))
+        f.bo.send(Server.entries.enter(f.id, poem_by("Alaw")))
+        f.ann.post_call(Server.entries.enter(f.id, poem_by("Brân")))
       },
     )
 
-    hand_over(admin, id)
-    object(judges[0], id, "Alaw")
-    uphold(admin, id, admin.send(Server.objections.waiting(id))[0])
-    for poet in [ann, bo] {
-      if poet.send(Server.entries.mine(id)).exit is none { withdraw_late(poet, id) }
+    hand_over(f.secretary, f.id)
+    f.disqualify("Alaw", objector: f.mair)
+    for poet in [copy f.ann, copy f.bo] {
+      if poet.send(Server.entries.mine(f.id)).exit is none { withdraw_late(poet, f.id) }
     }
 
-    alaw = poem_id_of(judges[0], id, "Alaw")
-    try_to_take_out([copy judges[0], copy admin, cy], id, alaw, id_of(admin, "senior"))
-    for judge in judges { adjudicate(judge, id, "Cadno |") }
-    announce(admin, id)
+    alaw = poem_id_of(f.mair, f.id, "Alaw")
+    outsiders = [copy f.mair, copy f.secretary, copy f.cy]
+    try_to_take_out(outsiders, f.id, alaw, id_of(f.secretary, "Mair"))
+    for judge in f.judges() { adjudicate(judge, f.id, "Cadno |") }
+    announce(f.secretary, f.id)
   })
 }
 
 test "no judge, secretary or rival can tell who wrote a poem that's put back" {
   set_time_limit(15m)
   two_worlds.run(play, worlds => {
-    (admin, ann, bo, (cy, cy_id)) = (signed_in("admin"), joined("ann"), joined("bo"), invited("cy"))
-    id = open_competition(admin)
-    judges = Seat.all.map(seat => seated(admin, id, seat, seat.name))
-    take_two_out(admin, judges)
-    admin.send(Server.office.delete(open_competition(admin), Seen.of(usual_terms())))
-    cy.send(Server.entries.enter(id, poem_by("Cadno")))
-    admin.send(Server.people.set_role(cy_id, :secretary))
+    f = warmed_up(open_festival(has_poems: false))
+    f.cy.send(Server.entries.enter(f.id, poem_by("Cadno")))
+    f.secretary.send(Server.people.set_role(id_of(f.secretary, "cy"), :secretary))
     _ = worlds.secretly_either(
-      owner: ann,
-      outsiders: [copy judges[0], copy admin, copy cy, anonymous()],
-      () => ann.post_call(Server.entries.enter(id, poem_by("Alaw"))),
-      () => bo.post_call(Server.entries.enter(id, poem_by("Alaw"))),
+      owner: f.ann,
+      outsiders: [copy f.mair, copy f.secretary, copy f.cy, anonymous()],
+      () => f.ann.post_call(Server.entries.enter(f.id, poem_by("Alaw"))),
+      () => f.bo.post_call(Server.entries.enter(f.id, poem_by("Alaw"))),
     )
 
-    hand_over(admin, id)
-    object(judges[0], id, "Alaw")
-    uphold(admin, id, admin.send(Server.objections.waiting(id))[0])
-    alaw = copy admin.send(Server.objections.disqualified(id))[0]
-    for outsider in [copy judges[0], copy cy] {
-      expect put_back(outsider, id, alaw) fails e and e.kind is :forbidden
+    hand_over(f.secretary, f.id)
+    f.disqualify("Alaw", objector: f.mair)
+    alaw = copy f.disqualified()[0]
+    for outsider in [copy f.mair, copy f.cy] {
+      expect put_back(outsider, f.id, alaw) fails e and e.kind is :forbidden
     }
 
-    put_back(admin, id, alaw)
-    try_to_take_out([copy judges[0], copy admin, cy], id, alaw.poem_id, id_of(admin, "senior"))
-    for judge in judges { adjudicate(judge, id, "Cadno Alaw |") }
-    announce(admin, id)
+    put_back(f.secretary, f.id, alaw)
+    outsiders = [copy f.mair, copy f.secretary, copy f.cy]
+    try_to_take_out(outsiders, f.id, alaw.poem_id, id_of(f.secretary, "Mair"))
+    for judge in f.judges() { adjudicate(judge, f.id, "Cadno Alaw |") }
+    announce(f.secretary, f.id)
   })
 }
