@@ -1,4 +1,4 @@
-// What a judge's moves do to a poem that's out, once it's put back.
+// A judge's moves while a poem is out, and where they leave it once it's put back.
 import calls { Edit, Seen }
 import test_tabs { role }
 import server/scenarios { checkpoint, kill, start, wait }
@@ -6,7 +6,7 @@ import ../share/fields { Notes }
 import ../share/ranking { Pile }
 import ./cast {
   Festival, adjudicate, announce, draw_line, festival, list_of, place, poem_id_of, race,
-  rank_and_comment, rows_of, set_remarks, sign, work_of,
+  rank_and_comment, rows_of, set_remarks, sign, withdraw_late, work_of,
 }
 import ./desk { piles }
 import ./main { play }
@@ -14,6 +14,27 @@ import ./notices { mail_to }
 import ./objections
 
 with scenarios
+
+test "the poems under one that's out keep their side of the line, and still move as they should" {
+  play(() => {
+    f = festival()
+    (ranked, left) = each(
+      ("Cadno | Alaw Brân", "| Alaw Brân"),
+      ("Cadno Alaw | Brân", "Alaw | Brân"),
+      ("Alaw Cadno | Brân", "Alaw | Brân"),
+      ("Alaw | Cadno Brân", "Alaw | Brân"),
+      ("Alaw Brân | Cadno", "Alaw Brân |"),
+    )
+
+    rank_and_comment(f.mair, f.id, ranked)
+    withdraw_late(f.cy, f.id)
+    expect list_of(f.mair, f.id) == left
+    draw_line(f.mair, f.id, "Alaw")
+    expect list_of(f.mair, f.id) == "Alaw | Brân"
+    place(f.mair, f.id, "Brân", :worthy, before: "Alaw")
+    expect list_of(f.mair, f.id) == "Brân Alaw |"
+  })
+}
 
 test "a poem that's put back doesn't win by a mark that nobody gave" {
   play(() => {
@@ -44,6 +65,44 @@ test "a poem that's put back doesn't win by a mark that nobody gave" {
     expect rows_of(f.outcome().standings)
       == ["Cadno 1* 3 1 = 5", "Alaw 2* 1* 3 = 6", "Brân 3 2* 2 = 7"]
     expect f.outcome().chaired?.name == "Ann Jones"
+  })
+}
+
+test "a poem comes back unranked if the line was moved while it was out, wherever it stood" {
+  play(() => {
+    f = festival()
+
+    // Huw draws his line under each of the second in turn, where "top" is above them all.
+    (ranked, lines, returned) = each(
+      ("Cadno Alaw | Brân", "top", "| Alaw Brân"),
+      ("Cadno | Alaw Brân", "Alaw", "Alaw | Brân"),
+      ("Alaw Cadno Brân |", "Alaw", "Alaw | Brân"),
+      ("| Alaw Cadno Brân", "Alaw", "Alaw | Brân"),
+      ("Alaw | Cadno Brân", "Brân", "Alaw Brân |"),
+      ("Alaw | Cadno Brân", "Brân Alaw", "Alaw | Brân"),
+      ("Alaw Cadno | Brân", "top", "| Alaw Brân"),
+      ("Alaw Cadno | Brân", "top Alaw", "Alaw | Brân"),
+    )
+
+    rank_and_comment(f.huw, f.id, ranked)
+    f.disqualify("Cadno")
+    for last in lines.words() {
+      draw_line(f.huw, f.id, if last == "top" { none } else { some(last) })
+    }
+
+    f.put_back("Cadno")
+    expect list_of(f.huw, f.id) == returned
+  })
+}
+
+test "a poem comes back unranked if another was moved while it was out" {
+  play(() => {
+    f = festival()
+    rank_and_comment(f.huw, f.id, "Alaw Cadno | Brân")
+    f.disqualify("Cadno")
+    place(f.huw, f.id, "Brân", :worthy, before: "Alaw")
+    f.put_back("Cadno")
+    expect list_of(f.huw, f.id) == "Brân Alaw |"
   })
 }
 
@@ -118,6 +177,26 @@ test "only the moves since a poem last went out count against it" {
     f.put_back("Cadno")
     expect (list_of(f.huw, f.id), work_of(f.huw, f.id).is_signed)
       == if is_moving { ("Alaw | Brân", false) } else { ("Alaw Cadno Brân |", true) }
+  })
+}
+
+test "a poem that's put back twice returns to where the judge last had it" {
+  play(() => {
+    f = festival()
+    rank_and_comment(f.huw, f.id, "Alaw | Cadno Brân")
+    f.disqualify("Cadno")
+    draw_line(f.huw, f.id, "Alaw")
+    f.put_back("Cadno")
+    if each(true, false) {
+      place(f.huw, f.id, "Cadno", :worthy)
+    } else {
+      draw_line(f.huw, f.id, "Cadno")
+    }
+
+    f.disqualify("Cadno", objector: f.mair)
+    draw_line(f.huw, f.id, "Alaw")
+    f.put_back("Cadno")
+    expect list_of(f.huw, f.id) == "Alaw Cadno | Brân"
   })
 }
 

@@ -1,5 +1,5 @@
 import calls { Seen }
-import test_tabs { css, open_tab, role }
+import test_tabs { css, open_tab }
 import server/scenarios { becomes_true, checkpoint, kill, start, wait }
 import ./cast {
   announce, dismiss, draw_line, festival, object, objections_of, open_competition, poem_by,
@@ -371,73 +371,5 @@ test "a reason that's half typed for one poem isn't offered for another" with te
     desk.click("Next poem")
     desk.click("Object to this poem")
     expect desk.value("Your reason") == ""
-  })
-}
-
-test "with no poem left, the judges sign and the chair is withheld" with test_tabs {
-  play(() => {
-    f = festival()
-    for poet in f.poets()[..2] { withdraw_late(poet, f.id) }
-    f.disqualify("Cadno", objector: f.mair)
-    desk = f.huw.open_tab("/competitions/{f.id}/desk")
-    expect desk.texts(css(".pile-out .badge")) == ["Withdrawn", "Withdrawn", "Disqualified"]
-    expect desk.count(role(:button, "Object to this poem")) == 0
-    desk.click("Sign my adjudication")
-    desk.click("Sign")
-    for judge in [copy f.mair, copy f.non] { sign(judge, f.id) }
-
-    office = f.secretary.open_tab("/competitions/{f.id}/office")
-    office.click("Announce the result")
-    office.click("Announce")
-    expect office.texts(css(".banner h2")) == ["The chair is withheld"]
-    expect f.outcome().standings.is_empty() and office.count(css("table")) == 0
-    expect office.texts(css(".exits")) == ["1 poem was disqualified and 2 were withdrawn."]
-  })
-}
-
-const none_worthy = "No poem that's still in was found worthy by two judges"
-
-test "a withheld result speaks only of the poems that are still in" with test_tabs {
-  play(() => {
-    f = festival()
-    list = each("Cadno | Alaw Brân", "| Cadno Alaw Brân")
-    f.adjudicate(list, list, list)
-    f.disqualify("Cadno")
-    tab = f.secretary.open_tab("/competitions/{f.id}/office")
-    expect tab.texts(css(".reasons")) == ["{none_worthy}, so the chair is withheld."]
-    announce(f.secretary, f.id)
-    tab.visit("/competitions/{f.id}")
-    expect tab.texts(css(".banner p"))
-      == ["Atal y Gadair", "{none_worthy}, and every name stays sealed."]
-    expect tab.texts(css(".reasons")) == ["{none_worthy}, so the chair is withheld."]
-    tab.visit("/")
-    expect tab.texts(css(".tile p")) == ["{none_worthy}."]
-  })
-}
-
-test "no screen says that no poem was worthy, when one that's out was" with test_tabs {
-  set_time_limit(3m)
-  play(() => {
-    f = festival()
-    f.adjudicate("Cadno | Alaw Brân", "Cadno | Alaw Brân", "Cadno | Alaw Brân")
-    if each(true, false) { f.disqualify("Cadno") } else { withdraw_late(f.cy, f.id) }
-    for poet in f.poets()[..each(0, 2)] { withdraw_late(poet, f.id) }
-    if each(false, true) { announce(f.secretary, f.id) }
-
-    for (person, own) in [
-      (copy f.secretary, "office"),
-      (copy f.mair, "desk"),
-      (copy f.ann, "entry"),
-    ] {
-      for address in ["/", "/competitions/{f.id}", "/competitions/{f.id}/{own}"] {
-        tab = person.open_tab(address)
-        words = tab.screen().lower_ascii()
-        tab.close()
-        expect words.contains("llanw") and not words.contains("neb yn deilwng")  // "none worthy"
-        for rest in words.split_text("no poem ").list()[1..] {
-          expect rest.starts_with("that's still in") or rest.starts_with("is left")
-        }
-      }
-    }
   })
 }

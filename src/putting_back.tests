@@ -1,11 +1,11 @@
-// A secretary puts back a poem that was disqualified by mistake.
+// A secretary puts back a poem that was disqualified by mistake. moves.tests has what a judge's
+// moves do to it meanwhile.
 import calls { Edit, Seen }
 import test_tabs { BrowserTab, css }
 import server/scenarios { becomes_true, checkpoint, kill, start, wait }
 import ./cast {
-  adjudicate, announce, draw_line, festival, list_of, object, objections_of, place, poem_id_of,
-  put_back, race, rank_and_comment, rows_of, seated, send_through_faults, sign, uphold,
-  withdraw_late, work_of,
+  adjudicate, announce, festival, list_of, object, objections_of, place, poem_id_of, put_back, race,
+  rank_and_comment, rows_of, seated, send_through_faults, sign, uphold, withdraw_late, work_of,
 }
 import ./desk { piles }
 import ./entries
@@ -91,64 +91,6 @@ test "a poem returns to where each judge had it, with their comment" {
     place(f.huw, f.id, "Cadno", :unworthy)
     expect list_of(f.huw, f.id) == "Alaw | Brân Cadno"
     expect list_of(f.mair, f.id) == "|" and work_of(f.mair, f.id).poems.size == 3
-  })
-}
-
-test "a poem comes back unranked if the line was moved while it was out, wherever it stood" {
-  play(() => {
-    f = festival()
-
-    // Huw draws his line under each of the second in turn, where "top" is above them all.
-    (ranked, lines, returned) = each(
-      ("Cadno Alaw | Brân", "top", "| Alaw Brân"),
-      ("Cadno | Alaw Brân", "Alaw", "Alaw | Brân"),
-      ("Alaw Cadno Brân |", "Alaw", "Alaw | Brân"),
-      ("| Alaw Cadno Brân", "Alaw", "Alaw | Brân"),
-      ("Alaw | Cadno Brân", "Brân", "Alaw Brân |"),
-      ("Alaw | Cadno Brân", "Brân Alaw", "Alaw | Brân"),
-      ("Alaw Cadno | Brân", "top", "| Alaw Brân"),
-      ("Alaw Cadno | Brân", "top Alaw", "Alaw | Brân"),
-    )
-
-    rank_and_comment(f.huw, f.id, ranked)
-    f.disqualify("Cadno")
-    for last in lines.words() {
-      draw_line(f.huw, f.id, if last == "top" { none } else { some(last) })
-    }
-
-    f.put_back("Cadno")
-    expect list_of(f.huw, f.id) == returned
-  })
-}
-
-test "a poem that's put back twice returns to where the judge last had it" {
-  play(() => {
-    f = festival()
-    rank_and_comment(f.huw, f.id, "Alaw | Cadno Brân")
-    f.disqualify("Cadno")
-    draw_line(f.huw, f.id, "Alaw")
-    f.put_back("Cadno")
-    if each(true, false) {
-      place(f.huw, f.id, "Cadno", :worthy)
-    } else {
-      draw_line(f.huw, f.id, "Cadno")
-    }
-
-    f.disqualify("Cadno", objector: f.mair)
-    draw_line(f.huw, f.id, "Alaw")
-    f.put_back("Cadno")
-    expect list_of(f.huw, f.id) == "Alaw Cadno | Brân"
-  })
-}
-
-test "a poem comes back unranked if another was moved while it was out" {
-  play(() => {
-    f = festival()
-    rank_and_comment(f.huw, f.id, "Alaw Cadno | Brân")
-    f.disqualify("Cadno")
-    place(f.huw, f.id, "Brân", :worthy, before: "Alaw")
-    f.put_back("Cadno")
-    expect list_of(f.huw, f.id) == "Brân Alaw |"
   })
 }
 

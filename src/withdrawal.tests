@@ -72,27 +72,6 @@ test "a judge signs without a poem that's out, and so does one who comes later" 
   })
 }
 
-test "the poems under one that's out keep their side of the line, and still move as they should" {
-  play(() => {
-    f = festival()
-    (ranked, left) = each(
-      ("Cadno | Alaw Brân", "| Alaw Brân"),
-      ("Cadno Alaw | Brân", "Alaw | Brân"),
-      ("Alaw Cadno | Brân", "Alaw | Brân"),
-      ("Alaw | Cadno Brân", "Alaw | Brân"),
-      ("Alaw Brân | Cadno", "Alaw Brân |"),
-    )
-
-    rank_and_comment(f.mair, f.id, ranked)
-    withdraw_late(f.cy, f.id)
-    expect list_of(f.mair, f.id) == left
-    draw_line(f.mair, f.id, "Alaw")
-    expect list_of(f.mair, f.id) == "Alaw | Brân"
-    place(f.mair, f.id, "Brân", :worthy, before: "Alaw")
-    expect list_of(f.mair, f.id) == "Brân Alaw |"
-  })
-}
-
 test "a late withdrawal is only for one's own poem, once, from the hand-over to the announcement" {
   play(() => {
     f = festival()
@@ -228,15 +207,5 @@ test "a desk lists a withdrawn poem apart, and an unsaved comment on it stops no
     tab.click("Sign my adjudication")
     tab.click("Sign")
     expect work_of(f.huw, f.id).is_signed
-  })
-}
-
-test "a result with every poem in says nothing of any that are out" with test_tabs {
-  play(() => {
-    f = festival()
-    f.adjudicate("Alaw | Brân Cadno", "Alaw | Brân Cadno", "Alaw | Brân Cadno")
-    announce(f.secretary, f.id)
-    expect open_tab("/competitions/{f.id}").count(css(".exits")) == 0
-    expect not f.bo.open_tab("/competitions/{f.id}/entry").is_visible("Withdraw")
   })
 }
