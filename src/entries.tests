@@ -1,29 +1,15 @@
 import tasks
-import test_tabs { BrowserTab, css, open_tab }
+import test_tabs { css, open_tab }
 import server/saved_state
-import server/scenarios { TestClient, anonymous, kill, start, wait }
+import server/scenarios { anonymous, kill, start, wait }
 import ./account { join_by_form, joined, signed_in }
-import ./cast { hand_over, open_competition, open_festival, poem_by, usual_terms, work_of }
+import ./cast { open_competition, poem_by, usual_terms }
 import ./competitions { Terms }
 import ./main { play }
-import ./people { id_of, invited }
+import ./people { invited }
 import ./office
 
 with scenarios
-
-test "a poet has one poem in a competition, and may enter again after withdrawing it" {
-  play(() => {
-    (id, ann) = (open_competition(signed_in("admin")), joined("ann"))
-    ann.send(Server.entries.enter(id, poem_by("Alaw")))
-    expect ann.send(Server.entries.enter(id, poem_by("Eos"))) fails e
-      and e.message.starts_with("You've already entered")
-    expect ann.send(Server.entries.withdraw(id, Seen.of(poem_by("Eos")))) fails e
-      and e.code == "changed_elsewhere"
-    ann.send(Server.entries.withdraw(id, Seen.of(poem_by("Alaw"))))
-    ann.send(Server.entries.enter(id, poem_by("Eos")))
-    expect ann.send(Server.entries.mine(id)).poem == poem_by("Eos")
-  })
-}
 
 test "nobody else sees or changes a poem" {
   play(() => {
@@ -115,27 +101,6 @@ test "nothing is entered or revised after the closing time, unless that's moved"
     saved = admin.send(Server.competitions.one(id)).terms
     _ = admin.send(Server.office.set_terms(id, Edit.of(saved, usual_terms())))
     bo.send(Server.entries.enter(id, poem_by("Eos")))
-  })
-}
-
-test "a poem is withdrawn after the closing time, and the judges never see it" {
-  play(() => {
-    f = open_festival()
-    poem = poem_by("Brân")
-    closing_soon = Terms { ..usual_terms(), closes: Clock.now() + 1h }
-    _ = f.secretary.send(Server.office.set_terms(f.id, Edit.of(usual_terms(), closing_soon)))
-    wait(1h)
-    closed = "Entries have closed."
-    expect f.bo.send(Server.entries.revise(f.id, Edit.of(poem, poem))) fails e
-      and e.message == closed
-    expect f.bo.send(Server.entries.withdraw(f.id, Seen.of(poem))) fails e
-      and e.code == needs_warning
-    f.bo.send(Server.entries.withdraw(f.id, Seen.of(poem), is_warned: true))
-    expect f.bo.send(Server.entries.enter(f.id, poem)) fails e and e.message == closed
-
-    hand_over(f.secretary, f.id)
-    expect work_of(f.mair, f.id).poems.map(it => it.pen_name) == ["Alaw", "Cadno"]
-    expect f.bo.send(Server.competitions.one(f.id)).entry_count == 2
   })
 }
 
@@ -253,86 +218,5 @@ test "a poet who is still writing at the closing time is told, and can copy thei
     wait(11m)
     tab.reload()
     expect tab.is_visible("Entries have closed.") and tab.screen().contains("Daw'r llanw")
-  })
-}
-
-test "a poet who withdraws after the closing time is warned, even on a screen from before it"
-    with test_tabs {
-  play(() => {
-    terms = Terms { ..usual_terms(), closes: Clock.now() + 10m }
-    (id, ann) = (signed_in("admin").send(Server.office.open(terms)), joined("ann"))
-    ann.send(Server.entries.enter(id, poem_by("Alaw")))
-    tab = ann.open_tab("/competitions/{id}/entry")
-    wait(11m)
-    if each(false, true) {
-      tab.reload()
-      expect not tab.is_visible("Revise")
-    }
-
-    tab.click("Withdraw")
-    expect tab.has_text(css("dialog"), "Entries have closed, so you can't enter again.")
-    tab.click("Withdraw it")
-    expect ann.send(Server.entries.mine(id)).poem is none
-  })
-}
-
-const promise = "It will be deleted. You can enter again until entries close."
-const too_late = "It will be deleted. Entries have closed, so you can't enter again."
-
-// Bo has entered as Brân, and has his poem's screen open. Entries close in two minutes.
-fn near_closing_time() -> (Text, TestClient, BrowserTab) {
-  (admin, bo) = (signed_in("admin"), joined("bo"))
-  id = admin.send(Server.office.open(Terms { ..usual_terms(), closes: Clock.now() + 2m }))
-  bo.send(Server.entries.enter(id, poem_by("Brân")))
-  (id, copy bo, bo.open_tab("/competitions/{id}/entry"))
-}
-
-test "a poet who was told that they could enter again is asked afresh after the closing time"
-    with test_tabs {
-  play(() => {
-    (id, bo, tab) = near_closing_time()
-    wait(1m)
-    tab.click("Withdraw")
-    expect tab.has_text(css("dialog"), promise)
-
-    // The page sends a slow call again, so he confirms too late for that to arrive in time.
-    is_slow_to_arrive = each(false, true)
-    wait(if is_slow_to_arrive { 58s } else { 2m })
-    if is_slow_to_arrive { tab.set_network(:late_request(each(5s, 62s))) }
-    tab.click("Withdraw it")
-    wait(3m)
-    expect bo.send(Server.entries.mine(id)).poem == poem_by("Brân")
-    expect tab.has_text(css("dialog"), too_late)
-
-    is_sure = each(true, false)
-    tab.click(if is_sure { "Withdraw it" } else { "Cancel" })
-    expect (bo.send(Server.entries.mine(id)).poem is none) == is_sure
-    expect tab.is_visible("Your poem has been withdrawn.") == is_sure
-  })
-}
-
-test "a poet who withdraws in time is asked once, and enters again" with test_tabs {
-  play(() => {
-    (id, bo, tab) = near_closing_time()
-    tab.click("Withdraw")
-    tab.click("Withdraw it")
-    expect tab.count(css("dialog")) == 0 and tab.is_visible("Enter this poem")
-    bo.send(Server.entries.enter(id, poem_by("Brân")))
-  })
-}
-
-test "a poet who has been made a secretary isn't promised that they can enter again"
-    with test_tabs {
-  play(() => {
-    (id, bo, tab) = near_closing_time()
-    (admin, is_already_asked) = (signed_in("admin"), each(false, true))
-    if is_already_asked { tab.click("Withdraw") }
-    admin.send(Server.people.set_role(id_of(admin, "bo"), :secretary))
-    wait(15s)
-    tab.click(if is_already_asked { "Withdraw it" } else { "Withdraw" })
-    expect tab.has_text(css("dialog"), "You're now a secretary, so you can't enter again.")
-    expect bo.send(Server.entries.mine(id)).poem == poem_by("Brân")
-    tab.click("Withdraw it")
-    expect bo.send(Server.entries.mine(id)).poem is none
   })
 }

@@ -1,5 +1,5 @@
 import calls { Seen }
-import test_tabs { css, open_tab }
+import test_tabs { css }
 import server/scenarios { TestClient, anonymous, becomes_true, checkpoint }
 import ./account { login_of, mailed_code, signed_in }
 import ./cast { announce, hand_over, open_competition, open_festival, poem_by }

@@ -1,21 +1,72 @@
-// A poet withdraws after the hand-over, and their poem is out.
+// A poet withdraws their poem: while entries are open, once they've closed, or after the hand-over.
 import calls { Edit, Seen }
-import test_tabs { css, open_tab, role }
-import server/scenarios { becomes_true, checkpoint, wait }
+import test_tabs { BrowserTab, css, role }
+import server/scenarios { TestClient, becomes_true, checkpoint, wait }
+import ../share/withdrawing { needs_warning }
+import ./account { joined, signed_in }
 import ./cast {
-  adjudicate, announce, draw_line, festival, hand_over, list_of, object, open_festival, place,
-  poem_by, poem_id_of, race, rank_and_comment, rows_of, seated, sign, withdraw_late, work_of,
+  adjudicate, announce, draw_line, festival, hand_over, list_of, object, open_competition,
+  open_festival, place, poem_by, poem_id_of, race, rank_and_comment, rows_of, seated, sign,
+  usual_terms, withdraw_late, work_of,
 }
-import ./competitions
+import ./competitions { Terms }
 import ./desk { piles }
 import ./entries
 import ./main { play }
 import ./notices { mail_to }
+import ./office
 import ./panel
 import ./people { id_of }
 import ./results { cells }
 
 with scenarios
+
+// ## Until the hand-over, when the poem is deleted
+
+test "a poet has one poem in a competition, and may enter again after withdrawing it" {
+  play(() => {
+    (id, ann) = (open_competition(signed_in("admin")), joined("ann"))
+    ann.send(Server.entries.enter(id, poem_by("Alaw")))
+    expect ann.send(Server.entries.enter(id, poem_by("Eos"))) fails e
+      and e.message.starts_with("You've already entered")
+    expect ann.send(Server.entries.withdraw(id, Seen.of(poem_by("Eos")))) fails e
+      and e.code == "changed_elsewhere"
+    ann.send(Server.entries.withdraw(id, Seen.of(poem_by("Alaw"))))
+    ann.send(Server.entries.enter(id, poem_by("Eos")))
+    expect ann.send(Server.entries.mine(id)).poem == poem_by("Eos")
+  })
+}
+
+test "a poem is withdrawn after the closing time, and the judges never see it" {
+  play(() => {
+    f = open_festival()
+    poem = poem_by("Brân")
+    closing_soon = Terms { ..usual_terms(), closes: Clock.now() + 1h }
+    _ = f.secretary.send(Server.office.set_terms(f.id, Edit.of(usual_terms(), closing_soon)))
+    wait(1h)
+    closed = "Entries have closed."
+    expect f.bo.send(Server.entries.revise(f.id, Edit.of(poem, poem))) fails e
+      and e.message == closed
+    expect f.bo.send(Server.entries.withdraw(f.id, Seen.of(poem))) fails e
+      and e.code == needs_warning
+    f.bo.send(Server.entries.withdraw(f.id, Seen.of(poem), is_warned: true))
+    expect f.bo.send(Server.entries.enter(f.id, poem)) fails e and e.message == closed
+
+    hand_over(f.secretary, f.id)
+    expect work_of(f.mair, f.id).poems.map(it => it.pen_name) == ["Alaw", "Cadno"]
+    expect f.bo.send(Server.competitions.one(f.id)).entry_count == 2
+  })
+}
+
+test "before the hand-over, a poem is deleted and not put out" {
+  play(() => {
+    f = open_festival()
+    expect withdraw_late(f.ann, f.id) fails e
+      and e.message == "The poems haven't been handed over yet."
+  })
+}
+
+// ## After the hand-over, when the poem goes out
 
 test "a withdrawal changes the count, and its poet gets no comments and no mail" {
   play(() => {
@@ -87,17 +138,9 @@ test "a late withdrawal is only for one's own poem, once, from the hand-over to 
 
     f.adjudicate("Alaw | Brân", "Alaw | Brân", "Alaw | Brân")
     announce(f.secretary, f.id)
-    too_late = "The result has already been announced."
-    expect withdraw_late(f.ann, f.id) fails e and e.message == too_late
-    expect object(f.mair, f.id, "Alaw") fails e and e.message == too_late
-  })
-}
-
-test "before the hand-over, a poem is deleted and not put out" {
-  play(() => {
-    f = open_festival()
-    expect withdraw_late(f.ann, f.id) fails e
-      and e.message == "The poems haven't been handed over yet."
+    announced = "The result has already been announced."
+    expect withdraw_late(f.ann, f.id) fails e and e.message == announced
+    expect object(f.mair, f.id, "Alaw") fails e and e.message == announced
   })
 }
 
@@ -137,6 +180,103 @@ test "of an announcement and the winner's withdrawal at that moment, one is refu
 
 // ## Through the page
 
+test "a poet who withdraws after the closing time is warned, even on a screen from before it"
+    with test_tabs {
+  play(() => {
+    terms = Terms { ..usual_terms(), closes: Clock.now() + 10m }
+    (id, ann) = (signed_in("admin").send(Server.office.open(terms)), joined("ann"))
+    ann.send(Server.entries.enter(id, poem_by("Alaw")))
+    tab = ann.open_tab("/competitions/{id}/entry")
+    wait(11m)
+    if each(false, true) {
+      tab.reload()
+      expect not tab.is_visible("Revise")
+    }
+
+    tab.click("Withdraw")
+    expect tab.has_text(css("dialog"), "Entries have closed, so you can't enter again.")
+    tab.click("Withdraw it")
+    expect ann.send(Server.entries.mine(id)).poem is none
+  })
+}
+
+const promise = "It will be deleted. You can enter again until entries close."
+const too_late = "It will be deleted. Entries have closed, so you can't enter again."
+
+// Bo has entered as Brân, and has his poem's screen open. Entries close in two minutes.
+fn near_closing_time() -> (Text, TestClient, BrowserTab) {
+  (admin, bo) = (signed_in("admin"), joined("bo"))
+  id = admin.send(Server.office.open(Terms { ..usual_terms(), closes: Clock.now() + 2m }))
+  bo.send(Server.entries.enter(id, poem_by("Brân")))
+  (id, copy bo, bo.open_tab("/competitions/{id}/entry"))
+}
+
+test "a poet who was told that they could enter again is asked afresh after the closing time"
+    with test_tabs {
+  play(() => {
+    (id, bo, tab) = near_closing_time()
+    wait(1m)
+    tab.click("Withdraw")
+    expect tab.has_text(css("dialog"), promise)
+
+    // The page sends a slow call again, so he confirms too late for that to arrive in time.
+    is_slow_to_arrive = each(false, true)
+    wait(if is_slow_to_arrive { 58s } else { 2m })
+    if is_slow_to_arrive { tab.set_network(:late_request(each(5s, 62s))) }
+    tab.click("Withdraw it")
+    wait(3m)
+    expect bo.send(Server.entries.mine(id)).poem == poem_by("Brân")
+    expect tab.has_text(css("dialog"), too_late)
+
+    is_sure = each(true, false)
+    tab.click(if is_sure { "Withdraw it" } else { "Cancel" })
+    expect (bo.send(Server.entries.mine(id)).poem is none) == is_sure
+    expect tab.is_visible("Your poem has been withdrawn.") == is_sure
+  })
+}
+
+test "a poet who withdraws in time is asked once, and enters again" with test_tabs {
+  play(() => {
+    (id, bo, tab) = near_closing_time()
+    tab.click("Withdraw")
+    tab.click("Withdraw it")
+    expect tab.count(css("dialog")) == 0 and tab.is_visible("Enter this poem")
+    bo.send(Server.entries.enter(id, poem_by("Brân")))
+  })
+}
+
+test "a poet who has been made a secretary isn't promised that they can enter again"
+    with test_tabs {
+  play(() => {
+    (id, bo, tab) = near_closing_time()
+    (admin, is_already_asked) = (signed_in("admin"), each(false, true))
+    if is_already_asked { tab.click("Withdraw") }
+    admin.send(Server.people.set_role(id_of(admin, "bo"), :secretary))
+    wait(15s)
+    tab.click(if is_already_asked { "Withdraw it" } else { "Withdraw" })
+    expect tab.has_text(css("dialog"), "You're now a secretary, so you can't enter again.")
+    expect bo.send(Server.entries.mine(id)).poem == poem_by("Brân")
+    tab.click("Withdraw it")
+    expect bo.send(Server.entries.mine(id)).poem is none
+  })
+}
+
+test "a poet who was told that they could enter again is asked afresh after the hand-over"
+    with test_tabs {
+  play(() => {
+    f = open_festival()
+    tab = f.ann.open_tab("/competitions/{f.id}/entry")
+    tab.click("Withdraw")
+    hand_over(f.secretary, f.id)
+    tab.click("Withdraw it")
+    expect tab.screen().contains("You can still withdraw it for good.")
+    expect f.ann.send(Server.entries.mine(f.id)).exit is none
+    wait(15s)
+    tab.click("Withdraw")
+    expect tab.has_text(css("dialog"), "It will be out for good")
+  })
+}
+
 test "a poet is asked before they withdraw, and then isn't offered any comments" with test_tabs {
   play(() => {
     f = festival()
@@ -160,22 +300,6 @@ test "a poet is asked before they withdraw, and then isn't offered any comments"
     ]
 
     expect tab.is_visible("3 poems") and not tab.screen().contains("The judges have written")
-  })
-}
-
-test "a poet who was told that they could enter again is asked afresh after the hand-over"
-    with test_tabs {
-  play(() => {
-    f = open_festival()
-    tab = f.ann.open_tab("/competitions/{f.id}/entry")
-    tab.click("Withdraw")
-    hand_over(f.secretary, f.id)
-    tab.click("Withdraw it")
-    expect tab.screen().contains("You can still withdraw it for good.")
-    expect f.ann.send(Server.entries.mine(f.id)).exit is none
-    wait(15s)
-    tab.click("Withdraw")
-    expect tab.has_text(css("dialog"), "It will be out for good")
   })
 }
 
