@@ -3,7 +3,7 @@ import test_tabs { css, open_tab }
 import server/saved_state
 import server/scenarios { anonymous, kill, start, wait }
 import ./account { join_by_form, joined, signed_in }
-import ./cast { open_competition, poem_by, usual_terms }
+import ./cast { open_competition, open_festival, poem_by, usual_terms }
 import ./competitions { Terms }
 import ./main { play }
 import ./people { invited }
@@ -173,6 +173,19 @@ test "a visitor joins, enters a poem, revises it and withdraws it" with test_tab
     tab.click("Withdraw")
     tab.click("Withdraw it")
     expect tab.value("Poem") == ""
+  })
+}
+
+test "a revision that's canceled is forgotten" with test_tabs {
+  play(() => {
+    f = open_festival()
+    tab = f.ann.open_tab("/competitions/{f.id}/entry")
+    tab.click("Revise")
+    tab.type("Title", "Penllanw")
+    tab.click("Cancel")
+    expect tab.texts(css(".sheet h2")) == ["Cerdd Alaw"] and not tab.screen().contains("Penllanw")
+    tab.click("Revise")
+    expect tab.value("Title") == "Cerdd Alaw"
   })
 }
 

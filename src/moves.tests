@@ -5,13 +5,16 @@ import server/scenarios { checkpoint, kill, start, wait }
 import ../share/fields { Notes }
 import ../share/ranking { Pile }
 import ./cast {
-  Festival, adjudicate, announce, draw_line, festival, list_of, place, poem_id_of, race,
-  rank_and_comment, rows_of, set_remarks, sign, withdraw_late, work_of,
+  Festival, adjudicate, announce, draw_line, festival, hand_over, list_of, open_competition, place,
+  poem_by, poem_id_of, race, rank_and_comment, rows_of, set_remarks, sign, withdraw_late, work_of,
 }
 import ./desk { piles }
+import ./entries
 import ./main { play }
 import ./notices { mail_to }
 import ./objections
+import ./panel
+import ./people { id_of }
 
 with scenarios
 
@@ -212,6 +215,43 @@ test "a move counts only against the poems that were out then, even after a rest
     for pen_name in each(["Cadno", "Brân"], ["Brân", "Cadno"]) { f.put_back(pen_name) }
     expect list_of(f.huw, f.id) == "Alaw Brân |"
     expect work_of(f.huw, f.id).poems.size == 3
+  })
+}
+
+test "a move unranks every poem that's out, and keeps the comments on them" {
+  play(() => {
+    f = festival()
+    rank_and_comment(f.huw, f.id, "Alaw Cadno | Brân")
+    for pen_name in ["Cadno", "Brân"] { f.disqualify(pen_name) }
+    draw_line(f.huw, f.id, none)
+    for pen_name in ["Cadno", "Brân"] { f.put_back(pen_name) }
+    expect list_of(f.huw, f.id) == "| Alaw"
+    poems = work_of(f.huw, f.id).poems
+    expect poems.map(poem => f.huw.send(Server.desk.reading(f.id, poem.id)).comment)
+      == ["From Huw to Alaw.", "From Huw to Brân.", "From Huw to Cadno."]
+    expect sign(f.huw, f.id) fails e and e.message.starts_with("Rank every poem")
+  })
+}
+
+test "a move in another competition, or one that's refused, leaves a poem where it was" {
+  play(() => {
+    f = festival()
+    other = open_competition(f.secretary)
+    f.secretary.send(Server.panel.ask(other, :senior, id_of(f.secretary, "Huw")))
+    f.huw.send(Server.panel.take_seat(other))
+    for at, pen_name in ["Un", "Dau", "Tri"] {
+      f.poets()[at].send(Server.entries.enter(other, poem_by(pen_name)))
+    }
+
+    hand_over(f.secretary, other)
+    rank_and_comment(f.huw, other, "Un Dau | Tri")
+    rank_and_comment(f.huw, f.id, "Alaw Cadno | Brân")
+    f.disqualify("Cadno")
+    draw_line(f.huw, other, "Un")
+    expect place(f.huw, f.id, "Cadno", :unworthy) fails e
+      and e.message == "That poem is out of the competition."
+    f.put_back("Cadno")
+    expect list_of(f.huw, f.id) == "Alaw Cadno | Brân" and list_of(f.huw, other) == "Un | Dau Tri"
   })
 }
 

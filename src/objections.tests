@@ -361,6 +361,34 @@ test "a secretary dismisses one of two objections, and what they typed for it is
   })
 }
 
+test "a reason that's canceled is forgotten, and a blank one is refused in its dialog"
+    with test_tabs {
+  play(() => {
+    f = festival()
+    desk = f.huw.open_tab("/competitions/{f.id}/desk")
+    desk.click("Read Brân")
+    desk.click("Object to this poem")
+    desk.type("Your reason", "Half a thought")
+    desk.click("Cancel")
+    expect f.waiting().is_empty() and not desk.screen().contains("Half a thought")
+    desk.click("Object to this poem")
+    expect desk.value("Your reason") == ""
+    desk.type("Your reason", "Copied.")
+    desk.click("Send the objection")
+
+    office = f.secretary.open_tab("/competitions/{f.id}/office")
+    office.click("Uphold Huw's objection to Brân")
+    office.type("Your reason, for the poet", "   ")
+    office.click("Disqualify it")
+    expect office.texts(css("dialog .field-error")) == ["Enter a reason."]
+    expect f.waiting().map(it => it.reason) == ["Copied."]
+    office.type("Your reason, for the poet", "Published before.")
+    office.click("Disqualify it")
+    expect office.count(css("dialog")) == 0
+    expect f.bo.send(Server.entries.mine(f.id)).exit_reason == "Published before."
+  })
+}
+
 test "a reason that's half typed for one poem isn't offered for another" with test_tabs {
   play(() => {
     f = festival()

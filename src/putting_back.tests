@@ -63,6 +63,24 @@ test "a poem that's put back wins the chair, and nothing says that it was ever o
   })
 }
 
+test "the count follows each poem that's put back, and nobody has to sign again" {
+  play(() => {
+    f = festival()
+    f.adjudicate("Cadno Brân Alaw |", "Alaw Cadno | Brân", "Brân | Alaw Cadno")
+    for pen_name in ["Alaw", "Brân", "Cadno"] { f.disqualify(pen_name) }
+    expect f.count().is_empty()
+    f.put_back("Alaw")
+    expect rows_of(f.count()) == ["Alaw 1* 1* 1 = 3"] and f.count()[0].verdict is :chaired
+    f.put_back("Brân")
+    expect rows_of(f.count()) == ["Brân 1* 2 1* = 4", "Alaw 2* 1* 2 = 5"]
+    expect f.count()[0].verdict is :chaired
+    f.put_back("Cadno")
+    expect rows_of(f.count()) == ["Cadno 1* 2* 3 = 6", "Brân 2* 3 1* = 6", "Alaw 3* 1* 2 = 6"]
+    announce(f.secretary, f.id)
+    expect f.outcome().chaired?.name == "Cy Rees"
+  })
+}
+
 test "a count that was opened before a poem was put back can't be announced" {
   play(() => {
     f = festival()

@@ -1,7 +1,7 @@
 import calls { Edit }
 import tasks
 import test_tabs { BrowserTab, css, open_tab, role }
-import server/scenarios { anonymous, becomes_true, kill, start }
+import server/scenarios { anonymous, becomes_true, kill, start, wait }
 import ./account
 import ./cast {
   Festival, adjudicate, announce, draw_line, festival, hand_over, open_competition, open_festival,
@@ -389,6 +389,28 @@ test "a withheld result speaks only of the poems that are still in" with test_ta
     expect tab.texts(css(".reasons")) == ["{none_worthy}, so the chair is withheld."]
     tab.visit("/")
     expect tab.texts(css(".tile p")) == ["{none_worthy}."]
+  })
+}
+
+test "a judge's own verdict speaks of the poems that are still in while one is out" with test_tabs {
+  play(() => {
+    f = festival()
+    f.adjudicate("Cadno | Alaw Brân", "| Alaw Brân Cadno", "| Alaw Brân Cadno")
+    address = "/competitions/{f.id}/desk"
+    (mairs, huws) = (f.mair.open_tab(address), f.huw.open_tab(address))
+    expect huws.has_text(css(".signing"), "You find no poem worthy of the chair.")
+    f.disqualify("Cadno")
+    wait(15s)
+    for desk in [mairs, huws] {
+      expect desk.has_text(css(".signing"), "You find no poem that's still in worthy of the chair.")
+    }
+
+    f.put_back("Cadno")
+    wait(15s)
+    expect mairs.has_text(
+      css(".signing"),
+      "You put Cadno first, and find 1 of 3 worthy of the chair.",
+    )
   })
 }
 

@@ -2,10 +2,10 @@
 import calls { Edit, Seen }
 import test_tabs { BrowserTab, css, role }
 import server/scenarios { TestClient, becomes_true, checkpoint, wait }
-import ../share/withdrawing { needs_warning }
+import ../share/withdrawing { closed_warning, needs_warning }
 import ./account { joined, signed_in }
 import ./cast {
-  adjudicate, announce, draw_line, festival, hand_over, list_of, object, open_competition,
+  Festival, adjudicate, announce, draw_line, festival, hand_over, list_of, object, open_competition,
   open_festival, place, poem_by, poem_id_of, race, rank_and_comment, rows_of, seated, sign,
   usual_terms, withdraw_late, work_of,
 }
@@ -20,6 +20,11 @@ import ./people { id_of }
 import ./results { cells }
 
 with scenarios
+
+fn move_closing_time(f: Festival, closes: Moment) {
+  terms = f.secretary.send(Server.competitions.one(f.id)).terms
+  _ = f.secretary.send(Server.office.set_terms(f.id, Edit.of(terms, Terms { ..terms, closes })))
+}
 
 // ## Until the hand-over, when the poem is deleted
 
@@ -41,8 +46,7 @@ test "a poem is withdrawn after the closing time, and the judges never see it" {
   play(() => {
     f = open_festival()
     poem = poem_by("Brân")
-    closing_soon = Terms { ..usual_terms(), closes: Clock.now() + 1h }
-    _ = f.secretary.send(Server.office.set_terms(f.id, Edit.of(usual_terms(), closing_soon)))
+    move_closing_time(f, Clock.now() + 1h)
     wait(1h)
     closed = "Entries have closed."
     expect f.bo.send(Server.entries.revise(f.id, Edit.of(poem, poem))) fails e
@@ -55,6 +59,22 @@ test "a poem is withdrawn after the closing time, and the judges never see it" {
     hand_over(f.secretary, f.id)
     expect work_of(f.mair, f.id).poems.map(it => it.pen_name) == ["Alaw", "Cadno"]
     expect f.bo.send(Server.competitions.one(f.id)).entry_count == 2
+  })
+}
+
+test "once the closing time is moved later, a poet enters again, and another needs no warning" {
+  play(() => {
+    f = open_festival()
+    move_closing_time(f, Clock.now() + 1h)
+    wait(1h)
+    expect f.bo.send(Server.entries.mine(f.id)).withdrawal_warning == closed_warning
+    f.bo.send(Server.entries.withdraw(f.id, Seen.of(poem_by("Brân")), is_warned: true))
+    move_closing_time(f, Clock.now() + 1h)
+    f.bo.send(Server.entries.enter(f.id, poem_by("Brân")))
+    expect f.secretary.send(Server.competitions.one(f.id)).entry_count == 3
+    expect f.ann.send(Server.entries.mine(f.id)).withdrawal_warning is none
+    f.ann.send(Server.entries.withdraw(f.id, Seen.of(poem_by("Alaw"))))
+    expect f.ann.send(Server.entries.mine(f.id)).poem is none
   })
 }
 
