@@ -69,7 +69,7 @@ pub fn Ranking.place(edit self, poem: Str, pile: Pile, before: Text?) {
 }
 
 fn insert_before(edit poems: List<Text>, poem: Str, before: Text?) {
-  claim without(poems, poem) == without(old poems, poem)
+  claim other_than(poems, poem) == other_than(old poems, poem)
 
   poems.insert(poems.find_where(other => other == before) else poems.size, poem)
 }
@@ -94,8 +94,8 @@ pub spec fn Ranking.has_placed(self, was: Ranking, poem: Str, pile: Pile, before
     and @unworthy().count(it => it == poem) == (if pile is :unworthy { 1 } else { 0 })
     and (pile is not :worthy or is_just_above(@worthy(), poem, before))
     and (pile is not :unworthy or is_just_above(@unworthy(), poem, before))
-    and without(@worthy(), poem) == without(was.worthy(), poem)
-    and without(@unworthy(), poem) == without(was.unworthy(), poem)
+    and other_than(@worthy(), poem) == other_than(was.worthy(), poem)
+    and other_than(@unworthy(), poem) == other_than(was.unworthy(), poem)
 }
 
 // No poem has moved, and one is worthy exactly when it's ranked at least as high as `last_worthy`.
@@ -107,7 +107,7 @@ pub spec fn Ranking.has_drawn_line(self, was: Ranking, last_worthy: Text?) -> Bo
     })
 }
 
-spec fn without(poems: [Text], poem: Str) -> [Text] { poems.filter(other => other != poem) }
+spec fn other_than(poems: [Text], poem: Str) -> [Text] { poems.filter(other => other != poem) }
 
 // Whether `before` comes straight after `poem`. If no other poem is `before`, `poem` has to be
 // last.

@@ -78,8 +78,26 @@ export query reading(user: User, db: State, id: Text, poem_id: Text) -> Reading 
   }
 }
 
-// Here and in `draw_line`, `shown_out` has the poems that were out on the judge's screen. One of
-// them may have been put back by the time that the move arrives.
+// Every move goes through this. It's made on the list that the judge was shown, which then replaces
+// the saved one. So a poem that's out loses its rank, and comes back unranked, since only the judge
+// could say where it now belongs. A call that changes nothing isn't a move, and keeps the saved
+// list.
+//
+// `shown_out` has the poems that were out on the judge's screen. One of them may have been put back
+// by the time that the move arrives.
+fn move_as_shown<E>(
+  db: State,
+  id: Str,
+  edit saved: Ranking,
+  shown_out: [Text],
+  make_move: fn(edit Ranking) fails E,
+) fails E {
+  shown = db.as_counted(id, saved.without(shown_out))
+  var moved = copy shown
+  make_move(edit moved)
+  if moved != shown { saved = moved }
+}
+
 export mutation place(
   user: User,
   edit db: State,
@@ -106,10 +124,10 @@ export mutation place(
 
   var adjudication = access.adjudication_to_write(db, user, id)
   access.check_still_in(db, user, id, poem_id)
-  shown = db.as_counted(id, adjudication.ranking.without(shown_out))
-  var moved = copy shown
-  moved.place(poem_id, pile, before)
-  if moved != shown { adjudication.ranking = moved }
+  move_as_shown(db, id, edit adjudication.ranking, shown_out, shown => {
+    shown.place(poem_id, pile, before)
+  })
+
   spec work = adjudication
   save(edit db, user, id, adjudication)
   prove identical(db.saved_adjudication(id, user.id), some(work))
@@ -129,14 +147,14 @@ export mutation draw_line(
   }
 
   var adjudication = access.adjudication_to_write(db, user, id)
-  shown = db.as_counted(id, adjudication.ranking.without(shown_out))
-  if last_worthy is some(poem_id) and not shown.order.has(poem_id) {
-    fail calls.invalid("That poem isn't in your list.")
-  }
+  move_as_shown(db, id, edit adjudication.ranking, shown_out, shown => {
+    if last_worthy is some(poem_id) and not shown.order.has(poem_id) {
+      fail calls.invalid("That poem isn't in your list.")
+    }
 
-  var moved = copy shown
-  moved.draw_line(last_worthy)
-  if moved != shown { adjudication.ranking = moved }
+    shown.draw_line(last_worthy)
+  })
+
   save(edit db, user, id, adjudication)
 }
 
@@ -231,9 +249,8 @@ spec fn has_saved_just(db: State, before: State, user: User, id: Str, work: Adju
     and db.ballots.differs_only_at(before.ballots, (id, user.id))
 }
 
-// A move is made on the list that the judge was shown, and so leaves the other poems unranked,
-// since only the judge could say where they now belong. One that changes nothing leaves the saved
-// list.
+// What `move_as_shown` has to do. This works out the shown list for itself, so that a slip there
+// can't change both.
 spec fn has_saved_move(
   db: State,
   before: State,

@@ -86,6 +86,8 @@ pub data Adjudication {
   remarks: Notes = "",
 }
 
+// An earlier release saved a field `hidden`, for the poems that were out when the line was drawn.
+// Naming it here lets that release's rows be read, with the field skipped.
 pub Adjudication is store.Row { removed = ["hidden"] }
 
 // A comment in which there's nothing to see doesn't count.
