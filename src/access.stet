@@ -11,6 +11,7 @@ import ../share/seats { Seat }
 import ../share/visible { is_visible }
 import ../share/withdrawing { closed_warning }
 import ./count { Rankings }
+import ./impartiality { is_impartial }
 import ./roles { Role }
 import ./state {
   Adjudication, Announcement, Ballot, Competition, Exit, Fate, Objection, ObjectionKey, Poems,
@@ -98,8 +99,7 @@ pub fn account_permission(db: State, staff: Staff) -> members.Permission {
 // Whether they have a poem in, or have taken a seat in, a competition that isn't yet announced.
 pub spec fn is_taking_part(db: State, staff: Staff) -> Bool {
   any id: Text {
-    db.competitions.row(id)?.stage is some(:open | :judging)
-      and (db.has_own_poem(staff, id) or db.ballots.has((id, staff.id)))
+    db.competitions.row(id)?.stage is some(:open | :judging) and not is_impartial(db, staff, id)
   }
 }
 

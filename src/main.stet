@@ -14,6 +14,7 @@ import server/members
 import server/private_rows
 import server/saved_state
 import ./access
+import ./impartiality
 import ./people
 import ./permanence
 import ./routes
@@ -45,6 +46,9 @@ claim never uses members.as_staff except [access.account_permission]
 // These would get around it.
 claim never uses members.allowed_by_app
 claim never uses members.add_account
+
+// This is only for claims, which would miss a slip in it if the server relied on it too.
+claim never uses impartiality.is_impartial
 
 fn main() {
   system.private_file_modes()  // so that this machine's other users can't read what it saves

@@ -33,10 +33,7 @@ pub data Waiting { poem_id: Text, judge_id: Text, judge: Text, reason: Text, poe
 
 // This is the only way in which a secretary reads a poem that hasn't won.
 pub fn objections_to_rule_on(db: State, staff: Staff, id: Str) -> List<Waiting> {
-  claim if succeeds {
-    not db.has_own_poem(staff, id) and not db.ballots.has((id, staff.id))
-  }
-
+  claim if succeeds { is_impartial(db, staff, id) }
   claim if succeeds {
     every shown in result {
       db.objections.row((id, shown.poem_id, shown.judge_id)) is some(saved)
@@ -74,18 +71,14 @@ pub fn check_may_rule(db: State, staff: Staff, tx: Tx, key: ObjectionKey) {
 pub data Disqualified { key poem_id: Text, pen_name: Text, times_put_back: Int }
 
 pub fn poems_to_put_back(db: State, staff: Staff, id: Str) -> List<Disqualified> {
-  claim if succeeds {
-    not db.has_own_poem(staff, id) and not db.ballots.has((id, staff.id))
-  }
+  claim if succeeds { is_impartial(db, staff, id) }
 
   if competition_to_run(db, staff, id).stage is not :judging { return [] }
   db.disqualified_ids(id).map(poem_id => disqualified(db, id, poem_id))
 }
 
 pub fn poem_to_put_back(db: State, staff: Staff, tx: Tx, id: Str, poem_id: Str) -> Disqualified {
-  claim if succeeds {
-    not db.has_own_poem(staff, id) and not db.ballots.has((id, staff.id))
-  }
+  claim if succeeds { is_impartial(db, staff, id) }
 
   if competition_to_change(db, staff, tx, id).stage is :open
       or db.exits.get((id, poem_id)) != :disqualified {

@@ -7,6 +7,7 @@ import server/private_rows { Private }
 import ../share/fields { Notes }
 import ../share/visible { check_visible, is_visible }
 import ./access
+import ./impartiality { is_impartial }
 import ./state { Fate, Objection, ObjectionKey, State }
 
 pub type Waiting = access.Waiting
@@ -59,7 +60,7 @@ export mutation dismiss(
   poem_id: Text,
   judge_id: Text,
 ) {
-  claim succeeds == may_rule(old db, staff, (id, poem_id, judge_id))
+  claim succeeds == awaits_ruling_by(old db, staff, (id, poem_id, judge_id))
   claim if succeeds {
     db.objections.row((id, poem_id, judge_id))?.fate == :dismissed
       and db.objections.differs_only_at((old db).objections, (id, poem_id, judge_id))
@@ -79,7 +80,8 @@ export mutation uphold(
   judge_id: Text,
   reason: Notes,
 ) {
-  claim succeeds == (may_rule(old db, staff, (id, poem_id, judge_id)) and is_visible(reason))
+  claim succeeds
+    == (awaits_ruling_by(old db, staff, (id, poem_id, judge_id)) and is_visible(reason))
   claim if succeeds {
     db.objections.row((id, poem_id, judge_id))?.fate == :upheld
       and db.exits.row((id, poem_id)) == :disqualified
@@ -98,10 +100,7 @@ export mutation uphold(
 
 // The list is empty once the result is announced.
 export query disqualified(staff: Staff, db: State, id: Text) -> List<Disqualified> {
-  claim succeeds
-    == (db.competitions.has(id)
-      and not db.has_own_poem(staff, id)
-      and not db.ballots.has((id, staff.id)))
+  claim succeeds == (db.competitions.has(id) and is_impartial(db, staff, id))
   claim if succeeds {
     every poem_id: Text {
       (any shown in result { shown.poem_id == poem_id }) == may_put_back(db, staff, id, poem_id)
@@ -160,13 +159,11 @@ spec fn is_current(db: State, id: Str, shown: Disqualified) -> Bool {
 spec fn may_put_back(db: State, staff: Staff, id: Str, poem_id: Str) -> Bool {
   db.competitions.row(id)?.stage == :judging
     and db.exits.row((id, poem_id)) == :disqualified
-    and not db.has_own_poem(staff, id)
-    and not db.ballots.has((id, staff.id))
+    and is_impartial(db, staff, id)
 }
 
-spec fn may_rule(db: State, staff: Staff, key: ObjectionKey) -> Bool {
+spec fn awaits_ruling_by(db: State, staff: Staff, key: ObjectionKey) -> Bool {
   db.competitions.row(key.0)?.stage == :judging
     and db.objections.row(key)?.fate == :waiting
-    and not db.has_own_poem(staff, key.0)
-    and not db.ballots.has((key.0, staff.id))
+    and is_impartial(db, staff, key.0)
 }

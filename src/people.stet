@@ -43,7 +43,7 @@ pub data Person {
 pub Person is fields.Fields
 
 export query list(staff: Staff) -> List<Person> {
-  is_impartial = access.account_refusal(database.state(), staff) is none
+  may_change_any = access.account_refusal(database.state(), staff) is none
   database.members().list().items.map(member => Person {
     id: member.id,
     name: account.name_of(database.state(), member.id),
@@ -51,7 +51,7 @@ export query list(staff: Staff) -> List<Person> {
     role: roles.with_rank(member.role),
     is_invited: member.invited,
     is_disabled: member.disabled,
-    may_change: is_impartial
+    may_change: may_change_any
       and (member.role < staff.role
         or (member.role == staff.role
           and staff.role >= Role.admin.rank()

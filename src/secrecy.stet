@@ -13,6 +13,7 @@ import ./access
 import ./competitions
 import ./desk
 import ./entries
+import ./impartiality { is_impartial }
 import ./objections
 import ./panel
 import ./people
@@ -93,7 +94,7 @@ pub fn preview_keeps_secrets(
   if change.rewrites_in(id) and have_all_signed(db, id) { return proof_only(true) }
 
   // An objection holds up their count.
-  if change.is_objection_in(id) and may_run(db, staff, id) { return proof_only(true) }
+  if change.is_objection_in(id) and is_impartial(db, staff, id) { return proof_only(true) }
 
   is_kept(edit db, change, staff.id, state => results.preview(staff, state, id))
 }
@@ -107,7 +108,7 @@ pub fn objections_keep_secrets(
   claim result by { cases change }
 
   // The query's own claims say that they're shown just this competition's waiting objections.
-  if change is :objection(_, _, _, _) and may_run(db, staff, id) { return proof_only(true) }
+  if change is :objection(_, _, _, _) and is_impartial(db, staff, id) { return proof_only(true) }
 
   is_kept(edit db, change, staff.id, state => objections.waiting(staff, state, id))
 }
@@ -121,7 +122,7 @@ pub fn disqualified_keep_secrets(
   claim result by { cases change }
 
   // They're sent how many of a poem's rulings were overturned.
-  if change is :objection(_, _, _, _) and may_run(db, staff, id) { return proof_only(true) }
+  if change is :objection(_, _, _, _) and is_impartial(db, staff, id) { return proof_only(true) }
 
   is_kept(edit db, change, staff.id, state => objections.disqualified(staff, state, id))
 }
@@ -163,10 +164,6 @@ pub fn account_refusal_keeps_secrets(
   claim result
 
   is_kept(edit db, change, staff.id, state => people.my_refusal(staff, state))
-}
-
-fn may_run(db: State, staff: Staff, id: Str) -> Bool {
-  not db.has_own_poem(staff, id) and not db.ballots.has((id, staff.id))
 }
 
 // This doesn't call `signed_rankings`, or a slip there would change the rule along with the code.
@@ -287,7 +284,7 @@ pub fn putting_back_keeps_secrets(
 
   // They learn whether every signed list has a rank and a comment for the poem.
   is_signed_work = change.rewrites_in(id) or change.is_comment_on(id, seen.value.poem_id)
-  if (is_signed_work or change is :objection(_, _, _, _)) and may_run(db, staff, id) {
+  if (is_signed_work or change is :objection(_, _, _, _)) and is_impartial(db, staff, id) {
     return proof_only(true)
   }
 

@@ -17,9 +17,7 @@ pub data Published {
 
 // Returns none until all three judges have signed, and while an objection waits.
 pub fn count_to_announce(db: State, staff: Staff, id: Str) -> Count? {
-  claim if succeeds {
-    not db.has_own_poem(staff, id) and not db.ballots.has((id, staff.id))
-  }
+  claim if succeeds { is_impartial(db, staff, id) }
 
   saved = competition_to_run(db, staff, id)
   if db.has_waiting_objection(id) { none } else { count_of(db, id, saved) }
