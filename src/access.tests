@@ -6,7 +6,7 @@ import ../share/seats { Seat }
 import ./account { joined, signed_in }
 import ./cast {
   adjudicate, announce, hand_over, object, open_competition, poem_by, put_back, seated, uphold,
-  usual_terms, withdraw_late,
+  usual_terms, withdraw_for_good,
 }
 import ./desk
 import ./entries
@@ -116,7 +116,7 @@ fn judge_twice(admin: TestClient, poet: TestClient, name: Str) -> List<TestClien
   object(objector, current, "Hwyr-{name}")
   uphold(admin, current, admin.send(Server.objections.waiting(current))[0])
   put_back(admin, current, admin.send(Server.objections.disqualified(current))[0])
-  withdraw_late(late, current)
+  withdraw_for_good(late, current)
   object(at_work, current, "Bardd-{name}")
   adjudicate(at_work, current, "Bardd-{name} |")
   at_work.send(Server.desk.take_back_signature(current))

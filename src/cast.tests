@@ -87,7 +87,8 @@ pub fn festival() -> Festival {
   f
 }
 
-pub fn withdraw_late(poet: TestClient, id: Str) {
+// After the hand-over.
+pub fn withdraw_for_good(poet: TestClient, id: Str) {
   poem = poet.send(Server.entries.mine(id)).poem else panic("they have no poem")
   poet.send(Server.entries.withdraw_late(id, Seen.of(poem)))
 }

@@ -65,8 +65,8 @@ export mutation revise(
   poem
 }
 
-// Deletes a poem that the judges haven't been given. `is_warned` says that its poet was told that
-// they can't enter again.
+// Deletes a poem before the hand-over. `is_warned` says that its poet was told that they can't
+// enter again. share/withdrawing.stet sets out the three periods for a withdrawal.
 export mutation withdraw(
   user: User,
   edit db: State,
@@ -90,9 +90,7 @@ export mutation withdraw(
       and (db.ballots.has((id, user.id)) or access.entry_refusal(db, user, now, id) is none)
   }
 
-  claim if succeeds {
-    entered_poem(old db, user, id) == seen.value and entered_poem(db, user, id) is none
-  }
+  claim if succeeds { entered_poem(db, user, id) is none }
 
   (poem_id, saved) = access.poem_to_withdraw(db, user, id)
   if access.competition(db, id).stage is not :open {
@@ -110,7 +108,7 @@ export mutation withdraw(
   db.return_envelope(user, id)
 }
 
-// Puts out a poem that the judges have. This is a call of its own, so that a poet who was told that
+// Puts a poem out after the hand-over. This is a call of its own, so that a poet who was told that
 // they could enter again never does it by mistake.
 export mutation withdraw_late(user: User, edit db: State, edit tx: Tx, id: Text, seen: Seen<Poem>) {
   spec own_id = (old db).own_poem_id(user, id)

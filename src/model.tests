@@ -43,7 +43,7 @@ type Action =
   | remark(Person, Digit)
   | sign(Person, Taste)
   | take_back(Person)
-  | withdraw_late(Person)
+  | withdraw_for_good(Person)
   // Here and in the next two, the first is the judge and the second the poet.
   | object(Person, Person)
   | dismiss(Person, Person)
@@ -120,7 +120,7 @@ fn Model.allows(self, action: Action) -> Bool {
     :remark(person, _) | :sign(person, _) =>
       @is_handed_over and @seated.has(person) and not @signed.has(person)
     :take_back(person) => @is_handed_over and @seated.has(person)
-    :withdraw_late(poet) => @is_handed_over and @still_in().has(poet)
+    :withdraw_for_good(poet) => @is_handed_over and @still_in().has(poet)
     :object(judge, poet) => @is_handed_over
       and @seated.has(judge)
       and @still_in().has(poet)
@@ -152,7 +152,7 @@ fn Model.apply(edit self, action: Action) {
     :remark(person, draft) => @remarks[person] = "Draft {draft}."
     :sign(person, taste) => @sign(person, @list_for(taste))
     :take_back(person) => _ = @signed.swap_remove(person)
-    :withdraw_late(poet) => @take_out(poet, :withdrawn)
+    :withdraw_for_good(poet) => @take_out(poet, :withdrawn)
     :object(judge, poet) => @objections[(judge, poet)] = :waiting
     :dismiss(judge, poet) => @objections[(judge, poet)] = :dismissed
     :uphold(judge, poet) => {
@@ -283,7 +283,7 @@ fn Hall.perform(edit self, action: Action, model: Model) {
       adjudicate(@client(person), @id, words.join(" "))
     }
     :take_back(person) => @client(person).send(Server.desk.take_back_signature(@id))
-    :withdraw_late(poet) =>
+    :withdraw_for_good(poet) =>
       @client(poet).send(Server.entries.withdraw_late(@id, Seen.of(poem_by(poet.pen_name))))
     :object(judge, poet) => {
       if @client(judge).send(Server.desk.overview(@id)) is :working(work) {
@@ -424,7 +424,7 @@ fn usual_actions(tastes: [Taste], disputes: [Dispute]) -> List<Action> {
     ending: List<Action> = match dispute.ending {
       :dismissal => [:dismiss(judge, poet)]
       :upholding | :overturning => [:uphold(judge, poet)]
-      :withdrawal => [:withdraw_late(poet)]
+      :withdrawal => [:withdraw_for_good(poet)]
       :release => [
         :take_back(judge),
         :release(dispute.judge),

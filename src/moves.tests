@@ -6,7 +6,8 @@ import ../share/fields { Notes }
 import ../share/ranking { Pile }
 import ./cast {
   Festival, adjudicate, announce, draw_line, festival, hand_over, list_of, open_competition, place,
-  poem_by, poem_id_of, race, rank_and_comment, rows_of, set_remarks, sign, withdraw_late, work_of,
+  poem_by, poem_id_of, race, rank_and_comment, rows_of, set_remarks, sign, withdraw_for_good,
+  work_of,
 }
 import ./desk { piles }
 import ./entries
@@ -30,7 +31,7 @@ test "the poems under one that's out keep their side of the line, and still move
     )
 
     rank_and_comment(f.mair, f.id, ranked)
-    withdraw_late(f.cy, f.id)
+    withdraw_for_good(f.cy, f.id)
     expect list_of(f.mair, f.id) == left
     draw_line(f.mair, f.id, "Alaw")
     expect list_of(f.mair, f.id) == "Alaw | Brân"

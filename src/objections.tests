@@ -3,7 +3,7 @@ import test_tabs { css, open_tab }
 import server/scenarios { becomes_true, checkpoint, kill, start, wait }
 import ./cast {
   announce, dismiss, draw_line, festival, object, objections_of, open_competition, poem_by,
-  poem_id_of, race, rows_of, send_through_faults, sign, uphold, withdraw_late, work_of,
+  poem_id_of, race, rows_of, send_through_faults, sign, uphold, withdraw_for_good, work_of,
 }
 import ./competitions
 import ./desk { piles }
@@ -69,7 +69,7 @@ test "an objection lapses when its poem is withdrawn, and the others still wait"
     for judge in f.judges() { object(judge, f.id, "Cadno") }
     object(f.mair, f.id, "Alaw")
     dismiss(f.secretary, f.id, f.objection("Non", "Cadno"))
-    withdraw_late(f.cy, f.id)
+    withdraw_for_good(f.cy, f.id)
     expect f.judges().map(judge => objections_of(judge, f.id).join(", "))
       == ["Alaw waiting, Cadno lapsed", "Cadno lapsed", "Cadno dismissed"]
     expect f.waiting().map(it => it.poem.pen_name) == ["Alaw"]
@@ -100,7 +100,7 @@ test "a secretary whose poem is out still takes part, and hears nothing of an ob
       f.secretary.send(Server.people.set_role(id_of(f.secretary, name), :secretary))
     }
 
-    withdraw_late(f.cy, f.id)
+    withdraw_for_good(f.cy, f.id)
     f.adjudicate("Alaw | Brân", "Alaw | Brân", "Alaw | Brân")
     seen = f.count()
     wait(1m)
@@ -135,7 +135,7 @@ test "a secretary whose poem is out still takes part, and hears nothing of an ob
 test "a poet whose poem is out can't take a seat" {
   play(() => {
     f = festival()
-    withdraw_late(f.cy, f.id)
+    withdraw_for_good(f.cy, f.id)
     f.release(:third)
     f.secretary.send(Server.panel.ask(f.id, :third, id_of(f.secretary, "cy")))
     expect f.cy.send(Server.panel.take_seat(f.id)) fails e
@@ -196,7 +196,7 @@ test "an objection that has lapsed, or was never made, can't be upheld" {
 
     expect work_of(f.huw, f.id).poems.map(it => it.pen_name) == ["Alaw", "Brân"]
     expect f.waiting().is_empty()
-    expect withdraw_late(f.cy, f.id) fails e and e.message == "Your poem is already out."
+    expect withdraw_for_good(f.cy, f.id) fails e and e.message == "Your poem is already out."
   })
 }
 

@@ -5,7 +5,7 @@ import test_tabs { BrowserTab, css }
 import server/scenarios { becomes_true, checkpoint, kill, start, wait }
 import ./cast {
   adjudicate, announce, festival, list_of, object, objections_of, place, poem_id_of, put_back, race,
-  rank_and_comment, rows_of, seated, send_through_faults, sign, uphold, withdraw_late, work_of,
+  rank_and_comment, rows_of, seated, send_through_faults, sign, uphold, withdraw_for_good, work_of,
 }
 import ./desk { piles }
 import ./entries
@@ -22,7 +22,7 @@ test "only a secretary who may run the competition sees its disqualified poems, 
     f = festival()
     f.adjudicate("Alaw | Brân Cadno", "Alaw | Brân Cadno", "Alaw | Brân Cadno")
     expect f.disqualified().is_empty()
-    withdraw_late(f.bo, f.id)
+    withdraw_for_good(f.bo, f.id)
     for pen_name in ["Cadno", "Alaw"] { f.disqualify(pen_name) }
     expect f.disqualified().map(it => it.pen_name) == ["Alaw", "Cadno"]
 
@@ -143,7 +143,7 @@ const not_disqualified = "That poem isn't disqualified. It may have been put bac
 test "only a poem that's disqualified is put back" {
   play(() => {
     f = festival()
-    withdraw_late(f.bo, f.id)
+    withdraw_for_good(f.bo, f.id)
     f.disqualify("Cadno")
     [cadno] = f.disqualified() else panic("only Cadno is offered")
     for pen_name in ["Alaw", "Brân"] {
@@ -153,7 +153,7 @@ test "only a poem that's disqualified is put back" {
 
     put_back(f.secretary, f.id, cadno)
     expect put_back(f.secretary, f.id, cadno) fails e and e.message == not_disqualified
-    withdraw_late(f.cy, f.id)
+    withdraw_for_good(f.cy, f.id)
     expect put_back(f.secretary, f.id, cadno) fails e and e.message == not_disqualified
     expect f.disqualified().is_empty()
   })
@@ -283,7 +283,7 @@ test "a poem is put back once, even if the server crashes or its disk fails" {
 test "the Office lists a disqualified poem without its title or its words" with test_tabs {
   play(() => {
     f = festival()
-    withdraw_late(f.bo, f.id)
+    withdraw_for_good(f.bo, f.id)
     expect f.secretary.open_tab("/competitions/{f.id}/office").count(css(".disqualified")) == 0
     f.disqualify("Cadno")
     office = f.secretary.open_tab("/competitions/{f.id}/office")
@@ -353,7 +353,7 @@ test "a desk says that a comment will be sent if its poem is put back, until it 
   play(() => {
     f = festival()
     f.adjudicate("Alaw | Brân Cadno", "Alaw | Brân Cadno", "Alaw | Brân Cadno")
-    withdraw_late(f.bo, f.id)
+    withdraw_for_good(f.bo, f.id)
     f.disqualify("Cadno")
     desk = f.huw.open_tab("/competitions/{f.id}/desk")
     expect note_under_comment(desk, "Brân") == [never_sent]
@@ -371,7 +371,7 @@ test "a judge or a poet is told that a comment won't be sent only when nothing c
   play(() => {
     f = festival()
     f.adjudicate("Alaw | Brân Cadno", "Alaw | Brân Cadno", "Alaw | Brân Cadno")
-    if each(true, false) { f.disqualify("Cadno") } else { withdraw_late(f.cy, f.id) }
+    if each(true, false) { f.disqualify("Cadno") } else { withdraw_for_good(f.cy, f.id) }
     match each("signed", "unsigned", "signed without it", "announced") {
       "signed" => {}
       "announced" => announce(f.secretary, f.id)

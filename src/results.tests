@@ -5,7 +5,7 @@ import server/scenarios { anonymous, becomes_true, kill, start, wait }
 import ./account
 import ./cast {
   Festival, adjudicate, announce, draw_line, festival, hand_over, open_competition, open_festival,
-  race, rank_and_comment, rename, send_through_faults, set_remarks, sign, withdraw_late,
+  race, rank_and_comment, rename, send_through_faults, set_remarks, sign, withdraw_for_good,
 }
 import ./desk
 import ./main { play }
@@ -354,7 +354,7 @@ test "a result with every poem in says nothing of any that are out" with test_ta
 test "with no poem left, the judges sign and the chair is withheld" with test_tabs {
   play(() => {
     f = festival()
-    for poet in f.poets()[..2] { withdraw_late(poet, f.id) }
+    for poet in f.poets()[..2] { withdraw_for_good(poet, f.id) }
     f.disqualify("Cadno", objector: f.mair)
     desk = f.huw.open_tab("/competitions/{f.id}/desk")
     expect desk.texts(css(".pile-out .badge")) == ["Withdrawn", "Withdrawn", "Disqualified"]
@@ -419,8 +419,8 @@ test "no screen says that no poem was worthy, when one that's out was" with test
   play(() => {
     f = festival()
     f.adjudicate("Cadno | Alaw Brân", "Cadno | Alaw Brân", "Cadno | Alaw Brân")
-    if each(true, false) { f.disqualify("Cadno") } else { withdraw_late(f.cy, f.id) }
-    for poet in f.poets()[..each(0, 2)] { withdraw_late(poet, f.id) }
+    if each(true, false) { f.disqualify("Cadno") } else { withdraw_for_good(f.cy, f.id) }
+    for poet in f.poets()[..each(0, 2)] { withdraw_for_good(poet, f.id) }
     if each(false, true) { announce(f.secretary, f.id) }
 
     for (person, own) in [

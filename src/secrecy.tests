@@ -9,7 +9,7 @@ import ./account { joined, signed_in }
 import ./cast {
   Festival, adjudicate, announce, dismiss, festival, hand_over, object, open_competition,
   open_festival, poem_by, poem_id_of, put_back, seated, set_remarks, sign, uphold, usual_terms,
-  withdraw_late,
+  withdraw_for_good,
 }
 import ./desk
 import ./entries
@@ -45,7 +45,7 @@ fn warm_up(secretary: TestClient, three: [TestClient]) {
   object(judge, id, "Dau", "Un")
   uphold(secretary, id, secretary.send(Server.objections.waiting(id))[0], "Un")
   put_back(secretary, id, secretary.send(Server.objections.disqualified(id))[0])
-  withdraw_late(three[1], id)
+  withdraw_for_good(three[1], id)
   secretary.send(Server.office.delete(open_competition(secretary), Seen.of(usual_terms())))
 }
 
@@ -265,7 +265,7 @@ test "no other judge, poet or competing secretary can tell that a judge has obje
     )
 
     object(f.mair, f.id, "Brân")
-    withdraw_late(f.bo, f.id)
+    withdraw_for_good(f.bo, f.id)
   })
 }
 
@@ -330,7 +330,7 @@ test "no judge, secretary or rival can tell who wrote a poem that's out" {
     hand_over(f.secretary, f.id)
     f.disqualify("Alaw", objector: f.mair)
     for poet in [copy f.ann, copy f.bo] {
-      if poet.send(Server.entries.mine(f.id)).exit is none { withdraw_late(poet, f.id) }
+      if poet.send(Server.entries.mine(f.id)).exit is none { withdraw_for_good(poet, f.id) }
     }
 
     alaw = poem_id_of(f.mair, f.id, "Alaw")

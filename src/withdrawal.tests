@@ -7,7 +7,7 @@ import ./account { joined, signed_in }
 import ./cast {
   Festival, adjudicate, announce, draw_line, festival, hand_over, list_of, object, open_competition,
   open_festival, place, poem_by, poem_id_of, race, rank_and_comment, rows_of, seated, sign,
-  usual_terms, withdraw_late, work_of,
+  usual_terms, withdraw_for_good, work_of,
 }
 import ./competitions { Terms }
 import ./desk { piles }
@@ -81,7 +81,7 @@ test "once the closing time is moved later, a poet enters again, and another nee
 test "before the hand-over, a poem is deleted and not put out" {
   play(() => {
     f = open_festival()
-    expect withdraw_late(f.ann, f.id) fails e
+    expect withdraw_for_good(f.ann, f.id) fails e
       and e.message == "The poems haven't been handed over yet."
   })
 }
@@ -97,7 +97,7 @@ test "a withdrawal changes the count, and its poet gets no comments and no mail"
     expect seen[0].verdict is :chaired
     wait(1m)
     since = checkpoint()
-    withdraw_late(f.cy, f.id)
+    withdraw_for_good(f.cy, f.id)
     expect f.secretary.send(Server.results.announce(f.id, Seen.of(seen))) fails e
       and e.code == "changed_elsewhere"
     expect rows_of(f.count()) == ["Brân 2* 1* 1* = 4", "Alaw 1* 2* 2* = 5"]
@@ -122,7 +122,7 @@ test "a judge signs without a poem that's out, and so does one who comes later" 
     expect sign(f.huw, f.id) fails e and e.message.starts_with("Rank every poem and comment")
     on_old_screen = work_of(f.huw, f.id).ranking
 
-    withdraw_late(f.cy, f.id)
+    withdraw_for_good(f.cy, f.id)
     expect list_of(f.huw, f.id) == "Alaw | Brân"
     expect work_of(f.huw, f.id).out.map(it => (it.pen_name, it.exit))
       == [("Cadno", some(:withdrawn))]
@@ -143,15 +143,15 @@ test "a judge signs without a poem that's out, and so does one who comes later" 
   })
 }
 
-test "a late withdrawal is only for one's own poem, once, from the hand-over to the announcement" {
+test "a poet withdraws for good only their own poem, once, and before the announcement" {
   play(() => {
     f = festival()
     expect f.mair.send(Server.entries.withdraw_late(f.id, Seen.of(poem_by("Alaw")))) fails e
       and e.kind is :not_found
     expect f.bo.send(Server.entries.withdraw_late(f.id, Seen.of(poem_by("Alaw")))) fails e
       and e.code == "changed_elsewhere"
-    withdraw_late(f.cy, f.id)
-    expect withdraw_late(f.cy, f.id) fails e and e.message == "Your poem is already out."
+    withdraw_for_good(f.cy, f.id)
+    expect withdraw_for_good(f.cy, f.id) fails e and e.message == "Your poem is already out."
     expect f.cy.send(Server.entries.withdraw(f.id, Seen.of(poem_by("Cadno")))) fails e
       and e.kind is :forbidden
     expect f.cy.send(Server.entries.mine(f.id)).poem == poem_by("Cadno")
@@ -159,7 +159,7 @@ test "a late withdrawal is only for one's own poem, once, from the hand-over to 
     f.adjudicate("Alaw | Brân", "Alaw | Brân", "Alaw | Brân")
     announce(f.secretary, f.id)
     announced = "The result has already been announced."
-    expect withdraw_late(f.ann, f.id) fails e and e.message == announced
+    expect withdraw_for_good(f.ann, f.id) fails e and e.message == announced
     expect object(f.mair, f.id, "Alaw") fails e and e.message == announced
   })
 }
@@ -171,7 +171,7 @@ test "the seated judges are mailed, without the pen name, and one who's only ask
     f.secretary.send(Server.panel.ask(f.id, :third, id_of(f.secretary, "non")))
     wait(1m)
     since = checkpoint()
-    withdraw_late(f.cy, f.id)
+    withdraw_for_good(f.cy, f.id)
     wait(1m)
     [mail] = mail_to("mair", since) else panic("she gets one")
     expect mail.contains("/competitions/{f.id}/desk") and not mail.contains("Cadno")
@@ -334,7 +334,7 @@ test "a desk lists a withdrawn poem apart, and an unsaved comment on it stops no
     tab.type("Your comment to Cadno", "Half a thought")
     expect tab.is_disabled("Sign my adjudication")
 
-    withdraw_late(f.cy, f.id)
+    withdraw_for_good(f.cy, f.id)
     expect becomes_true(15s, () => piles(tab) == ["1 Alaw", "2 Brân", ""])
     expect tab.texts(css(".pile-out :is(strong, .badge)")) == ["Cadno", "Withdrawn"]
     expect tab.is_visible("Ranked 2 of 2") and tab.is_visible("Commented 2 of 2")

@@ -1,10 +1,7 @@
 // Where a poet enters a poem, and comes back to it.
 import calls
 import locale
-import widgets/dialog
-import widgets/toasts
 import ../../share/poem { Poem }
-import ../../share/withdrawing { closed_warning, needs_warning }
 import ../../src/competitions { Summary }
 import ../../src/entries { Exit }
 import ../../src/results { Letter, Standing }
@@ -13,6 +10,7 @@ import ./entry_forms { NewEntryForm, RevisionForm }
 import ./layout { Shell }
 import ./letters { Letters }
 import ./poem_sheet { PoemSheet }
+import ./withdrawal { withdraw_after_hand_over, withdraw_before_hand_over }
 
 view EntryScreen(id: Text) at "/competitions/{id}/entry" in Shell {
   live summary = await Server.competitions.one(id)
@@ -48,31 +46,6 @@ view EnteredPoem(summary: Summary, poem: Poem, may_change: Bool, warning: Text?)
   live decision = calls.deciding_on(poem)
   var is_revising = false
 
-  fn withdraw() {
-    // The screen isn't redrawn at the closing time, so this asks the clock too.
-    told = if Clock.now() < summary.terms.closes { warning } else { some(Text(closed_warning)) }
-    if not await confirm_deletion(told) { return }
-    await Server.entries.withdraw(summary.id, @decision.seen, told is not none) catch refusal {
-      if refusal.code != needs_warning { fail refusal }
-      if not await confirm_deletion(refusal.message) { return }
-      await Server.entries.withdraw(summary.id, @decision.seen, true)
-    }
-
-    toasts.show("Your poem has been withdrawn.")
-  }
-
-  fn withdraw_late() {
-    detail = "It will be out for good, and you'll get no comments. The judges will see that {poem.pen_name} has withdrawn."
-    if await dialog.confirm(
-      "Withdraw your poem?",
-      detail: detail,
-      accept: "Withdraw it",
-      is_destructive: true,
-    ) {
-      await Server.entries.withdraw_late(summary.id, @decision.seen)
-    }
-  }
-
   if @is_revising {
     <RevisionForm summary={summary} poem={poem} on.close={@is_revising = false}/>
   } else {
@@ -93,24 +66,23 @@ view EnteredPoem(summary: Summary, poem: Poem, may_change: Bool, warning: Text?)
         if summary.phase is :open | :closed {
           <div class="row">
             if may_change { <button on.click={@is_revising = true}>"Revise"</button> }
-            <button class.ghost={may_change} on.click={await withdraw()}>"Withdraw"</button>
+            <button
+              class.ghost={may_change}
+              on.click={await withdraw_before_hand_over(summary, warning, @decision)}
+            >
+              "Withdraw"
+            </button>
           </div>
         } else if summary.phase is :judging {
-          <p><button on.click={await withdraw_late()}>"Withdraw"</button></p>
+          <p>
+            <button on.click={await withdraw_after_hand_over(summary.id, poem.pen_name, @decision)}>
+              "Withdraw"
+            </button>
+          </p>
         }
       </aside>
     </div>
   }
-}
-
-fn confirm_deletion(warning: Text?) -> Bool {
-  outlook = warning else "You can enter again until entries close."
-  await dialog.confirm(
-    "Withdraw your poem?",
-    detail: "It will be deleted. {outlook}",
-    accept: "Withdraw it",
-    is_destructive: true,
-  )
 }
 
 view PoemThatIsOut(poem: Poem, exit: Exit, reason: Text?, is_judging: Bool) {
