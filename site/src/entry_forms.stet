@@ -6,6 +6,7 @@ import widgets/toasts
 import ../../share/poem { Poem, count_lines }
 import ../../src/competitions { Summary }
 import ../../src/entries
+import ./forms { CancelButton }
 import ./layout { Field, TextArea }
 import ./poem_sheet { PoemSheet }
 
@@ -50,15 +51,7 @@ pub view RevisionForm(summary: Summary, poem: Poem, on.close) {
       <drafts.Autosave name="revision"/>
       <footer>
         <button class="primary">"Save the revision"</button>
-        <button
-          type="button"
-          on.click={
-            form.reset()
-            on.close()
-          }
-        >
-          "Cancel"
-        </button>
+        <CancelButton on.cancel={on.close()}/>
       </footer>
     </form>
     <Preview poem={@draft}/>

@@ -1,8 +1,7 @@
 // A judge's objection to the poem that they have open, or the way to make one.
-import widgets/dialog
 import ../../src/desk { Fate, Listed }
 import ../../src/objections
-import ./layout { TextArea }
+import ./forms { ReasonDialog }
 
 pub view Objecting(id: Text, poem: Listed, is_judging: Bool) {
   var is_writing = false
@@ -16,7 +15,15 @@ pub view Objecting(id: Text, poem: Listed, is_judging: Bool) {
   } else if is_judging and poem.exit is none {
     <p><button class="ghost" on.click={@is_writing = true}>"Object to this poem"</button></p>
     if @is_writing {
-      <ObjectionDialog id={id} poem={poem} on.close={@is_writing = false}/>
+      <ReasonDialog
+        title="Object to {poem.pen_name}"
+        detail="A secretary will read the poem, and either dismiss your objection or disqualify it. You can object to a poem only once."
+        label="Your reason"
+        hint="Secretaries see this with your name. The poet and the other judges don't."
+        accept="Send the objection"
+        on.send={await Server.objections.object(id, poem.id, value)}
+        on.close={@is_writing = false}
+      />
     }
   }
 }
@@ -27,40 +34,4 @@ table what_became_of(fate: Fate) -> Str {
   :upheld     => "A secretary upheld it."
   :lapsed     => "It lapsed without a ruling."
   :overturned => "A secretary upheld it, and that ruling was overturned."
-}
-
-view ObjectionDialog(id: Text, poem: Listed, on.close) {
-  <dialog.AlertDialog aria-label="Object to {poem.pen_name}" on.close={on.close()}>
-    <form
-      on.submit={
-        await Server.objections.object(id, poem.id, form)
-        form.reset()
-        await on.close()
-      }
-    >
-      <h2>"Object to {poem.pen_name}"</h2>
-      <p>
-        "A secretary will read the poem, and either dismiss your objection or disqualify it. You can object to a poem only once."
-      </p>
-      <TextArea
-        label="Your reason"
-        hint="Secretaries see this with your name. The poet and the other judges don't."
-        class="long-field"
-        name="reason"
-        required
-      />
-      <footer>
-        <button class="primary">"Send the objection"</button>
-        <button
-          type="button"
-          on.click={
-            form.reset()
-            on.close()
-          }
-        >
-          "Cancel"
-        </button>
-      </footer>
-    </form>
-  </dialog.AlertDialog>
 }

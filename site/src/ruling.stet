@@ -1,7 +1,7 @@
 // The objections that are waiting for a secretary, each beside its poem.
 import widgets/dialog
 import ../../src/objections { Waiting }
-import ./layout { TextArea }
+import ./forms { ReasonDialog }
 import ./poem_sheet { PoemSheet }
 
 pub view WaitingObjections(id: Text, waiting: List<Waiting>) {
@@ -41,42 +41,15 @@ view Ruling(id: Text, objection: Waiting) {
     </aside>
   </div>
   if @is_upholding {
-    <UpholdDialog id={id} objection={objection} on.close={@is_upholding = false}/>
+    <ReasonDialog
+      title="Disqualify {poem.pen_name}?"
+      detail="The poem will be out, unless a secretary puts it back before the announcement."
+      label="Your reason, for the poet"
+      hint="Only the poet sees this. They aren't told who objected, or what that judge wrote."
+      accept="Disqualify it"
+      is_destructive
+      on.send={await Server.objections.uphold(id, objection.poem_id, objection.judge_id, value)}
+      on.close={@is_upholding = false}
+    />
   }
-}
-
-view UpholdDialog(id: Text, objection: Waiting, on.close) {
-  question = "Disqualify {objection.poem.pen_name}?"
-
-  <dialog.AlertDialog aria-label={question} on.close={on.close()}>
-    <form
-      on.submit={
-        await Server.objections.uphold(id, objection.poem_id, objection.judge_id, form)
-        form.reset()
-        await on.close()
-      }
-    >
-      <h2>{question}</h2>
-      <p>"The poem will be out, unless a secretary puts it back before the announcement."</p>
-      <TextArea
-        label="Your reason, for the poet"
-        hint="Only the poet sees this. They aren't told who objected, or what that judge wrote."
-        class="long-field"
-        name="reason"
-        required
-      />
-      <footer>
-        <button class="danger">"Disqualify it"</button>
-        <button
-          type="button"
-          on.click={
-            form.reset()
-            on.close()
-          }
-        >
-          "Cancel"
-        </button>
-      </footer>
-    </form>
-  </dialog.AlertDialog>
 }

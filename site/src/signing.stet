@@ -6,6 +6,7 @@ import widgets/dialog
 import ../../share/fields { Notes }
 import ../../src/competitions { Summary }
 import ../../src/desk { Work }
+import ./forms { CancelButton }
 import ./layout { TextArea }
 import ./reading_pane { draft_name }
 
@@ -96,15 +97,7 @@ view RemarksDialog(id: Text, remarks: Notes, on.close) {
       <drafts.Autosave name={remarks_draft}/>
       <footer>
         <button class="primary">"Save remarks"</button>
-        <button
-          type="button"
-          on.click={
-            form.reset()
-            on.close()
-          }
-        >
-          "Cancel"
-        </button>
+        <CancelButton on.cancel={on.close()}/>
       </footer>
     </form>
   </dialog.AlertDialog>
