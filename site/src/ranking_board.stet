@@ -30,18 +30,12 @@ pub view RankingBoard(id: Text, work: Work, open_id: Text, on.open: Text) {
       <div class="pile pile-{pile.name}">
         <h2>{heading(pile)}</h2>
         if work.is_signed {
-          <ul>
-            for poem in @piles[at] {
-              <li>
-                <PoemRow
-                  poem={poem}
-                  ranking={@ranking}
-                  is_open={poem.id == open_id}
-                  on.click={on.open(poem.id)}
-                />
-              </li>
-            }
-          </ul>
+          <FixedList
+            poems={@piles[at]}
+            ranking={@ranking}
+            open_id={open_id}
+            on.open={on.open(value)}
+          />
         } else {
           <sortable.Column board={@board} index={at} label={heading(pile)}>
             view row(poem) {
@@ -67,18 +61,7 @@ pub view RankingBoard(id: Text, work: Work, open_id: Text, on.open: Text) {
     if not work.out.is_empty() {
       <div class="pile pile-out">
         <h2>"Out of the competition"</h2>
-        <ul>
-          for poem in work.out {
-            <li>
-              <PoemRow
-                poem={poem}
-                ranking={@ranking}
-                is_open={poem.id == open_id}
-                on.click={on.open(poem.id)}
-              />
-            </li>
-          }
-        </ul>
+        <FixedList poems={work.out} ranking={@ranking} open_id={open_id} on.open={on.open(value)}/>
       </div>
     }
   </div>
@@ -106,6 +89,22 @@ fn poems_in(pile: Pile, ranking: Ranking, poems: List<Listed>) -> List<Listed> {
   }
 
   ids.filter_map(id => poems.first_where(poem => poem.id == id))
+}
+
+// Poems that can be read, but not moved.
+view FixedList(poems: List<Listed>, ranking: Ranking, open_id: Text, on.open: Text) {
+  <ul>
+    for poem in poems {
+      <li>
+        <PoemRow
+          poem={poem}
+          ranking={ranking}
+          is_open={poem.id == open_id}
+          on.click={on.open(poem.id)}
+        />
+      </li>
+    }
+  </ul>
 }
 
 view PoemRow(poem: Listed, ranking: Ranking, is_open: Bool, ...button) {
