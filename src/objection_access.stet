@@ -33,7 +33,7 @@ pub data Waiting { poem_id: Text, judge_id: Text, judge: Text, reason: Text, poe
 
 // This is the only way in which a secretary reads a poem that hasn't won.
 pub fn objections_to_rule_on(db: State, staff: Staff, id: Str) -> List<Waiting> {
-  claim if succeeds { is_impartial(db, staff, id) }
+  claim succeeds == (db.competitions.has(id) and is_impartial(db, staff, id))
   claim if succeeds {
     every shown in result {
       db.objections.row((id, shown.poem_id, shown.judge_id)) is some(saved)
