@@ -54,7 +54,7 @@ fn warmed_up(take f: Festival) -> Festival {
   f
 }
 
-// The same for a scene that won't reach its own announcement. Returns the other one's judges.
+// Warms up the announcement, for a scene that won't reach its own. Returns the other one's judges.
 fn announce_another(secretary: TestClient) -> List<TestClient> {
   id = open_competition(secretary)
   judges = Seat.all.map(seat => seated(secretary, id, seat, seat.name))
